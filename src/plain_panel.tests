@@ -24,3 +24,11 @@ pub fn stored_trim(file: [u8], x: Int, y: Int) -> (Int, Int) {
 
   (values[0], values[1])
 }
+
+// Returns a pixel's drive, in levels.
+pub fn stored_drive(file: [u8], x: Int, y: Int, level: Int) -> F64 {
+  if level == 0 { return 0.0 }
+  (gain, offset) = stored_trim(file, x, y)
+  exact = F64(level) * F64(gain) / 16_384.0 + F64(offset - 32_768) / 256.0
+  ((exact * 16.0 + 0.5).floor() / 16.0).clamp(0.0, 255.0)
+}
