@@ -30,6 +30,10 @@ const least_gamma = 0.5
 pub const steps_per_level = 128
 pub const table_size = 65_536
 
+// A very steep curve would overflow an F32. This is over ten million times any reading, so a pixel
+// that's predicted to reach it fails every grade either way.
+const table_ceiling = 2e12
+
 pub type Response {
   pub readonly typical: List<u16>,         // The median of the working pixels, for each capture.
   pub readonly apparent_level: List<F32>,  // For each reading.
@@ -84,6 +88,6 @@ fn Curve.tabulate(self, steps_per_unit: Int) -> List<F32> {
     x = F64(step) / F64(steps_per_unit)
     passed = @xs.partition_point(point => point <= x)
     anchor = max(passed - 1, 0)
-    F32(@ys[anchor] * (x / @xs[anchor]).pow(powers[passed]))
+    F32(min(@ys[anchor] * (x / @xs[anchor]).pow(powers[passed]), table_ceiling))
   })
 }

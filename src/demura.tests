@@ -1,0 +1,106 @@
+import ./panel { Level }
+import ./panels { panel_of, square_law }
+import ./plain_panel
+
+const levels: List<Level> = [24, 48, 96, 192]
+
+// A panel with clouds in its gain and offset, and differences between neighbors.
+fn cloudy(x: Int, y: Int, level: F64) -> F64 {
+  gain = 1.0 + 0.04 * (F64(x) / 7.0).sin() + 0.01 * F64(x * x + 3 * y).sin()
+  square_law(gain * level + 1.5 * (F64(y) / 5.0).cos())
+}
+
+fn assessed(panel: Panel, budget: Int) -> Assessment {
+  response = Response.of(panel)
+  assess(panel, response, correct(panel, response, budget))
+}
+
+test "a cloudy panel is evened out, as far as its memory allows" {
+  panel = panel_of(48, 32, levels, cloudy)
+  fine = assessed(panel, 4000)
+  expect grade.grade(fine.before, 0) is none
+
+  // About 0.1% remains, from the drive's steps, and since each level's median is another pixel's.
+  expect fine.after.all(score => score.blotch <= 15 and score.grain <= 20)
+  expect fine.grade == :a
+  expect assessed(panel, 19).grade is none
+  expect assessed(panel, 18) fails NoRoom { needed: 19 }
+}
+
+// The predictions never see `cloudy` itself, but only its readings at four levels.
+test "the grain that's reported is what the real panel would show with the stored file" {
+  panel = panel_of(48, 32, levels, cloudy)
+  response = Response.of(panel)
+  file = correct(panel, response, each(4000, 1554, 800, 300, 19))
+  for capture, score in assess(panel, response, file).after {
+    var squares = 0.0
+    for i in 0..48 * 32 {
+      driven = plain_panel.stored_drive(file, i % 48, i / 48, levels[capture])
+      squares += (cloudy(i % 48, i / 48, driven) / F64(response.typical[capture]) - 1.0).powi(2)
+    }
+
+    expect F64(score.grain).is_near((squares / (48.0 * 32.0)).sqrt() * 10_000.0, 3.0)
+  }
+}
+
+test "the grade follows the file, and not the fit" {
+  panel = panel_of(48, 32, levels, cloudy)
+  response = Response.of(panel)
+  var file = correct(panel, response, 4000)
+  file[18..].fill(0)
+  expect assess(panel, response, file).grade is none
+}
+
+test "an even panel is left exactly alone, and its dead pixel still counts" {
+  panel =
+    panel_of(9, 9, levels, (x, y, level) => if (x, y) == (4, 4) { 0.0 } else { square_law(level) })
+  response = Response.of(panel)
+  file = correct(panel, response, each(19, 60, 1000))
+  for level in 0..256 {
+    expect plain_panel.stored_drive(file, 8, 8, level) == F64(level)
+  }
+
+  assessment = assess(panel, response, file)
+  expect assessment.after == [Score { blotch: 0, grain: 0 }; 4]
+  expect assessment.grade == :b
+}
+
+test "a dim patch at full white stays dim, since it can't be driven harder" {
+  panel = panel_of(
+    24,
+    8,
+    [64, 255],
+    (x, _, level) => square_law(if x < 8 { 0.95 * level } else { level }),
+  )
+  expect assessed(panel, 1000).after.map(score => score.blotch / 10) == [0, 97]
+}
+
+// The first pixel keeps the captures usable, and the others may read anything at all.
+test "no readings make it panic or overrun its budget" (
+  first_level: Level,
+  gap: Level,
+  typical: (u16, u16),
+  others: List<(u16, u16)>,
+  budget: u8,
+) {
+  darkest = u8(min(first_level, 254))
+  pixels = [(min(typical.0, typical.1), max(typical.0, typical.1))] + others
+  panel = panel_of(pixels.size, 1, [darkest, darkest.saturating_add(gap)], (x, _, level) => {
+    F64(if level == F64(darkest) { pixels[x].0 } else { pixels[x].1 })
+  })
+
+  response = Response.of(panel) catch _ { return }
+  file = correct(panel, response, Int(budget) + 18 + pixels.size.ceil_div(64))
+  expect file.size <= Int(budget) + 18 + pixels.size.ceil_div(64)
+  expect assess(panel, response, file).after.size == 2
+}
+
+test "a curve that's absurdly steep still gets a grade" {
+  darkest = each(1, 100, 254)
+  pixels = [(1.0, 60_000.0), (1.0, 60_000.0), (30_000.0, 60_000.0), (0.0, 20_000.0)]
+  panel = panel_of(4, 1, [u8(darkest), u8(darkest + 1)], (x, _, level) => {
+    if level == F64(darkest) { pixels[x].0 } else { pixels[x].1 }
+  })
+
+  expect assessed(panel, each(19, 20, 26)).grade is none
+}
