@@ -7,14 +7,17 @@ import settings
 import system
 import ./demura
 import ./grade
+import ./layout { Extent }
 import ./panel { Capture, Level, Panel }
 import ./pgm
 import ./report
 import ./response { Response }
+import ./sample
 
 // Evens out a display panel's blotches, and grades the panel.
 type Command =
   | correct(Correct)  // build a panel's correction from its captures, and grade it
+  | sample(Sample)    // make up a panel's captures, to try the command with
 
 data Correct {
   captures: List<(Level, cli.File)>,  // a gray level from 1 to 255, and its PGM image
@@ -22,7 +25,14 @@ data Correct {
   out: cli.File,  // where to save the correction
 }
 
+data Sample {
+  width: Extent = 1920,
+  height: Extent = 1080,
+  out: cli.File,  // where to save 16.pgm, 32.pgm, 64.pgm, 128.pgm and 192.pgm
+}
+
 Command is cli.Cli
+Sample is cli.Cli { out as "-o --out FOLDER" }
 
 Correct is cli.Cli {
   captures as "-l --level LEVEL FILE", budget as "-b --budget BYTES", out as "-o --out FILE"
@@ -89,11 +99,22 @@ fn correct(panel: Panel, budget: Int, out: Path) -> u8 {
   if assessment.grade is none { rejected } else { passed }
 }
 
+fn save_sample(width: Extent, height: Extent, folder: Path) {
+  io.make_folders(folder)
+  for level in sample.levels {
+    io.save("{folder}/{level}.pgm", pgm.encode(sample.capture(width, height, level)))
+  }
+}
+
 fn run(command: Command) -> u8 {
   match command {
     :correct(options) => {
       out = options.out.path()
       correct(read_panel(options.captures, out), options.budget.bytes, out)
+    }
+    :sample(options) => {
+      save_sample(options.width, options.height, options.out.path())
+      0
     }
   }
 }

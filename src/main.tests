@@ -121,3 +121,12 @@ test "whatever fails, the saved correction is the old one or the new one" with s
 test "two runs that save to one file act as if one ran after the other" with scenarios {
   with_panel(blotchy, () => check_concurrent("{correct_all} -b 1K", "{correct_all} -b 100"))
 }
+
+test "the sample panel passes once it's corrected" with scenarios {
+  scenarios.run(main, autostart: false, () => {
+    expect run_command("sample --width 60 --height 30 -o demo") == CommandResult {}
+    captures = sample.levels.map(level => "-l {level} demo/{level}.pgm").join(" ")
+    report_text = run_command("correct {captures} -b 4K -o out").stdout
+    expect report_text.contains("2 at (15, 10) (40, 15)\n") and report_text.ends_with(" B\n")
+  })
+}
