@@ -7,8 +7,9 @@ import parallel
 import ./correction { TrimRow }
 import ./drive { offset_steps, unit_gain, zero_offset }
 import ./layout { Layout }
+import ./lookup { look_up }
 import ./panel { Level, Panel }
-import ./response { Response, table_size }
+import ./response { Response }
 
 // Returns a row of trims for each row of cells.
 pub fn ideal_trims(panel: Panel, response: Response, layout: Layout) -> List<TrimRow> {
@@ -22,7 +23,8 @@ pub fn ideal_trims(panel: Panel, response: Response, layout: Layout) -> List<Tri
       is_dead = panel.dead_in_row(y)
       sums.count_working(is_dead)
       for capture, weight in weights {
-        sums.add(panel.readings_in_row(capture, y), is_dead, response.apparent_level, weight)
+        apparent = look_up(response.apparent_level, panel.readings_in_row(capture, y))
+        sums.add(apparent, is_dead, weight)
       }
     }
 
@@ -70,21 +72,13 @@ simd fn LineSums.count_working(edit self, is_dead: [Bool]) {
   }
 }
 
-simd fn LineSums.add(
-  edit self,
-  readings: [u16],
-  is_dead: [Bool],
-  apparent_level: [F32],
-  weight: Weight,
-) {
-  require is_dead.size == readings.size, readings.size <= @slopes.size
-  require apparent_level.size == table_size
+simd fn LineSums.add(edit self, apparent: [F32], is_dead: [Bool], weight: Weight) {
+  require is_dead.size == apparent.size, apparent.size <= @slopes.size
 
-  for x, reading in readings {
-    measured = apparent_level[reading]
-    apparent = if is_dead[x] { 0.0 } else { measured }
-    @slopes[x] += weight.slope * apparent
-    @intercepts[x] += weight.intercept * apparent
+  for x, level in apparent {
+    counted = if is_dead[x] { 0.0 } else { level }
+    @slopes[x] += weight.slope * counted
+    @intercepts[x] += weight.intercept * counted
   }
 }
 

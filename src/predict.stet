@@ -5,9 +5,11 @@
 
 import ./correction { Correction, TrimRow }
 import ./drive { drive_steps, full_drive }
+import ./fit
 import ./layout { CellShift }
+import ./lookup { look_up }
 import ./panel { Level, Panel }
-import ./response { Response, steps_per_level, table_size }
+import ./response { Response, steps_per_level }
 
 // Returns a row of pixels for each capture's level, in the camera's units.
 pub fn corrected_row(
@@ -20,13 +22,12 @@ pub fn corrected_row(
   trims = for_each_pixel(stored.row(y >> shift), shift, panel.width)
   levels = panel.levels()
   measured = List.filled_by(levels.size, capture => {
-    apparent_levels(panel.readings_in_row(capture, y), response.apparent_level)
+    look_up(response.apparent_level, panel.readings_in_row(capture, y))
   })
 
   levels.map(level => {
-    var row = interpolate(levels, measured, drives_at(level, trims))
-    to_brightness(edit row, response.brightness)
-    row
+    apparent = interpolate(levels, measured, drives_at(level, trims))
+    look_up(response.brightness, table_steps(apparent))
   })
 }
 
@@ -36,14 +37,6 @@ fn for_each_pixel(take cells: TrimRow, shift: CellShift, width: Size) -> TrimRow
     gains: List.filled_by(width, x => cells.gains[x >> shift]),
     offsets: List.filled_by(width, x => cells.offsets[x >> shift]),
   }
-}
-
-simd fn apparent_levels(readings: [u16], apparent_level: [F32]) -> List<F32> {
-  require apparent_level.size == table_size
-
-  var row = List.filled(readings.size, F32(0))
-  for x, reading in readings { row[x] = apparent_level[reading] }
-  row
 }
 
 type Drives { each: List<i32>, lowest: i32, highest: i32 }
@@ -89,10 +82,8 @@ fn stretch_of(levels: [Level], driven: i32) -> Size {
 }
 
 // A pixel can't be darker than black. The table ends at twice white, far past any passing grade.
-simd fn to_brightness(edit row: [F32], brightness: [F32]) {
-  require brightness.size == table_size
-
-  for edit pixel in row {
-    pixel = brightness[(pixel * F32(steps_per_level) + 0.5).to_int_clamped(0, table_size - 1)]
-  }
+simd fn table_steps(apparent: [F32]) -> List<u16> {
+  var steps = List.filled(apparent.size, u16(0))
+  for x, level in apparent { steps[x] = fit.nearest_u16(level * F32(steps_per_level)) }
+  steps
 }

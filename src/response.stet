@@ -7,6 +7,7 @@
 
 import parallel
 import ./histogram
+import ./lookup { table_size }
 import ./panel { Level, Panel }
 
 pub type Unresponsive = all_dead | dark(Level) | no_brighter(Level, Level) | too_flat
@@ -28,7 +29,6 @@ const least_gamma = 0.5
 
 // `brightness` has this many entries for each level, up to twice white.
 pub const steps_per_level = 128
-pub const table_size = 65_536
 
 // A very steep curve would overflow an F32. This is over ten million times any reading, so a pixel
 // that's predicted to reach it fails every grade either way.
