@@ -91,7 +91,7 @@ fn correct(panel: Panel, budget: Int, out: Path) -> u8 {
 
   response = Response.of(panel) catch reason {
     // With few dead pixels, the fault may well be in the captures, so the panel isn't blamed.
-    if grade.grade([], panel.dead.count) is not none { fail reason }
+    if reason is not :all_dead and grade.grade([], panel.dead.count) is not none { fail reason }
     Console.print("correction  none, as {reason}\n\n{report.of_grade(none)}")
     return rejected
   }

@@ -136,3 +136,9 @@ test "a budget is in bytes, K or M, and nothing else" {
     == [0, 500_000, 65_536, 2_097_152]
   expect Budget.read(each("2Mb", "2MB", "2m", "1.5M", "-5", "", "M", "9999999999999999M")) is none
 }
+
+test "a dead panel is rejected, even if it has fewer pixels than a grade allows" with scenarios {
+  scenarios.run(main, autostart: false, files: [("off", "P5 1 1 255\n!")], () => {
+    expect run_command("correct -l 20 off -l 60 off -b 1K -o out").exit_code == 1
+  })
+}
