@@ -11,9 +11,9 @@ pub fn find(darkest: Image, brightest: Image) -> DeadPixels {
 
   claim result.is_dead.size == brightest.readings.size
 
-  // However bad the rest of the panel is, a pixel that gets no brighter is dead.
+  // However bad the rest of the panel is, a pixel that gets no brighter, or is clipped, is dead.
   claim every i, reading in brightest.readings {
-    if reading <= darkest.readings[i] { result.is_dead[i] }
+    if reading <= darkest.readings[i] or reading >= brightest.full_scale { result.is_dead[i] }
   }
 
   mark(darkest.readings, brightest.readings, usual_rise(darkest, brightest), brightest.full_scale)

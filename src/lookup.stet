@@ -7,7 +7,7 @@ pub const table_size = 65_536
 pub simd fn look_up(table: [F32], indexes: [u16]) -> List<F32> {
   require table.size == table_size
 
-  tested claim identical(result, indexes.map(index => table[index]))
+  claim identical(result, indexes.map(index => table[index]))
 
   simd.enable_gathers()
   var found = List.filled(indexes.size, F32(0)), at: Size = 0

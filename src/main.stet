@@ -86,6 +86,8 @@ fn correct(panel: Panel, budget: Int, out: Path) -> u8 {
     saved.size <= budget and demura.assess(file: saved) returned _
   }
 
+  claim never uses files except [io.save]
+
   // This comes first, so that dead pixels are counted even if nothing can be corrected.
   Console.print(report.of_panel(panel))
 
