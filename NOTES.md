@@ -19,3 +19,21 @@ SPEC.md is a short brief, so these were decided here, and the owner may want the
 4. Black stays exactly zero.
 5. The grade describes the file that was written, with its rounding, and not an ideal correction.
 6. Every dead pixel is counted, and no correction can hide one from the grade.
+
+## Other rules
+- A rejected panel's correction is still saved.
+- If the typical pixel reads 0 at a level, is no brighter than at the level below, or has an overall
+  gamma under 0.5, no correction is made. The panel is rejected if its dead pixels alone would
+  reject it, or no pixel works. Otherwise the captures are suspect, and the command exits with 2.
+- Whenever no correction is made, a file that's already at `--out` is left as it was.
+- The dead count is printed as soon as the captures are read, even if the command then fails. The
+  first 10 are listed as (x, y), counted from 0 at the top left.
+- Swapping the darkest capture with the brightest makes every pixel look dead.
+- The "usual" rise, which dead pixels are judged by, weights each pixel by its own rise. So it
+  holds even if most of the panel is dark.
+- A few extreme cells may be only partly corrected, so that the rest get finer steps. A gain stops
+  just under 4, and an offset at 128 levels. The grade includes what that leaves.
+- Blotch and grain are rounded to a hundredth of a percent, and graded as they're printed.
+- A patch starts at every fourth pixel, and may be cut short at the right and bottom edges.
+- A panel is at most 65,535 pixels on a side, which is what the file's header holds.
+- The captures have to agree in width, height and maximum value, and `--out` can't be one of them.
