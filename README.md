@@ -73,7 +73,7 @@ level, at 0 if its level is 0, and otherwise at
 ## What's proved
 - The file that `correct` saves is never larger than the budget.
 - No layout that fits is finer than the one that's chosen, and a budget is only too small if none
-  fits.
+  fits. That the file is then written in that layout is only tested.
 - With any gain and offset that a file can hold, that formula keeps black at zero, and never drives
   a higher level lower.
 - The bytes that are saved are the ones that the grading was given.
