@@ -1,5 +1,7 @@
+import ./layout { Bits, CellShift, Extent }
 import ./panel { Level }
-import ./panels { panel_of, square_law }
+import ./panels { any_scene, panel_in, panel_of, square_law }
+import ./plain
 import ./plain_panel
 
 const levels: List<Level> = [24, 48, 96, 192]
@@ -103,4 +105,44 @@ test "a curve that's absurdly steep still gets a grade" {
   })
 
   expect assessed(panel, each(19, 20, 26)).grade is none
+}
+
+fn compare_with_plain(width: Extent, height: Extent, cell_shift: CellShift, bits: Bits, seed: u64) {
+  scene = any_scene(width, height, seed)
+  expected = plain.measure(scene)
+  panel = panel_in(scene)
+  expect panel.dead.is_dead == expected.is_dead
+
+  response = Response.of(panel) catch _ { return }
+  expect response.typical == expected.typical
+
+  file = correct(panel, response, Layout { width, height, cell_shift, bits }.file_size())
+  assessment = assess(panel, response, file)
+  expect file == expected.file(assessment.layout.cell_shift, assessment.layout.bits)
+  expect assessment.before == scores_of(expected.before())
+  expect assessment.after == scores_of(expected.after(file))
+}
+
+fn scores_of(figures: [(F64, F64)]) -> List<Score> {
+  figures.map(((blotch, grain)) => score(Unevenness { blotch, grain }))
+}
+
+type Side = Int where 1 <= it <= 70
+
+test "every answer is the plain version's" (
+  width: Side,
+  height: Side,
+  cell_shift: CellShift,
+  bits: Bits,
+  seed: u64,
+) {
+  compare_with_plain(width, height, cell_shift, bits, seed)
+}
+
+test "a tall panel and a wide one get the plain version's answers, in cells of every size" {
+  set_time_limit(120s)
+  (width, height) = each((19, 203), (333, 9))
+  for shift in 0..=6 {
+    compare_with_plain(width, height, shift, 4 + shift % 5, u64(shift + width))
+  }
 }

@@ -1,8 +1,10 @@
 // Builds panels for the tests.
 
+import random
 import ./layout { Extent }
 import ./panel { Capture, Level, Panel }
 import ./pgm { Image }
+import ./plain { Scene }
 
 // `reading` is given a pixel's x and y, and the level.
 pub fn captures_of(
@@ -31,3 +33,40 @@ pub fn panel_of(
 
 // What a good pixel reads. It's a whole number at every level.
 pub fn square_law(level: F64) -> F64 { max(level, 0.0).powi(2) }
+
+// Makes up a panel, from nearly even to wildly uneven, and with no dead pixels, a few or most.
+pub fn any_scene(width: Extent, height: Extent, seed: u64) -> Scene {
+  var rng = random.new(seed)
+  var levels: List<u8> = [u8(rng.between(1, 40)), u8(rng.between(150, 255))]
+  for _ in 0..rng.below(5) { levels.push_unique(u8(rng.between(20, 200))) }
+  levels.sort()
+
+  full_scale = [u16(255), 4095, 65_535, 65_535][rng.below(4)]
+  unevenness = [0.0, 0.01, 0.03, 0.3][rng.below(4)]
+  weak_share = [0.0, 0.002, 0.05, 0.7][rng.below(4)]
+  gamma = 0.8 + 1.6 * rng.float()
+  pixels = List.filled_by(width * height, i => {
+    cloud = (F64(i % width) / 9.0 + F64(i / width) / 13.0).sin()
+    gain = if rng.chance(weak_share) { rng.float() } else { 1.0 + unevenness * cloud }
+    (gain + 0.3 * unevenness * rng.normal(), 20.0 * unevenness * rng.normal())
+  })
+
+  readings = levels.map(level => pixels.map(((gain, offset)) => {
+    light = 0.01 + 0.8 * (max(gain * F64(level) + offset, 0.0) / 255.0).pow(gamma)
+    u16((light * F64(full_scale)).to_int_clamped(0, full_scale))
+  }))
+
+  Scene { width, height, full_scale, levels, readings }
+}
+
+pub fn panel_in(scene: Scene) -> Panel {
+  Panel.of(List.filled_by(scene.levels.size, k => Capture {
+    level: scene.levels[k],
+    image: Image {
+      width: scene.width,
+      height: scene.height,
+      full_scale: scene.full_scale,
+      readings: scene.readings[k],
+    },
+  }))
+}

@@ -1,0 +1,205 @@
+// The whole job, done a pixel at a time and with none of the program's code. The program has to
+// give exactly these answers, so this adds its floats in the same order.
+
+import math
+import ./plain_panel
+
+// There's a list of readings for each level, darkest first.
+pub data Scene {
+  width: Int,
+  height: Int,
+  full_scale: u16,
+  levels: List<u8>,
+  readings: List<List<u16>>,
+}
+
+pub fn dead_pixels(scene: Scene) -> List<Bool> {
+  brightest = scene.readings[scene.levels.size - 1]
+  rises = List.filled_by(brightest.size, i => max(Int(brightest[i]) - scene.readings[0][i], 0))
+  total = rises.sum()
+  var usual = 0, reached = 0
+  for rise in rises.sorted() {
+    (usual, reached) = (rise, reached + rise)
+    if 2 * reached >= total { break }
+  }
+
+  List.filled_by(rises.size, i => 4 * rises[i] <= usual or brightest[i] >= scene.full_scale)
+}
+
+// This is empty if no pixel works.
+pub fn medians(scene: Scene, is_dead: [Bool]) -> List<u16> {
+  working = List.filled_by(is_dead.size, i => i).filter(i => not is_dead[i])
+  scene.readings.filter_map(all => {
+    working.map(i => all[i]).sorted().get((working.size + 1) / 2 - 1)
+  })
+}
+
+pub data Measured { scene: Scene, is_dead: List<Bool>, typical: List<u16> }
+
+pub fn measure(scene: Scene) -> Measured {
+  is_dead = dead_pixels(scene)
+  Measured { scene, is_dead, typical: medians(scene, is_dead) }
+}
+
+// Follows a power law from each point to the next, and the overall one beyond the ends.
+fn on_curve(xs: [F64], ys: [F64], x: F64) -> F32 {
+  passed = xs.count(point => point <= x)
+  (from, to) = if 0 < passed < xs.size { (passed - 1, passed) } else { (0, xs.size - 1) }
+  power = (ys[to] / ys[from]).ln() / (xs[to] / xs[from]).ln()
+  anchor = max(passed - 1, 0)
+  F32(min(ys[anchor] * (x / xs[anchor]).pow(power), 2e12))
+}
+
+fn Measured.apparent(self, capture: Int, i: Int) -> F32 {
+  reading = F64(@scene.readings[capture][i])
+  on_curve(@typical.map(y => F64(y)), @scene.levels.map(x => F64(x)), reading)
+}
+
+fn nearest(value: F32) -> Int { (value + 0.5).to_int_clamped(0, 65_535) }
+
+// Adds neighbors in pairs, and then the pairs in pairs.
+fn tree_sum(values: [F32]) -> F32 {
+  half = values.size / 2
+  if half == 0 { values[0] } else { tree_sum(values[..half]) + tree_sum(values[half..]) }
+}
+
+fn Measured.ideal_trim(self, left: Int, top: Int, side: Int) -> (Int, Int) {
+  inverses = @scene.levels.map(level => 1.0 / F64(level))
+  mean = inverses.sum() / F64(inverses.size)
+  spread = inverses.sum(inverse => (inverse - mean).powi(2))
+
+  var slopes = List.filled(side, F32(0)), intercepts = List.filled(side, F32(0)), working = F32(0)
+  for x in left..min(left + side, @scene.width) {
+    for y in top..min(top + side, @scene.height) {
+      if @is_dead[y * @scene.width + x] { continue }
+      working += 1.0
+      for capture, inverse in inverses {
+        apparent = @apparent(capture, y * @scene.width + x)
+        weight = inverse * (inverse - mean) / spread
+        slopes[x - left] += F32(inverse / F64(inverses.size) - mean * weight) * apparent
+        intercepts[x - left] += F32(weight) * apparent
+      }
+    }
+  }
+
+  if working == 0.0 { return (16_384, 32_768) }
+  scale = 1.0 / max(tree_sum(slopes), 0.25 * working)
+  (nearest(working * scale * 16_384.0), nearest(-tree_sum(intercepts) * scale * 256.0 + 32_768.0))
+}
+
+data Steps { low: Int, step: Int, largest: Int }
+
+fn Steps.code(self, value: Int) -> Int {
+  (F32(value - @low) / F32(@step) + 0.5).to_int_clamped(0, @largest)
+}
+
+fn Steps.error(self, value: Int) -> Int { value - min(@low + @code(value) * @step, 65_535) }
+
+fn best_steps(values: [Int], bits: Int) -> Steps {
+  sorted = values.sorted()
+  largest = 2.pow(bits) - 1
+  var candidates = List<Steps>(), left_out = 0
+  while 2 * left_out < sorted.size {
+    (low, high) = (sorted[left_out], sorted[sorted.size - 1 - left_out])
+    candidates.push(Steps { low, step: max((high - low).ceil_div(largest), 1), largest })
+    left_out = max(2 * left_out, 1)
+  }
+
+  runs = sorted.chunks_by(value => value)
+  candidates.min_by(steps => runs.sum(run => F64(run.size) * F64(steps.error(run[0])).powi(4)))
+    else panic("there's at least one cell")
+}
+
+pub fn Measured.file(self, shift: Int, bits: Int) -> List<u8> {
+  side = 2.pow(shift)
+  columns = @scene.width.ceil_div(side)
+  trims = List.filled_by(columns * @scene.height.ceil_div(side), cell => {
+    @ideal_trim(cell % columns * side, cell / columns * side, side)
+  })
+
+  inverses = @scene.levels.sum(level => 1.0 / F64(level))
+  pivot = F32(inverses / @scene.levels.sum(level => 1.0 / F64(level).powi(2)))
+  gains = best_steps(trims.map(trim => trim.0), bits)
+  wanted = trims.map(trim => nearest(F32(trim.1) + F32(gains.error(trim.0)) * (pivot / 64.0)))
+  offsets = best_steps(wanted, bits)
+
+  var file = copy "DMR1".bytes
+  for number in [
+    @scene.width,
+    @scene.height,
+    shift + 256 * bits,
+    gains.low,
+    gains.step,
+    offsets.low,
+    offsets.step,
+  ] {
+    file.put_le16(u16(number))
+  }
+
+  for cell, trim in trims {
+    codes = gains.code(trim.0) + offsets.code(wanted[cell]) * 2.pow(bits)
+    for bit in 0..2 * bits {
+      position = (cell % columns * 2 * bits + bit) % 8
+      if position == 0 { file.push(0) }
+      file[file.size - 1] += u8(codes / 2.pow(bit) % 2 * 2.pow(position))
+    }
+  }
+
+  file
+}
+
+// Returns how bright a pixel is at a capture's level, when the file drives it.
+fn Measured.corrected(self, file: [u8], capture: Int, i: Int) -> F32 {
+  levels = @scene.levels.map(level => F64(level))
+  driven =
+    plain_panel.stored_drive(file, i % @scene.width, i / @scene.width, @scene.levels[capture])
+  k = levels[1..levels.size - 1].count(level => level <= driven)
+  along = F32(driven - levels[k]) * (1.0 / F32(levels[k + 1] - levels[k]))
+  apparent = @apparent(k, i) + (@apparent(k + 1, i) - @apparent(k, i)) * along
+  on_curve(levels, @typical.map(y => F64(y)), F64(nearest(apparent * 128.0)) / 128.0)
+}
+
+// Each of these returns a blotch and a grain for each capture.
+pub fn Measured.before(self) -> List<(F64, F64)> {
+  List.filled_by(@typical.size, k => @unevenness(k, i => F32(@scene.readings[k][i])))
+}
+
+pub fn Measured.after(self, file: [u8]) -> List<(F64, F64)> {
+  List.filled_by(@typical.size, k => @unevenness(k, i => @corrected(file, k, i)))
+}
+
+fn Measured.unevenness(self, capture: Int, brightness: fn(Int) -> F32) -> (F64, F64) {
+  target = F32(@typical[capture])
+  zeros = List.filled(max(@scene.width.round_up(4), 8), F32(0))
+
+  // For every four rows, this has each column's count of working pixels, and their deviation.
+  var bands = List<(List<F32>, List<F32>)>(), squared = 0.0
+  for top in 0..@scene.height by 4 {
+    var working = copy zeros, deviations = copy zeros, squares = copy zeros
+    for i in top * @scene.width..min(top + 4, @scene.height) * @scene.width {
+      if @is_dead[i] { continue }
+      deviation = (brightness(i) - target) * (1.0 / target)
+      working[i % @scene.width] += 1.0
+      deviations[i % @scene.width] += deviation
+      squares[i % @scene.width] += deviation * deviation
+    }
+
+    bands.push((working, deviations))
+    squared += F64(math.sum(squares))
+  }
+
+  var worst = F32(0)
+  for k in 0..max(bands.size - 1, 1) {
+    (upper, lower) = (bands[k], bands[min(k + 1, bands.size - 1)])
+    for x in 0..zeros.size - 4 by 4 {
+      mean = patch_sum(upper.1, lower.1, x) / max(patch_sum(upper.0, lower.0, x), 1.0)
+      worst = max(worst, mean.abs())
+    }
+  }
+
+  (F64(worst), (squared / F64(@is_dead.count(is_dead => not is_dead))).sqrt())
+}
+
+fn patch_sum(upper: [F32], lower: [F32], x: Int) -> F32 {
+  tree_sum(upper[x..x + 8]) + tree_sum(lower[x..x + 4]) + tree_sum(lower[x + 4..x + 8])
+}
