@@ -68,11 +68,11 @@ pub fn decode(file: [u8]) -> Correction? {
   Correction { header: Header { layout, gains, offsets }, cells: file[header_size..] }
 }
 
-pub fn Correction.row(self, index: Size) -> TrimRow {
+// Unpacks a row of cells, each of which has its gain's code below its offset's.
+pub fn Correction.read_row(self, index: Size, edit cells: [u16]) {
   layout = @header.layout
   size = layout.row_size()
-  cells = unpack(@cells[index * size..(index + 1) * size], layout.columns(), layout.bits)
-  values_of(cells, @header)
+  unpack(@cells[index * size..(index + 1) * size], layout.bits, edit cells[..layout.columns()])
 }
 
 // Four cells take exactly `bits` bytes, so each group of four is one 64-bit store. A store's spare
@@ -95,32 +95,33 @@ simd fn pack(codes: CodeRow, bits: Bits, edit row: [u8]) {
   row.copy_from(padded[..row.size])
 }
 
-fn unpack(row: [u8], count: Extent, bits: Bits) -> List<u16> {
-  groups = count.ceil_div(4)
-  var padded = List.filled(groups * bits + 8, u8(0))
-  padded[..row.size].copy_from(row)
+simd fn unpack(row: [u8], bits: Bits, edit cells: [u16]) {
+  require row.size == (cells.size * 2 * bits).ceil_div(8)
+
+  if bits == 4 {
+    for x, byte in row[..cells.size] { cells[x] = byte }
+    return
+  }
+
+  if bits == 8 {
+    pairs = row[..2 * cells.size]
+    for x in 0..cells.size { cells[x] = pairs.load_le16(2 * x) }
+    return
+  }
 
   mask = (u64(1) << (2 * bits)) - 1
-  var cells = List.filled(4 * groups, u16(0))
-  for group in 0..groups {
-    word = padded.load_le64(group * bits)
+  whole_words = max(row.size - 8, 0) / bits
+  for group in 0..whole_words {
+    word = row.load_le64(group * bits)
     for k in 0..4 {
       cells[4 * group + k] = u16.wrap((word >> (2 * bits * k)) & mask)
     }
   }
 
-  cells.truncate(count)
-  cells
-}
-
-simd fn values_of(cells: [u16], header: Header) -> TrimRow {
-  bits = header.layout.bits
-  mask = (u16(1) << bits) - 1
-  var gains = List.filled(cells.size, u16(0)), offsets = List.filled(cells.size, u16(0))
-  for x, cell in cells {
-    gains[x] = header.gains.value(u8.wrap(cell & mask))
-    offsets[x] = header.offsets.value(u8.wrap(cell >> bits))
+  for x in 4 * whole_words..cells.size {
+    at = x * 2 * bits
+    var word = u64(0)
+    for k, byte in row[at / 8..].first_items(3) { word |= u64(byte) << (8 * k) }
+    cells[x] = u16.wrap((word >> (at % 8)) & mask)
   }
-
-  TrimRow { gains, offsets }
 }

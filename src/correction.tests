@@ -1,6 +1,17 @@
 import random
 import ./plain_panel
 
+// Returns the values that a row of cells stands for.
+fn stored_row(stored: Correction, index: Size) -> TrimRow {
+  (layout, gains, offsets) = (stored.header.layout, stored.header.gains, stored.header.offsets)
+  var cells = List.filled(layout.columns(), u16(0))
+  stored.read_row(index, edit cells)
+  TrimRow {
+    gains: cells.map(cell => gains.value(u8(Int(cell) % (1 << layout.bits)))),
+    offsets: cells.map(cell => offsets.value(u8(cell >> layout.bits))),
+  }
+}
+
 fn small_file() -> List<u8> {
   header = Header {
     layout: Layout { width: 3, height: 1, cell_shift: 0, bits: 5 },
@@ -17,7 +28,7 @@ test "the format, worked by hand" {
   expect file[18..] == [0b111_00001, 0b0_00000_11, 0b1111_0001, 0b00_00000_1]
 
   stored = decode(file) else panic("it's a whole file")
-  expect stored.row(0)
+  expect stored_row(stored, 0)
     == TrimRow { gains: [0x3f10, 0x3f00, 0x40f0], offsets: [0xffff, 0xff12, 0xff00] }
 }
 
@@ -44,7 +55,7 @@ test "any codes are read back, by the fast reader and the plain one" (
   stored = decode(file) else panic("it's a whole file")
   expect stored.header == header
   for index in [0, layout.rows() / 2, layout.rows() - 1] {
-    row = stored.row(index)
+    row = stored_row(stored, index)
     expect row.gains == codes[index].gains.map(code => gains.value(code))
     expect row.offsets == codes[index].offsets.map(code => offsets.value(code))
     for column, gain in row.gains {

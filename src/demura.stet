@@ -1,15 +1,15 @@
 // The two halves of the job. They share nothing about the correction but its file, so the grade
 // can only be based on what's stored.
 
-import ./correction
+import ./correction { Correction }
 import ./fit
 import ./grade { Pass, Score }
 import ./layout { Layout }
-import ./panel { Panel }
-import ./predict
+import ./panel { Panel, Strip, strip_rows }
+import ./predict { Predictor }
 import ./response { Response }
 import ./rounding
-import ./survey { Unevenness }
+import ./survey { ColumnSums, Survey, Unevenness }
 
 pub data NoRoom { needed: Size }
 
@@ -34,16 +34,46 @@ pub fn assess(panel: Panel, response: Response, file: [u8]) -> Assessment {
   claim result.grade == grade.grade(result.after, panel.dead.is_dead.count(is_dead => is_dead))
 
   stored = correction.decode(file) else panic("the file is one that `correct` made")
-  before = survey.survey(panel, response.typical, y => survey.measured_row(panel, y))
-  after =
-    survey.survey(panel, response.typical, y => predict.corrected_row(panel, response, stored, y))
-  scores = after.map(seen => score(seen))
+  Surveys { before, after } = survey_panel(panel, response, stored)
+  working = panel.width * panel.height - panel.dead.count
+  scores = after.finish(working).map(seen => score(seen))
   Assessment {
     layout: stored.header.layout,
-    before: before.map(seen => score(seen)),
+    before: before.finish(working).map(seen => score(seen)),
     after: scores,
     grade: grade.grade(scores, panel.dead.count),
   }
+}
+
+// The panel as it was captured, and once it's corrected.
+data Surveys { before: Survey, after: Survey }
+
+fn survey_panel(panel: Panel, response: Response, stored: Correction) -> Surveys {
+  empty = Survey.new(response.typical.size)
+  panel.fold_strips(
+    strip_rows,
+    Surveys { before: empty, after: empty },
+    strip => survey_strip(panel, response, stored, strip),
+    (edit all, take below) => {
+      all.before.append(take below.before)
+      all.after.append(take below.after)
+    },
+  )
+}
+
+fn survey_strip(panel: Panel, response: Response, stored: Correction, strip: Strip) -> Surveys {
+  captures = response.typical.size
+  var predictor = Predictor.new(panel.levels(), response.typical, stored.header)
+  var measured = List.filled_by(captures, _ => ColumnSums.new(panel.width))
+  var corrected = List.filled_by(captures, _ => ColumnSums.new(panel.width))
+  var before = Survey.new(captures), after = Survey.new(captures)
+  panel.each_band(strip, band => {
+    predictor.sum(band, stored, response, edit measured, edit corrected)
+    before.add(band, measured)
+    after.add(band, corrected)
+  })
+
+  Surveys { before, after }
 }
 
 // The grade goes by the same rounded figures that are printed.

@@ -121,6 +121,13 @@ fn compare_with_plain(width: Extent, height: Extent, cell_shift: CellShift, bits
   expect file == expected.file(assessment.layout.cell_shift, assessment.layout.bits)
   expect assessment.before == scores_of(expected.before())
   expect assessment.after == scores_of(expected.after(file))
+
+  // Rounding could hide a small slip.
+  stored = correction.decode(file) else panic("it's a whole file")
+  Surveys { before, after } = survey_panel(panel, response, stored)
+  working = width * height - panel.dead.count
+  expect before.finish(working).map(seen => (seen.blotch, seen.grain)) == expected.before()
+  expect after.finish(working).map(seen => (seen.blotch, seen.grain)) == expected.after(file)
 }
 
 fn scores_of(figures: [(F64, F64)]) -> List<Score> {
@@ -141,7 +148,7 @@ test "every answer is the plain version's" (
 
 test "a tall panel and a wide one get the plain version's answers, in cells of every size" {
   set_time_limit(120s)
-  (width, height) = each((19, 203), (333, 9))
+  (width, height) = each((19, 203), (1043, 6))
   for shift in 0..=6 {
     compare_with_plain(width, height, shift, 4 + shift % 5, u64(shift + width))
   }

@@ -1,4 +1,4 @@
-// The sum that a panel does for each pixel. Everything else predicts with this same function.
+// The sum that a panel does for each pixel.
 
 must not panic
 
@@ -32,4 +32,23 @@ pub proof fn higher_level_never_drives_lower(lower: u8, higher: u8, gain: u16, o
   require lower <= higher
 
   claim drive(lower, gain, offset) <= drive(higher, gain, offset)
+}
+
+// The same sum in floats, which takes a third as many vector instructions. From 2^23 to 2^24 an F32
+// holds only whole numbers, so adding this rounds to a whole drive. It's left in the result, since
+// callers subtract something anyway.
+pub const float_zero: F32 = 12_582_912.0
+
+// These are in sixteenths of a level. The offset has a 2,048th added, so that halves round up.
+pub inline fn float_gain(gain: u16) -> F32 { F32(gain) * (1.0 / 1024.0) }
+
+pub inline fn float_offset(offset: u16) -> F32 {
+  F32(offset).mul_add(1.0 / 16.0, -2048.0 + 1.0 / 2048.0)
+}
+
+// Any sum that isn't clamped is a whole number of 2,048ths below 2^23, so it's exact.
+pub inline fn float_drive(level: F32, gain: F32, offset: F32) -> F32 {
+  rounded = level.mul_add(gain, offset) + float_zero
+  lit = if rounded > float_zero { rounded } else { float_zero }
+  if lit < float_zero + F32(full_drive) { lit } else { float_zero + F32(full_drive) }
 }

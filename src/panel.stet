@@ -1,5 +1,7 @@
 // One panel's captures, checked to belong together.
 
+import cores
+import ./band { Band, band_rows }
 import ./dead { DeadPixels }
 import ./layout { Extent }
 import ./pgm { Image }
@@ -56,3 +58,43 @@ pub fn Panel.readings_in_row(self, capture: Size, y: Size) -> [u16] {
 }
 
 pub fn Panel.dead_in_row(self, y: Size) -> [Bool] { @dead.is_dead[y * @width..(y + 1) * @width] }
+
+// A run of rows that one core works through, a band at a time.
+pub data Strip { top: Size, bottom: Size }
+
+pub const strip_rows = 32
+
+// Calls `work` for each strip of `rows` rows on all cores, and `add` with each result from the top.
+pub fn Panel.fold_strips<S: Owned, R: Copy + Owned, E: Copy>(
+  self,
+  rows: Size,
+  take initial: S,
+  work: concurrent fn(Strip) -> R fails E,
+  add: concurrent fn(edit S, take R) fails E,
+) -> S {
+  strips = List.filled_by(@height.ceil_div(rows), k => {
+    Strip { top: k * rows, bottom: min((k + 1) * rows, @height) }
+  })
+
+  cores.fold(strips, :in_order, initial, work, add)
+}
+
+pub fn Panel.each_band(self, strip: Strip, visit: fn(Band)) {
+  var band = Band.new(@width, u8(@captures.size))
+  for top in strip.top..strip.bottom by band_rows {
+    rows = min(band_rows, strip.bottom - top)
+    band.load(top, rows, (capture, edit bytes) => {
+      readings = @captures[capture].image.readings[top * @width..(top + rows) * @width]
+      for x, reading in readings { bytes.store_be16(2 * x, reading) }
+    })
+
+    for y in top..top + rows {
+      if not @dead_in_row(y).has(true) { continue }
+      for x, is_dead in @dead_in_row(y) {
+        if is_dead { band.leave_out(x, y) }
+      }
+    }
+
+    visit(band)
+  }
+}

@@ -1,12 +1,35 @@
 import random
-import ./correction { CodeRow, Header, Scale }
-import ./layout { Bits, Layout }
+import ./correction { CodeRow }
+import ./layout { Bits, CellShift, Layout }
+import ./panel { Panel, Strip }
 import ./panels { panel_of, square_law }
 import ./plain_panel
 
+// Returns a row of pixels for each level. The band's other rows are left out of its sums.
 fn predicted(panel: Panel, file: [u8], y: Size) -> List<List<F32>> {
   stored = correction.decode(file) else panic("it's a whole file")
-  corrected_row(panel, Response.of(panel), stored, y)
+  response = Response.of(panel)
+  var predictor = Predictor.new(panel.levels(), response.typical, stored.header)
+  var before = List.filled(response.typical.size, ColumnSums.new(panel.width)), after = copy before
+  top = y - y % band_rows
+  panel.each_band(Strip { top, bottom: y + 1 }, whole => {
+    var band = copy whole
+    for above in top..y {
+      for x in 0..panel.width { band.leave_out(x, above) }
+    }
+
+    predictor.sum(band, stored, response, edit before, edit after)
+  })
+
+  List.filled_by(after.size, k => after[k].deviations[..panel.width].map(deviation => {
+    // This undoes the deviation's rounding, by finding the table's entry that it came from.
+    target = Target.of(response.typical[k])
+    response.brightness[
+      response.brightness.partition_point(brightness => {
+        (brightness - target.brightness) * target.inverse < deviation
+      })
+    ]
+  }))
 }
 
 test "a pixel that stops responding isn't expected to follow its drive" {

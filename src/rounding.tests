@@ -1,8 +1,11 @@
+import ./plain_panel
+
 // Returns what's read back after one row of trims is rounded and stored.
 fn stored(gains: List<u16>, offsets: List<u16>, bits: Bits, pivot: F32 = 0.0) -> TrimRow {
   layout = Layout { width: gains.size, height: 1, cell_shift: 0, bits }
   file = to_file([TrimRow { gains, offsets }], layout, pivot)
-  (correction.decode(file) else panic("it's a whole file")).row(0)
+  trims = List.filled_by(gains.size, x => plain_panel.stored_trim(file, x, 0))
+  TrimRow { gains: trims.map(trim => u16(trim.0)), offsets: trims.map(trim => u16(trim.1)) }
 }
 
 test "no code is nearer than the one that's chosen" (value: u16, low: u16, span: u16, bits: Bits) {

@@ -1,14 +1,14 @@
 // Measures how uneven a panel looks at each level, from its working pixels' brightness.
 //
 // A patch is 8 by 8 pixels. One starts at every fourth pixel, so that a blotch can't escape by
-// lying across their corners. Each is summed from 2 by 2 tiles, and a row of tiles is called a
-// band.
+// lying across their corners. Each is summed from 2 by 2 tiles, and a band is one row of tiles.
 
 import math
-import parallel
-import ./panel { Panel }
+import cpu/simd512
+import ./band { Band, Block, Gaps, band_rows, has_gaps, lanes, zero_in_gaps }
+import ./layout { Extent }
 
-const tile_side = 4
+const tile_side = band_rows
 
 // Both are deviations from the typical brightness, as fractions of it.
 pub data Unevenness {
@@ -16,86 +16,140 @@ pub data Unevenness {
   grain: F64,   // The root mean square of the pixels.
 }
 
-// Returns a result for each capture. `rows_at` gives the row of pixels at a y, for each capture.
-pub fn survey(
-  panel: Panel,
-  typical: [u16],
-  rows_at: pure fn(Size) -> List<List<F32>>,
-) -> List<Unevenness> {
-  require panel.dead.count < panel.width * panel.height
+// The typical brightness at one level.
+pub data Target { brightness: F32, inverse: F32 }
 
-  bands = parallel.filled_by(panel.height.ceil_div(tile_side), band => {
-    var columns = ColumnSums.new(panel.width, typical.size)
-    for y in band * tile_side..min((band + 1) * tile_side, panel.height) {
-      columns.add(rows_at(y), panel.dead_in_row(y), typical)
-    }
-
-    columns.to_band()
-  })
-
-  working = F64(panel.width * panel.height - panel.dead.count)
-  parallel.filled_by(typical.size, capture => Unevenness {
-    blotch: F64(worst_blotch(bands, capture)),
-    grain: (bands.sum(band => band.squares[capture]) / working).sqrt(),
-  })
+pub fn Target.of(typical: u16) -> Target {
+  Target { brightness: F32(typical), inverse: 1.0 / F32(typical) }
 }
 
-// The pixels as they were captured, in the form that `survey` takes.
-pub fn measured_row(panel: Panel, y: Size) -> List<List<F32>> {
-  List.filled_by(panel.captures.size, capture => as_floats(panel.readings_in_row(capture, y)))
+// Totals for each column of a band, at one level.
+pub type ColumnSums { pub readonly deviations: List<F32>, squares: List<F32> }
+  where squares.size == deviations.size
+
+pub fn ColumnSums.new(width: Extent) -> ColumnSums {
+  size = width.round_up(lanes)
+  ColumnSums { deviations: List.filled(size, F32(0)), squares: List.filled(size, F32(0)) }
 }
 
-simd fn as_floats(readings: [u16]) -> List<F32> {
-  var row = List.filled(readings.size, F32(0))
-  for x, reading in readings { row[x] = F32(reading) }
-  row
-}
-
-// Totals for each column of a band. The outer lists have an item for each capture.
-type ColumnSums { working: List<F32>, deviations: List<List<F32>>, squares: List<List<F32>> }
-
-// The totals for each tile of a band, and the squares for all of it.
-type Band { working: List<F32>, deviations: List<List<F32>>, squares: List<F64> }
-
-// The columns are padded with empty ones to whole tiles, and to at least one whole patch.
-fn ColumnSums.new(width: Size, captures: Size) -> ColumnSums {
-  zeros = List.filled(max(width.round_up(tile_side), 2 * tile_side), F32(0))
-  ColumnSums {
-    working: zeros,
-    deviations: List.filled(captures, zeros),
-    squares: List.filled(captures, zeros),
-  }
-}
-
-simd fn ColumnSums.add(edit self, rows: [List<F32>], is_dead: [Bool], typical: [u16]) {
-  edit working = @working[..is_dead.size]
-  for x, dead in is_dead {
-    working[x] += if dead { 0.0 } else { 1.0 }
-  }
-
-  for capture, row in rows {
-    target = F32(typical[capture])
-    per_target = 1.0 / target
-    brightness = row[..is_dead.size]
-    edit deviations = @deviations[capture][..is_dead.size]
-    edit squares = @squares[capture][..is_dead.size]
-    for x, dead in is_dead {
-      deviation = if dead { 0.0 } else { (brightness[x] - target) * per_target }
-      deviations[x] += deviation
-      squares[x] += deviation * deviation
+pub inline fn ColumnSums.set(
+  edit self,
+  block: u16,
+  brightness: Block,
+  gaps: [Gaps; band_rows],
+  target: Target,
+) {
+  var each = [[F32(0); lanes]; band_rows]
+  for row in 0..band_rows {
+    for k in 0..lanes {
+      each[row][k] = (brightness[row][k] - target.brightness) * target.inverse
     }
   }
+
+  if has_gaps(gaps) {
+    for row in 0..band_rows { each[row] = zero_in_gaps(each[row], gaps[row]) }
+  }
+
+  at = Int(block) * lanes
+  edit deviations = @deviations[at..at + lanes]
+  for k in 0..lanes {
+    deviations[k] = each[0][k] + each[1][k] + each[2][k] + each[3][k]
+  }
+
+  for row in 0..band_rows {
+    for k in 0..lanes { each[row][k] *= each[row][k] }
+  }
+
+  edit squares = @squares[at..at + lanes]
+  for k in 0..lanes {
+    squares[k] = each[0][k] + each[1][k] + each[2][k] + each[3][k]
+  }
 }
 
-fn ColumnSums.to_band(self) -> Band {
-  Band {
-    working: tile_sums(@working),
-    deviations: @deviations.map(columns => tile_sums(columns)),
-    squares: @squares.map(columns => F64(math.sum(columns))),
+// The totals for each tile of a band, with a list of deviations for each capture. The band is whole
+// if every pixel of every tile works.
+type Tiles { is_whole: Bool, working: List<F32>, deviations: List<List<F32>> }
+
+// What's been seen in a run of bands. Its first and last are kept, for the patches that lie across
+// its edges.
+pub type Survey {
+  first: Tiles? = none,
+  last: Tiles? = none,       // This is none until there are two bands.
+  worst: List<F32>,          // For each capture.
+  squares: List<List<F32>>,  // For each capture, and each band.
+}
+
+pub fn Survey.new(captures: Size) -> Survey {
+  Survey { worst: List.filled(captures, F32(0)), squares: List.filled(captures, List<F32>()) }
+}
+
+// Adds the next band down, given its sums for each capture.
+pub fn Survey.add(edit self, band: Band, columns: [ColumnSums]) {
+  // A row is padded with empty columns to whole tiles, and to at least one whole patch.
+  padded = max(band.width.round_up(tile_side), 2 * tile_side)
+  for capture, sums in columns { @squares[capture].push(total(sums.squares[..padded])) }
+  working = working_in_tiles(band.gaps, padded / tile_side)
+  @add_tiles(Tiles {
+    is_whole: total(working) == F32(padded * tile_side),
+    working,
+    deviations: columns.map(sums => tile_sums(sums.deviations[..padded])),
+  })
+}
+
+// Adds the next run of bands down.
+pub fn Survey.append(edit self, take below: Survey) {
+  Survey { first, last, worst, squares } = take below
+  if take first is some(tiles) { @add_tiles(tiles) }
+  if last is not none { @last = last }
+  for capture, blotch in worst {
+    @worst[capture] = max(@worst[capture], blotch)
+    @squares[capture].extend(squares[capture])
   }
+}
+
+fn Survey.add_tiles(edit self, take lower: Tiles) {
+  if @last is some(upper) {
+    find_worse(edit @worst, upper, lower)
+  } else if @first is some(upper) {
+    find_worse(edit @worst, upper, lower)
+  }
+
+  if @first is none { @first = lower } else { @last = lower }
+}
+
+// Returns a result for each capture, given the number of pixels that work.
+pub fn Survey.finish(take self, working: Size) -> List<Unevenness> {
+  require working > 0
+
+  // A lone band is paired with itself, which leaves its means as they are.
+  if @last is none and @first is some(only) { find_worse(edit @worst, only, only) }
+  List.filled_by(@worst.size, capture => Unevenness {
+    blotch: F64(@worst[capture]),
+    grain: (@squares[capture].sum(of_band => F64(of_band)) / F64(working)).sqrt(),
+  })
+}
+
+simd fn total(values: [F32]) -> F32 {
+  simd512.enable()
+  math.sum(values)
+}
+
+fn working_in_tiles(gaps: [[Gaps; band_rows]], tiles: Size) -> List<F32> {
+  var working = List.filled(gaps.size * lanes / tile_side, F32(tile_side * tile_side))
+  for block, rows in gaps {
+    if not has_gaps(rows) { continue }
+    for x in 0..lanes / tile_side {
+      missing = rows.sum(row => ((row >> (tile_side * x)) & 0b1111).count_ones())
+      working[block * lanes / tile_side + x] -= F32(missing)
+    }
+  }
+
+  working.truncate(tiles)
+  working
 }
 
 simd fn tile_sums(columns: [F32]) -> List<F32> {
+  simd512.enable()
   var tiles = List.filled(columns.size / 4, F32(0))
   for x in 0..tiles.size {
     tiles[x] = (columns[4 * x] + columns[4 * x + 1]) + (columns[4 * x + 2] + columns[4 * x + 3])
@@ -104,17 +158,12 @@ simd fn tile_sums(columns: [F32]) -> List<F32> {
   tiles
 }
 
-// A lone band is paired with itself, which leaves its means as they are.
-fn worst_blotch(bands: [Band], capture: Size) -> F32 {
-  var worst = F32(0)
-  for index in 0..max(bands.size - 1, 1) {
-    worst = max(worst, worst_patch(bands[index], bands[min(index + 1, bands.size - 1)], capture))
-  }
-
-  worst
+fn find_worse(edit worst: [F32], upper: Tiles, lower: Tiles) {
+  for capture, edit blotch in worst { blotch = max(blotch, worst_patch(upper, lower, capture)) }
 }
 
-simd fn worst_patch(upper: Band, lower: Band, capture: Size) -> F32 {
+simd fn worst_patch(upper: Tiles, lower: Tiles, capture: Size) -> F32 {
+  simd512.enable()
   tiles = upper.working.size
   (upper_working, lower_working) = (upper.working[..tiles], lower.working[..tiles])
   (upper_sums, lower_sums) =
@@ -122,13 +171,23 @@ simd fn worst_patch(upper: Band, lower: Band, capture: Size) -> F32 {
 
   // Floats with no sign are in the same order as their bits, and an integer maximum vectorizes.
   var worst = u32(0)
-  for x in 1..tiles {
-    working = upper_working[x - 1] + upper_working[x] + lower_working[x - 1] + lower_working[x]
-    total = upper_sums[x - 1] + upper_sums[x] + lower_sums[x - 1] + lower_sums[x]
+  if upper.is_whole and lower.is_whole {
+    for x in 1..tiles {
+      worst = max(worst, patch_sum(upper_sums, lower_sums, x).abs().bits())
+    }
 
-    // A patch with no working pixel has a total of 0.
-    worst = max(worst, (total / max(working, 1.0)).abs().bits())
+    return F32.from_bits(worst) / F32(4 * tile_side * tile_side)
+  }
+
+  for x in 1..tiles {
+    // A patch with no working pixel has a sum of 0.
+    working = max(patch_sum(upper_working, lower_working, x), 1.0)
+    worst = max(worst, (patch_sum(upper_sums, lower_sums, x) / working).abs().bits())
   }
 
   F32.from_bits(worst)
+}
+
+inline fn patch_sum(upper: [F32], lower: [F32], x: Size) -> F32 {
+  upper[x - 1] + upper[x] + lower[x - 1] + lower[x]
 }

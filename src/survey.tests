@@ -1,10 +1,30 @@
 import random
+import ./panel { Strip }
 import ./panels { panel_of }
 
 // Surveys a panel whose pixels should read 10,000. It's dead wherever they read 0.
 fn survey_of(width: Small, height: Small, reading: fn(Int, Int) -> F64) -> Unevenness {
   panel = panel_of(width, height, [1, 100], (x, y, level) => reading(x, y) * level / 100.0)
-  survey(panel, [100, 10_000], y => measured_row(panel, y))[1]
+  var columns = [ColumnSums.new(width)], all = Survey.new(1)
+  for top in 0..height by 12 {
+    var part = Survey.new(1)
+    panel.each_band(Strip { top, bottom: min(top + 12, height) }, band => {
+      for block, gaps in band.gaps {
+        var brightness = [[F32(0); lanes]; band_rows]
+        for row in 0..band_rows {
+          for k, value in band.block(1, row, u16(block)) { brightness[row][k] = F32(value) }
+        }
+
+        columns[0].set(u16(block), brightness, gaps, Target.of(10_000))
+      }
+
+      part.add(band, columns)
+    })
+
+    all.append(part)
+  }
+
+  all.finish(width * height - panel.dead.count)[0]
 }
 
 type Small = Int where 1 <= it <= 40

@@ -1,0 +1,82 @@
+// A band is four rows of a panel, in every capture. It's small enough to stay in a core's cache,
+// and the vector loops work through it in blocks of 16 columns.
+
+import ./layout { Extent }
+
+pub const band_rows = 4
+pub const lanes = 16
+
+// One row of a block. Each of these fills a vector register, or two with AVX2.
+pub type Floats = [F32; lanes]
+pub type Ints = [i32; lanes]
+
+pub type Block = [Floats; band_rows]
+
+// A bit for each column of a block, which is set where there's a dead pixel or none at all.
+pub type Gaps = u16
+
+// The rows are kept as a 16-bit PGM has them, so that they can be read straight from one.
+pub type Band {
+  pub readonly width: Extent,
+  pub readonly captures: u8,
+  pub readonly top: Size = 0,
+  pub readonly rows: Size = 0,                 // The panel's last band may have fewer than four.
+  pub readonly gaps: List<[Gaps; band_rows]>,  // For each block.
+  bytes: List<u8>,
+}
+
+// A loop may load this many bytes past the end of a row, as long as it ignores them.
+const slack = 64
+
+pub fn Band.new(width: Extent, captures: u8) -> Band {
+  Band {
+    width,
+    captures,
+    gaps: List.filled(width.ceil_div(lanes), [Gaps(0); band_rows]),
+    bytes: List.filled(Int(captures) * band_rows * 2 * width + slack, u8(0)),
+  }
+}
+
+// `read` is given each capture's number, and has to fill in its rows.
+pub fn Band.load<E>(edit self, top: Size, rows: Size, read: fn(Size, edit [u8]) fails E) {
+  require rows <= band_rows
+
+  (@top, @rows) = (top, rows)
+  for capture in 0..Int(@captures) {
+    start = capture * band_rows * 2 * @width
+    read(capture, edit @bytes[start..start + rows * 2 * @width])
+  }
+
+  var whole = [Gaps.max_value(); band_rows]
+  whole[..rows].fill(0)
+  @gaps.fill(whole)
+  past_edge = Gaps.wrap(0x1_0000 - (2 << ((@width - 1) % lanes)))
+  for edit gaps in @gaps[@gaps.size - 1] { gaps |= past_edge }
+}
+
+pub fn Band.leave_out(edit self, x: Size, y: Size) {
+  @gaps[x / lanes][y - @top] |= Gaps(1) << (x % lanes)
+}
+
+pub inline fn Band.block(self, capture: u8, row: Size, block: u16) -> Ints {
+  require row < band_rows
+
+  at = 2 * ((Int(capture) * band_rows + row) * @width + Int(block) * lanes)
+  bytes = @bytes[at..at + 2 * lanes]
+  var readings = [i32(0); lanes]
+  for k in 0..lanes { readings[k] = bytes.load_be16(2 * k) }
+  readings
+}
+
+pub inline fn zero_in_gaps(values: Floats, gaps: Gaps) -> Floats {
+  var kept = [F32(0); lanes]
+  for k in 0..lanes {
+    kept[k] = if (gaps >> k) & 1 == 1 { 0.0 } else { values[k] }
+  }
+
+  kept
+}
+
+pub inline fn has_gaps(gaps: [Gaps; band_rows]) -> Bool {
+  gaps[0] | gaps[1] | gaps[2] | gaps[3] != 0
+}
