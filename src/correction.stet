@@ -21,28 +21,11 @@ pub inline fn Scale.value(self, code: u8) -> u16 {
 
 pub data Header { layout: Layout, gains: Scale, offsets: Scale }
 
-// The gains and offsets of a row of cells, in the units of `drive`.
-pub data TrimRow { gains: List<u16>, offsets: List<u16> } where gains.size == offsets.size
+// A file is passed around in pieces, which follow one another. None cuts the header or a row in
+// two.
+pub fn size_of(file: [List<u8>]) -> Int { file.sum(piece => piece.size) }
 
-// The same, as they're stored.
-pub data CodeRow { gains: List<u8>, offsets: List<u8> } where gains.size == offsets.size
-
-// Returns a whole file. `codes_of` gives the codes for each row of cells.
-pub fn encode(header: Header, codes_of: pure fn(Int) -> CodeRow) -> List<u8> {
-  claim result.size == header.layout.file_size()
-
-  layout = header.layout
-  row_size = layout.row_size()
-  var file = List.filled(layout.file_size(), u8(0))
-  file[..header_size].copy_from(header.encoded())
-  file[header_size..].parallel_chunks(row_size, (start, edit row) => {
-    pack(codes_of(start / row_size), layout.bits, edit row)
-  })
-
-  file
-}
-
-fn Header.encoded(self) -> List<u8> {
+pub fn Header.encoded(self) -> List<u8> {
   var bytes = copy magic.bytes
   for extent in [@layout.width, @layout.height] { bytes.put_le16(u16(extent)) }
   bytes.extend([u8(@layout.cell_shift), u8(@layout.bits)])
@@ -51,48 +34,68 @@ fn Header.encoded(self) -> List<u8> {
 }
 
 // A view of a file's bytes. Only `decode` makes one, so it can't hold anything that wasn't stored.
-pub type Correction { pub readonly header: Header, cells: [u8] }
+pub type Correction { pub readonly header: Header, rows: List<[u8]> }
 
-pub fn decode(file: [u8]) -> Correction? {
-  if file.size < header_size or not file.starts_with(magic) { return none }
+pub fn decode(file: [List<u8>]) -> Correction? {
+  first = try file.first()
+  if first.size < header_size or not first.starts_with(magic) { return none }
   layout = Layout {
-    width: try Extent.of(file.load_le16(4)),
-    height: try Extent.of(file.load_le16(6)),
-    cell_shift: try CellShift.of(file[8]),
-    bits: try Bits.of(file[9]),
+    width: try Extent.of(first.load_le16(4)),
+    height: try Extent.of(first.load_le16(6)),
+    cell_shift: try CellShift.of(first[8]),
+    bits: try Bits.of(first[9]),
   }
 
-  if file.size != layout.file_size() { return none }
-  gains = Scale { low: file.load_le16(10), step: file.load_le16(12) }
-  offsets = Scale { low: file.load_le16(14), step: file.load_le16(16) }
-  Correction { header: Header { layout, gains, offsets }, cells: file[header_size..] }
+  if size_of(file) != layout.file_size() { return none }
+  var rows = List<[u8]>()
+  for k, piece in file {
+    for row in piece[(if k == 0 { header_size } else { 0 })..].chunks(layout.row_size()) {
+      rows.push(row)
+    }
+  }
+
+  if rows.size != layout.rows() { return none }
+  gains = Scale { low: first.load_le16(10), step: first.load_le16(12) }
+  offsets = Scale { low: first.load_le16(14), step: first.load_le16(16) }
+  Correction { header: Header { layout, gains, offsets }, rows }
 }
 
 // Unpacks a row of cells, each of which has its gain's code below its offset's.
 pub fn Correction.read_row(self, index: Size, edit cells: [u16]) {
-  layout = @header.layout
-  size = layout.row_size()
-  unpack(@cells[index * size..(index + 1) * size], layout.bits, edit cells[..layout.columns()])
+  unpack(@rows[index], @header.layout.bits, edit cells[..@header.layout.columns()])
 }
 
 // Four cells take exactly `bits` bytes, so each group of four is one 64-bit store. A store's spare
-// bytes are overwritten by the next, or land in padding.
-simd fn pack(codes: CodeRow, bits: Bits, edit row: [u8]) {
-  count = codes.gains.size
-  groups = count.ceil_div(4)
-  var cells = List.filled(4 * groups, u16(0))
-  for x in 0..count {
-    cells[x] = u16(codes.gains[x]) | (u16(codes.offsets[x]) << bits)
+// bytes are overwritten by the next.
+pub simd fn pack(cells: [u16], bits: Bits, edit row: [u8]) {
+  require row.size == (cells.size * 2 * bits).ceil_div(8)
+
+  if bits == 4 {
+    edit bytes = row[..cells.size]
+    for x, cell in cells { bytes[x] = u8.wrap(cell) }
+    return
   }
 
-  var padded = List.filled(groups * bits + 8, u8(0))
-  for group in 0..groups {
+  if bits == 8 {
+    edit pairs = row[..2 * cells.size]
+    for x, cell in cells { pairs.store_le16(2 * x, cell) }
+    return
+  }
+
+  whole_words = max(row.size - 8, 0) / bits
+  for group in 0..whole_words {
     var word = u64(0)
     for k in 0..4 { word |= u64(cells[4 * group + k]) << (2 * bits * k) }
-    padded.store_le64(group * bits, word)
+    row.store_le64(group * bits, word)
   }
 
-  row.copy_from(padded[..row.size])
+  row[whole_words * bits..].fill(0)
+  for x in 4 * whole_words..cells.size {
+    at = x * 2 * bits
+    for k, edit byte in row[at / 8..].first_items(3) {
+      byte |= u8.wrap((u64(cells[x]) << (at % 8)) >> (8 * k))
+    }
+  }
 }
 
 simd fn unpack(row: [u8], bits: Bits, edit cells: [u16]) {

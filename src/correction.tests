@@ -1,5 +1,7 @@
 import random
+import ./codes { CodeRow, encode }
 import ./plain_panel
+import ./trims { TrimRow }
 
 // Returns the values that a row of cells stands for.
 fn stored_row(stored: Correction, index: Size) -> TrimRow {
@@ -27,7 +29,7 @@ test "the format, worked by hand" {
   expect file[..18] == concat(["DMR1", [3, 0, 1, 0, 0, 5, 0, 0x3f, 16, 0, 0, 0xff, 9, 0]])
   expect file[18..] == [0b111_00001, 0b0_00000_11, 0b1111_0001, 0b00_00000_1]
 
-  stored = decode(file) else panic("it's a whole file")
+  stored = decode([file]) else panic("it's a whole file")
   expect stored_row(stored, 0)
     == TrimRow { gains: [0x3f10, 0x3f00, 0x40f0], offsets: [0xffff, 0xff12, 0xff00] }
 }
@@ -45,19 +47,19 @@ test "any codes are read back, by the fast reader and the plain one" (
 ) {
   layout = Layout { width, height, cell_shift, bits }
   var rng = random.new(seed)
-  codes = List.filled_by(layout.rows(), _ => CodeRow {
+  chosen = List.filled_by(layout.rows(), _ => CodeRow {
     gains: List.filled_by(layout.columns(), _ => u8(rng.below(1 << bits))),
     offsets: List.filled_by(layout.columns(), _ => u8(rng.below(1 << bits))),
   })
 
   header = Header { layout, gains, offsets }
-  file = encode(header, index => codes[index])
-  stored = decode(file) else panic("it's a whole file")
+  file = encode(header, index => chosen[index])
+  stored = decode([file]) else panic("it's a whole file")
   expect stored.header == header
   for index in [0, layout.rows() / 2, layout.rows() - 1] {
     row = stored_row(stored, index)
-    expect row.gains == codes[index].gains.map(code => gains.value(code))
-    expect row.offsets == codes[index].offsets.map(code => offsets.value(code))
+    expect row.gains == chosen[index].gains.map(code => gains.value(code))
+    expect row.offsets == chosen[index].offsets.map(code => offsets.value(code))
     for column, gain in row.gains {
       expect plain_panel.stored_trim(file, column << cell_shift, index << cell_shift)
         == (Int(gain), Int(row.offsets[column]))
@@ -67,11 +69,18 @@ test "any codes are read back, by the fast reader and the plain one" (
 
 test "a file of the wrong size, or with an impossible header, is refused" {
   file = small_file()
-  for size in 0..file.size { expect decode(file[..size]) is none }
-  expect decode(file + [0]) is none
+  for size in 0..file.size { expect decode([file[..size].list()]) is none }
+  expect decode([file + [0]]) is none
   for (at, byte) in [(0, 0), (4, 0), (6, 0), (8, 7), (9, 3), (9, 9)] {
     var damaged = copy file
     damaged[at] = u8(byte)
-    expect decode(damaged) is none
+    expect decode([damaged]) is none
+  }
+}
+
+test "a file may be cut between rows, and nowhere else" {
+  file = small_file()
+  for at in 0..file.size {
+    expect (decode([file[..at].list(), file[at..].list()]) is not none) == (at == header_size)
   }
 }

@@ -25,9 +25,8 @@ fn usual_rise(darkest: Image, brightest: Image) -> u16 {
   width = brightest.width
   rises = histogram.of_rows(brightest.height, (edit counts, y) => {
     from = darkest.readings[y * width..(y + 1) * width]
-    for x, reading in brightest.readings[y * width..(y + 1) * width] {
-      counts.add(reading.saturating_sub(from[x]))
-    }
+    to = brightest.readings[y * width..(y + 1) * width]
+    counts.add_all(List.filled_by(width, x => to[x].saturating_sub(from[x])))
   })
 
   rises.median_by(bin => bin.count * bin.value) else panic("an image has at least one pixel")

@@ -13,9 +13,9 @@ import ./survey { ColumnSums, Survey, Unevenness }
 
 pub data NoRoom { needed: Size }
 
-// Returns the file of the finest correction that fits the budget.
-pub fn correct(panel: Panel, response: Response, budget: Int) -> List<u8> {
-  claim if succeeds { result.size <= budget }
+// Returns the file of the finest correction that fits the budget, in pieces.
+pub fn correct(panel: Panel, response: Response, budget: Int) -> List<List<u8>> {
+  tested claim if succeeds { correction.size_of(result) <= budget }
   claim fails == (layout.finest(panel.width, panel.height, budget) is none)
 
   chosen = layout.finest(panel.width, panel.height, budget)
@@ -30,7 +30,7 @@ pub fn correct(panel: Panel, response: Response, budget: Int) -> List<u8> {
 // The scores are in the order of the panel's captures. A panel with no grade is rejected.
 pub data Assessment { layout: Layout, before: List<Score>, after: List<Score>, grade: Pass? }
 
-pub fn assess(panel: Panel, response: Response, file: [u8]) -> Assessment {
+pub fn assess(panel: Panel, response: Response, file: [List<u8>]) -> Assessment {
   claim result.grade == grade.grade(result.after, panel.dead.is_dead.count(is_dead => is_dead))
 
   stored = correction.decode(file) else panic("the file is one that `correct` made")

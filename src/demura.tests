@@ -34,10 +34,11 @@ test "the grain that's reported is what the real panel would show with the store
   panel = panel_of(48, 32, levels, cloudy)
   response = Response.of(panel)
   file = correct(panel, response, each(4000, 1554, 800, 300, 19))
+  whole = file.flatten()
   for capture, score in assess(panel, response, file).after {
     var squares = 0.0
     for i in 0..48 * 32 {
-      driven = plain_panel.stored_drive(file, i % 48, i / 48, levels[capture])
+      driven = plain_panel.stored_drive(whole, i % 48, i / 48, levels[capture])
       squares += (cloudy(i % 48, i / 48, driven) / F64(response.typical[capture]) - 1.0).powi(2)
     }
 
@@ -49,7 +50,7 @@ test "the grade follows the file, and not the fit" {
   panel = panel_of(48, 32, levels, cloudy)
   response = Response.of(panel)
   var file = correct(panel, response, 4000)
-  file[18..].fill(0)
+  for edit piece in file[1..] { piece.fill(0) }
   expect assess(panel, response, file).grade is none
 }
 
@@ -58,8 +59,9 @@ test "an even panel is left exactly alone, and its dead pixel still counts" {
     panel_of(9, 9, levels, (x, y, level) => if (x, y) == (4, 4) { 0.0 } else { square_law(level) })
   response = Response.of(panel)
   file = correct(panel, response, each(19, 60, 1000))
+  whole = file.flatten()
   for level in 0..256 {
-    expect plain_panel.stored_drive(file, 8, 8, level) == F64(level)
+    expect plain_panel.stored_drive(whole, 8, 8, level) == F64(level)
   }
 
   assessment = assess(panel, response, file)
@@ -93,7 +95,7 @@ test "no readings make it panic or overrun its budget" (
 
   response = Response.of(panel) catch _ { return }
   file = correct(panel, response, Int(budget) + 18 + pixels.size.ceil_div(64))
-  expect file.size <= Int(budget) + 18 + pixels.size.ceil_div(64)
+  expect file.flatten().size <= Int(budget) + 18 + pixels.size.ceil_div(64)
   expect assess(panel, response, file).after.size == 2
 }
 
@@ -118,16 +120,17 @@ fn compare_with_plain(width: Extent, height: Extent, cell_shift: CellShift, bits
 
   file = correct(panel, response, Layout { width, height, cell_shift, bits }.file_size())
   assessment = assess(panel, response, file)
-  expect file == expected.file(assessment.layout.cell_shift, assessment.layout.bits)
+  expect file.flatten() == expected.file(assessment.layout.cell_shift, assessment.layout.bits)
   expect assessment.before == scores_of(expected.before())
-  expect assessment.after == scores_of(expected.after(file))
+  expect assessment.after == scores_of(expected.after(file.flatten()))
 
   // Rounding could hide a small slip.
   stored = correction.decode(file) else panic("it's a whole file")
   Surveys { before, after } = survey_panel(panel, response, stored)
   working = width * height - panel.dead.count
   expect before.finish(working).map(seen => (seen.blotch, seen.grain)) == expected.before()
-  expect after.finish(working).map(seen => (seen.blotch, seen.grain)) == expected.after(file)
+  expect after.finish(working).map(seen => (seen.blotch, seen.grain))
+    == expected.after(file.flatten())
 }
 
 fn scores_of(figures: [(F64, F64)]) -> List<Score> {

@@ -3,34 +3,53 @@
 // A pixel's apparent level is close to `slope * level + intercept`. That line is fitted to the
 // captures, averaged over a cell's working pixels, and inverted.
 
-import parallel
-import ./correction { TrimRow }
+import cpu/simd
+import cpu/simd512
+import ./band { Band, band_rows, lanes, zero_in_gaps }
 import ./drive { offset_steps, unit_gain, zero_offset }
+import ./histogram { Histogram }
 import ./layout { Layout }
-import ./lookup { look_up }
-import ./panel { Level, Panel }
+import ./lookup { gather, table_size }
+import ./panel { Level, Panel, Strip, strip_rows }
 import ./response { Response }
+import ./trims { TrimRow, TrimStrip }
 
-// Returns a row of trims for each row of cells.
-pub fn ideal_trims(panel: Panel, response: Response, layout: Layout) -> List<TrimRow> {
+// The trims from the top down, and a count of their gains.
+pub data Fitted { strips: List<TrimStrip>, gains: Histogram }
+
+pub fn ideal_trims(panel: Panel, response: Response, layout: Layout) -> Fitted {
   require layout.width == panel.width, layout.height == panel.height
 
+  panel.fold_strips(
+    max(strip_rows, layout.cell_side()),
+    Fitted { strips: [], gains: Histogram.new() },
+    strip => fit_strip(panel, response, layout, strip),
+    (edit all, take below) => {
+      all.gains.merge(below.gains)
+      all.strips.append(take below.strips)
+    },
+  )
+}
+
+fn fit_strip(panel: Panel, response: Response, layout: Layout, strip: Strip) -> Fitted {
   weights = capture_weights(panel.levels())
   side = layout.cell_side()
-  parallel.filled_by(layout.rows(), row => {
-    var sums = LineSums.new(layout.columns() * side)
-    for y in row * side..min((row + 1) * side, panel.height) {
-      is_dead = panel.dead_in_row(y)
-      sums.count_working(is_dead)
-      for capture, weight in weights {
-        apparent = look_up(response.apparent_level, panel.readings_in_row(capture, y))
-        sums.add(apparent, is_dead, weight)
+  var sums = LineSums.new(panel.width.round_up(max(side, lanes)))
+  var trims = TrimRow.new(layout.columns()), gains = Histogram.new()
+  var fitted = TrimStrip.new(layout.columns(), (strip.bottom - strip.top).ceil_div(side))
+  panel.each_band(strip, band => {
+    for row in 0..band.rows {
+      y = band.top + row
+      sums.add(band, row, response.apparent_level, weights, starts_cell: y % side == 0)
+      if (y + 1) % side == 0 or y + 1 == panel.height {
+        sums.invert_cells(side, edit trims)
+        gains.add_all(trims.gains)
+        fitted.push(trims)
       }
     }
-
-    for _ in 0..layout.cell_shift { sums = sums.halved() }
-    sums.inverted()
   })
+
+  Fitted { strips: [fitted], gains }
 }
 
 // How much one capture's apparent level adds to a pixel's slope and intercept.
@@ -64,22 +83,46 @@ fn LineSums.new(columns: Size) -> LineSums {
   LineSums { slopes: zeros, intercepts: zeros, working: zeros }
 }
 
-simd fn LineSums.count_working(edit self, is_dead: [Bool]) {
-  require is_dead.size <= @working.size
+// Adds one row of a band, which replaces the totals if it's the first in its cells.
+simd fn LineSums.add(
+  edit self,
+  band: Band,
+  row: Size,
+  apparent_level: [F32],
+  weights: [Weight],
+  starts_cell: Bool,
+) {
+  require row < band_rows, apparent_level.size == table_size, weights.size == band.captures
+  require band.gaps.size * lanes <= @slopes.size
 
-  for x, dead in is_dead {
-    @working[x] += if dead { 0.0 } else { 1.0 }
+  simd.enable_gathers()
+  simd512.enable()
+  for block, gaps in band.gaps {
+    at = block * lanes
+    var slope = [F32(0); lanes], intercept = [F32(0); lanes], working = [F32(0); lanes]
+    if not starts_cell {
+      for k in 0..lanes { slope[k] = @slopes[at + k] }
+      for k in 0..lanes { intercept[k] = @intercepts[at + k] }
+      for k in 0..lanes { working[k] = @working[at + k] }
+    }
+
+    missing = gaps[row]
+    for capture, weight in weights {
+      var apparent = gather(apparent_level, band.block(u8(capture), row, u16(block)))
+      if missing != 0 { apparent = zero_in_gaps(apparent, missing) }
+      for k in 0..lanes { slope[k] += weight.slope * apparent[k] }
+      for k in 0..lanes { intercept[k] += weight.intercept * apparent[k] }
+    }
+
+    counted = zero_in_gaps([F32(1); lanes], missing)
+    for k in 0..lanes { @slopes[at + k] = slope[k] }
+    for k in 0..lanes { @intercepts[at + k] = intercept[k] }
+    for k in 0..lanes { @working[at + k] = working[k] + counted[k] }
   }
 }
 
-simd fn LineSums.add(edit self, apparent: [F32], is_dead: [Bool], weight: Weight) {
-  require is_dead.size == apparent.size, apparent.size <= @slopes.size
-
-  for x, level in apparent {
-    counted = if is_dead[x] { 0.0 } else { level }
-    @slopes[x] += weight.slope * counted
-    @intercepts[x] += weight.intercept * counted
-  }
+fn LineSums.invert_cells(self, side: Size, edit trims: TrimRow) {
+  if side == 1 { @invert(edit trims) } else { @halved().invert_cells(side / 2, edit trims) }
 }
 
 fn LineSums.halved(self) -> LineSums {
@@ -91,6 +134,7 @@ fn LineSums.halved(self) -> LineSums {
 }
 
 simd fn pair_sums(values: [F32]) -> List<F32> {
+  simd512.enable()
   var sums = List.filled(values.size / 2, F32(0))
   for x in 0..sums.size { sums[x] = values[2 * x] + values[2 * x + 1] }
   sums
@@ -98,17 +142,19 @@ simd fn pair_sums(values: [F32]) -> List<F32> {
 
 // A cell that needs more than a trim can hold gets the most that it can, and the grade shows the
 // rest. A cell with no working pixel is left alone.
-simd fn LineSums.inverted(self) -> TrimRow {
-  var gains = List.filled(@slopes.size, u16(0)), offsets = List.filled(@slopes.size, u16(0))
-  for x, working in @working {
-    scale = 1.0 / max(@slopes[x], 0.25 * working)
-    gain = if working > 0.0 { working * scale } else { 1.0 }
-    offset = if working > 0.0 { -@intercepts[x] * scale } else { 0.0 }
-    gains[x] = nearest_u16(gain * F32(unit_gain))
-    offsets[x] = nearest_u16(offset * F32(offset_steps) + F32(zero_offset))
-  }
+simd fn LineSums.invert(self, edit trims: TrimRow) {
+  require trims.gains.size <= @working.size
 
-  TrimRow { gains, offsets }
+  simd512.enable()
+  for x in 0..trims.gains.size {
+    working = @working[x]
+    (slope, least) = (@slopes[x], 0.25 * working)
+    scale = 1.0 / (if slope > least { slope } else { least })
+    gain = if working > 0.0 { working * scale } else { 1.0 }
+    offset = if working > 0.0 { @intercepts[x] * scale } else { 0.0 }
+    trims.gains[x] = nearest_u16(gain * F32(unit_gain))
+    trims.offsets[x] = nearest_u16(offset.mul_add(-F32(offset_steps), F32(zero_offset)))
+  }
 }
 
 pub inline fn nearest_u16(value: F32) -> u16 { u16((value + 0.5).to_int_clamped(0, 65_535)) }

@@ -3,7 +3,12 @@ import ./panels { panel_of, square_law }
 
 fn trims_of(panel: Panel, cell_shift: CellShift) -> List<TrimRow> {
   layout = Layout { width: panel.width, height: panel.height, cell_shift, bits: 8 }
-  ideal_trims(panel, Response.of(panel), layout)
+  var rows = List<TrimRow>()
+  for strip in ideal_trims(panel, Response.of(panel), layout).strips {
+    strip.each_row((edit row) => rows.push(row))
+  }
+
+  rows
 }
 
 test "a pixel's gain and offset undo its own" {
@@ -62,7 +67,7 @@ test "the fit matches plain least squares" (
   })
 
   response = Response.of(panel)
-  for row, trims in ideal_trims(panel, response, Layout { width, height, cell_shift, bits: 8 }) {
+  for row, trims in trims_of(panel, cell_shift) {
     for column in [0, trims.gains.size - 1] {
       (gain, offset) = plain_trim(panel, response, column, row, 1 << cell_shift)
       expect F64(trims.gains[column]).is_near(gain * 16_384.0, 0.6)

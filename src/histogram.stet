@@ -1,22 +1,63 @@
 // Counts 16-bit values, which gives a whole panel's medians without sorting it.
 
 import parallel
+import cpu/simd512
 
-// A u32 holds any count, since the largest panel has fewer than 2^32 pixels.
-pub type Histogram { counts: List<u32> } where counts.size == 65_536
+// The counts start at `low`, and reach only as far as the values have needed. So a histogram is
+// cheap to make and to merge. A u32 holds any count, since a panel has fewer than 2^32 pixels.
+pub type Histogram { low: u16 = 0, counts: List<u32> = [] }
 
-pub fn Histogram.new() -> Histogram { Histogram { counts: List.filled(65_536, u32(0)) } }
+pub fn Histogram.new() -> Histogram { Histogram {} }
 
-pub inline fn Histogram.add(edit self, value: u16) { @counts[value] += 1 }
+pub fn Histogram.add_all(edit self, values: [u16]) {
+  if values.is_empty() { return }
+  (least, most) = range_of(values)
+  @cover(least, most)
+  count_into(edit @counts, @low, values)
+}
+
+pub fn Histogram.merge(edit self, other: Histogram) {
+  if other.counts.is_empty() { return }
+  @cover(other.low, u16(other.low + other.counts.size - 1))
+  add_counts(edit @counts[other.low - @low..][..other.counts.size], other.counts)
+}
+
+// A range that has to grow gets a margin, so that it seldom has to again.
+fn Histogram.cover(edit self, least: u16, most: u16) {
+  margin = (most - least) / 8
+  if @counts.is_empty() { @low = least.saturating_sub(margin) }
+  if least < @low {
+    added = @low - least.saturating_sub(margin)
+    @counts = List.filled(added, u32(0)) + @counts
+    @low -= added
+  }
+
+  if most - @low >= @counts.size {
+    @counts.grow_to(Int(most.saturating_add(margin) - @low) + 1, 0)
+  }
+}
+
+// Returns the least value and the greatest.
+pub simd fn range_of(values: [u16]) -> (u16, u16) {
+  simd512.enable()
+  var least = u16.max_value(), most = u16(0)
+  for value in values { (least, most) = (min(least, value), max(most, value)) }
+  (least, most)
+}
+
+fn count_into(edit counts: [u32], low: u16, values: [u16]) {
+  for value in values { counts[Int(value) - low] += 1 }
+}
+
+simd fn add_counts(edit counts: [u32], more: [u32]) {
+  require counts.size == more.size
+
+  for k, count in more { counts[k] += count }
+}
 
 // Calls `add_row` for each row, on all cores.
 pub fn of_rows(rows: Size, add_row: pure fn(edit Histogram, Int)) -> Histogram {
-  parts = min(1 + rows / 128, 8)
-  parallel.fold(rows, parts, Histogram.new(), add_row, (edit all, take part) => all.merge(part))
-}
-
-simd fn Histogram.merge(edit self, other: Histogram) {
-  for value in 0..65_536 { @counts[value] += other.counts[value] }
+  parallel.fold(rows, 32, Histogram.new(), add_row, (edit all, take part) => all.merge(part))
 }
 
 pub data Bin { value: u16, count: Int }
@@ -24,8 +65,8 @@ pub data Bin { value: u16, count: Int }
 // The values that occurred, in order.
 pub fn Histogram.bins(self) -> List<Bin> {
   var bins = List<Bin>()
-  for value, count in @counts {
-    if count > 0 { bins.push(Bin { value: u16(value), count }) }
+  for k, count in @counts {
+    if count > 0 { bins.push(Bin { value: u16(@low + k), count }) }
   }
 
   bins

@@ -1,9 +1,19 @@
 test "the median is the middle of the sorted values" (values: List<u16>) {
-  counted = of_rows(values.size, (edit counts, row) => counts.add(values[row]))
+  counted = of_rows(values.size, (edit counts, row) => counts.add_all([values[row]]))
   expect counted.median() == values.sorted().get((values.size + 1) / 2 - 1)
 }
 
 test "rows that are shared between cores are each counted once" {
-  counted = of_rows(1000, (edit counts, row) => counts.add(if row % 4 == 0 { 65_535 } else { 0 }))
+  counted =
+    of_rows(1000, (edit counts, row) => counts.add_all([if row % 4 == 0 { 65_535 } else { 0 }]))
   expect counted.bins() == [Bin { value: 0, count: 750 }, Bin { value: 65_535, count: 250 }]
+}
+
+test "the range grows in both directions, and keeps its counts" (rows: List<List<u16>>) {
+  var counted = Histogram.new()
+  for row in rows { counted.add_all(row) }
+  expect counted.bins() == rows.flatten()
+    .sorted()
+    .chunks_by(value => value)
+    .map(run => Bin { value: run[0], count: run.size })
 }

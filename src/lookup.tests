@@ -1,7 +1,6 @@
-test "rows of every length are looked up, to both ends of the table" {
+test "a row is looked up, to both ends of the table" {
   table = List.filled_by(table_size, index => F32(index) / 2.0)
-  for size in 0..=25 {
-    indexes = List.filled_by(size, x => u16(x * 13_107 % 65_536))
-    expect look_up(table, indexes) == indexes.map(index => F32(index) / 2.0)
-  }
+  var indexes = [i32(0); lanes]
+  for k in 0..lanes { indexes[k] = i32(k * 13_107 % 65_536) }
+  expect gather(table, indexes).list() == indexes.map(index => F32(index) / 2.0)
 }

@@ -4,6 +4,7 @@ import cli
 import cores
 import io
 import system
+import ./correction
 import ./demura
 import ./grade
 import ./layout { Extent }
@@ -82,11 +83,11 @@ fn read_panel(files: [(Level, cli.File)], out: Path) -> Panel {
 
 fn correct(panel: Panel, budget: Int, out: Path) -> u8 {
   // What's saved fits the budget, and is the very file that was graded.
-  claim before io.save(_, saved) {
-    saved.size <= budget and demura.assess(file: saved) returned _
+  tested claim before save(_, saved) {
+    correction.size_of(saved) <= budget and demura.assess(file: saved) returned _
   }
 
-  claim never uses files except [io.save]
+  claim never uses files except [save]
 
   // This comes first, so that dead pixels are counted even if nothing can be corrected.
   Console.print(report.of_panel(panel))
@@ -100,9 +101,19 @@ fn correct(panel: Panel, budget: Int, out: Path) -> u8 {
 
   file = demura.correct(panel, response, budget)
   assessment = demura.assess(panel, response, file)
-  io.save(out, file)
+  save(out, file)
   Console.print(report.of_correction(panel, response, assessment, budget))
   if assessment.grade is none { rejected } else { passed }
+}
+
+fn save(out: Path, file: [List<u8>]) {
+  // A device, such as /dev/stdout, can only be given the file whole.
+  io.save_with(
+    out,
+    add => for piece in file { add(piece) },
+  ) catch io.Error { reason: :invalid, .. } {
+    io.save(out, file.flatten())
+  }
 }
 
 fn save_sample(width: Extent, height: Extent, folder: Path) {

@@ -1,5 +1,5 @@
 import random
-import ./correction { CodeRow }
+import ./codes { CodeRow }
 import ./layout { Bits, CellShift, Layout }
 import ./panel { Panel, Strip }
 import ./panels { panel_of, square_law }
@@ -7,7 +7,7 @@ import ./plain_panel
 
 // Returns a row of pixels for each level. The band's other rows are left out of its sums.
 fn predicted(panel: Panel, file: [u8], y: Size) -> List<List<F32>> {
-  stored = correction.decode(file) else panic("it's a whole file")
+  stored = correction.decode([file.list()]) else panic("it's a whole file")
   response = Response.of(panel)
   var predictor = Predictor.new(panel.levels(), response.typical, stored.header)
   var before = List.filled(response.typical.size, ColumnSums.new(panel.width)), after = copy before
@@ -47,7 +47,7 @@ test "a pixel that stops responding isn't expected to follow its drive" {
     offsets: Scale { low: 32_768 + 2560, step: 1 },
   }
 
-  rows = predicted(panel, correction.encode(header, _ => CodeRow { gains: [0], offsets: [0] }), 0)
+  rows = predicted(panel, codes.encode(header, _ => CodeRow { gains: [0], offsets: [0] }), 0)
   expect rows.map(row => row.map(brightness => brightness.sqrt().round()))
     == [[30.0, 30.0, 30.0], [110.0, 110.0, 102.0], [210.0, 210.0, 122.0]]
 }
@@ -73,7 +73,7 @@ test "the prediction matches a plain one, for any stored correction" (
   layout = Layout { width, height, cell_shift, bits }
   step = u16(24_000 >> bits)
   header = Header { layout, gains: Scale { low: 4000, step }, offsets: Scale { low: 20_000, step } }
-  file = correction.encode(header, row => {
+  file = codes.encode(header, row => {
     var rng = random.new(seed +% u64(row))
     CodeRow {
       gains: List.filled_by(layout.columns(), _ => u8(rng.below(1 << bits))),

@@ -63,8 +63,11 @@ pub fn Response.of(panel: Panel) -> Response {
 fn typical_reading(panel: Panel, capture: Size) -> u16? {
   readings = histogram.of_rows(panel.height, (edit counts, y) => {
     is_dead = panel.dead_in_row(y)
-    for x, reading in panel.readings_in_row(capture, y) {
-      if not is_dead[x] { counts.add(reading) }
+    all = panel.readings_in_row(capture, y)
+    if not is_dead.has(true) {
+      counts.add_all(all)
+    } else {
+      counts.add_all(List.filled_by(all.size, x => x).filter(x => not is_dead[x]).map(x => all[x]))
     }
   })
 

@@ -1,35 +1,56 @@
 // Rounds ideal trims into a few bits each.
 
-import ./correction { CodeRow, Header, Scale, TrimRow }
+import parallel
+import cpu/simd512
+import ./correction { Header, Scale }
 import ./drive { offset_steps, unit_gain }
-import ./fit
-import ./histogram { Bin }
+import ./fit { Fitted }
+import ./histogram { Bin, Histogram }
 import ./layout { Bits, Layout }
+import ./trims { TrimRow, TrimStrip }
 
-// Returns the correction's file. `pivot` is from `fit.pivot_level`.
-pub fn to_file(take trims: List<TrimRow>, layout: Layout, pivot: F32) -> List<u8> {
-  claim result.size == layout.file_size()
+// Returns the correction's file, in pieces. `pivot` is from `fit.pivot_level`.
+pub fn to_file(take fitted: Fitted, layout: Layout, pivot: F32) -> List<List<u8>> {
+  require fitted.strips.sum(strip => strip.rows) == layout.rows()
+
+  tested claim correction.size_of(result) == layout.file_size()
 
   bits = layout.bits
-  gains = best_scale(trims.size, bits, row => trims[row].gains)
+  gains = best_scale(fitted.gains, bits)
 
   // The offsets are rounded second, so that they can make up for the rounding of the gains.
-  trims.parallel_each((_, edit row) => make_up_for_gains(edit row, gains, bits, pivot))
-  offsets = best_scale(trims.size, bits, row => trims[row].offsets)
+  wanted = histogram.of_rows(fitted.strips.size, (edit counts, strip) => {
+    fitted.strips[strip].each_row((edit row) => {
+      round_gains(edit row, gains, bits, pivot)
+      counts.add_all(row.offsets)
+    })
+  })
 
-  correction.encode(Header { layout, gains, offsets }, row => CodeRow {
-    gains: nearest_codes(trims[row].gains, gains, bits),
-    offsets: nearest_codes(trims[row].offsets, offsets, bits),
+  header = Header { layout, gains, offsets: best_scale(wanted, bits) }
+  var file = List.filled(fitted.strips.size, List<u8>())
+  edit strips = fitted.strips[..]
+  parallel.each_index(file.size, k => {
+    strip = replace(edit strips[k], TrimStrip.new(layout.columns(), 0))
+    file[k] = encode_strip(strip, header, pivot)
+  })
+
+  file.insert(0, header.encoded())
+  file
+}
+
+fn encode_strip(take strip: TrimStrip, header: Header, pivot: F32) -> List<u8> {
+  bits = header.layout.bits
+  var cells = List.filled(header.layout.columns(), u16(0))
+  strip.rewrite(header.layout.row_size(), (edit row, edit packed) => {
+    round_gains(edit row, header.gains, bits, pivot)
+    round_offsets(row, header.offsets, bits, edit cells)
+    correction.pack(cells, bits, edit packed)
   })
 }
 
 // A scale that reaches one odd pixel would be coarse for all the others, so this also tries leaving
 // out the 1, 2, 4… most extreme values at each end.
-fn best_scale(rows: Size, bits: Bits, values_in: pure fn(Int) -> [u16]) -> Scale {
-  counted = histogram.of_rows(rows, (edit counts, row) => {
-    for value in values_in(row) { counts.add(value) }
-  })
-
+fn best_scale(counted: Histogram, bits: Bits) -> Scale {
   bins = counted.bins()
   descending = bins.reversed()
   total = bins.sum(bin => bin.count)
@@ -69,21 +90,33 @@ fn harm(scale: Scale, bins: [Bin], bits: Bits) -> F64 {
 
 inline fn largest_code(bits: Bits) -> Int { (1 << bits) - 1 }
 
+// A half rounds up. The quarter keeps each value that far from a boundary between codes, which is
+// far more than is lost by multiplying in place of dividing.
 inline fn nearest_code(value: u16, scale: Scale, bits: Bits) -> u8 {
-  steps = (F32(value) - F32(scale.low)) / F32(scale.step)
-  u8(min(steps + 0.5, F32(largest_code(bits))).to_int_clamped(0, 255))
+  per_step = 1.0 / F32(scale.step)
+  at_zero = (0.5 * F32(scale.step) + 0.25 - F32(scale.low)) * per_step
+  (steps, most) = (F32(value).mul_add(per_step, at_zero), F32(largest_code(bits)))
+  u8((if steps < most { steps } else { most }).to_int_clamped(0, 255))
 }
 
-simd fn nearest_codes(values: [u16], scale: Scale, bits: Bits) -> List<u8> {
-  var codes = List.filled(values.size, u8(0))
-  for x, value in values { codes[x] = nearest_code(value, scale, bits) }
-  codes
-}
-
-simd fn make_up_for_gains(edit row: TrimRow, scale: Scale, bits: Bits, pivot: F32) {
+// Replaces each gain with its code, and moves its offset to make up for the difference.
+simd fn round_gains(edit row: TrimRow, scale: Scale, bits: Bits, pivot: F32) {
+  simd512.enable()
   offset_per_gain = pivot * F32(offset_steps) / F32(unit_gain)
   for x in 0..row.gains.size {
-    lost = F32(row.gains[x]) - F32(scale.value(nearest_code(row.gains[x], scale, bits)))
+    code = nearest_code(row.gains[x], scale, bits)
+    lost = F32(i32(row.gains[x]) - i32(scale.value(code)))
+    row.gains[x] = code
     row.offsets[x] = fit.nearest_u16(F32(row.offsets[x]) + lost * offset_per_gain)
+  }
+}
+
+// Joins each offset's code to its gain's, which `round_gains` left in the row.
+simd fn round_offsets(row: TrimRow, scale: Scale, bits: Bits, edit cells: [u16]) {
+  require cells.size == row.offsets.size
+
+  simd512.enable()
+  for x, offset in row.offsets {
+    cells[x] = row.gains[x] | (u16(nearest_code(offset, scale, bits)) << bits)
   }
 }

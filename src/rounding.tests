@@ -1,9 +1,17 @@
 import ./plain_panel
 
+fn counted(values: [u16]) -> Histogram {
+  var counts = Histogram.new()
+  counts.add_all(values)
+  counts
+}
+
 // Returns what's read back after one row of trims is rounded and stored.
 fn stored(gains: List<u16>, offsets: List<u16>, bits: Bits, pivot: F32 = 0.0) -> TrimRow {
   layout = Layout { width: gains.size, height: 1, cell_shift: 0, bits }
-  file = to_file([TrimRow { gains, offsets }], layout, pivot)
+  var strip = TrimStrip.new(gains.size, 1)
+  strip.push(TrimRow { gains, offsets })
+  file = to_file(Fitted { strips: [strip], gains: counted(gains) }, layout, pivot).flatten()
   trims = List.filled_by(gains.size, x => plain_panel.stored_trim(file, x, 0))
   TrimRow { gains: trims.map(trim => u16(trim.0)), offsets: trims.map(trim => u16(trim.1)) }
 }
@@ -29,7 +37,7 @@ test "values that fit a scale are stored exactly" (bits: Bits) {
 fn scale_with_odd_cells(count: Size) -> Scale {
   cloud = List.filled_by(1600, i => u16(16_000 + i % 16 * 100))
   odd = List.filled(count, u16(19_000))
-  best_scale(161, 4, row => if row < 160 { cloud[..] } else { odd[..] })
+  best_scale(counted(cloud.repeat(160) + odd), 4)
 }
 
 test "one odd cell doesn't coarsen the rest, but a small blotch is still corrected" {
@@ -42,4 +50,13 @@ test "an offset makes up for its gain's rounding" {
   gains = List.filled_by(1600, i => u16(16_000 + i % 16 * 200)) + [16_064]
   row = stored(gains, List.filled(gains.size, u16(32_768)), 4, 16.0)
   expect (row.gains[1600], row.offsets[1600]) == (16_000, 32_784)
+}
+
+test "a code changes exactly halfway between two steps" (low: u16, span: u16, bits: Bits) {
+  scale = spanning(low, low.saturating_add(span), bits)
+  for code in 1..=largest_code(bits) {
+    halfway = u16.of(low + code * scale.step - scale.step / 2) else break
+    expect nearest_code(halfway, scale, bits) == code
+    expect nearest_code(halfway - 1, scale, bits) == code - 1
+  }
 }
