@@ -58,6 +58,10 @@ pub fn Band.leave_out(edit self, x: Size, y: Size) {
   @gaps[x / lanes][y - @top] |= Gaps(1) << (x % lanes)
 }
 
+pub fn Band.row(self, capture: Size, row: Size) -> [u8] {
+  @bytes.chunk(capture * band_rows + row, 2 * @width)
+}
+
 pub inline fn Band.block(self, capture: u8, row: Size, block: u16) -> Ints {
   require row < band_rows
 

@@ -1,11 +1,12 @@
 // The two halves of the job. They share nothing about the correction but its file, so the grade
 // can only be based on what's stored.
 
+import ./captures { Strip, strip_rows }
 import ./correction { Correction }
 import ./fit
 import ./grade { Pass, Score }
 import ./layout { Layout }
-import ./panel { Panel, Strip, strip_rows }
+import ./panel { Panel }
 import ./predict { Predictor }
 import ./response { Response }
 import ./rounding
@@ -31,17 +32,17 @@ pub fn correct(panel: Panel, response: Response, budget: Int) -> List<List<u8>> 
 pub data Assessment { layout: Layout, before: List<Score>, after: List<Score>, grade: Pass? }
 
 pub fn assess(panel: Panel, response: Response, file: [List<u8>]) -> Assessment {
-  claim result.grade == grade.grade(result.after, panel.dead.is_dead.count(is_dead => is_dead))
+  claim result.grade == grade.grade(result.after, panel.dead.places.size)
 
   stored = correction.decode(file) else panic("the file is one that `correct` made")
   Surveys { before, after } = survey_panel(panel, response, stored)
-  working = panel.width * panel.height - panel.dead.count
+  working = panel.width * panel.height - panel.dead.count()
   scores = after.finish(working).map(seen => score(seen))
   Assessment {
     layout: stored.header.layout,
     before: before.finish(working).map(seen => score(seen)),
     after: scores,
-    grade: grade.grade(scores, panel.dead.count),
+    grade: grade.grade(scores, panel.dead.count()),
   }
 }
 
@@ -50,7 +51,7 @@ data Surveys { before: Survey, after: Survey }
 
 fn survey_panel(panel: Panel, response: Response, stored: Correction) -> Surveys {
   empty = Survey.new(response.typical.size)
-  panel.fold_strips(
+  panel.captures.fold_strips(
     strip_rows,
     Surveys { before: empty, after: empty },
     strip => survey_strip(panel, response, stored, strip),

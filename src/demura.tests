@@ -1,6 +1,6 @@
+import ./captures { Level }
 import ./layout { Bits, CellShift, Extent }
-import ./panel { Level }
-import ./panels { any_scene, panel_in, panel_of, square_law }
+import ./panels { any_scene, marks_of, panel_in, panel_of, square_law }
 import ./plain
 import ./plain_panel
 
@@ -113,7 +113,7 @@ fn compare_with_plain(width: Extent, height: Extent, cell_shift: CellShift, bits
   scene = any_scene(width, height, seed)
   expected = plain.measure(scene)
   panel = panel_in(scene)
-  expect panel.dead.is_dead == expected.is_dead
+  expect marks_of(panel.dead, width * height) == expected.is_dead
 
   response = Response.of(panel) catch _ { return }
   expect response.typical == expected.typical
@@ -127,7 +127,7 @@ fn compare_with_plain(width: Extent, height: Extent, cell_shift: CellShift, bits
   // Rounding could hide a small slip.
   stored = correction.decode(file) else panic("it's a whole file")
   Surveys { before, after } = survey_panel(panel, response, stored)
-  working = width * height - panel.dead.count
+  working = width * height - panel.dead.count()
   expect before.finish(working).map(seen => (seen.blotch, seen.grain)) == expected.before()
   expect after.finish(working).map(seen => (seen.blotch, seen.grain))
     == expected.after(file.flatten())

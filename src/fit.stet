@@ -6,11 +6,12 @@
 import cpu/simd
 import cpu/simd512
 import ./band { Band, band_rows, lanes, zero_in_gaps }
+import ./captures { Level, Strip, strip_rows }
 import ./drive { offset_steps, unit_gain, zero_offset }
 import ./histogram { Histogram }
 import ./layout { Layout }
 import ./lookup { gather, table_size }
-import ./panel { Level, Panel, Strip, strip_rows }
+import ./panel { Panel }
 import ./response { Response }
 import ./trims { TrimRow, TrimStrip }
 
@@ -20,7 +21,7 @@ pub data Fitted { strips: List<TrimStrip>, gains: Histogram }
 pub fn ideal_trims(panel: Panel, response: Response, layout: Layout) -> Fitted {
   require layout.width == panel.width, layout.height == panel.height
 
-  panel.fold_strips(
+  panel.captures.fold_strips(
     max(strip_rows, layout.cell_side()),
     Fitted { strips: [], gains: Histogram.new() },
     strip => fit_strip(panel, response, layout, strip),

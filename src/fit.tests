@@ -1,5 +1,5 @@
 import ./layout { CellShift }
-import ./panels { panel_of, square_law }
+import ./panels { panel_of, reading_at, square_law }
 
 fn trims_of(panel: Panel, cell_shift: CellShift) -> List<TrimRow> {
   layout = Layout { width: panel.width, height: panel.height, cell_shift, bits: 8 }
@@ -40,10 +40,11 @@ test "dead pixels don't pull on their cell, and a dead cell is left alone" {
 // Solves the normal equations for each cell's mean apparent levels, in F64.
 fn plain_trim(panel: Panel, response: Response, column: Int, row: Int, side: Int) -> (F64, F64) {
   var (n, su, suu, sr, sur) = (0.0, 0.0, 0.0, 0.0, 0.0)
-  for capture in panel.captures {
-    for i, reading in capture.image.readings {
+  for capture, level in panel.levels() {
+    for i in 0..panel.width * panel.height {
       if i % panel.width / side != column or i / panel.width / side != row { continue }
-      u = 1.0 / F64(capture.level)
+      reading = reading_at(panel, capture, i % panel.width, i / panel.width)
+      u = 1.0 / F64(level)
       r = F64(response.apparent_level[reading]) * u
       (n, su, suu, sr, sur) = (n + 1.0, su + u, suu + u * u, sr + r, sur + u * r)
     }

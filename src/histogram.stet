@@ -3,11 +3,20 @@
 import parallel
 import cpu/simd512
 
+// The values from `low` to `high`, including both.
+pub data Window { low: u16, high: u16 } where low <= high
+
 // The counts start at `low`, and reach only as far as the values have needed. So a histogram is
 // cheap to make and to merge. A u32 holds any count, since a panel has fewer than 2^32 pixels.
 pub type Histogram { low: u16 = 0, counts: List<u32> = [] }
 
 pub fn Histogram.new() -> Histogram { Histogram {} }
+
+pub fn Histogram.of(values: [u16]) -> Histogram {
+  var counted = Histogram.new()
+  counted.add_all(values)
+  counted
+}
 
 pub fn Histogram.add_all(edit self, values: [u16]) {
   if values.is_empty() { return }
@@ -15,6 +24,8 @@ pub fn Histogram.add_all(edit self, values: [u16]) {
   @cover(least, most)
   count_into(edit @counts, @low, values)
 }
+
+pub fn Histogram.remove(edit self, value: u16) { @counts[Int(value) - @low] -= 1 }
 
 pub fn Histogram.merge(edit self, other: Histogram) {
   if other.counts.is_empty() { return }
@@ -72,18 +83,26 @@ pub fn Histogram.bins(self) -> List<Bin> {
   bins
 }
 
-// Returns the first value at which half of the total weight is reached, or none if it's empty.
-pub fn Histogram.median_by(self, weight: fn(Bin) -> Int) -> u16? {
-  bins = @bins()
-  total = bins.sum(weight)
-  var reached = 0
-  for bin in bins {
-    reached += weight(bin)
-    if 2 * reached >= total { return bin.value }
+// Returns what would be at this index if the values were sorted.
+pub fn Histogram.value_at(self, index: Int) -> u16? {
+  if index < 0 { return none }
+  var passed = 0
+  for k, count in @counts {
+    passed += count
+    if passed > index { return u16(@low + k) }
   }
 
   none
 }
 
-// Of an even number of values, this is the lower of the middle two.
-pub fn Histogram.median(self) -> u16? { @median_by(bin => bin.count) }
+// Returns the first value at which this share of the total weight is reached, if there are any.
+pub fn percentile(bins: [Bin], percent: Int, weight: fn(Bin) -> Int) -> u16? {
+  total = bins.sum(weight)
+  var reached = 0
+  for bin in bins {
+    reached += weight(bin)
+    if 100 * reached >= percent * total { return bin.value }
+  }
+
+  none
+}

@@ -1,6 +1,10 @@
 test "the median is the middle of the sorted values" (values: List<u16>) {
   counted = of_rows(values.size, (edit counts, row) => counts.add_all([values[row]]))
-  expect counted.median() == values.sorted().get((values.size + 1) / 2 - 1)
+  middle = (values.size + 1) / 2 - 1
+  expect percentile(counted.bins(), 50, bin => bin.count) == values.sorted().get(middle)
+  for index in [-1, 0, middle, values.size - 1, values.size] {
+    expect counted.value_at(index) == values.sorted().get(index)
+  }
 }
 
 test "rows that are shared between cores are each counted once" {

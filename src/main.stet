@@ -4,11 +4,12 @@ import cli
 import cores
 import io
 import system
+import ./captures { Capture, Level, Mismatch }
 import ./correction
 import ./demura
 import ./grade
 import ./layout { Extent }
-import ./panel { Capture, Level, Panel }
+import ./panel { Panel }
 import ./pgm
 import ./report
 import ./response { Response }
@@ -70,7 +71,7 @@ fn read_panel(files: [(Level, cli.File)], out: Path) -> Panel {
     }
   }
 
-  captures = cores.map(files, ((level, file)) => {
+  all = cores.map(files, ((level, file)) => {
     image = pgm.decode(io.read(file.path())) catch pgm.Problem(problem) {
       fail Refused { message: "\"{file}\": {problem.message}" }
     }
@@ -78,7 +79,7 @@ fn read_panel(files: [(Level, cli.File)], out: Path) -> Panel {
     Capture { level, image }
   })
 
-  Panel.of(captures)
+  Panel.of(all)
 }
 
 fn correct(panel: Panel, budget: Int, out: Path) -> u8 {
@@ -94,7 +95,7 @@ fn correct(panel: Panel, budget: Int, out: Path) -> u8 {
 
   response = Response.of(panel) catch reason {
     // With few dead pixels, the fault may well be in the captures, so the panel isn't blamed.
-    if reason is not :all_dead and grade.grade([], panel.dead.count) is not none { fail reason }
+    if reason is not :all_dead and grade.grade([], panel.dead.count()) is not none { fail reason }
     Console.print("correction  none, as {reason}\n\n{report.of_grade(none)}")
     return rejected
   }
@@ -143,7 +144,7 @@ fn main() -> u8 {
       Refused(refused) => refused.message
       demura.NoRoom(room) =>
         "the budget is too small: the coarsest correction takes {room.needed} bytes"
-      panel.Mismatch(mismatch) => "{mismatch}"
+      Mismatch(mismatch) => "{mismatch}"
       response.Unresponsive(reason) => "{reason}"
       io.Error(error) => "{error}"
     }

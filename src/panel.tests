@@ -1,3 +1,6 @@
+import ./panels { reading_at }
+import ./pgm { Image }
+
 fn capture(level: Level, readings: List<u16>) -> Capture {
   Capture { level, image: Image { width: readings.size, height: 1, full_scale: 4095, readings } }
 }
@@ -5,8 +8,8 @@ fn capture(level: Level, readings: List<u16>) -> Capture {
 test "captures may come in any order" {
   panel = Panel.of([capture(64, [300, 9]), capture(128, [900, 9]), capture(16, [20, 9])])
   expect panel.levels() == [16, 64, 128]
-  expect panel.readings_in_row(1, 0) == [300, 9]
-  expect panel.dead_in_row(0) == [false, true]
+  expect [0, 1].map(x => reading_at(panel, 1, x, 0)) == [300, 9]
+  expect panel.dead.places == [1]
 }
 
 test "captures that don't belong together are refused" {

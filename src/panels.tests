@@ -1,8 +1,10 @@
 // Builds panels for the tests.
 
 import random
+import ./captures { Capture, Level }
+import ./dead { DeadPixels }
 import ./layout { Extent }
-import ./panel { Capture, Level, Panel }
+import ./panel { Panel }
 import ./pgm { Image }
 import ./plain { Scene }
 
@@ -69,4 +71,19 @@ pub fn panel_in(scene: Scene) -> Panel {
       readings: scene.readings[k],
     },
   }))
+}
+
+// Returns whether each pixel is dead.
+pub fn marks_of(dead: DeadPixels, pixels: Size) -> List<Bool> {
+  expect dead.places.is_sorted()
+  var marks = List.filled(pixels, false)
+  for place in dead.places { marks[place] = true }
+  expect marks.count(is_dead => is_dead) == dead.count()
+  marks
+}
+
+pub fn reading_at(panel: Panel, capture: Size, x: Size, y: Size) -> u16 {
+  var row = List.filled(2 * panel.width, u8(0))
+  panel.captures.read(capture, y, edit row)
+  row.load_be16(2 * x)
 }

@@ -7,10 +7,10 @@
 import cpu/simd
 import cpu/simd512
 import ./band { Band, Block, Floats, band_rows, lanes }
+import ./captures { Level }
 import ./correction { Correction, Header, Scale }
 import ./drive { drive_steps, float_drive, float_gain, float_offset, float_zero, full_drive }
 import ./lookup { gather, table_size }
-import ./panel { Level }
 import ./response { Response, steps_per_level }
 import ./survey { ColumnSums, Target }
 

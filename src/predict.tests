@@ -1,8 +1,9 @@
 import random
+import ./captures { Strip }
 import ./codes { CodeRow }
 import ./layout { Bits, CellShift, Layout }
-import ./panel { Panel, Strip }
-import ./panels { panel_of, square_law }
+import ./panel { Panel }
+import ./panels { panel_of, reading_at, square_law }
 import ./plain_panel
 
 // Returns a row of pixels for each level. The band's other rows are left out of its sums.
@@ -86,8 +87,8 @@ test "the prediction matches a plain one, for any stored correction" (
     for x, brightness in row {
       driven = plain_panel.stored_drive(file, x, y, levels[capture])
       k = if driven < 24.0 { 0 } else if driven < 90.0 { 1 } else { 2 }
-      below = F64(panel.readings_in_row(k, y)[x]).sqrt()
-      above = F64(panel.readings_in_row(k + 1, y)[x]).sqrt()
+      below = F64(reading_at(panel, k, x, y)).sqrt()
+      above = F64(reading_at(panel, k + 1, x, y)).sqrt()
       along = (driven - F64(levels[k])) / F64(levels[k + 1] - levels[k])
 
       // The brightness table is in 128ths of a level.

@@ -13,15 +13,11 @@ pub fn of_panel(panel: Panel) -> Text {
 }
 
 fn dead_pixels(panel: Panel) -> Text {
-  count = panel.dead.count
+  count = panel.dead.count()
   if count == 0 { return "0" }
 
-  var places = List<Text>(), from = 0
-  for _ in 0..min(count, most_listed) {
-    at = from + (panel.dead.is_dead[from..].find(true) else panic("they've been counted"))
-    places.push("({at % panel.width}, {at / panel.width})")
-    from = at + 1
-  }
+  var places = panel.dead.places.first_items(most_listed)
+    .map(at => { "({Int(at) % panel.width}, {Int(at) / panel.width})" })
 
   if count > most_listed { places.push("and {count - most_listed} more") }
   "{count} at {places.join(" ")}"

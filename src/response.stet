@@ -6,9 +6,9 @@
 // A pixel's *apparent level* is the level at which the typical pixel would be as bright as it is.
 
 import parallel
-import ./histogram
+import ./captures { Level }
 import ./lookup { table_size }
-import ./panel { Level, Panel }
+import ./panel { Panel }
 
 pub type Unresponsive = all_dead | dark(Level) | no_brighter(Level, Level) | too_flat
 
@@ -42,12 +42,13 @@ pub type Response {
 
 pub fn Response.of(panel: Panel) -> Response {
   levels = panel.levels()
-  var typical = List<u16>()
-  for k, level in levels {
-    reading = typical_reading(panel, k) else fail Unresponsive.all_dead
-    if reading == 0 { fail Unresponsive.dark(level) }
-    if k > 0 and reading <= typical[k - 1] { fail Unresponsive.no_brighter(levels[k - 1], level) }
-    typical.push(reading)
+  typical = panel.typical
+  if typical.is_empty() { fail Unresponsive.all_dead }
+  for k, reading in typical {
+    if reading == 0 { fail Unresponsive.dark(levels[k]) }
+    if k > 0 and reading <= typical[k - 1] {
+      fail Unresponsive.no_brighter(levels[k - 1], levels[k])
+    }
   }
 
   curve = Curve { xs: levels.map(level => F64(level)), ys: typical.map(reading => F64(reading)) }
@@ -58,20 +59,6 @@ pub fn Response.of(panel: Panel) -> Response {
     apparent_level: inverse.tabulate(1),
     brightness: curve.tabulate(steps_per_level),
   }
-}
-
-fn typical_reading(panel: Panel, capture: Size) -> u16? {
-  readings = histogram.of_rows(panel.height, (edit counts, y) => {
-    is_dead = panel.dead_in_row(y)
-    all = panel.readings_in_row(capture, y)
-    if not is_dead.has(true) {
-      counts.add_all(all)
-    } else {
-      counts.add_all(List.filled_by(all.size, x => x).filter(x => not is_dead[x]).map(x => all[x]))
-    }
-  })
-
-  readings.median()
 }
 
 // Two points or more, whose coordinates are positive and rising.

@@ -1,17 +1,11 @@
 import ./plain_panel
 
-fn counted(values: [u16]) -> Histogram {
-  var counts = Histogram.new()
-  counts.add_all(values)
-  counts
-}
-
 // Returns what's read back after one row of trims is rounded and stored.
 fn stored(gains: List<u16>, offsets: List<u16>, bits: Bits, pivot: F32 = 0.0) -> TrimRow {
   layout = Layout { width: gains.size, height: 1, cell_shift: 0, bits }
   var strip = TrimStrip.new(gains.size, 1)
   strip.push(TrimRow { gains, offsets })
-  file = to_file(Fitted { strips: [strip], gains: counted(gains) }, layout, pivot).flatten()
+  file = to_file(Fitted { strips: [strip], gains: Histogram.of(gains) }, layout, pivot).flatten()
   trims = List.filled_by(gains.size, x => plain_panel.stored_trim(file, x, 0))
   TrimRow { gains: trims.map(trim => u16(trim.0)), offsets: trims.map(trim => u16(trim.1)) }
 }
@@ -37,7 +31,7 @@ test "values that fit a scale are stored exactly" (bits: Bits) {
 fn scale_with_odd_cells(count: Size) -> Scale {
   cloud = List.filled_by(1600, i => u16(16_000 + i % 16 * 100))
   odd = List.filled(count, u16(19_000))
-  best_scale(counted(cloud.repeat(160) + odd), 4)
+  best_scale(Histogram.of(cloud.repeat(160) + odd), 4)
 }
 
 test "one odd cell doesn't coarsen the rest, but a small blotch is still corrected" {

@@ -2,8 +2,8 @@
 
 import parallel
 import random
+import ./captures { Level }
 import ./layout { Extent }
-import ./panel { Level }
 import ./pgm { Image }
 
 pub const levels: List<Level> = [16, 32, 64, 128, 192]

@@ -1,5 +1,5 @@
 import random
-import ./panel { Strip }
+import ./captures { Strip }
 import ./panels { panel_of }
 
 // Surveys a panel whose pixels should read 10,000. It's dead wherever they read 0.
@@ -24,7 +24,7 @@ fn survey_of(width: Small, height: Small, reading: fn(Int, Int) -> F64) -> Uneve
     all.append(part)
   }
 
-  all.finish(width * height - panel.dead.count)[0]
+  all.finish(width * height - panel.dead.count())[0]
 }
 
 type Small = Int where 1 <= it <= 40

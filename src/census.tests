@@ -1,0 +1,103 @@
+import ./captures { Capture }
+import ./panel { Panel }
+import ./panels { any_scene, marks_of, panel_in }
+import ./pgm { Image }
+import ./plain
+
+// Each pair is a pixel's darkest and brightest reading, from a camera that clips at 4,095.
+fn dead_among(pixels: [(u16, u16)]) -> List<Bool> {
+  darkest = Image {
+    width: pixels.size,
+    height: 1,
+    full_scale: 4095,
+    readings: pixels.map(p => p.0),
+  }
+
+  panel = Panel.of([
+    Capture { level: 16, image: darkest },
+    Capture { level: 64, image: Image { ..darkest, readings: pixels.map(p => p.1) } },
+  ])
+
+  marks_of(panel.dead, pixels.size)
+}
+
+const working: (u16, u16) = (100, 2100)
+
+test "dark, stuck, reversed and clipped pixels are dead" {
+  odd = each((0, 0), (2100, 2100), (900, 905), (2100, 100), (100, 4095), (4095, 4095))
+  expect dead_among([working, working, (u16(odd.0), u16(odd.1)), working])
+    == [false, false, true, false]
+}
+
+test "a pixel has to gain more than a quarter of the usual brightness" {
+  expect dead_among([working, working, (100, 600), (100, 601), (100, 4094), working])
+    == [false, false, true, false, false, false]
+}
+
+test "dead pixels are found when they're nearly all of the panel, and the camera is noisy" {
+  noise = List.filled_by(99, i => (u16(i % 3), u16(i % 7)))
+  expect dead_among(noise + [working]) == List.filled(99, true) + [false]
+}
+
+test "a panel that never lights is all dead" {
+  expect dead_among([(0, 0), (3, 3), (5, 2)]) == [true, true, true]
+}
+
+type Side = Int where 1 <= it <= 70
+
+fn window_of(ends: (u16, u16)) -> Window {
+  Window { low: min(ends.0, ends.1), high: max(ends.0, ends.1) }
+}
+
+test "no guess changes the answers" (
+  width: Side,
+  height: Side,
+  seed: u64,
+  rise: (u16, u16),
+  median: (u16, u16),
+) {
+  scene = any_scene(width, height, seed)
+  expected = plain.measure(scene)
+  captures = panel_in(scene).captures
+  good = guess(captures)
+  bad = Guess { usual_rise: window_of(rise), medians: scene.levels.map(_ => window_of(median)) }
+  for guessed in [
+    good,
+    bad,
+    Guess { ..good, usual_rise: bad.usual_rise },
+    Guess { ..good, medians: bad.medians },
+  ] {
+    (found, medians) = count(captures, guessed)
+    expect marks_of(found, width * height) == expected.is_dead and medians == expected.typical
+  }
+}
+
+// The usual rise is 2,000 by the narrowest of margins, and the last two pixels are at its limit.
+test "a guess that's only just wrong is noticed" {
+  rises: List<u16> = [2000, 2000, 2499, 2502, 500, 501]
+  image = Image { width: 6, height: 1, full_scale: 4095, readings: rises }
+  captures = Captures.of([
+    Capture { level: 1, image: Image { ..image, readings: [0; 6] } },
+    Capture { level: 9, image },
+  ])
+
+  ends: List<u16> = [0, 1996, 1999, 2000, 2003, 2004, 2499, 2502, 4095]
+  for low in ends {
+    for high in ends {
+      guessed = Guess { usual_rise: window_of((low, high)), medians: [any_value; 2] }
+      expect count(captures, guessed).0.places == [4]
+    }
+  }
+}
+
+test "rows that the sample misses still decide the answers" {
+  // The sampled rows are the only bright ones.
+  panel = panels.panel_of(
+    5,
+    256,
+    [10, 20],
+    (_, y, level) => level * (if y % 4 == 2 { 150.0 } else { 100.0 }),
+  )
+  expect guess(panel.captures).medians[0] == Window { low: 1500, high: 1500 }
+  expect panel.typical == [1000, 2000] and panel.dead.count() == 0
+}
