@@ -3,12 +3,13 @@
 import cores
 import ./band { Band, band_rows }
 import ./layout { Extent }
-import ./pgm { Image }
+import ./pgm { Format }
+import ./raster { Raster }
 
 // Black isn't captured, because it's never corrected.
 pub type Level = u8 where it >= 1
 
-pub data Capture { level: Level, image: Image }
+pub data Capture { level: Level, raster: Raster }
 
 pub type Mismatch = too_few | repeated(Level) | different_format(Level, Level)
 
@@ -36,17 +37,13 @@ pub fn Captures.of(take all: List<Capture>) -> Captures {
   for k in 1..all.size {
     (below, above) = (all[k - 1].level, all[k].level)
     if below == above { fail Mismatch.repeated(below) }
-    if not is_same_format(all[k - 1].image, all[k].image) {
+    if all[k - 1].raster.format != all[k].raster.format {
       fail Mismatch.different_format(below, above)
     }
   }
 
-  (width, height, full_scale) = (all[0].image.width, all[0].image.height, all[0].image.full_scale)
+  Format { width, height, full_scale } = all[0].raster.format
   Captures { width, height, full_scale, all }
-}
-
-fn is_same_format(a: Image, b: Image) -> Bool {
-  a.width == b.width and a.height == b.height and a.full_scale == b.full_scale
 }
 
 pub fn Captures.count(self) -> u8 { u8(@all.size) }
@@ -55,8 +52,7 @@ pub fn Captures.levels(self) -> List<Level> { @all.map(capture => capture.level)
 
 // Fills `rows` from one capture, with two bytes for each reading and the higher first.
 pub fn Captures.read(self, capture: Size, top: Size, edit rows: [u8]) {
-  readings = @all[capture].image.readings[top * @width..][..rows.size / 2]
-  for x, reading in readings { rows.store_be16(2 * x, reading) }
+  @all[capture].raster.read(top, edit rows)
 }
 
 // A run of rows that one core works through, a band at a time.
@@ -76,7 +72,9 @@ pub fn Captures.fold_strips<S: Owned, R: Copy + Owned, E: Copy>(
     Strip { top: k * rows, bottom: min((k + 1) * rows, @height) }
   })
 
-  cores.fold(strips, :in_order, initial, work, add)
+  total = cores.fold(strips, :in_order, initial, work, add)
+  for capture in @all { capture.raster.check_unchanged() }
+  total
 }
 
 pub fn Captures.each_band(self, strip: Strip, visit: fn(edit Band)) {

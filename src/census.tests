@@ -1,6 +1,5 @@
-import ./captures { Capture }
 import ./panel { Panel }
-import ./panels { any_scene, marks_of, panel_in }
+import ./panels { any_scene, capture_of, marks_of, panel_in }
 import ./pgm { Image }
 import ./plain
 
@@ -14,8 +13,8 @@ fn dead_among(pixels: [(u16, u16)]) -> List<Bool> {
   }
 
   panel = Panel.of([
-    Capture { level: 16, image: darkest },
-    Capture { level: 64, image: Image { ..darkest, readings: pixels.map(p => p.1) } },
+    capture_of(16, darkest),
+    capture_of(64, Image { ..darkest, readings: pixels.map(p => p.1) }),
   ])
 
   marks_of(panel.dead, pixels.size)
@@ -58,7 +57,8 @@ test "no guess changes the answers" (
 ) {
   scene = any_scene(width, height, seed)
   expected = plain.measure(scene)
-  captures = panel_in(scene).captures
+  panel = panel_in(scene)
+  captures = panel.captures
   good = guess(captures)
   bad = Guess { usual_rise: window_of(rise), medians: scene.levels.map(_ => window_of(median)) }
   for guessed in [
@@ -76,10 +76,7 @@ test "no guess changes the answers" (
 test "a guess that's only just wrong is noticed" {
   rises: List<u16> = [2000, 2000, 2499, 2502, 500, 501]
   image = Image { width: 6, height: 1, full_scale: 4095, readings: rises }
-  captures = Captures.of([
-    Capture { level: 1, image: Image { ..image, readings: [0; 6] } },
-    Capture { level: 9, image },
-  ])
+  captures = Captures.of([capture_of(1, Image { ..image, readings: [0; 6] }), capture_of(9, image)])
 
   ends: List<u16> = [0, 1996, 1999, 2000, 2003, 2004, 2499, 2502, 4095]
   for low in ends {

@@ -32,7 +32,9 @@ pub fn correct(panel: Panel, response: Response, budget: Int) -> List<List<u8>> 
 pub data Assessment { layout: Layout, before: List<Score>, after: List<Score>, grade: Pass? }
 
 pub fn assess(panel: Panel, response: Response, file: [List<u8>]) -> Assessment {
-  claim result.grade == grade.grade(result.after, panel.dead.places.size)
+  claim if succeeds {
+    result.grade == grade.grade(result.after, panel.dead.places.size)
+  }
 
   stored = correction.decode(file) else panic("the file is one that `correct` made")
   Surveys { before, after } = survey_panel(panel, response, stored)

@@ -1,4 +1,4 @@
-// The command line. This is the only module that touches files.
+// The command line. This is the only module that writes files, and `raster` reads the captures.
 
 import cli
 import cores
@@ -11,6 +11,7 @@ import ./grade
 import ./layout { Extent }
 import ./panel { Panel }
 import ./pgm
+import ./raster { Malformed, Raster }
 import ./report
 import ./response { Response }
 import ./sample
@@ -71,16 +72,34 @@ fn read_panel(files: [(Level, cli.File)], out: Path) -> Panel {
     }
   }
 
-  all = cores.map(files, ((level, file)) => {
-    image = pgm.decode(io.read(file.path())) catch pgm.Problem(problem) {
-      fail Refused { message: "\"{file}\": {problem.message}" }
+  open_panel(files) catch failure {
+    // Readings are checked as they're used, but it's the first faulty file that should be named.
+    for (_, file) in files {
+      if not is_stream(file) { Raster.open("{file}", file.path()).check_readings() }
     }
 
-    Capture { level, image }
-  })
+    fail failure
+  }
+}
+
+fn open_panel(files: [(Level, cli.File)]) -> Panel {
+  // Pipes are read whole, and side by side.
+  piped = cores.map(files, ((_, file)) => if is_stream(file) { io.read(file.path()) } else { none })
+  var all = List<Capture>()
+  for k, bytes in take piped {
+    (level, file) = files[k]
+    raster = match take bytes {
+      some(whole) => Raster.of("{file}", whole)
+      none => Raster.open("{file}", file.path())
+    }
+
+    all.push(Capture { level, raster })
+  }
 
   Panel.of(all)
 }
+
+fn is_stream(file: cli.File) -> Bool { io.stat(file.path()) is some(stat) and stat.kind != :file }
 
 fn correct(panel: Panel, budget: Int, out: Path) -> u8 {
   // What's saved fits the budget, and is the very file that was graded.
@@ -88,7 +107,7 @@ fn correct(panel: Panel, budget: Int, out: Path) -> u8 {
     correction.size_of(saved) <= budget and demura.assess(file: saved) returned _
   }
 
-  claim never uses files except [save]
+  claim never uses files except [files.read, save]
 
   // This comes first, so that dead pixels are counted even if nothing can be corrected.
   Console.print(report.of_panel(panel))
@@ -142,6 +161,7 @@ fn main() -> u8 {
   run(command) catch failure {
     message = match failure {
       Refused(refused) => refused.message
+      Malformed(file) => "\"{file.name}\": {file.problem.message}"
       demura.NoRoom(room) =>
         "the budget is too small: the coarsest correction takes {room.needed} bytes"
       Mismatch(mismatch) => "{mismatch}"

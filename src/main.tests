@@ -3,13 +3,13 @@
 import server/scenarios {
   CommandResult, check_all_or_nothing, check_concurrent, read_file_bytes, run_command, write_file,
 }
-import ./panels { captures_of, square_law }
+import ./panels { images_of, square_law }
 
 // Runs a scene with a 16 by 8 panel's captures in the files 20, 60 and 180.
 fn with_panel(reading: fn(Int, Int, F64) -> F64, scene: fn()) {
-  captures = captures_of(16, 8, [20, 60, 180], reading)
+  images = images_of(16, 8, [20, 60, 180], reading)
   scenarios.run(main, autostart: false, () => {
-    for capture in captures { write_file("{capture.level}", pgm.encode(capture.image)) }
+    for (level, image) in images { write_file("{level}", pgm.encode(image)) }
     scene()
   })
 }
@@ -92,12 +92,17 @@ test "a panel that never lights is counted and rejected" with scenarios {
 test "a mistake exits with 2, says what's wrong and saves nothing" with scenarios {
   with_panel(blotchy, () => {
     write_file("notes", "hello")
+    write_file("over", "P5 1 1 96\na")
+    write_file("under", "P5 1 1 96\n!")
     for (arguments, message) in [
       ("-l 20 20 -b 1K -o out", "captures at two levels or more"),
       ("-l 20 20 -l 20 60 -b 1K -o out", "level 20 is given twice"),
       ("-l 20 20 -l 60 180 -l 180 60 -b 1K -o out", "no brighter at level 180 than at 60"),
       ("-l 20 20 -l 60 gone -b 1K -o out", "\"gone\": no such file or folder"),
       ("-l 20 20 -l 60 notes -b 1K -o out", "\"notes\": it isn't a binary PGM image"),
+      ("-l 20 under -l 60 over -b 1K -o out", "\"over\": it has a reading above"),
+      ("-l 20 over -l 60 gone -b 1K -o out", "\"over\": it has a reading above"),
+      ("-l 20 20 -l 60 over -b 1K -o out", "\"over\": it has a reading above"),
       ("-l 20 20 -l 60 60 -b 1K -o ./60", "--out is one of the captures"),
       ("-l 20 20 -l 60 60 -b 1K -o gone/out", "no such file or folder"),
       ("-l 20 20 -l 60 60 -b lots -o out", "must be a number of bytes"),

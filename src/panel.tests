@@ -1,9 +1,11 @@
-import ./panels { reading_at }
+import ./panels { capture_of, reading_at }
 import ./pgm { Image }
 
-fn capture(level: Level, readings: List<u16>) -> Capture {
-  Capture { level, image: Image { width: readings.size, height: 1, full_scale: 4095, readings } }
+fn image(readings: List<u16>) -> Image {
+  Image { width: readings.size, height: 1, full_scale: 4095, readings }
 }
+
+fn capture(level: Level, readings: List<u16>) -> Capture { capture_of(level, image(readings)) }
 
 test "captures may come in any order" {
   panel = Panel.of([capture(64, [300, 9]), capture(128, [900, 9]), capture(16, [20, 9])])
@@ -13,17 +15,19 @@ test "captures may come in any order" {
 }
 
 test "captures that don't belong together are refused" {
-  dark = capture(16, [20, 20])
-  light = capture(64, [300, 300])
+  light = image([300, 300])
   expect Panel.of([]) fails :too_few
-  expect Panel.of([dark]) fails :too_few
-  expect Panel.of([dark, light, dark]) fails :repeated(16)
+  expect Panel.of([capture(16, [20, 20])]) fails :too_few
+  expect Panel.of([
+    capture(16, [20, 20]),
+    capture_of(64, light),
+    capture(16, [20, 20]),
+  ]) fails :repeated(16)
 
   odd = each(
-    capture(64, [300]).image,
-    Image { ..light.image, width: 1, height: 2 },
-    Image { ..light.image, full_scale: 1023 },
+    image([300]),
+    Image { ..light, width: 1, height: 2 },
+    Image { ..light, full_scale: 1023 },
   )
-
-  expect Panel.of([dark, Capture { level: 64, image: odd }]) fails :different_format(16, 64)
+  expect Panel.of([capture(16, [20, 20]), capture_of(64, odd)]) fails :different_format(16, 64)
 }

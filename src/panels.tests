@@ -7,20 +7,26 @@ import ./layout { Extent }
 import ./panel { Panel }
 import ./pgm { Image }
 import ./plain { Scene }
+import ./raster { Raster }
+
+pub fn capture_of(level: Level, image: Image) -> Capture {
+  raster = Raster.of("{level}", pgm.encode(image)) catch _ { panic("the image is valid") }
+  Capture { level, raster }
+}
 
 // `reading` is given a pixel's x and y, and the level.
-pub fn captures_of(
+pub fn images_of(
   width: Extent,
   height: Extent,
   levels: [Level],
   reading: fn(Int, Int, F64) -> F64,
-) -> List<Capture> {
+) -> List<(Level, Image)> {
   levels.map(level => {
     readings = List.filled_by(width * height, i => {
       u16(reading(i % width, i / width, F64(level)).round().to_int_clamped(0, 65_535))
     })
 
-    Capture { level, image: Image { width, height, full_scale: 65_535, readings } }
+    (level, Image { width, height, full_scale: 65_535, readings })
   })
 }
 
@@ -30,7 +36,9 @@ pub fn panel_of(
   levels: [Level],
   reading: fn(Int, Int, F64) -> F64,
 ) -> Panel {
-  Panel.of(captures_of(width, height, levels, reading))
+  Panel.of(
+    images_of(width, height, levels, reading).map(((level, image)) => capture_of(level, image))
+  )
 }
 
 // What a good pixel reads. It's a whole number at every level.
@@ -62,14 +70,9 @@ pub fn any_scene(width: Extent, height: Extent, seed: u64) -> Scene {
 }
 
 pub fn panel_in(scene: Scene) -> Panel {
-  Panel.of(List.filled_by(scene.levels.size, k => Capture {
-    level: scene.levels[k],
-    image: Image {
-      width: scene.width,
-      height: scene.height,
-      full_scale: scene.full_scale,
-      readings: scene.readings[k],
-    },
+  Scene { width, height, full_scale, .. } = scene
+  Panel.of(List.filled_by(scene.levels.size, k => {
+    capture_of(scene.levels[k], Image { width, height, full_scale, readings: scene.readings[k] })
   }))
 }
 

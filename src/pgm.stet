@@ -2,9 +2,15 @@
 
 must only panic explicitly
 
+import cpu/simd512
 import ./layout { Extent }
 
 // `full_scale` is the most that the camera can read.
+pub data Format { width: Extent, height: Extent, full_scale: u16 }
+
+// Returns whether a reading takes two bytes.
+pub fn Format.is_wide(self) -> Bool { @full_scale > 255 }
+
 pub data Image { width: Extent, height: Extent, full_scale: u16, readings: List<u16> }
   where readings.size == width * height
 
@@ -19,21 +25,23 @@ const blank = ascii_set(" \t\r\n")
 const digits = ascii_set("0123456789")
 const line_end = ascii_set("\r\n")
 
-pub fn decode(file: [u8]) -> Image {
-  if not file.starts_with("P5") { fail Problem.not_pgm }
-  (width, after_width) = header_number(file[2..])
+// Given the start of a file and its whole size, this returns its format and its header's size. A
+// header that's cut short is a `bad_header`.
+pub fn decode_header(head: [u8], file_size: Int) -> (Format, Size) {
+  if not head.starts_with("P5") { fail Problem.not_pgm }
+  (width, after_width) = header_number(head[2..])
   (height, after_height) = header_number(after_width)
   (full_scale, rest) = header_number(after_height)
 
   // Just one blank ends the header, since a reading can look like another.
   if rest.is_empty() or not blank.has(rest[0]) { fail Problem.bad_header }
-  raster = rest[1..]
-  is_wide = full_scale > 255
-  if raster.size != width * height * (if is_wide { 2 } else { 1 }) { fail Problem.wrong_size }
+  format = Format { width, height, full_scale: u16(full_scale) }
+  header_size = Size.of(head.size - rest.size + 1) else panic("the rest is part of the head")
+  if file_size != header_size + width * height * (if format.is_wide() { 2 } else { 1 }) {
+    fail Problem.wrong_size
+  }
 
-  readings = if is_wide { from_big_endian(raster) } else { raster.map(byte => u16(byte)) }
-  if largest(readings) > full_scale { fail Problem.above_full_scale }
-  Image { width, height, full_scale: u16(full_scale), readings }
+  (format, header_size)
 }
 
 // Returns the next number and the bytes after it, passing over blanks and comments.
@@ -49,17 +57,22 @@ fn header_number(header: [u8]) -> (Extent, [u8]) {
   (Extent.of(number) else fail Problem.bad_header, rest[end..])
 }
 
-simd fn from_big_endian(raster: [u8]) -> List<u16> {
-  claim result.size == raster.size / 2
+// Gives each 8-bit reading two bytes, as a wide format has.
+pub simd fn widen(narrow: [u8], edit wide: [u8]) {
+  require wide.size / 2 == narrow.size
 
-  var readings = List.filled(raster.size / 2, u16(0))
-  for i in 0..readings.size { readings[i] = raster.load_be16(2 * i) }
-  readings
+  for x, reading in narrow { wide.store_be16(2 * x, reading) }
 }
 
-simd fn largest(readings: [u16]) -> u16 {
+// The readings have two bytes each. Most formats can't hold one that's too large.
+pub fn Format.is_exceeded_by(self, readings: [u8]) -> Bool {
+  @full_scale is not 255 | 65_535 and largest(readings) > @full_scale
+}
+
+simd fn largest(readings: [u8]) -> u16 {
+  simd512.enable()
   var most = u16(0)
-  for reading in readings { most = max(most, reading) }
+  for x in 0..readings.size / 2 { most = max(most, readings.load_be16(2 * x)) }
   most
 }
 
