@@ -1,4 +1,4 @@
-// The command line. This is the only module that writes files, and `raster` reads the captures.
+// The command line. Besides this, only `raster` and `saving` touch files.
 
 import cli
 import cores
@@ -15,6 +15,7 @@ import ./raster { Malformed, Raster }
 import ./report
 import ./response { Response }
 import ./sample
+import ./saving
 
 // Evens out a display panel's blotches, and grades the panel.
 type Command =
@@ -103,11 +104,14 @@ fn is_stream(file: cli.File) -> Bool { io.stat(file.path()) is some(stat) and st
 
 fn correct(panel: Panel, budget: Int, out: Path) -> u8 {
   // What's saved fits the budget, and is the very file that was graded.
-  tested claim before save(_, saved) {
-    correction.size_of(saved) <= budget and demura.assess(file: saved) returned _
+  // What's saved fits the budget, and is the very file that's graded.
+  tested claim before saving.save_during(_, saved, _) { correction.size_of(saved) <= budget }
+  tested claim not saving.save_during returned _ or demura.assess returned _
+  tested claim every saving.save_during(_, saved, _) returned _ {
+    every demura.assess(_, _, graded) returned _ { graded == saved }
   }
 
-  claim never uses files except [files.read, save]
+  claim never uses files except [files.read, saving.save_during]
 
   // This comes first, so that dead pixels are counted even if nothing can be corrected.
   Console.print(report.of_panel(panel))
@@ -120,20 +124,9 @@ fn correct(panel: Panel, budget: Int, out: Path) -> u8 {
   }
 
   file = demura.correct(panel, response, budget)
-  assessment = demura.assess(panel, response, file)
-  save(out, file)
+  assessment = saving.save_during(out, file, () => demura.assess(panel, response, file))
   Console.print(report.of_correction(panel, response, assessment, budget))
   if assessment.grade is none { rejected } else { passed }
-}
-
-fn save(out: Path, file: [List<u8>]) {
-  // A device, such as /dev/stdout, can only be given the file whole.
-  io.save_with(
-    out,
-    add => for piece in file { add(piece) },
-  ) catch io.Error { reason: :invalid, .. } {
-    io.save(out, file.flatten())
-  }
 }
 
 fn save_sample(width: Extent, height: Extent, folder: Path) {

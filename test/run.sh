@@ -13,3 +13,9 @@ code=0
 test "$code" -eq 2
 grep -q 'takes 19 bytes' errors
 test ! -e small.dmr
+
+# A capture may come through a pipe, and the correction may go to a device.
+cat dark.pgm | "$PROGRAM" correct -l 32 /dev/stdin -l 64 light.pgm --budget 24 -o piped.dmr > report
+cmp piped.dmr panel.dmr
+"$PROGRAM" correct -l 32 dark.pgm -l 64 light.pgm --budget 24 -o /dev/null | cmp - report
+"$PROGRAM" correct -l 32 dark.pgm -l 64 light.pgm --budget 24 -o /dev/stderr 2>&1 > /dev/null | cmp - panel.dmr
