@@ -58,21 +58,28 @@ pub fn Captures.read(self, capture: Size, top: Size, edit rows: [u8]) {
 // A run of rows that one core works through, a band at a time.
 pub data Strip { top: Size, bottom: Size }
 
-pub const strip_rows = 32
+// Tall strips need less setting up, and short ones at the end let the cores finish together. No
+// band is split between two, and nor is a cell of `cell_side` rows.
+fn Captures.strips(self, cell_side: Extent) -> List<Strip> {
+  var strips = List<Strip>(), top = 0
+  while top < @height {
+    rows = ((@height - top) / 8).clamp(16, 128).round_up(max(cell_side, band_rows))
+    strips.push(Strip { top, bottom: min(top + rows, @height) })
+    top += rows
+  }
 
-// Calls `work` for each strip of `rows` rows on all cores, and `add` with each result from the top.
+  strips
+}
+
+// Calls `work` for each strip on all cores, and `add` with each result from the top.
 pub fn Captures.fold_strips<S: Owned, R: Copy + Owned, E: Copy>(
   self,
-  rows: Size,
+  cell_side: Extent,
   take initial: S,
   work: concurrent fn(Strip) -> R fails E,
   add: concurrent fn(edit S, take R) fails E,
 ) -> S {
-  strips = List.filled_by(@height.ceil_div(rows), k => {
-    Strip { top: k * rows, bottom: min((k + 1) * rows, @height) }
-  })
-
-  total = cores.fold(strips, :in_order, initial, work, add)
+  total = cores.fold(@strips(cell_side), :in_order, initial, work, add)
   for capture in @all { capture.raster.check_unchanged() }
   total
 }

@@ -5,7 +5,7 @@
 
 import cores
 import parallel
-import ./captures { Captures, Strip, strip_rows }
+import ./captures { Captures, Strip }
 import ./dead { DeadPixels, Search }
 import ./histogram { Bin, Histogram, Window }
 import ./tally { Tally }
@@ -98,7 +98,7 @@ fn Counts.new(captures: Captures, guessed: Guess) -> Counts {
 
 fn count_panel(captures: Captures, guessed: Guess) -> Counts {
   captures.fold_strips(
-    strip_rows,
+    cell_side: 1,
     Counts.new(captures, guessed),
     strip => count_strip(captures, guessed, strip),
     (edit all, take below) => {
@@ -130,7 +130,7 @@ fn count_strip(captures: Captures, guessed: Guess, strip: Strip) -> Counts {
 
 fn usual_rise(captures: Captures) -> u16 {
   rises = captures.fold_strips(
-    strip_rows,
+    cell_side: 1,
     Histogram.new(),
     strip => count_rises(captures, strip),
     (edit all, take below) => all.merge(below),

@@ -66,19 +66,20 @@ pub fn Search.add_row(edit self, darkest: [u8], brightest: [u8], first: Size) {
 }
 
 // A row is short enough that its sums fit.
-data Summary { total: u32, below: u32, above: u32, least_rise: u16, brightest: u16 }
+data Summary { total: u32, below: u32, above: u32, least_rise: u32, brightest: u32 }
 
 simd fn summarize(darkest: [u8], brightest: [u8], usual: Window) -> Summary {
   require darkest.size == brightest.size, brightest.size <= 2 * 65_535
 
   simd512.enable()
-  var total = u32(0), below = u32(0), above = u32(0), least_rise = u16.max_value(), most = u16(0)
+  var total = u32(0), below = u32(0), above = u32(0), least_rise = u32(65_535), most = u32(0)
+  (low, high) = (u32(usual.low), u32(usual.high))
   for x in 0..brightest.size / 2 {
-    reading = brightest.load_be16(2 * x)
-    risen = rise(darkest.load_be16(2 * x), reading)
+    reading = u32(brightest.load_be16(2 * x))
+    risen = reading - min(reading, u32(darkest.load_be16(2 * x)))
     total += risen
-    below += if risen < usual.low { risen } else { 0 }
-    above += if risen > usual.high { risen } else { 0 }
+    below += if risen < low { risen } else { 0 }
+    above += if risen > high { risen } else { 0 }
     least_rise = min(least_rise, risen)
     most = max(most, reading)
   }

@@ -1,7 +1,7 @@
 // The two halves of the job. They share nothing about the correction but its file, so the grade
 // can only be based on what's stored.
 
-import ./captures { Strip, strip_rows }
+import ./captures { Strip }
 import ./correction { Correction }
 import ./fit
 import ./grade { Pass, Score }
@@ -54,7 +54,7 @@ data Surveys { before: Survey, after: Survey }
 fn survey_panel(panel: Panel, response: Response, stored: Correction) -> Surveys {
   empty = Survey.new(response.typical.size)
   panel.captures.fold_strips(
-    strip_rows,
+    cell_side: 1,
     Surveys { before: empty, after: empty },
     strip => survey_strip(panel, response, stored, strip),
     (edit all, take below) => {

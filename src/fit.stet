@@ -3,10 +3,11 @@
 // A pixel's apparent level is close to `slope * level + intercept`. That line is fitted to the
 // captures, averaged over a cell's working pixels, and inverted.
 
+import cores
 import cpu/simd
 import cpu/simd512
 import ./band { Band, band_rows, lanes, zero_in_gaps }
-import ./captures { Level, Strip, strip_rows }
+import ./captures { Level, Strip }
 import ./drive { offset_steps, unit_gain, zero_offset }
 import ./histogram { Histogram }
 import ./layout { Layout }
@@ -21,8 +22,11 @@ pub data Fitted { strips: List<TrimStrip>, gains: Histogram }
 pub fn ideal_trims(panel: Panel, response: Response, layout: Layout) -> Fitted {
   require layout.width == panel.width, layout.height == panel.height
 
+  // Huge pages are quicker to get and to give back, but they'd only add to a small correction's
+  // cost.
+  if layout.rows() * layout.columns() >= 4_000_000 { cores.use_huge_pages() }
   panel.captures.fold_strips(
-    max(strip_rows, layout.cell_side()),
+    layout.cell_side(),
     Fitted { strips: [], gains: Histogram.new() },
     strip => fit_strip(panel, response, layout, strip),
     (edit all, take below) => {

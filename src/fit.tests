@@ -4,9 +4,8 @@ import ./panels { panel_of, reading_at, square_law }
 fn trims_of(panel: Panel, cell_shift: CellShift) -> List<TrimRow> {
   layout = Layout { width: panel.width, height: panel.height, cell_shift, bits: 8 }
   var rows = List<TrimRow>()
-  for strip in ideal_trims(panel, Response.of(panel), layout).strips {
-    strip.each_row((edit row) => rows.push(row))
-  }
+  var fitted = ideal_trims(panel, Response.of(panel), layout)
+  for edit strip in fitted.strips { strip.edit_rows((edit row) => rows.push(row)) }
 
   rows
 }

@@ -1,6 +1,5 @@
 // Counts 16-bit values, which gives a whole panel's medians without sorting it.
 
-import parallel
 import cpu/simd512
 
 // The values from `low` to `high`, including both.
@@ -50,6 +49,8 @@ fn Histogram.cover(edit self, least: u16, most: u16) {
 
 // Returns the least value and the greatest.
 pub simd fn range_of(values: [u16]) -> (u16, u16) {
+  claim every value in values { result.0 <= value <= result.1 }
+
   simd512.enable()
   var least = u16.max_value(), most = u16(0)
   for value in values { (least, most) = (min(least, value), max(most, value)) }
@@ -57,18 +58,17 @@ pub simd fn range_of(values: [u16]) -> (u16, u16) {
 }
 
 fn count_into(edit counts: [u32], low: u16, values: [u16]) {
-  for value in values { counts[Int(value) - low] += 1 }
+  for group in 0..values.size / 8 {
+    for k in 0..8 { counts[Int(values[8 * group + k]) - low] += 1 }
+  }
+
+  for value in values[values.size / 8 * 8..] { counts[Int(value) - low] += 1 }
 }
 
 simd fn add_counts(edit counts: [u32], more: [u32]) {
   require counts.size == more.size
 
   for k, count in more { counts[k] += count }
-}
-
-// Calls `add_row` for each row, on all cores.
-pub fn of_rows(rows: Size, add_row: pure fn(edit Histogram, Int)) -> Histogram {
-  parallel.fold(rows, 32, Histogram.new(), add_row, (edit all, take part) => all.merge(part))
 }
 
 pub data Bin { value: u16, count: Int }

@@ -1,3 +1,14 @@
+fn of_rows(rows: Size, add_row: fn(edit Histogram, Int)) -> Histogram {
+  var all = Histogram.new()
+  for first in 0..rows by 7 {
+    var part = Histogram.new()
+    for row in first..min(first + 7, rows) { add_row(edit part, row) }
+    all.merge(part)
+  }
+
+  all
+}
+
 test "the median is the middle of the sorted values" (values: List<u16>) {
   counted = of_rows(values.size, (edit counts, row) => counts.add_all([values[row]]))
   middle = (values.size + 1) / 2 - 1
@@ -7,7 +18,7 @@ test "the median is the middle of the sorted values" (values: List<u16>) {
   }
 }
 
-test "rows that are shared between cores are each counted once" {
+test "rows that are counted apart and then merged are each counted once" {
   counted =
     of_rows(1000, (edit counts, row) => counts.add_all([if row % 4 == 0 { 65_535 } else { 0 }]))
   expect counted.bins() == [Bin { value: 0, count: 750 }, Bin { value: 65_535, count: 250 }]

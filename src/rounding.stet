@@ -11,7 +11,7 @@ import ./trims { TrimRow, TrimStrip }
 
 // Returns the correction's file, in pieces. `pivot` is from `fit.pivot_level`.
 pub fn to_file(take fitted: Fitted, layout: Layout, pivot: F32) -> List<List<u8>> {
-  require fitted.strips.sum(strip => strip.rows) == layout.rows()
+  require fitted.strips.sum(strip => strip.rows()) == layout.rows()
 
   tested claim correction.size_of(result) == layout.file_size()
 
@@ -19,30 +19,40 @@ pub fn to_file(take fitted: Fitted, layout: Layout, pivot: F32) -> List<List<u8>
   gains = best_scale(fitted.gains, bits)
 
   // The offsets are rounded second, so that they can make up for the rounding of the gains.
-  wanted = histogram.of_rows(fitted.strips.size, (edit counts, strip) => {
-    fitted.strips[strip].each_row((edit row) => {
-      round_gains(edit row, gains, bits, pivot)
-      counts.add_all(row.offsets)
-    })
+  edit strips = fitted.strips[..]
+  var counts = List.filled(strips.size, Histogram.new()), wanted = Histogram.new()
+  parallel.each_index(strips.size, k => {
+    counts[k] = round_strip(edit strips[k], gains, bits, pivot)
   })
 
+  for counted in counts { wanted.merge(counted) }
+
   header = Header { layout, gains, offsets: best_scale(wanted, bits) }
-  var file = List.filled(fitted.strips.size, List<u8>())
-  edit strips = fitted.strips[..]
+  var file = List.filled(strips.size, List<u8>())
   parallel.each_index(file.size, k => {
     strip = replace(edit strips[k], TrimStrip.new(layout.columns(), 0))
-    file[k] = encode_strip(strip, header, pivot)
+    file[k] = encode_strip(strip, header)
   })
 
   file.insert(0, header.encoded())
   file
 }
 
-fn encode_strip(take strip: TrimStrip, header: Header, pivot: F32) -> List<u8> {
+// Rounds the gains, and returns a count of the offsets that are then wanted.
+fn round_strip(edit strip: TrimStrip, gains: Scale, bits: Bits, pivot: F32) -> Histogram {
+  var offsets = Histogram.new()
+  strip.edit_rows((edit row) => {
+    round_gains(edit row, gains, bits, pivot)
+    offsets.add_all(row.offsets)
+  })
+
+  offsets
+}
+
+fn encode_strip(take strip: TrimStrip, header: Header) -> List<u8> {
   bits = header.layout.bits
   var cells = List.filled(header.layout.columns(), u16(0))
-  strip.rewrite(header.layout.row_size(), (edit row, edit packed) => {
-    round_gains(edit row, header.gains, bits, pivot)
+  strip.rewrite(header.layout.row_size(), (row, edit packed) => {
     round_offsets(row, header.offsets, bits, edit cells)
     correction.pack(cells, bits, edit packed)
   })
@@ -105,7 +115,10 @@ simd fn round_gains(edit row: TrimRow, scale: Scale, bits: Bits, pivot: F32) {
   offset_per_gain = pivot * F32(offset_steps) / F32(unit_gain)
   for x in 0..row.gains.size {
     code = nearest_code(row.gains[x], scale, bits)
-    lost = F32(i32(row.gains[x]) - i32(scale.value(code)))
+
+    // This is `scale.value(code)`, which is quicker in floats.
+    on_scale = F32(code).mul_add(F32(scale.step), F32(scale.low))
+    lost = F32(row.gains[x]) - (if on_scale < 65_535.0 { on_scale } else { 65_535.0 })
     row.gains[x] = code
     row.offsets[x] = fit.nearest_u16(F32(row.offsets[x]) + lost * offset_per_gain)
   }

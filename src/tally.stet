@@ -46,9 +46,9 @@ simd fn sift(row: [u8], window: Window, edit inside: [u16]) -> (Int, Size) {
     var readings = [u16(0); 32]
     for k in 0..32 { readings[k] = row.load_be16(64 * block + 2 * k) }
 
-    // A lane can't count past 2,047. A reading below the window wraps to beyond its span.
+    // A reading below the window wraps to beyond its span.
     for k in 0..32 {
-      lanes_below[k] +%= if readings[k] < low { 1 } else { 0 }
+      lanes_below[k] += if readings[k] < low { 1 } else { 0 }
     }
 
     chosen = masks.bitmask_x32(k => readings[k] -% low <= span)
