@@ -42,7 +42,7 @@ pub fn measure(scene: Scene) -> Measured {
 }
 
 // Follows a power law from each point to the next, and the overall one beyond the ends.
-fn on_curve(xs: [F64], ys: [F64], x: F64) -> F32 {
+pub fn on_curve(xs: [F64], ys: [F64], x: F64) -> F32 {
   passed = xs.count(point => point <= x)
   (from, to) = if 0 < passed < xs.size { (passed - 1, passed) } else { (0, xs.size - 1) }
   power = (ys[to] / ys[from]).ln() / (xs[to] / xs[from]).ln()

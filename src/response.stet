@@ -5,7 +5,6 @@
 //
 // A pixel's *apparent level* is the level at which the typical pixel would be as bright as it is.
 
-import parallel
 import ./captures { Level }
 import ./lookup { table_size }
 import ./panel { Panel }
@@ -74,10 +73,66 @@ fn Curve.overall_power(self) -> F64 { @power_between(0, @xs.size - 1) }
 fn Curve.tabulate(self, steps_per_unit: Int) -> List<F32> {
   inner = List.filled_by(@xs.size - 1, k => @power_between(k, k + 1))
   powers = [@overall_power()] + inner + [@overall_power()]
-  parallel.filled_by(table_size, step => {
-    x = F64(step) / F64(steps_per_unit)
-    passed = @xs.partition_point(point => point <= x)
-    anchor = max(passed - 1, 0)
-    F32(min(@ys[anchor] * (x / @xs[anchor]).pow(powers[passed]), table_ceiling))
+  var table = List.filled(table_size, F32(0))
+  table.parallel_chunks(64 * group_size, (start, edit part) => {
+    for at in 0..part.size by group_size {
+      @fill_group(powers, steps_per_unit, start + at, edit part[at..at + group_size])
+    }
   })
+
+  table
+}
+
+// `pow` is slow, so most entries are reached from their group's first by the binomial series.
+const group_size = 32
+
+// With a ratio this small between its terms, seven of them are within 3e-13 of the series' sum.
+const largest_ratio = 1.0 / 64.0
+
+// An estimate is only used if all values this near it give the same F32, so it changes no entry.
+const tolerance = 1e-11
+
+fn Curve.fill_group(self, powers: [F64], steps_per_unit: Int, first: Size, edit entries: [F32]) {
+  x = F64(first) / F64(steps_per_unit)
+  passed = @points_up_to(x)
+  is_smooth = passed == @points_up_to(F64(first + group_size) / F64(steps_per_unit))
+    and max(powers[passed], 1.0) * F64(group_size) <= largest_ratio * F64(first)
+  if is_smooth and estimate(@at(powers, x), powers[passed], first, edit entries) { return }
+  for k, edit entry in entries {
+    entry = table_entry(@at(powers, F64(first + k) / F64(steps_per_unit)))
+  }
+}
+
+fn Curve.points_up_to(self, x: F64) -> Size { @xs.partition_point(point => point <= x) }
+
+fn Curve.at(self, powers: [F64], x: F64) -> F64 {
+  passed = @points_up_to(x)
+  anchor = max(passed - 1, 0)
+  @ys[anchor] * (x / @xs[anchor]).pow(powers[passed])
+}
+
+inline fn table_entry(value: F64) -> F32 { F32(min(value, table_ceiling)) }
+
+// Returns false if any entry was too near a tie to be sure of.
+simd fn estimate(at_first: F64, power: F64, first: Size, edit entries: [F32]) -> Bool {
+  require entries.size == group_size
+
+  per_step = 1.0 / F64(first)
+  var sums = [1.0; group_size]
+  for term in reverse 1..7 {
+    factor = (power - F64(term - 1)) * (1.0 / F64(term)) * per_step
+    for k in 0..group_size { sums[k] = 1.0 + sums[k] * factor * F64(k) }
+  }
+
+  var upper = [F32(0); group_size], is_sure = true
+  for k in 0..group_size {
+    entries[k] = table_entry(at_first * (1.0 - tolerance) * sums[k])
+  }
+
+  for k in 0..group_size {
+    upper[k] = table_entry(at_first * (1.0 + tolerance) * sums[k])
+  }
+
+  for k in 0..group_size { is_sure = is_sure & (entries[k] == upper[k]) }
+  is_sure
 }

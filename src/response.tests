@@ -1,4 +1,5 @@
 import ./panels { panel_of, square_law }
+import ./plain
 
 test "the curve follows the working pixels, between the captures and beyond them" {
   // Most of this panel is dead, and one working pixel is too bright.
@@ -36,4 +37,32 @@ test "a panel that doesn't follow its levels has no curve" {
   expect response_of([100.0, 100.0, 6400.0]) fails :no_brighter(10, 40)
   expect response_of([100.0, 7000.0, 6400.0]) fails :no_brighter(40, 160)
   expect response_of([100.0, 200.0, 399.0]) fails :too_flat
+}
+
+fn compare_tables(xs: List<F64>, ys: List<F64>) {
+  expect Curve { xs, ys }.tabulate(steps_per_level)
+    == List.filled_by(table_size, step => plain.on_curve(xs, ys, F64(step) / 128.0))
+  expect Curve { xs: ys, ys: xs }.tabulate(1)
+    == List.filled_by(table_size, step => plain.on_curve(ys, xs, F64(step)))
+}
+
+test "every entry of the tables is the plain one" {
+  compare_tables([16.0, 32.0, 64.0, 128.0, 192.0], [201.0, 928.0, 4273.0, 19_659.0, 47_988.0])
+  compare_tables([254.0, 255.0], [1.0, 65_534.0])
+  compare_tables([1.0, 100.0, 140.0, 255.0], [1.0, 2.0, 60_000.0, 60_001.0])
+}
+
+test "every entry is the plain one, on any curve" (
+  first: (Level, u16),
+  others: List<(Level, u16)>,
+) {
+  points = [first] + others.first_items(6)
+  var levels = points.map(point => F64(point.0)).sorted_by(x => x)
+  var readings = points.map(point => F64(max(point.1, 1))).sorted_by(y => y)
+  levels.dedup()
+  readings.dedup()
+  count = min(levels.size, readings.size)
+  if count >= 2 {
+    compare_tables(levels[..count].list(), readings[..count].list())
+  }
 }
