@@ -115,12 +115,14 @@ fn count_strip(captures: Captures, guessed: Guess, strip: Strip) -> Counts {
       first = (band.top + row) * band.width
       known = counts.search.places.size
       counts.search.add_row(band.row(0, row), band.row(band.captures - 1, row), first)
+      dead_here = counts.search.places[known..]
+      if dead_here.size == band.width { continue }
+
+      // So few pixels are dead that it's quickest to count them, and then take them back.
       for capture, edit tally in counts.tallies {
         readings = band.row(capture, row)
         tally.add_row(readings, edit scratch)
-        for place in counts.search.places[known..] {
-          tally.remove(readings.load_be16(2 * (place - first)))
-        }
+        for place in dead_here { tally.remove(readings.load_be16(2 * (place - first))) }
       }
     }
   })

@@ -15,7 +15,7 @@ pub type Raster { name: Text, pub readonly format: Format, start: Size, source: 
 // This is enough for any header that doesn't have long comments.
 const usual_header_size = 4096
 
-// This is for a file that can only be read once, such as a pipe.
+// This holds the whole file, as it must for one that can only be read once, such as a pipe.
 pub fn Raster.of(name: Str, take file: List<u8>) -> Raster {
   (format, start) = pgm.decode_header(file, file.size) catch problem {
     fail Malformed { name, problem }
@@ -35,6 +35,8 @@ pub fn Raster.open(name: Str, path: Path) -> Raster {
     fail Malformed { name, problem }
   }
 
+  // A tall sliver would take thousands of tiny reads.
+  if format.width < 128 and format.height > 1024 { return Raster.of(name, file.read_all()) }
   Raster { name, format, start, source: :file(file, stat) }
 }
 

@@ -50,3 +50,9 @@ test "a capture that's written over is noticed, and one that's replaced is still
   io.open_to_write("capture").resize(12)
   expect readings_of(raster, 0) fails io.Error { reason: :changed, .. }
 }
+
+test "a tall sliver is read like any other capture" {
+  readings = List.filled_by(2000, y => u16(y))
+  io.save("capture", pgm.encode(Image { width: 1, height: 2000, full_scale: 65_535, readings }))
+  expect readings_of(Raster.open("capture", "capture"), 7) == readings[7..]
+}
