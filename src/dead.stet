@@ -50,6 +50,13 @@ pub fn Search.new(usual: Window, full_scale: u16) -> Search { Search { usual, fu
 pub fn Search.add_row(edit self, darkest: [u8], brightest: [u8], first: Size) {
   require darkest.size == brightest.size
 
+  // No pixel that's dead by any rise in the window is missed.
+  claim every x in 0..brightest.size / 2 {
+    if is_dead(darkest.load_be16(2 * x), brightest.load_be16(2 * x), @usual.high, @full_scale) {
+      @places.any(place => place == first + x)
+    }
+  }
+
   seen = summarize(darkest, brightest, @usual)
   @total += seen.total
   @below += seen.below
@@ -70,6 +77,11 @@ data Summary { total: u32, below: u32, above: u32, least_rise: u32, brightest: u
 
 simd fn summarize(darkest: [u8], brightest: [u8], usual: Window) -> Summary {
   require darkest.size == brightest.size, brightest.size <= 2 * 65_535
+
+  claim every x in 0..brightest.size / 2 {
+    reading = brightest.load_be16(2 * x)
+    result.least_rise <= rise(darkest.load_be16(2 * x), reading) and reading <= result.brightest
+  }
 
   simd512.enable()
   var total = u32(0), below = u32(0), above = u32(0), least_rise = u32(65_535), most = u32(0)

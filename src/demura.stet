@@ -16,8 +16,8 @@ pub data NoRoom { needed: Size }
 
 // Returns the file of the finest correction that fits the budget, in pieces.
 pub fn correct(panel: Panel, response: Response, budget: Int) -> List<List<u8>> {
-  tested claim if succeeds { correction.size_of(result) <= budget }
-  claim fails == (layout.finest(panel.width, panel.height, budget) is none)
+  claim if succeeds { correction.size_of(result) <= budget }
+  claim (fails NoRoom { .. }) == (layout.finest(panel.width, panel.height, budget) is none)
 
   chosen = layout.finest(panel.width, panel.height, budget)
     else fail NoRoom { needed: layout.coarsest(panel.width, panel.height).file_size() }

@@ -1,8 +1,13 @@
-import ./captures { Level }
+import io
+import system { FakeDisk }
+import tasks
+import ./captures { Capture, Level }
 import ./layout { Bits, CellShift, Extent }
-import ./panels { any_scene, marks_of, panel_in, panel_of, square_law }
+import ./panels { any_scene, images_of, marks_of, panel_in, panel_of, square_law }
+import ./pgm
 import ./plain
 import ./plain_panel
+import ./raster { Raster }
 
 const levels: List<Level> = [24, 48, 96, 192]
 
@@ -155,4 +160,19 @@ test "a tall panel and a wide one get the plain version's answers, in cells of e
   for shift in 0..=6 {
     compare_with_plain(width, height, shift, 4 + shift % 5, u64(shift + width))
   }
+}
+
+test "a capture that's written over during a run stops the fit and the grading"
+    with Fs, Disk, FileInfo, FileControl = FakeDisk.new() {
+  panel = Panel.of(images_of(8, 8, levels, cloudy).map(((level, image)) => {
+    io.save("capture{level}", pgm.encode(image))
+    Capture { level, raster: Raster.open("{level}", "capture{level}") }
+  }))
+
+  response = Response.of(panel)
+  file = correct(panel, response, 1000)
+  _ = tasks.sleep(1s)
+  io.open_to_write("capture96").write_at(20, [1, 2])
+  expect correct(panel, response, 1000) fails io.Error { reason: :changed, .. }
+  expect assess(panel, response, file) fails io.Error { reason: :changed, .. }
 }

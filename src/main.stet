@@ -103,11 +103,10 @@ fn open_panel(files: [(Level, cli.File)]) -> Panel {
 fn is_stream(file: cli.File) -> Bool { io.stat(file.path()) is some(stat) and stat.kind != :file }
 
 fn correct(panel: Panel, budget: Int, out: Path) -> u8 {
-  // What's saved fits the budget, and is the very file that was graded.
   // What's saved fits the budget, and is the very file that's graded.
-  tested claim before saving.save_during(_, saved, _) { correction.size_of(saved) <= budget }
-  tested claim not saving.save_during returned _ or demura.assess returned _
-  tested claim every saving.save_during(_, saved, _) returned _ {
+  claim before saving.save_during(_, saved, _) { correction.size_of(saved) <= budget }
+  claim not saving.save_during returned _ or demura.assess returned _
+  claim every saving.save_during(_, saved, _) returned _ {
     every demura.assess(_, _, graded) returned _ { graded == saved }
   }
 

@@ -11,9 +11,7 @@ import ./trims { TrimRow, TrimStrip }
 
 // Returns the correction's file, in pieces. `pivot` is from `fit.pivot_level`.
 pub fn to_file(take fitted: Fitted, layout: Layout, pivot: F32) -> List<List<u8>> {
-  require fitted.strips.sum(strip => strip.rows()) == layout.rows()
-
-  tested claim correction.size_of(result) == layout.file_size()
+  claim correction.size_of(result) == layout.file_size()
 
   bits = layout.bits
   gains = best_scale(fitted.gains, bits)
@@ -35,6 +33,7 @@ pub fn to_file(take fitted: Fitted, layout: Layout, pivot: F32) -> List<List<u8>
   })
 
   file.insert(0, header.encoded())
+  if correction.size_of(file) != layout.file_size() { panic("the strips have every row of cells") }
   file
 }
 
