@@ -28,12 +28,16 @@ That prints:
     grade       B
 
 It exits with 0 if the panel passes, 1 if it's rejected, and 2 if it couldn't be graded. On four
-cores, five captures of a 4K panel take about 0.12 s and 160 MB, and of a 16K panel 2.2 s and 2.3 GB.
+cores with AVX-512, five captures of a 4K panel take about 0.04 s and 40 MB, or 0.03 s and 9 MB with
+4 x 4 cells. A 16K panel takes 0.5 s and 430 MB. With only AVX2, allow a sixth more time.
 
 ## The captures
 Give two or more, each with its gray level from 1 to 255. A capture is a binary PGM image (P5, 8 or
 16 bits) with one reading for each of the panel's pixels. Readings have to be proportional to
 brightness, with the camera's black subtracted, and on the same scale in every capture.
+
+The captures are read three times or more, a few rows at a time, so they mustn't be written to
+during a run. One that comes through a pipe is held in memory.
 
 Each pixel is evened out to the *typical* one, which is the median of those that work. So the panel
 keeps its own gamma.
@@ -71,23 +75,30 @@ level, at 0 if its level is 0, and otherwise at
     clamp((level * gain + 64 * (offset - 32768) + 512) >> 10, 0, 4080)
 
 ## What's proved
-- The file that `correct` saves is never larger than the budget.
+- The file that `correct` hands over to be saved is never larger than the budget. That rests on a
+  check of its size, which is made on every run.
 - No layout that fits is finer than the one that's chosen, and a budget is only too small if none
   fits. That the file is then written in that layout is only tested.
 - With any gain and offset that a file can hold, that formula keeps black at zero, and never drives
   a higher level lower.
-- The bytes that are saved are the ones that the grading was given.
-- Of the two captures that are compared, every pixel that gets no brighter or is clipped is marked
-  dead, and the grade goes by the number of marks.
+- The bytes that are handed over to be saved are the ones that the grading was given. Writing them
+  out is only tested.
+- In each row that's searched, every pixel that gets no brighter or is clipped is listed as dead, and
+  the grade goes by the length of the panel's list. That every row is searched, and that their lists
+  are joined, is only tested.
 - The grade is the best whose limits the predicted figures meet. A panel with a dead pixel never gets
   an A, and one with more than 10 is rejected.
 
 ## What's only tested
+- The dead pixels, the medians, the file and the blotch and grain figures are compared, bit for bit,
+  with those of a plain version of the whole job (src/plain.tests).
 - The fit, the packing of the file, the predicted brightness and the blotch and grain figures are
-  each compared with a plain version. The reported grain is also compared with what a simulated
+  each compared with a simpler model too. The reported grain is also compared with what a simulated
   panel shows when it's driven from the file, up to 8K. No real panel has been tried.
-- Reading the budget and the captures, choosing the darkest and the brightest, finding pixels that
-  are too dim, rounding to a few bits, and printing the report.
-- A crash or a failing disk leaves the old file or the new one.
+- The prediction works out the drive formula in floats, and gets the same drives.
+- Reading the budget and the captures, choosing the darkest and the brightest, finding the usual
+  rise, rounding to a few bits, and printing the report.
+- A crash or a failing disk leaves the old file or the new one. The new one only replaces the old
+  once it has been graded.
 
 Most indexes and sums are checked as the program runs.
