@@ -1,7 +1,11 @@
 fn tally_of(readings: [u16], window: Window) -> Tally {
-  var row = List<u8>(), scratch = List.filled(readings.size + 32, u16(0)), tally = Tally.new(window)
-  for reading in readings { row.put_be16(reading) }
-  tally.add_row(row, edit scratch)
+  var scratch = List.filled(readings.size + 32, u16(0)), tally = Tally.new(window)
+  for in_row in readings.chunks(65_535) {
+    var row = List<u8>()
+    for reading in in_row { row.put_be16(reading) }
+    tally.add_row(row, edit scratch)
+  }
+
   tally
 }
 
