@@ -12,6 +12,8 @@ pub fn Tally.new(window: Window) -> Tally { Tally { window } }
 
 // `row` is as a `Band` has it, and `scratch` needs room for 32 more readings than that.
 pub fn Tally.add_row(edit self, row: [u8], edit scratch: [u16]) {
+  require row.size <= 2 * 65_535, scratch.size >= row.size / 2 + 32
+
   (below, inside) = sift(row, @window, edit scratch)
   @below += below
   @inside.add_all(scratch[..inside])
