@@ -2,6 +2,8 @@
 
 must not panic
 
+part proofs/drive
+
 // A gain is in 16,384ths, from 0 to almost 4. It has no sign, so it can't reverse the levels.
 pub const unit_gain = 16_384
 
@@ -51,4 +53,17 @@ pub inline fn float_drive(level: F32, gain: F32, offset: F32) -> F32 {
   rounded = level.mul_add(gain, offset) + float_zero
   lit = if rounded > float_zero { rounded } else { float_zero }
   if lit < float_zero + F32(full_drive) { lit } else { float_zero + F32(full_drive) }
+}
+
+// Black is left out, since it's never captured and so never predicted.
+pub proof fn float_drive_is_drive(level: u8, gain: u16, offset: u16) {
+  require level > 0
+
+  claim float_drive(F32(level), float_gain(gain), float_offset(offset))
+    == float_zero + F32(drive(level, gain, offset))
+
+  driven = u16(drive(level, gain, offset))
+  sum = F32(level).mul_add(float_gain(gain), float_offset(offset))
+  sum_is_near_drive(level, gain, offset)
+  rounds_to_drive(sum, driven)
 }
