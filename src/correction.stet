@@ -23,7 +23,19 @@ pub data Header { layout: Layout, gains: Scale, offsets: Scale }
 
 // A file is passed around in pieces, which follow one another. None cuts the header or a row in
 // two.
-pub fn size_of(file: [List<u8>]) -> Int { file.sum(piece => piece.size) }
+pub spec fn bytes_of(file: [List<u8>]) -> [u8] { file.flat_map(piece => piece) }
+
+pub fn size_of(file: [List<u8>]) -> Int {
+  claim result == bytes_of(file).size by { sizes_add_up(file) }
+
+  file.sum(piece => piece.size)
+}
+
+proof fn sizes_add_up(file: [List<u8>]) {
+  claim file.sum(piece => piece.size) == bytes_of(file).size
+
+  if file.size > 0 { sizes_add_up(file[..file.size - 1]) }
+}
 
 pub fn Header.encoded(self) -> List<u8> {
   var bytes = copy magic.bytes

@@ -16,7 +16,7 @@ pub data NoRoom { needed: Size }
 
 // Returns the file of the finest correction that fits the budget, in pieces.
 pub fn correct(panel: Panel, response: Response, budget: Int) -> List<List<u8>> {
-  claim if succeeds { correction.size_of(result) <= budget }
+  claim if succeeds { correction.bytes_of(result).size <= budget }
   claim (fails NoRoom { .. }) == (layout.finest(panel.width, panel.height, budget) is none)
 
   chosen = layout.finest(panel.width, panel.height, budget)

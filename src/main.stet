@@ -2,10 +2,11 @@
 
 import cli
 import cores
+import file_changes
 import io
 import system
 import ./captures { Capture, Level, Mismatch }
-import ./correction
+import ./correction { bytes_of }
 import ./demura
 import ./grade
 import ./layout { Extent }
@@ -103,11 +104,22 @@ fn open_panel(files: [(Level, cli.File)]) -> Panel {
 fn is_stream(file: cli.File) -> Bool { io.stat(file.path()) is some(stat) and stat.kind != :file }
 
 fn correct(panel: Panel, budget: Int, out: Path) -> u8 {
-  // What's saved fits the budget, and is the very file that's graded.
-  claim before saving.save_during(_, saved, _) { correction.size_of(saved) <= budget }
-  claim not saving.save_during returned _ or demura.assess returned _
-  claim every saving.save_during(_, saved, _) returned _ {
-    every demura.assess(_, _, graded) returned _ { graded == saved }
+  // What's written fits the budget, and goes to `out`.
+  claim before saving.write_draft(_, written) { bytes_of(written).size <= budget }
+  claim before file_changes.save_by_writer(path, _, _) { path == out }
+  claim before io.save(path, written, _) { path == out and written.size <= budget }
+
+  // A draft only takes the old file's place once the very bytes in it have been graded. If there
+  // can't be a draft, as for a device, nothing is written until then.
+  claim before Disk.publish(_, _, _) {
+    any demura.assess(_, _, graded) returned _ {
+      file_changes.save_by_writer failed _
+        or any saving.write_draft(_, written) returned _ { written == graded }
+    }
+  }
+
+  claim before io.save(_, written, _) {
+    any demura.assess(_, _, graded) returned _ { written == bytes_of(graded) }
   }
 
   claim never uses files except [files.read, saving.save_during]

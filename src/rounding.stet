@@ -11,7 +11,7 @@ import ./trims { TrimRow, TrimStrip }
 
 // Returns the correction's file, in pieces. `pivot` is from `fit.pivot_level`.
 pub fn to_file(take fitted: Fitted, layout: Layout, pivot: F32) -> List<List<u8>> {
-  claim correction.size_of(result) == layout.file_size()
+  claim correction.bytes_of(result).size == layout.file_size()
 
   bits = layout.bits
   gains = best_scale(fitted.gains, bits)

@@ -1,55 +1,61 @@
 // Saves a file while it's being graded. The disk takes about as long as the grading does.
 
-import file_changes
+import file_changes { Writer }
 import io
 import tasks
+import ./correction { bytes_of }
 
-type Progress { has_passed: Bool = false }
+// A task can't edit what it captures, so the one that writes is handed the draft through a port.
+type Slot { draft: Writer? }
 
-const progressed = tasks.Notify.new()
+shared port Handover = Slot { take_draft }
 
-shared port Check = Progress { pass, is_passed }
+fn Slot.take_draft(edit self) -> Writer { @draft.take() else panic("only one task writes") }
 
-fn Progress.pass(edit self) {
-  @has_passed = true
-  progressed.wake_all()
-}
-
-fn Progress.is_passed(self) -> Bool { @has_passed }
-
-// Returns what `check` does. The file is written and synced meanwhile, but it only replaces the old
-// one once `check` has succeeded.
+// Returns what `check` does. A draft is written and synced meanwhile, but it only replaces the old
+// file once `check` has succeeded.
 pub fn save_during<R: Owned, E>(
   out: Path,
   file: [List<u8>],
   check: fn() -> R fails E | io.Error,
 ) -> R {
-  with Check = Progress {} {
-    tasks.all(
-      () => {
-        result = check()
-        Check.pass()
-        result
-      },
-      () => save(out, file),
-    ).0
-  }
-}
+  // Nothing is written but this file, and nowhere but at `out`.
+  claim before file_changes.save_by_writer(path, _, _) { path == out }
+  claim before write_draft(_, pieces) { pieces == file }
+  claim before io.save(path, bytes, _) { path == out and bytes == bytes_of(file) }
+  claim write_draft.calls.size <= 1
+  claim never uses files except [files.read, file_changes.save_by_writer, write_draft, io.save]
 
-fn save(out: Path, file: [List<u8>]) {
-  // This task starts first, and writing holds its core. So let `check` set the others to work.
-  _ = tasks.sleep(0s)
-  file_changes.save_by_writer(out, (edit writer) => {
-    for piece in file { writer.add(piece) }
-    writer.sync()
-    wait_for_check(out)
+  claim if succeeds {
+    (write_draft returned _ and file_changes.save_by_writer returned _) or io.save returned _
+  }
+
+  var checked: R? = none
+  file_changes.save_by_writer(out, (edit draft) => {
+    with Handover = Slot { draft: draft.take() } {
+      (result, written) = tasks.all(check, () => write_draft(Handover.take_draft(), file))
+      checked = result
+      draft = written
+    }
   }) catch io.Error { reason: :invalid, .. } {
     // A device, such as /dev/stdout, has no draft to write to.
-    wait_for_check(out)
+    checked = check()
     io.save(out, file.flatten())
   }
+
+  checked else panic("a save only succeeds after its check")
 }
 
-fn wait_for_check(out: Path) {
-  if not progressed.wait_until(() => Check.is_passed()) { fail io.error(out, :canceled) }
+fn write_draft(take draft: Writer, file: [List<u8>]) -> Writer {
+  // Each piece is added once and in order, and then they're synced.
+  claim before Writer.add(_, bytes) { file.get(Writer.add.calls.size) == bytes }
+  claim before Writer.sync(_) { Writer.add.calls.size == file.size }
+  claim if succeeds { Writer.sync returned _ and Writer.add never failed }
+  claim never uses files except [Writer.add, Writer.sync]
+
+  // This task starts first, and writing holds its core. So let the check set the others to work.
+  _ = tasks.sleep(0s)
+  for piece in file { draft.add(piece) }
+  draft.sync()
+  draft
 }

@@ -33,3 +33,8 @@ test "a full disk fails the save, even though the check passed" {
   expect save_during("out", pieces, () => 7) fails io.Error { reason: :full, .. }
   expect io.read_text("out") == "old"
 }
+
+test "a device is only written to once the check has passed" {
+  expect save_during("/dev/full", pieces, () => fail Failed {}) fails Failed {}
+  expect Fs.write never called and Disk.write_at never called
+}
