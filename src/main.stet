@@ -8,7 +8,7 @@ import system
 import ./captures { Capture, Level, Mismatch }
 import ./correction { bytes_of }
 import ./demura
-import ./grade
+import ./grade { Pass }
 import ./layout { Extent }
 import ./panel { Panel }
 import ./pgm
@@ -103,6 +103,12 @@ fn open_panel(files: [(Level, cli.File)]) -> Panel {
 
 fn is_stream(file: cli.File) -> Bool { io.stat(file.path()) is some(stat) and stat.kind != :file }
 
+// The panel gets the grade that its file was assessed at. With no file, it's rejected.
+spec fn is_verdict(given: Pass?) -> Bool {
+  (last demura.assess returned assessment and assessment.grade == given)
+    or (demura.assess never returned _ and given is none)
+}
+
 fn correct(panel: Panel, budget: Int, out: Path) -> u8 {
   // What's written fits the budget, and goes to `out`.
   claim before saving.write_draft(_, written) { bytes_of(written).size <= budget }
@@ -124,13 +130,38 @@ fn correct(panel: Panel, budget: Int, out: Path) -> u8 {
 
   claim never uses files except [files.read, saving.save_during]
 
+  // The dead count is printed first, whatever happens. The grade follows, unless this fails.
+  claim Console.print.calls.size == if succeeds { 2 } else { 1 }
+  claim before Console.print(text) {
+    if not Console.print called {
+      report.shows_dead_count(text, panel)
+    } else {
+      every given: Pass? {
+        if is_verdict(given) { report.shows_grade(text, given) }
+      }
+    }
+  }
+
+  claim before demura.assess(assessed, _, _) { identical(assessed, panel) }
+  claim if succeeds {
+    result == if is_verdict(none) { 1 } else { 0 }
+  }
+
+  // A correction is saved whatever its grade, and a panel only passes with one.
+  claim if succeeds {
+    (result == 1 and demura.correct never called) or saving.save_during returned _
+  }
+
+  // No correction can pass a panel that has more than 10 dead pixels.
+  claim if succeeds and panel.dead.places.size > 10 { result == 1 }
+
   // This comes first, so that dead pixels are counted even if nothing can be corrected.
   Console.print(report.of_panel(panel))
 
   response = Response.of(panel) catch reason {
     // With few dead pixels, the fault may well be in the captures, so the panel isn't blamed.
     if reason is not :all_dead and grade.grade([], panel.dead.count()) is not none { fail reason }
-    Console.print("correction  none, as {reason}\n\n{report.of_grade(none)}")
+    Console.print(report.of_no_correction(reason))
     return rejected
   }
 
@@ -148,6 +179,22 @@ fn save_sample(width: Extent, height: Extent, folder: Path) {
 }
 
 fn run(command: Command) -> u8 {
+  // `correct` gets the budget and the path that were asked for, and nothing else writes for it.
+  claim before correct(panel, budget, out) {
+    command is :correct(options)
+      and budget == options.budget.bytes
+      and out == options.out.path()
+      and any read_panel(files, _) returned read {
+        files == options.captures and identical(read, panel)
+      }
+  }
+
+  claim if command is :correct(_) and succeeds { correct returned result }
+  claim if command is :correct(_) { save_sample never called }
+  claim correct.calls.size <= 1
+  claim never uses files except [files.read, correct, save_sample]
+  claim never uses Stdout except [correct]
+
   match command {
     :correct(options) => {
       out = options.out.path()
@@ -161,6 +208,11 @@ fn run(command: Command) -> u8 {
 }
 
 fn main() -> u8 {
+  claim every run(_) returned code { result == code }
+  claim if run failed _ { result == 2 }
+  claim run.calls.size <= 1
+  claim never uses files except [run]
+
   command = cli.read<Command>("demura") catch e { return cli.report(e) }
   run(command) catch failure {
     message = match failure {

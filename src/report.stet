@@ -3,12 +3,32 @@
 import ./demura { Assessment }
 import ./grade { Pass }
 import ./panel { Panel }
-import ./response { Response }
+import ./response { Response, Unresponsive }
 
 // It's enough to locate every dead pixel of a panel that passes.
 const most_listed = 10
 
+// The second line gives the count, and may go on to say where they are.
+pub spec fn shows_dead_count(text: [u8], panel: Panel) -> Bool {
+  start = "panel       {panel.width} x {panel.height}\ndead        {panel.dead.places.size}"
+  text == start or (start + " at ").is_prefix_of(text)
+}
+
+// The grade is on the last line.
+pub spec fn shows_grade(text: [u8], grade: Pass?) -> Bool {
+  line = match grade {
+    some(:a) => "\ngrade       A"
+    some(:b) => "\ngrade       B"
+    some(:c) => "\ngrade       C"
+    none => "\ngrade       reject"
+  }
+
+  appears_at(text, line, text.size - line.size)
+}
+
 pub fn of_panel(panel: Panel) -> Text {
+  claim shows_dead_count(result, panel)
+
   "panel       {panel.width} x {panel.height}\ndead        {dead_pixels(panel)}"
 }
 
@@ -29,6 +49,8 @@ pub fn of_correction(
   assessment: Assessment,
   budget: Int,
 ) -> Text {
+  claim shows_grade(result, assessment.grade)
+
   layout = assessment.layout
   side = layout.cell_side()
   var lines: List<Text> = [
@@ -51,7 +73,13 @@ pub fn of_correction(
   "{lines.join("\n")}\n\n{of_grade(assessment.grade)}"
 }
 
-pub fn of_grade(grade: Pass?) -> Text { "grade       {grade?.title else "reject"}" }
+pub fn of_no_correction(reason: Unresponsive) -> Text {
+  claim shows_grade(result, none)
+
+  "correction  none, as {reason}\n\n{of_grade(none)}"
+}
+
+fn of_grade(grade: Pass?) -> Text { "grade       {grade?.title else "reject"}" }
 
 fn change(before: Int, after: Int) -> Text {
   "{percent(before).pad_start(15)} -> {percent(after).pad_start(6)}"
