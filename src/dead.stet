@@ -7,11 +7,50 @@
 // Hardly any panel has a pixel near that limit. So the search starts from a window that the usual
 // rise is guessed to be in, and finds out along the way whether that was good enough.
 
+part proofs/dead
+
 import cpu/simd512
 import ./histogram { Window }
 
 // A pixel's place is `y * width + x`, and they're in order.
 pub type DeadPixels { pub readonly places: List<u32> }
+
+// The rules, in the words that claims use.
+pub spec data Pixel { place: Int, darkest: u16, brightest: u16 }
+
+pub spec fn Pixel.rise(self) -> Int { max(Int(@brightest) - @darkest, 0) }
+
+pub spec fn Pixel.is_dead(self, usual: u16, full_scale: u16) -> Bool {
+  4 * (Int(@brightest) - @darkest) <= usual or @brightest >= full_scale
+}
+
+spec fn total_rise(pixels: [Pixel]) -> Int { pixels.sum(pixel => pixel.rise()) }
+
+spec fn rise_below(pixels: [Pixel], limit: u16) -> Int {
+  pixels.sum(pixel => if pixel.rise() < limit { pixel.rise() } else { 0 })
+}
+
+spec fn rise_above(pixels: [Pixel], limit: u16) -> Int {
+  pixels.sum(pixel => if pixel.rise() > limit { pixel.rise() } else { 0 })
+}
+
+pub spec fn is_usual_rise(pixels: [Pixel], usual: u16) -> Bool {
+  total = total_rise(pixels)
+  total == 0 or (2 * rise_below(pixels, usual) < total and 2 * rise_above(pixels, usual) <= total)
+}
+
+pub spec fn dead_places(pixels: [Pixel], usual: u16, full_scale: u16) -> [Int] {
+  pixels.filter(pixel => pixel.is_dead(usual, full_scale)).map(pixel => pixel.place)
+}
+
+// The readings have two bytes each, and `first` is the place of the first.
+pub spec fn pixels_of(darkest: [u8], brightest: [u8], first: Int) -> [Pixel] {
+  range_list(0, min(darkest.size, brightest.size) / 2).map(x => Pixel {
+    place: first + x,
+    darkest: darkest.load_be16(2 * x),
+    brightest: brightest.load_be16(2 * x),
+  })
+}
 
 pub fn DeadPixels.count(self) -> Size { @places.size }
 
@@ -33,8 +72,9 @@ pub fn is_dead(darkest: u16, brightest: u16, usual: u16, full_scale: u16) -> Boo
 }
 
 pub type Search {
-  usual: Window,
-  full_scale: u16,
+  pub readonly usual: Window,
+  pub readonly full_scale: u16,
+  pub readonly searched: ProofOnly<List<Pixel>> = proof_only([]),
   pub readonly places: List<u32> = [],
   has_doubts: Bool = false,  // Some pixel is dead at one end of the window, and not at the other.
 
@@ -43,6 +83,17 @@ pub type Search {
   below: Int = 0,
   above: Int = 0,
 }
+  claim @places.map(place => Int(place)) == dead_places(@searched, @usual.high, @full_scale)
+  claim @has_doubts or are_beyond_doubt(@searched, @usual, @full_scale)
+  claim @total == total_rise(@searched)
+  claim @below == rise_below(@searched, @usual.low)
+  claim @above == rise_above(@searched, @usual.high)
+
+spec fn are_beyond_doubt(pixels: [Pixel], usual: Window, full_scale: u16) -> Bool {
+  every pixel in pixels {
+    pixel.is_dead(usual.low, full_scale) == pixel.is_dead(usual.high, full_scale)
+  }
+}
 
 pub fn Search.new(usual: Window, full_scale: u16) -> Search { Search { usual, full_scale } }
 
@@ -50,21 +101,30 @@ pub fn Search.new(usual: Window, full_scale: u16) -> Search { Search { usual, fu
 pub fn Search.add_row(edit self, darkest: [u8], brightest: [u8], first: Size) {
   require darkest.size == brightest.size
 
-  // No pixel that's dead by any rise in the window is missed.
-  claim every x in 0..brightest.size / 2 {
-    if is_dead(darkest.load_be16(2 * x), brightest.load_be16(2 * x), @usual.high, @full_scale) {
-      @places.any(place => place == first + x)
-    }
-  }
+  claim @searched == old @searched + pixels_of(darkest, brightest, first)
+  claim @usual == old @usual and @full_scale == old @full_scale
 
+  spec row = pixels_of(darkest, brightest, first)
   seen = summarize(darkest, brightest, @usual)
+  proof sums_of_row(darkest, brightest, first, @usual)
   @total += seen.total
   @below += seen.below
   @above += seen.above
-  if seen.least_rise > @usual.high / 4 and seen.brightest < @full_scale { return }
+  @searched = proof_only(@searched + row)
+  if seen.least_rise > @usual.high / 4 and seen.brightest < @full_scale {
+    prove every pixel in row { not pixel.is_dead(@usual.high, @full_scale) }
+    prove dead_places(row, @usual.high, @full_scale) == []
+    return
+  }
 
   for x in 0..brightest.size / 2 {
+    invariant @places.map(place => Int(place))
+      == (old @places).map(place => Int(place)) + dead_places(row[..x], @usual.high, @full_scale)
+    invariant @has_doubts
+      or (not old @has_doubts and are_beyond_doubt(row[..x], @usual, @full_scale))
+
     (from, to) = (darkest.load_be16(2 * x), brightest.load_be16(2 * x))
+    prove row[..x + 1] == row[..x] + [Pixel { place: first + x, darkest: from, brightest: to }]
     if is_dead(from, to, @usual.high, @full_scale) {
       @places.push(u32(first + x))
       if not is_dead(from, to, @usual.low, @full_scale) { @has_doubts = true }
@@ -83,10 +143,17 @@ simd fn summarize(darkest: [u8], brightest: [u8], usual: Window) -> Summary {
     result.least_rise <= rise(darkest.load_be16(2 * x), reading) and reading <= result.brightest
   }
 
+  spec row = pixels_of(darkest, brightest, 0)
+  claim result.total == total_rise(row)
+  claim result.below == rise_below(row, usual.low) and result.above == rise_above(row, usual.high)
+
   simd512.enable()
   var total = u32(0), below = u32(0), above = u32(0), least_rise = u32(65_535), most = u32(0)
   (low, high) = (u32(usual.low), u32(usual.high))
   for x in 0..brightest.size / 2 {
+    invariant total == total_rise(row[..x])
+    invariant below == rise_below(row[..x], usual.low) and above == rise_above(row[..x], usual.high)
+
     reading = u32(brightest.load_be16(2 * x))
     risen = reading - min(reading, u32(darkest.load_be16(2 * x)))
     total += risen
@@ -101,6 +168,12 @@ simd fn summarize(darkest: [u8], brightest: [u8], usual: Window) -> Summary {
 
 // Adds the search of the next rows down.
 pub fn Search.append(edit self, next: Search) {
+  require next.usual == @usual, next.full_scale == @full_scale
+
+  claim @searched == old @searched + next.searched
+  claim @usual == old @usual and @full_scale == old @full_scale
+
+  @searched = proof_only(@searched + next.searched)
   @places.extend(next.places)
   @has_doubts = @has_doubts or next.has_doubts
   @total += next.total
@@ -114,4 +187,16 @@ pub fn Search.is_certain(self) -> Bool {
   @total == 0 or (2 * @below < @total and 2 * @above <= @total and not @has_doubts)
 }
 
-pub fn Search.found(take self) -> DeadPixels { DeadPixels { places: take @places } }
+pub fn Search.found(take self) -> DeadPixels {
+  require @is_certain()
+
+  spec places = result.places.map(place => Int(place))
+  claim places == dead_places(@searched, @usual.high, @full_scale)
+  claim every usual: u16 {
+    if is_usual_rise(@searched, usual) { places == dead_places(@searched, usual, @full_scale) }
+  } by {
+    window_decides(self, usual)
+  }
+
+  DeadPixels { places: take @places }
+}
