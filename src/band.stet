@@ -1,6 +1,7 @@
 // A band is four rows of a panel, in every capture. It's small enough to stay in a core's cache,
 // and the vector loops work through it in blocks of 16 columns.
 
+import ./captures { Captures }
 import ./layout { Extent }
 
 pub const band_rows = 4
@@ -37,14 +38,28 @@ pub fn Band.new(width: Extent, captures: u8) -> Band {
   }
 }
 
-// `read` is given each capture's number, and has to fill in its rows.
-pub fn Band.load<E>(edit self, top: Size, rows: Size, read: fn(Size, edit [u8]) fails E) {
-  require rows <= band_rows
+pub fn Band.load(edit self, from: Captures, top: Size, rows: Size) {
+  require rows <= band_rows, from.width == @width
+
+  claim @top == top and @rows == rows
+  claim every capture in 0..Int(@captures) {
+    every image: List<u8> {
+      if succeeds and from.holds(capture, image) and top + rows <= from.height {
+        @has_rows_of(capture, image)
+      }
+    }
+  }
 
   (@top, @rows) = (top, rows)
   for capture in 0..Int(@captures) {
+    invariant every done in 0..capture {
+      every image: List<u8> {
+        if from.holds(done, image) and top + rows <= from.height { @has_rows_of(done, image) }
+      }
+    }
+
     start = capture * band_rows * 2 * @width
-    read(capture, edit @bytes[start..start + rows * 2 * @width])
+    from.read(capture, top, edit @bytes[start..start + rows * 2 * @width])
   }
 
   var whole = [Gaps.max_value(); band_rows]
@@ -54,11 +69,27 @@ pub fn Band.load<E>(edit self, top: Size, rows: Size, read: fn(Size, edit [u8]) 
   for edit gaps in @gaps[@gaps.size - 1] { gaps |= past_edge }
 }
 
+pub spec fn Band.has_rows_of(self, capture: Int, image: [u8]) -> Bool {
+  (start, from, size) = (capture * band_rows * 2 * @width, @top * 2 * @width, @rows * 2 * @width)
+  0 <= start
+    and start + size <= @bytes.size
+    and from + size <= image.size
+    and @bytes[start..start + size] == image[from..from + size]
+}
+
 pub fn Band.leave_out(edit self, x: Size, y: Size) {
   @gaps[x / lanes][y - @top] |= Gaps(1) << (x % lanes)
 }
 
 pub fn Band.row(self, capture: Size, row: Size) -> [u8] {
+  claim result.size == 2 * @width
+  claim every image: List<u8> {
+    if @has_rows_of(capture, image) and row < @rows {
+      (@top + row + 1) * 2 * @width <= image.size
+        and result == image[(@top + row) * 2 * @width..(@top + row + 1) * 2 * @width]
+    }
+  }
+
   @bytes.chunk(capture * band_rows + row, 2 * @width)
 }
 

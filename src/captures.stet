@@ -1,7 +1,7 @@
 // One panel's captures, checked to belong together, and the way that work on them is shared out.
 
 import cores
-import ./band { Band, band_rows }
+import ./band { band_rows }
 import ./layout { Extent }
 import ./pgm { Format }
 import ./raster { Raster }
@@ -30,8 +30,11 @@ pub type Captures {
   pub readonly full_scale: u16,
   all: List<Capture>,
 } where all.size >= 2
+  claim every k in 1..@all.size { @all[k - 1].level < @all[k].level }
 
 pub fn Captures.of(take all: List<Capture>) -> Captures {
+  claim if succeeds { is_permutation(result.all, all) }
+
   if all.size < 2 { fail Mismatch.too_few }
   all.sort_by(capture => capture.level)
   for k in 1..all.size {
@@ -55,14 +58,35 @@ pub fn Captures.read(self, capture: Size, top: Size, edit rows: [u8]) {
   @all[capture].raster.read(top, edit rows)
 }
 
+// Whether every read of this capture so far has agreed with `image`, which has all of its readings.
+// A proof can't know that a file stays as it is, so this is the condition of claims about them.
+pub spec fn Captures.holds(self, capture: Int, image: [u8]) -> Bool {
+  image.size == @height * 2 * @width
+    and every Captures.read(_, k, top, rows) returned _ {
+      from = top * 2 * @width
+      k != capture or from + rows.size > image.size or rows == image[from..from + rows.size]
+    }
+}
+
 // A run of rows that one core works through, a band at a time.
 pub data Strip { top: Size, bottom: Size }
 
+// Whether the strips run from the top down to row `end`, with no gap and no overlap.
+pub spec fn reach(strips: [Strip], end: Int) -> Bool {
+  last = strips.last() else return end == 0
+  last.top < last.bottom == end and reach(strips[..strips.size - 1], last.top)
+}
+
 // Tall strips need less setting up, and short ones at the end let the cores finish together. No
 // band is split between two, and nor is a cell of `cell_side` rows.
-fn Captures.strips(self, cell_side: Extent) -> List<Strip> {
+pub fn Captures.strips(self, cell_side: Extent) -> List<Strip> {
+  claim reach(result, @height)
+  claim every strip in result { strip.top < strip.bottom <= @height }
+
   var strips = List<Strip>(), top = 0
   while top < @height {
+    invariant reach(strips, min(top, @height))
+
     rows = ((@height - top) / 8).clamp(16, 128).round_up(max(cell_side, band_rows))
     strips.push(Strip { top, bottom: min(top + rows, @height) })
     top += rows
@@ -82,12 +106,4 @@ pub fn Captures.fold_strips<S: Owned, R: Copy + Owned, E: Copy>(
   total = cores.fold(@strips(cell_side), :in_order, initial, work, add)
   for capture in @all { capture.raster.check_unchanged() }
   total
-}
-
-pub fn Captures.each_band(self, strip: Strip, visit: fn(edit Band)) {
-  var band = Band.new(@width, @count())
-  for top in strip.top..strip.bottom by band_rows {
-    band.load(top, min(band_rows, strip.bottom - top), (k, edit rows) => @read(k, top, edit rows))
-    visit(edit band)
-  }
 }

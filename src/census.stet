@@ -3,10 +3,13 @@
 // A sample of the rows says about where the answers are, and then one pass finds them exactly. A
 // bad guess costs more passes, but never changes an answer.
 
+part proofs/census
+
 import cores
 import parallel
-import ./captures { Captures, Strip }
-import ./dead { DeadPixels, Search }
+import ./band { Band, band_rows }
+import ./captures { Captures, Strip, reach }
+import ./dead { DeadPixels, Pixel, Search, pixels_of }
 import ./histogram { Bin, Histogram, Window }
 import ./tally { Tally }
 
@@ -63,8 +66,23 @@ fn middle(counted: Histogram, weight: fn(Bin) -> Int) -> Window {
 
 fn rise_weight(bin: Bin) -> Int { bin.count * bin.value }
 
+// The whole of the darkest capture and the brightest. Only claims use this.
+pub data Compared { darkest: List<u8>, brightest: List<u8> }
+
+pub spec fn Compared.is_from(self, captures: Captures) -> Bool {
+  captures.holds(0, @darkest) and captures.holds(captures.count() - 1, @brightest)
+}
+
+pub spec fn Compared.pixels(self) -> [Pixel] { pixels_of(@darkest, @brightest, 0) }
+
 // There are no medians if no pixel works.
 pub fn count(captures: Captures, take guessed: Guess) -> (DeadPixels, List<u16>) {
+  claim every compared: Compared {
+    if succeeds and compared.is_from(captures) {
+      result.0.are_those_among(compared.pixels(), captures.full_scale)
+    }
+  }
+
   var counted = count_panel(captures, guessed)
   if not counted.search.is_certain() {
     usual = usual_rise(captures)
@@ -97,37 +115,121 @@ fn Counts.new(captures: Captures, guessed: Guess) -> Counts {
 }
 
 fn count_panel(captures: Captures, guessed: Guess) -> Counts {
-  captures.fold_strips(
+  claim if succeeds { result.search.full_scale == captures.full_scale }
+
+  // Every pixel is searched, once and in order.
+  claim every compared: Compared {
+    if succeeds and compared.is_from(captures) { result.search.searched == compared.pixels() }
+  }
+
+  counted = captures.fold_strips(
     cell_side: 1,
     Counts.new(captures, guessed),
     strip => count_strip(captures, guessed, strip),
-    (edit all, take below) => {
-      all.search.append(below.search)
-      for k, tally in below.tallies { all.tallies[k].merge(tally) }
-    },
+    (edit all, take below) => all.append(below),
   )
+
+  spec strips = captures.strips(1)
+  prove every compared: Compared {
+    if compared.is_from(captures) {
+      counted.search.searched
+        == strips.flat_map(strip => compared.rows(captures.width, strip.top, strip.bottom))
+    }
+  }
+
+  prove every compared: Compared {
+    if compared.is_from(captures) { counted.search.searched == compared.pixels() }
+  } by {
+    strips_join(compared, captures.width, strips, captures.height)
+  }
+
+  counted
+}
+
+fn Counts.append(edit self, below: Counts) {
+  claim @search.searched == old @search.searched + below.search.searched
+  claim @search.full_scale == old @search.full_scale
+
+  @search.append(below.search)
+  for k, tally in below.tallies { @tallies[k].merge(tally) }
 }
 
 fn count_strip(captures: Captures, guessed: Guess, strip: Strip) -> Counts {
-  var counts = Counts.new(captures, guessed), scratch = List.filled(captures.width + 32, u16(0))
-  captures.each_band(strip, (edit band) => {
-    for row in 0..band.rows {
-      first = (band.top + row) * band.width
-      known = counts.search.places.size
-      counts.search.add_row(band.row(0, row), band.row(band.captures - 1, row), first)
-      dead_here = counts.search.places[known..]
-      if dead_here.size == band.width { continue }
+  proved require strip.top <= strip.bottom <= captures.height
 
-      // So few pixels are dead that it's quickest to count them, and then take them back.
-      for capture, edit tally in counts.tallies {
-        readings = band.row(capture, row)
-        tally.add_row(readings, edit scratch)
-        for place in dead_here { tally.remove(readings.load_be16(2 * (place - first))) }
+  claim every compared: Compared {
+    if succeeds and compared.is_from(captures) {
+      result.search.searched == compared.rows(captures.width, strip.top, strip.bottom)
+    }
+  }
+
+  var counts = Counts.new(captures, guessed), scratch = List.filled(captures.width + 32, u16(0))
+  var band = Band.new(captures.width, captures.count()), top = strip.top
+  while top < strip.bottom {
+    invariant strip.top <= top <= strip.bottom
+    invariant band.width == captures.width and band.captures == captures.count()
+    invariant every compared: Compared {
+      if compared.is_from(captures) {
+        counts.search.searched == compared.rows(captures.width, strip.top, top)
       }
     }
-  })
+
+    band.load(captures, top, min(band_rows, strip.bottom - top))
+    counts.add_band(band, edit scratch)
+    prove every compared: Compared {
+      if compared.is_from(captures) {
+        counts.search.searched == compared.rows(captures.width, strip.top, top + band.rows)
+      }
+    } by {
+      rows_join(compared, captures.width, strip.top, top, top + band.rows)
+    }
+
+    top += band.rows
+  }
 
   counts
+}
+
+fn Counts.add_band(edit self, band: Band, edit scratch: [u16]) {
+  claim every compared: Compared {
+    if compared.is_in(band) {
+      @search.searched
+        == old @search.searched + compared.rows(band.width, band.top, band.top + band.rows)
+    }
+  }
+
+  for row in 0..band.rows {
+    invariant every compared: Compared {
+      if compared.is_in(band) {
+        @search.searched
+          == old @search.searched + compared.rows(band.width, band.top, band.top + row)
+      }
+    }
+
+    (darkest, brightest) = (band.row(0, row), band.row(band.captures - 1, row))
+    first = (band.top + row) * band.width
+    known = @search.places.size
+    @search.add_row(darkest, brightest, first)
+    prove every compared: Compared {
+      if compared.is_in(band) {
+        @search.searched
+          == old @search.searched + compared.rows(band.width, band.top, band.top + row + 1)
+      }
+    } by {
+      row_is_in_place(compared, band.width, band.top + row, darkest, brightest)
+      rows_join(compared, band.width, band.top, band.top + row, band.top + row + 1)
+    }
+
+    dead_here = @search.places[known..]
+    if dead_here.size == band.width { continue }
+
+    // So few pixels are dead that it's quickest to count them, and then take them back.
+    for capture, edit tally in @tallies {
+      readings = band.row(capture, row)
+      tally.add_row(readings, edit scratch)
+      for place in dead_here { tally.remove(readings.load_be16(2 * (place - first))) }
+    }
+  }
 }
 
 fn usual_rise(captures: Captures) -> u16 {

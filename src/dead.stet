@@ -39,7 +39,15 @@ pub spec fn is_usual_rise(pixels: [Pixel], usual: u16) -> Bool {
   total == 0 or (2 * rise_below(pixels, usual) < total and 2 * rise_above(pixels, usual) <= total)
 }
 
-pub spec fn dead_places(pixels: [Pixel], usual: u16, full_scale: u16) -> [Int] {
+pub proof fn every_panel_has_a_usual_rise(pixels: [Pixel]) {
+  claim any usual: u16 { is_usual_rise(pixels, usual) }
+
+  nothing_rises(pixels)
+  prove rise_above(pixels, 65_535) == 0
+  usual_is_at_most(pixels, 65_535)
+}
+
+spec fn dead_places(pixels: [Pixel], usual: u16, full_scale: u16) -> [Int] {
   pixels.filter(pixel => pixel.is_dead(usual, full_scale)).map(pixel => pixel.place)
 }
 
@@ -50,6 +58,28 @@ pub spec fn pixels_of(darkest: [u8], brightest: [u8], first: Int) -> [Pixel] {
     darkest: darkest.load_be16(2 * x),
     brightest: brightest.load_be16(2 * x),
   })
+}
+
+// `pixels` is the whole panel, in order.
+pub spec fn DeadPixels.are_those_among(self, pixels: [Pixel], full_scale: u16) -> Bool {
+  places = @places.map(place => Int(place))
+
+  // Each is on the panel, and none is listed twice.
+  (every place in places { place < pixels.size })
+    and (every j in 0..places.size {
+      every i in 0..j { places[i] < places[j] }
+    })
+    // However bad the rest of the panel is, a pixel that gets no brighter, or is clipped, is
+    // listed.
+    and (every place, pixel in pixels {
+      if pixel.brightest <= pixel.darkest or pixel.brightest >= full_scale { places.has(place) }
+    })
+    // The quarter rule holds both ways.
+    and every usual: u16 {
+      if is_usual_rise(pixels, usual) {
+        every place, pixel in pixels { places.has(place) == pixel.is_dead(usual, full_scale) }
+      }
+    }
 }
 
 pub fn DeadPixels.count(self) -> Size { @places.size }
@@ -187,16 +217,25 @@ pub fn Search.is_certain(self) -> Bool {
   @total == 0 or (2 * @below < @total and 2 * @above <= @total and not @has_doubts)
 }
 
+spec fn is_whole_panel(pixels: [Pixel]) -> Bool {
+  every place, pixel in pixels { pixel.place == place }
+}
+
 pub fn Search.found(take self) -> DeadPixels {
   require @is_certain()
 
-  spec places = result.places.map(place => Int(place))
-  claim places == dead_places(@searched, @usual.high, @full_scale)
-  claim every usual: u16 {
-    if is_usual_rise(@searched, usual) { places == dead_places(@searched, usual, @full_scale) }
+  claim if is_whole_panel(@searched) { result.are_those_among(@searched, @full_scale) }
+
+  spec places = @places.map(place => Int(place))
+  prove every usual: u16 {
+    if is_whole_panel(@searched) and is_usual_rise(@searched, usual) {
+      every place, pixel in @searched { places.has(place) == pixel.is_dead(usual, @full_scale) }
+    }
   } by {
     window_decides(self, usual)
+    each_is_listed_once(@searched, usual, @full_scale)
   }
 
+  proof if is_whole_panel(@searched) { each_is_listed_once(@searched, @usual.high, @full_scale) }
   DeadPixels { places: take @places }
 }

@@ -1,8 +1,8 @@
 // A panel's captures, with what has been learned from a first pass over them.
 
-import ./band { Band }
+import ./band { Band, band_rows }
 import ./captures { Capture, Captures, Level, Strip }
-import ./census
+import ./census { Compared }
 import ./dead { DeadPixels }
 import ./layout { Extent }
 
@@ -15,8 +15,15 @@ pub type Panel {
   // The median of the working pixels, for each capture. It's empty if no pixel works.
   pub readonly typical: List<u16>,
 }
+  claim @width == @captures.width and @height == @captures.height
 
 pub fn Panel.of(take all: List<Capture>) -> Panel {
+  claim every compared: Compared {
+    if succeeds and compared.is_from(result.captures) {
+      result.dead.are_those_among(compared.pixels(), result.captures.full_scale)
+    }
+  }
+
   captures = Captures.of(all)
   (dead, typical) = census.count(captures, census.guess(captures))
   Panel { width: captures.width, height: captures.height, captures, dead, typical }
@@ -26,11 +33,13 @@ pub fn Panel.levels(self) -> List<Level> { @captures.levels() }
 
 // The bands have gaps for the dead pixels.
 pub fn Panel.each_band(self, strip: Strip, visit: fn(Band)) {
-  @captures.each_band(strip, (edit band) => {
+  var band = Band.new(@width, @captures.count())
+  for top in strip.top..strip.bottom by band_rows {
+    band.load(@captures, top, min(band_rows, strip.bottom - top))
     for place in @dead.between(band.top * @width, (band.top + band.rows) * @width) {
       band.leave_out(Int(place) % @width, Int(place) / @width)
     }
 
     visit(band)
-  })
+  }
 }

@@ -40,3 +40,43 @@ proof fn sides_cover_all(pixels: [Pixel], low: u16, high: u16) {
 
   claim rise_above(pixels, low) + rise_below(pixels, high) >= total_rise(pixels)
 }
+
+proof fn each_is_listed_once(pixels: [Pixel], usual: u16, full_scale: u16) {
+  require is_whole_panel(pixels)
+
+  spec places = dead_places(pixels, usual, full_scale)
+  claim every place in places { 0 <= place < pixels.size }
+  claim every j in 0..places.size {
+    every i in 0..j { places[i] < places[j] }
+  }
+
+  claim every place, pixel in pixels { places.has(place) == pixel.is_dead(usual, full_scale) }
+
+  if pixels.last() is some(last) {
+    above = pixels[..pixels.size - 1]
+    each_is_listed_once(above, usual, full_scale)
+    prove pixels == above + [last]
+    prove places
+      == dead_places(above, usual, full_scale)
+        + if last.is_dead(usual, full_scale) { [last.place] } else { [] }
+  }
+}
+
+proof fn usual_is_at_most(pixels: [Pixel], limit: u16) {
+  require 2 * rise_above(pixels, limit) <= total_rise(pixels)
+  decreases limit
+
+  claim any usual: u16 { is_usual_rise(pixels, usual) }
+
+  nothing_rises(pixels)
+  if limit > 0 and 2 * rise_above(pixels, u16(limit - 1)) <= total_rise(pixels) {
+    usual_is_at_most(pixels, u16(limit - 1))
+  } else {
+    prove if limit == 0 { rise_below(pixels, limit) == 0 }
+    prove if limit > 0 {
+      rise_below(pixels, limit) + rise_above(pixels, u16(limit - 1)) == total_rise(pixels)
+    }
+
+    prove is_usual_rise(pixels, limit)
+  }
+}
