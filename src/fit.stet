@@ -3,11 +3,13 @@
 // A pixel's apparent level is close to `slope * level + intercept`. That line is fitted to the
 // captures, averaged over a cell's working pixels, and inverted.
 
+part proofs/fit
+
 import cores
 import cpu/simd
 import cpu/simd512
 import ./band { Band, band_rows, lanes, zero_in_gaps }
-import ./captures { Level, Strip }
+import ./captures { Level, Strip, reach }
 import ./drive { offset_steps, unit_gain, zero_offset }
 import ./histogram { Histogram }
 import ./layout { Layout }
@@ -19,13 +21,17 @@ import ./trims { TrimRow, TrimStrip }
 // The trims from the top down, and a count of their gains.
 pub data Fitted { strips: List<TrimStrip>, gains: Histogram }
 
+pub spec fn rows_in(strips: [TrimStrip]) -> Int { strips.sum(strip => strip.rows()) }
+
 pub fn ideal_trims(panel: Panel, response: Response, layout: Layout) -> Fitted {
   require layout.width == panel.width, layout.height == panel.height
+
+  claim if succeeds { rows_in(result.strips) == layout.rows() }
 
   // Huge pages are quicker to get and to give back, but they'd only add to a small correction's
   // cost.
   if layout.rows() * layout.columns() >= 4_000_000 { cores.use_huge_pages() }
-  panel.captures.fold_strips(
+  fitted = panel.captures.fold_strips(
     layout.cell_side(),
     Fitted { strips: [], gains: Histogram.new() },
     strip => fit_strip(panel, response, layout, strip),
@@ -34,17 +40,36 @@ pub fn ideal_trims(panel: Panel, response: Response, layout: Layout) -> Fitted {
       all.strips.append(take below.strips)
     },
   )
+
+  spec strips = panel.captures.strips(layout.cell_side())
+  prove rows_in(fitted.strips) == strips.sum(strip => rows_ended_in(strip, layout))
+  proof rows_add_up(strips, layout.height, layout)
+  fitted
 }
 
 fn fit_strip(panel: Panel, response: Response, layout: Layout, strip: Strip) -> Fitted {
+  proved require strip.top <= strip.bottom <= layout.height and layout.height == panel.height
+
+  claim if succeeds { rows_in(result.strips) == rows_ended_in(strip, layout) }
+
   weights = capture_weights(panel.levels())
   side = layout.cell_side()
   var sums = LineSums.new(panel.width.round_up(max(side, lanes)))
   var trims = TrimRow.new(layout.columns()), gains = Histogram.new()
   var fitted = TrimStrip.new(layout.columns(), (strip.bottom - strip.top).ceil_div(side))
+  spec var done = strip.top
   panel.each_band(strip, band => {
+    invariant fitted.rows() == rows_ended_by(done, layout) - rows_ended_by(strip.top, layout)
+
+    prove done == band.top
+    prove band.top + band.rows <= strip.bottom
+    spec done = done + band.rows
     for row in 0..band.rows {
+      invariant fitted.rows()
+        == rows_ended_by(band.top + row, layout) - rows_ended_by(strip.top, layout)
+
       y = band.top + row
+      proof one_row_further(y, layout)
       sums.add(band, row, response.apparent_level, weights, starts_cell: y % side == 0)
       if (y + 1) % side == 0 or y + 1 == panel.height {
         sums.invert_cells(side, edit trims)

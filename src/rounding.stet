@@ -1,5 +1,7 @@
 // Rounds ideal trims into a few bits each.
 
+part proofs/rounding
+
 import parallel
 import cpu/simd512
 import ./correction { Header, Scale }
@@ -11,15 +13,20 @@ import ./trims { TrimRow, TrimStrip }
 
 // Returns the correction's file, in pieces. `pivot` is from `fit.pivot_level`.
 pub fn to_file(take fitted: Fitted, layout: Layout, pivot: F32) -> List<List<u8>> {
+  proved require fit.rows_in(fitted.strips) == layout.rows()
+
   claim correction.bytes_of(result).size == layout.file_size()
 
   bits = layout.bits
   gains = best_scale(fitted.gains, bits)
 
   // The offsets are rounded second, so that they can make up for the rounding of the gains.
+  spec heights = fitted.strips.map(strip => strip.rows())
   edit strips = fitted.strips[..]
   var counts = List.filled(strips.size, Histogram.new()), wanted = Histogram.new()
   parallel.each_index(strips.size, k => {
+    invariant every j, strip in strips { strip.rows() == heights[j] }
+
     counts[k] = round_strip(edit strips[k], gains, bits, pivot)
   })
 
@@ -28,17 +35,22 @@ pub fn to_file(take fitted: Fitted, layout: Layout, pivot: F32) -> List<List<u8>
   header = Header { layout, gains, offsets: best_scale(wanted, bits) }
   var file = List.filled(strips.size, List<u8>())
   parallel.each_index(file.size, k => {
+    invariant every j in k..strips.size { strips[j].rows() == heights[j] }
+    invariant every j in 0..k { file[j].size == heights[j] * layout.row_size() }
+
     strip = replace(edit strips[k], TrimStrip.new(layout.columns(), 0))
     file[k] = encode_strip(strip, header)
   })
 
+  proof sizes_of_strips(file, heights, layout.row_size())
   file.insert(0, header.encoded())
-  if correction.size_of(file) != layout.file_size() { panic("the strips have every row of cells") }
   file
 }
 
 // Rounds the gains, and returns a count of the offsets that are then wanted.
 fn round_strip(edit strip: TrimStrip, gains: Scale, bits: Bits, pivot: F32) -> Histogram {
+  claim strip.rows() == (old strip).rows()
+
   var offsets = Histogram.new()
   strip.edit_rows((edit row) => {
     round_gains(edit row, gains, bits, pivot)
@@ -49,6 +61,8 @@ fn round_strip(edit strip: TrimStrip, gains: Scale, bits: Bits, pivot: F32) -> H
 }
 
 fn encode_strip(take strip: TrimStrip, header: Header) -> List<u8> {
+  claim result.size == strip.rows() * header.layout.row_size()
+
   bits = header.layout.bits
   var cells = List.filled(header.layout.columns(), u16(0))
   strip.rewrite(header.layout.row_size(), (row, edit packed) => {

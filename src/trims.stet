@@ -25,7 +25,8 @@ type SharedBits = Int where 0 <= it <= 8
 type Packing { least_gain: u16, least_offset: u16, shared: SharedBits, high_bytes: List<u8> }
 
 // The rows of cells in one strip of the panel.
-pub type TrimStrip { columns: Extent, packings: List<Packing> = [], bytes: List<u8> }
+pub type TrimStrip { pub readonly columns: Extent, packings: List<Packing> = [], bytes: List<u8> }
+  claim @bytes.size == @packings.size * cell_size * @columns
 
 pub fn TrimStrip.new(columns: Extent, expected_rows: Size) -> TrimStrip {
   var bytes = List<u8>()
@@ -38,12 +39,16 @@ pub fn TrimStrip.rows(self) -> Size { @packings.size }
 pub fn TrimStrip.push(edit self, row: TrimRow) {
   require row.gains.size == @columns
 
+  claim @rows() == (old self).rows() + 1 and @columns == old @columns
+
   at = @bytes.size
   @bytes.grow_by(cell_size * @columns, 0)
   @packings.push(pack(row, edit @bytes[at..]))
 }
 
 pub fn TrimStrip.edit_rows(edit self, change: fn(edit TrimRow)) {
+  claim @rows() == (old self).rows() and @columns == old @columns
+
   var row = TrimRow.new(@columns)
   for index, edit packing in @packings {
     edit stored = @bytes.chunk(index, cell_size * @columns)
@@ -57,6 +62,8 @@ pub fn TrimStrip.edit_rows(edit self, change: fn(edit TrimRow)) {
 pub fn TrimStrip.rewrite(take self, size: Size, write: fn(TrimRow, edit [u8])) -> List<u8> {
   // So what's written never reaches a row that hasn't been read.
   require size <= cell_size * @columns
+
+  claim result.size == @rows() * size
 
   var row = TrimRow.new(@columns)
   for index, packing in @packings {
