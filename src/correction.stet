@@ -8,6 +8,8 @@
 //   the rest  the rows of cells from the top, each padded with zeros to a whole byte. A cell is its
 //             gain's code and then its offset's, lowest bit first
 
+part proofs/correction
+
 import ./layout { Bits, CellShift, Extent, Layout, header_size }
 
 const magic = "DMR1"
@@ -29,12 +31,6 @@ pub fn size_of(file: [List<u8>]) -> Int {
   claim result == bytes_of(file).size by { sizes_add_up(file) }
 
   file.sum(piece => piece.size)
-}
-
-proof fn sizes_add_up(file: [List<u8>]) {
-  claim file.sum(piece => piece.size) == bytes_of(file).size
-
-  if file.size > 0 { sizes_add_up(file[..file.size - 1]) }
 }
 
 pub fn Header.encoded(self) -> List<u8> {
@@ -77,66 +73,129 @@ pub fn Correction.read_row(self, index: Size, edit cells: [u16]) {
   unpack(@rows[index], @header.layout.bits, edit cells[..@header.layout.columns()])
 }
 
+// The cell at `x` in a row of the file, as the format describes it. It lies within three bytes.
+pub spec fn cell_in(row: [u8], bits: Bits, x: Int) -> u16 {
+  at = x * 2 * bits
+  nearby = byte_in(row, at / 8) | (byte_in(row, at / 8 + 1) << 8) | (byte_in(row, at / 8 + 2) << 16)
+  u16.wrap((nearby >> at.floor_mod(8)) & cell_mask(bits))
+}
+
+spec fn byte_in(row: [u8], at: Int) -> u64 { u64(row.get(at) else 0) }
+
+spec fn cell_mask(bits: Bits) -> u64 { (u64(1) << (2 * bits)) - 1 }
+
+pub spec fn are_cells(cells: [u16], bits: Bits) -> Bool {
+  every cell in cells { cell <= cell_mask(bits) }
+}
+
+pub spec fn row_has(row: [u8], bits: Bits, cells: [u16]) -> Bool {
+  every x, cell in cells { cell_in(row, bits, x) == cell }
+}
+
 // Four cells take exactly `bits` bytes, so each group of four is one 64-bit store. A store's spare
 // bytes are overwritten by the next.
 pub simd fn pack(cells: [u16], bits: Bits, edit row: [u8]) {
   require row.size == (cells.size * 2 * bits).ceil_div(8)
 
+  claim if are_cells(cells, bits) { row_has(row, bits, cells) }
+
   if bits == 4 {
     edit bytes = row[..cells.size]
     for x, cell in cells { bytes[x] = u8.wrap(cell) }
+    prove every x in 0..cells.size { cell_in(row, bits, x) == row[x] } by { is_one_byte(row, x) }
     return
   }
 
   if bits == 8 {
     edit pairs = row[..2 * cells.size]
-    for x, cell in cells { pairs.store_le16(2 * x, cell) }
+    for x, cell in cells {
+      invariant every done in 0..x { pairs.load_le16(2 * done) == cells[done] }
+
+      pairs.store_le16(2 * x, cell)
+    }
+
+    prove every x in 0..cells.size { cell_in(row, bits, x) == row.load_le16(2 * x) } by {
+      is_two_bytes(row, x)
+    }
+
     return
   }
 
   whole_words = max(row.size - 8, 0) / bits
   for group in 0..whole_words {
+    invariant is_packed_up_to(row, group * bits, cells, bits)
+
     var word = u64(0)
     for k in 0..4 { word |= u64(cells[4 * group + k]) << (2 * bits * k) }
+    prove word == group_of(cells, bits, group)
+    spec before = row
     row.store_le64(group * bits, word)
+    prove row[..group * bits] == before[..group * bits]
+    prove every k in 0..8 { row[group * bits + k] == u8.wrap(word >> (8 * k)) }
+    proof group_is_packed(before, row, cells, bits, group)
   }
 
-  row[whole_words * bits..].fill(0)
-  for x in 4 * whole_words..cells.size {
-    at = x * 2 * bits
-    for k, edit byte in row[at / 8..].first_items(3) {
-      byte |= u8.wrap((u64(cells[x]) << (at % 8)) >> (8 * k))
+  for at in whole_words * bits..row.size {
+    invariant is_packed_up_to(row, at, cells, bits)
+
+    var word = u64(0)
+    for k in 0..4 {
+      word |= u64(cells.get(at / bits * 4 + k) else 0) << (2 * bits * k)
     }
+
+    prove word == group_of(cells, bits, at / bits)
+    row[at] = u8.wrap(word >> (8 * (at % bits)))
+  }
+
+  prove every x in 0..cells.size {
+    if are_cells(cells, bits) { cell_in(row, bits, x) == cells[x] }
+  } by {
+    packed_cell_reads_back(row, cells, bits, x)
   }
 }
 
 simd fn unpack(row: [u8], bits: Bits, edit cells: [u16]) {
   require row.size == (cells.size * 2 * bits).ceil_div(8)
 
+  claim row_has(row, bits, cells)
+
   if bits == 4 {
     for x, byte in row[..cells.size] { cells[x] = byte }
+    prove every x in 0..cells.size { cell_in(row, bits, x) == row[x] } by { is_one_byte(row, x) }
     return
   }
 
   if bits == 8 {
     pairs = row[..2 * cells.size]
     for x in 0..cells.size { cells[x] = pairs.load_le16(2 * x) }
+    prove every x in 0..cells.size { cell_in(row, bits, x) == row.load_le16(2 * x) } by {
+      is_two_bytes(row, x)
+    }
+
     return
   }
 
   mask = (u64(1) << (2 * bits)) - 1
   whole_words = max(row.size - 8, 0) / bits
   for group in 0..whole_words {
+    invariant every x in 0..4 * group { cell_in(row, bits, x) == cells[x] }
+
     word = row.load_le64(group * bits)
     for k in 0..4 {
+      invariant every x in 0..4 * group + k { cell_in(row, bits, x) == cells[x] }
+
+      proof cell_is_in_word(row, bits, group, k)
+      proof load_is_word(row, group * bits)
       cells[4 * group + k] = u16.wrap((word >> (2 * bits * k)) & mask)
     }
   }
 
   for x in 4 * whole_words..cells.size {
+    invariant every done in 0..x { cell_in(row, bits, done) == cells[done] }
+
     at = x * 2 * bits
     var word = u64(0)
-    for k, byte in row[at / 8..].first_items(3) { word |= u64(byte) << (8 * k) }
+    for k in 0..3 { word |= u64(row.get(at / 8 + k) else 0) << (8 * k) }
     cells[x] = u16.wrap((word >> (at % 8)) & mask)
   }
 }
