@@ -33,7 +33,55 @@ pub fn size_of(file: [List<u8>]) -> Int {
   file.sum(piece => piece.size)
 }
 
+// The header that the bytes start with, as the format describes it.
+pub spec fn header_in(bytes: [u8]) -> Header? {
+  if bytes.size < 18 or bytes[..4] != "DMR1" { return none }
+  (width, height, cell_shift, bits) = (number_in(bytes, 4), number_in(bytes, 6), bytes[8], bytes[9])
+  if width == 0 or height == 0 or cell_shift > 6 or bits < 4 or bits > 8 { return none }
+  Header {
+    layout: Layout { width, height, cell_shift, bits },
+    gains: Scale { low: number_in(bytes, 10), step: number_in(bytes, 12) },
+    offsets: Scale { low: number_in(bytes, 14), step: number_in(bytes, 16) },
+  }
+}
+
+spec fn number_in(bytes: [u8], at: Int) -> u16 {
+  u16(byte_in(bytes, at) + 256 * byte_in(bytes, at + 1))
+}
+
+// Whether the bytes are a whole file in this layout.
+pub spec fn has_layout(bytes: [u8], layout: Layout) -> Bool {
+  header_in(bytes) is some(header) and header.layout == layout and bytes.size == layout.file_size()
+}
+
+// Whether the pieces are a header, and then all of its rows, with none cut in two.
+pub spec fn is_file(file: [List<u8>]) -> Bool {
+  header_in(bytes_of(file)) is some(header)
+    and has_layout(bytes_of(file), header.layout)
+    and file.size > 0
+    and file[0].size == header_size
+    and every k in 1..file.size { file[k].size % header.layout.row_size() == 0 }
+}
+
+// Whether the bytes are these rows, one after another.
+pub spec fn are_rows(bytes: [u8], size: Int, rows: [[u8]]) -> Bool {
+  size > 0
+    and bytes.size == rows.size * size
+    and every y, row in rows { row == bytes[y * size..(y + 1) * size] }
+}
+
+pub proof fn starts_with_first(file: [List<u8>]) {
+  require file.size > 0
+
+  claim bytes_of(file) == file[0] + bytes_of(file[1..])
+  claim if file[0].size >= header_size { header_in(bytes_of(file)) == header_in(file[0]) }
+
+  prove file == [file[0]] + file[1..]
+}
+
 pub fn Header.encoded(self) -> List<u8> {
+  claim result.size == header_size and header_in(result) == self
+
   var bytes = copy magic.bytes
   for extent in [@layout.width, @layout.height] { bytes.put_le16(u16(extent)) }
   bytes.extend([u8(@layout.cell_shift), u8(@layout.bits)])
@@ -41,10 +89,20 @@ pub fn Header.encoded(self) -> List<u8> {
   bytes
 }
 
-// A view of a file's bytes. Only `decode` makes one, so it can't hold anything that wasn't stored.
-pub type Correction { pub readonly header: Header, rows: List<[u8]> }
+// A view of a file's bytes, which can't hold anything that wasn't stored.
+pub type Correction {
+  pub readonly header: Header,
+  pub readonly bytes: ProofOnly<List<u8>>,
+  rows: List<[u8]>,
+}
+  claim header_in(@bytes) == @header and @bytes.size == @header.layout.file_size()
+  claim are_rows(@bytes[header_size..], @header.layout.row_size(), @rows)
 
 pub fn decode(file: [List<u8>]) -> Correction? {
+  claim if result is some(stored) { stored.bytes == bytes_of(file) }
+  claim if is_file(file) { result is not none }
+
+  proof if file.size > 0 { starts_with_first(file) }
   first = try file.first()
   if first.size < header_size or not first.starts_with(magic) { return none }
   layout = Layout {
@@ -54,23 +112,71 @@ pub fn decode(file: [List<u8>]) -> Correction? {
     bits: try Bits.of(first[9]),
   }
 
-  if size_of(file) != layout.file_size() { return none }
-  var rows = List<[u8]>()
-  for k, piece in file {
-    for row in piece[(if k == 0 { header_size } else { 0 })..].chunks(layout.row_size()) {
-      rows.push(row)
-    }
-  }
-
-  if rows.size != layout.rows() { return none }
   gains = Scale { low: first.load_le16(10), step: first.load_le16(12) }
   offsets = Scale { low: first.load_le16(14), step: first.load_le16(16) }
-  Correction { header: Header { layout, gains, offsets }, rows }
+  header = Header { layout, gains, offsets }
+  prove header_in(first) == header
+
+  if size_of(file) != layout.file_size() { return none }
+  rows = try rows_of(file, layout.row_size())
+  Correction { header, bytes: proof_only(bytes_of(file)), rows }
+}
+
+// Returns none if a row is cut in two.
+fn rows_of(file: [List<u8>], size: Size) -> List<[u8]>? {
+  require size > 0, file.size > 0, file[0].size >= header_size
+
+  claim if result is some(rows) {
+    are_rows(file[0][header_size..] + bytes_of(file[1..]), size, rows)
+  }
+
+  claim if file[0].size == header_size and (every k in 1..file.size { file[k].size % size == 0 }) {
+    result is not none
+  }
+
+  var rows = List<[u8]>()
+  spec var cut: [u8] = []
+  for k, piece in file {
+    invariant cut == if k == 0 { [] } else { file[0][header_size..] + bytes_of(file[1..k]) }
+    invariant are_rows(cut, size, rows)
+
+    body = piece[(if k == 0 { header_size } else { 0 })..]
+    if body.size % size != 0 { return none }
+    for y in 0..body.size / size {
+      invariant y * size <= body.size and are_rows(cut + body[..y * size], size, rows)
+
+      row = body[y * size..(y + 1) * size]
+      proof one_more_row(cut + body[..y * size], size, rows, row)
+      prove cut + body[..(y + 1) * size] == cut + body[..y * size] + row
+      rows.push(row)
+    }
+
+    spec cut = cut + body
+    prove if k > 0 { file[1..k + 1] == file[1..k] + [piece] }
+  }
+
+  rows
+}
+
+// The cell in this column and row of a whole file.
+pub spec fn cell_at(bytes: [u8], layout: Layout, column: Int, row: Int) -> u16 {
+  cell_in(row_at(bytes, header_size, layout.row_size(), row), layout.bits, column)
+}
+
+pub spec fn row_at(bytes: [u8], start: Int, size: Int, row: Int) -> [u8] {
+  from = start + row * size
+  if 0 <= from <= from + size <= bytes.size { bytes[from..from + size] } else { [] }
 }
 
 // Unpacks a row of cells, each of which has its gain's code below its offset's.
 pub fn Correction.read_row(self, index: Size, edit cells: [u16]) {
+  claim cells.size >= @header.layout.columns()
+  claim every x in 0..@header.layout.columns() {
+    cells[x] == cell_at(@bytes, @header.layout, x, index)
+  }
+
   unpack(@rows[index], @header.layout.bits, edit cells[..@header.layout.columns()])
+  prove @rows[index] == row_at(@bytes, header_size, @header.layout.row_size(), index)
 }
 
 // The cell at `x` in a row of the file, as the format describes it. It lies within three bytes.

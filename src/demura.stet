@@ -2,7 +2,7 @@
 // can only be based on what's stored.
 
 import ./captures { Strip }
-import ./correction { Correction }
+import ./correction { Correction, bytes_of }
 import ./fit
 import ./grade { Pass, Score }
 import ./layout { Layout }
@@ -14,9 +14,19 @@ import ./survey { ColumnSums, Survey, Unevenness }
 
 pub data NoRoom { needed: Size }
 
+// Whether the bytes fit the budget, and are a whole file in the finest layout that does.
+pub spec fn is_finest(bytes: [u8], panel: Panel, budget: Int) -> Bool {
+  bytes.size <= budget
+    and layout.finest(panel.width, panel.height, budget) is some(finest)
+    and correction.has_layout(bytes, finest)
+}
+
 // Returns the file of the finest correction that fits the budget, in pieces.
 pub fn correct(panel: Panel, response: Response, budget: Int) -> List<List<u8>> {
-  claim if succeeds { correction.bytes_of(result).size <= budget }
+  claim if succeeds {
+    correction.is_file(result) and is_finest(bytes_of(result), panel, budget)
+  }
+
   claim (fails NoRoom { .. }) == (layout.finest(panel.width, panel.height, budget) is none)
 
   chosen = layout.finest(panel.width, panel.height, budget)
@@ -32,9 +42,13 @@ pub fn correct(panel: Panel, response: Response, budget: Int) -> List<List<u8>> 
 pub data Assessment { layout: Layout, before: List<Score>, after: List<Score>, grade: Pass? }
 
 pub fn assess(panel: Panel, response: Response, file: [List<u8>]) -> Assessment {
+  proved require correction.is_file(file)
+
   claim if succeeds {
     result.grade == grade.grade(result.after, panel.dead.places.size)
   }
+
+  claim if succeeds { correction.has_layout(bytes_of(file), result.layout) }
 
   stored = correction.decode(file) else panic("the file is one that `correct` made")
   Surveys { before, after } = survey_panel(panel, response, stored)

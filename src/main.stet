@@ -7,7 +7,7 @@ import io
 import system
 import ./captures { Capture, Level, Mismatch }
 import ./correction { bytes_of }
-import ./demura
+import ./demura { is_finest }
 import ./grade { Pass }
 import ./layout { Extent }
 import ./panel { Panel }
@@ -110,10 +110,10 @@ spec fn is_verdict(given: Pass?) -> Bool {
 }
 
 fn correct(panel: Panel, budget: Int, out: Path) -> u8 {
-  // What's written fits the budget, and goes to `out`.
-  claim before saving.write_draft(_, written) { bytes_of(written).size <= budget }
+  // What's written fits the budget, in the finest layout that does, and goes to `out`.
+  claim before saving.write_draft(_, written) { is_finest(bytes_of(written), panel, budget) }
   claim before file_changes.save_by_writer(path, _, _) { path == out }
-  claim before io.save(path, written, _) { path == out and written.size <= budget }
+  claim before io.save(path, written, _) { path == out and is_finest(written, panel, budget) }
 
   // A draft only takes the old file's place once the very bytes in it have been graded. If there
   // can't be a draft, as for a device, nothing is written until then.

@@ -4,7 +4,7 @@ part proofs/rounding
 
 import parallel
 import cpu/simd512
-import ./correction { Header, Scale }
+import ./correction { Header, Scale, bytes_of }
 import ./drive { offset_steps, unit_gain }
 import ./fit { Fitted }
 import ./histogram { Bin, Histogram }
@@ -15,7 +15,7 @@ import ./trims { TrimRow, TrimStrip }
 pub fn to_file(take fitted: Fitted, layout: Layout, pivot: F32) -> List<List<u8>> {
   proved require fit.rows_in(fitted.strips) == layout.rows()
 
-  claim correction.bytes_of(result).size == layout.file_size()
+  claim correction.is_file(result) and correction.has_layout(bytes_of(result), layout)
 
   bits = layout.bits
   gains = best_scale(fitted.gains, bits)
@@ -43,7 +43,9 @@ pub fn to_file(take fitted: Fitted, layout: Layout, pivot: F32) -> List<List<u8>
   })
 
   proof sizes_of_strips(file, heights, layout.row_size())
+  prove every piece in file { piece.size % layout.row_size() == 0 }
   file.insert(0, header.encoded())
+  proof correction.starts_with_first(file)
   file
 }
 

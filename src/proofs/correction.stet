@@ -143,3 +143,11 @@ proof fn group_gives_cell(a: u64, b: u64, c: u64, d: u64, bits: Bits, k: Int) {
   spec word = a | (b << (2 * bits)) | (c << (4 * bits)) | (d << (6 * bits))
   claim (word >> (2 * bits * k)) & mask == [a, b, c, d][k] by { cases bits, k }
 }
+
+proof fn one_more_row(bytes: [u8], size: Int, rows: [[u8]], row: [u8]) {
+  require are_rows(bytes, size, rows), row.size == size
+
+  claim are_rows(bytes + row, size, rows + [row])
+
+  prove every y in 0..rows.size { (y + 1) * size <= bytes.size }
+}
