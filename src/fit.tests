@@ -5,7 +5,13 @@ fn trims_of(panel: Panel, cell_shift: CellShift) -> List<TrimRow> {
   layout = Layout { width: panel.width, height: panel.height, cell_shift, bits: 8 }
   var rows = List<TrimRow>()
   var fitted = ideal_trims(panel, Response.of(panel), layout)
-  for edit strip in fitted.strips { strip.edit_rows((edit row) => rows.push(row)) }
+  for strip in fitted.strips {
+    var row = TrimRow.new(strip.columns)
+    for index in 0..strip.rows() {
+      strip.read(index, edit row)
+      rows.push(row)
+    }
+  }
 
   rows
 }

@@ -53,11 +53,13 @@ pub fn to_file(take fitted: Fitted, layout: Layout, pivot: F32) -> List<List<u8>
 fn round_strip(edit strip: TrimStrip, gains: Scale, bits: Bits, pivot: F32) -> Histogram {
   claim strip.rows() == (old strip).rows()
 
-  var offsets = Histogram.new()
-  strip.edit_rows((edit row) => {
+  var row = TrimRow.new(strip.columns), offsets = Histogram.new()
+  for index in 0..strip.rows() {
+    strip.read(index, edit row)
     round_gains(edit row, gains, bits, pivot)
     offsets.add_all(row.offsets)
-  })
+    strip.replace(index, row)
+  }
 
   offsets
 }
@@ -65,12 +67,19 @@ fn round_strip(edit strip: TrimStrip, gains: Scale, bits: Bits, pivot: F32) -> H
 fn encode_strip(take strip: TrimStrip, header: Header) -> List<u8> {
   claim result.size == strip.rows() * header.layout.row_size()
 
-  bits = header.layout.bits
-  var cells = List.filled(header.layout.columns(), u16(0))
-  strip.rewrite(header.layout.row_size(), (row, edit packed) => {
+  (bits, rows) = (header.layout.bits, strip.rows())
+  var row = TrimRow.new(strip.columns), cells = List.filled(header.layout.columns(), u16(0))
+  var packed = List.filled(header.layout.row_size(), u8(0)), recycler = strip.recycle()
+  for y in 0..rows {
+    invariant recycler.output().size == y * header.layout.row_size()
+
+    recycler.read(edit row)
     round_offsets(row, header.offsets, bits, edit cells)
     correction.pack(cells, bits, edit packed)
-  })
+    recycler.write(packed)
+  }
+
+  recycler.finish()
 }
 
 // A scale that reaches one odd pixel would be coarse for all the others, so this also tries leaving

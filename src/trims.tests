@@ -1,7 +1,9 @@
-fn rows_in(take strip: TrimStrip) -> List<TrimRow> {
-  var rows = List<TrimRow>()
-  strip.edit_rows((edit row) => rows.push(row))
-  rows
+fn rows_in(strip: TrimStrip) -> List<TrimRow> {
+  List.filled_by(strip.rows(), index => {
+    var row = TrimRow.new(strip.columns)
+    strip.read(index, edit row)
+    row
+  })
 }
 
 test "rows are read back, and can be changed and rewritten in place" (
@@ -12,14 +14,18 @@ test "rows are read back, and can be changed and rewritten in place" (
   for row in rows { strip.push(row) }
   expect rows_in(strip) == rows
 
-  strip.edit_rows((edit row) => { row = TrimRow { gains: row.offsets, offsets: row.gains } })
-  var seen = List<TrimRow>()
-  bytes = strip.rewrite(6, (row, edit written) => {
-    seen.push(TrimRow { gains: row.offsets, offsets: row.gains })
-    written.fill(u8.wrap(seen.size))
-  })
+  for index, row in rows {
+    strip.replace(index, TrimRow { gains: row.offsets, offsets: row.gains })
+  }
 
-  expect seen == rows
+  var recycler = strip.recycle(), seen = TrimRow.new(3)
+  for index, row in rows {
+    recycler.read(edit seen)
+    expect seen == TrimRow { gains: row.offsets, offsets: row.gains }
+    recycler.write([u8.wrap(index + 1); 6])
+  }
+
+  bytes = recycler.finish()
   expect bytes == List.filled_by(6 * rows.size, at => u8.wrap(at / 6 + 1))
 }
 
