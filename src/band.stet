@@ -25,6 +25,7 @@ pub type Band {
   pub readonly gaps: List<[Gaps; band_rows]>,  // For each block.
   bytes: List<u8>,
 }
+  claim @gaps.size == @width.ceil_div(lanes) and @rows <= band_rows
 
 // A loop may load this many bytes past the end of a row, as long as it ignores them.
 const slack = 64
@@ -41,7 +42,11 @@ pub fn Band.new(width: Extent, captures: u8) -> Band {
 pub fn Band.load(edit self, from: Captures, top: Size, rows: Size) {
   require rows <= band_rows, from.width == @width
 
-  claim @top == top and @rows == rows
+  claim if succeeds { @top == top and @rows == rows }
+  claim every x in 0..@gaps.size * lanes {
+    every row in 0..band_rows { fails or @is_gap(row, x) == (row >= rows or x >= @width) }
+  }
+
   claim every capture in 0..Int(@captures) {
     every image: List<u8> {
       if succeeds and from.holds(capture, image) and top + rows <= from.height {
@@ -67,6 +72,11 @@ pub fn Band.load(edit self, from: Captures, top: Size, rows: Size) {
   @gaps.fill(whole)
   past_edge = Gaps.wrap(0x1_0000 - (2 << ((@width - 1) % lanes)))
   for edit gaps in @gaps[@gaps.size - 1] { gaps |= past_edge }
+  prove every x in 0..@gaps.size * lanes {
+    every row in 0..band_rows { @is_gap(row, x) == (row >= rows or x >= @width) }
+  } by {
+    edge_is_marked((@width - 1) % lanes, x % lanes)
+  }
 }
 
 pub spec fn Band.has_rows_of(self, capture: Int, image: [u8]) -> Bool {
@@ -77,8 +87,45 @@ pub spec fn Band.has_rows_of(self, capture: Int, image: [u8]) -> Bool {
     and @bytes[start..start + size] == image[from..from + size]
 }
 
+pub spec fn has_gap(gaps: Gaps, lane: Int) -> Bool { 0 <= lane < lanes and (gaps >> lane) & 1 == 1 }
+
+pub spec fn Band.is_gap(self, row: Int, x: Int) -> Bool {
+  not (0 <= row < band_rows and 0 <= x < @gaps.size * lanes)
+    or has_gap(@gaps[x / lanes][row], x % lanes)
+}
+
+pub spec fn Band.reading(self, capture: Int, row: Int, x: Int) -> u16 {
+  @bytes.be16(2 * ((capture * band_rows + row) * @width + x)) else 0
+}
+
+proof fn edge_is_marked(last: Int, lane: Int) {
+  require 0 <= last < lanes, 0 <= lane < lanes
+
+  claim has_gap(Gaps.wrap(0x1_0000 - (2 << last)), lane) == (lane > last) by { cases last }
+  claim has_gap(Gaps.max_value(), lane) and not has_gap(0, lane)
+}
+
+proof fn one_gap_is_added(gaps: Gaps, added: Int, lane: Int) {
+  require 0 <= added < lanes, 0 <= lane < lanes
+
+  claim has_gap(gaps | (Gaps(1) << added), lane) == (has_gap(gaps, lane) or lane == added)
+}
+
 pub fn Band.leave_out(edit self, x: Size, y: Size) {
+  claim every column in 0..@gaps.size * lanes {
+    every row in 0..band_rows {
+      @is_gap(row, column) == ((old self).is_gap(row, column) or (column == x and @top + row == y))
+    }
+  }
+
   @gaps[x / lanes][y - @top] |= Gaps(1) << (x % lanes)
+  prove every column in 0..@gaps.size * lanes {
+    every row in 0..band_rows {
+      @is_gap(row, column) == ((old self).is_gap(row, column) or (column == x and @top + row == y))
+    }
+  } by {
+    one_gap_is_added((old @gaps)[x / lanes][y - @top], x % lanes, column % lanes)
+  }
 }
 
 pub fn Band.row(self, capture: Size, row: Size) -> [u8] {
@@ -96,6 +143,8 @@ pub fn Band.row(self, capture: Size, row: Size) -> [u8] {
 pub inline fn Band.block(self, capture: u8, row: Size, block: u16) -> Ints {
   require row < band_rows
 
+  claim every k in 0..lanes { result[k] == @reading(capture, row, block * lanes + k) }
+
   at = 2 * ((Int(capture) * band_rows + row) * @width + Int(block) * lanes)
   bytes = @bytes[at..at + 2 * lanes]
   var readings = [i32(0); lanes]
@@ -104,6 +153,10 @@ pub inline fn Band.block(self, capture: u8, row: Size, block: u16) -> Ints {
 }
 
 pub inline fn zero_in_gaps(values: Floats, gaps: Gaps) -> Floats {
+  claim every k in 0..lanes {
+    identical(result[k], if has_gap(gaps, k) { 0.0 } else { values[k] })
+  }
+
   var kept = [F32(0); lanes]
   for k in 0..lanes {
     kept[k] = if (gaps >> k) & 1 == 1 { 0.0 } else { values[k] }

@@ -14,6 +14,13 @@ import ./histogram { Window }
 
 // A pixel's place is `y * width + x`, and they're in order.
 pub type DeadPixels { pub readonly places: List<u32> }
+  claim are_in_order(@places)
+
+spec fn are_in_order(places: [u32]) -> Bool {
+  every j in 0..places.size {
+    every i in 0..j { places[i] < places[j] }
+  }
+}
 
 // The rules, in the words that claims use.
 pub spec data Pixel { place: Int, darkest: u16, brightest: u16 }
@@ -66,9 +73,7 @@ pub spec fn DeadPixels.are_those_among(self, pixels: [Pixel], full_scale: u16) -
 
   // Each is on the panel, and none is listed twice.
   (every place in places { place < pixels.size })
-    and (every j in 0..places.size {
-      every i in 0..j { places[i] < places[j] }
-    })
+    and are_in_order(@places)
     // However bad the rest of the panel is, a pixel that gets no brighter, or is clipped, is
     // listed.
     and (every place, pixel in pixels {
@@ -85,6 +90,11 @@ pub spec fn DeadPixels.are_those_among(self, pixels: [Pixel], full_scale: u16) -
 pub fn DeadPixels.count(self) -> Size { @places.size }
 
 pub fn DeadPixels.between(self, from: Int, to: Int) -> [u32] {
+  claim every place in result { from <= place < to and @places.has(place) }
+  claim every place in @places {
+    if from <= place < to { result.has(place) }
+  }
+
   @places[
     @places.partition_point(place => place < from)..@places.partition_point(place => place < to)
   ]
@@ -114,6 +124,7 @@ pub type Search {
   above: Int = 0,
 }
   claim @places.map(place => Int(place)) == dead_places(@searched, @usual.high, @full_scale)
+  claim are_in_order(@places)
   claim @has_doubts or are_beyond_doubt(@searched, @usual, @full_scale)
   claim @total == total_rise(@searched)
   claim @below == rise_below(@searched, @usual.low)
@@ -127,9 +138,13 @@ spec fn are_beyond_doubt(pixels: [Pixel], usual: Window, full_scale: u16) -> Boo
 
 pub fn Search.new(usual: Window, full_scale: u16) -> Search { Search { usual, full_scale } }
 
+fn Search.ends_before(self, place: Int) -> Bool {
+  @places.is_empty() or @places[@places.size - 1] < place
+}
+
 // The rows are as a `Band` has them, and `first` is the place of their first pixel.
 pub fn Search.add_row(edit self, darkest: [u8], brightest: [u8], first: Size) {
-  require darkest.size == brightest.size
+  require darkest.size == brightest.size, @ends_before(first)
 
   claim @searched == old @searched + pixels_of(darkest, brightest, first)
   claim @usual == old @usual and @full_scale == old @full_scale
@@ -150,6 +165,7 @@ pub fn Search.add_row(edit self, darkest: [u8], brightest: [u8], first: Size) {
   for x in 0..brightest.size / 2 {
     invariant @places.map(place => Int(place))
       == (old @places).map(place => Int(place)) + dead_places(row[..x], @usual.high, @full_scale)
+    invariant are_in_order(@places) and every place in @places { place < first + x }
     invariant @has_doubts
       or (not old @has_doubts and are_beyond_doubt(row[..x], @usual, @full_scale))
 
@@ -199,6 +215,7 @@ simd fn summarize(darkest: [u8], brightest: [u8], usual: Window) -> Summary {
 // Adds the search of the next rows down.
 pub fn Search.append(edit self, next: Search) {
   require next.usual == @usual, next.full_scale == @full_scale
+  require next.places.is_empty() or @ends_before(next.places[0])
 
   claim @searched == old @searched + next.searched
   claim @usual == old @usual and @full_scale == old @full_scale

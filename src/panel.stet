@@ -1,6 +1,6 @@
 // A panel's captures, with what has been learned from a first pass over them.
 
-import ./band { Band, band_rows }
+import ./band { Band, band_rows, lanes }
 import ./captures { Capture, Captures, Level, Strip }
 import ./census { Compared }
 import ./dead { DeadPixels }
@@ -31,15 +31,69 @@ pub fn Panel.of(take all: List<Capture>) -> Panel {
 
 pub fn Panel.levels(self) -> List<Level> { @captures.levels() }
 
-// The bands have gaps for the dead pixels.
-pub fn Panel.each_band(self, strip: Strip, visit: fn(Band)) {
-  var band = Band.new(@width, @captures.count())
-  for top in strip.top..strip.bottom by band_rows {
-    band.load(@captures, top, min(band_rows, strip.bottom - top))
-    for place in @dead.between(band.top * @width, (band.top + band.rows) * @width) {
-      band.leave_out(Int(place) % @width, Int(place) / @width)
+pub spec fn Panel.works_at(self, x: Int, y: Int) -> Bool {
+  0 <= x < @width and 0 <= y < @height and not @dead.places.any(place => place == y * @width + x)
+}
+
+pub fn Panel.new_band(self) -> Band { Band.new(@width, @captures.count()) }
+
+// Loads a band, with gaps for its dead pixels.
+pub fn Panel.load(self, top: Size, rows: Size, edit band: Band) {
+  claim band.width == old band.width and band.captures == old band.captures
+  claim if succeeds {
+    band.top == top and band.rows == rows and band.width == @width
+  }
+
+  // No pixel that works is left out, and no other is left in.
+  claim every x in 0..band.gaps.size * lanes {
+    every row in 0..band_rows {
+      if succeeds and top + rows <= @height {
+        band.is_gap(row, x) == (row >= rows or not @works_at(x, top + row))
+      }
+    }
+  }
+
+  claim every capture in 0..Int(band.captures) {
+    every image: List<u8> {
+      if succeeds and @captures.holds(capture, image) and top + rows <= @height {
+        band.has_rows_of(capture, image)
+      }
+    }
+  }
+
+  band.load(@captures, top, rows)
+  places = @dead.between(top * @width, (top + rows) * @width)
+  for done, place in places {
+    invariant every x in 0..band.gaps.size * lanes {
+      every row in 0..band_rows {
+        band.is_gap(row, x)
+          == (row >= rows
+            or x >= @width
+            or places[..done].any(at => at == (top + row) * @width + x))
+      }
     }
 
+    proof place_is_one_pixel(place, @width)
+    band.leave_out(Int(place) % @width, Int(place) / @width)
+  }
+
+  prove every row in 0..rows {
+    top * @width <= (top + row) * @width and (top + row + 1) * @width <= (top + rows) * @width
+  }
+}
+
+proof fn place_is_one_pixel(place: u32, width: Extent) {
+  claim every x in 0..width {
+    every y: Size {
+      (place == y * width + x) == (x == Int(place) % width and y == Int(place) / width)
+    }
+  }
+}
+
+pub fn Panel.each_band(self, strip: Strip, visit: fn(Band)) {
+  var band = @new_band()
+  for top in strip.top..strip.bottom by band_rows {
+    @load(top, min(band_rows, strip.bottom - top), edit band)
     visit(band)
   }
 }

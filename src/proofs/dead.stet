@@ -46,10 +46,6 @@ proof fn each_is_listed_once(pixels: [Pixel], usual: u16, full_scale: u16) {
 
   spec places = dead_places(pixels, usual, full_scale)
   claim every place in places { 0 <= place < pixels.size }
-  claim every j in 0..places.size {
-    every i in 0..j { places[i] < places[j] }
-  }
-
   claim every place, pixel in pixels { places.has(place) == pixel.is_dead(usual, full_scale) }
 
   if pixels.last() is some(last) {
