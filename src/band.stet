@@ -98,6 +98,11 @@ pub spec fn Band.reading(self, capture: Int, row: Int, x: Int) -> u16 {
   @bytes.be16(2 * ((capture * band_rows + row) * @width + x)) else 0
 }
 
+// One pixel's reading in each capture.
+pub spec fn Band.readings(self, row: Int, x: Int) -> [u16] {
+  range_list(0, @captures).map(capture => @reading(capture, row, x))
+}
+
 proof fn edge_is_marked(last: Int, lane: Int) {
   require 0 <= last < lanes, 0 <= lane < lanes
 
@@ -166,5 +171,7 @@ pub inline fn zero_in_gaps(values: Floats, gaps: Gaps) -> Floats {
 }
 
 pub inline fn has_gaps(gaps: [Gaps; band_rows]) -> Bool {
+  claim result or every row in 0..band_rows { gaps[row] == 0 }
+
   gaps[0] | gaps[1] | gaps[2] | gaps[3] != 0
 }

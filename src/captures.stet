@@ -82,10 +82,14 @@ pub spec fn reach(strips: [Strip], end: Int) -> Bool {
 pub fn Captures.strips(self, cell_side: Extent) -> List<Strip> {
   claim reach(result, @height)
   claim every strip in result { strip.top < strip.bottom <= @height }
+  claim if cell_side == 1 {
+    every strip in result { strip.top % band_rows == 0 }
+  }
 
   var strips = List<Strip>(), top = 0
   while top < @height {
     invariant reach(strips, min(top, @height))
+    invariant cell_side > 1 or top % band_rows == 0
 
     rows = ((@height - top) / 8).clamp(16, 128).round_up(max(cell_side, band_rows))
     strips.push(Strip { top, bottom: min(top + rows, @height) })

@@ -10,6 +10,7 @@
 
 part proofs/correction
 
+import ./drive { Drive }
 import ./layout { Bits, CellShift, Extent, Layout, header_size }
 
 const magic = "DMR1"
@@ -168,6 +169,34 @@ pub spec fn row_at(bytes: [u8], start: Int, size: Int, row: Int) -> [u8] {
   if 0 <= from <= from + size <= bytes.size { bytes[from..from + size] } else { [] }
 }
 
+// The gain and the offset that a cell stands for.
+pub spec fn Header.trim(self, cell: u16) -> (u16, u16) {
+  bits = @layout.bits
+  (@gains.value(u8.wrap(cell & ((u16(1) << bits) - 1))), @offsets.value(u8.wrap(cell >> bits)))
+}
+
+// How a panel that holds this file drives the pixel at (x, y).
+pub spec fn drive_at(bytes: [u8], x: Int, y: Int, level: u8) -> Drive {
+  header = header_in(bytes) else return 0
+  shift = header.layout.cell_shift
+  (gain, offset) = header.trim(cell_at(bytes, header.layout, x >> shift, y >> shift))
+  drive.drive(level, gain, offset)
+}
+
+// Whatever a file holds, every pixel keeps its black, and its levels in order.
+pub proof fn no_file_reorders_levels(bytes: [u8], x: Size, y: Size, lower: u8, higher: u8) {
+  require lower <= higher
+
+  claim drive_at(bytes, x, y, 0) == 0
+  claim drive_at(bytes, x, y, lower) <= drive_at(bytes, x, y, higher)
+
+  if header_in(bytes) is some(header) {
+    shift = header.layout.cell_shift
+    (gain, offset) = header.trim(cell_at(bytes, header.layout, x >> shift, y >> shift))
+    drive.higher_level_never_drives_lower(lower, higher, gain, offset)
+  }
+}
+
 // Unpacks a row of cells, each of which has its gain's code below its offset's.
 pub fn Correction.read_row(self, index: Size, edit cells: [u16]) {
   claim cells.size >= @header.layout.columns()
@@ -181,6 +210,8 @@ pub fn Correction.read_row(self, index: Size, edit cells: [u16]) {
 
 // The cell at `x` in a row of the file, as the format describes it. It lies within three bytes.
 pub spec fn cell_in(row: [u8], bits: Bits, x: Int) -> u16 {
+  claim result < 1 << (2 * bits)
+
   at = x * 2 * bits
   nearby = byte_in(row, at / 8) | (byte_in(row, at / 8 + 1) << 8) | (byte_in(row, at / 8 + 2) << 16)
   u16.wrap((nearby >> at.floor_mod(8)) & cell_mask(bits))

@@ -1,13 +1,14 @@
 // The two halves of the job. They share nothing about the correction but its file, so the grade
 // can only be based on what's stored.
 
+import ./band { band_rows }
 import ./captures { Strip }
 import ./correction { Correction, bytes_of }
 import ./fit
 import ./grade { Pass, Score }
 import ./layout { Layout }
 import ./panel { Panel }
-import ./predict { Predictor }
+import ./predict { Basis, Predictor }
 import ./response { Response }
 import ./rounding
 import ./survey { ColumnSums, Survey, Unevenness }
@@ -42,8 +43,6 @@ pub fn correct(panel: Panel, response: Response, budget: Int) -> List<List<u8>> 
 pub data Assessment { layout: Layout, before: List<Score>, after: List<Score>, grade: Pass? }
 
 pub fn assess(panel: Panel, response: Response, file: [List<u8>]) -> Assessment {
-  proved require correction.is_file(file)
-
   claim if succeeds {
     result.grade == grade.grade(result.after, panel.dead.places.size)
   }
@@ -79,16 +78,29 @@ fn survey_panel(panel: Panel, response: Response, stored: Correction) -> Surveys
 }
 
 fn survey_strip(panel: Panel, response: Response, stored: Correction, strip: Strip) -> Surveys {
+  require stored.header.layout.width == panel.width
+  proved require strip.top % band_rows == 0 and strip.top <= strip.bottom <= panel.height
+
   captures = response.typical.size
-  var predictor = Predictor.new(panel.levels(), response.typical, stored.header)
+  var predictor = Predictor.new(panel.levels(), response, stored)
   var measured = List.filled_by(captures, _ => ColumnSums.new(panel.width))
   var corrected = List.filled_by(captures, _ => ColumnSums.new(panel.width))
   var before = Survey.new(captures), after = Survey.new(captures)
-  panel.each_band(strip, band => {
+  var band = panel.new_band()
+  for top in strip.top..strip.bottom by band_rows {
+    invariant identical(predictor.basis, Basis {
+      file: stored.bytes,
+      levels: panel.levels(),
+      response,
+    })
+
+    invariant band.captures == panel.captures.count()
+
+    panel.load(top, min(band_rows, strip.bottom - top), edit band)
     predictor.sum(band, stored, response, edit measured, edit corrected)
     before.add(band, measured)
     after.add(band, corrected)
-  })
+  }
 
   Surveys { before, after }
 }

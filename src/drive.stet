@@ -30,6 +30,12 @@ pub inline fn drive(level: u8, gain: u16, offset: u16) -> Drive {
   min(max((exact + 512) >> 10, 0), full_drive)
 }
 
+pub proof fn higher_trim_never_drives_lower(level: u8, lower: (u16, u16), higher: (u16, u16)) {
+  require lower.0 <= higher.0, lower.1 <= higher.1
+
+  claim drive(level, lower.0, lower.1) <= drive(level, higher.0, higher.1)
+}
+
 pub proof fn higher_level_never_drives_lower(lower: u8, higher: u8, gain: u16, offset: u16) {
   require lower <= higher
 
@@ -55,15 +61,34 @@ pub inline fn float_drive(level: F32, gain: F32, offset: F32) -> F32 {
   if lit < float_zero + F32(full_drive) { lit } else { float_zero + F32(full_drive) }
 }
 
+pub spec fn as_float(driven: Int) -> F32 { float_zero + F32(u16(driven.clamp(0, full_drive))) }
+
 // Black is left out, since it's never captured and so never predicted.
 pub proof fn float_drive_is_drive(level: u8, gain: u16, offset: u16) {
   require level > 0
 
-  claim float_drive(F32(level), float_gain(gain), float_offset(offset))
-    == float_zero + F32(drive(level, gain, offset))
+  claim identical(
+    float_drive(F32(level), float_gain(gain), float_offset(offset)),
+    as_float(drive(level, gain, offset)),
+  )
 
   driven = u16(drive(level, gain, offset))
   sum = F32(level).mul_add(float_gain(gain), float_offset(offset))
   sum_is_near_drive(level, gain, offset)
   rounds_to_drive(sum, driven)
+  in_floats = float_drive(F32(level), float_gain(gain), float_offset(offset))
+  prove in_floats == as_float(driven)
+  equal_is_identical(in_floats, as_float(driven))
+}
+
+// No drive is lost or put out of order by being a float.
+pub proof fn floats_keep_drives(a: Drive, b: Drive) {
+  claim (as_float(a) - float_zero).to_int_clamped(0, full_drive) == a
+  claim (as_float(a) >= as_float(b)) == (a >= b)
+
+  was_tried(all_numbers, u16(a))
+  was_tried(all_numbers, u16(b))
+  if a < b {
+    whole_numbers_are_apart(u16(a), u16(b), as_float(a), as_float(b))
+  }
 }

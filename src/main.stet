@@ -142,7 +142,10 @@ fn correct(panel: Panel, budget: Int, out: Path) -> u8 {
     }
   }
 
-  claim before demura.assess(assessed, _, _) { identical(assessed, panel) }
+  claim before demura.assess(assessed, _, graded) {
+    identical(assessed, panel) and correction.is_file(graded)
+  }
+
   claim if succeeds {
     result == if is_verdict(none) { 1 } else { 0 }
   }

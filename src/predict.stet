@@ -4,15 +4,105 @@
 // them, so whatever a line can't describe stays in the prediction. Its apparent level is taken on
 // the *stretch* between the captures on either side. The first and last stretches extend outward.
 
+part proofs/predict
+
 import cpu/simd
 import cpu/simd512
-import ./band { Band, Block, Floats, band_rows, lanes }
+import ./band { Band, Block, Floats, Ints, band_rows, lanes }
 import ./captures { Level }
-import ./correction { Correction, Header, Scale }
-import ./drive { drive_steps, float_drive, float_gain, float_offset, float_zero, full_drive }
+import ./correction { Correction, Header, cell_at, drive_at }
+import ./drive {
+  Drive, as_float, drive_steps, float_drive, float_gain, float_offset, float_zero, full_drive,
+}
 import ./lookup { gather, table_size }
 import ./response { Response, steps_per_level }
-import ./survey { ColumnSums, Target }
+import ./survey { Column, ColumnSums, Target }
+
+// What a prediction is made from, besides a pixel's own readings.
+pub spec data Basis { file: List<u8>, levels: List<Level>, response: Response }
+
+// How far the pixel at (x, y) is from typical at a capture's level, when the file drives it. This
+// is the prediction a pixel at a time, which the vector loops are proved to match.
+pub spec fn Basis.deviation(self, capture: Int, x: Int, y: Int, readings: [u16]) -> F32 {
+  opaque
+
+  if not (@is_whole() and 0 <= capture < @levels.size == readings.size) { return 0.0 }
+  driven = drive_at(@file, x, y, @levels[capture])
+  stretch = stretch_for(@levels, driven)
+  below = @response.apparent_level[readings[stretch.index]]
+  above = @response.apparent_level[readings[stretch.index + 1]]
+  apparent = on_stretch(stretch, as_float(driven), below, above)
+  Target.of(@response.typical[capture]).deviation(@response.brightness[step_of(apparent)])
+}
+
+pub spec fn Basis.is_whole(self) -> Bool {
+  2 <= @levels.size <= 255 and @response.typical.size == @levels.size
+}
+
+spec fn stretch_for(levels: [Level], driven: Int) -> Stretch {
+  require 2 <= levels.size <= 255
+
+  claim is_stretch(levels, result.index, driven)
+
+  inner = levels[1..levels.size - 1]
+  stretch_from(levels, inner.find_where(level => driven < level * drive_steps) else inner.size)
+}
+
+spec fn stretch_from(levels: [Level], index: Int) -> Stretch {
+  require 0 <= index < levels.size - 1 <= 254
+
+  (start, end) = (levels[index] * drive_steps, levels[index + 1] * drive_steps)
+  Stretch { index: i32(index), start: float_zero + F32(start), per_step: 1.0 / F32(end - start) }
+}
+
+spec fn on_stretch(stretch: Stretch, driven: F32, below: F32, above: F32) -> F32 {
+  below + (above - below) * stretch.along(driven)
+}
+
+spec fn Stretch.along(self, driven: F32) -> F32 { (driven - @start) * @per_step }
+
+// A pixel can't be darker than black. The table ends at twice white, far past any passing grade.
+spec fn step_of(apparent: F32) -> Int {
+  apparent.mul_add(F32(steps_per_level), 0.5).to_int_clamped(0, table_size - 1)
+}
+
+pub spec fn Basis.column(self, band: Band, capture: Int, x: Int) -> Column {
+  [
+    @in_band(band, capture, x, 0),
+    @in_band(band, capture, x, 1),
+    @in_band(band, capture, x, 2),
+    @in_band(band, capture, x, 3),
+  ]
+}
+
+pub spec fn Basis.in_band(self, band: Band, capture: Int, x: Int, row: Int) -> F32 {
+  if band.is_gap(row, x) {
+    0.0
+  } else {
+    @deviation(capture, x, band.top + row, band.readings(row, x))
+  }
+}
+
+// Whether these are the sums of the band's first few blocks, at a capture's level.
+pub spec fn are_sums(
+  sums: ColumnSums,
+  basis: Basis,
+  band: Band,
+  capture: Int,
+  blocks: Int,
+) -> Bool {
+  every x in 0..blocks * lanes { sums.has(x, basis.column(band, capture, x)) }
+}
+
+// Whether the band starts on a fourth row of this file's panel, and has gaps beyond its edges.
+pub spec fn is_band_of(band: Band, header: Header) -> Bool {
+  band.width == header.layout.width
+    and band.top % band_rows == 0
+    and band.rows > 0
+    and every x in 0..band.gaps.size * lanes {
+      every row in 0..band_rows { band.is_gap(row, x) or (row < band.rows and x < band.width) }
+    }
+}
 
 // A band is taken this many blocks at a time, so that each loop finds the last one's results in
 // the cache.
@@ -38,15 +128,32 @@ type Run {
 }
 
 pub type Predictor {
+  pub readonly basis: ProofOnly<Basis>,
   stretches: List<Stretch>,  // For each drive.
   reaches: List<Reach>,      // For each capture.
   cells: List<List<u16>>,    // For each row of the band.
   run: Run,
 }
+  claim are_tables_for(@basis, @stretches, @reaches)
+  claim correction.header_in(@basis.file) is some(header)
+    and @run.are_rows_alike == (header.layout.cell_shift >= 2)
 
-pub fn Predictor.new(levels: [Level], typical: [u16], header: Header) -> Predictor {
+pub fn Predictor.new(levels: [Level], response: Response, stored: Correction) -> Predictor {
+  require 2 <= levels.size <= 255, response.typical.size == levels.size
+
+  claim identical(result.basis, Basis { file: stored.bytes, levels, response })
+
+  (header, typical) = (stored.header, response.typical)
   var stretches = List<Stretch>()
   for index in 0..levels.size - 1 {
+    invariant stretches.size <= full_drive + 1
+      and (index + 1 < levels.size or stretches.size > full_drive)
+    invariant every k in 1..min(index + 1, levels.size - 1) {
+      levels[k] * drive_steps <= stretches.size
+    }
+
+    invariant every driven, stretch in stretches { identical(stretch, stretch_for(levels, driven)) }
+
     (start, end) = (Int(levels[index]) * drive_steps, Int(levels[index + 1]) * drive_steps)
     stretches.grow_to(if index + 2 == levels.size { full_drive + 1 } else { end }, Stretch {
       index: i32(index),
@@ -65,6 +172,7 @@ pub fn Predictor.new(levels: [Level], typical: [u16], header: Header) -> Predict
 
   zeros = [[F32(0); lanes]; band_rows]
   Predictor {
+    basis: proof_only(Basis { file: stored.bytes, levels, response }),
     stretches,
     reaches,
     cells: List.filled(band_rows, List.filled(header.layout.columns() + lanes, u16(0))),
@@ -85,59 +193,113 @@ pub fn Predictor.sum(
   edit before: [ColumnSums],
   edit after: [ColumnSums],
 ) {
+  proved require identical(@basis.response, response) and @basis.file == stored.bytes
+  proved require is_band_of(band, stored.header) and band.captures == @basis.levels.size
+
+  claim identical(@basis, old @basis)
+  claim after.size >= band.captures
+  claim every capture in 0..Int(band.captures) {
+    are_sums(after[capture], @basis, band, capture, band.gaps.size)
+  }
+
   rows = if @run.are_rows_alike { 1 } else { band.rows }
   for row in 0..rows {
+    invariant every done in 0..row {
+      done < @cells.size and are_cells_of(@cells[done], stored, band.top + done)
+    }
+
     stored.read_row((band.top + row) >> stored.header.layout.cell_shift, edit @cells[row])
   }
 
-  for first in 0..band.gaps.size by run_size {
+  var first = 0
+  while first < band.gaps.size {
+    invariant 0 <= first <= band.gaps.size and @run.are_rows_alike == old @run.are_rows_alike
+    invariant first == 0
+      or (after.size >= band.captures and every capture in 0..Int(band.captures) {
+        are_sums(after[capture], @basis, band, capture, first)
+      })
+
     (@run.first, @run.count) = (u16(first), min(run_size, band.gaps.size - first))
-    for row in 0..rows { @run.set_trims(row, stored.header, @cells[row]) }
+    spec window = @run.window()
+    for row in 0..rows {
+      invariant @run.window() == window
+      invariant every done in 0..row {
+        has_trims(@run.trims, window, done, stored.header, @cells[done])
+      }
+
+      @run.set_trims(row, stored.header, @cells[row])
+    }
+
+    spec trims = @run.trims
     for k, reach in @reaches {
+      invariant @run.window() == window and identical(@run.trims, trims)
+      invariant every done in 0..k {
+        has_measured(@run.measured, window, band, done, response.apparent_level)
+      }
+
       @run.measure(band, u8(k), response.apparent_level, reach.target, edit before[k])
     }
 
+    proof trims_are_stored(@run, band, stored, @cells)
     for k, reach in @reaches {
+      invariant k <= after.size and (first == 0 or after.size >= band.captures)
+      invariant every done in 0..k {
+        are_sums(after[done], @basis, band, done, first + @run.count)
+      }
+
+      invariant first == 0 or every later in k..Int(band.captures) {
+        are_sums(after[later], @basis, band, later, first)
+      }
+
+      spec earlier = after
       @run.predict(band, reach, @stretches, response.brightness, edit after[k])
+      proof run_is_predicted(@run, band, @basis, @stretches, @reaches, k)
+      proof sums_go_on(earlier[k], after[k], @run, band, @basis, @stretches, @reaches, k)
     }
+
+    first += @run.count
   }
-}
-
-// A scale whose values are in the form that `float_drive` takes.
-data FloatScale { low: F32, step: F32, most: F32 }
-
-inline fn FloatScale.of(scale: Scale, convert: fn(u16) -> F32) -> FloatScale {
-  FloatScale {
-    low: convert(scale.low),
-    step: convert(scale.step) - convert(0),
-    most: convert(u16.max_value()),
-  }
-}
-
-inline fn FloatScale.value(self, code: i32) -> F32 {
-  value = F32(code).mul_add(@step, @low)
-  if value < @most { value } else { @most }
 }
 
 // Gives each pixel in one row the trims of its cell.
 simd fn Run.set_trims(edit self, row: Size, header: Header, cells: [u16]) {
   require row < band_rows
 
+  claim @window() == (old self).window() and has_trims(@trims, @window(), row, header, cells)
+  claim keeps_other_rows(@trims, old @trims, row)
+
   simd512.enable()
   (shift, bits, first) = (header.layout.cell_shift, header.layout.bits, @first)
   gain_mask = (i32(1) << bits) - 1
-  gains = FloatScale.of(header.gains, gain => float_gain(gain))
-  offsets = FloatScale.of(header.offsets, offset => float_offset(offset))
+  (gains, offsets) = (header.gains, header.offsets)
   var sources = [i32(0); lanes]
   for k in 0..lanes { sources[k] = i32(k >> shift) }
   for index, edit trims in @trims[..@count] {
+    invariant has_trims(@trims, Window { ..@window(), count: index }, row, header, cells)
+    invariant keeps_other_rows(@trims, old @trims, row)
+
     at = ((first + index) * lanes) >> shift
     nearby = cells[at..at + lanes]
     var loaded = [i32(0); lanes], own = [i32(0); lanes]
     for k in 0..lanes { loaded[k] = nearby[k] }
     for k in 0..lanes { own[k] = loaded[sources[k] & (lanes - 1)] }
-    for k in 0..lanes { trims.gains[row][k] = gains.value(own[k] & gain_mask) }
-    for k in 0..lanes { trims.offsets[row][k] = offsets.value(own[k] >> bits) }
+    prove every k in 0..lanes {
+      own[k] == cell_for(cells, header, (first + index) * lanes + k)
+    } by {
+      lane_has_its_cell(first + index, k, shift)
+    }
+
+    for k in 0..lanes {
+      trims.gains[row][k] = float_gain(gains.value(u8.wrap(own[k] & gain_mask)))
+    }
+
+    for k in 0..lanes {
+      trims.offsets[row][k] = float_offset(offsets.value(u8.wrap(own[k] >> bits)))
+    }
+
+    prove every k in 0..lanes {
+      is_trim(trims, row, k, header.trim(cell_for(cells, header, (first + index) * lanes + k)))
+    }
   }
 }
 
@@ -152,10 +314,23 @@ simd fn Run.measure(
 ) {
   require apparent_level.size == table_size
 
+  claim @window() == (old self).window() and identical(@trims, old @trims)
+  claim has_measured(@measured, @window(), band, capture, apparent_level)
+  claim keeps_before(@measured, old @measured, capture * run_size)
+
   simd.enable_gathers()
   simd512.enable()
   first = @first
   for index, edit apparent in @measured[Int(capture) * run_size..][..@count] {
+    invariant has_measured(
+      @measured,
+      Window { ..@window(), count: index },
+      band,
+      capture,
+      apparent_level,
+    )
+    invariant keeps_before(@measured, old @measured, capture * run_size)
+
     block = u16(first + index)
     var brightness = [[F32(0); lanes]; band_rows]
     for row in 0..band_rows {
@@ -164,6 +339,7 @@ simd fn Run.measure(
       for k in 0..lanes { brightness[row][k] = F32(readings[k]) }
     }
 
+    prove is_measured(apparent, band, capture, block, apparent_level)
     columns.set(block, brightness, band.gaps[block], target)
   }
 }
@@ -180,6 +356,9 @@ simd fn Run.predict(
 ) {
   require brightness.size == table_size, stretches.size == full_drive + 1
 
+  claim columns.starts_like(old columns, @first * lanes)
+  claim @has_sums(columns, @count, band, reach, stretches, brightness)
+
   simd.enable_gathers()
   simd512.enable()
   (lower, upper, level, target) = (reach.lowest, reach.highest, reach.level, reach.target)
@@ -189,6 +368,9 @@ simd fn Run.predict(
   middles = @measured[(Int(lower.index) + 1) * run_size..][..all_trims.size]
   ends = @measured[(Int(upper.index) + 1) * run_size..][..all_trims.size]
   for index, trims in all_trims {
+    invariant columns.starts_like(old columns, first * lanes)
+    invariant @has_sums(columns, index, band, reach, stretches, brightness)
+
     apparent = if lower.index == upper.index {
       on_one_stretch(level, trims, are_rows_alike, lower, starts[index], ends[index])
     } else if Int(lower.index) + 1 == upper.index {
@@ -206,13 +388,29 @@ simd fn Run.predict(
       on_any_stretch(level, trims, are_rows_alike, stretches, @measured[index..])
     }
 
+    prove every row in 0..band_rows {
+      every k in 0..lanes {
+        identical(apparent[row][k], @apparent(reach, stretches, index, row, k))
+      }
+    }
+
     block = u16(first + index)
-    columns.set(block, brightness_at(apparent, brightness), band.gaps[block], target)
+    (lit, gaps) = (brightness_at(apparent, brightness), band.gaps[block])
+    prove every k in 0..lanes {
+      identical(
+        survey.column_of(lit, gaps, target, k),
+        @column(band, reach, stretches, brightness, index, k),
+      )
+    }
+
+    columns.set(block, lit, gaps, target)
   }
 }
 
 inline fn drives_in(trims: Trims, row: Size, level: F32) -> Floats {
   require row < band_rows
+
+  claim every k in 0..lanes { identical(result[k], drive_in(trims, false, level, row, k)) }
 
   var driven = [F32(0); lanes]
   for k in 0..lanes {
@@ -232,13 +430,21 @@ inline fn on_one_stretch(
   starts: Block,
   ends: Block,
 ) -> Block {
+  spec drives = drives_of(trims, are_rows_alike, level)
+  claim is_on_one(result, band_rows, drives, stretch, starts, ends)
+
   var along = [F32(0); lanes], found = [[F32(0); lanes]; band_rows]
   for row in 0..band_rows {
+    invariant is_on_one(found, row, drives, stretch, starts, ends)
+    invariant row == 0
+      or every k in 0..lanes { identical(along[k], stretch.along(drives[row - 1][k])) }
+
     if row == 0 or not are_rows_alike {
       driven = drives_in(trims, row, level)
       for k in 0..lanes { along[k] = (driven[k] - stretch.start) * stretch.per_step }
     }
 
+    prove every k in 0..lanes { identical(along[k], stretch.along(drives[row][k])) }
     for k in 0..lanes {
       found[row][k] = between(starts[row][k], ends[row][k], along[k])
     }
@@ -257,8 +463,14 @@ inline fn on_two_stretches(
   middles: Block,
   ends: Block,
 ) -> Block {
+  spec drives = drives_of(trims, are_rows_alike, level)
+  claim is_on_two(result, band_rows, drives, lower, upper, starts, middles, ends)
+
   var driven = [F32(0); lanes], along = [F32(0); lanes], found = [[F32(0); lanes]; band_rows]
   for row in 0..band_rows {
+    invariant is_on_two(found, row, drives, lower, upper, starts, middles, ends)
+    invariant row == 0 or are_along_two(driven, along, drives[row - 1], lower, upper)
+
     if row == 0 or not are_rows_alike {
       driven = drives_in(trims, row, level)
       for k in 0..lanes {
@@ -268,7 +480,24 @@ inline fn on_two_stretches(
       }
     }
 
+    prove are_along_two(driven, along, drives[row], lower, upper)
+    spec above_row = found
     for k in 0..lanes {
+      invariant every done in 0..row { identical(found[done], above_row[done]) }
+      invariant every done in 0..k {
+        identical(
+          found[row][done],
+          on_two(
+            drives[row][done],
+            lower,
+            upper,
+            starts[row][done],
+            middles[row][done],
+            ends[row][done],
+          ),
+        )
+      }
+
       is_upper = driven[k] >= upper.start
       below = if is_upper { middles[row][k] } else { starts[row][k] }
       above = if is_upper { ends[row][k] } else { middles[row][k] }
@@ -287,9 +516,17 @@ inline fn on_any_stretch(
   stretches: [Stretch],
   measured: [Block],
 ) -> Block {
+  require stretches.size == full_drive + 1
+
+  spec drives = drives_of(trims, are_rows_alike, level)
+  claim is_on_any(result, band_rows, drives, stretches, measured)
+
   var below = [i32(0); lanes], above = [i32(0); lanes], along = [F32(0); lanes]
   var found = [[F32(0); lanes]; band_rows]
   for row in 0..band_rows {
+    invariant is_on_any(found, row, drives, stretches, measured)
+    invariant row == 0 or are_along_any(below, above, along, drives[row - 1], stretches)
+
     if row == 0 or not are_rows_alike {
       driven = drives_in(trims, row, level)
       var at = [i32(0); lanes], start = [F32(0); lanes], per_step = [F32(0); lanes]
@@ -297,14 +534,37 @@ inline fn on_any_stretch(
         at[k] = i32((driven[k] - float_zero).to_int_clamped(0, full_drive))
       }
 
+      prove every k in 0..lanes {
+        at[k] == (drives[row][k] - float_zero).to_int_clamped(0, full_drive)
+      }
+
+      prove every k in 0..lanes {
+        identical(stretches[at[k]], stretch_at(stretches, drives[row][k]))
+      }
+
       for k in 0..lanes { below[k] = stretches[at[k]].index * run_size }
       for k in 0..lanes { above[k] = below[k] + run_size }
       for k in 0..lanes { start[k] = stretches[at[k]].start }
       for k in 0..lanes { per_step[k] = stretches[at[k]].per_step }
+      prove every k in 0..lanes {
+        stretch = stretches[at[k]]
+        below[k] == stretch.index * run_size
+          and above[k] == below[k] + run_size
+          and identical(start[k], stretch.start)
+          and identical(per_step[k], stretch.per_step)
+      }
+
       for k in 0..lanes { along[k] = (driven[k] - start[k]) * per_step[k] }
     }
 
+    prove are_along_any(below, above, along, drives[row], stretches)
+    spec above_row = found
     for k in 0..lanes {
+      invariant every done in 0..row { identical(found[done], above_row[done]) }
+      invariant every done in 0..k {
+        identical(found[row][done], on_any(drives[row][done], stretches, measured, row, done))
+      }
+
       found[row][k] = between(measured[below[k]][row][k], measured[above[k]][row][k], along[k])
     }
   }
@@ -312,8 +572,13 @@ inline fn on_any_stretch(
   found
 }
 
-// A pixel can't be darker than black. The table ends at twice white, far past any passing grade.
 inline fn brightness_at(apparent: Block, table: [F32]) -> Block {
+  require table.size == table_size
+
+  claim every row in 0..band_rows {
+    every k in 0..lanes { identical(result[row][k], table[step_of(apparent[row][k])]) }
+  }
+
   var brightness = [[F32(0); lanes]; band_rows]
   for row in 0..band_rows {
     var steps = [i32(0); lanes]

@@ -5,7 +5,7 @@
 
 import math
 import cpu/simd512
-import ./band { Band, Block, Gaps, band_rows, has_gaps, lanes, zero_in_gaps }
+import ./band { Band, Block, Gaps, band_rows, has_gap, has_gaps, lanes, zero_in_gaps }
 import ./layout { Extent }
 
 const tile_side = band_rows
@@ -23,6 +23,11 @@ pub fn Target.of(typical: u16) -> Target {
   Target { brightness: F32(typical), inverse: 1.0 / F32(typical) }
 }
 
+pub spec fn Target.deviation(self, brightness: F32) -> F32 { (brightness - @brightness) * @inverse }
+
+// The deviations in one column of a band, from the top. A gap's is 0.
+pub type Column = [F32; band_rows]
+
 // Totals for each column of a band, at one level.
 pub type ColumnSums { pub readonly deviations: List<F32>, squares: List<F32> }
   where squares.size == deviations.size
@@ -32,6 +37,35 @@ pub fn ColumnSums.new(width: Extent) -> ColumnSums {
   ColumnSums { deviations: List.filled(size, F32(0)), squares: List.filled(size, F32(0)) }
 }
 
+pub spec fn ColumnSums.has(self, x: Int, column: Column) -> Bool {
+  (a, b, c, d) = (column[0], column[1], column[2], column[3])
+  0 <= x < @deviations.size
+    and identical(@deviations[x], a + b + c + d)
+    and identical(@squares[x], a * a + b * b + c * c + d * d)
+}
+
+pub spec fn ColumnSums.starts_like(self, other: ColumnSums, end: Int) -> Bool {
+  @deviations.size == other.deviations.size and every x in 0..min(end, @deviations.size) {
+    identical(@deviations[x], other.deviations[x]) and identical(@squares[x], other.squares[x])
+  }
+}
+
+pub spec fn column_of(
+  brightness: Block,
+  gaps: [Gaps; band_rows],
+  target: Target,
+  k: Int,
+) -> Column {
+  require 0 <= k < lanes
+
+  [
+    if has_gap(gaps[0], k) { 0.0 } else { target.deviation(brightness[0][k]) },
+    if has_gap(gaps[1], k) { 0.0 } else { target.deviation(brightness[1][k]) },
+    if has_gap(gaps[2], k) { 0.0 } else { target.deviation(brightness[2][k]) },
+    if has_gap(gaps[3], k) { 0.0 } else { target.deviation(brightness[3][k]) },
+  ]
+}
+
 pub inline fn ColumnSums.set(
   edit self,
   block: u16,
@@ -39,6 +73,12 @@ pub inline fn ColumnSums.set(
   gaps: [Gaps; band_rows],
   target: Target,
 ) {
+  claim every k in 0..lanes {
+    @has(block * lanes + k, column_of(brightness, gaps, target, k))
+  }
+
+  claim @starts_like(old self, block * lanes)
+
   var each = [[F32(0); lanes]; band_rows]
   for row in 0..band_rows {
     for k in 0..lanes {
@@ -48,6 +88,12 @@ pub inline fn ColumnSums.set(
 
   if has_gaps(gaps) {
     for row in 0..band_rows { each[row] = zero_in_gaps(each[row], gaps[row]) }
+  }
+
+  prove every row in 0..band_rows {
+    every k in 0..lanes {
+      identical(each[row][k], column_of(brightness, gaps, target, k)[row])
+    }
   }
 
   at = Int(block) * lanes

@@ -16,17 +16,19 @@ fn converts_exactly(number: u16) -> Bool {
     and F64(float_offset(number)) == F64(number) / 16.0 - 2048.0 + 1.0 / 2048.0
 }
 
-fn furthest_sums_round_to(driven: u16) -> Bool {
+fn is_held_exactly(driven: u16) -> Bool {
   (low, high) = (F32(driven) - furthest, F32(driven) + furthest)
   F64(low) == F64(driven) - F64(furthest)
     and F64(high) == F64(driven) + F64(furthest)
     and low + float_zero == float_zero + F32(driven)
     and high + float_zero == float_zero + F32(driven)
+    and F64(float_zero + F32(driven)) == F64(float_zero) + F64(driven)
+    and (float_zero + F32(driven) - float_zero).to_int_clamped(0, full_drive) == driven
 }
 
 data Tried { last: u16 }
   where every number in 0..=Int(last) {
-    converts_exactly(u16(number)) and (number > full_drive or furthest_sums_round_to(u16(number)))
+    converts_exactly(u16(number)) and (number > full_drive or is_held_exactly(u16(number)))
   }
 
 // The build fails if any number breaks the `where`.
@@ -36,7 +38,7 @@ proof fn was_tried(tried: Tried, number: u16) {
   require number <= tried.last
 
   claim converts_exactly(number)
-  claim if number <= full_drive { furthest_sums_round_to(number) }
+  claim if number <= full_drive { is_held_exactly(number) }
 }
 
 proof fn sum_is_near_drive(level: u8, gain: u16, offset: u16) {
@@ -72,4 +74,19 @@ proof fn rounding_keeps_order(a: F32, b: F32) {
   require a.abs() <= 1e6, b.abs() <= 1e6
 
   claim if a <= b { a + float_zero <= b + float_zero }
+}
+
+proof fn equal_is_identical(a: F32, b: F32) {
+  require a == b, a >= float_zero
+
+  claim identical(a, b)
+}
+
+proof fn whole_numbers_are_apart(a: u16, b: u16, float_a: F32, float_b: F32) {
+  require a < b, F64(float_a) == F64(float_zero) + F64(a), F64(float_b) == F64(float_zero) + F64(b)
+
+  claim float_a < float_b
+
+  prove F64(a) + 0.5 <= F64(b)
+  prove F64(float_a) < F64(float_b)
 }
