@@ -103,6 +103,16 @@ pub spec fn Band.readings(self, row: Int, x: Int) -> [u16] {
   range_list(0, @captures).map(capture => @reading(capture, row, x))
 }
 
+pub proof fn Band.reading_is_in_image(self, capture: Int, image: [u8], row: Int, x: Int) {
+  require @has_rows_of(capture, image), 0 <= row < @rows, 0 <= x < @width
+
+  claim @reading(capture, row, x) == (image.be16(2 * ((@top + row) * @width + x)) else 0)
+
+  (start, from, at) = (capture * band_rows * 2 * @width, @top * 2 * @width, 2 * (row * @width + x))
+  prove 0 <= at and at + 2 <= @rows * 2 * @width
+  prove @bytes[start + at] == image[from + at] and @bytes[start + at + 1] == image[from + at + 1]
+}
+
 proof fn edge_is_marked(last: Int, lane: Int) {
   require 0 <= last < lanes, 0 <= lane < lanes
 

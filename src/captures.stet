@@ -68,8 +68,16 @@ pub spec fn Captures.holds(self, capture: Int, image: [u8]) -> Bool {
     }
 }
 
+pub spec fn Captures.hold(self, images: [List<u8>]) -> Bool {
+  images.size == @all.size and every capture, image in images { @holds(capture, image) }
+}
+
 // A run of rows that one core works through, a band at a time.
 pub data Strip { top: Size, bottom: Size }
+
+pub spec fn Strip.has_whole_bands(self, height: Int) -> Bool {
+  @top % band_rows == 0 and (@bottom % band_rows == 0 or @bottom == height)
+}
 
 // Whether the strips run from the top down to row `end`, with no gap and no overlap.
 pub spec fn reach(strips: [Strip], end: Int) -> Bool {
@@ -83,7 +91,7 @@ pub fn Captures.strips(self, cell_side: Extent) -> List<Strip> {
   claim reach(result, @height)
   claim every strip in result { strip.top < strip.bottom <= @height }
   claim if cell_side == 1 {
-    every strip in result { strip.top % band_rows == 0 }
+    every strip in result { strip.has_whole_bands(@height) }
   }
 
   var strips = List<Strip>(), top = 0

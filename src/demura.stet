@@ -1,8 +1,10 @@
 // The two halves of the job. They share nothing about the correction but its file, so the grade
 // can only be based on what's stored.
 
-import ./band { band_rows }
-import ./captures { Strip }
+part proofs/demura
+
+import ./band { Band, band_rows, lanes }
+import ./captures { Strip, reach }
 import ./correction { Correction, bytes_of }
 import ./fit
 import ./grade { Pass, Score }
@@ -11,7 +13,7 @@ import ./panel { Panel }
 import ./predict { Basis, Predictor }
 import ./response { Response }
 import ./rounding
-import ./survey { ColumnSums, Survey, Unevenness }
+import ./survey { ColumnSums, Survey, Totals, Unevenness }
 
 pub data NoRoom { needed: Size }
 
@@ -42,12 +44,71 @@ pub fn correct(panel: Panel, response: Response, budget: Int) -> List<List<u8>> 
 // The scores are in the order of the panel's captures. A panel with no grade is rejected.
 pub data Assessment { layout: Layout, before: List<Score>, after: List<Score>, grade: Pass? }
 
+// The panel with a file in its memory. `images` has all the readings of each capture.
+spec data Corrected { panel: Panel, images: List<List<u8>>, basis: Basis }
+
+spec fn corrected_by(
+  file: [u8],
+  panel: Panel,
+  response: Response,
+  images: [List<u8>],
+) -> Corrected {
+  Corrected { panel, images, basis: Basis { file, levels: panel.levels(), response } }
+}
+
+spec fn Corrected.deviation(self, capture: Int, x: Int, y: Int) -> F32 {
+  if not @panel.works_at(x, y) { return 0.0 }
+  readings = @images.map(image => image.be16(2 * (y * @panel.width + x)) else 0)
+  @basis.deviation(capture, x, y, readings)
+}
+
+// The totals of each column, for each capture. Columns beyond the panel's edge are empty.
+spec fn Corrected.band(self, index: Int) -> [[Totals]] {
+  opaque
+
+  range_list(0, @images.size).map(capture => {
+    range_list(0, @panel.width.round_up(lanes))
+      .map(x => survey.totals_of(@column(capture, x, index * band_rows)))
+  })
+}
+
+spec fn Corrected.column(self, capture: Int, x: Int, top: Int) -> survey.Column {
+  [
+    @deviation(capture, x, top),
+    @deviation(capture, x, top + 1),
+    @deviation(capture, x, top + 2),
+    @deviation(capture, x, top + 3),
+  ]
+}
+
+spec fn Corrected.bands(self, top: Int, bottom: Int) -> [[[Totals]]] {
+  range_list(top.ceil_div(band_rows), bottom.ceil_div(band_rows)).map(index => @band(index))
+}
+
 pub fn assess(panel: Panel, response: Response, file: [List<u8>]) -> Assessment {
   claim if succeeds {
     result.grade == grade.grade(result.after, panel.dead.places.size)
   }
 
   claim if succeeds { correction.has_layout(bytes_of(file), result.layout) }
+
+  // Every level is graded.
+  claim if succeeds { result.after.size == response.typical.size }
+
+  // The figures come from a survey of every working pixel, as this file's bytes drive it.
+  claim every images: List<List<u8>> {
+    if succeeds and panel.captures.hold(images) {
+      wanted = corrected_by(bytes_of(file), panel, response, images).bands(0, panel.height)
+      any Survey.finish(surveyed, working) returned seen {
+        identical(surveyed.bands, wanted)
+          and working == panel.width * panel.height - panel.dead.places.size
+          and result.after.size == seen.size
+          and every capture, figures in seen { result.after[capture] == score(figures) }
+      }
+    }
+  }
+
+  claim never uses files except [files.read]
 
   stored = correction.decode(file) else panic("the file is one that `correct` made")
   Surveys { before, after } = survey_panel(panel, response, stored)
@@ -65,8 +126,18 @@ pub fn assess(panel: Panel, response: Response, file: [List<u8>]) -> Assessment 
 data Surveys { before: Survey, after: Survey }
 
 fn survey_panel(panel: Panel, response: Response, stored: Correction) -> Surveys {
+  claim if succeeds { result.after.captures() == response.typical.size }
+  claim every images: List<List<u8>> {
+    if succeeds and panel.captures.hold(images) {
+      identical(
+        result.after.bands,
+        corrected_by(stored.bytes, panel, response, images).bands(0, panel.height),
+      )
+    }
+  }
+
   empty = Survey.new(response.typical.size)
-  panel.captures.fold_strips(
+  surveys = panel.captures.fold_strips(
     cell_side: 1,
     Surveys { before: empty, after: empty },
     strip => survey_strip(panel, response, stored, strip),
@@ -75,31 +146,89 @@ fn survey_panel(panel: Panel, response: Response, stored: Correction) -> Surveys
       all.after.append(take below.after)
     },
   )
+
+  spec strips = panel.captures.strips(1)
+  prove every images: List<List<u8>> {
+    if panel.captures.hold(images) {
+      identical(
+        surveys.after.bands,
+        strips.flat_map(
+          strip => corrected_by(stored.bytes, panel, response, images)
+            .bands(strip.top, strip.bottom)
+        ),
+      )
+    }
+  }
+
+  prove every images: List<List<u8>> {
+    if panel.captures.hold(images) {
+      identical(
+        surveys.after.bands,
+        corrected_by(stored.bytes, panel, response, images).bands(0, panel.height),
+      )
+    }
+  } by {
+    strips_join(corrected_by(stored.bytes, panel, response, images), strips, panel.height)
+  }
+
+  surveys
 }
 
 fn survey_strip(panel: Panel, response: Response, stored: Correction, strip: Strip) -> Surveys {
   require stored.header.layout.width == panel.width
-  proved require strip.top % band_rows == 0 and strip.top <= strip.bottom <= panel.height
+  proved require strip.has_whole_bands(panel.height) and strip.top <= strip.bottom <= panel.height
+
+  claim every images: List<List<u8>> {
+    if succeeds and panel.captures.hold(images) {
+      identical(
+        result.after.bands,
+        corrected_by(stored.bytes, panel, response, images).bands(strip.top, strip.bottom),
+      )
+    }
+  }
 
   captures = response.typical.size
   var predictor = Predictor.new(panel.levels(), response, stored)
   var measured = List.filled_by(captures, _ => ColumnSums.new(panel.width))
   var corrected = List.filled_by(captures, _ => ColumnSums.new(panel.width))
   var before = Survey.new(captures), after = Survey.new(captures)
-  var band = panel.new_band()
-  for top in strip.top..strip.bottom by band_rows {
+  var band = panel.new_band(), top = strip.top
+  while top < strip.bottom {
+    invariant strip.top <= top <= strip.bottom and (top % band_rows == 0 or top == strip.bottom)
     invariant identical(predictor.basis, Basis {
       file: stored.bytes,
       levels: panel.levels(),
       response,
     })
 
-    invariant band.captures == panel.captures.count()
+    invariant band.captures == panel.captures.count() and corrected.size == captures
+    invariant every images: List<List<u8>> {
+      if panel.captures.hold(images) {
+        identical(
+          after.bands,
+          corrected_by(stored.bytes, panel, response, images).bands(strip.top, top),
+        )
+      }
+    }
 
     panel.load(top, min(band_rows, strip.bottom - top), edit band)
     predictor.sum(band, stored, response, edit measured, edit corrected)
     before.add(band, measured)
     after.add(band, corrected)
+    prove every images: List<List<u8>> {
+      if panel.captures.hold(images) {
+        identical(
+          after.bands,
+          corrected_by(stored.bytes, panel, response, images).bands(strip.top, top + band.rows),
+        )
+      }
+    } by {
+      whole = corrected_by(stored.bytes, panel, response, images)
+      band_is_in_place(whole, band, corrected)
+      bands_join(whole, strip.top, top, top + band.rows)
+    }
+
+    top += band.rows
   }
 
   Surveys { before, after }

@@ -24,6 +24,8 @@ pub fn Panel.of(take all: List<Capture>) -> Panel {
     }
   }
 
+  claim never uses files except [files.read]
+
   captures = Captures.of(all)
   (dead, typical) = census.count(captures, census.guess(captures))
   Panel { width: captures.width, height: captures.height, captures, dead, typical }

@@ -37,11 +37,20 @@ pub fn ColumnSums.new(width: Extent) -> ColumnSums {
   ColumnSums { deviations: List.filled(size, F32(0)), squares: List.filled(size, F32(0)) }
 }
 
-pub spec fn ColumnSums.has(self, x: Int, column: Column) -> Bool {
+// The sum of a column's deviations, and of their squares.
+pub spec data Totals { deviations: F32, squares: F32 }
+
+pub spec fn totals_of(column: Column) -> Totals {
   (a, b, c, d) = (column[0], column[1], column[2], column[3])
-  0 <= x < @deviations.size
-    and identical(@deviations[x], a + b + c + d)
-    and identical(@squares[x], a * a + b * b + c * c + d * d)
+  Totals { deviations: a + b + c + d, squares: a * a + b * b + c * c + d * d }
+}
+
+pub spec fn ColumnSums.at(self, x: Int) -> Totals {
+  Totals { deviations: @deviations.get(x) else 0.0, squares: @squares.get(x) else 0.0 }
+}
+
+pub spec fn ColumnSums.has(self, x: Int, column: Column) -> Bool {
+  0 <= x < @deviations.size and identical(@at(x), totals_of(column))
 }
 
 pub spec fn ColumnSums.starts_like(self, other: ColumnSums, end: Int) -> Bool {
@@ -119,6 +128,8 @@ type Tiles { is_whole: Bool, working: List<F32>, deviations: List<List<F32>> }
 // What's been seen in a run of bands. Its first and last are kept, for the patches that lie across
 // its edges.
 pub type Survey {
+  // All that it has been given: for each band and each capture, the totals of each column.
+  pub readonly bands: ProofOnly<List<List<List<Totals>>>> = proof_only([]),
   first: Tiles? = none,
   last: Tiles? = none,       // This is none until there are two bands.
   worst: List<F32>,          // For each capture.
@@ -129,8 +140,18 @@ pub fn Survey.new(captures: Size) -> Survey {
   Survey { worst: List.filled(captures, F32(0)), squares: List.filled(captures, List<F32>()) }
 }
 
+pub spec fn Survey.captures(self) -> Int { @worst.size }
+
+pub spec fn totals_in(band: Band, columns: [ColumnSums]) -> [[Totals]] {
+  columns.map(sums => range_list(0, band.gaps.size * lanes).map(x => sums.at(x)))
+}
+
 // Adds the next band down, given its sums for each capture.
 pub fn Survey.add(edit self, band: Band, columns: [ColumnSums]) {
+  claim identical(@bands, old @bands + [totals_in(band, columns)])
+
+  @bands = proof_only(@bands + [totals_in(band, columns)])
+
   // A row is padded with empty columns to whole tiles, and to at least one whole patch.
   padded = max(band.width.round_up(tile_side), 2 * tile_side)
   for capture, sums in columns { @squares[capture].push(total(sums.squares[..padded])) }
@@ -144,7 +165,10 @@ pub fn Survey.add(edit self, band: Band, columns: [ColumnSums]) {
 
 // Adds the next run of bands down.
 pub fn Survey.append(edit self, take below: Survey) {
-  Survey { first, last, worst, squares } = take below
+  claim identical(@bands, old @bands + below.bands) and @captures() == (old self).captures()
+
+  Survey { bands, first, last, worst, squares } = take below
+  @bands = proof_only(@bands + bands)
   if take first is some(tiles) { @add_tiles(tiles) }
   if last is not none { @last = last }
   for capture, blotch in worst {
@@ -166,6 +190,8 @@ fn Survey.add_tiles(edit self, take lower: Tiles) {
 // Returns a result for each capture, given the number of pixels that work.
 pub fn Survey.finish(take self, working: Size) -> List<Unevenness> {
   require working > 0
+
+  claim result.size == @captures()
 
   // A lone band is paired with itself, which leaves its means as they are.
   if @last is none and @first is some(only) { find_worse(edit @worst, only, only) }
