@@ -150,9 +150,9 @@ fn correct(panel: Panel, budget: Int, out: Path) -> u8 {
     result == if is_verdict(none) { 1 } else { 0 }
   }
 
-  // A correction is saved whatever its grade, and a panel only passes with one.
+  // If a correction can be made, it's saved whatever its grade. A panel only passes with one.
   claim if succeeds {
-    (result == 1 and demura.correct never called) or saving.save_during returned _
+    (result == 1 and Response.of failed _) or saving.save_during returned _
   }
 
   // No correction can pass a panel that has more than 10 dead pixels.
