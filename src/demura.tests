@@ -172,7 +172,7 @@ test "a capture that's written over during a run stops the fit and the grading"
   response = Response.of(panel)
   file = correct(panel, response, 1000)
   _ = tasks.sleep(1s)
-  io.open_to_write("capture96").write_at(20, [1, 2])
+  io.open_to_write("capture{each(levels)}").write_at(20, [1, 2])
   expect correct(panel, response, 1000) fails io.Error { reason: :changed, .. }
   expect assess(panel, response, file) fails io.Error { reason: :changed, .. }
 }

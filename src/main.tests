@@ -4,6 +4,7 @@ import server/scenarios {
   CommandResult, check_all_or_nothing, check_concurrent, read_file_bytes, run_command, write_file,
 }
 import ./panels { images_of, square_law }
+import ./plain { Scene }
 
 // Runs a scene with a 16 by 8 panel's captures in the files 20, 60 and 180.
 fn with_panel(reading: fn(Int, Int, F64) -> F64, scene: fn()) {
@@ -46,6 +47,63 @@ test "a panel is corrected and graded" with scenarios {
 
     expect read_file_bytes("out")?.size == 274
   })
+}
+
+// No layout evens this out, so each figure differs from the others.
+fn speckled(x: Int, y: Int, level: F64) -> F64 {
+  square_law(level * (1.0 + 0.002 * F64(x) + 0.02 * F64(x * x + 3 * y).sin()))
+}
+
+fn percent(fraction: F64) -> Text { "{((fraction * 10_000.0).round() / 100.0).to_fixed(2)}%" }
+
+test "the printed layout and figures are those of the file that was saved" with scenarios {
+  (budget, cells, size) = each(
+    (200, "1 x 1 cells, 5-bit", 178),
+    (40, "4 x 4 cells, 8-bit", 34),
+    (19, "16 x 16 cells, 4-bit", 19),
+  )
+
+  levels: List<u8> = [20, 60, 180]
+  readings = images_of(16, 8, [20, 60, 180], speckled).map(((_, image)) => image.readings)
+  measured = plain.measure(Scene { width: 16, height: 8, full_scale: 65_535, levels, readings })
+  with_panel(speckled, () => {
+    lines = run_command("{correct_all} -b {budget}").stdout.lines().map(line => "{line}")
+    saved = read_file_bytes("out") else panic("it was saved")
+    expect lines[2] == "correction  {cells} gains and offsets"
+    expect lines[3] == "memory      {size} of {budget} bytes" and saved.size == size
+
+    (before, after) = (measured.before(), measured.after(saved))
+    for k, level in levels {
+      blotch = "{percent(before[k].0)} -> {percent(after[k].0)}"
+      grain = "{percent(before[k].1)} -> {percent(after[k].1)}"
+      expect lines[6 + k].words().list().join(" ")
+        == "{level} {measured.typical[k]} {blotch} {grain}"
+    }
+  })
+}
+
+test "captures that can't be used only reject a panel that its dead pixels would" with scenarios {
+  ten = List.filled_by(10, x => "({x}, 0)").join(" ")
+  (dead, exit_code, listed, ending) = each(
+    (10, 2, ten, ""),
+    (
+      11,
+      1,
+      "{ten} and 1 more",
+      "correction  none, as the typical pixel reads 0 at level 20\n\ngrade       reject\n",
+    ),
+  )
+
+  with_panel(
+    (x, y, level) => if level == 20.0 or (y == 0 and x < dead) { 0.0 } else { square_law(level) },
+    () => {
+      write_file("out", "an earlier correction")
+      result = run_command("{correct_all} -b 1K")
+      expect result.exit_code == exit_code
+      expect result.stdout == "panel       16 x 8\ndead        {dead} at {listed}\n{ending}"
+      expect read_file_bytes("out") == "an earlier correction".bytes
+    },
+  )
 }
 
 test "a rejected panel exits with 1, and its correction is still saved" with scenarios {

@@ -40,6 +40,12 @@ test "a blotch is seen in full across the corners of patches, and in the panel's
   expect seen.blotch.is_near(0.05, 1e-6) and seen.grain.is_near(0.02, 1e-6)
 }
 
+test "one dead pixel doesn't thin out the blotch around it, wherever it is" {
+  dead = (each(0, 7), each(0..8))
+  seen = survey_of(8, 8, (x, y) => if (x, y) == dead { 0.0 } else { 9500.0 })
+  expect seen.blotch.is_near(0.05, 1e-6) and seen.grain.is_near(0.05, 1e-6)
+}
+
 test "a checkerboard is grain, and not a blotch" {
   seen = survey_of(16, 16, (x, y) => if (x + y) % 2 == 0 { 9000.0 } else { 11_000.0 })
   expect seen.blotch == 0.0 and seen.grain.is_near(0.1, 1e-6)
