@@ -57,12 +57,6 @@ pub fn Band.load(edit self, from: Captures, top: Size, rows: Size) {
 
   (@top, @rows) = (top, rows)
   for capture in 0..Int(@captures) {
-    invariant every done in 0..capture {
-      every image: List<u8> {
-        if from.holds(done, image) and top + rows <= from.height { @has_rows_of(done, image) }
-      }
-    }
-
     start = capture * band_rows * 2 * @width
     from.read(capture, top, edit @bytes[start..start + rows * 2 * @width])
   }
@@ -103,27 +97,11 @@ pub spec fn Band.readings(self, row: Int, x: Int) -> [u16] {
   range_list(0, @captures).map(capture => @reading(capture, row, x))
 }
 
-pub proof fn Band.reading_is_in_image(self, capture: Int, image: [u8], row: Int, x: Int) {
-  require @has_rows_of(capture, image), 0 <= row < @rows, 0 <= x < @width
-
-  claim @reading(capture, row, x) == (image.be16(2 * ((@top + row) * @width + x)) else 0)
-
-  (start, from, at) = (capture * band_rows * 2 * @width, @top * 2 * @width, 2 * (row * @width + x))
-  prove 0 <= at and at + 2 <= @rows * 2 * @width
-  prove @bytes[start + at] == image[from + at] and @bytes[start + at + 1] == image[from + at + 1]
-}
-
 proof fn edge_is_marked(last: Int, lane: Int) {
   require 0 <= last < lanes, 0 <= lane < lanes
 
-  claim has_gap(Gaps.wrap(0x1_0000 - (2 << last)), lane) == (lane > last) by { cases last }
+  claim has_gap(Gaps.wrap(0x1_0000 - (2 << last)), lane) == (lane > last)
   claim has_gap(Gaps.max_value(), lane) and not has_gap(0, lane)
-}
-
-proof fn one_gap_is_added(gaps: Gaps, added: Int, lane: Int) {
-  require 0 <= added < lanes, 0 <= lane < lanes
-
-  claim has_gap(gaps | (Gaps(1) << added), lane) == (has_gap(gaps, lane) or lane == added)
 }
 
 pub fn Band.leave_out(edit self, x: Size, y: Size) {
@@ -134,13 +112,6 @@ pub fn Band.leave_out(edit self, x: Size, y: Size) {
   }
 
   @gaps[x / lanes][y - @top] |= Gaps(1) << (x % lanes)
-  prove every column in 0..@gaps.size * lanes {
-    every row in 0..band_rows {
-      @is_gap(row, column) == ((old self).is_gap(row, column) or (column == x and @top + row == y))
-    }
-  } by {
-    one_gap_is_added((old @gaps)[x / lanes][y - @top], x % lanes, column % lanes)
-  }
 }
 
 pub fn Band.row(self, capture: Size, row: Size) -> [u8] {

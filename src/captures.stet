@@ -97,7 +97,6 @@ pub fn Captures.strips(self, cell_side: Extent) -> List<Strip> {
   var strips = List<Strip>(), top = 0
   while top < @height {
     invariant reach(strips, min(top, @height))
-    invariant cell_side > 1 or top % band_rows == 0
 
     rows = ((@height - top) / 8).clamp(16, 128).round_up(max(cell_side, band_rows))
     strips.push(Strip { top, bottom: min(top + rows, @height) })

@@ -199,6 +199,7 @@ fn Counts.add_band(edit self, band: Band, edit scratch: [u16]) {
   }
 
   for row in 0..band.rows {
+    // The rows above this one have been searched.
     invariant every compared: Compared {
       if compared.is_in(band) {
         @search.searched
@@ -217,7 +218,6 @@ fn Counts.add_band(edit self, band: Band, edit scratch: [u16]) {
       }
     } by {
       row_is_in_place(compared, band.width, band.top + row, darkest, brightest)
-      rows_join(compared, band.width, band.top, band.top + row, band.top + row + 1)
     }
 
     dead_here = @search.places[known..]

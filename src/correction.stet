@@ -76,8 +76,6 @@ pub proof fn starts_with_first(file: [List<u8>]) {
 
   claim bytes_of(file) == file[0] + bytes_of(file[1..])
   claim if file[0].size >= header_size { header_in(bytes_of(file)) == header_in(file[0]) }
-
-  prove file == [file[0]] + file[1..]
 }
 
 pub fn Header.encoded(self) -> List<u8> {
@@ -116,7 +114,6 @@ pub fn decode(file: [List<u8>]) -> Correction? {
   gains = Scale { low: first.load_le16(10), step: first.load_le16(12) }
   offsets = Scale { low: first.load_le16(14), step: first.load_le16(16) }
   header = Header { layout, gains, offsets }
-  prove header_in(first) == header
 
   if size_of(file) != layout.file_size() { return none }
   rows = try rows_of(file, layout.row_size())
@@ -144,16 +141,11 @@ fn rows_of(file: [List<u8>], size: Size) -> List<[u8]>? {
     body = piece[(if k == 0 { header_size } else { 0 })..]
     if body.size % size != 0 { return none }
     for y in 0..body.size / size {
-      invariant y * size <= body.size and are_rows(cut + body[..y * size], size, rows)
-
       row = body[y * size..(y + 1) * size]
-      proof one_more_row(cut + body[..y * size], size, rows, row)
-      prove cut + body[..(y + 1) * size] == cut + body[..y * size] + row
       rows.push(row)
     }
 
     spec cut = cut + body
-    prove if k > 0 { file[1..k + 1] == file[1..k] + [piece] }
   }
 
   rows
@@ -205,7 +197,6 @@ pub fn Correction.read_row(self, index: Size, edit cells: [u16]) {
   }
 
   unpack(@rows[index], @header.layout.bits, edit cells[..@header.layout.columns()])
-  prove @rows[index] == row_at(@bytes, header_size, @header.layout.row_size(), index)
 }
 
 // The cell at `x` in a row of the file, as the format describes it. It lies within three bytes.
@@ -239,36 +230,25 @@ pub simd fn pack(cells: [u16], bits: Bits, edit row: [u8]) {
   if bits == 4 {
     edit bytes = row[..cells.size]
     for x, cell in cells { bytes[x] = u8.wrap(cell) }
-    prove every x in 0..cells.size { cell_in(row, bits, x) == row[x] } by { is_one_byte(row, x) }
     return
   }
 
   if bits == 8 {
     edit pairs = row[..2 * cells.size]
-    for x, cell in cells {
-      invariant every done in 0..x { pairs.load_le16(2 * done) == cells[done] }
-
-      pairs.store_le16(2 * x, cell)
-    }
-
-    prove every x in 0..cells.size { cell_in(row, bits, x) == row.load_le16(2 * x) } by {
-      is_two_bytes(row, x)
-    }
+    for x, cell in cells { pairs.store_le16(2 * x, cell) }
 
     return
   }
 
   whole_words = max(row.size - 8, 0) / bits
   for group in 0..whole_words {
+    // The bytes before this group are final, whatever the last store left after them.
     invariant is_packed_up_to(row, group * bits, cells, bits)
 
     var word = u64(0)
     for k in 0..4 { word |= u64(cells[4 * group + k]) << (2 * bits * k) }
-    prove word == group_of(cells, bits, group)
     spec before = row
     row.store_le64(group * bits, word)
-    prove row[..group * bits] == before[..group * bits]
-    prove every k in 0..8 { row[group * bits + k] == u8.wrap(word >> (8 * k)) }
     proof group_is_packed(before, row, cells, bits, group)
   }
 
@@ -280,7 +260,6 @@ pub simd fn pack(cells: [u16], bits: Bits, edit row: [u8]) {
       word |= u64(cells.get(at / bits * 4 + k) else 0) << (2 * bits * k)
     }
 
-    prove word == group_of(cells, bits, at / bits)
     row[at] = u8.wrap(word >> (8 * (at % bits)))
   }
 
@@ -298,16 +277,13 @@ simd fn unpack(row: [u8], bits: Bits, edit cells: [u16]) {
 
   if bits == 4 {
     for x, byte in row[..cells.size] { cells[x] = byte }
-    prove every x in 0..cells.size { cell_in(row, bits, x) == row[x] } by { is_one_byte(row, x) }
     return
   }
 
   if bits == 8 {
     pairs = row[..2 * cells.size]
     for x in 0..cells.size { cells[x] = pairs.load_le16(2 * x) }
-    prove every x in 0..cells.size { cell_in(row, bits, x) == row.load_le16(2 * x) } by {
-      is_two_bytes(row, x)
-    }
+    prove every x in 0..cells.size { cell_in(row, bits, x) == row.load_le16(2 * x) }
 
     return
   }

@@ -49,8 +49,6 @@ pub spec fn is_usual_rise(pixels: [Pixel], usual: u16) -> Bool {
 pub proof fn every_panel_has_a_usual_rise(pixels: [Pixel]) {
   claim any usual: u16 { is_usual_rise(pixels, usual) }
 
-  nothing_rises(pixels)
-  prove rise_above(pixels, 65_535) == 0
   usual_is_at_most(pixels, 65_535)
 }
 
@@ -253,6 +251,5 @@ pub fn Search.found(take self) -> DeadPixels {
     each_is_listed_once(@searched, usual, @full_scale)
   }
 
-  proof if is_whole_panel(@searched) { each_is_listed_once(@searched, @usual.high, @full_scale) }
   DeadPixels { places: take @places }
 }

@@ -62,7 +62,6 @@ fn fit_strip(panel: Panel, response: Response, layout: Layout, strip: Strip) -> 
     invariant fitted.rows() == rows_ended_by(done, layout) - rows_ended_by(strip.top, layout)
 
     prove done == band.top
-    prove band.top + band.rows <= strip.bottom
     spec done = done + band.rows
     for row in 0..band.rows {
       invariant fitted.rows()

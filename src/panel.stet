@@ -75,20 +75,11 @@ pub fn Panel.load(self, top: Size, rows: Size, edit band: Band) {
       }
     }
 
-    proof place_is_one_pixel(place, @width)
     band.leave_out(Int(place) % @width, Int(place) / @width)
   }
 
   prove every row in 0..rows {
     top * @width <= (top + row) * @width and (top + row + 1) * @width <= (top + rows) * @width
-  }
-}
-
-proof fn place_is_one_pixel(place: u32, width: Extent) {
-  claim every x in 0..width {
-    every y: Size {
-      (place == y * width + x) == (x == Int(place) % width and y == Int(place) / width)
-    }
   }
 }
 

@@ -152,8 +152,6 @@ pub fn Predictor.new(levels: [Level], response: Response, stored: Correction) ->
       levels[k] * drive_steps <= stretches.size
     }
 
-    invariant every driven, stretch in stretches { identical(stretch, stretch_for(levels, driven)) }
-
     (start, end) = (Int(levels[index]) * drive_steps, Int(levels[index + 1]) * drive_steps)
     stretches.grow_to(if index + 2 == levels.size { full_drive + 1 } else { end }, Stretch {
       index: i32(index),
@@ -204,16 +202,11 @@ pub fn Predictor.sum(
 
   rows = if @run.are_rows_alike { 1 } else { band.rows }
   for row in 0..rows {
-    invariant every done in 0..row {
-      done < @cells.size and are_cells_of(@cells[done], stored, band.top + done)
-    }
-
     stored.read_row((band.top + row) >> stored.header.layout.cell_shift, edit @cells[row])
   }
 
   var first = 0
   while first < band.gaps.size {
-    invariant 0 <= first <= band.gaps.size and @run.are_rows_alike == old @run.are_rows_alike
     invariant first == 0
       or (after.size >= band.captures and every capture in 0..Int(band.captures) {
         are_sums(after[capture], @basis, band, capture, first)
@@ -222,7 +215,6 @@ pub fn Predictor.sum(
     (@run.first, @run.count) = (u16(first), min(run_size, band.gaps.size - first))
     spec window = @run.window()
     for row in 0..rows {
-      invariant @run.window() == window
       invariant every done in 0..row {
         has_trims(@run.trims, window, done, stored.header, @cells[done])
       }
@@ -245,10 +237,6 @@ pub fn Predictor.sum(
       invariant k <= after.size and (first == 0 or after.size >= band.captures)
       invariant every done in 0..k {
         are_sums(after[done], @basis, band, done, first + @run.count)
-      }
-
-      invariant first == 0 or every later in k..Int(band.captures) {
-        are_sums(after[later], @basis, band, later, first)
       }
 
       spec earlier = after
@@ -285,8 +273,6 @@ simd fn Run.set_trims(edit self, row: Size, header: Header, cells: [u16]) {
     for k in 0..lanes { own[k] = loaded[sources[k] & (lanes - 1)] }
     prove every k in 0..lanes {
       own[k] == cell_for(cells, header, (first + index) * lanes + k)
-    } by {
-      lane_has_its_cell(first + index, k, shift)
     }
 
     for k in 0..lanes {
@@ -329,7 +315,6 @@ simd fn Run.measure(
       capture,
       apparent_level,
     )
-    invariant keeps_before(@measured, old @measured, capture * run_size)
 
     block = u16(first + index)
     var brightness = [[F32(0); lanes]; band_rows]
@@ -368,6 +353,7 @@ simd fn Run.predict(
   middles = @measured[(Int(lower.index) + 1) * run_size..][..all_trims.size]
   ends = @measured[(Int(upper.index) + 1) * run_size..][..all_trims.size]
   for index, trims in all_trims {
+    // Earlier runs' sums are left alone, and this run's are done up to this block.
     invariant columns.starts_like(old columns, first * lanes)
     invariant @has_sums(columns, index, band, reach, stretches, brightness)
 
@@ -436,8 +422,6 @@ inline fn on_one_stretch(
   var along = [F32(0); lanes], found = [[F32(0); lanes]; band_rows]
   for row in 0..band_rows {
     invariant is_on_one(found, row, drives, stretch, starts, ends)
-    invariant row == 0
-      or every k in 0..lanes { identical(along[k], stretch.along(drives[row - 1][k])) }
 
     if row == 0 or not are_rows_alike {
       driven = drives_in(trims, row, level)
@@ -468,6 +452,7 @@ inline fn on_two_stretches(
 
   var driven = [F32(0); lanes], along = [F32(0); lanes], found = [[F32(0); lanes]; band_rows]
   for row in 0..band_rows {
+    // The rows above are done, and what they worked out of their drives may be used again.
     invariant is_on_two(found, row, drives, lower, upper, starts, middles, ends)
     invariant row == 0 or are_along_two(driven, along, drives[row - 1], lower, upper)
 
@@ -480,10 +465,7 @@ inline fn on_two_stretches(
       }
     }
 
-    prove are_along_two(driven, along, drives[row], lower, upper)
-    spec above_row = found
     for k in 0..lanes {
-      invariant every done in 0..row { identical(found[done], above_row[done]) }
       invariant every done in 0..k {
         identical(
           found[row][done],
@@ -538,29 +520,16 @@ inline fn on_any_stretch(
         at[k] == (drives[row][k] - float_zero).to_int_clamped(0, full_drive)
       }
 
-      prove every k in 0..lanes {
-        identical(stretches[at[k]], stretch_at(stretches, drives[row][k]))
-      }
-
       for k in 0..lanes { below[k] = stretches[at[k]].index * run_size }
       for k in 0..lanes { above[k] = below[k] + run_size }
       for k in 0..lanes { start[k] = stretches[at[k]].start }
       for k in 0..lanes { per_step[k] = stretches[at[k]].per_step }
-      prove every k in 0..lanes {
-        stretch = stretches[at[k]]
-        below[k] == stretch.index * run_size
-          and above[k] == below[k] + run_size
-          and identical(start[k], stretch.start)
-          and identical(per_step[k], stretch.per_step)
-      }
 
       for k in 0..lanes { along[k] = (driven[k] - start[k]) * per_step[k] }
     }
 
     prove are_along_any(below, above, along, drives[row], stretches)
-    spec above_row = found
     for k in 0..lanes {
-      invariant every done in 0..row { identical(found[done], above_row[done]) }
       invariant every done in 0..k {
         identical(found[row][done], on_any(drives[row][done], stretches, measured, row, done))
       }

@@ -51,8 +51,6 @@ pub fn to_file(take fitted: Fitted, layout: Layout, pivot: F32) -> List<List<u8>
       has_gains_rounded(strips[j].trims, ideal[j].trims, gains, bits, pivot)
     }
 
-    invariant every j in k..strips.size { strips[j].trims == ideal[j].trims }
-
     counts[k] = round_strip(edit strips[k], gains, bits, pivot)
   })
 
@@ -61,10 +59,6 @@ pub fn to_file(take fitted: Fitted, layout: Layout, pivot: F32) -> List<List<u8>
   header = Header { layout, gains, offsets: best_scale(wanted, bits) }
   var file = List.filled(strips.size, List<u8>())
   parallel.each_index(file.size, k => {
-    invariant every j in k..strips.size {
-      has_gains_rounded(strips[j].trims, ideal[j].trims, gains, bits, pivot)
-    }
-
     invariant every j in 0..k {
       encodes(file[j], ideal[j].trims.map(row => cells_for(row, header, pivot)), layout)
     }
@@ -95,7 +89,6 @@ fn round_strip(edit strip: TrimStrip, gains: Scale, bits: Bits, pivot: F32) -> H
 
   var row = TrimRow.new(strip.columns), offsets = Histogram.new()
   for index in 0..strip.rows() {
-    invariant strip.trims.size == (old strip.trims).size
     invariant every y in 0..index {
       is_half_rounded(strip.trims[y], (old strip.trims)[y], gains, bits, pivot)
     }
@@ -120,19 +113,13 @@ fn encode_strip(take strip: TrimStrip, header: Header) -> List<u8> {
   var row = TrimRow.new(strip.columns), cells = List.filled(header.layout.columns(), u16(0))
   var packed = List.filled(header.layout.row_size(), u8(0)), recycler = strip.recycle()
   for y in 0..rows {
-    invariant recycler.trims == trims and recycler.rows_read == y
     invariant encodes(recycler.output(), wanted[..y], header.layout)
 
     recycler.read(edit row)
     round_offsets(row, header.offsets, bits, edit cells)
     correction.pack(cells, bits, edit packed)
-    prove cells == wanted[y]
-    prove encodes(packed, [wanted[y]], header.layout) by {
-      unfold encodes_row(packed, wanted[y], header.layout)
-    }
 
     proof encodings_join(recycler.output(), wanted[..y], packed, [wanted[y]], header.layout)
-    prove wanted[..y + 1] == wanted[..y] + [wanted[y]]
     recycler.write(packed)
   }
 

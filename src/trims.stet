@@ -52,8 +52,6 @@ pub fn TrimStrip.push(edit self, row: TrimRow) {
   @bytes.grow_by(cell_size * @columns, 0)
   @packings.push(pack(row, edit @bytes[at..]))
   @trims = proof_only(@trims + [row])
-  prove @bytes[..at] == old @bytes
-  proof others_are_kept(old @bytes, @bytes, cell_size * @columns, old @packings.size)
 }
 
 pub fn TrimStrip.read(self, index: Size, edit row: TrimRow) {
@@ -62,12 +60,6 @@ pub fn TrimStrip.read(self, index: Size, edit row: TrimRow) {
   claim row == @trims[index]
 
   unpack(@bytes.chunk(index, cell_size * @columns), @packings[index], edit row)
-  proof stores_one_row(
-    chunk_of(@bytes, index, cell_size * @columns),
-    @packings[index],
-    row,
-    @trims[index],
-  )
 }
 
 pub fn TrimStrip.replace(edit self, index: Size, row: TrimRow) {
@@ -77,7 +69,6 @@ pub fn TrimStrip.replace(edit self, index: Size, row: TrimRow) {
 
   @packings[index] = pack(row, edit @bytes.chunk(index, cell_size * @columns))
   @trims = proof_only(@trims.with_item_at(index, row))
-  proof others_are_kept(old @bytes, @bytes, cell_size * @columns, index)
 }
 
 // Reads a strip's rows in order, and writes other bytes over those that have been read.
@@ -108,12 +99,6 @@ pub fn Recycler.read(edit self, edit row: TrimRow) {
   claim @trims == old @trims and @output() == (old self).output()
 
   unpack(@bytes.chunk(@rows_read, @row_size), @packings[@rows_read], edit row)
-  proof stores_one_row(
-    chunk_of(@bytes, @rows_read, @row_size),
-    @packings[@rows_read],
-    row,
-    @trims[@rows_read],
-  )
   @rows_read += 1
 }
 
@@ -126,7 +111,6 @@ pub fn Recycler.write(edit self, bytes: [u8]) {
 
   @bytes[@written..@written + bytes.size].copy_from(bytes)
   @written += bytes.size
-  proof later_rows_are_kept(old @bytes, @bytes, @row_size, @rows_read)
 }
 
 pub fn Recycler.finish(take self) -> List<u8> {
@@ -163,7 +147,6 @@ simd fn pack(row: TrimRow, edit stored: [u8]) -> Packing {
 
   spec pairs = stored[..2 * columns]
   for x, gain in row.gains {
-    invariant stored[..2 * columns] == pairs
     invariant every done in 0..x {
       stored[2 * columns + done] == u8.wrap(row.gains[done] - least_gain)
     }
@@ -179,9 +162,6 @@ simd fn pack(row: TrimRow, edit stored: [u8]) -> Packing {
   } by {
     (gain, offset) = (u16(row.gains[x] - least_gain), u16(row.offsets[x] - least_offset))
     prove stored.load_le16(2 * x) == pairs.load_le16(2 * x)
-    if fits {
-      widths_are_enough(gain, most_gain - least_gain, offset, most_offset - least_offset)
-    }
 
     pair_reads_back(gain, offset, shared)
   }
@@ -208,7 +188,6 @@ simd fn unpack(stored: [u8], packing: Packing, edit row: TrimRow) {
   }
 
   for x, byte in packing.high_bytes {
-    invariant row.gains.size == columns
     invariant every done in 0..x { row.gains[done] == gain_in(stored, packing, done) }
     invariant every later in x..columns { row.gains[later] == low_gain_in(stored, packing, later) }
 

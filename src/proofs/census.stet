@@ -18,8 +18,6 @@ proof fn rows_join(compared: Compared, width: Int, top: Int, middle: Int, bottom
 
   claim compared.rows(width, top, middle) + compared.rows(width, middle, bottom)
     == compared.rows(width, top, bottom)
-
-  prove 0 <= top * width <= middle * width <= bottom * width
 }
 
 proof fn row_is_in_place(compared: Compared, width: Int, y: Int, darkest: [u8], brightest: [u8]) {
@@ -29,10 +27,6 @@ proof fn row_is_in_place(compared: Compared, width: Int, y: Int, darkest: [u8], 
   require darkest == compared.darkest[from..to], brightest == compared.brightest[from..to]
 
   claim pixels_of(darkest, brightest, y * width) == compared.rows(width, y, y + 1)
-
-  prove every x in 0..width {
-    pixels_of(darkest, brightest, y * width)[x] == compared.pixels()[y * width + x]
-  }
 }
 
 proof fn strips_join(compared: Compared, width: Int, strips: [Strip], end: Int) {
@@ -43,6 +37,5 @@ proof fn strips_join(compared: Compared, width: Int, strips: [Strip], end: Int) 
 
   if strips.last() is some(last) {
     strips_join(compared, width, strips[..strips.size - 1], last.top)
-    rows_join(compared, width, 0, last.top, end)
   }
 }

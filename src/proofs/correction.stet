@@ -8,18 +8,6 @@ proof fn sizes_add_up(file: [List<u8>]) {
   if file.size > 0 { sizes_add_up(file[..file.size - 1]) }
 }
 
-proof fn is_one_byte(row: [u8], x: Int) {
-  require 0 <= x < row.size
-
-  claim cell_in(row, 4, x) == row[x]
-}
-
-proof fn is_two_bytes(row: [u8], x: Int) {
-  require 0 <= x, 2 * x + 2 <= row.size
-
-  claim cell_in(row, 8, x) == row.load_le16(2 * x)
-}
-
 // The eight bytes that start at `at`, with zeros past the end of the row.
 spec fn word_in(row: [u8], at: Int) -> u64 {
   byte_in(row, at)
@@ -42,9 +30,7 @@ proof fn cell_is_in_word(row: [u8], bits: Bits, group: Int, k: Int) {
   require 5 <= bits <= 7, group >= 0, 0 <= k < 4
 
   claim cell_in(row, bits, 4 * group + k)
-      == u16.wrap((word_in(row, group * bits) >> (2 * bits * k)) & cell_mask(bits)) by {
-    cases bits, k
-  }
+    == u16.wrap((word_in(row, group * bits) >> (2 * bits * k)) & cell_mask(bits))
 }
 
 spec fn cell_or_zero(cells: [u16], x: Int) -> u64 { u64(cells.get(x) else 0) }
@@ -72,14 +58,6 @@ proof fn group_is_packed(before: [u8], row: [u8], cells: [u16], bits: Bits, grou
   }
 
   claim is_packed_up_to(row, (group + 1) * bits, cells, bits)
-
-  prove every at in group * bits..(group + 1) * bits {
-    row[at] == u8.wrap(group_of(cells, bits, at / bits) >> (8 * (at % bits)))
-  } by {
-    k = at - group * bits
-    prove at / bits == group and at % bits == k by { cases bits }
-    prove row[group * bits + k] == u8.wrap(group_of(cells, bits, group) >> (8 * k))
-  }
 }
 
 proof fn packed_byte(row: [u8], cells: [u16], bits: Bits, group: Int, k: Int) {
@@ -88,9 +66,6 @@ proof fn packed_byte(row: [u8], cells: [u16], bits: Bits, group: Int, k: Int) {
   claim if k < bits and group * bits + k < row.size {
     byte_in(row, group * bits + k) == (group_of(cells, bits, group) >> (8 * k)) & 255
   }
-
-  at = group * bits + k
-  prove if k < bits { at / bits == group and at % bits == k } by { cases bits }
 }
 
 proof fn packed_cell_reads_back(row: [u8], cells: [u16], bits: Bits, x: Int) {
@@ -104,12 +79,7 @@ proof fn packed_cell_reads_back(row: [u8], cells: [u16], bits: Bits, x: Int) {
   (first, shift) = (2 * bits * k / 8, 2 * bits * k % 8)
   at = group * bits + first
   word = group_of(cells, bits, group)
-  prove x * 2 * bits / 8 == at and (x * 2 * bits).floor_mod(8) == shift by { cases bits, k }
-  prove at + 1 < row.size and first + 1 < bits by { cases bits, k }
-  prove if shift + 2 * bits > 16 { at + 2 < row.size and first + 2 < bits } by { cases bits, k }
   packed_byte(row, cells, bits, group, first)
-  packed_byte(row, cells, bits, group, first + 1)
-  packed_byte(row, cells, bits, group, first + 2)
   bytes_give_cell(word, bits, k, byte_in(row, at), byte_in(row, at + 1), byte_in(row, at + 2))
   group_gives_cell(
     cell_or_zero(cells, 4 * group),
@@ -119,7 +89,6 @@ proof fn packed_cell_reads_back(row: [u8], cells: [u16], bits: Bits, x: Int) {
     bits,
     k,
   )
-  prove (word >> (2 * bits * k)) & cell_mask(bits) == cells[x] by { cases k }
 }
 
 proof fn bytes_give_cell(word: u64, bits: Bits, k: Int, a: u64, b: u64, c: u64) {
@@ -130,9 +99,7 @@ proof fn bytes_give_cell(word: u64, bits: Bits, k: Int, a: u64, b: u64, c: u64) 
   require shift + 2 * bits <= 16 or c == (word >> (8 * (first + 2))) & 255
 
   claim ((a | (b << 8) | (c << 16)) >> shift) & cell_mask(bits)
-      == (word >> (2 * bits * k)) & cell_mask(bits) by {
-    cases bits, k
-  }
+    == (word >> (2 * bits * k)) & cell_mask(bits)
 }
 
 proof fn group_gives_cell(a: u64, b: u64, c: u64, d: u64, bits: Bits, k: Int) {
@@ -141,13 +108,5 @@ proof fn group_gives_cell(a: u64, b: u64, c: u64, d: u64, bits: Bits, k: Int) {
   require 5 <= bits <= 7, 0 <= k < 4, a <= mask, b <= mask, c <= mask, d <= mask
 
   spec word = a | (b << (2 * bits)) | (c << (4 * bits)) | (d << (6 * bits))
-  claim (word >> (2 * bits * k)) & mask == [a, b, c, d][k] by { cases bits, k }
-}
-
-proof fn one_more_row(bytes: [u8], size: Int, rows: [[u8]], row: [u8]) {
-  require are_rows(bytes, size, rows), row.size == size
-
-  claim are_rows(bytes + row, size, rows + [row])
-
-  prove every y in 0..rows.size { (y + 1) * size <= bytes.size }
+  claim (word >> (2 * bits * k)) & mask == [a, b, c, d][k]
 }

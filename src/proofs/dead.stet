@@ -51,10 +51,6 @@ proof fn each_is_listed_once(pixels: [Pixel], usual: u16, full_scale: u16) {
   if pixels.last() is some(last) {
     above = pixels[..pixels.size - 1]
     each_is_listed_once(above, usual, full_scale)
-    prove pixels == above + [last]
-    prove places
-      == dead_places(above, usual, full_scale)
-        + if last.is_dead(usual, full_scale) { [last.place] } else { [] }
   }
 }
 
@@ -64,15 +60,11 @@ proof fn usual_is_at_most(pixels: [Pixel], limit: u16) {
 
   claim any usual: u16 { is_usual_rise(pixels, usual) }
 
-  nothing_rises(pixels)
   if limit > 0 and 2 * rise_above(pixels, u16(limit - 1)) <= total_rise(pixels) {
     usual_is_at_most(pixels, u16(limit - 1))
   } else {
-    prove if limit == 0 { rise_below(pixels, limit) == 0 }
     prove if limit > 0 {
       rise_below(pixels, limit) + rise_above(pixels, u16(limit - 1)) == total_rise(pixels)
     }
-
-    prove is_usual_rise(pixels, limit)
   }
 }

@@ -24,11 +24,7 @@ proof fn pixel_is_in_place(whole: Corrected, band: Band, capture: Int, x: Int, r
 
   if not band.is_gap(row, x) {
     at = 2 * ((band.top + row) * band.width + x)
-    prove every k, image in whole.images { band.reading(k, row, x) == (image.be16(at) else 0) } by {
-      band.reading_is_in_image(k, image, row, x)
-    }
-
-    prove band.readings(row, x) == whole.images.map(image => image.be16(at) else 0)
+    prove every k, image in whole.images { band.reading(k, row, x) == (image.be16(at) else 0) }
   }
 }
 
@@ -43,7 +39,6 @@ proof fn band_is_in_place(whole: Corrected, band: Band, sums: [ColumnSums]) {
 
   index = band.top / band_rows
   unfold whole.band(index)
-  prove band.gaps.size * lanes == whole.panel.width.round_up(lanes)
   prove every capture in 0..sums.size {
     every x in 0..band.gaps.size * lanes {
       identical(sums[capture].at(x), survey.totals_of(whole.column(capture, x, index * band_rows)))
@@ -53,11 +48,6 @@ proof fn band_is_in_place(whole: Corrected, band: Band, sums: [ColumnSums]) {
     pixel_is_in_place(whole, band, capture, x, 1)
     pixel_is_in_place(whole, band, capture, x, 2)
     pixel_is_in_place(whole, band, capture, x, 3)
-    prove sums[capture].has(x, whole.basis.column(band, capture, x))
-  }
-
-  prove every capture in 0..sums.size {
-    identical(survey.totals_in(band, sums)[capture], whole.band(index)[capture])
   }
 
   prove identical(survey.totals_in(band, sums), whole.band(index))
@@ -77,8 +67,5 @@ proof fn strips_join(whole: Corrected, strips: [Strip], end: Int) {
     whole.bands(0, end),
   )
 
-  if strips.last() is some(last) {
-    strips_join(whole, strips[..strips.size - 1], last.top)
-    bands_join(whole, 0, last.top, end)
-  }
+  if strips.last() is some(last) { strips_join(whole, strips[..strips.size - 1], last.top) }
 }

@@ -67,7 +67,6 @@ proof fn rounds_to_drive(sum: F32, driven: u16) {
 
   was_tried(all_numbers, driven)
   rounding_keeps_order(F32(driven) - furthest, sum)
-  rounding_keeps_order(sum, F32(driven) + furthest)
 }
 
 proof fn rounding_keeps_order(a: F32, b: F32) {
@@ -86,7 +85,4 @@ proof fn whole_numbers_are_apart(a: u16, b: u16, float_a: F32, float_b: F32) {
   require a < b, F64(float_a) == F64(float_zero) + F64(a), F64(float_b) == F64(float_zero) + F64(b)
 
   claim float_a < float_b
-
-  prove F64(a) + 0.5 <= F64(b)
-  prove F64(float_a) < F64(float_b)
 }

@@ -15,10 +15,7 @@ proof fn one_row_further(y: Int, layout: Layout) {
   require 0 <= y < layout.height
 
   spec ends_cell = (y + 1) % layout.cell_side() == 0 or y + 1 == layout.height
-  claim rows_ended_by(y + 1, layout)
-      == rows_ended_by(y, layout) + if ends_cell { 1 } else { 0 } by {
-    cases layout.cell_shift
-  }
+  claim rows_ended_by(y + 1, layout) == rows_ended_by(y, layout) + if ends_cell { 1 } else { 0 }
 }
 
 proof fn rows_add_up(strips: [Strip], end: Int, layout: Layout) {

@@ -88,13 +88,6 @@ spec fn keeps_other_rows(now: [Trims], was: [Trims], row: Int) -> Bool {
   }
 }
 
-proof fn lane_has_its_cell(block: Int, k: Int, shift: Int) {
-  require 0 <= block <= 1 << 60, 0 <= k < lanes, 0 <= shift <= 6
-
-  claim (block * lanes + k) >> shift == ((block * lanes) >> shift) + (k >> shift) by { cases shift }
-  claim (k >> shift) & (lanes - 1) == k >> shift by { cases shift }
-}
-
 // The apparent levels, as they were captured.
 
 spec fn is_measured(apparent: Block, band: Band, capture: Int, block: Int, table: [F32]) -> Bool {
@@ -403,7 +396,6 @@ proof fn trims_are_stored(run: Run, band: Band, stored: Correction, cells: [List
     x = (run.first + index) * lanes + k
     from = if run.are_rows_alike { 0 } else { row }
     if not band.is_gap(row, x) {
-      prove row < band.rows and x < band.width
       pixel_has_a_cell(stored.header, x, band.top, row)
       prove has_trims(run.trims, run.window(), from, stored.header, cells[from])
       prove are_cells_of(cells[from], stored, band.top + from)
@@ -416,8 +408,8 @@ proof fn pixel_has_a_cell(header: Header, x: Int, top: Size, row: Int) {
 
   require 0 <= x < layout.width, top % band_rows == 0, 0 <= row < band_rows
 
-  claim 0 <= x >> shift < layout.columns() by { cases shift }
-  claim if shift >= 2 { (top + row) >> shift == top >> shift } by { cases shift }
+  claim 0 <= x >> shift < layout.columns()
+  claim if shift >= 2 { (top + row) >> shift == top >> shift }
 }
 
 // Any cell's drive is within the reach, so its shortcuts give the stretch that a search would.
@@ -446,8 +438,6 @@ proof fn reach_is_enough(
   drive.higher_trim_never_drives_lower(level, least, trim)
   drive.higher_trim_never_drives_lower(level, trim, most)
   reach = reach_for(basis, header, capture)
-  own = stretch_for(basis.levels, driven)
-  prove reach.lowest.index <= own.index <= reach.highest.index
   start = Drive(basis.levels[reach.highest.index] * drive_steps)
   drive.floats_keep_drives(driven, start)
   prove identical(reach.highest.start, as_float(start))
@@ -462,10 +452,7 @@ proof fn trim_is_within_scales(header: Header, cell: u16) {
   claim header.offsets.value(0) <= trim.1 <= header.offsets.value(last_code)
 
   bits = header.layout.bits
-  prove u8.wrap(cell & ((u16(1) << bits) - 1)) <= last_code
-      and u8.wrap(cell >> bits) <= last_code by {
-    cases bits
-  }
+  prove u8.wrap(cell & ((u16(1) << bits) - 1)) <= last_code and u8.wrap(cell >> bits) <= last_code
 }
 
 spec fn Run.is_ready(self, band: Band, basis: Basis) -> Bool {
@@ -503,10 +490,6 @@ proof fn pixel_is_predicted(
     driven = drive_at(basis.file, x, y, level)
     prove run.has_stored_trim(band, basis.file, header, index, row, k)
     drive.float_drive_is_drive(level, gain, offset)
-    prove identical(
-      drive_in(run.trims[index], run.are_rows_alike, reaches[capture].level, row, k),
-      as_float(driven),
-    )
     reach_is_enough(basis, header, stretches, capture, cell)
     stretch = stretch_for(basis.levels, driven)
     table = basis.response.apparent_level
@@ -518,7 +501,6 @@ proof fn pixel_is_predicted(
       lane_in(run.measured, at + run_size, row, k),
       table[band.readings(row, x)[stretch.index + 1]],
     )
-    unfold basis.deviation(capture, x, y, band.readings(row, x))
   }
 }
 
@@ -566,7 +548,6 @@ proof fn run_is_predicted(
     pixel_is_predicted(run, band, basis, stretches, reaches, capture, index, 1, k)
     pixel_is_predicted(run, band, basis, stretches, reaches, capture, index, 2, k)
     pixel_is_predicted(run, band, basis, stretches, reaches, capture, index, 3, k)
-    unfold run.column(band, reaches[capture], stretches, basis.response.brightness, index, k)
   }
 }
 
@@ -592,7 +573,6 @@ proof fn sums_go_on(
     now.has(x, basis.column(band, capture, x))
   } by {
     (index, k) = (x / lanes - run.first, x % lanes)
-    prove x == (run.first + index) * lanes + k
     prove now.has(
       x,
       run.column(band, reaches[capture], stretches, basis.response.brightness, index, k),

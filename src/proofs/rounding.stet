@@ -36,8 +36,6 @@ proof fn halves_make_cells(rows: [TrimRow], ideal: [TrimRow], header: Header, pi
   require has_gains_rounded(rows, ideal, header.gains, header.layout.bits, pivot)
 
   claim rows.map(row => joined(row, header)) == ideal.map(row => cells_for(row, header, pivot))
-
-  prove every y, row in rows { joined(row, header) == cells_for(ideal[y], header, pivot) }
 }
 
 spec fn encodes_row(bytes: [u8], cells: [u16], layout: Layout) -> Bool {
@@ -58,47 +56,12 @@ spec fn encodes(bytes: [u8], rows: [[u16]], layout: Layout) -> Bool {
 proof fn cells_fit(row: TrimRow, header: Header, pivot: F32) {
   spec (cells, bits) = (cells_for(row, header, pivot), header.layout.bits)
   claim correction.are_cells(cells, bits)
-
-  prove every x in 0..cells.size { cells[x] < 1 << (2 * bits) } by {
-    offset = moved_offset(row.gains[x], row.offsets[x], header.gains, bits, pivot)
-    codes_fit(
-      nearest_code(row.gains[x], header.gains, bits),
-      nearest_code(offset, header.offsets, bits),
-      bits,
-    )
-  }
-}
-
-proof fn codes_fit(gain: u8, offset: u8, bits: Bits) {
-  require gain <= largest_code(bits), offset <= largest_code(bits)
-
-  claim (u16(gain) | (u16(offset) << bits)) < 1 << (2 * bits) by { cases bits }
-}
-
-proof fn rows_of_join(upper: [u8], lower: [u8], size: Int, above: Int, y: Int) {
-  require size > 0, above >= 0, upper.size == above * size, y >= 0
-
-  claim correction.row_at(upper + lower, 0, size, y)
-    == if y < above {
-      correction.row_at(upper, 0, size, y)
-    } else {
-      correction.row_at(lower, 0, size, y - above)
-    }
-
-  prove if y < above { y * size + size <= upper.size } else { y * size >= upper.size }
 }
 
 proof fn encodings_join(upper: [u8], above: [[u16]], lower: [u8], below: [[u16]], layout: Layout) {
   require encodes(upper, above, layout), encodes(lower, below, layout)
 
   claim encodes(upper + lower, above + below, layout)
-
-  size = layout.row_size()
-  prove every y, cells in above + below {
-    encodes_row(correction.row_at(upper + lower, 0, size, y), cells, layout)
-  } by {
-    rows_of_join(upper, lower, size, above.size, y)
-  }
 }
 
 proof fn strips_join(pieces: [List<u8>], strips: [TrimStrip], header: Header, pivot: F32) {
@@ -118,9 +81,7 @@ proof fn strips_join(pieces: [List<u8>], strips: [TrimStrip], header: Header, pi
     above = strips[..last].flat_map(strip => strip.trims).map(row => cells_for(row, header, pivot))
     below = strips[last].trims.map(row => cells_for(row, header, pivot))
     encodings_join(bytes_of(pieces[..last]), above, pieces[last], below, header.layout)
-    prove rows == strips[..last].flat_map(strip => strip.trims) + strips[last].trims
     prove rows.map(row => cells_for(row, header, pivot)) == above + below
-    prove bytes_of(pieces) == bytes_of(pieces[..last]) + pieces[last]
   }
 }
 
@@ -135,15 +96,7 @@ proof fn follows_header(first: [u8], rest: [u8], ideal: [TrimRow], header: Heade
   } by {
     size = header.layout.row_size()
     cells_fit(row, header, pivot)
-    prove y * size >= 0
-    prove correction.row_at(first + rest, header_size, size, y)
-      == correction.row_at(rest, 0, size, y)
     prove encodes_row(
-      correction.row_at(rest, 0, size, y),
-      cells_for(row, header, pivot),
-      header.layout,
-    )
-    unfold encodes_row(
       correction.row_at(rest, 0, size, y),
       cells_for(row, header, pivot),
       header.layout,

@@ -43,50 +43,8 @@ spec fn stores_from(
     and every y in first..trims.size { stores(chunk_of(bytes, y, size), packings[y], trims[y]) }
 }
 
-proof fn stores_one_row(stored: [u8], packing: Packing, a: TrimRow, b: TrimRow) {
-  require stores(stored, packing, a), stores(stored, packing, b)
-
-  claim a == b
-
-  unfold stores(stored, packing, a)
-  unfold stores(stored, packing, b)
-}
-
-proof fn others_are_kept(before: [u8], after: [u8], size: Int, index: Int) {
-  require size > 0, index >= 0, index * size <= before.size <= after.size
-  require every at in 0..before.size {
-    index * size <= at < (index + 1) * size or after[at] == before[at]
-  }
-
-  claim every y in 0..before.size / size {
-    y == index or chunk_of(after, y, size) == chunk_of(before, y, size)
-  } by {
-    prove (y + 1) * size <= before.size
-    prove y == index or (y + 1) * size <= index * size or y * size >= (index + 1) * size
-  }
-}
-
-proof fn later_rows_are_kept(before: [u8], after: [u8], size: Int, first: Int) {
-  require size > 0, first >= 0, before.size == after.size
-  require every at in first * size..before.size { after[at] == before[at] }
-
-  claim every y in first..before.size / size {
-    chunk_of(after, y, size) == chunk_of(before, y, size)
-  } by {
-    prove y * size >= first * size
-  }
-}
-
 spec fn pair_of(gain: Int, offset: Int, shared: SharedBits) -> u16 {
   (u16.wrap(offset) <<% shared) | ((u16.wrap(gain) >> 8) & ((u16(1) << shared) - 1))
-}
-
-proof fn widths_are_enough(gain: u16, most_gain: u16, offset: u16, most_offset: u16) {
-  spec shared = (most_gain >> 8).bit_width()
-
-  require gain <= most_gain, offset <= most_offset, shared + most_offset.bit_width() <= 16
-
-  claim shared <= 8 and gain >> 8 < 1 << shared and offset < 1 << (16 - shared)
 }
 
 proof fn pair_reads_back(gain: u16, offset: u16, shared: SharedBits) {
@@ -94,7 +52,7 @@ proof fn pair_reads_back(gain: u16, offset: u16, shared: SharedBits) {
 
   spec pair = pair_of(gain, offset, shared)
   spec low = ((pair & ((u16(1) << shared) - 1)) <<% 8) | u8.wrap(gain)
-  claim pair >> shared == offset by { cases shared }
-  claim if gain >> 8 < 1 << shared { low == gain } by { cases shared }
+  claim pair >> shared == offset
+  claim if gain >> 8 < 1 << shared { low == gain }
   claim if shared == 0 { low + 256 * Int(gain >> 8) == gain }
 }
