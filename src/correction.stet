@@ -10,7 +10,7 @@
 
 part proofs/correction
 
-import ./drive { Drive }
+import ./drive { Drive, WideTrim }
 import ./layout { Bits, CellShift, Extent, Layout, header_size }
 
 const magic = "DMR1"
@@ -18,8 +18,12 @@ const magic = "DMR1"
 // What the codes stand for: evenly spaced values, which stop at the largest u16.
 pub data Scale { low: u16, step: u16 }
 
-pub inline fn Scale.value(self, code: u8) -> u16 {
-  u16(min(i32(@low) + i32(code) * i32(@step), 65_535))
+pub inline fn Scale.value(self, code: u8) -> u16 { u16(@wide_value(code)) }
+
+pub inline fn Scale.wide_value(self, code: i32) -> WideTrim {
+  require 0 <= code <= 255
+
+  min(i32(@low) + code * i32(@step), 65_535)
 }
 
 pub data Header { layout: Layout, gains: Scale, offsets: Scale }

@@ -47,10 +47,13 @@ pub proof fn higher_level_never_drives_lower(lower: u8, higher: u8, gain: u16, o
 // callers subtract something anyway.
 pub const float_zero: F32 = 12_582_912.0
 
-// These are in sixteenths of a level. The offset has a 2,048th added, so that halves round up.
-pub inline fn float_gain(gain: u16) -> F32 { F32(gain) * (1.0 / 1024.0) }
+// A gain or an offset in 32 bits. With AVX2, a loop that mixes in u16s isn't vectorized.
+pub type WideTrim = i32 where 0 <= it <= 65_535
 
-pub inline fn float_offset(offset: u16) -> F32 {
+// These are in sixteenths of a level. The offset has a 2,048th added, so that halves round up.
+pub inline fn float_gain(gain: WideTrim) -> F32 { F32(gain) * (1.0 / 1024.0) }
+
+pub inline fn float_offset(offset: WideTrim) -> F32 {
   F32(offset).mul_add(1.0 / 16.0, -2048.0 + 1.0 / 2048.0)
 }
 

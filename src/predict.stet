@@ -10,10 +10,12 @@ import cpu/simd
 import cpu/simd512
 import ./band { Band, Block, Floats, Ints, band_rows, lanes }
 import ./captures { Level }
-import ./correction { Correction, Header, cell_at, drive_at }
+import ./correction { Correction, Header, Scale, cell_at, drive_at }
 import ./drive {
-  Drive, as_float, drive_steps, float_drive, float_gain, float_offset, float_zero, full_drive,
+  Drive, WideTrim, as_float, drive_steps, float_drive, float_gain, float_offset, float_zero,
+  full_drive,
 }
+import ./layout { Bits }
 import ./lookup { gather, table_size }
 import ./response { Response, steps_per_level }
 import ./survey { Column, ColumnSums, Target }
@@ -258,7 +260,6 @@ simd fn Run.set_trims(edit self, row: Size, header: Header, cells: [u16]) {
 
   simd512.enable()
   (shift, bits, first) = (header.layout.cell_shift, header.layout.bits, @first)
-  gain_mask = (i32(1) << bits) - 1
   (gains, offsets) = (header.gains, header.offsets)
   var sources = [i32(0); lanes]
   for k in 0..lanes { sources[k] = i32(k >> shift) }
@@ -275,18 +276,41 @@ simd fn Run.set_trims(edit self, row: Size, header: Header, cells: [u16]) {
       own[k] == cell_for(cells, header, (first + index) * lanes + k)
     }
 
-    for k in 0..lanes {
-      trims.gains[row][k] = float_gain(gains.value(u8.wrap(own[k] & gain_mask)))
-    }
-
-    for k in 0..lanes {
-      trims.offsets[row][k] = float_offset(offsets.value(u8.wrap(own[k] >> bits)))
-    }
-
+    trims.gains[row] = gains_of(own, gains, bits)
+    trims.offsets[row] = offsets_of(own, offsets, bits)
     prove every k in 0..lanes {
-      is_trim(trims, row, k, header.trim(cell_for(cells, header, (first + index) * lanes + k)))
+      trim = header.trim(cell_for(cells, header, (first + index) * lanes + k))
+      identical(trims.gains[row][k], float_gain(trim.0))
+        and identical(trims.offsets[row][k], float_offset(trim.1))
     }
   }
+}
+
+inline fn gains_of(cells: Ints, scale: Scale, bits: Bits) -> Floats {
+  claim every k, cell in cells {
+    if 0 <= cell <= 65_535 {
+      identical(result[k], float_gain(scale.value(u8.wrap(u16(cell) & ((u16(1) << bits) - 1)))))
+    }
+  }
+
+  mask = (i32(1) << bits) - 1
+  var values = [WideTrim(0); lanes], gains = [F32(0); lanes]
+  for k in 0..lanes { values[k] = scale.wide_value(cells[k] & mask & 255) }
+  for k in 0..lanes { gains[k] = float_gain(values[k]) }
+  gains
+}
+
+inline fn offsets_of(cells: Ints, scale: Scale, bits: Bits) -> Floats {
+  claim every k, cell in cells {
+    if 0 <= cell <= 65_535 {
+      identical(result[k], float_offset(scale.value(u8.wrap(u16(cell) >> bits))))
+    }
+  }
+
+  var values = [WideTrim(0); lanes], offsets = [F32(0); lanes]
+  for k in 0..lanes { values[k] = scale.wide_value((cells[k] >> bits) & 255) }
+  for k in 0..lanes { offsets[k] = float_offset(values[k]) }
+  offsets
 }
 
 // Looks up one capture's apparent levels, and sums its readings while they're at hand.

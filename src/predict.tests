@@ -1,7 +1,7 @@
 import random
 import ./captures { Strip }
 import ./codes { CodeRow }
-import ./layout { Bits, CellShift, Layout }
+import ./layout { CellShift, Layout }
 import ./panel { Panel }
 import ./panels { panel_of, reading_at, square_law }
 import ./plain_panel
@@ -44,8 +44,8 @@ test "a pixel that stops responding isn't expected to follow its drive" {
   // Every pixel is driven 10 levels higher.
   header = Header {
     layout: Layout { width: 3, height: 1, cell_shift: 2, bits: 4 },
-    gains: correction.Scale { low: 16_384, step: 1 },
-    offsets: correction.Scale { low: 32_768 + 2560, step: 1 },
+    gains: Scale { low: 16_384, step: 1 },
+    offsets: Scale { low: 32_768 + 2560, step: 1 },
   }
 
   rows = predicted(panel, codes.encode(header, _ => CodeRow { gains: [0], offsets: [0] }), 0)
@@ -73,11 +73,7 @@ test "the prediction matches a plain one, for any stored correction" (
 
   layout = Layout { width, height, cell_shift, bits }
   step = u16(24_000 >> bits)
-  header = Header {
-    layout,
-    gains: correction.Scale { low: 4000, step },
-    offsets: correction.Scale { low: 20_000, step },
-  }
+  header = Header { layout, gains: Scale { low: 4000, step }, offsets: Scale { low: 20_000, step } }
 
   file = codes.encode(header, row => {
     var rng = random.new(seed +% u64(row))
