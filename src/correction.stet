@@ -18,7 +18,11 @@ const magic = "DMR1"
 // What the codes stand for: evenly spaced values, which stop at the largest u16.
 pub data Scale { low: u16, step: u16 }
 
-pub inline fn Scale.value(self, code: u8) -> u16 { u16(@wide_value(code)) }
+pub inline fn Scale.value(self, code: u8) -> u16 {
+  claim result == min(Int(@low) + Int(code) * @step, 65_535)
+
+  u16(@wide_value(code))
+}
 
 pub inline fn Scale.wide_value(self, code: i32) -> WideTrim {
   require 0 <= code <= 255

@@ -20,6 +20,11 @@ pub type Drive = i32 where 0 <= it <= full_drive
 pub inline fn drive(level: u8, gain: u16, offset: u16) -> Drive {
   claim if level == 0 { result == 0 }
 
+  // This is the formula that README.md gives to a panel's makers.
+  claim if level > 0 {
+    result == (Int(level) * gain + 64 * (Int(offset) - 32_768) + 512).floor_div(1024).clamp(0, 4080)
+  }
+
   // A pixel that needs no correction is left alone.
   claim if gain == unit_gain and offset == zero_offset { result == Int(level) * drive_steps }
 

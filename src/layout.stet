@@ -28,6 +28,15 @@ pub fn Layout.row_size(self) -> Size { (@columns() * 2 * @bits).ceil_div(8) }
 
 pub fn Layout.file_size(self) -> Size { header_size + @rows() * @row_size() }
 
+// Every pixel has a cell, and a file has no more bytes than its cells need.
+pub proof fn nothing_is_missing_or_spare(layout: Layout) {
+  spec (side, row_bits) = (1 << layout.cell_shift, layout.columns() * 2 * layout.bits)
+  claim (layout.columns() - 1) * side < layout.width <= layout.columns() * side
+  claim (layout.rows() - 1) * side < layout.height <= layout.rows() * side
+  claim row_bits <= 8 * layout.row_size() < row_bits + 8
+  claim layout.file_size() == 18 + layout.rows() * layout.row_size()
+}
+
 pub fn coarsest(width: Extent, height: Extent) -> Layout {
   Layout { width, height, cell_shift: 6, bits: 4 }
 }

@@ -211,6 +211,8 @@ fn run(command: Command) -> u8 {
 }
 
 fn main() -> u8 {
+  claim before run(command) { last cli.read<Command> returned asked and asked == command }
+  claim run called or cli.read<Command> failed _
   claim every run(_) returned code { result == code }
   claim if run failed _ { result == 2 }
   claim run.calls.size <= 1
