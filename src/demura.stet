@@ -30,6 +30,7 @@ pub fn correct(panel: Panel, response: Response, budget: Int) -> List<List<u8>> 
     correction.is_file(result) and is_finest(bytes_of(result), panel, budget)
   }
 
+  claim if succeeds { rounding.to_file returned result }
   claim (fails NoRoom { .. }) == (layout.finest(panel.width, panel.height, budget) is none)
 
   chosen = layout.finest(panel.width, panel.height, budget)
