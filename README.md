@@ -75,30 +75,54 @@ level, at 0 if its level is 0, and otherwise at
     clamp((level * gain + 64 * (offset - 32768) + 512) >> 10, 0, 4080)
 
 ## What's proved
-- The file that `correct` hands over to be saved is never larger than the budget. That rests on a
-  check of its size, which is made on every run.
-- No layout that fits is finer than the one that's chosen, and a budget is only too small if none
-  fits. That the file is then written in that layout is only tested.
-- With any gain and offset that a file can hold, that formula keeps black at zero, and never drives
-  a higher level lower.
-- The bytes that are handed over to be saved are the ones that the grading was given. Writing them
-  out is only tested.
-- In each row that's searched, every pixel that gets no brighter or is clipped is listed as dead, and
-  the grade goes by the length of the panel's list. That every row is searched, and that their lists
-  are joined, is only tested.
-- The grade is the best whose limits the predicted figures meet. A panel with a dead pixel never gets
-  an A, and one with more than 10 is rejected.
+These hold for `correct` on any input, unless it panics. Those about readings suppose that the
+captures don't change during the run.
+
+**The file**
+- What's written is never larger than the budget. It's a whole file, in the finest layout that fits,
+  and a budget is only too small if none does.
+- Each of its cells decodes, by the format above, to the codes that the cell's fitted gain and
+  offset were rounded to.
+- It's all written, once and in order, and nothing else is. It goes only to `--out`, and only
+  replaces the old file once those very bytes have been graded. The proof stops at the calls to
+  Stet's library for saving files.
+- Whatever a file holds, the drive formula keeps each pixel's black at zero, and never drives a
+  higher level lower.
+
+**Dead pixels**
+- Over the whole panel, a pixel is listed if and only if it's dead by the rule above, and none is
+  listed twice. So every pixel that gets no brighter, or is clipped, is counted. The proof starts
+  from the rows that are read from the darkest capture and the brightest.
+- It rests on one check that's made on every run: the usual rise is guessed or counted by unproved
+  code, and a proved test then has to confirm it.
+
+**The grade**
+- The figures after correction are pooled from a prediction of every working pixel, once each and at
+  every level, and of no dead one. Each is predicted from its own readings, at exactly the drive
+  that the formula gives for its cell in the saved bytes. The proof stops at the totals for each
+  column of four pixels. Pooling those into the worst patch and the root mean square is only tested.
+- The grade is the best whose limits those figures and the dead count meet. A panel with a dead
+  pixel never gets an A, and one with more than 10 never passes.
+- The dead count that's printed is the length of the list, and it's printed even if the command then
+  fails to correct the panel. The grade that's printed is the one that was assessed, or "reject" if
+  no correction could be made.
+- The exit code is 0 if that grade passes, and then the file has been saved. It's 1 for "reject",
+  and 2 if reading, correcting or saving fails, in which case no grade is printed.
 
 ## What's only tested
+- How good the correction and the prediction are: the medians, the typical pixel's curve, the fit,
+  the choice of scales, that a trim is rounded to its nearest code, and that a pixel's brightness
+  follows a line between two captures. Each is compared with a simpler model. The reported grain is
+  also compared with what a simulated panel shows when it's driven from the file, up to 8K. No real
+  panel has been tried.
+- Pooling the totals into blotch and grain, rounding those, and the figures before correction.
 - The dead pixels, the medians, the file and the blotch and grain figures are compared, bit for bit,
   with those of a plain version of the whole job (src/plain.tests).
-- The fit, the packing of the file, the predicted brightness and the blotch and grain figures are
-  each compared with a simpler model too. The reported grain is also compared with what a simulated
-  panel shows when it's driven from the file, up to 8K. No real panel has been tried.
-- The prediction works out the drive formula in floats, and gets the same drives.
-- Reading the budget and the captures, choosing the darkest and the brightest, finding the usual
-  rise, rounding to a few bits, and printing the report.
-- A crash or a failing disk leaves the old file or the new one. The new one only replaces the old
-  once it has been graded.
+- Reading the budget, turning the captures' files into rows of readings, and noticing that one has
+  changed.
+- The rest of the report: the dead pixels' places, the layout, the memory and the table.
+- A crash or a failing disk leaves the old file or the new one.
+- That the command doesn't panic. An index or a sum that isn't proved to fit is checked as the
+  program runs.
 
-Most indexes and sums are checked as the program runs.
+The claims are at the top of the functions that they're about, and their lemmas are in src/proofs/.
