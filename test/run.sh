@@ -19,3 +19,10 @@ cat dark.pgm | "$PROGRAM" correct -l 32 /dev/stdin -l 64 light.pgm --budget 24 -
 cmp piped.dmr panel.dmr
 "$PROGRAM" correct -l 32 dark.pgm -l 64 light.pgm --budget 24 -o /dev/null | cmp - report
 "$PROGRAM" correct -l 32 dark.pgm -l 64 light.pgm --budget 24 -o /dev/stderr 2>&1 > /dev/null | cmp - panel.dmr
+
+# The report goes to standard output, so the correction can't.
+code=0
+"$PROGRAM" correct -l 32 dark.pgm -l 64 light.pgm --budget 24 -o /dev/stdout > mixed 2> errors || code=$?
+echo "exited with $code, and printed $(wc -c < mixed) bytes"
+test "$code" -eq 2
+test ! -s mixed
