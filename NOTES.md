@@ -37,5 +37,6 @@ SPEC.md is a short brief, so these were decided here, and the owner may want the
 - A patch starts at every fourth pixel, and may be cut short at the right and bottom edges.
 - A panel is at most 65,535 pixels on a side, which is what the file's header holds.
 - The captures have to agree in width, height and maximum value, and `--out` can't be one of them.
+- `--out` can't lead to standard output, where the report goes, unless both are /dev/null.
 - If a capture's size or modification time changes during a run, the command exits with 2 and saves
   nothing. Renaming another file over it does no harm.

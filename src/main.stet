@@ -67,13 +67,20 @@ const not_graded: u8 = 2
 
 type Refused { message: Text }
 
-fn read_panel(files: [(Level, cli.File)], out: Path) -> Panel {
+fn check_out_is_apart(files: [(Level, cli.File)], out: Path) {
   for (_, file) in files {
     if io.is_same_file(file.path(), out) {
       fail Refused { message: "--out is one of the captures" }
     }
   }
 
+  if io.is_same_file(out, "/dev/stdout") and not io.is_same_file(out, "/dev/null") {
+    fail Refused { message: "--out is standard output, where the report goes" }
+  }
+}
+
+fn read_panel(files: [(Level, cli.File)], out: Path) -> Panel {
+  check_out_is_apart(files, out)
   open_panel(files) catch failure {
     // Readings are checked as they're used, but it's the first faulty file that should be named.
     for (_, file) in files {

@@ -38,7 +38,7 @@ pub fn save_during<R: Owned, E>(
       draft = written
     }
   }) catch io.Error { reason: :invalid, .. } {
-    // A device, such as /dev/stdout, has no draft to write to.
+    // A device, such as /dev/null, has no draft to write to.
     checked = check()
     io.save(out, file.flatten())
   }
