@@ -176,3 +176,14 @@ test "a capture that's written over during a run stops the fit and the grading"
   expect correct(panel, response, 1000) fails io.Error { reason: :changed, .. }
   expect assess(panel, response, file) fails io.Error { reason: :changed, .. }
 }
+
+// It's dark at level 24, and far too dim above that, but it isn't dead.
+test "one weak pixel doesn't get a good panel rejected" {
+  panel = panel_of(96, 64, levels, (x, y, level) => {
+    cloudy(x, y, if (x, y) == (40, 30) { level - 40.0 } else { level })
+  })
+
+  expect panel.dead.count() == 0
+  expect assessed(panel, Layout { width: 96, height: 64, cell_shift: 0, bits: 4 }.file_size()).grade
+    == :b
+}
