@@ -187,3 +187,23 @@ test "one weak pixel doesn't get a good panel rejected" {
   expect assessed(panel, Layout { width: 96, height: 64, cell_shift: 0, bits: 4 }.file_size()).grade
     == :b
 }
+
+type Percent = Int where 0 <= it <= 150
+
+// However dim a pixel is, it's only 1.56% of its patch, and a B allows three that are dead. So
+// leaving these as they are earns a B, and no correction should do worse. Each has a share of its
+// proper brightness at each level.
+test "a few lone pixels, whatever they read, leave a good panel at least a B" (
+  odd: [[Percent; 4]; 3],
+  bits: Bits,
+) {
+  places = [(9, 5), (40, 30), (95, 63)]
+  panel = panel_of(96, 64, levels, (x, y, level) => {
+    which = places.find((x, y)) else return cloudy(x, y, level)
+    capture = levels.find_where(captured => F64(captured) == level) else panic("it's captured")
+    cloudy(x, y, level) * F64(odd[which][capture]) / 100.0
+  })
+
+  layout = Layout { width: 96, height: 64, cell_shift: 0, bits }
+  expect assessed(panel, layout.file_size()).grade is some(:a | :b)
+}
