@@ -33,6 +33,8 @@ SPEC.md is a short brief, so these were decided here, and the owner may want the
   holds even if most of the panel is dark.
 - A few extreme cells may be only partly corrected, so that the rest get finer steps. A gain stops
   just under 4, and an offset at 128 levels. The grade includes what that leaves.
+- A cell is *odd* if its gain or offset is further from the middle 98% of cells than they are wide.
+  All the odd cells are left uncorrected if that gives blotch and grain a better grade.
 - Blotch and grain are rounded to a hundredth of a percent, and graded as they're printed.
 - A patch starts at every fourth pixel, and may be cut short at the right and bottom edges.
 - A panel is at most 65,535 pixels on a side, which is what the file's header holds.

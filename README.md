@@ -29,7 +29,9 @@ That prints:
 
 It exits with 0 if the panel passes, 1 if it's rejected, and 2 if it couldn't be graded. On four
 cores with AVX-512, five captures of a 4K panel take about 0.04 s and 40 MB, or 0.03 s and 9 MB with
-4 x 4 cells. A 16K panel takes 0.5 s and 430 MB. With only AVX2, allow a sixth more time.
+4 x 4 cells. A 16K panel takes 0.5 s and 430 MB. With only AVX2, allow a sixth more time. A
+panel with a few very uneven pixels is corrected two ways, and keeps the one that grades better. That
+takes up to 2.5 times as long, and 70 MB at 4K.
 
 ## The captures
 Give two or more, each with its gray level from 1 to 255. A capture is a binary PGM image (P5, 8 or
@@ -81,8 +83,8 @@ captures don't change during the run.
 **The file**
 - What's written is never larger than the budget. It's a whole file, in the finest layout that fits,
   and a budget is only too small if none does.
-- Each of its cells decodes, by the format above, to the codes that the cell's fitted gain and
-  offset were rounded to.
+- Each of its cells decodes, by the format above, to the codes that the cell's gain and offset were
+  rounded to.
 - It's all written, once and in order, and nothing else is. It goes only to `--out`, and only
   replaces the old file once those very bytes have been graded. The proof stops at the calls to
   Stet's library for saving files.
@@ -111,10 +113,10 @@ captures don't change during the run.
 
 ## What's only tested
 - How good the correction and the prediction are: the medians, the typical pixel's curve, the fit,
-  the choice of scales, that a trim is rounded to its nearest code, and that a pixel's brightness
-  follows a line between two captures. Each is compared with a simpler model. The reported grain is
-  also compared with what a simulated panel shows when it's driven from the file, up to 8K. No real
-  panel has been tried.
+  the choice of scales and of cells to leave uncorrected, that a trim is rounded to its nearest code,
+  and that a pixel's brightness follows a line between two captures. Each is compared with a simpler
+  model. The reported grain is also compared with what a simulated panel shows when it's driven from
+  the file, up to 8K. No real panel has been tried.
 - Pooling the totals into blotch and grain, rounding those, and the figures before correction.
 - The dead pixels, the medians, the file and the blotch and grain figures are compared, bit for bit,
   with those of a plain version of the whole job (src/plain.tests).

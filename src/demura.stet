@@ -9,10 +9,11 @@ import ./correction { Correction, bytes_of }
 import ./fit
 import ./grade { Pass, Score }
 import ./layout { Layout }
+import ./odd
 import ./panel { Panel }
 import ./predict { Basis, Predictor }
 import ./response { Response }
-import ./rounding
+import ./rounding { Rounded }
 import ./survey { ColumnSums, Survey, Totals, Unevenness }
 
 pub data NoRoom { needed: Size }
@@ -30,16 +31,46 @@ pub fn correct(panel: Panel, response: Response, budget: Int) -> List<List<u8>> 
     correction.is_file(result) and is_finest(bytes_of(result), panel, budget)
   }
 
-  claim if succeeds { rounding.to_file returned result }
+  claim if succeeds {
+    any rounding.to_file(_, _, _) returned rounded { rounded.file == result }
+  }
+
   claim (fails NoRoom { .. }) == (layout.finest(panel.width, panel.height, budget) is none)
 
   chosen = layout.finest(panel.width, panel.height, budget)
     else fail NoRoom { needed: layout.coarsest(panel.width, panel.height).file_size() }
-  rounding.to_file(
-    fit.ideal_trims(panel, response, chosen),
-    chosen,
-    fit.pivot_level(panel.levels()),
-  )
+  Rounded { file, has_odd_cells } = fit_and_round(panel, response, chosen, :corrected)
+  if not has_odd_cells { return file }
+
+  // Reaching odd cells coarsens all the others. That's worth it for a small blotch, and not for a
+  // few scattered pixels or ones that no trim can mend. Only a prediction can tell which they are.
+  earned = evenness(panel, response, file)
+  if earned == :a { return file }
+  other = fit_and_round(panel, response, chosen, :left_alone).file
+  if grade.is_better(evenness(panel, response, other), than: earned) { other } else { file }
+}
+
+type OddCells = corrected | left_alone
+
+// Rounding uses up the trims, so each file needs a fit of its own.
+fn fit_and_round(panel: Panel, response: Response, chosen: Layout, odd_cells: OddCells) -> Rounded {
+  claim if succeeds {
+    correction.is_file(result.file) and correction.has_layout(bytes_of(result.file), chosen)
+  }
+
+  claim if succeeds { rounding.to_file returned result }
+
+  var fitted = fit.ideal_trims(panel, response, chosen)
+  if odd_cells == :left_alone { fitted = odd.left_alone(fitted) }
+  rounding.to_file(fitted, chosen, fit.pivot_level(panel.levels()))
+}
+
+// The grade that a file would earn by its blotch and grain alone.
+fn evenness(panel: Panel, response: Response, file: [List<u8>]) -> Pass? {
+  stored = correction.decode(file) else panic("the file is one that `to_file` made")
+  Surveys { after, .. } = survey_panel(panel, response, stored)
+  working = panel.width * panel.height - panel.dead.count()
+  grade.grade(after.finish(working).map(seen => score(seen)), 0)
 }
 
 // The scores are in the order of the panel's captures. A panel with no grade is rejected.

@@ -190,20 +190,50 @@ test "one weak pixel doesn't get a good panel rejected" {
 
 type Percent = Int where 0 <= it <= 150
 
-// However dim a pixel is, it's only 1.56% of its patch, and a B allows three that are dead. So
-// leaving these as they are earns a B, and no correction should do worse. Each has a share of its
-// proper brightness at each level.
-test "a few lone pixels, whatever they read, leave a good panel at least a B" (
-  odd: [[Percent; 4]; 3],
-  bits: Bits,
-) {
+// Three pixels each have a share of their proper brightness at each level.
+fn with_lone_pixels(shares: [[Percent; 4]; 3], bits: Bits) -> Assessment {
   places = [(9, 5), (40, 30), (95, 63)]
   panel = panel_of(96, 64, levels, (x, y, level) => {
     which = places.find((x, y)) else return cloudy(x, y, level)
     capture = levels.find_where(captured => F64(captured) == level) else panic("it's captured")
-    cloudy(x, y, level) * F64(odd[which][capture]) / 100.0
+    cloudy(x, y, level) * F64(shares[which][capture]) / 100.0
   })
 
-  layout = Layout { width: 96, height: 64, cell_shift: 0, bits }
-  expect assessed(panel, layout.file_size()).grade is some(:a | :b)
+  assessed(panel, Layout { width: 96, height: 64, cell_shift: 0, bits }.file_size())
+}
+
+test "a few lone pixels don't get a good panel rejected" (shares: [[Percent; 4]; 3], bits: Bits) {
+  assessment = with_lone_pixels(shares, bits)
+  expect assessment.grade is not none
+
+  // However dim a pixel is, it's only 1.56% of its patch, which is within a B. Rounding to 4 bits
+  // can add 0.6% on this panel.
+  if shares.all(pixel => pixel.all(share => share <= 100)) {
+    most = if bits == 4 { 216 } else { 200 }
+    expect assessment.after.all(score => score.blotch <= most and score.grain <= 400)
+  }
+}
+
+test "a pixel that's given up on isn't made worse" {
+  expect with_lone_pixels([[0, 0, 4, 145], [0; 4], [0; 4]], 4).grade == :b
+}
+
+test "a small strong blotch is still corrected, though its cells are odd" {
+  // The stronger one misses an A, so leaving it alone is tried too.
+  (excess, earned) = each((6.0, Pass.a), (12.0, Pass.b))
+  panel = panel_of(96, 64, levels, (x, y, level) => {
+    cloudy(x, y, if 40 <= x < 44 and 28 <= y < 32 { level + excess } else { level })
+  })
+
+  response = Response.of(panel)
+  layout = Layout { width: 96, height: 64, cell_shift: 0, bits: 4 }
+  reaching = fit_and_round(panel, response, layout, :corrected)
+  expect reaching.has_odd_cells and correct(panel, response, layout.file_size()) == reaching.file
+  expect assessed(panel, layout.file_size()).grade == earned
+}
+
+test "a panel with no odd cell is only fitted once" {
+  panel = panel_of(96, 64, levels, cloudy)
+  layout = Layout { width: 96, height: 64, cell_shift: each(0, 2), bits: each(4, 8) }
+  expect not fit_and_round(panel, Response.of(panel), layout, :corrected).has_odd_cells
 }

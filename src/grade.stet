@@ -35,3 +35,7 @@ pub fn grade(scores: [Score], dead: Size) -> Pass? {
 
   none
 }
+
+pub fn is_better(given: Pass?, than: Pass?) -> Bool {
+  given is some(pass) and (than is none or (than is some(other) and Int(pass) < Int(other)))
+}

@@ -13,3 +13,9 @@ test "a limit may be reached, but one level past it lowers the grade" {
 test "the worst of the three decides" {
   expect title(150, 700, 0) == "C" and title(300, 0, 2) == "C" and title(100, 200, 3) == "B"
 }
+
+test "a grade is better than those after it, and any is better than none" {
+  order: List<Pass?> = [:a, :b, :c, none]
+  (first, second) = (each(0..4), each(0..4))
+  expect is_better(order[first], than: order[second]) == (first < second)
+}

@@ -110,6 +110,18 @@ fn best_steps(values: [Int], bits: Int) -> Steps {
     else panic("there's at least one cell")
 }
 
+// The least and the most that a value can be without being odd.
+fn usual(values: [Int]) -> (Int, Int) {
+  sorted = values.sorted()
+  (from, to) = (sorted[sorted.size / 100], sorted[sorted.size - 1 - sorted.size / 100])
+  (2 * from - to, 2 * to - from)
+}
+
+fn has_odd(values: [Int]) -> Bool {
+  (least, most) = usual(values)
+  values.any(value => value < least or value > most)
+}
+
 pub fn Measured.file(self, shift: Int, bits: Int) -> List<u8> {
   side = 2.pow(shift)
   columns = @scene.width.ceil_div(side)
@@ -117,6 +129,28 @@ pub fn Measured.file(self, shift: Int, bits: Int) -> List<u8> {
     @ideal_trim(cell % columns * side, cell / columns * side, side)
   })
 
+  (whole, has_odd_cells) = @rounded(trims, shift, bits)
+  if not has_odd_cells { return whole }
+  (gains, offsets) = (usual(trims.map(trim => trim.0)), usual(trims.map(trim => trim.1)))
+  kept = trims.map(((gain, offset)) => {
+    is_usual = gains.0 <= gain <= gains.1 and offsets.0 <= offset <= offsets.1
+    if is_usual { (gain, offset) } else { (16_384, 32_768) }
+  })
+
+  (other, _) = @rounded(kept, shift, bits)
+  if @grades_missed(other) < @grades_missed(whole) { other } else { whole }
+}
+
+fn Measured.grades_missed(self, file: [u8]) -> Int {
+  figures = @after(file)
+  [100.0, 200.0, 400.0].count(limit => figures.any(((blotch, grain)) => {
+    (blotch * 10_000.0).round() > limit or (grain * 10_000.0).round() > 2.0 * limit
+  }))
+}
+
+// Returns a file, and whether any of the values that were rounded is odd.
+fn Measured.rounded(self, trims: [(Int, Int)], shift: Int, bits: Int) -> (List<u8>, Bool) {
+  columns = @scene.width.ceil_div(2.pow(shift))
   inverses = @scene.levels.sum(level => 1.0 / F64(level))
   pivot = F32(inverses / @scene.levels.sum(level => 1.0 / F64(level).powi(2)))
   gains = best_steps(trims.map(trim => trim.0), bits)
@@ -145,7 +179,7 @@ pub fn Measured.file(self, shift: Int, bits: Int) -> List<u8> {
     }
   }
 
-  file
+  (file, has_odd(trims.map(trim => trim.0)) or has_odd(wanted))
 }
 
 // Returns how bright a pixel is at a capture's level, when the file drives it.

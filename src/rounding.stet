@@ -9,6 +9,7 @@ import ./drive { offset_steps, unit_gain }
 import ./fit { Fitted }
 import ./histogram { Bin, Histogram }
 import ./layout { Bits, Layout, header_size }
+import ./odd
 import ./trims { TrimRow, TrimStrip }
 
 // The cells that a row of ideal trims is rounded to.
@@ -24,12 +25,15 @@ pub spec fn cells_for(row: TrimRow, header: Header, pivot: F32) -> [u16] {
   )
 }
 
-// Returns the correction's file, in pieces. `pivot` is from `fit.pivot_level`.
-pub fn to_file(take fitted: Fitted, layout: Layout, pivot: F32) -> List<List<u8>> {
+// The file is in pieces.
+pub data Rounded { file: List<List<u8>>, has_odd_cells: Bool }
+
+// `pivot` is from `fit.pivot_level`.
+pub fn to_file(take fitted: Fitted, layout: Layout, pivot: F32) -> Rounded {
   proved require fit.rows_in(fitted.strips) == layout.rows()
 
-  spec bytes = bytes_of(result)
-  claim correction.is_file(result) and correction.has_layout(bytes, layout)
+  spec bytes = bytes_of(result.file)
+  claim correction.is_file(result.file) and correction.has_layout(bytes, layout)
 
   // Each cell of the file decodes to the codes that its own trim was rounded to.
   claim correction.header_in(bytes) is some(header)
@@ -80,7 +84,7 @@ pub fn to_file(take fitted: Fitted, layout: Layout, pivot: F32) -> List<List<u8>
     header,
     pivot,
   )
-  file
+  Rounded { file, has_odd_cells: odd.has_any(fitted.gains) or odd.has_any(wanted) }
 }
 
 // Rounds the gains, and returns a count of the offsets that are then wanted.
@@ -126,8 +130,8 @@ fn encode_strip(take strip: TrimStrip, header: Header) -> List<u8> {
   recycler.finish()
 }
 
-// A scale that reaches one odd pixel would be coarse for all the others, so this also tries leaving
-// out the 1, 2, 4… most extreme values at each end.
+// A scale that reaches every value may be coarse for most of them, so this also tries leaving out
+// the 1, 2, 4… most extreme at each end.
 fn best_scale(counted: Histogram, bits: Bits) -> Scale {
   bins = counted.bins()
   descending = bins.reversed()

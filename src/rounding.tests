@@ -5,7 +5,8 @@ fn stored(gains: List<u16>, offsets: List<u16>, bits: Bits, pivot: F32 = 0.0) ->
   layout = Layout { width: gains.size, height: 1, cell_shift: 0, bits }
   var strip = TrimStrip.new(gains.size, 1)
   strip.push(TrimRow { gains, offsets })
-  file = to_file(Fitted { strips: [strip], gains: Histogram.of(gains) }, layout, pivot).flatten()
+  fitted = Fitted { strips: [strip], gains: Histogram.of(gains) }
+  file = to_file(fitted, layout, pivot).file.flatten()
   trims = List.filled_by(gains.size, x => plain_panel.stored_trim(file, x, 0))
   TrimRow { gains: trims.map(trim => u16(trim.0)), offsets: trims.map(trim => u16(trim.1)) }
 }
