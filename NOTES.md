@@ -11,6 +11,20 @@ SPEC.md is a short brief, so these were decided here, and the owner may want the
   clipped in the brightest capture counts too, because nothing shows that it's good.
 - **Can a pixel be driven past white?** It's assumed not. So a capture at level 255 is graded with
   its dim patches still dim.
+- **Should a pixel that's dark at only some levels count as dead?** It doesn't, and costs at most
+  1.56% of its patch. So README.md's sample still gets a B at 4M with 600 scattered pixels that are
+  black at every level but the brightest. A limit on each pixel's error would reject it.
+- **Are two captures enough to grade by?** They're accepted, but a line always fits two, so the grade
+  shows little more than the rounding. A patch that's black up to level 20 gets an A from levels 16
+  and 192, though it's still 43% too dim at 16. Five captures reject it. Three could be required.
+- **How is clipping recognized?** Only by a reading at the image's maximum value. It's missed if the
+  camera stops lower, as 12 bits in a 16-bit file do, or once its black is subtracted. The grade then
+  trusts those readings. An option could give the camera's limit.
+- **Should a mistake in the captures reject the panel?** Overexposing the brightest, swapping it with
+  the darkest or giving one file for both makes pixels look dead, so the command exits with 1 and
+  not 2.
+- **Should a reject with no correction remove the file at `--out`?** It's kept, so a line that reuses
+  one name would find the last panel's correction there.
 
 ## Rules that must always hold
 1. The correction file never takes more bytes than the panel's memory has, header included.
@@ -28,7 +42,6 @@ SPEC.md is a short brief, so these were decided here, and the owner may want the
 - Whenever no correction is made, a file that's already at `--out` is left as it was.
 - The dead count is printed as soon as the captures are read, even if the command then fails. The
   first 10 are listed as (x, y), counted from 0 at the top left.
-- Swapping the darkest capture with the brightest makes every pixel look dead.
 - The "usual" rise, which dead pixels are judged by, weights each pixel by its own rise. So it
   holds even if most of the panel is dark.
 - A few extreme cells may be only partly corrected, so that the rest get finer steps. A gain stops
@@ -39,6 +52,7 @@ SPEC.md is a short brief, so these were decided here, and the owner may want the
 - A patch starts at every fourth pixel, and may be cut short at the right and bottom edges.
 - A panel is at most 65,535 pixels on a side, which is what the file's header holds.
 - The captures have to agree in width, height and maximum value, and `--out` can't be one of them.
-- `--out` can't lead to standard output, where the report goes, unless both are /dev/null.
+- `--out` can't lead to standard output, where the report goes, unless both are /dev/null. A named
+  pipe is refused too.
 - If a capture's size or modification time changes during a run, the command exits with 2 and saves
   nothing. Renaming another file over it does no harm.

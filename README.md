@@ -27,11 +27,13 @@ That prints:
 
     grade       B
 
-It exits with 0 if the panel passes, 1 if it's rejected, and 2 if it couldn't be graded. On four
-cores with AVX-512, five captures of a 4K panel take about 0.04 s and 40 MB, or 0.03 s and 9 MB with
-4 x 4 cells. A 16K panel takes 0.5 s and 430 MB. With only AVX2, allow a sixth more time. A
-panel with a few very uneven pixels is corrected two ways, and keeps the one that grades better. That
-takes up to 2.5 times as long, and 70 MB at 4K.
+It exits with 0 if the panel passes, 1 if it's rejected, and 2 if it couldn't be graded. If the
+report can't be printed, it may exit with 101 even though the correction was saved.
+
+On four cores with AVX-512, five captures of a 4K panel take about 0.04 s and 40 MB, or 0.03 s and
+9 MB with 4 x 4 cells. A 16K panel takes 0.5 s and 430 MB. With only AVX2, allow a sixth more time.
+A panel with a few very uneven pixels is corrected two ways, and keeps the one that grades better.
+That takes up to 2.5 times as long, and 70 MB at 4K.
 
 ## The captures
 Give two or more, each with its gray level from 1 to 255. A capture is a binary PGM image (P5, 8 or
@@ -55,7 +57,8 @@ A panel gets the best grade whose limits it meets at every captured level, or el
 - **Blotch** is how far the worst 8 x 8 patch is from the typical brightness, on average.
 - **Grain** is the root mean square of how far each pixel is from it.
 - A **dead** pixel gains at most a quarter of the usual brightness from the darkest capture to the
-  brightest, or is clipped in the brightest. It's counted, and left out of the other two.
+  brightest, or is *clipped* in the brightest, which means that it reads the image's maximum value.
+  It's counted, and left out of the other two. The captures in between play no part in that.
 
 ## The correction
 Square cells of 1, 2, 4… or 64 pixels on a side each hold a gain and an offset of 4 to 8 bits. The
@@ -77,8 +80,8 @@ level, at 0 if its level is 0, and otherwise at
     clamp((level * gain + 64 * (offset - 32768) + 512) >> 10, 0, 4080)
 
 ## What's proved
-These hold for `correct` on any input, unless it panics. Those about readings suppose that the
-captures don't change during the run.
+These hold for `correct` on any input, unless it panics or its report can't be printed. Those
+about readings suppose that the captures don't change during the run.
 
 **The file**
 - What's written is never larger than the budget. It's a whole file, in the finest layout that fits,
@@ -123,6 +126,7 @@ captures don't change during the run.
 - Reading the budget, turning the captures' files into rows of readings, and noticing that one has
   changed.
 - The rest of the report: the dead pixels' places, the layout, the memory and the table.
+- That `--out` is refused if it leads to a capture, or to where the report is printed.
 - A crash or a failing disk leaves the old file or the new one.
 - That the command doesn't panic. An index or a sum that isn't proved to fit is checked as the
   program runs.
