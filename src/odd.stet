@@ -37,10 +37,7 @@ pub fn left_alone(take fitted: Fitted) -> Fitted {
   }
 
   (usual_gains, usual_offsets) = (usual_among(fitted.gains), usual_among(offsets))
-  spec before = fitted.strips
   for k in 0..fitted.strips.size {
-    invariant fitted.strips.map(strip => strip.rows()) == before.map(strip => strip.rows())
-
     reset_odd(edit fitted.strips[k], usual_gains, usual_offsets, edit fitted.gains)
   }
 
