@@ -11,7 +11,7 @@ SPEC.md is a short brief, so these were decided here, and the owner may want the
   clipped in the brightest capture counts too, because nothing shows that it's good.
 - **Can a pixel be driven past white?** It's assumed not. So a capture at level 255 is graded with
   its dim patches still dim.
-- **Should a pixel that's dark at only some levels count as dead?** It doesn't, and costs at most
+- **Should a pixel that's dark at only some levels count as dead?** It doesn't, and only costs about
   1.56% of its patch. So README.md's sample still gets a B at 4M with 600 scattered pixels that are
   black at every level but the brightest. A limit on each pixel's error would reject it.
 - **Are two captures enough to grade by?** They're accepted, but a line always fits two, so the grade
