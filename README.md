@@ -116,10 +116,10 @@ about readings suppose that the captures don't change during the run.
 
 ## What's only tested
 - How good the correction and the prediction are: the medians, the typical pixel's curve, the fit,
-  the choice of scales and of cells to leave uncorrected, that a trim is rounded to its nearest code,
-  and that a pixel's brightness follows a line between two captures. Each is compared with a simpler
-  model. The reported grain is also compared with what a simulated panel shows when it's driven from
-  the file, up to 8K. No real panel has been tried.
+  the choice of scales and of cells to leave uncorrected, that a trim is rounded to its nearest
+  code, and that a pixel's brightness follows a line between two captures. Each is compared with a
+  simpler model. The reported grain is also compared with what a simulated panel shows when it's
+  driven from the file, up to 8K. No real panel has been tried.
 - Pooling the totals into blotch and grain, rounding those, and the figures before correction.
 - The dead pixels, the medians, the file and the blotch and grain figures are compared, bit for bit,
   with those of a plain version of the whole job (src/plain.tests).
