@@ -3,14 +3,9 @@
 ## Open questions about the spec
 SPEC.md is a short brief, so these were decided here, and the owner may want them otherwise.
 
-- **What is "finest"?** The smallest square cells that fit at 4 bits or more, and then the most
-  bits. It depends on the panel's size and the budget alone, and not on which would grade best.
-- **What limits does each grade have?** The ones in README.md are a guess at a factory's.
 - **What is a dead pixel?** One that gains at most a quarter of the usual brightness between the
   darkest capture and the brightest, so both dark and stuck pixels count. One that the camera
   clipped in the brightest capture counts too, because nothing shows that it's good.
-- **Can a pixel be driven past white?** It's assumed not. So a capture at level 255 is graded with
-  its dim patches still dim.
 - **Should a pixel that's dark at only some levels count as dead?** It doesn't, and only costs about
   1.56% of its patch. So README.md's sample gets a B at 4M with 600 scattered pixels that are
   black at every level but the brightest. A limit on each pixel's error would reject it.
@@ -24,8 +19,6 @@ SPEC.md is a short brief, so these were decided here, and the owner may want the
 - **Should a mistake in the captures reject the panel?** Overexposing the brightest, swapping it
   with the darkest or giving one file for both makes pixels look dead, so the command exits with 1
   and not 2.
-- **Should a reject with no correction remove the file at `--out`?** It's kept, so a line that
-  reuses one name would find the last panel's correction there.
 
 ## Rules that must always hold
 1. The correction file never takes more bytes than the panel's memory has, header included.
@@ -36,6 +29,10 @@ SPEC.md is a short brief, so these were decided here, and the owner may want the
 6. Every dead pixel is counted, and no correction can hide one from the grade.
 
 ## Other rules
+- The *finest* correction has the smallest square cells that fit at 4 bits or more, and then the
+  most bits. It depends on the panel's size and the budget alone, and not on which would grade best.
+- The grades' limits are the ones in README.md's table.
+- No pixel is driven past white. So a capture at level 255 is graded with its dim patches still dim.
 - A rejected panel's correction is still saved.
 - If the typical pixel reads 0 at a level, is no brighter than at the level below, or has an overall
   gamma under 0.5, no correction is made. The panel is rejected if its dead pixels alone would

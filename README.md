@@ -30,6 +30,9 @@ That prints:
 It exits with 0 if the panel passes, 1 if it's rejected, and 2 if it couldn't be graded. If the
 report can't be printed, it may exit with 101 even though the correction was saved.
 
+**Load the file at `--out` only after exit 0.** When no correction is made, a file that's already
+there is kept, and it may be the last panel's.
+
 On four cores with AVX-512, five captures of a 4K panel take about 0.04 s and 40 MB, or 0.03 s and
 9 MB with 4 x 4 cells. A 16K panel takes 0.5 s and 430 MB. With only AVX2, allow a sixth more time.
 A panel with a few very uneven pixels is corrected two ways, and keeps the one that grades better.
