@@ -3,7 +3,8 @@ import ./panels { any_scene, capture_of, marks_of, panel_in }
 import ./pgm { Image }
 import ./plain
 
-// Each pair is a pixel's darkest and brightest reading, from a camera that clips at 4,095.
+// Each pair is a pixel's darkest and brightest reading, from a camera that clips at 4,095. It's
+// halfway between them in the middle capture.
 fn dead_among(pixels: [(u16, u16)]) -> List<Bool> {
   darkest = Image {
     width: pixels.size,
@@ -14,6 +15,7 @@ fn dead_among(pixels: [(u16, u16)]) -> List<Bool> {
 
   panel = Panel.of([
     capture_of(16, darkest),
+    capture_of(40, Image { ..darkest, readings: pixels.map(p => (p.0 + p.1) / 2) }),
     capture_of(64, Image { ..darkest, readings: pixels.map(p => p.1) }),
   ])
 
@@ -76,12 +78,16 @@ test "no guess changes the answers" (
 test "a guess that's only just wrong is noticed" {
   rises: List<u16> = [2000, 2000, 2499, 2502, 500, 501]
   image = Image { width: 6, height: 1, full_scale: 4095, readings: rises }
-  captures = Captures.of([capture_of(1, Image { ..image, readings: [0; 6] }), capture_of(9, image)])
+  captures = Captures.of([
+    capture_of(1, Image { ..image, readings: [0; 6] }),
+    capture_of(5, Image { ..image, readings: rises.map(rise => rise / 2) }),
+    capture_of(9, image),
+  ])
 
   ends: List<u16> = [0, 1996, 1999, 2000, 2003, 2004, 2499, 2502, 4095]
   for low in ends {
     for high in ends {
-      guessed = Guess { usual_rise: window_of((low, high)), medians: [any_value; 2] }
+      guessed = Guess { usual_rise: window_of((low, high)), medians: [any_value; 3] }
       expect count(captures, guessed).0.places == [4]
     }
   }
@@ -92,9 +98,9 @@ test "rows that the sample misses still decide the answers" {
   panel = panels.panel_of(
     5,
     256,
-    [10, 20],
+    [10, 20, 30],
     (_, y, level) => level * (if y % 4 == 2 { 150.0 } else { 100.0 }),
   )
   expect guess(panel.captures).medians[0] == Window { low: 1500, high: 1500 }
-  expect panel.typical == [1000, 2000] and panel.dead.count() == 0
+  expect panel.typical == [1000, 2000, 3000] and panel.dead.count() == 0
 }

@@ -78,37 +78,40 @@ test "a dim patch at full white stays dim, since it can't be driven harder" {
   panel = panel_of(
     24,
     8,
-    [64, 255],
+    [64, 128, 255],
     (x, _, level) => square_law(if x < 8 { 0.95 * level } else { level }),
   )
-  expect assessed(panel, 1000).after.map(score => score.blotch / 10) == [0, 97]
+  expect assessed(panel, 1000).after.map(score => score.blotch / 10) == [0, 0, 97]
 }
 
 // The first pixel keeps the captures usable, and the others may read anything at all.
 test "no readings make it panic or overrun its budget" (
   first_level: Level,
-  gap: Level,
-  typical: (u16, u16),
-  others: List<(u16, u16)>,
+  gaps: (Level, Level),
+  typical: [u16; 3],
+  others: List<[u16; 3]>,
   budget: u8,
 ) {
-  darkest = u8(min(first_level, 254))
-  pixels = [(min(typical.0, typical.1), max(typical.0, typical.1))] + others
-  panel = panel_of(pixels.size, 1, [darkest, darkest.saturating_add(gap)], (x, _, level) => {
-    F64(if level == F64(darkest) { pixels[x].0 } else { pixels[x].1 })
+  darkest = u8(min(first_level, 253))
+  middle = min(darkest.saturating_add(gaps.0), 254)
+  captured: List<Level> = [darkest, middle, middle.saturating_add(gaps.1)]
+  pixels = [typical.sorted()] + others.map(readings => readings.list())
+  panel = panel_of(pixels.size, 1, captured, (x, _, level) => {
+    F64(pixels[x][captured.count(below => F64(below) < level)])
   })
 
   response = Response.of(panel) catch _ { return }
   file = correct(panel, response, Int(budget) + 18 + pixels.size.ceil_div(64))
   expect file.flatten().size <= Int(budget) + 18 + pixels.size.ceil_div(64)
-  expect assess(panel, response, file).after.size == 2
+  expect assess(panel, response, file).after.size == 3
 }
 
 test "a curve that's absurdly steep still gets a grade" {
-  darkest = each(1, 100, 254)
-  pixels = [(1.0, 60_000.0), (1.0, 60_000.0), (30_000.0, 60_000.0), (0.0, 20_000.0)]
-  panel = panel_of(4, 1, [u8(darkest), u8(darkest + 1)], (x, _, level) => {
-    if level == F64(darkest) { pixels[x].0 } else { pixels[x].1 }
+  darkest = each(1, 100, 253)
+  usual = [1.0, 30_000.0, 60_000.0]
+  pixels = [usual, usual, [30_000.0, 45_000.0, 60_000.0], [0.0, 10_000.0, 20_000.0]]
+  panel = panel_of(4, 1, [u8(darkest), u8(darkest + 1), u8(darkest + 2)], (x, _, level) => {
+    pixels[x][level.to_int_clamped(0, 255) - darkest]
   })
 
   expect assessed(panel, each(19, 20, 26)).grade is none

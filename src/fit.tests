@@ -28,7 +28,7 @@ test "a pixel's gain and offset undo its own" {
 
 test "dead pixels don't pull on their cell, and a dead cell is left alone" {
   // The first cell is 2 levels too bright, with a stuck pixel. The last is one dark column.
-  panel = panel_of(7, 2, [16, 64], (x, y, level) => {
+  panel = panel_of(7, 2, [16, 32, 64], (x, y, level) => {
     if (x, y) == (0, 0) {
       60_000.0
     } else if x == 6 {

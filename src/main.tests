@@ -154,18 +154,18 @@ test "a mistake exits with 2, says what's wrong and saves nothing" with scenario
     write_file("under", "P5 1 1 96\n!")
     for (arguments, message) in [
       ("-l 20 20 -b 1K -o out", "captures at two levels or more"),
-      ("-l 20 20 -l 20 60 -b 1K -o out", "level 20 is given twice"),
+      ("-l 20 20 -l 20 60 -l 180 180 -b 1K -o out", "level 20 is given twice"),
       ("-l 20 20 -l 60 180 -l 180 60 -b 1K -o out", "no brighter at level 180 than at 60"),
-      ("-l 20 20 -l 60 gone -b 1K -o out", "\"gone\": no such file or folder"),
-      ("-l 20 20 -l 60 notes -b 1K -o out", "\"notes\": it isn't a binary PGM image"),
-      ("-l 20 under -l 60 over -b 1K -o out", "\"over\": it has a reading above"),
-      ("-l 20 over -l 60 gone -b 1K -o out", "\"over\": it has a reading above"),
-      ("-l 20 20 -l 60 over -b 1K -o out", "\"over\": it has a reading above"),
-      ("-l 20 20 -l 60 60 -b 1K -o ./60", "--out is one of the captures"),
-      ("-l 20 20 -l 60 60 -b 1K -o gone/out", "no such file or folder"),
-      ("-l 20 20 -l 60 60 -b lots -o out", "must be a number of bytes"),
-      ("-l 0 20 -l 60 60 -b 1K -o out", "--level"),
-      ("-l 20 20 -l 256 60 -b 1K -o out", "--level"),
+      ("-l 20 20 -l 60 gone -l 180 180 -b 1K -o out", "\"gone\": no such file or folder"),
+      ("-l 20 20 -l 60 notes -l 180 180 -b 1K -o out", "\"notes\": it isn't a binary PGM image"),
+      ("-l 20 under -l 60 over -l 180 under -b 1K -o out", "\"over\": it has a reading above"),
+      ("-l 20 over -l 60 gone -l 180 180 -b 1K -o out", "\"over\": it has a reading above"),
+      ("-l 20 20 -l 60 over -l 180 180 -b 1K -o out", "\"over\": it has a reading above"),
+      ("-l 20 20 -l 60 60 -l 180 180 -b 1K -o ./60", "--out is one of the captures"),
+      ("-l 20 20 -l 60 60 -l 180 180 -b 1K -o gone/out", "no such file or folder"),
+      ("-l 20 20 -l 60 60 -l 180 180 -b lots -o out", "must be a number of bytes"),
+      ("-l 0 20 -l 60 60 -l 180 180 -b 1K -o out", "--level"),
+      ("-l 20 20 -l 60 60 -l 256 180 -b 1K -o out", "--level"),
     ] {
       result = run_command("correct {arguments}")
       expect result.exit_code == 2 and result.stderr.contains(message)
@@ -202,6 +202,6 @@ test "a budget is in bytes, K or M, and nothing else" {
 
 test "a dead panel is rejected, even if it has fewer pixels than a grade allows" with scenarios {
   scenarios.run(main, autostart: false, files: [("off", "P5 1 1 255\n!")], () => {
-    expect run_command("correct -l 20 off -l 60 off -b 1K -o out").exit_code == 1
+    expect run_command("correct -l 20 off -l 60 off -l 180 off -b 1K -o out").exit_code == 1
   })
 }

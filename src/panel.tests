@@ -29,5 +29,14 @@ test "captures that don't belong together are refused" {
     Image { ..light, width: 1, height: 2 },
     Image { ..light, full_scale: 1023 },
   )
-  expect Panel.of([capture(16, [20, 20]), capture_of(64, odd)]) fails :different_format(16, 64)
+  expect Panel.of([
+    capture(16, [20, 20]),
+    capture_of(64, odd),
+    capture_of(128, odd),
+  ]) fails :different_format(16, 64)
+  expect Panel.of([
+    capture(16, [20, 20]),
+    capture_of(64, light),
+    capture_of(128, odd),
+  ]) fails :different_format(64, 128)
 }

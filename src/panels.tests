@@ -48,7 +48,8 @@ pub fn square_law(level: F64) -> F64 { max(level, 0.0).powi(2) }
 pub fn any_scene(width: Extent, height: Extent, seed: u64) -> Scene {
   var rng = random.new(seed)
   var levels: List<u8> = [u8(rng.between(1, 40)), u8(rng.between(150, 255))]
-  for _ in 0..rng.below(5) { levels.push_unique(u8(rng.between(20, 200))) }
+  count = 3 + rng.below(4)
+  while levels.size < count { levels.push_unique(u8(rng.between(20, 200))) }
   levels.sort()
 
   full_scale = [u16(255), 4095, 65_535, 65_535][rng.below(4)]

@@ -4,7 +4,7 @@ import ./panels { panel_of }
 
 // Surveys a panel whose pixels should read 10,000. It's dead wherever they read 0.
 fn survey_of(width: Small, height: Small, reading: fn(Int, Int) -> F64) -> Unevenness {
-  panel = panel_of(width, height, [1, 100], (x, y, level) => reading(x, y) * level / 100.0)
+  panel = panel_of(width, height, [1, 50, 100], (x, y, level) => reading(x, y) * level / 100.0)
   var columns = [ColumnSums.new(width)], all = Survey.new(1)
   for top in 0..height by 12 {
     var part = Survey.new(1)
@@ -12,7 +12,7 @@ fn survey_of(width: Small, height: Small, reading: fn(Int, Int) -> F64) -> Uneve
       for block, gaps in band.gaps {
         var brightness = [[F32(0); lanes]; band_rows]
         for row in 0..band_rows {
-          for k, value in band.block(1, row, u16(block)) { brightness[row][k] = F32(value) }
+          for k, value in band.block(2, row, u16(block)) { brightness[row][k] = F32(value) }
         }
 
         columns[0].set(u16(block), brightness, gaps, Target.of(10_000))

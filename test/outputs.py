@@ -10,8 +10,10 @@ import tty
 from pathlib import Path
 
 Path("dark.pgm").write_bytes(b"P5 3 1 255\n\x10\x10\x19")
+Path("gray.pgm").write_bytes(b"P5 3 1 255\n\x24\x24\x31")
 Path("light.pgm").write_bytes(b"P5 3 1 255\n\x40\x40\x51")
-command = [os.environ["PROGRAM"], *"correct -l 32 dark.pgm -l 64 light.pgm -b 24 -o".split()]
+captures = "-l 32 dark.pgm -l 48 gray.pgm -l 64 light.pgm"
+command = [os.environ["PROGRAM"], *f"correct {captures} -b 24 -o".split()]
 report = subprocess.run([*command, "expected.dmr"], check=True, capture_output=True).stdout
 correction = Path("expected.dmr").read_bytes()
 os.symlink("/dev/stdout", "link_to_stdout")

@@ -3,26 +3,28 @@
 set -eu
 
 printf 'P5 3 1 255\n\020\020\031' > dark.pgm
+printf 'P5 3 1 255\n\044\044\061' > gray.pgm
 printf 'P5 3 1 255\n\100\100\121' > light.pgm
-"$PROGRAM" correct -l 32 dark.pgm -l 64 light.pgm --budget 24 -o panel.dmr > report
+brighter='-l 48 gray.pgm -l 64 light.pgm'
+"$PROGRAM" correct -l 32 dark.pgm $brighter --budget 24 -o panel.dmr > report
 grep -qx 'grade       A' report
 test "$(wc -c < panel.dmr)" -eq 24
 
 code=0
-"$PROGRAM" correct -l 32 dark.pgm -l 64 light.pgm --budget 18 -o small.dmr > report 2> errors || code=$?
+"$PROGRAM" correct -l 32 dark.pgm $brighter --budget 18 -o small.dmr > report 2> errors || code=$?
 test "$code" -eq 2
 grep -q 'takes 19 bytes' errors
 test ! -e small.dmr
 
 # A capture may come through a pipe, and the correction may go to a device.
-cat dark.pgm | "$PROGRAM" correct -l 32 /dev/stdin -l 64 light.pgm --budget 24 -o piped.dmr > report
+cat dark.pgm | "$PROGRAM" correct -l 32 /dev/stdin $brighter --budget 24 -o piped.dmr > report
 cmp piped.dmr panel.dmr
-"$PROGRAM" correct -l 32 dark.pgm -l 64 light.pgm --budget 24 -o /dev/null | cmp - report
-"$PROGRAM" correct -l 32 dark.pgm -l 64 light.pgm --budget 24 -o /dev/stderr 2>&1 > /dev/null | cmp - panel.dmr
+"$PROGRAM" correct -l 32 dark.pgm $brighter --budget 24 -o /dev/null | cmp - report
+"$PROGRAM" correct -l 32 dark.pgm $brighter --budget 24 -o /dev/stderr 2>&1 > /dev/null | cmp - panel.dmr
 
 # The report goes to standard output, so the correction can't.
 code=0
-"$PROGRAM" correct -l 32 dark.pgm -l 64 light.pgm --budget 24 -o /dev/stdout > mixed 2> errors || code=$?
+"$PROGRAM" correct -l 32 dark.pgm $brighter --budget 24 -o /dev/stdout > mixed 2> errors || code=$?
 echo "exited with $code, and printed $(wc -c < mixed) bytes"
 test "$code" -eq 2
 test ! -s mixed
