@@ -205,3 +205,21 @@ test "a dead panel is rejected, even if it has fewer pixels than a grade allows"
     expect run_command("correct -l 20 off -l 60 off -l 180 off -b 1K -o out").exit_code == 1
   })
 }
+
+// A line fits any two captures, so it takes a third to show that the patch doesn't follow one.
+test "a patch that lights late can't pass on two captures" with scenarios {
+  images = images_of(60, 40, [16, 64, 192], (x, y, level) => {
+    square_law(if x < 20 and y < 20 { level - 20.0 } else { level })
+  })
+
+  scenarios.run(main, autostart: false, () => {
+    for (level, image) in images { write_file("{level}", pgm.encode(image)) }
+    expect run_command("correct -l 16 16 -l 192 192 -b 1M -o out") == CommandResult {
+      exit_code: 2,
+      stderr: "demura: a grade needs captures at three levels or more\n",
+    }
+
+    expect read_file_bytes("out") is none
+    expect run_command("correct -l 16 16 -l 64 64 -l 192 192 -b 1M -o out").exit_code == 1
+  })
+}
