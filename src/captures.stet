@@ -23,13 +23,13 @@ pub Mismatch is Shown {
   }
 }
 
-// They're in order, darkest first.
+// They're in order, darkest first. A line fits any two, so it takes three to check one.
 pub type Captures {
   pub readonly width: Extent,
   pub readonly height: Extent,
   pub readonly full_scale: u16,
   all: List<Capture>,
-} where all.size >= 2
+} where all.size >= 3
   claim every k in 1..@all.size { @all[k - 1].level < @all[k].level }
 
 pub fn Captures.of(take all: List<Capture>) -> Captures {
