@@ -9,10 +9,6 @@ SPEC.md is a short brief, so these were decided here, and the owner may want the
 - **Should a pixel that's dark at only some levels count as dead?** It doesn't, and only costs about
   1.56% of its patch. So README.md's sample gets a B at 4M with 600 scattered pixels that are
   black at every level but the brightest. A limit on each pixel's error would reject it.
-- **Are two captures enough to grade by?** They're accepted, but a line always fits two, so the
-  grade shows little more than the rounding. A patch that's black up to level 20 gets an A from
-  levels 16 and 192, though it's still 43% too dim at 16. Five captures reject it. Three could be
-  required.
 - **How is clipping recognized?** Only by a reading at the image's maximum value. It's missed if the
   camera stops lower, as 12 bits in a 16-bit file do, or once its black is subtracted. The grade
   then trusts those readings. An option could give the camera's limit.

@@ -39,9 +39,10 @@ A panel with a few very uneven pixels is corrected two ways, and keeps the one t
 That takes up to 2.5 times as long, and 70 MB at 4K.
 
 ## The captures
-Give two or more, each with its gray level from 1 to 255. A capture is a binary PGM image (P5, 8 or
-16 bits) with one reading for each of the panel's pixels. Readings have to be proportional to
-brightness, with the camera's black subtracted, and on the same scale in every capture.
+Give three or more, each with its gray level from 1 to 255. Fewer exit with 2, since a gain and an
+offset can fit any two. A capture is a binary PGM image (P5, 8 or 16 bits) with one reading for each
+of the panel's pixels. Readings have to be proportional to brightness, with the camera's black
+subtracted, and on the same scale in every capture.
 
 The captures are read three times or more, a few rows at a time, so they mustn't be written to
 during a run. One that comes through a pipe is held in memory.

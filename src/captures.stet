@@ -16,7 +16,7 @@ pub type Mismatch = too_few | repeated(Level) | different_format(Level, Level)
 pub Mismatch is Shown {
   fn text(self) -> Text {
     match self {
-      :too_few => "a gain and an offset need captures at two levels or more"
+      :too_few => "a grade needs captures at three levels or more"
       :repeated(level) => "level {level} is given twice"
       :different_format(a, b) => "levels {a} and {b} differ in width, height or maximum value"
     }
@@ -35,7 +35,7 @@ pub type Captures {
 pub fn Captures.of(take all: List<Capture>) -> Captures {
   claim if succeeds { is_permutation(result.all, all) }
 
-  if all.size < 2 { fail Mismatch.too_few }
+  if all.size < 3 { fail Mismatch.too_few }
   all.sort_by(capture => capture.level)
   for k in 1..all.size {
     (below, above) = (all[k - 1].level, all[k].level)

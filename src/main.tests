@@ -153,7 +153,7 @@ test "a mistake exits with 2, says what's wrong and saves nothing" with scenario
     write_file("over", "P5 1 1 96\na")
     write_file("under", "P5 1 1 96\n!")
     for (arguments, message) in [
-      ("-l 20 20 -b 1K -o out", "captures at two levels or more"),
+      ("-l 20 20 -b 1K -o out", "captures at three levels or more"),
       ("-l 20 20 -l 20 60 -l 180 180 -b 1K -o out", "level 20 is given twice"),
       ("-l 20 20 -l 60 180 -l 180 60 -b 1K -o out", "no brighter at level 180 than at 60"),
       ("-l 20 20 -l 60 gone -l 180 180 -b 1K -o out", "\"gone\": no such file or folder"),

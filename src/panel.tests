@@ -18,6 +18,7 @@ test "captures that don't belong together are refused" {
   light = image([300, 300])
   expect Panel.of([]) fails :too_few
   expect Panel.of([capture(16, [20, 20])]) fails :too_few
+  expect Panel.of([capture(16, [20, 20]), capture_of(64, light)]) fails :too_few
   expect Panel.of([
     capture(16, [20, 20]),
     capture_of(64, light),
