@@ -223,3 +223,21 @@ test "a patch that lights late can't pass on two captures" with scenarios {
     expect run_command("correct -l 16 16 -l 64 64 -l 192 192 -b 1M -o out").exit_code == 1
   })
 }
+
+test "pixels that are black in every capture but the brightest reject the panel" with scenarios {
+  scenarios.run(main, autostart: false, () => {
+    for level in sample.levels {
+      var image = sample.capture(60, 40, level)
+      if level < 192 {
+        for place in [130, 333, 555, 777, 999, 1111, 1333, 1555, 1777] { image.readings[place] = 0 }
+      }
+
+      write_file("{level}", pgm.encode(image))
+    }
+
+    captures = sample.levels.map(level => "-l {level} {level}").join(" ")
+    result = run_command("correct {captures} -b 4M -o out")
+    expect result.stdout.lines()[1].starts_with("dead        11 at ")
+    expect result.exit_code == 1 and result.stdout.ends_with("grade       reject\n")
+  })
+}
