@@ -1,7 +1,8 @@
+import random
 import ./panel { Panel }
 import ./panels { any_scene, capture_of, marks_of, panel_in }
 import ./pgm { Image }
-import ./plain
+import ./plain { Scene }
 
 // Each pair is a pixel's darkest and brightest reading, from a camera that clips at 4,095. It's
 // halfway between them in the middle capture.
@@ -42,6 +43,28 @@ test "dead pixels are found when they're nearly all of the panel, and the camera
 
 test "a panel that never lights is all dead" {
   expect dead_among([(0, 0), (3, 3), (5, 2)]) == [true, true, true]
+}
+
+type Darkest = Int where 1 <= it <= 253
+
+// The levels are on both sides of each limit. The readings are few, so many rises are at theirs.
+test "a pixel is dead if it's dark in any capture that counts, and is listed once" (
+  darkest: Darkest,
+  seed: u64,
+) {
+  var rng = random.new(seed)
+  var levels: List<u8> = [u8(darkest), u8(darkest + 1), u8(rng.between(darkest + 2, 255))]
+  for level in [63, 64, 2 * darkest - 1, 2 * darkest, 255] {
+    if darkest < level <= 255 and rng.chance(0.7) { levels.push_unique(u8(level)) }
+  }
+
+  levels.sort()
+  readings = List.filled_by(levels.size, k => List.filled_by(35 * 6, _ => {
+    u16(if k == 0 or rng.chance(0.1) { rng.below(4 + 2 * k) } else { 8 * k + rng.below(8) })
+  }))
+
+  scene = Scene { width: 35, height: 6, full_scale: 255, levels, readings }
+  expect marks_of(panel_in(scene).dead, 35 * 6) == plain.dead_pixels(scene)
 }
 
 type Side = Int where 1 <= it <= 70

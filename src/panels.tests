@@ -62,8 +62,11 @@ pub fn any_scene(width: Extent, height: Extent, seed: u64) -> Scene {
     (gain + 0.3 * unevenness * rng.normal(), 20.0 * unevenness * rng.normal())
   })
 
+  // Some pixels are dim in one capture, and not in the next.
+  lapse_share = [0.0, 0.0, 0.002, 0.05][rng.below(4)]
   readings = levels.map(level => pixels.map(((gain, offset)) => {
-    light = 0.01 + 0.8 * (max(gain * F64(level) + offset, 0.0) / 255.0).pow(gamma)
+    lit = if rng.chance(lapse_share) { rng.float() } else { 1.0 }
+    light = 0.01 + 0.8 * lit * (max(gain * F64(level) + offset, 0.0) / 255.0).pow(gamma)
     u16((light * F64(full_scale)).to_int_clamped(0, full_scale))
   }))
 

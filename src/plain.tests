@@ -14,8 +14,22 @@ pub data Scene {
 }
 
 pub fn dead_pixels(scene: Scene) -> List<Bool> {
-  brightest = scene.readings[scene.levels.size - 1]
-  rises = List.filled_by(brightest.size, i => max(Int(brightest[i]) - scene.readings[0][i], 0))
+  last = scene.levels.size - 1
+  var is_dead = scene.readings[last].map(reading => reading >= scene.full_scale)
+  for k, level in scene.levels {
+    if k != last and (level < 64 or Int(level) < 2 * Int(scene.levels[0])) { continue }
+    rises =
+      List.filled_by(is_dead.size, i => max(Int(scene.readings[k][i]) - scene.readings[0][i], 0))
+    usual = usual_rise(rises)
+    for i, rise in rises {
+      if 4 * rise <= usual { is_dead[i] = true }
+    }
+  }
+
+  is_dead
+}
+
+fn usual_rise(rises: [Int]) -> Int {
   total = rises.sum()
   var usual = 0, reached = 0
   for rise in rises.sorted() {
@@ -23,7 +37,7 @@ pub fn dead_pixels(scene: Scene) -> List<Bool> {
     if 2 * reached >= total { break }
   }
 
-  List.filled_by(rises.size, i => 4 * rises[i] <= usual or brightest[i] >= scene.full_scale)
+  usual
 }
 
 // This is empty if no pixel works.
