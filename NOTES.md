@@ -3,12 +3,6 @@
 ## Open questions about the spec
 SPEC.md is a short brief, so these were decided here, and the owner may want them otherwise.
 
-- **What is a dead pixel?** One that gains at most a quarter of the usual brightness between the
-  darkest capture and the brightest, so both dark and stuck pixels count. One that the camera
-  clipped in the brightest capture counts too, because nothing shows that it's good.
-- **Should a pixel that's dark at only some levels count as dead?** It doesn't, and only costs about
-  1.56% of its patch. So README.md's sample gets a B at 4M with 600 scattered pixels that are
-  black at every level but the brightest. A limit on each pixel's error would reject it.
 - **How is clipping recognized?** Only by a reading at the image's maximum value. It's missed if the
   camera stops lower, as 12 bits in a 16-bit file do, or once its black is subtracted. The grade
   then trusts those readings. An option could give the camera's limit.
@@ -22,7 +16,7 @@ SPEC.md is a short brief, so these were decided here, and the owner may want the
 3. A higher input level never drives a pixel lower.
 4. Black stays exactly zero.
 5. The grade describes the file that was written, with its rounding, and not an ideal correction.
-6. Every dead pixel is counted, and no correction can hide one from the grade.
+6. Every dead pixel is counted once, and no other is. No correction can hide one from the grade.
 
 ## Other rules
 - The *finest* correction has the smallest square cells that fit at 4 bits or more, and then the
@@ -36,8 +30,9 @@ SPEC.md is a short brief, so these were decided here, and the owner may want the
 - Whenever no correction is made, a file that's already at `--out` is left as it was.
 - The dead count is printed as soon as the captures are read, even if the command then fails. The
   first 10 are listed as (x, y), counted from 0 at the top left.
-- The "usual" rise, which dead pixels are judged by, weights each pixel by its own rise. So it
-  holds even if most of the panel is dark.
+- Each judged capture has its own "usual" rise from the darkest. It's a median that weights each
+  pixel by its own rise, so it holds even if most of the panel is dark. A stuck pixel doesn't rise,
+  so it's dead too.
 - A few extreme cells may be only partly corrected, so that the rest get finer steps. A gain stops
   just under 4, and an offset at 128 levels. The grade includes what that leaves.
 - A cell is *odd* if its gain or offset is further from the middle 98% of cells than they are wide.

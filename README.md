@@ -60,9 +60,11 @@ keeps its own gamma.
 A panel gets the best grade whose limits it meets at every captured level, or else is rejected.
 - **Blotch** is how far the worst 8 x 8 patch is from the typical brightness, on average.
 - **Grain** is the root mean square of how far each pixel is from it.
-- A **dead** pixel gains at most a quarter of the usual brightness from the darkest capture to the
-  brightest, or is *clipped* in the brightest, which means that it reads the image's maximum value.
-  It's counted, and left out of the other two. The captures in between play no part in that.
+- A **dead** pixel gains at most a quarter of the usual brightness from the darkest capture to a
+  *judged* one, or is *clipped* in the brightest, which means that it reads the image's maximum
+  value. It's counted once, and left out of the other two.
+- The **judged** captures are the brightest, and every other whose level is both 64 or more and at
+  least twice the darkest's. Darkness in the other captures isn't counted.
 
 ## The correction
 Square cells of 1, 2, 4… or 64 pixels on a side each hold a gain and an offset of 4 to 8 bits. The

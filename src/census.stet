@@ -9,11 +9,13 @@ import cores
 import parallel
 import ./band { Band, band_rows }
 import ./captures { Captures, Strip, reach }
-import ./dead { DeadPixels, Pixel, Search, pixels_of }
+import ./dead { DeadPixels, Search }
 import ./histogram { Bin, Histogram, Window }
+import ./pixel { Pixel, pixels_in, pixels_of }
 import ./tally { Tally }
 
-pub data Guess { usual_rise: Window, medians: List<Window> }
+// Both have a window for each capture.
+pub data Guess { usual_rises: List<Window>, medians: List<Window> }
 
 const sampled_rows = 64
 const sampled_pixels = 16_384
@@ -26,11 +28,19 @@ const any_value = Window { low: 0, high: u16.max_value() }
 pub fn guess(captures: Captures) -> Guess {
   samples = cores.map(List.filled_by(captures.count(), k => k), k => sample(captures, k))
   (darkest, brightest) = (samples[0], samples[samples.size - 1])
-  rises = Histogram.of(List.filled_by(darkest.size, i => dead.rise(darkest[i], brightest[i])))
-  usual_rise = middle(rises, bin => rise_weight(bin))
-  works = List.filled_by(darkest.size, i => {
-    not dead.is_dead(darkest[i], brightest[i], usual_rise.low, captures.full_scale)
+  usual_rises = parallel.map(samples, readings => {
+    rises = List.filled_by(darkest.size, i => dead.rise(darkest[i], readings[i]))
+    middle(Histogram.of(rises), bin => rise_weight(bin))
   })
+
+  levels = captures.levels()
+  var works = brightest.map(reading => reading < captures.full_scale)
+  for capture, readings in samples {
+    if not dead.is_judged(levels, capture) { continue }
+    for i, reading in readings {
+      if dead.is_dark(darkest[i], reading, usual_rises[capture].low) { works[i] = false }
+    }
+  }
 
   medians = parallel.map(samples, readings => {
     var working = List<u16>()
@@ -41,7 +51,7 @@ pub fn guess(captures: Captures) -> Guess {
     middle(Histogram.of(working), bin => bin.count)
   })
 
-  Guess { usual_rise, medians }
+  Guess { usual_rises, medians }
 }
 
 // Each row starts at another column, so that streaks are sampled fairly too.
@@ -66,27 +76,22 @@ fn middle(counted: Histogram, weight: fn(Bin) -> Int) -> Window {
 
 fn rise_weight(bin: Bin) -> Int { bin.count * bin.value }
 
-// The whole of the darkest capture and the brightest. Only claims use this.
-pub data Compared { darkest: List<u8>, brightest: List<u8> }
-
-pub spec fn Compared.is_from(self, captures: Captures) -> Bool {
-  captures.holds(0, @darkest) and captures.holds(captures.count() - 1, @brightest)
-}
-
-pub spec fn Compared.pixels(self) -> [Pixel] { pixels_of(@darkest, @brightest, 0) }
-
 // There are no medians if no pixel works.
 pub fn count(captures: Captures, take guessed: Guess) -> (DeadPixels, List<u16>) {
-  claim every compared: Compared {
-    if succeeds and compared.is_from(captures) {
-      result.0.are_those_among(compared.pixels(), captures.full_scale)
+  claim every images: List<List<u8>> {
+    if succeeds and captures.hold(images) {
+      result.0.are_those_among(pixels_of(captures, images), captures.levels(), captures.full_scale)
     }
   }
 
   var counted = count_panel(captures, guessed)
   if not counted.search.is_certain() {
-    usual = usual_rise(captures)
-    guessed.usual_rise = Window { low: usual, high: usual }
+    for capture, edit window in guessed.usual_rises {
+      if counted.search.is_certain_of(capture) { continue }
+      usual = usual_rise(captures, capture)
+      window = Window { low: usual, high: usual }
+    }
+
     counted = count_panel(captures, guessed)
   }
 
@@ -109,17 +114,19 @@ data Counts { search: Search, tallies: List<Tally> }
 
 fn Counts.new(captures: Captures, guessed: Guess) -> Counts {
   Counts {
-    search: Search.new(guessed.usual_rise, captures.full_scale),
+    search: Search.new(captures.levels(), guessed.usual_rises, captures.full_scale),
     tallies: guessed.medians.map(window => Tally.new(window)),
   }
 }
 
 fn count_panel(captures: Captures, guessed: Guess) -> Counts {
-  claim if succeeds { result.search.full_scale == captures.full_scale }
+  claim if succeeds {
+    result.search.levels == captures.levels() and result.search.clip == captures.full_scale
+  }
 
   // Every pixel is searched, once and in order.
-  claim every compared: Compared {
-    if succeeds and compared.is_from(captures) { result.search.searched == compared.pixels() }
+  claim every images: List<List<u8>> {
+    if succeeds and captures.hold(images) { result.search.searched == pixels_of(captures, images) }
   }
 
   counted = captures.fold_strips(
@@ -130,17 +137,17 @@ fn count_panel(captures: Captures, guessed: Guess) -> Counts {
   )
 
   spec strips = captures.strips(1)
-  prove every compared: Compared {
-    if compared.is_from(captures) {
+  prove every images: List<List<u8>> {
+    if captures.hold(images) {
       counted.search.searched
-        == strips.flat_map(strip => compared.rows(captures.width, strip.top, strip.bottom))
+        == strips.flat_map(strip => rows_of(captures, images, strip.top, strip.bottom))
     }
   }
 
-  prove every compared: Compared {
-    if compared.is_from(captures) { counted.search.searched == compared.pixels() }
+  prove every images: List<List<u8>> {
+    if captures.hold(images) { counted.search.searched == pixels_of(captures, images) }
   } by {
-    strips_join(compared, captures.width, strips, captures.height)
+    strips_join(captures, images, strips, captures.height)
   }
 
   counted
@@ -148,7 +155,7 @@ fn count_panel(captures: Captures, guessed: Guess) -> Counts {
 
 fn Counts.append(edit self, below: Counts) {
   claim @search.searched == old @search.searched + below.search.searched
-  claim @search.full_scale == old @search.full_scale
+  claim @search.levels == old @search.levels and @search.clip == old @search.clip
 
   @search.append(below.search)
   for k, tally in below.tallies { @tallies[k].merge(tally) }
@@ -157,9 +164,9 @@ fn Counts.append(edit self, below: Counts) {
 fn count_strip(captures: Captures, guessed: Guess, strip: Strip) -> Counts {
   proved require strip.top <= strip.bottom <= captures.height
 
-  claim every compared: Compared {
-    if succeeds and compared.is_from(captures) {
-      result.search.searched == compared.rows(captures.width, strip.top, strip.bottom)
+  claim every images: List<List<u8>> {
+    if succeeds and captures.hold(images) {
+      result.search.searched == rows_of(captures, images, strip.top, strip.bottom)
     }
   }
 
@@ -168,20 +175,21 @@ fn count_strip(captures: Captures, guessed: Guess, strip: Strip) -> Counts {
   while top < strip.bottom {
     invariant strip.top <= top <= strip.bottom
     invariant band.width == captures.width and band.captures == captures.count()
-    invariant every compared: Compared {
-      if compared.is_from(captures) {
-        counts.search.searched == compared.rows(captures.width, strip.top, top)
+    invariant every images: List<List<u8>> {
+      if captures.hold(images) {
+        counts.search.searched == rows_of(captures, images, strip.top, top)
       }
     }
 
     band.load(captures, top, min(band_rows, strip.bottom - top))
     counts.add_band(band, edit scratch)
-    prove every compared: Compared {
-      if compared.is_from(captures) {
-        counts.search.searched == compared.rows(captures.width, strip.top, top + band.rows)
+    prove every images: List<List<u8>> {
+      if captures.hold(images) {
+        counts.search.searched == rows_of(captures, images, strip.top, top + band.rows)
       }
     } by {
-      rows_join(compared, captures.width, strip.top, top, top + band.rows)
+      band_is_in_place(captures, images, band, band.rows)
+      rows_join(captures, images, strip.top, top, top + band.rows)
     }
 
     top += band.rows
@@ -191,35 +199,14 @@ fn count_strip(captures: Captures, guessed: Guess, strip: Strip) -> Counts {
 }
 
 fn Counts.add_band(edit self, band: Band, edit scratch: [u16]) {
-  claim every compared: Compared {
-    if compared.is_in(band) {
-      @search.searched
-        == old @search.searched + compared.rows(band.width, band.top, band.top + band.rows)
-    }
-  }
+  claim @search.searched == old @search.searched + rows_in(band, band.rows)
 
   for row in 0..band.rows {
-    // The rows above this one have been searched.
-    invariant every compared: Compared {
-      if compared.is_in(band) {
-        @search.searched
-          == old @search.searched + compared.rows(band.width, band.top, band.top + row)
-      }
-    }
+    invariant @search.searched == old @search.searched + rows_in(band, row)
 
-    (darkest, brightest) = (band.row(0, row), band.row(band.captures - 1, row))
     first = (band.top + row) * band.width
     known = @search.places.size
-    @search.add_row(darkest, brightest, first)
-    prove every compared: Compared {
-      if compared.is_in(band) {
-        @search.searched
-          == old @search.searched + compared.rows(band.width, band.top, band.top + row + 1)
-      }
-    } by {
-      row_is_in_place(compared, band.width, band.top + row, darkest, brightest)
-    }
-
+    @search.add_row(band, row)
     dead_here = @search.places[known..]
     if dead_here.size == band.width { continue }
 
@@ -232,11 +219,11 @@ fn Counts.add_band(edit self, band: Band, edit scratch: [u16]) {
   }
 }
 
-fn usual_rise(captures: Captures) -> u16 {
+fn usual_rise(captures: Captures, capture: Size) -> u16 {
   rises = captures.fold_strips(
     cell_side: 1,
     Histogram.new(),
-    strip => count_rises(captures, strip),
+    strip => count_rises(captures, capture, strip),
     (edit all, take below) => all.merge(below),
   )
 
@@ -244,14 +231,14 @@ fn usual_rise(captures: Captures) -> u16 {
     else panic("an image has at least one pixel")
 }
 
-fn count_rises(captures: Captures, strip: Strip) -> Histogram {
-  var darkest = List.filled(2 * captures.width, u8(0)), brightest = copy darkest
+fn count_rises(captures: Captures, capture: Size, strip: Strip) -> Histogram {
+  var darkest = List.filled(2 * captures.width, u8(0)), brighter = copy darkest
   var rises = List.filled(captures.width, u16(0)), counted = Histogram.new()
   for y in strip.top..strip.bottom {
     captures.read(0, y, edit darkest)
-    captures.read(captures.count() - 1, y, edit brightest)
+    captures.read(capture, y, edit brighter)
     for x, edit rise in rises {
-      rise = dead.rise(darkest.load_be16(2 * x), brightest.load_be16(2 * x))
+      rise = dead.rise(darkest.load_be16(2 * x), brighter.load_be16(2 * x))
     }
 
     counted.add_all(rises)

@@ -85,11 +85,15 @@ test "no guess changes the answers" (
   panel = panel_in(scene)
   captures = panel.captures
   good = guess(captures)
-  bad = Guess { usual_rise: window_of(rise), medians: scene.levels.map(_ => window_of(median)) }
+  bad = Guess {
+    usual_rises: scene.levels.map(_ => window_of(rise)),
+    medians: scene.levels.map(_ => window_of(median)),
+  }
+
   for guessed in [
     good,
     bad,
-    Guess { ..good, usual_rise: bad.usual_rise },
+    Guess { ..good, usual_rises: bad.usual_rises },
     Guess { ..good, medians: bad.medians },
   ] {
     (found, medians) = count(captures, guessed)
@@ -98,19 +102,27 @@ test "no guess changes the answers" (
 }
 
 // The usual rise is 2,000 by the narrowest of margins, and the last two pixels are at its limit.
-test "a guess that's only just wrong is noticed" {
-  rises: List<u16> = [2000, 2000, 2499, 2502, 500, 501]
-  image = Image { width: 6, height: 1, full_scale: 4095, readings: rises }
+test "a guess that's only just wrong is noticed, for gray or for the brightest" {
+  close = Image {
+    width: 6,
+    height: 1,
+    full_scale: 4095,
+    readings: [2000, 2000, 2499, 2502, 500, 501],
+  }
+
+  even = Image { ..close, readings: [1000; 6] }
+  (capture, gray, brightest) = each((1, close, even), (2, even, close))
   captures = Captures.of([
-    capture_of(1, Image { ..image, readings: [0; 6] }),
-    capture_of(5, Image { ..image, readings: rises.map(rise => rise / 2) }),
-    capture_of(9, image),
+    capture_of(1, Image { ..close, readings: [0; 6] }),
+    capture_of(64, gray),
+    capture_of(99, brightest),
   ])
 
   ends: List<u16> = [0, 1996, 1999, 2000, 2003, 2004, 2499, 2502, 4095]
   for low in ends {
     for high in ends {
-      guessed = Guess { usual_rise: window_of((low, high)), medians: [any_value; 3] }
+      var guessed = Guess { usual_rises: [window_of((1000, 1000)); 3], medians: [any_value; 3] }
+      guessed.usual_rises[capture] = window_of((low, high))
       expect count(captures, guessed).0.places == [4]
     }
   }

@@ -1,16 +1,20 @@
-// Finds the pixels that no correction can mend, from the darkest capture and the brightest.
+// Finds the pixels that no correction can mend.
 //
-// A pixel is dead if it's clipped, or rises by at most a quarter of the *usual rise*. That's a
-// median in which each pixel counts for as much as it rises, so that dead pixels don't become the
-// standard even if they're most of the panel.
+// A pixel is dead if it's clipped in the brightest capture, or rises from the darkest to a *judged*
+// one by at most a quarter of that one's *usual rise*. That's a median in which each pixel counts
+// for as much as it rises, so that dead pixels don't become the standard even if they're most of
+// the panel.
 //
-// Hardly any panel has a pixel near that limit. So the search starts from a window that the usual
+// Hardly any panel has a pixel near that limit. So the search starts from a window that each usual
 // rise is guessed to be in, and finds out along the way whether that was good enough.
 
 part proofs/dead
 
 import cpu/simd512
+import ./band { Band }
+import ./captures { Level }
 import ./histogram { Window }
+import ./pixel { Pixel, pixels_in }
 
 // A pixel's place is `y * width + x`, and they're in order.
 pub type DeadPixels { pub readonly places: List<u32> }
@@ -23,64 +27,78 @@ spec fn are_in_order(places: [u32]) -> Bool {
 }
 
 // The rules, in the words that claims use.
-pub spec data Pixel { place: Int, darkest: u16, brightest: u16 }
-
-pub spec fn Pixel.rise(self) -> Int { max(Int(@brightest) - @darkest, 0) }
-
-pub spec fn Pixel.is_dead(self, usual: u16, full_scale: u16) -> Bool {
-  4 * (Int(@brightest) - @darkest) <= usual or @brightest >= full_scale
+spec fn judges(levels: [Level], capture: Int) -> Bool {
+  0 < capture < levels.size
+    and (capture == levels.size - 1 or (levels[capture] >= 64 and levels[capture] >= 2 * levels[0]))
 }
 
-spec fn total_rise(pixels: [Pixel]) -> Int { pixels.sum(pixel => pixel.rise()) }
-
-spec fn rise_below(pixels: [Pixel], limit: u16) -> Int {
-  pixels.sum(pixel => if pixel.rise() < limit { pixel.rise() } else { 0 })
+spec fn rise_of(pixel: Pixel, capture: Int) -> Int {
+  max(Int(pixel.reading(capture)) - pixel.reading(0), 0)
 }
 
-spec fn rise_above(pixels: [Pixel], limit: u16) -> Int {
-  pixels.sum(pixel => if pixel.rise() > limit { pixel.rise() } else { 0 })
+spec fn rises_to(pixels: [Pixel], capture: Int) -> [Int] {
+  pixels.map(pixel => rise_of(pixel, capture))
 }
 
-pub spec fn is_usual_rise(pixels: [Pixel], usual: u16) -> Bool {
-  total = total_rise(pixels)
-  total == 0 or (2 * rise_below(pixels, usual) < total and 2 * rise_above(pixels, usual) <= total)
+// There's a usual rise for each capture, though only those of the judged ones matter.
+spec data Rule { levels: List<Level>, usual: List<u16>, clip: u16 }
+
+spec fn Rule.is_dead(self, pixel: Pixel) -> Bool {
+  pixel.brightest() >= @clip or any capture, usual in @usual {
+    judges(@levels, capture) and 4 * rise_of(pixel, capture) <= usual
+  }
 }
 
-pub proof fn every_panel_has_a_usual_rise(pixels: [Pixel]) {
-  claim any usual: u16 { is_usual_rise(pixels, usual) }
-
-  usual_is_at_most(pixels, 65_535)
+spec fn Rule.has_usual_rises_of(self, pixels: [Pixel]) -> Bool {
+  @usual.size == @levels.size and every capture, usual in @usual {
+    not judges(@levels, capture) or is_usual_rise(rises_to(pixels, capture), usual)
+  }
 }
 
-spec fn dead_places(pixels: [Pixel], usual: u16, full_scale: u16) -> [Int] {
-  pixels.filter(pixel => pixel.is_dead(usual, full_scale)).map(pixel => pixel.place)
+spec fn rise_below(rises: [Int], limit: u16) -> Int {
+  rises.sum(risen => if risen < limit { risen } else { 0 })
 }
 
-// The readings have two bytes each, and `first` is the place of the first.
-pub spec fn pixels_of(darkest: [u8], brightest: [u8], first: Int) -> [Pixel] {
-  range_list(0, min(darkest.size, brightest.size) / 2).map(x => Pixel {
-    place: first + x,
-    darkest: darkest.load_be16(2 * x),
-    brightest: brightest.load_be16(2 * x),
-  })
+spec fn rise_above(rises: [Int], limit: u16) -> Int {
+  rises.sum(risen => if risen > limit { risen } else { 0 })
+}
+
+spec fn is_usual_rise(rises: [Int], usual: u16) -> Bool {
+  total = rises.sum()
+  total == 0 or (2 * rise_below(rises, usual) < total and 2 * rise_above(rises, usual) <= total)
+}
+
+pub proof fn every_capture_has_a_usual_rise(pixels: [Pixel], capture: Int) {
+  claim any usual: u16 { is_usual_rise(rises_to(pixels, capture), usual) }
+
+  usual_is_at_most(rises_to(pixels, capture), 65_535)
+}
+
+spec fn dead_places(pixels: [Pixel], rule: Rule) -> [Int] {
+  pixels.filter(pixel => rule.is_dead(pixel)).map(pixel => pixel.place)
 }
 
 // `pixels` is the whole panel, in order.
-pub spec fn DeadPixels.are_those_among(self, pixels: [Pixel], full_scale: u16) -> Bool {
+pub spec fn DeadPixels.are_those_among(self, pixels: [Pixel], levels: [Level], clip: u16) -> Bool {
   places = @places.map(place => Int(place))
 
   // Each is on the panel, and none is listed twice.
   (every place in places { place < pixels.size })
     and are_in_order(@places)
-    // However bad the rest of the panel is, a pixel that gets no brighter, or is clipped, is
-    // listed.
+    // However bad the rest of the panel is, a pixel is listed if it's clipped, or if it gets no
+    // brighter in some judged capture.
     and (every place, pixel in pixels {
-      if pixel.brightest <= pixel.darkest or pixel.brightest >= full_scale { places.has(place) }
+      if pixel.brightest() >= clip or any capture in 0..levels.size {
+        judges(levels, capture) and pixel.reading(capture) <= pixel.reading(0)
+      } {
+        places.has(place)
+      }
     })
     // The quarter rule holds both ways.
-    and every usual: u16 {
-      if is_usual_rise(pixels, usual) {
-        every place, pixel in pixels { places.has(place) == pixel.is_dead(usual, full_scale) }
+    and every usual: List<u16> {
+      rule = Rule { levels, usual, clip }
+      if rule.has_usual_rises_of(pixels) {
+        every place, pixel in pixels { places.has(place) == rule.is_dead(pixel) }
       }
     }
 }
@@ -98,139 +116,176 @@ pub fn DeadPixels.between(self, from: Int, to: Int) -> [u32] {
   ]
 }
 
-pub inline fn rise(darkest: u16, brightest: u16) -> u16 { brightest.saturating_sub(darkest) }
+pub fn is_judged(levels: [Level], capture: Size) -> Bool {
+  require capture < levels.size
 
-pub fn is_dead(darkest: u16, brightest: u16, usual: u16, full_scale: u16) -> Bool {
-  claim result == (4 * (Int(brightest) - darkest) <= usual or brightest >= full_scale)
+  claim result == judges(levels, capture)
 
-  // However bad the rest of the panel is, a pixel that gets no brighter, or is clipped, is dead.
-  claim if brightest <= darkest or brightest >= full_scale { result }
-
-  rise(darkest, brightest) <= usual / 4 or brightest >= full_scale
+  capture > 0 and (capture == levels.size - 1 or levels[capture] >= max(64, 2 * Int(levels[0])))
 }
 
-pub type Search {
-  pub readonly usual: Window,
-  pub readonly full_scale: u16,
-  pub readonly searched: ProofOnly<List<Pixel>> = proof_only([]),
-  pub readonly places: List<u32> = [],
-  has_doubts: Bool = false,  // Some pixel is dead at one end of the window, and not at the other.
+pub inline fn rise(darkest: u16, brighter: u16) -> u16 { brighter.saturating_sub(darkest) }
 
-  // These are sums of all the rises, and of those on either side of the window.
+pub inline fn is_dark(darkest: u16, brighter: u16, usual: u16) -> Bool {
+  claim result == (4 * (Int(brighter) - darkest) <= usual)
+
+  rise(darkest, brighter) <= usual / 4
+}
+
+// These are sums of all the rises to one capture, and of those on either side of its window.
+data Sums {
   total: Int = 0,
   below: Int = 0,
   above: Int = 0,
+  has_doubts: Bool = false,  // Some pixel is dark at one end of the window, and not at the other.
 }
-  claim @places.map(place => Int(place)) == dead_places(@searched, @usual.high, @full_scale)
-  claim are_in_order(@places)
-  claim @has_doubts or are_beyond_doubt(@searched, @usual, @full_scale)
-  claim @total == total_rise(@searched)
-  claim @below == rise_below(@searched, @usual.low)
-  claim @above == rise_above(@searched, @usual.high)
 
-spec fn are_beyond_doubt(pixels: [Pixel], usual: Window, full_scale: u16) -> Bool {
-  every pixel in pixels {
-    pixel.is_dead(usual.low, full_scale) == pixel.is_dead(usual.high, full_scale)
+spec fn Sums.are_of(self, rises: [Int], usual: Window) -> Bool {
+  @total == rises.sum()
+    and @below == rise_below(rises, usual.low)
+    and @above == rise_above(rises, usual.high)
+    and (@has_doubts or every risen in rises { 4 * risen <= usual.low or 4 * risen > usual.high })
+}
+
+fn Sums.plus(self, other: Sums) -> Sums {
+  Sums {
+    total: @total + other.total,
+    below: @below + other.below,
+    above: @above + other.above,
+    has_doubts: @has_doubts or other.has_doubts,
   }
 }
 
-pub fn Search.new(usual: Window, full_scale: u16) -> Search { Search { usual, full_scale } }
+// Returns whether the usual rise is in the window, and it doesn't matter where. If no pixel rises
+// at all, they're all dead anyway.
+fn Sums.are_certain(self) -> Bool {
+  @total == 0 or (2 * @below < @total and 2 * @above <= @total and not @has_doubts)
+}
+
+// `levels`, `usual` and `sums` have an item for each capture.
+pub type Search {
+  pub readonly levels: List<Level>,
+  pub readonly usual: List<Window>,
+  pub readonly clip: u16,
+  pub readonly searched: ProofOnly<List<Pixel>> = proof_only([]),
+  pub readonly places: List<u32> = [],
+  sums: List<Sums>,
+} where levels.size >= 2 and usual.size == levels.size and sums.size == levels.size
+  claim @places.map(place => Int(place)) == dead_places(@searched, at_most(@levels, @usual, @clip))
+  claim are_in_order(@places)
+  claim every capture, sums in @sums {
+    not judges(@levels, capture) or sums.are_of(rises_to(@searched, capture), @usual[capture])
+  }
+
+// The rule if each usual rise is at the top of its window.
+spec fn at_most(levels: [Level], usual: [Window], clip: u16) -> Rule {
+  Rule { levels, usual: usual.map(window => window.high), clip }
+}
+
+pub fn Search.new(levels: [Level], usual: [Window], clip: u16) -> Search {
+  Search { levels, usual, clip, sums: List.filled(levels.size, Sums {}) }
+}
 
 fn Search.ends_before(self, place: Int) -> Bool {
   @places.is_empty() or @places[@places.size - 1] < place
 }
 
-// The rows are as a `Band` has them, and `first` is the place of their first pixel.
-pub fn Search.add_row(edit self, darkest: [u8], brightest: [u8], first: Size) {
-  require darkest.size == brightest.size, @ends_before(first)
+pub fn Search.add_row(edit self, band: Band, row: Size) {
+  require band.captures == @levels.size, @ends_before((band.top + row) * band.width)
 
-  claim @searched == old @searched + pixels_of(darkest, brightest, first)
-  claim @usual == old @usual and @full_scale == old @full_scale
+  claim @searched == old @searched + pixels_in(band, row)
+  claim @levels == old @levels and @usual == old @usual and @clip == old @clip
 
-  spec row = pixels_of(darkest, brightest, first)
-  seen = summarize(darkest, brightest, @usual)
-  proof sums_of_row(darkest, brightest, first, @usual)
-  @total += seen.total
-  @below += seen.below
-  @above += seen.above
-  @searched = proof_only(@searched + row)
-  if seen.least_rise > @usual.high / 4 and seen.brightest < @full_scale {
-    prove every pixel in row { not pixel.is_dead(@usual.high, @full_scale) }
-    prove dead_places(row, @usual.high, @full_scale) == []
-    return
+  spec (pixels, rule) = (pixels_in(band, row), at_most(@levels, @usual, @clip))
+  var may_have_dead = false
+  for capture, usual in @usual {
+    if not is_judged(@levels, capture) { continue }
+    seen = summarize(band.row(0, row), band.row(capture, row), usual)
+    @sums[capture] = @sums[capture].plus(seen.sums)
+    if seen.least_rise <= usual.high / 4 or seen.brightest >= @clip { may_have_dead = true }
   }
 
-  for x in 0..brightest.size / 2 {
-    invariant @places.map(place => Int(place))
-      == (old @places).map(place => Int(place)) + dead_places(row[..x], @usual.high, @full_scale)
-    invariant are_in_order(@places) and every place in @places { place < first + x }
-    invariant @has_doubts
-      or (not old @has_doubts and are_beyond_doubt(row[..x], @usual, @full_scale))
+  @searched = proof_only(@searched + pixels)
+  if not may_have_dead { return }
 
-    (from, to) = (darkest.load_be16(2 * x), brightest.load_be16(2 * x))
-    prove row[..x + 1] == row[..x] + [Pixel { place: first + x, darkest: from, brightest: to }]
-    if is_dead(from, to, @usual.high, @full_scale) {
-      @places.push(u32(first + x))
-      if not is_dead(from, to, @usual.low, @full_scale) { @has_doubts = true }
-    }
+  first = (band.top + row) * band.width
+  for x, is_dead in dead_in_row(band, row, @levels, @usual, @clip) {
+    if is_dead { @places.push(u32(first + x)) }
   }
 }
 
 // A row is short enough that its sums fit.
-data Summary { total: u32, below: u32, above: u32, least_rise: u32, brightest: u32 }
+data Summary { sums: Sums, least_rise: u32, brightest: u32 }
 
-simd fn summarize(darkest: [u8], brightest: [u8], usual: Window) -> Summary {
-  require darkest.size == brightest.size, brightest.size <= 2 * 65_535
-
-  claim every x in 0..brightest.size / 2 {
-    reading = brightest.load_be16(2 * x)
-    result.least_rise <= rise(darkest.load_be16(2 * x), reading) and reading <= result.brightest
-  }
-
-  spec row = pixels_of(darkest, brightest, 0)
-  claim result.total == total_rise(row)
-  claim result.below == rise_below(row, usual.low) and result.above == rise_above(row, usual.high)
+// The rows are as a `Band` has them.
+simd fn summarize(darkest: [u8], brighter: [u8], usual: Window) -> Summary {
+  require darkest.size == brighter.size, brighter.size <= 2 * 65_535
 
   simd512.enable()
-  var total = u32(0), below = u32(0), above = u32(0), least_rise = u32(65_535), most = u32(0)
+  var total = u32(0), below = u32(0), above = u32(0), doubtful = u32(0)
+  var least_rise = u32(65_535), most = u32(0)
   (low, high) = (u32(usual.low), u32(usual.high))
-  for x in 0..brightest.size / 2 {
-    invariant total == total_rise(row[..x])
-    invariant below == rise_below(row[..x], usual.low) and above == rise_above(row[..x], usual.high)
-
-    reading = u32(brightest.load_be16(2 * x))
+  for x in 0..brighter.size / 2 {
+    reading = u32(brighter.load_be16(2 * x))
     risen = reading - min(reading, u32(darkest.load_be16(2 * x)))
     total += risen
     below += if risen < low { risen } else { 0 }
     above += if risen > high { risen } else { 0 }
+    doubtful += if (risen > low / 4) & (risen <= high / 4) { 1 } else { 0 }
     least_rise = min(least_rise, risen)
     most = max(most, reading)
   }
 
-  Summary { total, below, above, least_rise, brightest: most }
+  Summary {
+    sums: Sums { total, below, above, has_doubts: doubtful > 0 },
+    least_rise,
+    brightest: most,
+  }
+}
+
+// Returns whether each pixel is dead, if each usual rise is at the top of its window.
+simd fn dead_in_row(
+  band: Band,
+  row: Size,
+  levels: [Level],
+  usual: [Window],
+  clip: u16,
+) -> List<Bool> {
+  require levels.size == band.captures, usual.size == levels.size
+
+  simd512.enable()
+  (darkest, brightest) = (band.row(0, row), band.row(band.captures - 1, row))
+  var are_dead = List.filled(band.width, false)
+  for x in 0..band.width { are_dead[x] = brightest.load_be16(2 * x) >= clip }
+  for capture, window in usual {
+    if not is_judged(levels, capture) { continue }
+    brighter = band.row(capture, row)
+    for x in 0..band.width {
+      are_dead[x] =
+        are_dead[x] | is_dark(darkest.load_be16(2 * x), brighter.load_be16(2 * x), window.high)
+    }
+  }
+
+  are_dead
 }
 
 // Adds the search of the next rows down.
 pub fn Search.append(edit self, next: Search) {
-  require next.usual == @usual, next.full_scale == @full_scale
+  require next.levels == @levels, next.usual == @usual, next.clip == @clip
   require next.places.is_empty() or @ends_before(next.places[0])
 
   claim @searched == old @searched + next.searched
-  claim @usual == old @usual and @full_scale == old @full_scale
+  claim @levels == old @levels and @usual == old @usual and @clip == old @clip
 
   @searched = proof_only(@searched + next.searched)
   @places.extend(next.places)
-  @has_doubts = @has_doubts or next.has_doubts
-  @total += next.total
-  @below += next.below
-  @above += next.above
+  for capture, edit sums in @sums { sums = sums.plus(next.sums[capture]) }
 }
 
-// Returns whether the usual rise is in the window, and it doesn't matter where. If no pixel rises
-// at all, they're all dead anyway.
-pub fn Search.is_certain(self) -> Bool {
-  @total == 0 or (2 * @below < @total and 2 * @above <= @total and not @has_doubts)
-}
+// A capture that isn't judged has no sums, and so no doubts.
+pub fn Search.is_certain_of(self, capture: Size) -> Bool { @sums[capture].are_certain() }
+
+pub fn Search.is_certain(self) -> Bool { @sums.all(sums => sums.are_certain()) }
 
 spec fn is_whole_panel(pixels: [Pixel]) -> Bool {
   every place, pixel in pixels { pixel.place == place }
@@ -239,16 +294,17 @@ spec fn is_whole_panel(pixels: [Pixel]) -> Bool {
 pub fn Search.found(take self) -> DeadPixels {
   require @is_certain()
 
-  claim if is_whole_panel(@searched) { result.are_those_among(@searched, @full_scale) }
+  claim if is_whole_panel(@searched) { result.are_those_among(@searched, @levels, @clip) }
 
   spec places = @places.map(place => Int(place))
-  prove every usual: u16 {
-    if is_whole_panel(@searched) and is_usual_rise(@searched, usual) {
-      every place, pixel in @searched { places.has(place) == pixel.is_dead(usual, @full_scale) }
+  prove every usual: List<u16> {
+    rule = Rule { levels: @levels, usual, clip: @clip }
+    if is_whole_panel(@searched) and rule.has_usual_rises_of(@searched) {
+      every place, pixel in @searched { places.has(place) == rule.is_dead(pixel) }
     }
   } by {
-    window_decides(self, usual)
-    each_is_listed_once(@searched, usual, @full_scale)
+    windows_decide(self, Rule { levels: @levels, usual, clip: @clip })
+    each_is_listed_once(@searched, Rule { levels: @levels, usual, clip: @clip })
   }
 
   DeadPixels { places: take @places }

@@ -218,7 +218,8 @@ test "a few lone pixels don't get a good panel rejected" (shares: [[Percent; 4];
 }
 
 test "a pixel that's given up on isn't made worse" {
-  expect with_lone_pixels([[0, 0, 4, 145], [0; 4], [0; 4]], 4).grade == :b
+  // It's dead with 4% at level 96, and only just works with 26%.
+  expect with_lone_pixels([[0, 0, each(4, 26), 145], [0; 4], [0; 4]], 4).grade == :b
 }
 
 test "a small strong blotch is still corrected, though its cells are odd" {

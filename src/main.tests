@@ -4,6 +4,7 @@ import server/scenarios {
   CommandResult, check_all_or_nothing, check_concurrent, read_file_bytes, run_command, write_file,
 }
 import ./panels { images_of, square_law }
+import ./pgm { Image }
 import ./plain { Scene }
 
 // Runs a scene with a 16 by 8 panel's captures in the files 20, 60 and 180.
@@ -239,5 +240,74 @@ test "pixels that are black in every capture but the brightest reject the panel"
     result = run_command("correct {captures} -b 4M -o out")
     expect result.stdout.lines()[1].starts_with("dead        11 at ")
     expect result.exit_code == 1 and result.stdout.ends_with("grade       reject\n")
+  })
+}
+
+// Runs `correct` with these options on a scene's captures, where there's an earlier file at --out.
+// Returns what it did, and whether that file was kept.
+fn correct_scene(scene: Scene, options: Str) -> (CommandResult, Bool) {
+  Scene { width, height, full_scale, levels, readings } = scene
+  for k, level in levels {
+    write_file("{level}", pgm.encode(Image { width, height, full_scale, readings: readings[k] }))
+  }
+
+  write_file("out", "an earlier correction")
+  captures = levels.map(level => "-l {level} {level}").join(" ")
+  result = run_command("correct {captures} {options} -o out")
+  (result, read_file_bytes("out") == "an earlier correction".bytes)
+}
+
+// Each capture has a level, and what every pixel reads in it. The most that one can read is 127.
+fn even_scene(width: Int, captures: [(u8, u16)]) -> Scene {
+  Scene {
+    width,
+    height: 4,
+    full_scale: 127,
+    levels: captures.map(capture => capture.0),
+    readings: captures.map(capture => List.filled(4 * width, capture.1)),
+  }
+}
+
+test "a pixel that's dark in several captures counts once" with scenarios {
+  var scene = even_scene(4, [(16, 8), (32, 16), (64, 32), (128, 64), (192, 96)])
+  for capture in 0..4 { scene.readings[capture][5] = 0 }
+  scene.readings[3][14] = 0
+  scenarios.run(main, autostart: false, () => {
+    expect correct_scene(scene, "-b 100").0 == CommandResult {
+      stdout: """
+        panel       4 x 4
+        dead        2 at (1, 1) (2, 3)
+        correction  1 x 1 cells, 8-bit gains and offsets
+        memory      50 of 100 bytes
+
+        level  typical   blotch before -> after    grain before -> after
+           16        8          0.00% ->  0.00%          0.00% ->  0.00%
+           32       16          0.00% ->  0.00%          0.00% ->  0.00%
+           64       32          0.00% ->  0.00%          0.00% ->  0.00%
+          128       64          0.00% ->  0.00%          0.00% ->  0.00%
+          192       96          0.00% ->  0.00%          0.00% ->  0.00%
+
+        grade       B
+
+        """,
+    }
+  })
+}
+
+test "darkness isn't counted below level 64, or below twice the darkest" with scenarios {
+  var from_16 = even_scene(4, [(16, 8), (63, 28), (64, 32), (192, 96)])
+  from_16.readings[1][3] = 0
+  from_16.readings[2][1] = 14
+  from_16.readings[2][2] = 15
+
+  var from_40 = even_scene(4, [(40, 20), (79, 39), (80, 40), (192, 96)])
+  from_40.readings[1][4] = 0
+  from_40.readings[2][9] = 0
+
+  (scene, place) = each((from_16, "(1, 0)"), (from_40, "(1, 2)"))
+  scenarios.run(main, autostart: false, () => {
+    (result, _) = correct_scene(scene, "-b 1")
+    expect result.stdout == "panel       4 x 4\ndead        1 at {place}\n"
+    expect result.exit_code == 2 and result.stderr.contains("budget")
   })
 }

@@ -2,9 +2,10 @@
 
 import ./band { Band, band_rows, lanes }
 import ./captures { Capture, Captures, Level, Strip }
-import ./census { Compared }
+import ./census
 import ./dead { DeadPixels }
 import ./layout { Extent }
+import ./pixel { pixels_of }
 
 pub type Panel {
   pub readonly width: Extent,
@@ -18,9 +19,10 @@ pub type Panel {
   claim @width == @captures.width and @height == @captures.height
 
 pub fn Panel.of(take all: List<Capture>) -> Panel {
-  claim every compared: Compared {
-    if succeeds and compared.is_from(result.captures) {
-      result.dead.are_those_among(compared.pixels(), result.captures.full_scale)
+  claim every images: List<List<u8>> {
+    if succeeds and result.captures.hold(images) {
+      pixels = pixels_of(result.captures, images)
+      result.dead.are_those_among(pixels, result.levels(), result.captures.full_scale)
     }
   }
 

@@ -3,39 +3,56 @@
 part of census
 
 // The pixels from row `top` down to `bottom`, as far as there are any.
-spec fn Compared.rows(self, width: Int, top: Int, bottom: Int) -> [Pixel] {
-  all = @pixels()
-  end = (bottom * width).clamp(0, all.size)
-  all[(top * width).clamp(0, end)..end]
+spec fn rows_of(captures: Captures, images: [List<u8>], top: Int, bottom: Int) -> [Pixel] {
+  all = pixels_of(captures, images)
+  end = (bottom * captures.width).clamp(0, all.size)
+  all[(top * captures.width).clamp(0, end)..end]
 }
 
-spec fn Compared.is_in(self, band: Band) -> Bool {
-  band.has_rows_of(0, @darkest) and band.has_rows_of(band.captures - 1, @brightest)
+// The pixels of a band's first rows.
+spec fn rows_in(band: Band, rows: Int) -> [Pixel] {
+  if rows <= 0 { [] } else { rows_in(band, rows - 1) + pixels_in(band, rows - 1) }
 }
 
-proof fn rows_join(compared: Compared, width: Int, top: Int, middle: Int, bottom: Int) {
-  require width > 0, 0 <= top <= middle <= bottom
+proof fn rows_join(captures: Captures, images: [List<u8>], top: Int, middle: Int, bottom: Int) {
+  require 0 <= top <= middle <= bottom
 
-  claim compared.rows(width, top, middle) + compared.rows(width, middle, bottom)
-    == compared.rows(width, top, bottom)
+  claim rows_of(captures, images, top, middle) + rows_of(captures, images, middle, bottom)
+    == rows_of(captures, images, top, bottom)
 }
 
-proof fn row_is_in_place(compared: Compared, width: Int, y: Int, darkest: [u8], brightest: [u8]) {
-  spec (from, to) = (y * 2 * width, (y + 1) * 2 * width)
-
-  require width > 0, y >= 0, to <= compared.darkest.size, to <= compared.brightest.size
-  require darkest == compared.darkest[from..to], brightest == compared.brightest[from..to]
-
-  claim pixels_of(darkest, brightest, y * width) == compared.rows(width, y, y + 1)
+spec fn is_loaded(captures: Captures, images: [List<u8>], band: Band) -> Bool {
+  band.width == captures.width
+    and band.top + band.rows <= captures.height
+    and band.captures == images.size
+    and every capture, image in images { band.has_rows_of(capture, image) }
 }
 
-proof fn strips_join(compared: Compared, width: Int, strips: [Strip], end: Int) {
-  require width > 0, reach(strips, end)
+proof fn row_is_in_place(captures: Captures, images: [List<u8>], band: Band, row: Int) {
+  require is_loaded(captures, images, band), 0 <= row < band.rows
 
-  claim strips.flat_map(strip => compared.rows(width, strip.top, strip.bottom))
-    == compared.rows(width, 0, end)
+  claim pixels_in(band, row) == rows_of(captures, images, band.top + row, band.top + row + 1)
+}
+
+proof fn band_is_in_place(captures: Captures, images: [List<u8>], band: Band, rows: Int) {
+  require is_loaded(captures, images, band), 0 <= rows <= band.rows
+
+  claim rows_in(band, rows) == rows_of(captures, images, band.top, band.top + rows)
+
+  if rows > 0 {
+    band_is_in_place(captures, images, band, rows - 1)
+    row_is_in_place(captures, images, band, rows - 1)
+    rows_join(captures, images, band.top, band.top + rows - 1, band.top + rows)
+  }
+}
+
+proof fn strips_join(captures: Captures, images: [List<u8>], strips: [Strip], end: Int) {
+  require reach(strips, end)
+
+  claim strips.flat_map(strip => rows_of(captures, images, strip.top, strip.bottom))
+    == rows_of(captures, images, 0, end)
 
   if strips.last() is some(last) {
-    strips_join(compared, width, strips[..strips.size - 1], last.top)
+    strips_join(captures, images, strips[..strips.size - 1], last.top)
   }
 }

@@ -1,70 +1,87 @@
-// Why a search that's certain has found the same pixels as the usual rise would.
+// Why a search that's certain has found the same pixels as the usual rises would.
 
 part of dead
 
-proof fn sums_of_row(darkest: [u8], brightest: [u8], first: Int, usual: Window) {
-  spec (here, anywhere) = (pixels_of(darkest, brightest, first), pixels_of(darkest, brightest, 0))
-  claim total_rise(here) == total_rise(anywhere)
-  claim rise_below(here, usual.low) == rise_below(anywhere, usual.low)
-  claim rise_above(here, usual.high) == rise_above(anywhere, usual.high)
+proof fn windows_decide(search: Search, rule: Rule) {
+  require search.is_certain(), rule.has_usual_rises_of(search.searched)
+  require rule.levels == search.levels, rule.clip == search.clip
+
+  spec guessed = at_most(search.levels, search.usual, search.clip)
+  claim dead_places(search.searched, rule) == dead_places(search.searched, guessed)
+
+  prove every capture in 0..search.levels.size {
+    if judges(search.levels, capture) {
+      every risen in rises_to(search.searched, capture) {
+        (4 * risen <= rule.usual[capture]) == (4 * risen <= search.usual[capture].high)
+      }
+    }
+  } by {
+    window_decides(
+      search.sums[capture],
+      rises_to(search.searched, capture),
+      search.usual[capture],
+      rule.usual[capture],
+    )
+  }
+
+  prove every pixel in search.searched { rule.is_dead(pixel) == guessed.is_dead(pixel) }
 }
 
-proof fn window_decides(search: Search, usual: u16) {
-  require search.is_certain(), is_usual_rise(search.searched, usual)
+proof fn window_decides(sums: Sums, rises: [Int], window: Window, usual: u16) {
+  require sums.are_of(rises, window), sums.are_certain(), is_usual_rise(rises, usual)
+  require every risen in rises { risen >= 0 }
 
-  claim dead_places(search.searched, usual, search.full_scale)
-    == dead_places(search.searched, search.usual.high, search.full_scale)
+  claim every risen in rises { (4 * risen <= usual) == (4 * risen <= window.high) }
 
-  if search.total == 0 {
-    nothing_rises(search.searched)
+  if sums.total == 0 {
+    nothing_rises(rises)
   } else {
-    if usual < search.usual.low { sides_cover_all(search.searched, usual, search.usual.low) }
-    if usual > search.usual.high { sides_cover_all(search.searched, search.usual.high, usual) }
-    prove search.usual.low <= usual <= search.usual.high
-  }
-
-  prove every pixel in search.searched {
-    pixel.is_dead(usual, search.full_scale) == pixel.is_dead(search.usual.high, search.full_scale)
+    if usual < window.low { sides_cover_all(rises, usual, window.low) }
+    if usual > window.high { sides_cover_all(rises, window.high, usual) }
+    prove window.low <= usual <= window.high
   }
 }
 
-proof fn nothing_rises(pixels: [Pixel]) {
-  claim total_rise(pixels) >= 0
-  claim if total_rise(pixels) == 0 {
-    every pixel in pixels { pixel.rise() == 0 }
+proof fn nothing_rises(rises: [Int]) {
+  require every risen in rises { risen >= 0 }
+
+  claim rises.sum() >= 0
+  claim if rises.sum() == 0 {
+    every risen in rises { risen == 0 }
   }
 }
 
-proof fn sides_cover_all(pixels: [Pixel], low: u16, high: u16) {
-  require low < high
+proof fn sides_cover_all(rises: [Int], low: u16, high: u16) {
+  require low < high, every risen in rises { risen >= 0 }
 
-  claim rise_above(pixels, low) + rise_below(pixels, high) >= total_rise(pixels)
+  claim rise_above(rises, low) + rise_below(rises, high) >= rises.sum()
 }
 
-proof fn each_is_listed_once(pixels: [Pixel], usual: u16, full_scale: u16) {
+proof fn each_is_listed_once(pixels: [Pixel], rule: Rule) {
   require is_whole_panel(pixels)
 
-  spec places = dead_places(pixels, usual, full_scale)
+  spec places = dead_places(pixels, rule)
   claim every place in places { 0 <= place < pixels.size }
-  claim every place, pixel in pixels { places.has(place) == pixel.is_dead(usual, full_scale) }
+  claim every place, pixel in pixels { places.has(place) == rule.is_dead(pixel) }
 
   if pixels.last() is some(last) {
     above = pixels[..pixels.size - 1]
-    each_is_listed_once(above, usual, full_scale)
+    each_is_listed_once(above, rule)
   }
 }
 
-proof fn usual_is_at_most(pixels: [Pixel], limit: u16) {
-  require 2 * rise_above(pixels, limit) <= total_rise(pixels)
+proof fn usual_is_at_most(rises: [Int], limit: u16) {
+  require every risen in rises { risen >= 0 }
+  require 2 * rise_above(rises, limit) <= rises.sum()
   decreases limit
 
-  claim any usual: u16 { is_usual_rise(pixels, usual) }
+  claim any usual: u16 { is_usual_rise(rises, usual) }
 
-  if limit > 0 and 2 * rise_above(pixels, u16(limit - 1)) <= total_rise(pixels) {
-    usual_is_at_most(pixels, u16(limit - 1))
+  if limit > 0 and 2 * rise_above(rises, u16(limit - 1)) <= rises.sum() {
+    usual_is_at_most(rises, u16(limit - 1))
   } else {
     prove if limit > 0 {
-      rise_below(pixels, limit) + rise_above(pixels, u16(limit - 1)) == total_rise(pixels)
+      rise_below(rises, limit) + rise_above(rises, u16(limit - 1)) == rises.sum()
     }
   }
 }
