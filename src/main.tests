@@ -311,3 +311,39 @@ test "darkness isn't counted below level 64, or below twice the darkest" with sc
     expect result.exit_code == 2 and result.stderr.contains("budget")
   })
 }
+
+// A small sample panel, with what the camera makes of each of its readings.
+fn sample_scene(camera: fn(F64) -> F64) -> Scene {
+  readings = sample.levels.map(level => {
+    sample.capture(60, 40, level).readings
+      .map(reading => u16(camera(F64(reading)).round().to_int_clamped(0, 65_535)))
+  })
+
+  Scene {
+    width: 60,
+    height: 40,
+    full_scale: 65_535,
+    levels: sample.levels.map(level => u8(level)),
+    readings,
+  }
+}
+
+test "a mistake with the camera asks for new captures, and doesn't reject the panel"
+    with scenarios {
+  good = sample_scene(reading => reading)
+  var swapped = copy good, repeated = copy good
+  swapped.readings.swap(0, 4)
+  repeated.readings[0] = good.readings[4]
+  (scene, message) = each(
+    (sample_scene(reading => 1.3 * reading), "overexposed"),
+    (swapped, "no brighter at level 32 than at 16"),
+    (repeated, "no brighter at level 32 than at 16"),
+  )
+
+  scenarios.run(main, autostart: false, () => {
+    expect correct_scene(good, "-b 4M").0.stdout.ends_with("grade       B\n")
+    (result, is_kept) = correct_scene(scene, "-b 4M")
+    expect result.exit_code == 2 and result.stderr.contains(message) and is_kept
+    expect result.stdout.lines().map(line => line.words().first()) == ["panel", "dead"]
+  })
+}
