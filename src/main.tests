@@ -1,5 +1,6 @@
 // These tests run the real main on a simulated machine.
 
+import random
 import server/scenarios {
   CommandResult, check_all_or_nothing, check_concurrent, read_file_bytes, run_command, write_file,
 }
@@ -345,5 +346,44 @@ test "a mistake with the camera asks for new captures, and doesn't reject the pa
     (result, is_kept) = correct_scene(scene, "-b 4M")
     expect result.exit_code == 2 and result.stderr.contains(message) and is_kept
     expect result.stdout.lines().map(line => line.words().first()) == ["panel", "dead"]
+  })
+}
+
+// Makes up captures that are often near a limit. A capture may be as bright as the one before, to
+// within one reading, and about 10 pixels may be clipped, with or without being stuck on.
+fn doubtful_scene(seed: u64) -> Scene {
+  var rng = random.new(seed), reading = 30
+  levels: List<u8> = [16, 32, 64, 128, 192]
+  var scene = even_scene(8, levels[rng.below(3)..].map(level => {
+    reading += [-5, 0, 0, 20, 20, 20, 20, 20][rng.below(8)]
+    (level, u16(min(reading, 120)))
+  }))
+
+  (stuck, clipped) = ([0, 0, 1, 12][rng.below(4)], [0, 0, 10, 11][rng.below(4)])
+  for edit readings in scene.readings {
+    readings[..stuck].fill(127)
+    readings[31] += u16(rng.below(2))
+  }
+
+  scene.readings[scene.levels.size - 1][stuck..stuck + clipped].fill(127)
+  scene
+}
+
+test "captures are refused if and only if the rules say so, whatever the budget" (seed: u64)
+    with scenarios {
+  scenarios.run(main, autostart: false, () => {
+    for k, budget in ["1", "19", "1K", "1K"] {
+      scene = doubtful_scene(seed +% u64(1000 * k))
+      (result, is_kept) = correct_scene(scene, "-b {budget}")
+      dead = plain.dead_pixels(scene).count(is_dead => is_dead)
+      lines = result.stdout.lines()
+      expect lines[0] == "panel       8 x 4" and lines[1].words().get(1) == "{dead}"
+      if plain.refusal(scene) is some(words) {
+        expect result.exit_code == 2 and result.stderr.contains(words)
+        expect lines.size == 2 and is_kept
+      } else {
+        expect not result.stderr.contains("new captures")
+      }
+    }
   })
 }

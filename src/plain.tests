@@ -40,6 +40,24 @@ fn usual_rise(rises: [Int]) -> Int {
   usual
 }
 
+// If the captures have to be taken again, this returns words that the message has to have.
+pub fn refusal(scene: Scene) -> Text? {
+  (darkest, brightest) = (scene.readings[0], scene.readings[scene.levels.size - 1])
+  overexposed = List
+    .filled_by(darkest.size, i => i)
+    .count(i => brightest[i] >= scene.full_scale and darkest[i] < scene.full_scale)
+  if overexposed > 10 { return "overexposed: {overexposed} pixels" }
+
+  sums = scene.readings.map(all => all.sum(reading => Int(reading)))
+  for k in 1..sums.size {
+    if sums[k] <= sums[k - 1] {
+      return "the panel is no brighter at level {scene.levels[k]} than at {scene.levels[k - 1]},"
+    }
+  }
+
+  none
+}
+
 // This is empty if no pixel works.
 pub fn medians(scene: Scene, is_dead: [Bool]) -> List<u16> {
   working = List.filled_by(is_dead.size, i => i).filter(i => not is_dead[i])
