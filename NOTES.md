@@ -6,17 +6,15 @@ SPEC.md is a short brief, so these were decided here, and the owner may want the
 - **How is clipping recognized?** Only by a reading at the image's maximum value. It's missed if the
   camera stops lower, as 12 bits in a 16-bit file do, or once its black is subtracted. The grade
   then trusts those readings. An option could give the camera's limit.
-- **Should a mistake in the captures reject the panel?** Overexposing the brightest, swapping it
-  with the darkest or giving one file for both makes pixels look dead, so the command exits with 1
-  and not 2.
 
 ## Rules that must always hold
 1. The correction file never takes more bytes than the panel's memory has, header included.
-2. I get the finest correction that fits, and I'm refused only if none does.
+2. I get the finest correction that fits, and my budget is refused only if none does.
 3. A higher input level never drives a pixel lower.
 4. Black stays exactly zero.
 5. The grade describes the file that was written, with its rounding, and not an ideal correction.
 6. Every dead pixel is counted once, and no other is. No correction can hide one from the grade.
+7. Captures that are refused never get a grade, and never change the file at `--out`.
 
 ## Other rules
 - The *finest* correction has the smallest square cells that fit at 4 bits or more, and then the
@@ -27,6 +25,7 @@ SPEC.md is a short brief, so these were decided here, and the owner may want the
 - If the typical pixel reads 0 at a level, is no brighter than at the level below, or has an overall
   gamma under 0.5, no correction is made. The panel is rejected if its dead pixels alone would
   reject it, or no pixel works. Otherwise the captures are suspect, and the command exits with 2.
+  This only applies if README.md's two mistakes with the camera don't.
 - Whenever no correction is made, a file that's already at `--out` is left as it was.
 - The dead count is printed as soon as the captures are read, even if the command then fails. The
   first 10 are listed as (x, y), counted from 0 at the top left.

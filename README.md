@@ -50,6 +50,17 @@ during a run. One that comes through a pipe is held in memory.
 Each pixel is evened out to the *typical* one, which is the median of those that work. So the panel
 keeps its own gamma.
 
+Two mistakes with the camera call for new captures, whatever the budget or the dead count. The
+command prints the panel and dead lines, says what's wrong on standard error, and exits with 2. It
+gives no grade and saves nothing.
+- The brightest capture is **overexposed** if more than 10 pixels are clipped in it but not in the
+  darkest. Ten or fewer count as dead. So do any number that are clipped in both, since those are
+  stuck on.
+- Otherwise, a capture is **no brighter** if the sum of its readings is no more than that of the next
+  darker one, as when files are swapped or repeated. The lowest such pair of levels is named. A
+  panel that never lights can't be told from a capped lens, so it follows the same rule, and isn't
+  rejected.
+
 ## The grade
 | Grade | Blotch | Grain | Dead pixels |
 |-|-|-|-|

@@ -1,4 +1,5 @@
-// Finds a panel's dead pixels, and the median of the others in each capture.
+// Finds a panel's dead pixels, the median of the others in each capture, and any mistake with the
+// camera.
 //
 // A sample of the rows says about where the answers are, and then one pass finds them exactly. A
 // bad guess costs more passes, but never changes an answer.
@@ -10,6 +11,7 @@ import parallel
 import ./band { Band, band_rows }
 import ./captures { Captures, Strip, reach }
 import ./dead { DeadPixels, Search }
+import ./exposure { Exposure, Mistake, is_mistake_in }
 import ./histogram { Bin, Histogram, Window }
 import ./pixel { Pixel, pixels_in, pixels_of }
 import ./tally { Tally }
@@ -77,10 +79,14 @@ fn middle(counted: Histogram, weight: fn(Bin) -> Int) -> Window {
 fn rise_weight(bin: Bin) -> Int { bin.count * bin.value }
 
 // There are no medians if no pixel works.
-pub fn count(captures: Captures, take guessed: Guess) -> (DeadPixels, List<u16>) {
+pub data Census { dead: DeadPixels, medians: List<u16>, mistake: Mistake? }
+
+pub fn count(captures: Captures, take guessed: Guess) -> Census {
   claim every images: List<List<u8>> {
     if succeeds and captures.hold(images) {
-      result.0.are_those_among(pixels_of(captures, images), captures.levels(), captures.full_scale)
+      pixels = pixels_of(captures, images)
+      result.dead.are_those_among(pixels, captures.levels(), captures.full_scale)
+        and is_mistake_in(result.mistake, pixels, captures.levels(), captures.full_scale)
     }
   }
 
@@ -95,8 +101,11 @@ pub fn count(captures: Captures, take guessed: Guess) -> (DeadPixels, List<u16>)
     counted = count_panel(captures, guessed)
   }
 
+  mistake = counted.exposure.mistake()
   working = captures.width * captures.height - counted.search.places.size
-  if working == 0 { return (counted.search.found(), []) }
+  if working == 0 {
+    return Census { dead: counted.search.found(), medians: [], mistake }
+  }
 
   if counted.tallies.any(tally => tally.median(working) is none) {
     for k, tally in counted.tallies {
@@ -107,14 +116,17 @@ pub fn count(captures: Captures, take guessed: Guess) -> (DeadPixels, List<u16>)
   }
 
   medians = counted.tallies.map(tally => tally.median(working) else panic("it's in its window"))
-  (counted.search.found(), medians)
+  Census { dead: counted.search.found(), medians, mistake }
 }
 
-data Counts { search: Search, tallies: List<Tally> }
+type Counts { search: Search, exposure: Exposure, tallies: List<Tally> }
+  claim @exposure.seen == @search.searched
+  claim @exposure.levels == @search.levels and @exposure.clip == @search.clip
 
 fn Counts.new(captures: Captures, guessed: Guess) -> Counts {
   Counts {
     search: Search.new(captures.levels(), guessed.usual_rises, captures.full_scale),
+    exposure: Exposure.new(captures.levels(), captures.full_scale),
     tallies: guessed.medians.map(window => Tally.new(window)),
   }
 }
@@ -158,6 +170,7 @@ fn Counts.append(edit self, below: Counts) {
   claim @search.levels == old @search.levels and @search.clip == old @search.clip
 
   @search.append(below.search)
+  @exposure.append(below.exposure)
   for k, tally in below.tallies { @tallies[k].merge(tally) }
 }
 
@@ -207,6 +220,7 @@ fn Counts.add_band(edit self, band: Band, edit scratch: [u16]) {
     first = (band.top + row) * band.width
     known = @search.places.size
     @search.add_row(band, row)
+    @exposure.add_row(band, row)
     dead_here = @search.places[known..]
     if dead_here.size == band.width { continue }
 

@@ -96,7 +96,7 @@ test "no guess changes the answers" (
     Guess { ..good, usual_rises: bad.usual_rises },
     Guess { ..good, medians: bad.medians },
   ] {
-    (found, medians) = count(captures, guessed)
+    Census { dead: found, medians, .. } = count(captures, guessed)
     expect marks_of(found, width * height) == expected.is_dead and medians == expected.typical
   }
 }
@@ -123,7 +123,7 @@ test "a guess that's only just wrong is noticed, for gray or for the brightest" 
     for high in ends {
       var guessed = Guess { usual_rises: [window_of((1000, 1000)); 3], medians: [any_value; 3] }
       guessed.usual_rises[capture] = window_of((low, high))
-      expect count(captures, guessed).0.places == [4]
+      expect count(captures, guessed).dead.places == [4]
     }
   }
 }

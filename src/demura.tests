@@ -122,6 +122,7 @@ fn compare_with_plain(width: Extent, height: Extent, cell_shift: CellShift, bits
   expected = plain.measure(scene)
   panel = panel_in(scene)
   expect marks_of(panel.dead, width * height) == expected.is_dead
+  expect (panel.mistake is none) == (plain.refusal(scene) is none)
 
   response = Response.of(panel) catch _ { return }
   expect response.typical == expected.typical

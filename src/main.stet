@@ -8,6 +8,7 @@ import system
 import ./captures { Capture, Level, Mismatch }
 import ./correction { bytes_of }
 import ./demura { is_finest }
+import ./exposure { Mistake }
 import ./grade { Pass }
 import ./layout { Extent }
 import ./panel { Panel }
@@ -165,8 +166,13 @@ fn correct(panel: Panel, budget: Int, out: Path) -> u8 {
   // No correction can pass a panel that has more than 10 dead pixels.
   claim if succeeds and panel.dead.places.size > 10 { result == 1 }
 
+  // After a mistake with the camera, nothing is graded or saved, whatever the budget or dead count.
+  claim (fails Mistake) == (panel.mistake is not none)
+  claim if panel.mistake is not none { saving.save_during never called }
+
   // This comes first, so that dead pixels are counted even if nothing can be corrected.
   Console.print(report.of_panel(panel))
+  if panel.mistake is some(mistake) { fail mistake }
 
   response = Response.of(panel) catch reason {
     // With few dead pixels, the fault may well be in the captures, so the panel isn't blamed.
@@ -233,6 +239,7 @@ fn main() -> u8 {
       demura.NoRoom(room) =>
         "the budget is too small: the coarsest correction takes {room.needed} bytes"
       Mismatch(mismatch) => "{mismatch}"
+      Mistake(mistake) => "{mistake}"
       response.Unresponsive(reason) => "{reason}"
       io.Error(error) => "{error}"
     }

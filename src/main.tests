@@ -128,20 +128,18 @@ test "dead pixels are counted even if no correction fits" with scenarios {
   })
 }
 
-test "a panel that never lights is counted and rejected" with scenarios {
+test "a panel that never lights is counted, and refused as a capped lens would be" with scenarios {
   with_panel(
     (_, _, _) => 3.0,
     () => {
       expect run_command("{correct_all} -b 1K") == CommandResult {
-        exit_code: 1,
+        exit_code: 2,
         stdout: """
           panel       16 x 8
           dead        128 at (0, 0) (1, 0) (2, 0) (3, 0) (4, 0) (5, 0) (6, 0) (7, 0) (8, 0) (9, 0) and 118 more
-          correction  none, as no pixel works
-
-          grade       reject
 
           """,
+        stderr: "demura: the panel is no brighter at level 60 than at 20, so take new captures\n",
       }
 
       expect read_file_bytes("out") is none
@@ -203,8 +201,24 @@ test "a budget is in bytes, K or M, and nothing else" {
 }
 
 test "a dead panel is rejected, even if it has fewer pixels than a grade allows" with scenarios {
-  scenarios.run(main, autostart: false, files: [("off", "P5 1 1 255\n!")], () => {
-    expect run_command("correct -l 20 off -l 60 off -l 180 off -b 1K -o out").exit_code == 1
+  // Its one pixel is clipped in the brightest capture.
+  scenarios.run(main, autostart: false, () => {
+    write_file("20", "P5 1 1 96\n!")
+    write_file("60", "P5 1 1 96\nA")
+    write_file("180", "P5 1 1 96\n`")
+    expect run_command("{correct_all} -b 1K") == CommandResult {
+      exit_code: 1,
+      stdout: """
+        panel       1 x 1
+        dead        1 at (0, 0)
+        correction  none, as no pixel works
+
+        grade       reject
+
+        """,
+    }
+
+    expect read_file_bytes("out") is none
   })
 }
 
@@ -385,5 +399,35 @@ test "captures are refused if and only if the rules say so, whatever the budget"
         expect not result.stderr.contains("new captures")
       }
     }
+  })
+}
+
+test "swapped captures name the lowest pair of levels that's out of order" with scenarios {
+  scenarios.run(main, autostart: false, () => {
+    (result, is_kept) = correct_scene(even_scene(4, [(16, 96), (64, 32), (192, 8)]), "-b 100")
+    expect is_kept
+      and result == CommandResult {
+        exit_code: 2,
+        stdout: """
+          panel       4 x 4
+          dead        16 at (0, 0) (1, 0) (2, 0) (3, 0) (0, 1) (1, 1) (2, 1) (3, 1) (0, 2) (1, 2) and 6 more
+
+          """,
+        stderr: "demura: the panel is no brighter at level 64 than at 16, so take new captures\n",
+      }
+  })
+}
+
+test "a capture whose sum is brighter can still have a typical pixel that isn't" with scenarios {
+  var scene = even_scene(4, [(16, 8), (32, 8), (192, 96)])
+  scene.readings[1][0] = 9
+  scenarios.run(main, autostart: false, () => {
+    (result, is_kept) = correct_scene(scene, "-b 100")
+    expect is_kept
+      and result == CommandResult {
+        exit_code: 2,
+        stdout: "panel       4 x 4\ndead        0\n",
+        stderr: "demura: the typical pixel is no brighter at level 32 than at 16\n",
+      }
   })
 }

@@ -2,8 +2,9 @@
 
 import ./band { Band, band_rows, lanes }
 import ./captures { Capture, Captures, Level, Strip }
-import ./census
+import ./census { Census }
 import ./dead { DeadPixels }
+import ./exposure { Mistake, is_mistake_in }
 import ./layout { Extent }
 import ./pixel { pixels_of }
 
@@ -15,6 +16,9 @@ pub type Panel {
 
   // The median of the working pixels, for each capture. It's empty if no pixel works.
   pub readonly typical: List<u16>,
+
+  // If there's one, the captures can't be graded.
+  pub readonly mistake: Mistake?,
 }
   claim @width == @captures.width and @height == @captures.height
 
@@ -23,14 +27,22 @@ pub fn Panel.of(take all: List<Capture>) -> Panel {
     if succeeds and result.captures.hold(images) {
       pixels = pixels_of(result.captures, images)
       result.dead.are_those_among(pixels, result.levels(), result.captures.full_scale)
+        and is_mistake_in(result.mistake, pixels, result.levels(), result.captures.full_scale)
     }
   }
 
   claim never uses files except [files.read]
 
   captures = Captures.of(all)
-  (dead, typical) = census.count(captures, census.guess(captures))
-  Panel { width: captures.width, height: captures.height, captures, dead, typical }
+  Census { dead, medians, mistake } = census.count(captures, census.guess(captures))
+  Panel {
+    width: captures.width,
+    height: captures.height,
+    captures,
+    dead,
+    typical: medians,
+    mistake,
+  }
 }
 
 pub fn Panel.levels(self) -> List<Level> { @captures.levels() }

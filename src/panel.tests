@@ -1,4 +1,4 @@
-import ./panels { capture_of, reading_at }
+import ./panels { capture_of, panel_of, reading_at }
 import ./pgm { Image }
 
 fn image(readings: List<u16>) -> Image {
@@ -40,4 +40,36 @@ test "captures that don't belong together are refused" {
     capture_of(64, light),
     capture_of(128, odd),
   ]) fails :different_format(64, 128)
+}
+
+test "the widest rows are summed exactly, and every strip is" {
+  // The middle capture is brighter than the darkest by just its last reading, if at all.
+  (width, height) = each((65_535, 2), (3, 300))
+  extra = each(0.0, 1.0)
+  panel = panel_of(width, height, [16, 32, 192], (x, y, level) => {
+    is_last = (x, y) == (width - 1, height - 1)
+    if level == 192.0 {
+      65_534.0
+    } else if level == 32.0 and is_last {
+      60_000.0 + extra
+    } else {
+      60_000.0
+    }
+  })
+
+  expect panel.mistake == if extra == 0.0 { :no_brighter(16, 32) } else { none }
+}
+
+test "overexposed pixels are counted over the whole panel" {
+  rows = each(10, 11)
+  panel = panel_of(40, 330, [16, 32, 192], (x, y, level) => {
+    if level == 192.0 and y % 30 == 0 and x == y / 8 % 40 and y / 30 < rows {
+      65_535.0
+    } else {
+      level
+    }
+  })
+
+  expect panel.dead.count() == rows
+  expect panel.mistake == if rows == 11 { :overexposed(11) } else { none }
 }
