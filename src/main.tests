@@ -431,3 +431,12 @@ test "a capture whose sum is brighter can still have a typical pixel that isn't"
       }
   })
 }
+
+test "a 12-bit camera that clips in a 16-bit file doesn't get a grade" with scenarios {
+  scenarios.run(main, autostart: false, () => {
+    scene = sample_scene(reading => min(reading * 1.3 / 16.0, 4095.0))
+    (result, is_kept) = correct_scene(scene, "-b 4M --clip 4095")
+    expect result.exit_code == 2 and result.stderr.contains("overexposed") and is_kept
+    expect not result.stdout.contains("grade")
+  })
+}
