@@ -261,14 +261,15 @@ test "pixels that are black in every capture but the brightest reject the panel"
 // Runs `correct` with these options on a scene's captures, where there's an earlier file at --out.
 // Returns what it did, and whether that file was kept.
 fn correct_scene(scene: Scene, options: Str) -> (CommandResult, Bool) {
-  Scene { width, height, full_scale, levels, readings } = scene
+  Scene { width, height, full_scale, clip, levels, readings } = scene
   for k, level in levels {
     write_file("{level}", pgm.encode(Image { width, height, full_scale, readings: readings[k] }))
   }
 
   write_file("out", "an earlier correction")
   captures = levels.map(level => "-l {level} {level}").join(" ")
-  result = run_command("correct {captures} {options} -o out")
+  clip_option = if clip is some(reading) { " --clip {reading}" } else { "" }
+  result = run_command("correct {captures} {options}{clip_option} -o out")
   (result, read_file_bytes("out") == "an earlier correction".bytes)
 }
 
@@ -364,7 +365,8 @@ test "a mistake with the camera asks for new captures, and doesn't reject the pa
 }
 
 // Makes up captures that are often near a limit. A capture may be as bright as the one before, to
-// within one reading, and about 10 pixels may be clipped, with or without being stuck on.
+// within one reading, and about 10 pixels may be clipped, with or without being stuck on. The
+// camera may clip below the most that the images can hold.
 fn doubtful_scene(seed: u64) -> Scene {
   var rng = random.new(seed), reading = 30
   levels: List<u8> = [16, 32, 64, 128, 192]
@@ -374,12 +376,13 @@ fn doubtful_scene(seed: u64) -> Scene {
   }))
 
   (stuck, clipped) = ([0, 0, 1, 12][rng.below(4)], [0, 0, 10, 11][rng.below(4)])
+  if rng.chance(0.6) { scene.clip = [u16(1), 90, 123, 123, 124, 127][rng.below(6)] }
   for edit readings in scene.readings {
-    readings[..stuck].fill(127)
+    readings[..stuck].fill([u16(123), 127][rng.below(2)])
     readings[31] += u16(rng.below(2))
   }
 
-  scene.readings[scene.levels.size - 1][stuck..stuck + clipped].fill(127)
+  scene.readings[scene.levels.size - 1][stuck..stuck + clipped].fill([u16(123), 127][rng.below(2)])
   scene
 }
 

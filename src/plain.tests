@@ -9,13 +9,16 @@ pub data Scene {
   width: Int,
   height: Int,
   full_scale: u16,
+  clip: u16? = none,
   levels: List<u8>,
   readings: List<List<u16>>,
 }
 
+fn Scene.is_clipped(self, reading: u16) -> Bool { reading >= (@clip else @full_scale) }
+
 pub fn dead_pixels(scene: Scene) -> List<Bool> {
   last = scene.levels.size - 1
-  var is_dead = scene.readings[last].map(reading => reading >= scene.full_scale)
+  var is_dead = scene.readings[last].map(reading => scene.is_clipped(reading))
   for k, level in scene.levels {
     if k != last and (level < 64 or Int(level) < 2 * Int(scene.levels[0])) { continue }
     rises =
@@ -45,7 +48,7 @@ pub fn refusal(scene: Scene) -> Text? {
   (darkest, brightest) = (scene.readings[0], scene.readings[scene.levels.size - 1])
   overexposed = List
     .filled_by(darkest.size, i => i)
-    .count(i => brightest[i] >= scene.full_scale and darkest[i] < scene.full_scale)
+    .count(i => scene.is_clipped(brightest[i]) and not scene.is_clipped(darkest[i]))
   if overexposed > 10 { return "overexposed: {overexposed} pixels" }
 
   sums = scene.readings.map(all => all.sum(reading => Int(reading)))
