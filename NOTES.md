@@ -1,11 +1,7 @@
 # Notes
 
 ## Open questions about the spec
-SPEC.md is a short brief, so these were decided here, and the owner may want them otherwise.
-
-- **How is clipping recognized?** Only by a reading at the image's maximum value. It's missed if the
-  camera stops lower, as 12 bits in a 16-bit file do, or once its black is subtracted. The grade
-  then trusts those readings. An option could give the camera's limit.
+None.
 
 ## Rules that must always hold
 1. The correction file never takes more bytes than the panel's memory has, header included.

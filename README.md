@@ -44,6 +44,12 @@ offset can fit any two. A capture is a binary PGM image (P5, 8 or 16 bits) with 
 of the panel's pixels. Readings have to be proportional to brightness, with the camera's black
 subtracted, and on the same scale in every capture.
 
+A reading is *clipped* if it's the images' maximum value, or with `--clip N`, if it's N or more. N is
+a whole number from 1 to that value. **Give `--clip` whenever the camera stops below the images'
+maximum,** or clipping goes unseen and the grade trusts those readings. A 12-bit camera in a 16-bit
+file needs `--clip 4095`, and less once its black is subtracted: the lowest that a saturated pixel
+can then read.
+
 The captures are read three times or more, a few rows at a time, so they mustn't be written to
 during a run. One that comes through a pipe is held in memory.
 
@@ -72,8 +78,7 @@ A panel gets the best grade whose limits it meets at every captured level, or el
 - **Blotch** is how far the worst 8 x 8 patch is from the typical brightness, on average.
 - **Grain** is the root mean square of how far each pixel is from it.
 - A **dead** pixel gains at most a quarter of the usual brightness from the darkest capture to a
-  *judged* one, or is *clipped* in the brightest, which means that it reads the image's maximum
-  value. It's counted once, and left out of the other two.
+  *judged* one, or is clipped in the brightest. It's counted once, and left out of the other two.
 - The **judged** captures are the brightest, and every other whose level is both 64 or more and at
   least twice the darkest's. Darkness in the other captures isn't counted.
 

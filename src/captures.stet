@@ -11,7 +11,11 @@ pub type Level = u8 where it >= 1
 
 pub data Capture { level: Level, raster: Raster }
 
-pub type Mismatch = too_few | repeated(Level) | different_format(Level, Level)
+pub type Mismatch =
+  | too_few
+  | repeated(Level)
+  | different_format(Level, Level)
+  | bad_clip(full_scale: u16)
 
 pub Mismatch is Shown {
   fn text(self) -> Text {
@@ -19,6 +23,7 @@ pub Mismatch is Shown {
       :too_few => "a grade needs captures at three levels or more"
       :repeated(level) => "level {level} is given twice"
       :different_format(a, b) => "levels {a} and {b} differ in width, height or maximum value"
+      :bad_clip(full_scale) => "--clip must be from 1 to {full_scale}, the images' maximum value"
     }
   }
 }
@@ -27,13 +32,17 @@ pub Mismatch is Shown {
 pub type Captures {
   pub readonly width: Extent,
   pub readonly height: Extent,
-  pub readonly full_scale: u16,
+  pub readonly clip: u16,  // A reading of this or more is clipped.
   all: List<Capture>,
 } where all.size >= 3
   claim every k in 1..@all.size { @all[k - 1].level < @all[k].level }
 
-pub fn Captures.of(take all: List<Capture>) -> Captures {
+pub fn Captures.of(take all: List<Capture>, clip: Int? = none) -> Captures {
   claim if succeeds { is_permutation(result.all, all) }
+  claim if succeeds {
+    full_scale = result.all[0].raster.format.full_scale
+    result.clip == (clip else full_scale) and 1 <= result.clip <= full_scale
+  }
 
   if all.size < 3 { fail Mismatch.too_few }
   all.sort_by(capture => capture.level)
@@ -46,7 +55,9 @@ pub fn Captures.of(take all: List<Capture>) -> Captures {
   }
 
   Format { width, height, full_scale } = all[0].raster.format
-  Captures { width, height, full_scale, all }
+  least_clipped = clip else Int(full_scale)
+  if not 1 <= least_clipped <= full_scale { fail Mismatch.bad_clip(full_scale) }
+  Captures { width, height, clip: u16(least_clipped), all }
 }
 
 pub fn Captures.count(self) -> u8 { u8(@all.size) }

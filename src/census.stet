@@ -36,7 +36,7 @@ pub fn guess(captures: Captures) -> Guess {
   })
 
   levels = captures.levels()
-  var works = brightest.map(reading => reading < captures.full_scale)
+  var works = brightest.map(reading => reading < captures.clip)
   for capture, readings in samples {
     if not dead.is_judged(levels, capture) { continue }
     for i, reading in readings {
@@ -85,8 +85,8 @@ pub fn count(captures: Captures, take guessed: Guess) -> Census {
   claim every images: List<List<u8>> {
     if succeeds and captures.hold(images) {
       pixels = pixels_of(captures, images)
-      result.dead.are_those_among(pixels, captures.levels(), captures.full_scale)
-        and is_mistake_in(result.mistake, pixels, captures.levels(), captures.full_scale)
+      result.dead.are_those_among(pixels, captures.levels(), captures.clip)
+        and is_mistake_in(result.mistake, pixels, captures.levels(), captures.clip)
     }
   }
 
@@ -125,15 +125,15 @@ type Counts { search: Search, exposure: Exposure, tallies: List<Tally> }
 
 fn Counts.new(captures: Captures, guessed: Guess) -> Counts {
   Counts {
-    search: Search.new(captures.levels(), guessed.usual_rises, captures.full_scale),
-    exposure: Exposure.new(captures.levels(), captures.full_scale),
+    search: Search.new(captures.levels(), guessed.usual_rises, captures.clip),
+    exposure: Exposure.new(captures.levels(), captures.clip),
     tallies: guessed.medians.map(window => Tally.new(window)),
   }
 }
 
 fn count_panel(captures: Captures, guessed: Guess) -> Counts {
   claim if succeeds {
-    result.search.levels == captures.levels() and result.search.clip == captures.full_scale
+    result.search.levels == captures.levels() and result.search.clip == captures.clip
   }
 
   // Every pixel is searched, once and in order.

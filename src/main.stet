@@ -28,6 +28,7 @@ data Correct {
   captures: List<(Level, cli.File)>,  // a gray level from 1 to 255, and its PGM image
   budget: Budget,  // the panel's memory, as in 500000, 64K or 2M, where K is 1,024
   out: cli.File,  // where to save the correction
+  clip: Int?,  // the least reading that's clipped, if that's below the images' maximum value
 }
 
 data Sample {
@@ -40,7 +41,10 @@ Command is cli.Cli
 Sample is cli.Cli { out as "-o --out FOLDER" }
 
 Correct is cli.Cli {
-  captures as "-l --level LEVEL FILE", budget as "-b --budget BYTES", out as "-o --out FILE"
+  captures as "-l --level LEVEL FILE",
+  budget as "-b --budget BYTES",
+  out as "-o --out FILE",
+  clip as "--clip N"
 }
 
 type Budget { bytes: Size }
@@ -80,9 +84,9 @@ fn check_out_is_apart(files: [(Level, cli.File)], out: Path) {
   }
 }
 
-fn read_panel(files: [(Level, cli.File)], out: Path) -> Panel {
+fn read_panel(files: [(Level, cli.File)], clip: Int?, out: Path) -> Panel {
   check_out_is_apart(files, out)
-  open_panel(files) catch failure {
+  open_panel(files, clip) catch failure {
     // Readings are checked as they're used, but it's the first faulty file that should be named.
     for (_, file) in files {
       if not is_stream(file) { Raster.open("{file}", file.path()).check_readings() }
@@ -92,7 +96,7 @@ fn read_panel(files: [(Level, cli.File)], out: Path) -> Panel {
   }
 }
 
-fn open_panel(files: [(Level, cli.File)]) -> Panel {
+fn open_panel(files: [(Level, cli.File)], clip: Int?) -> Panel {
   // Pipes are read whole, and side by side.
   piped = cores.map(files, ((_, file)) => if is_stream(file) { io.read(file.path()) } else { none })
   var all = List<Capture>()
@@ -106,7 +110,7 @@ fn open_panel(files: [(Level, cli.File)]) -> Panel {
     all.push(Capture { level, raster })
   }
 
-  Panel.of(all)
+  Panel.of(all, clip)
 }
 
 fn is_stream(file: cli.File) -> Bool { io.stat(file.path()) is some(stat) and stat.kind != :file }
@@ -200,8 +204,8 @@ fn run(command: Command) -> u8 {
     command is :correct(options)
       and budget == options.budget.bytes
       and out == options.out.path()
-      and any read_panel(files, _) returned read {
-        files == options.captures and identical(read, panel)
+      and any read_panel(files, clip, _) returned read {
+        files == options.captures and clip == options.clip and identical(read, panel)
       }
   }
 
@@ -214,7 +218,7 @@ fn run(command: Command) -> u8 {
   match command {
     :correct(options) => {
       out = options.out.path()
-      correct(read_panel(options.captures, out), options.budget.bytes, out)
+      correct(read_panel(options.captures, options.clip, out), options.budget.bytes, out)
     }
     :sample(options) => {
       save_sample(options.width, options.height, options.out.path())

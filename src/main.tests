@@ -443,3 +443,49 @@ test "a 12-bit camera that clips in a 16-bit file doesn't get a grade" with scen
     expect not result.stdout.contains("grade")
   })
 }
+
+test "ten overexposed pixels and a stuck one are dead, and eleven are refused" with scenarios {
+  ten = "(0, 0) (1, 0) (2, 0) (3, 0) (4, 0) (5, 0) (6, 0) (7, 0) (0, 1) (1, 1)"
+  counted = "panel       8 x 4\ndead        11 at {ten} and 1 more\n"
+  even = Scene { ..even_scene(8, [(16, 8), (64, 32), (192, 96)]), clip: 100 }
+  var with_stuck = copy even, overexposed = copy even
+  for x in 0..10 { with_stuck.readings[2][x] = u16(100 + x % 2) }
+  for edit readings in with_stuck.readings { readings[31] = 100 }
+  overexposed.readings[2][..11].fill(100)
+
+  scenarios.run(main, autostart: false, () => {
+    expect correct_scene(with_stuck, "-b 100").0 == CommandResult {
+      exit_code: 1,
+      stdout: counted + """
+        correction  1 x 1 cells, 8-bit gains and offsets
+        memory      82 of 100 bytes
+
+        level  typical   blotch before -> after    grain before -> after
+           16        8          0.00% ->  0.00%          0.00% ->  0.00%
+           64       32          0.00% ->  0.00%          0.00% ->  0.00%
+          192       96          0.00% ->  0.00%          0.00% ->  0.00%
+
+        grade       reject
+
+        """,
+    }
+
+    (result, is_kept) = correct_scene(overexposed, "-b 100")
+    expect result.exit_code == 2 and result.stdout == counted and is_kept
+    expect result.stderr.contains("overexposed")
+  })
+}
+
+test "--clip is a whole number from 1 to the images' maximum value" with scenarios {
+  scene = even_scene(4, [(16, 8), (64, 32), (192, 96)])
+  scenarios.run(main, autostart: false, () => {
+    for clip in ["128", "0", "-1", "65663", "99.5", "1e2", "most", "99999999999999999999"] {
+      (result, is_kept) = correct_scene(scene, "-b 100 --clip {clip}")
+      expect result.exit_code == 2 and result.stdout == "" and is_kept
+      expect result.stderr.contains("--clip")
+    }
+
+    expect correct_scene(scene, "-b 100 --clip 127").0 == correct_scene(scene, "-b 100").0
+    expect correct_scene(scene, "-b 100 --clip 1").0.stdout.contains("dead        16 at")
+  })
+}

@@ -22,18 +22,19 @@ pub type Panel {
 }
   claim @width == @captures.width and @height == @captures.height
 
-pub fn Panel.of(take all: List<Capture>) -> Panel {
+pub fn Panel.of(take all: List<Capture>, clip: Int? = none) -> Panel {
+  claim if succeeds and clip is some(given) { result.captures.clip == given }
   claim every images: List<List<u8>> {
     if succeeds and result.captures.hold(images) {
       pixels = pixels_of(result.captures, images)
-      result.dead.are_those_among(pixels, result.levels(), result.captures.full_scale)
-        and is_mistake_in(result.mistake, pixels, result.levels(), result.captures.full_scale)
+      result.dead.are_those_among(pixels, result.levels(), result.captures.clip)
+        and is_mistake_in(result.mistake, pixels, result.levels(), result.captures.clip)
     }
   }
 
   claim never uses files except [files.read]
 
-  captures = Captures.of(all)
+  captures = Captures.of(all, clip)
   Census { dead, medians, mistake } = census.count(captures, census.guess(captures))
   Panel {
     width: captures.width,

@@ -70,14 +70,17 @@ pub fn any_scene(width: Extent, height: Extent, seed: u64) -> Scene {
     u16((light * F64(full_scale)).to_int_clamped(0, full_scale))
   }))
 
-  Scene { width, height, full_scale, levels, readings }
+  clip = if rng.chance(0.25) { u16(rng.between(full_scale / 2, full_scale)) } else { none }
+  Scene { width, height, full_scale, clip, levels, readings }
 }
 
 pub fn panel_in(scene: Scene) -> Panel {
   Scene { width, height, full_scale, .. } = scene
-  Panel.of(List.filled_by(scene.levels.size, k => {
+  captures = List.filled_by(scene.levels.size, k => {
     capture_of(scene.levels[k], Image { width, height, full_scale, readings: scene.readings[k] })
-  }))
+  })
+
+  Panel.of(captures, scene.clip.map(reading => Int(reading)))
 }
 
 // Returns whether each pixel is dead.
