@@ -116,6 +116,7 @@ pub fn Band.leave_out(edit self, x: Size, y: Size) {
 
 pub fn Band.row(self, capture: Size, row: Size) -> [u8] {
   claim result.size == 2 * @width
+  claim every x in 0..@width { result.load_be16(2 * x) == @reading(capture, row, x) }
   claim every image: List<u8> {
     if @has_rows_of(capture, image) and row < @rows {
       (@top + row + 1) * 2 * @width <= image.size

@@ -144,7 +144,11 @@ spec fn Sums.are_of(self, rises: [Int], usual: Window) -> Bool {
   @total == rises.sum()
     and @below == rise_below(rises, usual.low)
     and @above == rise_above(rises, usual.high)
-    and (@has_doubts or every risen in rises { 4 * risen <= usual.low or 4 * risen > usual.high })
+    and (@has_doubts or are_beyond_doubt(rises, usual))
+}
+
+spec fn are_beyond_doubt(rises: [Int], usual: Window) -> Bool {
+  every risen in rises { 4 * risen <= usual.low or 4 * risen > usual.high }
 }
 
 fn Sums.plus(self, other: Sums) -> Sums {
@@ -199,17 +203,41 @@ pub fn Search.add_row(edit self, band: Band, row: Size) {
   spec (pixels, rule) = (pixels_in(band, row), at_most(@levels, @usual, @clip))
   var may_have_dead = false
   for capture, usual in @usual {
+    invariant every k, sums in @sums {
+      not judges(@levels, k)
+        or sums.are_of(
+          rises_to(if k < capture { @searched + pixels } else { @searched }, k),
+          @usual[k],
+        )
+    }
+
+    invariant may_have_dead or every k in 0..capture {
+      not judges(@levels, k) or every pixel in pixels {
+        4 * rise_of(pixel, k) > @usual[k].high and pixel.reading(k) < @clip
+      }
+    }
+
     if not is_judged(@levels, capture) { continue }
-    seen = summarize(band.row(0, row), band.row(capture, row), usual)
+    seen = summarize(band, capture, row, usual)
+    proof sums_join(@sums[capture], @searched, seen.sums, pixels, capture, usual)
     @sums[capture] = @sums[capture].plus(seen.sums)
     if seen.least_rise <= usual.high / 4 or seen.brightest >= @clip { may_have_dead = true }
   }
 
   @searched = proof_only(@searched + pixels)
-  if not may_have_dead { return }
+  if not may_have_dead {
+    prove every pixel in pixels { not rule.is_dead(pixel) }
+    prove dead_places(pixels, rule) == []
+    return
+  }
 
   first = (band.top + row) * band.width
   for x, is_dead in dead_in_row(band, row, @levels, @usual, @clip) {
+    invariant @places.map(place => Int(place))
+      == (old @places).map(place => Int(place)) + dead_places(pixels[..x], rule)
+    invariant are_in_order(@places) and every place in @places { place < first + x }
+
+    prove pixels[..x + 1] == pixels[..x] + [pixels[x]]
     if is_dead { @places.push(u32(first + x)) }
   }
 }
@@ -217,15 +245,30 @@ pub fn Search.add_row(edit self, band: Band, row: Size) {
 // A row is short enough that its sums fit.
 data Summary { sums: Sums, least_rise: u32, brightest: u32 }
 
-// The rows are as a `Band` has them.
-simd fn summarize(darkest: [u8], brighter: [u8], usual: Window) -> Summary {
-  require darkest.size == brighter.size, brighter.size <= 2 * 65_535
+simd fn summarize(band: Band, capture: Size, row: Size, usual: Window) -> Summary {
+  require capture < band.captures
+
+  spec pixels = pixels_in(band, row)
+  spec rises = rises_to(pixels, capture)
+  claim result.sums.are_of(rises, usual)
+  claim every pixel in pixels {
+    result.least_rise <= rise_of(pixel, capture) and pixel.reading(capture) <= result.brightest
+  }
 
   simd512.enable()
+  (darkest, brighter) = (band.row(0, row), band.row(capture, row))
   var total = u32(0), below = u32(0), above = u32(0), doubtful = u32(0)
   var least_rise = u32(65_535), most = u32(0)
   (low, high) = (u32(usual.low), u32(usual.high))
-  for x in 0..brighter.size / 2 {
+  for x in 0..band.width {
+    invariant total == rises[..x].sum()
+    invariant below == rise_below(rises[..x], usual.low)
+      and above == rise_above(rises[..x], usual.high)
+    invariant doubtful > 0 or are_beyond_doubt(rises[..x], usual)
+    invariant every pixel in pixels[..x] {
+      least_rise <= rise_of(pixel, capture) and pixel.reading(capture) <= most
+    }
+
     reading = u32(brighter.load_be16(2 * x))
     risen = reading - min(reading, u32(darkest.load_be16(2 * x)))
     total += risen
@@ -253,11 +296,19 @@ simd fn dead_in_row(
 ) -> List<Bool> {
   require levels.size == band.captures, usual.size == levels.size
 
+  spec pixels = pixels_in(band, row)
+  claim result.size == band.width
+  claim every x, pixel in pixels { result[x] == at_most(levels, usual, clip).is_dead(pixel) }
+
   simd512.enable()
   (darkest, brightest) = (band.row(0, row), band.row(band.captures - 1, row))
   var are_dead = List.filled(band.width, false)
   for x in 0..band.width { are_dead[x] = brightest.load_be16(2 * x) >= clip }
   for capture, window in usual {
+    invariant every x, pixel in pixels {
+      are_dead[x] == at_most(levels, usual[..capture], clip).is_dead(pixel)
+    }
+
     if not is_judged(levels, capture) { continue }
     brighter = band.row(capture, row)
     for x in 0..band.width {

@@ -68,17 +68,20 @@ pub fn Exposure.add_row(edit self, band: Band, row: Size) {
   claim @levels == old @levels and @clip == old @clip
 
   @seen = proof_only(@seen + pixels_in(band, row))
-  @overexposed += count_overexposed(band.row(0, row), band.row(band.captures - 1, row), @clip)
-  for capture, edit sum in @sums { sum += total(band.row(capture, row)) }
+  @overexposed += count_overexposed(band, row, @clip)
+  for capture, edit sum in @sums { sum += total(band, capture, row) }
 }
 
-// The rows are as a `Band` has them, so they're short enough that their sums fit.
-simd fn count_overexposed(darkest: [u8], brightest: [u8], clip: u16) -> u32 {
-  require darkest.size == brightest.size, brightest.size <= 2 * 65_535
+simd fn count_overexposed(band: Band, row: Size, clip: u16) -> u32 {
+  spec pixels = pixels_in(band, row)
+  claim result == overexposed_among(pixels, clip)
 
   simd512.enable()
+  (darkest, brightest) = (band.row(0, row), band.row(band.captures - 1, row))
   var count = u32(0)
-  for x in 0..brightest.size / 2 {
+  for x in 0..band.width {
+    invariant count == overexposed_among(pixels[..x], clip)
+
     (from, to) = (darkest.load_be16(2 * x), brightest.load_be16(2 * x))
     count += if (to >= clip) & (from < clip) { 1 } else { 0 }
   }
@@ -86,12 +89,22 @@ simd fn count_overexposed(darkest: [u8], brightest: [u8], clip: u16) -> u32 {
   count
 }
 
-simd fn total(readings: [u8]) -> u32 {
-  require readings.size <= 2 * 65_535
+// A row is short enough that its sum fits.
+simd fn total(band: Band, capture: Size, row: Size) -> u32 {
+  require capture < band.captures
+
+  spec pixels = pixels_in(band, row)
+  claim result == sum_of(pixels, capture)
 
   simd512.enable()
+  readings = band.row(capture, row)
   var sum = u32(0)
-  for x in 0..readings.size / 2 { sum += u32(readings.load_be16(2 * x)) }
+  for x in 0..band.width {
+    invariant sum == sum_of(pixels[..x], capture)
+
+    sum += u32(readings.load_be16(2 * x))
+  }
+
   sum
 }
 

@@ -5,7 +5,7 @@ import cores
 import file_changes
 import io
 import system
-import ./captures { Capture, Level, Mismatch }
+import ./captures { Capture, Captures, Level, Mismatch }
 import ./correction { bytes_of }
 import ./demura { is_finest }
 import ./exposure { Mistake }
@@ -85,6 +85,8 @@ fn check_out_is_apart(files: [(Level, cli.File)], out: Path) {
 }
 
 fn read_panel(files: [(Level, cli.File)], clip: Int?, out: Path) -> Panel {
+  claim before Captures.of(_, given) { given == clip }
+
   check_out_is_apart(files, out)
   open_panel(files, clip) catch failure {
     // Readings are checked as they're used, but it's the first faulty file that should be named.

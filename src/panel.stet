@@ -23,7 +23,6 @@ pub type Panel {
   claim @width == @captures.width and @height == @captures.height
 
 pub fn Panel.of(take all: List<Capture>, clip: Int? = none) -> Panel {
-  claim if succeeds and clip is some(given) { result.captures.clip == given }
   claim every images: List<List<u8>> {
     if succeeds and result.captures.hold(images) {
       pixels = pixels_of(result.captures, images)

@@ -85,3 +85,16 @@ proof fn usual_is_at_most(rises: [Int], limit: u16) {
     }
   }
 }
+
+proof fn sums_join(
+  sums: Sums,
+  pixels: [Pixel],
+  more: Sums,
+  next: [Pixel],
+  capture: Int,
+  usual: Window,
+) {
+  require sums.are_of(rises_to(pixels, capture), usual), more.are_of(rises_to(next, capture), usual)
+
+  claim sums.plus(more).are_of(rises_to(pixels + next, capture), usual)
+}
