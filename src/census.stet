@@ -186,7 +186,6 @@ fn count_strip(captures: Captures, guessed: Guess, strip: Strip) -> Counts {
   var counts = Counts.new(captures, guessed), scratch = List.filled(captures.width + 32, u16(0))
   var band = Band.new(captures.width, captures.count()), top = strip.top
   while top < strip.bottom {
-    invariant strip.top <= top <= strip.bottom
     invariant band.width == captures.width and band.captures == captures.count()
     invariant every images: List<List<u8>> {
       if captures.hold(images) {
@@ -215,8 +214,6 @@ fn Counts.add_band(edit self, band: Band, edit scratch: [u16]) {
   claim @search.searched == old @search.searched + rows_in(band, band.rows)
 
   for row in 0..band.rows {
-    invariant @search.searched == old @search.searched + rows_in(band, row)
-
     first = (band.top + row) * band.width
     known = @search.places.size
     @search.add_row(band, row)

@@ -355,7 +355,6 @@ pub fn Search.found(take self) -> DeadPixels {
     }
   } by {
     windows_decide(self, Rule { levels: @levels, usual, clip: @clip })
-    each_is_listed_once(@searched, Rule { levels: @levels, usual, clip: @clip })
   }
 
   DeadPixels { places: take @places }

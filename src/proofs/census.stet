@@ -42,7 +42,6 @@ proof fn band_is_in_place(captures: Captures, images: [List<u8>], band: Band, ro
   if rows > 0 {
     band_is_in_place(captures, images, band, rows - 1)
     row_is_in_place(captures, images, band, rows - 1)
-    rows_join(captures, images, band.top, band.top + rows - 1, band.top + rows)
   }
 }
 

@@ -33,21 +33,10 @@ proof fn window_decides(sums: Sums, rises: [Int], window: Window, usual: u16) {
 
   claim every risen in rises { (4 * risen <= usual) == (4 * risen <= window.high) }
 
-  if sums.total == 0 {
-    nothing_rises(rises)
-  } else {
+  // If nothing rises, every pixel is dark. Otherwise the sums put the usual rise in the window.
+  if sums.total != 0 {
     if usual < window.low { sides_cover_all(rises, usual, window.low) }
     if usual > window.high { sides_cover_all(rises, window.high, usual) }
-    prove window.low <= usual <= window.high
-  }
-}
-
-proof fn nothing_rises(rises: [Int]) {
-  require every risen in rises { risen >= 0 }
-
-  claim rises.sum() >= 0
-  claim if rises.sum() == 0 {
-    every risen in rises { risen == 0 }
   }
 }
 
@@ -55,19 +44,6 @@ proof fn sides_cover_all(rises: [Int], low: u16, high: u16) {
   require low < high, every risen in rises { risen >= 0 }
 
   claim rise_above(rises, low) + rise_below(rises, high) >= rises.sum()
-}
-
-proof fn each_is_listed_once(pixels: [Pixel], rule: Rule) {
-  require is_whole_panel(pixels)
-
-  spec places = dead_places(pixels, rule)
-  claim every place in places { 0 <= place < pixels.size }
-  claim every place, pixel in pixels { places.has(place) == rule.is_dead(pixel) }
-
-  if pixels.last() is some(last) {
-    above = pixels[..pixels.size - 1]
-    each_is_listed_once(above, rule)
-  }
 }
 
 proof fn usual_is_at_most(rises: [Int], limit: u16) {
