@@ -342,6 +342,7 @@ spec fn is_whole_panel(pixels: [Pixel]) -> Bool {
   every place, pixel in pixels { pixel.place == place }
 }
 
+// allow(slow-guard): this check is what confirms the guesses, and it only loops over the captures.
 pub fn Search.found(take self) -> DeadPixels {
   require @is_certain()
 
