@@ -1,7 +1,9 @@
 # Notes
 
 ## Open questions about the spec
-None.
+- **Should the three levels have to be spread out?** Any three are accepted, but a middle one near
+  the brightest checks little. A 20 x 20 patch that's black up to level 20 is rejected from levels
+  16, 64 and 192, but got a B from 16, 128 and 192, and an A from 16, 191 and 192.
 
 ## Rules that must always hold
 1. The correction file never takes more bytes than the panel's memory has, header included.

@@ -118,10 +118,19 @@ about readings suppose that the captures don't change during the run.
 
 **Dead pixels**
 - Over the whole panel, a pixel is listed if and only if it's dead by the rule above, and none is
-  listed twice. So every pixel that gets no brighter, or is clipped, is counted. The proof starts
-  from the rows that are read from the darkest capture and the brightest.
-- It rests on one check that's made on every run: the usual rise is guessed or counted by unproved
+  listed twice. So every pixel that's no brighter in some judged capture than in the darkest, or is
+  clipped in the brightest, is counted. The proof starts from the rows that are read from the
+  captures.
+- It rests on one check that's made on every run: each usual rise is guessed or counted by unproved
   code, and a proved test then has to confirm it.
+
+**Refused captures**
+- Captures are found to be overexposed or no brighter if and only if they are by the rules above,
+  with the right count of pixels or the lowest pair of levels. This too starts from the rows.
+- The command then prints the dead count and no grade, saves nothing, and exits with 2.
+- Readings are clipped from `--clip` on, or at the images' maximum value if it isn't given. With one
+  that's out of range, nothing is graded or saved.
+- Nor is anything with fewer than three captures.
 
 **The grade**
 - The figures after correction are pooled from a prediction of every working pixel, once each and at
@@ -145,8 +154,9 @@ about readings suppose that the captures don't change during the run.
 - Pooling the totals into blotch and grain, rounding those, and the figures before correction.
 - The dead pixels, the medians, the file and the blotch and grain figures are compared, bit for bit,
   with those of a plain version of the whole job (src/plain.tests).
-- Reading the budget, turning the captures' files into rows of readings, and noticing that one has
-  changed.
+- Reading the budget and `--clip`, turning the captures' files into rows of readings, and noticing
+  that one has changed.
+- The wording of the messages on standard error.
 - The rest of the report: the dead pixels' places, the layout, the memory and the table.
 - That `--out` is refused if it leads to a capture, or to where the report is printed.
 - A crash or a failing disk leaves the old file or the new one.
