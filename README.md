@@ -44,10 +44,10 @@ offset can fit any two. A capture is a binary PGM image (P5, 8 or 16 bits) with 
 of the panel's pixels. Readings have to be proportional to brightness, with the camera's black
 subtracted, and on the same scale in every capture.
 
-A reading is *clipped* if it's the images' maximum value, or with `--clip N`, if it's N or more. N is
-a whole number from 1 to that value. **Give `--clip` whenever the camera stops below the images'
+A reading is *clipped* if it's the images' maximum value, or with `--clip N`, if it's N or more. N
+is a whole number from 1 to that value. **Give `--clip` whenever the camera stops below the images'
 maximum,** or clipping goes unseen and the grade trusts those readings. A 12-bit camera in a 16-bit
-file needs `--clip 4095`, and less once its black is subtracted: the lowest that a saturated pixel
+file needs `--clip 4095`. Once its black is subtracted, it needs the least that a saturated pixel
 can then read.
 
 The captures are read three times or more, a few rows at a time, so they mustn't be written to
@@ -62,8 +62,8 @@ gives no grade and saves nothing.
 - The brightest capture is **overexposed** if more than 10 pixels are clipped in it but not in the
   darkest. Ten or fewer count as dead. So do any number that are clipped in both, since those are
   stuck on.
-- Otherwise, a capture is **no brighter** if the sum of its readings is no more than that of the next
-  darker one, as when files are swapped or repeated. The lowest such pair of levels is named. A
+- Otherwise, a capture is **no brighter** if the sum of its readings is no more than that of the
+  next darker one, as when files are swapped or repeated. The lowest such pair of levels is named. A
   panel that never lights can't be told from a capped lens, so it follows the same rule, and isn't
   rejected.
 
