@@ -1,9 +1,7 @@
 # Notes
 
 ## Open questions about the spec
-- **Should the three levels have to be spread out?** Any three are accepted, but a middle one near
-  the brightest checks little. A 20 x 20 patch that's black up to level 20 is rejected from levels
-  16, 64 and 192, but got a B from 16, 128 and 192, and an A from 16, 191 and 192.
+None.
 
 ## Rules that must always hold
 1. The correction file never takes more bytes than the panel's memory has, header included.
@@ -13,8 +11,14 @@
 5. The grade describes the file that was written, with its rounding, and not an ideal correction.
 6. Every dead pixel is counted once, and no other is. No correction can hide one from the grade.
 7. Captures that are refused never get a grade, and never change the file at `--out`.
+8. The camera is never corrected as if it were the panel. The same calibrated readings, clipping and
+   times give the same report and file, whatever dark and flat they came through.
+9. Calibration never hides clipping: the pixel is counted dead, once, and overexposed captures get
+   no grade.
+10. Equal times, a dark of zeros and an even flat that's accepted change nothing.
 
 ## Other rules
+- Any three levels are accepted, however close together they are.
 - The *finest* correction has the smallest square cells that fit at 4 bits or more, and then the
   most bits. It depends on the panel's size and the budget alone, and not on which would grade best.
 - The grades' limits are the ones in README.md's table.
@@ -23,7 +27,8 @@
 - If the typical pixel reads 0 at a level, is no brighter than at the level below, or has an overall
   gamma under 0.5, no correction is made. The panel is rejected if its dead pixels alone would
   reject it, or no pixel works. Otherwise the captures are suspect, and the command exits with 2.
-  This only applies if README.md's two mistakes with the camera don't.
+  This only applies if README.md's two mistakes with the camera don't. With exposure times, it goes
+  by the typical reading divided by its time.
 - Whenever no correction is made, a file that's already at `--out` is left as it was.
 - The dead count is printed as soon as the captures are read, even if the command then fails. The
   first 10 are listed as (x, y), counted from 0 at the top left.
@@ -37,8 +42,12 @@
 - Blotch and grain are rounded to a hundredth of a percent, and graded as they're printed.
 - A patch starts at every fourth pixel, and may be cut short at the right and bottom edges.
 - A panel is at most 65,535 pixels on a side, which is what the file's header holds.
-- The captures have to agree in width, height and maximum value, and `--out` can't be one of them.
+- The captures, the dark and the flat have to agree in width, height and maximum value, and `--out`
+  can't be one of them.
+- The flat's median is that of all its pixels, once the dark is subtracted.
+- A refused flat's message names its first faulty pixel, row by row from the top left, whether that
+  one is clipped or too dim.
 - `--out` can't lead to standard output, where the report goes, unless both are /dev/null. A named
   pipe is refused too.
-- If a capture's size or modification time changes during a run, the command exits with 2 and saves
-  nothing. Renaming another file over it does no harm.
+- If the size or modification time of a capture, the dark or the flat changes during a run, the
+  command exits with 2 and saves nothing. Renaming another file over it does no harm.
