@@ -1,8 +1,10 @@
 // A band is four rows of a panel, in every capture. It's small enough to stay in a core's cache,
 // and the vector loops work through it in blocks of 16 columns.
 
+import cpu/simd512
 import ./captures { Captures }
 import ./layout { Extent }
+import ./pgm { largest }
 
 pub const band_rows = 4
 pub const lanes = 16
@@ -23,6 +25,7 @@ pub type Band {
   pub readonly top: Size = 0,
   pub readonly rows: Size = 0,                 // The panel's last band may have fewer than four.
   pub readonly gaps: List<[Gaps; band_rows]>,  // For each block.
+  pub readonly clip: u16 = 0,
   bytes: List<u8>,
 }
   claim @gaps.size == @width.ceil_div(lanes) and @rows <= band_rows
@@ -42,7 +45,7 @@ pub fn Band.new(width: Extent, captures: u8) -> Band {
 pub fn Band.load(edit self, from: Captures, top: Size, rows: Size) {
   require rows <= band_rows, from.width == @width
 
-  claim if succeeds { @top == top and @rows == rows }
+  claim if succeeds { @top == top and @rows == rows and @clip == from.clip }
   claim every x in 0..@gaps.size * lanes {
     every row in 0..band_rows { fails or @is_gap(row, x) == (row >= rows or x >= @width) }
   }
@@ -55,7 +58,7 @@ pub fn Band.load(edit self, from: Captures, top: Size, rows: Size) {
     }
   }
 
-  (@top, @rows) = (top, rows)
+  (@top, @rows, @clip) = (top, rows, from.clip)
   for capture in 0..Int(@captures) {
     start = capture * band_rows * 2 * @width
     from.read(capture, top, edit @bytes[start..start + rows * 2 * @width])
@@ -97,6 +100,10 @@ pub spec fn Band.readings(self, row: Int, x: Int) -> [u16] {
   range_list(0, @captures).map(capture => @reading(capture, row, x))
 }
 
+pub spec fn Band.is_clipped(self, capture: Int, row: Int, x: Int) -> Bool {
+  @reading(capture, row, x) >= @clip
+}
+
 proof fn edge_is_marked(last: Int, lane: Int) {
   require 0 <= last < lanes, 0 <= lane < lanes
 
@@ -125,6 +132,25 @@ pub fn Band.row(self, capture: Size, row: Size) -> [u8] {
   }
 
   @bytes.chunk(capture * band_rows + row, 2 * @width)
+}
+
+// Returns whether each reading in a row is clipped.
+pub simd fn Band.clipped(self, capture: Size, row: Size) -> List<Bool> {
+  claim result.size == @width
+  claim every x in 0..@width { result[x] == @is_clipped(capture, row, x) }
+
+  simd512.enable()
+  (readings, clip) = (@row(capture, row), @clip)
+  var clipped = List.filled(@width, false)
+  for x in 0..@width { clipped[x] = readings.load_be16(2 * x) >= clip }
+  clipped
+}
+
+// Most rows have none, and this is the quicker way to find that out.
+pub fn Band.may_have_clipped(self, capture: Size, row: Size) -> Bool {
+  claim result or every x in 0..@width { not @is_clipped(capture, row, x) }
+
+  largest(@row(capture, row)) >= @clip
 }
 
 pub inline fn Band.block(self, capture: u8, row: Size, block: u16) -> Ints {

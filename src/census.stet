@@ -29,14 +29,15 @@ const any_value = Window { low: 0, high: u16.max_value() }
 
 pub fn guess(captures: Captures) -> Guess {
   samples = cores.map(List.filled_by(captures.count(), k => k), k => sample(captures, k))
-  (darkest, brightest) = (samples[0], samples[samples.size - 1])
+  darkest = samples[0]
   usual_rises = parallel.map(samples, readings => {
     rises = List.filled_by(darkest.size, i => dead.rise(darkest[i], readings[i]))
     middle(Histogram.of(rises), bin => rise_weight(bin))
   })
 
   levels = captures.levels()
-  var works = brightest.map(reading => reading < captures.clip)
+  var works =
+    List.filled_by(darkest.size, i => samples.all(readings => readings[i] < captures.clip))
   for capture, readings in samples {
     if not dead.is_judged(levels, capture) { continue }
     for i, reading in readings {
@@ -85,8 +86,8 @@ pub fn count(captures: Captures, take guessed: Guess) -> Census {
   claim every images: List<List<u8>> {
     if succeeds and captures.hold(images) {
       pixels = pixels_of(captures, images)
-      result.dead.are_those_among(pixels, captures.levels(), captures.clip)
-        and is_mistake_in(result.mistake, pixels, captures.levels(), captures.clip)
+      result.dead.are_those_among(pixels, captures.levels())
+        and is_mistake_in(result.mistake, pixels, captures.levels())
     }
   }
 
@@ -121,20 +122,18 @@ pub fn count(captures: Captures, take guessed: Guess) -> Census {
 
 type Counts { search: Search, exposure: Exposure, tallies: List<Tally> }
   claim @exposure.seen == @search.searched
-  claim @exposure.levels == @search.levels and @exposure.clip == @search.clip
+  claim @exposure.levels == @search.levels
 
 fn Counts.new(captures: Captures, guessed: Guess) -> Counts {
   Counts {
-    search: Search.new(captures.levels(), guessed.usual_rises, captures.clip),
-    exposure: Exposure.new(captures.levels(), captures.clip),
+    search: Search.new(captures.levels(), guessed.usual_rises),
+    exposure: Exposure.new(captures.levels()),
     tallies: guessed.medians.map(window => Tally.new(window)),
   }
 }
 
 fn count_panel(captures: Captures, guessed: Guess) -> Counts {
-  claim if succeeds {
-    result.search.levels == captures.levels() and result.search.clip == captures.clip
-  }
+  claim if succeeds { result.search.levels == captures.levels() }
 
   // Every pixel is searched, once and in order.
   claim every images: List<List<u8>> {
@@ -167,7 +166,7 @@ fn count_panel(captures: Captures, guessed: Guess) -> Counts {
 
 fn Counts.append(edit self, below: Counts) {
   claim @search.searched == old @search.searched + below.search.searched
-  claim @search.levels == old @search.levels and @search.clip == old @search.clip
+  claim @search.levels == old @search.levels
 
   @search.append(below.search)
   @exposure.append(below.exposure)

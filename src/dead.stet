@@ -1,9 +1,8 @@
 // Finds the pixels that no correction can mend.
 //
-// A pixel is dead if it's clipped in the brightest capture, or rises from the darkest to a *judged*
-// one by at most a quarter of that one's *usual rise*. That's a median in which each pixel counts
-// for as much as it rises, so that dead pixels don't become the standard even if they're most of
-// the panel.
+// A pixel is dead if it's clipped in any capture, or rises from the darkest to a *judged* one by at
+// most a quarter of that one's *usual rise*. That's a median in which each pixel counts for as much
+// as it rises, so that dead pixels don't become the standard even if they're most of the panel.
 //
 // Hardly any panel has a pixel near that limit. So the search starts from a window that each usual
 // rise is guessed to be in, and finds out along the way whether that was good enough.
@@ -41,10 +40,10 @@ spec fn rises_to(pixels: [Pixel], capture: Int) -> [Int] {
 }
 
 // There's a usual rise for each capture, though only those of the judged ones matter.
-spec data Rule { levels: List<Level>, usual: List<u16>, clip: u16 }
+spec data Rule { levels: List<Level>, usual: List<u16> }
 
 spec fn Rule.is_dead(self, pixel: Pixel) -> Bool {
-  pixel.brightest() >= @clip or any capture, usual in @usual {
+  pixel.is_ever_clipped() or any capture, usual in @usual {
     judges(@levels, capture) and 4 * rise_of(pixel, capture) <= usual
   }
 }
@@ -79,7 +78,7 @@ spec fn dead_places(pixels: [Pixel], rule: Rule) -> [Int] {
 }
 
 // `pixels` is the whole panel, in order.
-pub spec fn DeadPixels.are_those_among(self, pixels: [Pixel], levels: [Level], clip: u16) -> Bool {
+pub spec fn DeadPixels.are_those_among(self, pixels: [Pixel], levels: [Level]) -> Bool {
   places = @places.map(place => Int(place))
 
   // Each is on the panel, and none is listed twice.
@@ -88,7 +87,7 @@ pub spec fn DeadPixels.are_those_among(self, pixels: [Pixel], levels: [Level], c
     // However bad the rest of the panel is, a pixel is listed if it's clipped, or if it gets no
     // brighter in some judged capture.
     and (every place, pixel in pixels {
-      if pixel.brightest() >= clip or any capture in 0..levels.size {
+      if pixel.is_ever_clipped() or any capture in 0..levels.size {
         judges(levels, capture) and pixel.reading(capture) <= pixel.reading(0)
       } {
         places.has(place)
@@ -96,7 +95,7 @@ pub spec fn DeadPixels.are_those_among(self, pixels: [Pixel], levels: [Level], c
     })
     // The quarter rule holds both ways.
     and every usual: List<u16> {
-      rule = Rule { levels, usual, clip }
+      rule = Rule { levels, usual }
       if rule.has_usual_rises_of(pixels) {
         every place, pixel in pixels { places.has(place) == rule.is_dead(pixel) }
       }
@@ -170,24 +169,23 @@ fn Sums.are_certain(self) -> Bool {
 pub type Search {
   pub readonly levels: List<Level>,
   pub readonly usual: List<Window>,
-  pub readonly clip: u16,
   pub readonly searched: ProofOnly<List<Pixel>> = proof_only([]),
   pub readonly places: List<u32> = [],
   sums: List<Sums>,
 } where levels.size >= 2 and usual.size == levels.size and sums.size == levels.size
-  claim @places.map(place => Int(place)) == dead_places(@searched, at_most(@levels, @usual, @clip))
+  claim @places.map(place => Int(place)) == dead_places(@searched, at_most(@levels, @usual))
   claim are_in_order(@places)
   claim every capture, sums in @sums {
     not judges(@levels, capture) or sums.are_of(rises_to(@searched, capture), @usual[capture])
   }
 
 // The rule if each usual rise is at the top of its window.
-spec fn at_most(levels: [Level], usual: [Window], clip: u16) -> Rule {
-  Rule { levels, usual: usual.map(window => window.high), clip }
+spec fn at_most(levels: [Level], usual: [Window]) -> Rule {
+  Rule { levels, usual: usual.map(window => window.high) }
 }
 
-pub fn Search.new(levels: [Level], usual: [Window], clip: u16) -> Search {
-  Search { levels, usual, clip, sums: List.filled(levels.size, Sums {}) }
+pub fn Search.new(levels: [Level], usual: [Window]) -> Search {
+  Search { levels, usual, sums: List.filled(levels.size, Sums {}) }
 }
 
 fn Search.ends_before(self, place: Int) -> Bool {
@@ -198,9 +196,9 @@ pub fn Search.add_row(edit self, band: Band, row: Size) {
   require band.captures == @levels.size, @ends_before((band.top + row) * band.width)
 
   claim @searched == old @searched + pixels_in(band, row)
-  claim @levels == old @levels and @usual == old @usual and @clip == old @clip
+  claim @levels == old @levels and @usual == old @usual
 
-  spec (pixels, rule) = (pixels_in(band, row), at_most(@levels, @usual, @clip))
+  spec (pixels, rule) = (pixels_in(band, row), at_most(@levels, @usual))
   var may_have_dead = false
   for capture, usual in @usual {
     invariant every k, sums in @sums {
@@ -212,16 +210,18 @@ pub fn Search.add_row(edit self, band: Band, row: Size) {
     }
 
     invariant may_have_dead or every k in 0..capture {
-      not judges(@levels, k) or every pixel in pixels {
-        4 * rise_of(pixel, k) > @usual[k].high and pixel.reading(k) < @clip
+      every pixel in pixels {
+        not pixel.is_clipped_in(k)
+          and (not judges(@levels, k) or 4 * rise_of(pixel, k) > @usual[k].high)
       }
     }
 
+    if band.may_have_clipped(capture, row) { may_have_dead = true }
     if not is_judged(@levels, capture) { continue }
     seen = summarize(band, capture, row, usual)
     proof sums_join(@sums[capture], @searched, seen.sums, pixels, capture, usual)
     @sums[capture] = @sums[capture].plus(seen.sums)
-    if seen.least_rise <= usual.high / 4 or seen.brightest >= @clip { may_have_dead = true }
+    if seen.least_rise <= usual.high / 4 { may_have_dead = true }
   }
 
   @searched = proof_only(@searched + pixels)
@@ -232,7 +232,7 @@ pub fn Search.add_row(edit self, band: Band, row: Size) {
   }
 
   first = (band.top + row) * band.width
-  for x, is_dead in dead_in_row(band, row, @levels, @usual, @clip) {
+  for x, is_dead in dead_in_row(band, row, @levels, @usual) {
     invariant @places.map(place => Int(place))
       == (old @places).map(place => Int(place)) + dead_places(pixels[..x], rule)
     invariant are_in_order(@places) and every place in @places { place < first + x }
@@ -243,7 +243,7 @@ pub fn Search.add_row(edit self, band: Band, row: Size) {
 }
 
 // A row is short enough that its sums fit.
-data Summary { sums: Sums, least_rise: u32, brightest: u32 }
+data Summary { sums: Sums, least_rise: u32 }
 
 simd fn summarize(band: Band, capture: Size, row: Size, usual: Window) -> Summary {
   require capture < band.captures
@@ -251,23 +251,19 @@ simd fn summarize(band: Band, capture: Size, row: Size, usual: Window) -> Summar
   spec pixels = pixels_in(band, row)
   spec rises = rises_to(pixels, capture)
   claim result.sums.are_of(rises, usual)
-  claim every pixel in pixels {
-    result.least_rise <= rise_of(pixel, capture) and pixel.reading(capture) <= result.brightest
-  }
+  claim every risen in rises { result.least_rise <= risen }
 
   simd512.enable()
   (darkest, brighter) = (band.row(0, row), band.row(capture, row))
   var total = u32(0), below = u32(0), above = u32(0), doubtful = u32(0)
-  var least_rise = u32(65_535), most = u32(0)
+  var least_rise = u32(65_535)
   (low, high) = (u32(usual.low), u32(usual.high))
   for x in 0..band.width {
     invariant total == rises[..x].sum()
     invariant below == rise_below(rises[..x], usual.low)
       and above == rise_above(rises[..x], usual.high)
     invariant doubtful > 0 or are_beyond_doubt(rises[..x], usual)
-    invariant every pixel in pixels[..x] {
-      least_rise <= rise_of(pixel, capture) and pixel.reading(capture) <= most
-    }
+    invariant every risen in rises[..x] { least_rise <= risen }
 
     reading = u32(brighter.load_be16(2 * x))
     risen = reading - min(reading, u32(darkest.load_be16(2 * x)))
@@ -276,37 +272,33 @@ simd fn summarize(band: Band, capture: Size, row: Size, usual: Window) -> Summar
     above += if risen > high { risen } else { 0 }
     doubtful += if (risen > low / 4) & (risen <= high / 4) { 1 } else { 0 }
     least_rise = min(least_rise, risen)
-    most = max(most, reading)
   }
 
-  Summary {
-    sums: Sums { total, below, above, has_doubts: doubtful > 0 },
-    least_rise,
-    brightest: most,
-  }
+  Summary { sums: Sums { total, below, above, has_doubts: doubtful > 0 }, least_rise }
 }
 
 // Returns whether each pixel is dead, if each usual rise is at the top of its window.
-simd fn dead_in_row(
-  band: Band,
-  row: Size,
-  levels: [Level],
-  usual: [Window],
-  clip: u16,
-) -> List<Bool> {
+simd fn dead_in_row(band: Band, row: Size, levels: [Level], usual: [Window]) -> List<Bool> {
   require levels.size == band.captures, usual.size == levels.size
 
   spec pixels = pixels_in(band, row)
   claim result.size == band.width
-  claim every x, pixel in pixels { result[x] == at_most(levels, usual, clip).is_dead(pixel) }
+  claim every x, pixel in pixels { result[x] == at_most(levels, usual).is_dead(pixel) }
 
   simd512.enable()
-  (darkest, brightest) = (band.row(0, row), band.row(band.captures - 1, row))
+  darkest = band.row(0, row)
   var are_dead = List.filled(band.width, false)
-  for x in 0..band.width { are_dead[x] = brightest.load_be16(2 * x) >= clip }
+  for capture in 0..levels.size {
+    invariant every x, pixel in pixels {
+      are_dead[x] == any k in 0..capture { pixel.is_clipped_in(k) }
+    }
+
+    for x, is_clipped in band.clipped(capture, row) { are_dead[x] = are_dead[x] | is_clipped }
+  }
+
   for capture, window in usual {
     invariant every x, pixel in pixels {
-      are_dead[x] == at_most(levels, usual[..capture], clip).is_dead(pixel)
+      are_dead[x] == at_most(levels, usual[..capture]).is_dead(pixel)
     }
 
     if not is_judged(levels, capture) { continue }
@@ -322,11 +314,11 @@ simd fn dead_in_row(
 
 // Adds the search of the next rows down.
 pub fn Search.append(edit self, next: Search) {
-  require next.levels == @levels, next.usual == @usual, next.clip == @clip
+  require next.levels == @levels, next.usual == @usual
   require next.places.is_empty() or @ends_before(next.places[0])
 
   claim @searched == old @searched + next.searched
-  claim @levels == old @levels and @usual == old @usual and @clip == old @clip
+  claim @levels == old @levels and @usual == old @usual
 
   @searched = proof_only(@searched + next.searched)
   @places.extend(next.places)
@@ -346,16 +338,16 @@ spec fn is_whole_panel(pixels: [Pixel]) -> Bool {
 pub fn Search.found(take self) -> DeadPixels {
   require @is_certain()
 
-  claim if is_whole_panel(@searched) { result.are_those_among(@searched, @levels, @clip) }
+  claim if is_whole_panel(@searched) { result.are_those_among(@searched, @levels) }
 
   spec places = @places.map(place => Int(place))
   prove every usual: List<u16> {
-    rule = Rule { levels: @levels, usual, clip: @clip }
+    rule = Rule { levels: @levels, usual }
     if is_whole_panel(@searched) and rule.has_usual_rises_of(@searched) {
       every place, pixel in @searched { places.has(place) == rule.is_dead(pixel) }
     }
   } by {
-    windows_decide(self, Rule { levels: @levels, usual, clip: @clip })
+    windows_decide(self, Rule { levels: @levels, usual })
   }
 
   DeadPixels { places: take @places }

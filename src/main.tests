@@ -365,8 +365,8 @@ test "a mistake with the camera asks for new captures, and doesn't reject the pa
 }
 
 // Makes up captures that are often near a limit. A capture may be as bright as the one before, to
-// within one reading, and about 10 pixels may be clipped, with or without being stuck on. The
-// camera may clip below the most that the images can hold.
+// within one reading, and about 10 pixels may be clipped in some captures, with or without being
+// stuck on. The camera may clip below the most that the images can hold.
 fn doubtful_scene(seed: u64) -> Scene {
   var rng = random.new(seed), reading = 30
   levels: List<u8> = [16, 32, 64, 128, 192]
@@ -382,7 +382,12 @@ fn doubtful_scene(seed: u64) -> Scene {
     readings[31] += u16(rng.below(2))
   }
 
-  scene.readings[scene.levels.size - 1][stuck..stuck + clipped].fill([u16(123), 127][rng.below(2)])
+  for k, edit readings in scene.readings {
+    if rng.chance(if k == scene.levels.size - 1 { 0.8 } else { 0.3 }) {
+      readings[stuck..stuck + clipped].fill([u16(123), 127][rng.below(2)])
+    }
+  }
+
   scene
 }
 
@@ -487,5 +492,28 @@ test "--clip is a whole number from 1 to the images' maximum value" with scenari
 
     expect correct_scene(scene, "-b 100 --clip 127").0 == correct_scene(scene, "-b 100").0
     expect correct_scene(scene, "-b 100 --clip 1").0.stdout.contains("dead        16 at")
+  })
+}
+
+test "a pixel that's clipped in any capture is dead, and counts once" with scenarios {
+  var scene = even_scene(8, [(16, 40), (32, 60), (192, 96)])
+  for capture in 0..3 { scene.readings[capture][capture] = 127 }
+  for capture in 0..2 { scene.readings[capture][5] = 127 }
+  scenarios.run(main, autostart: false, () => {
+    expect correct_scene(scene, "-b 100").0.stdout.lines()[1]
+      == "dead        4 at (0, 0) (1, 0) (2, 0) (5, 0)"
+  })
+}
+
+test "the lowest overexposed level is named, and only a pixel clipped in all is stuck on"
+    with scenarios {
+  (captures, level) = each(([1, 1], 64), ([1, 2], 64), ([0, 2], 16))
+  var scene = even_scene(8, [(16, 8), (64, 32), (192, 96)])
+  for capture in captures { scene.readings[capture][..11].fill(127) }
+  scenarios.run(main, autostart: false, () => {
+    (result, is_kept) = correct_scene(scene, "-b 100")
+    expect result.exit_code == 2 and result.stdout.lines().size == 2 and is_kept
+    expect result.stderr
+      == "demura: level {level} is overexposed: 11 pixels are clipped in it and aren't stuck on, so take new captures\n"
   })
 }

@@ -61,15 +61,15 @@ test "the widest rows are summed exactly, and every strip is" {
 }
 
 test "overexposed pixels are counted over the whole panel" {
-  rows = each(10, 11)
+  (rows, clipped_at) = (each(10, 11), each(u8(16), 32, 192))
   panel = panel_of(40, 330, [16, 32, 192], (x, y, level) => {
-    if level == 192.0 and y % 30 == 0 and x == y / 8 % 40 and y / 30 < rows {
+    if level == F64(clipped_at) and y % 30 == 0 and x == y / 8 % 40 and y / 30 < rows {
       65_535.0
     } else {
-      level
+      100.0 * level
     }
   })
 
   expect panel.dead.count() == rows
-  expect panel.mistake == if rows == 11 { :overexposed(11) } else { none }
+  expect panel.mistake == if rows == 11 { :overexposed(clipped_at, 11) } else { none }
 }

@@ -69,7 +69,9 @@ pub fn Format.is_exceeded_by(self, readings: [u8]) -> Bool {
   @full_scale is not 255 | 65_535 and largest(readings) > @full_scale
 }
 
-simd fn largest(readings: [u8]) -> u16 {
+pub simd fn largest(readings: [u8]) -> u16 {
+  claim every x in 0..readings.size / 2 { readings.load_be16(2 * x) <= result }
+
   simd512.enable()
   var most = u16(0)
   for x in 0..readings.size / 2 { most = max(most, readings.load_be16(2 * x)) }

@@ -3,20 +3,34 @@
 import ./band { Band }
 import ./captures { Captures }
 
-// The place is `y * width + x`. There's a reading for each capture, darkest first.
-pub spec data Pixel { place: Int, readings: List<u16> }
+// The place is `y * width + x`. The lists have an item for each capture, darkest first.
+pub spec data Pixel { place: Int, readings: List<u16>, clipped: List<Bool> }
 
 pub spec fn Pixel.reading(self, capture: Int) -> u16 { @readings.get(capture) else 0 }
 
-pub spec fn Pixel.brightest(self) -> u16 { @reading(@readings.size - 1) }
+pub spec fn Pixel.is_clipped_in(self, capture: Int) -> Bool { @clipped.get(capture) else false }
+
+pub spec fn Pixel.is_ever_clipped(self) -> Bool {
+  any is_clipped in @clipped { is_clipped }
+}
+
+pub spec fn Pixel.is_stuck_on(self) -> Bool {
+  every is_clipped in @clipped { is_clipped }
+}
 
 // The whole panel, in order. `images` has all the readings of each capture.
 pub spec fn pixels_of(captures: Captures, images: [List<u8>]) -> [Pixel] {
-  range_list(0, captures.height * captures.width)
-    .map(place => Pixel { place, readings: images.map(image => image.be16(2 * place) else 0) })
+  range_list(0, captures.height * captures.width).map(place => Pixel {
+    place,
+    readings: images.map(image => image.be16(2 * place) else 0),
+    clipped: images.map(image => (image.be16(2 * place) else 0) >= captures.clip),
+  })
 }
 
 pub spec fn pixels_in(band: Band, row: Int) -> [Pixel] {
-  range_list(0, band.width)
-    .map(x => Pixel { place: (band.top + row) * band.width + x, readings: band.readings(row, x) })
+  range_list(0, band.width).map(x => Pixel {
+    place: (band.top + row) * band.width + x,
+    readings: band.readings(row, x),
+    clipped: range_list(0, band.captures).map(capture => band.is_clipped(capture, row, x)),
+  })
 }

@@ -14,11 +14,19 @@ pub data Scene {
   readings: List<List<u16>>,
 }
 
-fn Scene.is_clipped(self, reading: u16) -> Bool { reading >= (@clip else @full_scale) }
+fn Scene.is_clipped(self, capture: Int, i: Int) -> Bool {
+  @readings[capture][i] >= (@clip else @full_scale)
+}
+
+// Returns how many captures each pixel is clipped in.
+fn Scene.clip_counts(self) -> List<Int> {
+  captures = List.filled_by(@levels.size, k => k)
+  List.filled_by(@width * @height, i => captures.count(k => @is_clipped(k, i)))
+}
 
 pub fn dead_pixels(scene: Scene) -> List<Bool> {
   last = scene.levels.size - 1
-  var is_dead = scene.readings[last].map(reading => scene.is_clipped(reading))
+  var is_dead = scene.clip_counts().map(count => count > 0)
   for k, level in scene.levels {
     if k != last and (level < 64 or Int(level) < 2 * Int(scene.levels[0])) { continue }
     rises =
@@ -45,11 +53,12 @@ fn usual_rise(rises: [Int]) -> Int {
 
 // If the captures have to be taken again, this returns words that the message has to have.
 pub fn refusal(scene: Scene) -> Text? {
-  (darkest, brightest) = (scene.readings[0], scene.readings[scene.levels.size - 1])
-  overexposed = List
-    .filled_by(darkest.size, i => i)
-    .count(i => scene.is_clipped(brightest[i]) and not scene.is_clipped(darkest[i]))
-  if overexposed > 10 { return "overexposed: {overexposed} pixels" }
+  counts = scene.clip_counts()
+  for k, level in scene.levels {
+    clipped = List.filled_by(counts.size, i => i).filter(i => scene.is_clipped(k, i))
+    overexposed = clipped.count(i => counts[i] < scene.levels.size)
+    if overexposed > 10 { return "level {level} is overexposed: {overexposed} pixels" }
+  }
 
   sums = scene.readings.map(all => all.sum(reading => Int(reading)))
   for k in 1..sums.size {

@@ -23,6 +23,7 @@ proof fn rows_join(captures: Captures, images: [List<u8>], top: Int, middle: Int
 
 spec fn is_loaded(captures: Captures, images: [List<u8>], band: Band) -> Bool {
   band.width == captures.width
+    and band.clip == captures.clip
     and band.top + band.rows <= captures.height
     and band.captures == images.size
     and every capture, image in images { band.has_rows_of(capture, image) }

@@ -4,9 +4,9 @@ part of dead
 
 proof fn windows_decide(search: Search, rule: Rule) {
   require search.is_certain(), rule.has_usual_rises_of(search.searched)
-  require rule.levels == search.levels, rule.clip == search.clip
+  require rule.levels == search.levels
 
-  spec guessed = at_most(search.levels, search.usual, search.clip)
+  spec guessed = at_most(search.levels, search.usual)
   claim dead_places(search.searched, rule) == dead_places(search.searched, guessed)
 
   prove every capture in 0..search.levels.size {
