@@ -14,6 +14,11 @@ pub data Scene {
   readings: List<List<u16>>,
 }
 
+pub fn rounded(numerator: Int, denominator: Int) -> u16 {
+  is_nearer_above = 2 * (numerator % denominator) >= denominator
+  u16(min(numerator / denominator + if is_nearer_above { 1 } else { 0 }, 65_535))
+}
+
 fn Scene.is_clipped(self, capture: Int, i: Int) -> Bool {
   @readings[capture][i] >= (@clip else @full_scale)
 }
