@@ -34,7 +34,7 @@ None.
   first 10 are listed as (x, y), counted from 0 at the top left.
 - Each judged capture has its own "usual" rise from the darkest. It's a median that weights each
   pixel by its own rise, so it holds even if most of the panel is dark. A stuck pixel doesn't rise,
-  so it's dead too.
+  so it's dead too. Clipped pixels count toward the usual rise, at what they read.
 - A few extreme cells may be only partly corrected, so that the rest get finer steps. A gain stops
   just under 4, and an offset at 128 levels. The grade includes what that leaves.
 - A cell is *odd* if its gain or offset is further from the middle 98% of cells than they are wide.

@@ -9,7 +9,12 @@ import ./raster { Raster }
 // Black isn't captured, because it's never corrected.
 pub type Level = u8 where it >= 1
 
-pub data Capture { level: Level, raster: Raster }
+// How long a capture was exposed for, in any one unit.
+pub type Time = i32 where 1 <= it <= 10_000_000
+
+pub spec fn time_of(times: [Time], capture: Int) -> Int { Int(times.get(capture) else 1) }
+
+pub data Capture { level: Level, raster: Raster, time: Time = 1 }
 
 pub type Mismatch =
   | too_few
@@ -63,6 +68,8 @@ pub fn Captures.of(take all: List<Capture>, clip: Int? = none) -> Captures {
 pub fn Captures.count(self) -> u8 { u8(@all.size) }
 
 pub fn Captures.levels(self) -> List<Level> { @all.map(capture => capture.level) }
+
+pub fn Captures.times(self) -> List<Time> { @all.map(capture => capture.time) }
 
 // Fills `rows` from one capture, with two bytes for each reading and the higher first.
 pub fn Captures.read(self, capture: Size, top: Size, edit rows: [u8]) {

@@ -14,6 +14,7 @@ import ./dead { DeadPixels, Search }
 import ./exposure { Exposure, Mistake, is_mistake_in }
 import ./histogram { Bin, Histogram, Window }
 import ./pixel { Pixel, pixels_in, pixels_of }
+import ./scaling { scaled, scaled_row }
 import ./tally { Tally }
 
 // Both have a window for each capture.
@@ -29,9 +30,10 @@ const any_value = Window { low: 0, high: u16.max_value() }
 
 pub fn guess(captures: Captures) -> Guess {
   samples = cores.map(List.filled_by(captures.count(), k => k), k => sample(captures, k))
-  darkest = samples[0]
-  usual_rises = parallel.map(samples, readings => {
-    rises = List.filled_by(darkest.size, i => dead.rise(darkest[i], readings[i]))
+  (darkest, times) = (samples[0], captures.times())
+  starts = parallel.map(times, time => darkest.map(reading => scaled(reading, time, times[0])))
+  usual_rises = parallel.filled_by(samples.size, k => {
+    rises = List.filled_by(darkest.size, i => dead.rise(starts[k][i], samples[k][i]))
     middle(Histogram.of(rises), bin => rise_weight(bin))
   })
 
@@ -41,7 +43,7 @@ pub fn guess(captures: Captures) -> Guess {
   for capture, readings in samples {
     if not dead.is_judged(levels, capture) { continue }
     for i, reading in readings {
-      if dead.is_dark(darkest[i], reading, usual_rises[capture].low) { works[i] = false }
+      if dead.is_dark(starts[capture][i], reading, usual_rises[capture].low) { works[i] = false }
     }
   }
 
@@ -86,8 +88,8 @@ pub fn count(captures: Captures, take guessed: Guess) -> Census {
   claim every images: List<List<u8>> {
     if succeeds and captures.hold(images) {
       pixels = pixels_of(captures, images)
-      result.dead.are_those_among(pixels, captures.levels())
-        and is_mistake_in(result.mistake, pixels, captures.levels())
+      result.dead.are_those_among(pixels, captures.levels(), captures.times())
+        and is_mistake_in(result.mistake, pixels, captures.levels(), captures.times())
     }
   }
 
@@ -122,18 +124,20 @@ pub fn count(captures: Captures, take guessed: Guess) -> Census {
 
 type Counts { search: Search, exposure: Exposure, tallies: List<Tally> }
   claim @exposure.seen == @search.searched
-  claim @exposure.levels == @search.levels
+  claim @exposure.levels == @search.levels and @exposure.times == @search.times
 
 fn Counts.new(captures: Captures, guessed: Guess) -> Counts {
   Counts {
-    search: Search.new(captures.levels(), guessed.usual_rises),
-    exposure: Exposure.new(captures.levels()),
+    search: Search.new(captures.levels(), captures.times(), guessed.usual_rises),
+    exposure: Exposure.new(captures.levels(), captures.times()),
     tallies: guessed.medians.map(window => Tally.new(window)),
   }
 }
 
 fn count_panel(captures: Captures, guessed: Guess) -> Counts {
-  claim if succeeds { result.search.levels == captures.levels() }
+  claim if succeeds {
+    result.search.levels == captures.levels() and result.search.times == captures.times()
+  }
 
   // Every pixel is searched, once and in order.
   claim every images: List<List<u8>> {
@@ -166,7 +170,7 @@ fn count_panel(captures: Captures, guessed: Guess) -> Counts {
 
 fn Counts.append(edit self, below: Counts) {
   claim @search.searched == old @search.searched + below.search.searched
-  claim @search.levels == old @search.levels
+  claim @search.levels == old @search.levels and @search.times == old @search.times
 
   @search.append(below.search)
   @exposure.append(below.exposure)
@@ -244,11 +248,13 @@ fn usual_rise(captures: Captures, capture: Size) -> u16 {
 fn count_rises(captures: Captures, capture: Size, strip: Strip) -> Histogram {
   var darkest = List.filled(2 * captures.width, u8(0)), brighter = copy darkest
   var rises = List.filled(captures.width, u16(0)), counted = Histogram.new()
+  times = captures.times()
   for y in strip.top..strip.bottom {
     captures.read(0, y, edit darkest)
     captures.read(capture, y, edit brighter)
+    starts = scaled_row(darkest, times[capture], times[0])
     for x, edit rise in rises {
-      rise = dead.rise(darkest.load_be16(2 * x), brighter.load_be16(2 * x))
+      rise = dead.rise(starts.load_be16(2 * x), brighter.load_be16(2 * x))
     }
 
     counted.add_all(rises)

@@ -63,7 +63,10 @@ test "a pixel is dead if it's dark in any capture that counts, and is listed onc
     u16(if k == 0 or rng.chance(0.1) { rng.below(4 + 2 * k) } else { 8 * k + rng.below(8) })
   }))
 
-  scene = Scene { width: 35, height: 6, full_scale: 255, levels, readings }
+  var scene = Scene { width: 35, height: 6, full_scale: 255, levels, readings }
+  expect marks_of(panel_in(scene).dead, 35 * 6) == plain.dead_pixels(scene)
+
+  scene.times = levels.map(_ => [1, 2, 3, 4, 12, 10_000_000][rng.below(6)])
   expect marks_of(panel_in(scene).dead, 35 * 6) == plain.dead_pixels(scene)
 }
 
@@ -138,4 +141,13 @@ test "rows that the sample misses still decide the answers" {
   )
   expect guess(panel.captures).medians[0] == Window { low: 1500, high: 1500 }
   expect panel.typical == [1000, 2000, 3000] and panel.dead.count() == 0
+}
+
+test "clipped pixels count toward the usual rise, and with times one that's stuck on does rise" {
+  readings: List<List<u16>> = [[65_535, 100], [65_535, 200], [65_535, 900]]
+  var scene = Scene { width: 2, height: 1, full_scale: 65_535, levels: [16, 32, 192], readings }
+  expect panel_in(scene).dead.places == [0]
+
+  scene.times = [8, 8, 7]
+  expect panel_in(scene).dead.places == [0, 1] and plain.dead_pixels(scene) == [true, true]
 }

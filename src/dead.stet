@@ -4,6 +4,8 @@
 // most a quarter of that one's *usual rise*. That's a median in which each pixel counts for as much
 // as it rises, so that dead pixels don't become the standard even if they're most of the panel.
 //
+// A rise starts from what the darkest capture would have read in the judged one's exposure time.
+//
 // Hardly any panel has a pixel near that limit. So the search starts from a window that each usual
 // rise is guessed to be in, and finds out along the way whether that was good enough.
 
@@ -11,9 +13,10 @@ part proofs/dead
 
 import cpu/simd512
 import ./band { Band }
-import ./captures { Level }
+import ./captures { Level, Time, time_of }
 import ./histogram { Window }
 import ./pixel { Pixel, pixels_in }
+import ./scaling { nearest_reading, scaled_row }
 
 // A pixel's place is `y * width + x`, and they're in order.
 pub type DeadPixels { pub readonly places: List<u32> }
@@ -31,26 +34,30 @@ spec fn judges(levels: [Level], capture: Int) -> Bool {
     and (capture == levels.size - 1 or (levels[capture] >= 64 and levels[capture] >= 2 * levels[0]))
 }
 
-spec fn rise_of(pixel: Pixel, capture: Int) -> Int {
-  max(Int(pixel.reading(capture)) - pixel.reading(0), 0)
+spec fn start_of(pixel: Pixel, times: [Time], capture: Int) -> Int {
+  nearest_reading(pixel.reading(0) * time_of(times, capture), time_of(times, 0))
 }
 
-spec fn rises_to(pixels: [Pixel], capture: Int) -> [Int] {
-  pixels.map(pixel => rise_of(pixel, capture))
+spec fn rise_of(pixel: Pixel, times: [Time], capture: Int) -> Int {
+  max(pixel.reading(capture) - start_of(pixel, times, capture), 0)
+}
+
+spec fn rises_to(pixels: [Pixel], times: [Time], capture: Int) -> [Int] {
+  pixels.map(pixel => rise_of(pixel, times, capture))
 }
 
 // There's a usual rise for each capture, though only those of the judged ones matter.
-spec data Rule { levels: List<Level>, usual: List<u16> }
+spec data Rule { levels: List<Level>, times: List<Time>, usual: List<u16> }
 
 spec fn Rule.is_dead(self, pixel: Pixel) -> Bool {
   pixel.is_ever_clipped() or any capture, usual in @usual {
-    judges(@levels, capture) and 4 * rise_of(pixel, capture) <= usual
+    judges(@levels, capture) and 4 * rise_of(pixel, @times, capture) <= usual
   }
 }
 
 spec fn Rule.has_usual_rises_of(self, pixels: [Pixel]) -> Bool {
   @usual.size == @levels.size and every capture, usual in @usual {
-    not judges(@levels, capture) or is_usual_rise(rises_to(pixels, capture), usual)
+    not judges(@levels, capture) or is_usual_rise(rises_to(pixels, @times, capture), usual)
   }
 }
 
@@ -67,10 +74,10 @@ spec fn is_usual_rise(rises: [Int], usual: u16) -> Bool {
   total == 0 or (2 * rise_below(rises, usual) < total and 2 * rise_above(rises, usual) <= total)
 }
 
-pub proof fn every_capture_has_a_usual_rise(pixels: [Pixel], capture: Int) {
-  claim any usual: u16 { is_usual_rise(rises_to(pixels, capture), usual) }
+pub proof fn every_capture_has_a_usual_rise(pixels: [Pixel], times: [Time], capture: Int) {
+  claim any usual: u16 { is_usual_rise(rises_to(pixels, times, capture), usual) }
 
-  usual_is_at_most(rises_to(pixels, capture), 65_535)
+  usual_is_at_most(rises_to(pixels, times, capture), 65_535)
 }
 
 spec fn dead_places(pixels: [Pixel], rule: Rule) -> [Int] {
@@ -78,7 +85,12 @@ spec fn dead_places(pixels: [Pixel], rule: Rule) -> [Int] {
 }
 
 // `pixels` is the whole panel, in order.
-pub spec fn DeadPixels.are_those_among(self, pixels: [Pixel], levels: [Level]) -> Bool {
+pub spec fn DeadPixels.are_those_among(
+  self,
+  pixels: [Pixel],
+  levels: [Level],
+  times: [Time],
+) -> Bool {
   places = @places.map(place => Int(place))
 
   // Each is on the panel, and none is listed twice.
@@ -88,14 +100,16 @@ pub spec fn DeadPixels.are_those_among(self, pixels: [Pixel], levels: [Level]) -
     // brighter in some judged capture.
     and (every place, pixel in pixels {
       if pixel.is_ever_clipped() or any capture in 0..levels.size {
-        judges(levels, capture) and pixel.reading(capture) <= pixel.reading(0)
+        judges(levels, capture)
+          and pixel.reading(capture) * time_of(times, 0)
+            <= pixel.reading(0) * time_of(times, capture)
       } {
         places.has(place)
       }
     })
     // The quarter rule holds both ways.
     and every usual: List<u16> {
-      rule = Rule { levels, usual }
+      rule = Rule { levels, times, usual }
       if rule.has_usual_rises_of(pixels) {
         every place, pixel in pixels { places.has(place) == rule.is_dead(pixel) }
       }
@@ -165,27 +179,29 @@ fn Sums.are_certain(self) -> Bool {
   @total == 0 or (2 * @below < @total and 2 * @above <= @total and not @has_doubts)
 }
 
-// `levels`, `usual` and `sums` have an item for each capture.
+// `levels`, `times`, `usual` and `sums` have an item for each capture.
 pub type Search {
   pub readonly levels: List<Level>,
+  pub readonly times: List<Time>,
   pub readonly usual: List<Window>,
   pub readonly searched: ProofOnly<List<Pixel>> = proof_only([]),
   pub readonly places: List<u32> = [],
   sums: List<Sums>,
-} where levels.size >= 2 and usual.size == levels.size and sums.size == levels.size
-  claim @places.map(place => Int(place)) == dead_places(@searched, at_most(@levels, @usual))
+} where levels.size >= 2 and levels.size == times.size == usual.size == sums.size
+  claim @places.map(place => Int(place)) == dead_places(@searched, at_most(@levels, @times, @usual))
   claim are_in_order(@places)
   claim every capture, sums in @sums {
-    not judges(@levels, capture) or sums.are_of(rises_to(@searched, capture), @usual[capture])
+    not judges(@levels, capture)
+      or sums.are_of(rises_to(@searched, @times, capture), @usual[capture])
   }
 
 // The rule if each usual rise is at the top of its window.
-spec fn at_most(levels: [Level], usual: [Window]) -> Rule {
-  Rule { levels, usual: usual.map(window => window.high) }
+spec fn at_most(levels: [Level], times: [Time], usual: [Window]) -> Rule {
+  Rule { levels, times, usual: usual.map(window => window.high) }
 }
 
-pub fn Search.new(levels: [Level], usual: [Window]) -> Search {
-  Search { levels, usual, sums: List.filled(levels.size, Sums {}) }
+pub fn Search.new(levels: [Level], times: [Time], usual: [Window]) -> Search {
+  Search { levels, times, usual, sums: List.filled(levels.size, Sums {}) }
 }
 
 fn Search.ends_before(self, place: Int) -> Bool {
@@ -196,15 +212,15 @@ pub fn Search.add_row(edit self, band: Band, row: Size) {
   require band.captures == @levels.size, @ends_before((band.top + row) * band.width)
 
   claim @searched == old @searched + pixels_in(band, row)
-  claim @levels == old @levels and @usual == old @usual
+  claim @levels == old @levels and @times == old @times and @usual == old @usual
 
-  spec (pixels, rule) = (pixels_in(band, row), at_most(@levels, @usual))
+  spec (pixels, rule) = (pixels_in(band, row), at_most(@levels, @times, @usual))
   var may_have_dead = false
   for capture, usual in @usual {
     invariant every k, sums in @sums {
       not judges(@levels, k)
         or sums.are_of(
-          rises_to(if k < capture { @searched + pixels } else { @searched }, k),
+          rises_to(if k < capture { @searched + pixels } else { @searched }, @times, k),
           @usual[k],
         )
     }
@@ -212,14 +228,14 @@ pub fn Search.add_row(edit self, band: Band, row: Size) {
     invariant may_have_dead or every k in 0..capture {
       every pixel in pixels {
         not pixel.is_clipped_in(k)
-          and (not judges(@levels, k) or 4 * rise_of(pixel, k) > @usual[k].high)
+          and (not judges(@levels, k) or 4 * rise_of(pixel, @times, k) > @usual[k].high)
       }
     }
 
     if band.may_have_clipped(capture, row) { may_have_dead = true }
     if not is_judged(@levels, capture) { continue }
-    seen = summarize(band, capture, row, usual)
-    proof sums_join(@sums[capture], @searched, seen.sums, pixels, capture, usual)
+    seen = summarize(band, capture, row, @times, usual)
+    proof sums_join(@sums[capture], @searched, seen.sums, pixels, @times, capture, usual)
     @sums[capture] = @sums[capture].plus(seen.sums)
     if seen.least_rise <= usual.high / 4 { may_have_dead = true }
   }
@@ -232,7 +248,7 @@ pub fn Search.add_row(edit self, band: Band, row: Size) {
   }
 
   first = (band.top + row) * band.width
-  for x, is_dead in dead_in_row(band, row, @levels, @usual) {
+  for x, is_dead in dead_in_row(band, row, @levels, @times, @usual) {
     invariant @places.map(place => Int(place))
       == (old @places).map(place => Int(place)) + dead_places(pixels[..x], rule)
     invariant are_in_order(@places) and every place in @places { place < first + x }
@@ -245,16 +261,17 @@ pub fn Search.add_row(edit self, band: Band, row: Size) {
 // A row is short enough that its sums fit.
 data Summary { sums: Sums, least_rise: u32 }
 
-simd fn summarize(band: Band, capture: Size, row: Size, usual: Window) -> Summary {
-  require capture < band.captures
+simd fn summarize(band: Band, capture: Size, row: Size, times: [Time], usual: Window) -> Summary {
+  require capture < band.captures, times.size == band.captures
 
   spec pixels = pixels_in(band, row)
-  spec rises = rises_to(pixels, capture)
+  spec rises = rises_to(pixels, times, capture)
   claim result.sums.are_of(rises, usual)
   claim every risen in rises { result.least_rise <= risen }
 
   simd512.enable()
-  (darkest, brighter) = (band.row(0, row), band.row(capture, row))
+  darkest = scaled_row(band.row(0, row), times[capture], times[0])
+  brighter = band.row(capture, row)
   var total = u32(0), below = u32(0), above = u32(0), doubtful = u32(0)
   var least_rise = u32(65_535)
   (low, high) = (u32(usual.low), u32(usual.high))
@@ -278,15 +295,20 @@ simd fn summarize(band: Band, capture: Size, row: Size, usual: Window) -> Summar
 }
 
 // Returns whether each pixel is dead, if each usual rise is at the top of its window.
-simd fn dead_in_row(band: Band, row: Size, levels: [Level], usual: [Window]) -> List<Bool> {
-  require levels.size == band.captures, usual.size == levels.size
+simd fn dead_in_row(
+  band: Band,
+  row: Size,
+  levels: [Level],
+  times: [Time],
+  usual: [Window],
+) -> List<Bool> {
+  require band.captures == levels.size == times.size == usual.size
 
   spec pixels = pixels_in(band, row)
   claim result.size == band.width
-  claim every x, pixel in pixels { result[x] == at_most(levels, usual).is_dead(pixel) }
+  claim every x, pixel in pixels { result[x] == at_most(levels, times, usual).is_dead(pixel) }
 
   simd512.enable()
-  darkest = band.row(0, row)
   var are_dead = List.filled(band.width, false)
   for capture in 0..levels.size {
     invariant every x, pixel in pixels {
@@ -298,10 +320,11 @@ simd fn dead_in_row(band: Band, row: Size, levels: [Level], usual: [Window]) -> 
 
   for capture, window in usual {
     invariant every x, pixel in pixels {
-      are_dead[x] == at_most(levels, usual[..capture]).is_dead(pixel)
+      are_dead[x] == at_most(levels, times, usual[..capture]).is_dead(pixel)
     }
 
     if not is_judged(levels, capture) { continue }
+    darkest = scaled_row(band.row(0, row), times[capture], times[0])
     brighter = band.row(capture, row)
     for x in 0..band.width {
       are_dead[x] =
@@ -314,11 +337,11 @@ simd fn dead_in_row(band: Band, row: Size, levels: [Level], usual: [Window]) -> 
 
 // Adds the search of the next rows down.
 pub fn Search.append(edit self, next: Search) {
-  require next.levels == @levels, next.usual == @usual
+  require next.levels == @levels, next.times == @times, next.usual == @usual
   require next.places.is_empty() or @ends_before(next.places[0])
 
   claim @searched == old @searched + next.searched
-  claim @levels == old @levels and @usual == old @usual
+  claim @levels == old @levels and @times == old @times and @usual == old @usual
 
   @searched = proof_only(@searched + next.searched)
   @places.extend(next.places)
@@ -338,16 +361,16 @@ spec fn is_whole_panel(pixels: [Pixel]) -> Bool {
 pub fn Search.found(take self) -> DeadPixels {
   require @is_certain()
 
-  claim if is_whole_panel(@searched) { result.are_those_among(@searched, @levels) }
+  claim if is_whole_panel(@searched) { result.are_those_among(@searched, @levels, @times) }
 
   spec places = @places.map(place => Int(place))
   prove every usual: List<u16> {
-    rule = Rule { levels: @levels, usual }
+    rule = Rule { levels: @levels, times: @times, usual }
     if is_whole_panel(@searched) and rule.has_usual_rises_of(@searched) {
       every place, pixel in @searched { places.has(place) == rule.is_dead(pixel) }
     }
   } by {
-    windows_decide(self, Rule { levels: @levels, usual })
+    windows_decide(self, Rule { levels: @levels, times: @times, usual })
   }
 
   DeadPixels { places: take @places }

@@ -3,16 +3,20 @@
 
 import cpu/simd512
 import ./band { Band }
-import ./captures { Level }
+import ./captures { Level, Time, time_of }
 import ./pixel { Pixel, pixels_in }
 
-pub type Mistake = overexposed(Level, pixels: Int) | no_brighter(Level, Level)
+pub type Mistake =
+  | overexposed(Level, pixels: Int)
+  | mostly_clipped(Level)
+  | no_brighter(Level, Level)
 
 pub Mistake is Shown {
   fn text(self) -> Text {
     problem = match self {
       :overexposed(level, pixels) =>
         "level {level} is overexposed: {pixels} pixels are clipped in it and aren't stuck on"
+      :mostly_clipped(level) => "level {level} is overexposed: most of its pixels are clipped"
       :no_brighter(below, above) => "the panel is no brighter at level {above} than at {below}"
     }
 
@@ -24,71 +28,111 @@ pub Mistake is Shown {
 const most_overexposed = 10
 
 // The rules, in the words that claims use.
+spec fn clipped_among(pixels: [Pixel], capture: Int) -> Int {
+  pixels.count(pixel => pixel.is_clipped_in(capture))
+}
+
 spec fn overexposed_among(pixels: [Pixel], capture: Int) -> Int {
   pixels.count(pixel => pixel.is_clipped_in(capture) and not pixel.is_stuck_on())
 }
 
+// If each capture has its own time, they can all be overexposed, and good pixels then look stuck
+// on.
+spec fn is_mostly_clipped(pixels: [Pixel], times: [Time], capture: Int) -> Bool {
+  (any time in times { time != time_of(times, 0) })
+    and 2 * clipped_among(pixels, capture) > pixels.size
+}
+
 // Whether none of the first `count` captures is overexposed.
-spec fn are_well_exposed(pixels: [Pixel], count: Int) -> Bool {
-  every capture in 0..count { overexposed_among(pixels, capture) <= 10 }
+spec fn are_well_exposed(pixels: [Pixel], times: [Time], count: Int) -> Bool {
+  every capture in 0..count {
+    overexposed_among(pixels, capture) <= 10 and not is_mostly_clipped(pixels, times, capture)
+  }
 }
 
 spec fn sum_of(pixels: [Pixel], capture: Int) -> Int { pixels.sum(pixel => pixel.reading(capture)) }
 
-// Whether each of the first `count` captures is brighter than the one before.
-spec fn brighten(pixels: [Pixel], count: Int) -> Bool {
-  every capture in 1..count { sum_of(pixels, capture) > sum_of(pixels, capture - 1) }
+// Whether a capture's sum divided by its time is more than that of the one before.
+spec fn is_brighter(pixels: [Pixel], times: [Time], capture: Int) -> Bool {
+  sum_of(pixels, capture) * time_of(times, capture - 1)
+    > sum_of(pixels, capture - 1) * time_of(times, capture)
 }
 
-pub spec fn is_mistake_in(mistake: Mistake?, pixels: [Pixel], levels: [Level]) -> Bool {
+// Whether each of the first `count` captures is brighter than the one before.
+spec fn brighten(pixels: [Pixel], times: [Time], count: Int) -> Bool {
+  every capture in 1..count { is_brighter(pixels, times, capture) }
+}
+
+pub spec fn is_mistake_in(
+  mistake: Mistake?,
+  pixels: [Pixel],
+  levels: [Level],
+  times: [Time],
+) -> Bool {
   match mistake {
     some(:overexposed(level, count)) => any k in 0..levels.size {
       level == levels[k]
         and count == overexposed_among(pixels, k) > 10
-        and are_well_exposed(pixels, k)
+        and are_well_exposed(pixels, times, k)
     }
-    some(:no_brighter(below, above)) => are_well_exposed(pixels, levels.size)
+    some(:mostly_clipped(level)) => any k in 0..levels.size {
+      level == levels[k]
+        and is_mostly_clipped(pixels, times, k)
+        and are_well_exposed(pixels, times, k)
+    }
+    some(:no_brighter(below, above)) => are_well_exposed(pixels, times, levels.size)
       and any k in 1..levels.size {
         (below, above) == (levels[k - 1], levels[k])
-          and sum_of(pixels, k) <= sum_of(pixels, k - 1)
-          and brighten(pixels, k)
+          and not is_brighter(pixels, times, k)
+          and brighten(pixels, times, k)
       }
-    none => are_well_exposed(pixels, levels.size) and brighten(pixels, levels.size)
+    none => are_well_exposed(pixels, times, levels.size) and brighten(pixels, times, levels.size)
   }
 }
 
 // What's been seen of one capture.
 data Totals {
-  sum: Int = 0,          // Of all its readings.
+  sum: Int = 0,  // Of all its readings.
+  clipped: Int = 0,
   overexposed: Int = 0,  // The pixels that are clipped in it, and aren't stuck on.
 }
 
 spec fn Totals.are_of(self, pixels: [Pixel], capture: Int) -> Bool {
-  @sum == sum_of(pixels, capture) and @overexposed == overexposed_among(pixels, capture)
+  @sum == sum_of(pixels, capture)
+    and @clipped == clipped_among(pixels, capture)
+    and @overexposed == overexposed_among(pixels, capture)
 }
 
 fn Totals.plus(self, other: Totals) -> Totals {
-  Totals { sum: @sum + other.sum, overexposed: @overexposed + other.overexposed }
+  Totals {
+    sum: @sum + other.sum,
+    clipped: @clipped + other.clipped,
+    overexposed: @overexposed + other.overexposed,
+  }
 }
 
 pub type Exposure {
   pub readonly levels: List<Level>,
+  pub readonly times: List<Time>,
   pub readonly seen: ProofOnly<List<Pixel>> = proof_only([]),
+  pixels: Int = 0,
   totals: List<Totals>,
-} where totals.size == levels.size
+} where levels.size == times.size == totals.size
+  claim @pixels == @seen.size
   claim every capture, totals in @totals { totals.are_of(@seen, capture) }
 
-pub fn Exposure.new(levels: [Level]) -> Exposure {
-  Exposure { levels, totals: List.filled(levels.size, Totals {}) }
+pub fn Exposure.new(levels: [Level], times: [Time]) -> Exposure {
+  Exposure { levels, times, totals: List.filled(levels.size, Totals {}) }
 }
 
 pub fn Exposure.add_row(edit self, band: Band, row: Size) {
   require band.captures == @levels.size
 
   claim @seen == old @seen + pixels_in(band, row)
-  claim @levels == old @levels
+  claim @levels == old @levels and @times == old @times
 
   @seen = proof_only(@seen + pixels_in(band, row))
+  @pixels += band.width
   stuck = stuck_on(band, row)
   for capture, edit totals in @totals { totals = totals.plus(totals_in(band, capture, row, stuck)) }
 }
@@ -125,14 +169,16 @@ simd fn totals_in(band: Band, capture: Size, row: Size, stuck: [Bool]) -> Totals
   sum = total(band, capture, row)
   if not band.may_have_clipped(capture, row) { return Totals { sum } }
 
-  var overexposed = u32(0)
+  var clipped = u32(0), overexposed = u32(0)
   for x, is_clipped in band.clipped(capture, row) {
+    invariant clipped == clipped_among(pixels[..x], capture)
     invariant overexposed == overexposed_among(pixels[..x], capture)
 
+    clipped += if is_clipped { 1 } else { 0 }
     overexposed += if is_clipped & (not stuck[x]) { 1 } else { 0 }
   }
 
-  Totals { sum, overexposed }
+  Totals { sum, clipped, overexposed }
 }
 
 // A row is short enough that its sum fits.
@@ -156,24 +202,29 @@ simd fn total(band: Band, capture: Size, row: Size) -> u32 {
 
 // Adds the exposure of the next rows down.
 pub fn Exposure.append(edit self, next: Exposure) {
-  require next.levels == @levels
+  require next.levels == @levels, next.times == @times
 
   claim @seen == old @seen + next.seen
-  claim @levels == old @levels
+  claim @levels == old @levels and @times == old @times
 
   @seen = proof_only(@seen + next.seen)
+  @pixels += next.pixels
   for capture, edit totals in @totals { totals = totals.plus(next.totals[capture]) }
 }
 
 pub fn Exposure.mistake(self) -> Mistake? {
-  claim is_mistake_in(result, @seen, @levels)
+  claim is_mistake_in(result, @seen, @levels, @times)
 
+  do_times_differ = @times.any(time => time != @times[0])
   for k, totals in @totals {
     if totals.overexposed > most_overexposed { return :overexposed(@levels[k], totals.overexposed) }
+    if do_times_differ and 2 * totals.clipped > @pixels { return :mostly_clipped(@levels[k]) }
   }
 
   for k in 1..@totals.size {
-    if @totals[k].sum <= @totals[k - 1].sum { return :no_brighter(@levels[k - 1], @levels[k]) }
+    if i128(@totals[k].sum) * @times[k - 1] <= i128(@totals[k - 1].sum) * @times[k] {
+      return :no_brighter(@levels[k - 1], @levels[k])
+    }
   }
 
   none

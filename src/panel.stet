@@ -26,8 +26,8 @@ pub fn Panel.of(take all: List<Capture>, clip: Int? = none) -> Panel {
   claim every images: List<List<u8>> {
     if succeeds and result.captures.hold(images) {
       pixels = pixels_of(result.captures, images)
-      result.dead.are_those_among(pixels, result.levels())
-        and is_mistake_in(result.mistake, pixels, result.levels())
+      result.dead.are_those_among(pixels, result.levels(), result.captures.times())
+        and is_mistake_in(result.mistake, pixels, result.levels(), result.captures.times())
     }
   }
 

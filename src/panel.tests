@@ -1,5 +1,6 @@
-import ./panels { capture_of, panel_of, reading_at }
+import ./panels { capture_of, panel_in, panel_of, reading_at }
 import ./pgm { Image }
+import ./plain { Scene }
 
 fn image(readings: List<u16>) -> Image {
   Image { width: readings.size, height: 1, full_scale: 4095, readings }
@@ -72,4 +73,28 @@ test "overexposed pixels are counted over the whole panel" {
 
   expect panel.dead.count() == rows
   expect panel.mistake == if rows == 11 { :overexposed(clipped_at, 11) } else { none }
+}
+
+fn timed(times: List<Int>, readings: List<List<u16>>) -> Panel {
+  (width, levels) = (min(readings[0].size, 50_000), [u8(16), 32, 192])
+  height = readings[0].size / width
+  panel_in(Scene { width, height, full_scale: 65_535, levels, readings, times })
+}
+
+test "sums are compared by brightness, exactly" {
+  // The two darkest differ by just one reading, if at all.
+  extra = each(u16(0), 1)
+  var readings = [u16(30_000), 60_000, 65_000].map(reading => List.filled(100_000, reading))
+  readings[1][0] += extra
+  expect timed([5_000_000, 10_000_000, 9_999_999], readings).mistake
+    == if extra == 0 { :no_brighter(16, 32) } else { none }
+}
+
+test "a capture that's over half clipped is overexposed, but only if the times differ" {
+  (stuck, last_time) = (each(15, 16), each(7, 8))
+  var readings = [u16(10_000), 20_000, 50_000].map(reading => List.filled(30, reading))
+  for edit row in readings { row[..stuck].fill(65_535) }
+  panel = timed([8, 8, last_time], readings)
+  expect panel.dead.count() == stuck
+  expect panel.mistake == if stuck == 16 and last_time == 7 { :mostly_clipped(16) } else { none }
 }

@@ -1,7 +1,7 @@
 // Builds panels for the tests.
 
 import random
-import ./captures { Capture, Level }
+import ./captures { Capture, Level, Time }
 import ./dead { DeadPixels }
 import ./layout { Extent }
 import ./panel { Panel }
@@ -9,9 +9,9 @@ import ./pgm { Image }
 import ./plain { Scene }
 import ./raster { Raster }
 
-pub fn capture_of(level: Level, image: Image) -> Capture {
+pub fn capture_of(level: Level, image: Image, time: Time = 1) -> Capture {
   raster = Raster.of("{level}", pgm.encode(image)) catch _ { panic("the image is valid") }
-  Capture { level, raster }
+  Capture { level, raster, time }
 }
 
 // `reading` is given a pixel's x and y, and the level.
@@ -77,7 +77,8 @@ pub fn any_scene(width: Extent, height: Extent, seed: u64) -> Scene {
 pub fn panel_in(scene: Scene) -> Panel {
   Scene { width, height, full_scale, .. } = scene
   captures = List.filled_by(scene.levels.size, k => {
-    capture_of(scene.levels[k], Image { width, height, full_scale, readings: scene.readings[k] })
+    image = Image { width, height, full_scale, readings: scene.readings[k] }
+    capture_of(scene.levels[k], image, Time(scene.time(k)))
   })
 
   Panel.of(captures, scene.clip.map(reading => Int(reading)))

@@ -12,6 +12,11 @@ pub data Scene {
   clip: u16? = none,
   levels: List<u8>,
   readings: List<List<u16>>,
+  times: List<Int>? = none,
+}
+
+pub fn Scene.time(self, capture: Int) -> Int {
+  if @times is some(all) { all[capture] } else { 1 }
 }
 
 pub fn rounded(numerator: Int, denominator: Int) -> u16 {
@@ -34,8 +39,8 @@ pub fn dead_pixels(scene: Scene) -> List<Bool> {
   var is_dead = scene.clip_counts().map(count => count > 0)
   for k, level in scene.levels {
     if k != last and (level < 64 or Int(level) < 2 * Int(scene.levels[0])) { continue }
-    rises =
-      List.filled_by(is_dead.size, i => max(Int(scene.readings[k][i]) - scene.readings[0][i], 0))
+    starts = scene.readings[0].map(reading => rounded(reading * scene.time(k), scene.time(0)))
+    rises = List.filled_by(is_dead.size, i => max(Int(scene.readings[k][i]) - starts[i], 0))
     usual = usual_rise(rises)
     for i, rise in rises {
       if 4 * rise <= usual { is_dead[i] = true }
@@ -63,11 +68,16 @@ pub fn refusal(scene: Scene) -> Text? {
     clipped = List.filled_by(counts.size, i => i).filter(i => scene.is_clipped(k, i))
     overexposed = clipped.count(i => counts[i] < scene.levels.size)
     if overexposed > 10 { return "level {level} is overexposed: {overexposed} pixels" }
+    if scene.times is some(times)
+        and times.min() != times.max()
+        and clipped.size > counts.size / 2 {
+      return "level {level} is overexposed: most"
+    }
   }
 
   sums = scene.readings.map(all => all.sum(reading => Int(reading)))
   for k in 1..sums.size {
-    if sums[k] <= sums[k - 1] {
+    if i128(sums[k]) * scene.time(k - 1) <= i128(sums[k - 1]) * scene.time(k) {
       return "the panel is no brighter at level {scene.levels[k]} than at {scene.levels[k - 1]},"
     }
   }

@@ -42,6 +42,7 @@ pub simd fn scaled_row(row: [u8], times: Factor, over: Factor) -> List<u8> {
   }
 
   simd512.enable()
+  if times == over { return copy row }
   var rounded = List.filled(row.size, u8(0))
   for x in 0..row.size / 2 {
     rounded.store_be16(2 * x, scaled(row.load_be16(2 * x), times, over))
