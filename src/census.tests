@@ -80,10 +80,11 @@ test "no guess changes the answers" (
   width: Side,
   height: Side,
   seed: u64,
+  has_times: Bool,
   rise: (u16, u16),
   median: (u16, u16),
 ) {
-  scene = any_scene(width, height, seed)
+  scene = any_scene(width, height, seed, has_times)
   expected = plain.measure(scene)
   panel = panel_in(scene)
   captures = panel.captures

@@ -1,11 +1,11 @@
 import io
 import system { FakeDisk }
 import tasks
-import ./captures { Capture, Level }
+import ./captures { Capture, Level, Time }
 import ./layout { Bits, CellShift, Extent }
 import ./panels { any_scene, images_of, marks_of, panel_in, panel_of, square_law }
 import ./pgm
-import ./plain
+import ./plain { Scene }
 import ./plain_panel
 import ./raster { Raster }
 
@@ -106,6 +106,21 @@ test "no readings make it panic or overrun its budget" (
   expect assess(panel, response, file).after.size == 3
 }
 
+test "no times make it panic" (times: [Time; 3], typical: [u16; 3], others: List<[u16; 3]>) {
+  pixels = [typical, typical, typical].list() + others.first_items(2)
+  panel = panel_in(Scene {
+    width: pixels.size,
+    height: 1,
+    full_scale: 65_535,
+    levels: each([1, 2, 3], [1, 64, 255], [253, 254, 255]),
+    readings: List.filled_by(3, k => pixels.map(pixel => pixel[k])),
+    times: times.sorted().reversed().map(time => Int(time)),
+  })
+
+  response = Response.of(panel) catch _ { return }
+  expect assess(panel, response, correct(panel, response, 100)).after.size == 3
+}
+
 test "a curve that's absurdly steep still gets a grade" {
   darkest = each(1, 100, 253)
   usual = [1.0, 30_000.0, 60_000.0]
@@ -117,8 +132,8 @@ test "a curve that's absurdly steep still gets a grade" {
   expect assessed(panel, each(19, 20, 26)).grade is none
 }
 
-fn compare_with_plain(width: Extent, height: Extent, cell_shift: CellShift, bits: Bits, seed: u64) {
-  scene = any_scene(width, height, seed)
+fn compare_with_plain(scene: Scene, cell_shift: CellShift, bits: Bits) {
+  (width, height) = (Extent(scene.width), Extent(scene.height))
   expected = plain.measure(scene)
   panel = panel_in(scene)
   expect marks_of(panel.dead, width * height) == expected.is_dead
@@ -155,14 +170,24 @@ test "every answer is the plain version's" (
   bits: Bits,
   seed: u64,
 ) {
-  compare_with_plain(width, height, cell_shift, bits, seed)
+  compare_with_plain(any_scene(width, height, seed), cell_shift, bits)
+}
+
+test "with times too, every answer is the plain version's" (
+  width: Side,
+  height: Side,
+  cell_shift: CellShift,
+  bits: Bits,
+  seed: u64,
+) {
+  compare_with_plain(any_scene(width, height, seed, has_times: true), cell_shift, bits)
 }
 
 test "a tall panel and a wide one get the plain version's answers, in cells of every size" {
   set_time_limit(120s)
   (width, height) = each((19, 203), (1043, 6))
   for shift in 0..=6 {
-    compare_with_plain(width, height, shift, 4 + shift % 5, u64(shift + width))
+    compare_with_plain(any_scene(width, height, u64(shift + width)), shift, 4 + shift % 5)
   }
 }
 

@@ -13,7 +13,7 @@ import ./captures { Level, Strip, reach }
 import ./drive { offset_steps, unit_gain, zero_offset }
 import ./histogram { Histogram }
 import ./layout { Layout }
-import ./lookup { gather, table_size }
+import ./lookup { gather }
 import ./panel { Panel }
 import ./response { Response }
 import ./trims { TrimRow, TrimStrip }
@@ -69,7 +69,7 @@ fn fit_strip(panel: Panel, response: Response, layout: Layout, strip: Strip) -> 
 
       y = band.top + row
       proof one_row_further(y, layout)
-      sums.add(band, row, response.apparent_level, weights, starts_cell: y % side == 0)
+      sums.add(band, row, response, weights, starts_cell: y % side == 0)
       if (y + 1) % side == 0 or y + 1 == panel.height {
         sums.invert_cells(side, edit trims)
         gains.add_all(trims.gains)
@@ -117,11 +117,11 @@ simd fn LineSums.add(
   edit self,
   band: Band,
   row: Size,
-  apparent_level: [F32],
+  response: Response,
   weights: [Weight],
   starts_cell: Bool,
 ) {
-  require row < band_rows, apparent_level.size == table_size, weights.size == band.captures
+  require row < band_rows, weights.size == band.captures, response.tables.size == weights.size
   require band.gaps.size * lanes <= @slopes.size
 
   simd.enable_gathers()
@@ -137,7 +137,8 @@ simd fn LineSums.add(
 
     missing = gaps[row]
     for capture, weight in weights {
-      var apparent = gather(apparent_level, band.block(u8(capture), row, u16(block)))
+      table = response.tables[capture].apparent_level
+      var apparent = gather(table, band.block(u8(capture), row, u16(block)))
       if missing != 0 { apparent = zero_in_gaps(apparent, missing) }
       for k in 0..lanes { slope[k] += weight.slope * apparent[k] }
       for k in 0..lanes { intercept[k] += weight.intercept * apparent[k] }

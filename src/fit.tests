@@ -50,7 +50,7 @@ fn plain_trim(panel: Panel, response: Response, column: Int, row: Int, side: Int
       if i % panel.width / side != column or i / panel.width / side != row { continue }
       reading = reading_at(panel, capture, i % panel.width, i / panel.width)
       u = 1.0 / F64(level)
-      r = F64(response.apparent_level[reading]) * u
+      r = F64(response.tables[capture].apparent_level[reading]) * u
       (n, su, suu, sr, sur) = (n + 1.0, su + u, suu + u * u, sr + r, sur + u * r)
     }
   }

@@ -45,7 +45,7 @@ pub fn panel_of(
 pub fn square_law(level: F64) -> F64 { max(level, 0.0).powi(2) }
 
 // Makes up a panel, from nearly even to wildly uneven, and with no dead pixels, a few or most.
-pub fn any_scene(width: Extent, height: Extent, seed: u64) -> Scene {
+pub fn any_scene(width: Extent, height: Extent, seed: u64, has_times: Bool = false) -> Scene {
   var rng = random.new(seed)
   var levels: List<u8> = [u8(rng.between(1, 40)), u8(rng.between(150, 255))]
   count = 3 + rng.below(4)
@@ -64,14 +64,26 @@ pub fn any_scene(width: Extent, height: Extent, seed: u64) -> Scene {
 
   // Some pixels are dim in one capture, and not in the next.
   lapse_share = [0.0, 0.0, 0.002, 0.05][rng.below(4)]
-  readings = levels.map(level => pixels.map(((gain, offset)) => {
+  lights = levels.map(level => pixels.map(((gain, offset)) => {
     lit = if rng.chance(lapse_share) { rng.float() } else { 1.0 }
-    light = 0.01 + 0.8 * lit * (max(gain * F64(level) + offset, 0.0) / 255.0).pow(gamma)
-    u16((light * F64(full_scale)).to_int_clamped(0, full_scale))
+    0.01 + 0.8 * lit * (max(gain * F64(level) + offset, 0.0) / 255.0).pow(gamma)
   }))
 
   clip = if rng.chance(0.25) { u16(rng.between(full_scale / 2, full_scale)) } else { none }
-  Scene { width, height, full_scale, clip, levels, readings }
+
+  // With times, the darker levels are exposed for longer, and some may share a time.
+  var scene = Scene { width, height, full_scale, clip, levels, readings: [] }
+  unit = [1, 70, 100_000][rng.below(3)]
+  if has_times {
+    scene.times = levels.map(level => unit * (1 + rng.below(min(255 / Int(level), 20))))
+  }
+
+  for k, light in lights {
+    scale = F64(full_scale) * if has_times { F64(scene.time(k) / unit) } else { 1.0 }
+    scene.readings.push(light.map(share => u16((share * scale).to_int_clamped(0, full_scale))))
+  }
+
+  scene
 }
 
 pub fn panel_in(scene: Scene) -> Panel {

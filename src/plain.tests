@@ -109,9 +109,15 @@ pub fn on_curve(xs: [F64], ys: [F64], x: F64) -> F32 {
   F32(min(ys[anchor] * (x / xs[anchor]).pow(power), 2e12))
 }
 
+// What the typical pixel would read at each level, in one capture's time.
+fn Measured.typical_in(self, capture: Int) -> List<F64> {
+  time = F64(@scene.time(capture))
+  List.filled_by(@typical.size, k => F64(@typical[k]) * time / F64(@scene.time(k)))
+}
+
 fn Measured.apparent(self, capture: Int, i: Int) -> F32 {
   reading = F64(@scene.readings[capture][i])
-  on_curve(@typical.map(y => F64(y)), @scene.levels.map(x => F64(x)), reading)
+  on_curve(@typical_in(capture), @scene.levels.map(x => F64(x)), reading)
 }
 
 fn nearest(value: F32) -> Int { (value + 0.5).to_int_clamped(0, 65_535) }
@@ -249,7 +255,7 @@ fn Measured.corrected(self, file: [u8], capture: Int, i: Int) -> F32 {
   k = levels[1..levels.size - 1].count(level => level <= driven)
   along = F32(driven - levels[k]) * (1.0 / F32(levels[k + 1] - levels[k]))
   apparent = @apparent(k, i) + (@apparent(k + 1, i) - @apparent(k, i)) * along
-  on_curve(levels, @typical.map(y => F64(y)), F64(nearest(apparent * 128.0)) / 128.0)
+  on_curve(levels, @typical_in(capture), F64(nearest(apparent * 128.0)) / 128.0)
 }
 
 // Each of these returns a blotch and a grain for each capture.

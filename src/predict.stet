@@ -31,10 +31,11 @@ pub spec fn Basis.deviation(self, capture: Int, x: Int, y: Int, readings: [u16])
   if not (@is_whole() and 0 <= capture < @levels.size == readings.size) { return 0.0 }
   driven = drive_at(@file, x, y, @levels[capture])
   stretch = stretch_for(@levels, driven)
-  below = @response.apparent_level[readings[stretch.index]]
-  above = @response.apparent_level[readings[stretch.index + 1]]
+  below = @response.tables[stretch.index].apparent_level[readings[stretch.index]]
+  above = @response.tables[stretch.index + 1].apparent_level[readings[stretch.index + 1]]
   apparent = on_stretch(stretch, as_float(driven), below, above)
-  Target.of(@response.typical[capture]).deviation(@response.brightness[step_of(apparent)])
+  brightness = @response.tables[capture].brightness[step_of(apparent)]
+  Target.of(@response.typical[capture]).deviation(brightness)
 }
 
 pub spec fn Basis.is_whole(self) -> Bool {
@@ -228,10 +229,10 @@ pub fn Predictor.sum(
     for k, reach in @reaches {
       invariant @run.window() == window and identical(@run.trims, trims)
       invariant every done in 0..k {
-        has_measured(@run.measured, window, band, done, response.apparent_level)
+        has_measured(@run.measured, window, band, done, response.tables[done].apparent_level)
       }
 
-      @run.measure(band, u8(k), response.apparent_level, reach.target, edit before[k])
+      @run.measure(band, u8(k), response.tables[k].apparent_level, reach.target, edit before[k])
     }
 
     proof trims_are_stored(@run, band, stored, @cells)
@@ -242,7 +243,7 @@ pub fn Predictor.sum(
       }
 
       spec earlier = after
-      @run.predict(band, reach, @stretches, response.brightness, edit after[k])
+      @run.predict(band, reach, @stretches, response.tables[k].brightness, edit after[k])
       proof run_is_predicted(@run, band, @basis, @stretches, @reaches, k)
       proof sums_go_on(earlier[k], after[k], @run, band, @basis, @stretches, @reaches, k)
     }

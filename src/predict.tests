@@ -25,8 +25,8 @@ fn predicted(panel: Panel, file: [u8], y: Size) -> List<List<F32>> {
   List.filled_by(after.size, k => after[k].deviations[..panel.width].map(deviation => {
     // This undoes the deviation's rounding, by finding the table's entry that it came from.
     target = Target.of(response.typical[k])
-    response.brightness[
-      response.brightness.partition_point(brightness => {
+    response.tables[k].brightness[
+      response.tables[k].brightness.partition_point(brightness => {
         (brightness - target.brightness) * target.inverse < deviation
       })
     ]

@@ -4,8 +4,10 @@
 // needs no gamma from the user, and it keeps the panel's own.
 //
 // A pixel's *apparent level* is the level at which the typical pixel would be as bright as it is.
+//
+// Each exposure time has its own copy of the curve, in the units of its own readings.
 
-import ./captures { Level }
+import ./captures { Level, Time }
 import ./lookup { table_size }
 import ./panel { Panel }
 
@@ -33,30 +35,56 @@ pub const steps_per_level = 128
 // that's predicted to reach it fails every grade either way.
 const table_ceiling = 2e12
 
-pub type Response {
-  pub readonly typical: List<u16>,         // The median of the working pixels, for each capture.
+// The curve, as it's seen in one exposure time.
+pub type Tables {
   pub readonly apparent_level: List<F32>,  // For each reading.
   pub readonly brightness: List<F32>,      // For each apparent level.
 } where apparent_level.size == table_size and brightness.size == table_size
 
+// Both have an item for each capture. Captures with the same time share their tables.
+pub type Response {
+  pub readonly typical: List<u16>,  // The median of the working pixels.
+  pub readonly tables: List<Frozen<Tables>>,
+} where tables.size == typical.size
+
 pub fn Response.of(panel: Panel) -> Response {
-  levels = panel.levels()
+  (levels, times) = (panel.levels(), panel.captures.times())
   typical = panel.typical
   if typical.is_empty() { fail Unresponsive.all_dead }
   for k, reading in typical {
     if reading == 0 { fail Unresponsive.dark(levels[k]) }
-    if k > 0 and reading <= typical[k - 1] {
+    if k > 0 and Int(reading) * times[k - 1] <= Int(typical[k - 1]) * times[k] {
       fail Unresponsive.no_brighter(levels[k - 1], levels[k])
     }
   }
 
-  curve = Curve { xs: levels.map(level => F64(level)), ys: typical.map(reading => F64(reading)) }
-  if curve.overall_power() < least_gamma { fail Unresponsive.too_flat }
-  inverse = Curve { xs: curve.ys, ys: curve.xs }
-  Response {
-    typical,
-    apparent_level: inverse.tabulate(1),
-    brightness: curve.tabulate(steps_per_level),
+  if overall_gamma(levels, typical, times) < least_gamma { fail Unresponsive.too_flat }
+  var tables = List<Frozen<Tables>>()
+  for k, time in times {
+    tables.push(match times[..k].find(time) {
+      some(earlier) => tables[earlier]
+      none => Frozen.of(tables_for(time, levels, typical, times))
+    })
+  }
+
+  Response { typical, tables }
+}
+
+// The products are exact, so a panel that's right at the limit gets one answer whatever its times.
+fn overall_gamma(levels: [Level], typical: [u16], times: [Time]) -> F64 {
+  last = levels.size - 1
+  Curve {
+    xs: [F64(levels[0]), F64(levels[last])],
+    ys: [F64(Int(typical[0]) * times[last]), F64(Int(typical[last]) * times[0])],
+  }.overall_power()
+}
+
+fn tables_for(time: Time, levels: [Level], typical: [u16], times: [Time]) -> Tables {
+  xs = levels.map(level => F64(level))
+  ys = List.filled_by(typical.size, k => F64(Int(typical[k]) * time) / F64(times[k]))
+  Tables {
+    apparent_level: Curve { xs: ys, ys: xs }.tabulate(1),
+    brightness: Curve { xs, ys }.tabulate(steps_per_level),
   }
 }
 

@@ -1,5 +1,5 @@
-import ./panels { panel_of, square_law }
-import ./plain
+import ./panels { panel_in, panel_of, square_law }
+import ./plain { Scene }
 
 test "the curve follows the working pixels, between the captures and beyond them" {
   // Most of this panel is dead, and one working pixel is too bright.
@@ -8,8 +8,8 @@ test "the curve follows the working pixels, between the captures and beyond them
     Response.of(panel_of(7, 1, [20, 50, 100], (x, _, level) => factors[x] * square_law(level)))
   expect response.typical == [400, 2500, 10_000]
   for level in [0, 5, 20, 33, 50, 100, 255] {
-    expect response.apparent_level[level * level].is_near(F32(level), 0.001)
-    expect response.brightness[level * 128].is_near(F32(level * level), 0.01)
+    expect response.tables[0].apparent_level[level * level].is_near(F32(level), 0.001)
+    expect response.tables[0].brightness[level * 128].is_near(F32(level * level), 0.01)
   }
 }
 
@@ -27,8 +27,8 @@ fn response_of(readings: [F64]) -> Response {
 
 test "each stretch of the curve has its own gamma" {
   response = response_of([100.0, 400.0, 6400.0])
-  expect response.apparent_level[200].is_near(20.0, 0.001)
-  expect response.apparent_level[1600].is_near(80.0, 0.001)
+  expect response.tables[0].apparent_level[200].is_near(20.0, 0.001)
+  expect response.tables[0].apparent_level[1600].is_near(80.0, 0.001)
 }
 
 test "a panel that doesn't follow its levels has no curve" {
@@ -37,6 +37,33 @@ test "a panel that doesn't follow its levels has no curve" {
   expect response_of([100.0, 100.0, 6400.0]) fails :no_brighter(10, 40)
   expect response_of([100.0, 7000.0, 6400.0]) fails :no_brighter(40, 160)
   expect response_of([100.0, 200.0, 399.0]) fails :too_flat
+}
+
+fn timed_response(levels: List<u8>, readings: [u16], times: List<Int>) -> Response {
+  images = readings.map(reading => List.filled(1, reading))
+  Response.of(panel_in(Scene {
+    width: 1,
+    height: 1,
+    full_scale: 65_535,
+    levels,
+    readings: images,
+    times,
+  }))
+}
+
+test "with times, each capture's tables are in its own readings" {
+  response = timed_response([10, 40, 160], [6400, 6400, 6400], [256, 16, 1])
+  for k, level in [10, 40, 160] {
+    expect response.tables[k].apparent_level[1600].is_near(F32(level / 2), 0.001)
+    expect response.tables[k].brightness[level / 2 * 128].is_near(1600.0, 0.01)
+  }
+}
+
+test "with times, it's the brightness that has to follow the levels" {
+  expect timed_response([10, 40, 160], [100, 300, 6400], [1, 3, 1]) fails :no_brighter(10, 40)
+  expect timed_response([10, 40, 160], [100, 301, 6400], [1, 3, 1]).typical == [100, 301, 6400]
+  expect timed_response([10, 40, 160], [100, 200, 1199], [1, 1, 3]) fails :too_flat
+  expect timed_response([10, 40, 160], [700, 600, 400], [7, 3, 1]).typical == [700, 600, 400]
 }
 
 fn compare_tables(xs: List<F64>, ys: List<F64>) {

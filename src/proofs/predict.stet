@@ -456,10 +456,16 @@ proof fn trim_is_within_scales(header: Header, cell: u16) {
 }
 
 spec fn Run.is_ready(self, band: Band, basis: Basis) -> Bool {
-  band.captures == basis.levels.size
+  band.captures == basis.levels.size == basis.response.tables.size
     and @has_stored_trims(band, basis.file)
     and every capture in 0..basis.levels.size {
-      has_measured(@measured, @window(), band, capture, basis.response.apparent_level)
+      has_measured(
+        @measured,
+        @window(),
+        band,
+        capture,
+        basis.response.tables[capture].apparent_level,
+      )
     }
 }
 
@@ -479,7 +485,15 @@ proof fn pixel_is_predicted(
 
   spec x = (run.first + index) * lanes + k
   claim identical(
-    run.deviation(band, reaches[capture], stretches, basis.response.brightness, index, row, k),
+    run.deviation(
+      band,
+      reaches[capture],
+      stretches,
+      basis.response.tables[capture].brightness,
+      index,
+      row,
+      k,
+    ),
     basis.in_band(band, capture, x, row),
   )
 
@@ -492,14 +506,15 @@ proof fn pixel_is_predicted(
     drive.float_drive_is_drive(level, gain, offset)
     reach_is_enough(basis, header, stretches, capture, cell)
     stretch = stretch_for(basis.levels, driven)
-    table = basis.response.apparent_level
-    prove has_measured(run.measured, run.window(), band, stretch.index, table)
-    prove has_measured(run.measured, run.window(), band, stretch.index + 1, table)
+    below = basis.response.tables[stretch.index].apparent_level
+    above = basis.response.tables[stretch.index + 1].apparent_level
+    prove has_measured(run.measured, run.window(), band, stretch.index, below)
+    prove has_measured(run.measured, run.window(), band, stretch.index + 1, above)
     at = stretch.index * run_size + index
-    prove identical(lane_in(run.measured, at, row, k), table[band.readings(row, x)[stretch.index]])
+    prove identical(lane_in(run.measured, at, row, k), below[band.readings(row, x)[stretch.index]])
     prove identical(
       lane_in(run.measured, at + run_size, row, k),
-      table[band.readings(row, x)[stretch.index + 1]],
+      above[band.readings(row, x)[stretch.index + 1]],
     )
   }
 }
@@ -512,10 +527,10 @@ spec fn Run.is_predicted(
   reach: Reach,
   capture: Int,
 ) -> Bool {
-  every index in 0..@count {
+  0 <= capture < basis.response.tables.size and every index in 0..@count {
     every k in 0..lanes {
       identical(
-        @column(band, reach, stretches, basis.response.brightness, index, k),
+        @column(band, reach, stretches, basis.response.tables[capture].brightness, index, k),
         basis.column(band, capture, (@first + index) * lanes + k),
       )
     }
@@ -539,7 +554,14 @@ proof fn run_is_predicted(
   prove every index in 0..run.count {
     every k in 0..lanes {
       identical(
-        run.column(band, reaches[capture], stretches, basis.response.brightness, index, k),
+        run.column(
+          band,
+          reaches[capture],
+          stretches,
+          basis.response.tables[capture].brightness,
+          index,
+          k,
+        ),
         basis.column(band, capture, (run.first + index) * lanes + k),
       )
     }
@@ -561,11 +583,18 @@ proof fn sums_go_on(
   reaches: [Reach],
   capture: Int,
 ) {
-  require 0 <= capture < reaches.size,
+  require 0 <= capture < reaches.size == basis.response.tables.size,
     are_sums(was, basis, band, capture, run.first),
     now.starts_like(was, run.first * lanes)
   require run.is_predicted(band, basis, stretches, reaches[capture], capture)
-  require run.has_sums(now, run.count, band, reaches[capture], stretches, basis.response.brightness)
+  require run.has_sums(
+    now,
+    run.count,
+    band,
+    reaches[capture],
+    stretches,
+    basis.response.tables[capture].brightness,
+  )
 
   claim are_sums(now, basis, band, capture, run.first + run.count)
 
@@ -575,7 +604,14 @@ proof fn sums_go_on(
     (index, k) = (x / lanes - run.first, x % lanes)
     prove now.has(
       x,
-      run.column(band, reaches[capture], stretches, basis.response.brightness, index, k),
+      run.column(
+        band,
+        reaches[capture],
+        stretches,
+        basis.response.tables[capture].brightness,
+        index,
+        k,
+      ),
     )
   }
 }
