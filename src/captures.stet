@@ -21,6 +21,8 @@ pub type Mismatch =
   | repeated(Level)
   | different_format(Level, Level)
   | bad_clip(full_scale: u16)
+  | needs_one_time(Level)
+  | stray_time(Level)
 
 pub Mismatch is Shown {
   fn text(self) -> Text {
@@ -29,8 +31,37 @@ pub Mismatch is Shown {
       :repeated(level) => "level {level} is given twice"
       :different_format(a, b) => "levels {a} and {b} differ in width, height or maximum value"
       :bad_clip(full_scale) => "--clip must be from 1 to {full_scale}, the images' maximum value"
+      :needs_one_time(level) => "--exposure must be given once for level {level}, or for none"
+      :stray_time(level) => "--exposure is given for level {level}, which isn't captured"
     }
   }
+}
+
+// Returns each level's time. If none is given, they're all the same.
+pub fn times_for(levels: [Level], exposures: [(Level, Time)]) -> List<Time> {
+  claim succeeds
+    == (exposures.is_empty()
+      or ((every level in levels { exposures.count(given => given.0 == level) == 1 })
+        and every given in exposures { levels.has(given.0) }))
+  claim if succeeds {
+    result.size == levels.size and every k, time in result {
+      if exposures.is_empty() { time == 1 } else { exposures.has((levels[k], time)) }
+    }
+  }
+
+  if exposures.is_empty() { return List.filled(levels.size, Time(1)) }
+  for (level, _) in exposures {
+    if not levels.has(level) { fail Mismatch.stray_time(level) }
+  }
+
+  var times = List<Time>()
+  for level in levels {
+    [(_, time)] =
+      exposures.filter(given => given.0 == level) else fail Mismatch.needs_one_time(level)
+    times.push(time)
+  }
+
+  times
 }
 
 // They're in order, darkest first. A line fits any two, so it takes three to check one.

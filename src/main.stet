@@ -5,7 +5,7 @@ import cores
 import file_changes
 import io
 import system
-import ./captures { Capture, Captures, Level, Mismatch }
+import ./captures { Capture, Captures, Level, Mismatch, Time }
 import ./correction { bytes_of }
 import ./demura { is_finest }
 import ./exposure { Mistake }
@@ -29,6 +29,7 @@ data Correct {
   budget: Budget,  // the panel's memory, as in 500000, 64K or 2M, where K is 1,024
   out: cli.File,  // where to save the correction
   clip: Int?,  // the least reading that's clipped, if that's below the images' maximum value
+  exposures: List<(Level, Time)>,  // a capture's exposure time, for every level or for none
 }
 
 data Sample {
@@ -44,7 +45,8 @@ Correct is cli.Cli {
   captures as "-l --level LEVEL FILE",
   budget as "-b --budget BYTES",
   out as "-o --out FILE",
-  clip as "--clip N"
+  clip as "--clip N",
+  exposures as "--exposure LEVEL TIME"
 }
 
 type Budget { bytes: Size }
@@ -84,11 +86,13 @@ fn check_out_is_apart(files: [(Level, cli.File)], out: Path) {
   }
 }
 
-fn read_panel(files: [(Level, cli.File)], clip: Int?, out: Path) -> Panel {
-  claim before Captures.of(_, given) { given == clip }
+fn read_panel(options: Correct) -> Panel {
+  claim before Captures.of(_, given) { given == options.clip }
 
-  check_out_is_apart(files, out)
-  open_panel(files, clip) catch failure {
+  files = options.captures
+  check_out_is_apart(files, options.out.path())
+  times = captures.times_for(files.map(file => file.0), options.exposures)
+  open_panel(files, times, options.clip) catch failure {
     // Readings are checked as they're used, but it's the first faulty file that should be named.
     for (_, file) in files {
       if not is_stream(file) { Raster.open("{file}", file.path()).check_readings() }
@@ -98,7 +102,7 @@ fn read_panel(files: [(Level, cli.File)], clip: Int?, out: Path) -> Panel {
   }
 }
 
-fn open_panel(files: [(Level, cli.File)], clip: Int?) -> Panel {
+fn open_panel(files: [(Level, cli.File)], times: [Time], clip: Int?) -> Panel {
   // Pipes are read whole, and side by side.
   piped = cores.map(files, ((_, file)) => if is_stream(file) { io.read(file.path()) } else { none })
   var all = List<Capture>()
@@ -109,7 +113,7 @@ fn open_panel(files: [(Level, cli.File)], clip: Int?) -> Panel {
       none => Raster.open("{file}", file.path())
     }
 
-    all.push(Capture { level, raster })
+    all.push(Capture { level, raster, time: times[k] })
   }
 
   Panel.of(all, clip)
@@ -206,9 +210,7 @@ fn run(command: Command) -> u8 {
     command is :correct(options)
       and budget == options.budget.bytes
       and out == options.out.path()
-      and any read_panel(files, clip, _) returned read {
-        files == options.captures and clip == options.clip and identical(read, panel)
-      }
+      and any read_panel(given) returned read { given == options and identical(read, panel) }
   }
 
   claim if command is :correct(_) and succeeds { correct returned result }
@@ -218,10 +220,7 @@ fn run(command: Command) -> u8 {
   claim never uses Stdout except [correct]
 
   match command {
-    :correct(options) => {
-      out = options.out.path()
-      correct(read_panel(options.captures, options.clip, out), options.budget.bytes, out)
-    }
+    :correct(options) => correct(read_panel(options), options.budget.bytes, options.out.path())
     :sample(options) => {
       save_sample(options.width, options.height, options.out.path())
       0

@@ -261,7 +261,7 @@ test "pixels that are black in every capture but the brightest reject the panel"
 // Runs `correct` with these options on a scene's captures, where there's an earlier file at --out.
 // Returns what it did, and whether that file was kept.
 fn correct_scene(scene: Scene, options: Str) -> (CommandResult, Bool) {
-  Scene { width, height, full_scale, clip, levels, readings, times: _ } = scene
+  Scene { width, height, full_scale, clip, levels, readings, times } = scene
   for k, level in levels {
     write_file("{level}", pgm.encode(Image { width, height, full_scale, readings: readings[k] }))
   }
@@ -269,7 +269,9 @@ fn correct_scene(scene: Scene, options: Str) -> (CommandResult, Bool) {
   write_file("out", "an earlier correction")
   captures = levels.map(level => "-l {level} {level}").join(" ")
   clip_option = if clip is some(reading) { " --clip {reading}" } else { "" }
-  result = run_command("correct {captures} {options}{clip_option} -o out")
+  var exposures = ""
+  for k, time in reverse (times else []) { exposures.add(" --exposure {levels[k]} {time}") }
+  result = run_command("correct {captures} {options}{clip_option}{exposures} -o out")
   (result, read_file_bytes("out") == "an earlier correction".bytes)
 }
 
@@ -366,7 +368,7 @@ test "a mistake with the camera asks for new captures, and doesn't reject the pa
 
 // Makes up captures that are often near a limit. A capture may be as bright as the one before, to
 // within one reading, and about 10 pixels may be clipped in some captures, with or without being
-// stuck on. The camera may clip below the most that the images can hold.
+// stuck on. The camera may clip below the most that the images can hold, and the times may differ.
 fn doubtful_scene(seed: u64) -> Scene {
   var rng = random.new(seed), reading = 30
   levels: List<u8> = [16, 32, 64, 128, 192]
@@ -375,7 +377,7 @@ fn doubtful_scene(seed: u64) -> Scene {
     (level, u16(min(reading, 120)))
   }))
 
-  (stuck, clipped) = ([0, 0, 1, 12][rng.below(4)], [0, 0, 10, 11][rng.below(4)])
+  (stuck, clipped) = ([0, 0, 0, 1, 12, 16, 17][rng.below(7)], [0, 0, 10, 11][rng.below(4)])
   if rng.chance(0.6) { scene.clip = [u16(1), 90, 123, 123, 124, 127][rng.below(6)] }
   for edit readings in scene.readings {
     readings[..stuck].fill([u16(123), 127][rng.below(2)])
@@ -386,6 +388,10 @@ fn doubtful_scene(seed: u64) -> Scene {
     if rng.chance(if k == scene.levels.size - 1 { 0.8 } else { 0.3 }) {
       readings[stuck..stuck + clipped].fill([u16(123), 127][rng.below(2)])
     }
+  }
+
+  if rng.chance(0.5) {
+    scene.times = scene.levels.map(_ => [3, 3, 3, 4, 5][rng.below(5)])
   }
 
   scene
@@ -515,5 +521,111 @@ test "the lowest overexposed level is named, and only a pixel clipped in all is 
     expect result.exit_code == 2 and result.stdout.lines().size == 2 and is_kept
     expect result.stderr
       == "demura: level {level} is overexposed: 11 pixels are clipped in it and aren't stuck on, so take new captures\n"
+  })
+}
+
+// Each capture is exposed for long enough to read 96.
+fn timed_scene(width: Int) -> Scene {
+  Scene { ..even_scene(width, [(16, 96), (64, 96), (192, 96)]), times: [1200, 300, 100] }
+}
+
+// The report on an even 4 by 4 panel, whose typical pixel reads these at levels 16, 64 and 192.
+fn even_report(typical: [Str; 3]) -> Text {
+  """
+    panel       4 x 4
+    dead        0
+    correction  1 x 1 cells, 8-bit gains and offsets
+    memory      50 of 100 bytes
+
+    level  typical   blotch before -> after    grain before -> after
+       16       {typical[0]}          0.00% ->  0.00%          0.00% ->  0.00%
+       64       {typical[1]}          0.00% ->  0.00%          0.00% ->  0.00%
+      192       {typical[2]}          0.00% ->  0.00%          0.00% ->  0.00%
+
+    grade       A
+
+    """
+}
+
+test "with times, the typical reading is reported as it is" with scenarios {
+  scenarios.run(main, autostart: false, () => {
+    expect correct_scene(timed_scene(4), "-b 100").0
+      == CommandResult { stdout: even_report(["96", "96", "96"]) }
+  })
+}
+
+test "a rise starts from the darkest reading in the judged time, with halves up" with scenarios {
+  var scene = timed_scene(4)
+  scene.readings[0][1] = 102
+  scene.readings[0][2] = 101
+  scene.readings[0][12] = 127
+  scene.readings[2][1..3].fill(31)
+  scenarios.run(main, autostart: false, () => {
+    (result, _) = correct_scene(scene, "-b 1")
+    expect result.stdout == "panel       4 x 4\ndead        2 at (1, 0) (0, 3)\n"
+    expect result.exit_code == 2 and result.stderr.contains("budget")
+  })
+}
+
+test "with times, any capture can be overexposed or no brighter" with scenarios {
+  var in_gray = timed_scene(8), in_all = timed_scene(8)
+  in_gray.readings[1][..11].fill(127)
+  for edit readings in in_all.readings { readings[..17].fill(127) }
+  slow = Scene { ..even_scene(4, [(16, 8), (64, 40), (192, 120)]), times: [100, 100, 300] }
+  ten = "(0, 0) (1, 0) (2, 0) (3, 0) (4, 0) (5, 0) (6, 0) (7, 0) (0, 1) (1, 1)"
+  (scene, dead, message) = each(
+    (in_gray, "11 at {ten} and 1 more", "level 64 is overexposed"),
+    (in_all, "17 at {ten} and 7 more", "level 16 is overexposed: most of its pixels are clipped"),
+    (slow, "0", "no brighter at level 192 than at 64"),
+  )
+
+  scenarios.run(main, autostart: false, () => {
+    (result, is_kept) = correct_scene(scene, "-b 100")
+    expect result.stdout == "panel       {scene.width} x 4\ndead        {dead}\n"
+    expect result.exit_code == 2 and result.stderr.contains(message) and is_kept
+  })
+}
+
+test "--exposure is given once for every level, as a whole number up to 10,000,000" with scenarios {
+  scene = even_scene(4, [(16, 8), (64, 32), (192, 96)])
+  two = "-b 100 --exposure 16 100 --exposure 192 100"
+  scenarios.run(main, autostart: false, () => {
+    for more in [
+      "",
+      "--exposure 16 100",
+      "--exposure 65 100",
+      "--exposure 64 100 --exposure 64 100",
+      "--exposure 64 100 --exposure 128 100",
+      "--exposure 64 0",
+      "--exposure 64 -1",
+      "--exposure 64 1.5",
+      "--exposure 64 10000001",
+      "--exposure 64 4294967396",
+      "--exposure 320 100",
+    ] {
+      (result, is_kept) = correct_scene(scene, "{two} {more}")
+      expect result.exit_code == 2 and result.stdout == "" and is_kept
+      expect result.stderr.contains("--exposure")
+    }
+
+    expect correct_scene(Scene { ..scene, times: [10_000_000, 9_999_999, 1] }, "-b 100").0.exit_code
+      != 2
+  })
+}
+
+// With one exposure, the typical pixel reads 1 at level 4, and 5 at level 8.
+test "a 12-bit camera passes a good panel's dark levels, given time for each" with scenarios {
+  levels: List<u8> = [4, 8, 16, 64, 192]
+  (times, ending) = each(([1, 1, 1, 1, 1], "reject\n"), ([2304, 576, 144, 9, 1], "A\n"))
+  readings = List.filled_by(5, k => {
+    images_of(48, 32, [levels[k]], (x, y, level) => {
+      gain = 1.0 + 0.04 * (F64(x) / 7.0).sin()
+      3000.0 * F64(times[k]) * square_law((gain * level + 0.25 * (F64(y) / 5.0).cos()) / 192.0)
+    })[0].1.readings
+  })
+
+  scene = Scene { width: 48, height: 32, full_scale: 4095, levels, readings, times: times.list() }
+  scenarios.run(main, autostart: false, () => {
+    expect correct_scene(scene, "-b 4K").0.stdout.ends_with("grade       {ending}")
   })
 }
