@@ -261,7 +261,7 @@ test "pixels that are black in every capture but the brightest reject the panel"
 // Runs `correct` with these options on a scene's captures, where there's an earlier file at --out.
 // Returns what it did, and whether that file was kept.
 fn correct_scene(scene: Scene, options: Str) -> (CommandResult, Bool) {
-  Scene { width, height, full_scale, clip, levels, readings, times } = scene
+  Scene { width, height, full_scale, clip, levels, readings, times, .. } = scene
   for k, level in levels {
     write_file("{level}", pgm.encode(Image { width, height, full_scale, readings: readings[k] }))
   }

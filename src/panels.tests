@@ -1,11 +1,12 @@
 // Builds panels for the tests.
 
 import random
+import ./calibration { Calibration }
 import ./captures { Capture, Level, Time }
 import ./dead { DeadPixels }
 import ./layout { Extent }
 import ./panel { Panel }
-import ./pgm { Image }
+import ./pgm { Format, Image }
 import ./plain { Scene }
 import ./raster { Raster }
 
@@ -84,6 +85,23 @@ pub fn any_scene(width: Extent, height: Extent, seed: u64, has_times: Bool = fal
   }
 
   scene
+}
+
+pub fn image_in(scene: Scene, readings: [u16]) -> Image {
+  Image { width: scene.width, height: scene.height, full_scale: scene.full_scale, readings }
+}
+
+fn raster_in(scene: Scene, readings: [u16]) -> Raster {
+  capture_of(1, image_in(scene, readings)).raster
+}
+
+pub fn calibration_in(scene: Scene) -> Calibration {
+  Calibration.of(
+    scene.dark.map(readings => raster_in(scene, readings)),
+    scene.flat.map(readings => raster_in(scene, readings)),
+    Format { width: scene.width, height: scene.height, full_scale: scene.full_scale },
+    scene.clip else scene.full_scale,
+  )
 }
 
 pub fn panel_in(scene: Scene) -> Panel {

@@ -4,7 +4,7 @@
 import math
 import ./plain_panel
 
-// There's a list of readings for each level, darkest first.
+// There's a list of the camera's readings for each level, darkest first.
 pub data Scene {
   width: Int,
   height: Int,
@@ -13,6 +13,8 @@ pub data Scene {
   levels: List<u8>,
   readings: List<List<u16>>,
   times: List<Int>? = none,
+  dark: List<u16>? = none,
+  flat: List<u16>? = none,
 }
 
 pub fn Scene.time(self, capture: Int) -> Int {
@@ -22,6 +24,44 @@ pub fn Scene.time(self, capture: Int) -> Int {
 pub fn rounded(numerator: Int, denominator: Int) -> u16 {
   is_nearer_above = 2 * (numerator % denominator) >= denominator
   u16(min(numerator / denominator + if is_nearer_above { 1 } else { 0 }, 65_535))
+}
+
+fn Scene.without_dark(self, image: [u16]) -> List<Int> {
+  dark = @dark else List.filled(image.size, u16(0))
+  List.filled_by(image.size, i => max(Int(image[i]) - dark[i], 0))
+}
+
+fn lower_median(values: [Int]) -> Int { values.sorted()[(values.size + 1) / 2 - 1] }
+
+// If the dark or the flat is refused, this returns the message.
+pub fn flaw(scene: Scene) -> Text? {
+  clip = scene.clip else scene.full_scale
+  for i, reading in scene.dark else [] {
+    if reading >= clip {
+      return "--dark is clipped at ({i % scene.width}, {i / scene.width})"
+    }
+  }
+
+  flat = try scene.flat
+  lit = scene.without_dark(flat)
+  median = lower_median(lit)
+  for i, reading in flat {
+    place = "({i % scene.width}, {i / scene.width})"
+    if reading >= clip { return "--flat is clipped at {place}" }
+    if 4 * lit[i] <= median {
+      return "--flat is at most a quarter of its median at {place}"
+    }
+  }
+
+  none
+}
+
+pub fn calibrated(scene: Scene) -> List<List<u16>> {
+  lit = scene.readings.map(image => scene.without_dark(image))
+  image = scene.flat else return lit.map(all => all.map(reading => u16(reading)))
+  flat = scene.without_dark(image)
+  median = lower_median(flat)
+  lit.map(all => List.filled_by(all.size, i => rounded(all[i] * median, flat[i])))
 }
 
 fn Scene.is_clipped(self, capture: Int, i: Int) -> Bool {
