@@ -2,6 +2,7 @@
 // and the vector loops work through it in blocks of 16 columns.
 
 import cpu/simd512
+import ./calibration { Calibration }
 import ./captures { Captures }
 import ./layout { Extent }
 import ./pgm { largest }
@@ -26,7 +27,8 @@ pub type Band {
   pub readonly rows: Size = 0,                 // The panel's last band may have fewer than four.
   pub readonly gaps: List<[Gaps; band_rows]>,  // For each block.
   pub readonly clip: u16 = 0,
-  bytes: List<u8>,
+  bytes: List<u8>,           // The calibrated readings.
+  camera: List<u8>? = none,  // The camera's own, if there's a dark or a flat.
 }
   claim @gaps.size == @width.ceil_div(lanes) and @rows <= band_rows
 
@@ -64,6 +66,8 @@ pub fn Band.load(edit self, from: Captures, top: Size, rows: Size) {
     from.read(capture, top, edit @bytes[start..start + rows * 2 * @width])
   }
 
+  if from.calibration.is_empty() { @camera = none } else { @calibrate(from.calibration) }
+
   var whole = [Gaps.max_value(); band_rows]
   whole[..rows].fill(0)
   @gaps.fill(whole)
@@ -73,6 +77,15 @@ pub fn Band.load(edit self, from: Captures, top: Size, rows: Size) {
     every row in 0..band_rows { @is_gap(row, x) == (row >= rows or x >= @width) }
   } by {
     edge_is_marked((@width - 1) % lanes, x % lanes)
+  }
+}
+
+fn Band.calibrate(edit self, camera: Calibration) {
+  if edit @camera is some(kept) { kept.copy_from(@bytes) } else { @camera = @bytes }
+  frames = camera.frames(@top, @rows * 2 * @width)
+  for capture in 0..Int(@captures) {
+    start = capture * band_rows * 2 * @width
+    frames.calibrate(edit @bytes[start..start + @rows * 2 * @width])
   }
 }
 
@@ -101,7 +114,8 @@ pub spec fn Band.readings(self, row: Int, x: Int) -> [u16] {
 }
 
 pub spec fn Band.is_clipped(self, capture: Int, row: Int, x: Int) -> Bool {
-  @reading(capture, row, x) >= @clip
+  camera = (@camera else @bytes).be16(2 * ((capture * band_rows + row) * @width + x)) else 0
+  camera >= @clip or @reading(capture, row, x) == 65_535
 }
 
 proof fn edge_is_marked(last: Int, lane: Int) {
@@ -134,15 +148,26 @@ pub fn Band.row(self, capture: Size, row: Size) -> [u8] {
   @bytes.chunk(capture * band_rows + row, 2 * @width)
 }
 
+fn Band.camera_row(self, capture: Size, row: Size) -> [u8] {
+  if @camera is some(bytes) {
+    bytes.chunk(capture * band_rows + row, 2 * @width)
+  } else {
+    @row(capture, row)
+  }
+}
+
 // Returns whether each reading in a row is clipped.
 pub simd fn Band.clipped(self, capture: Size, row: Size) -> List<Bool> {
   claim result.size == @width
   claim every x in 0..@width { result[x] == @is_clipped(capture, row, x) }
 
   simd512.enable()
-  (readings, clip) = (@row(capture, row), @clip)
+  (camera, readings, clip) = (@camera_row(capture, row), @row(capture, row), @clip)
   var clipped = List.filled(@width, false)
-  for x in 0..@width { clipped[x] = readings.load_be16(2 * x) >= clip }
+  for x in 0..@width {
+    clipped[x] = calibration.is_clipped(camera.load_be16(2 * x), readings.load_be16(2 * x), clip)
+  }
+
   clipped
 }
 
@@ -150,7 +175,8 @@ pub simd fn Band.clipped(self, capture: Size, row: Size) -> List<Bool> {
 pub fn Band.may_have_clipped(self, capture: Size, row: Size) -> Bool {
   claim result or every x in 0..@width { not @is_clipped(capture, row, x) }
 
-  largest(@row(capture, row)) >= @clip
+  largest(@camera_row(capture, row)) >= @clip
+    or (@camera is not none and largest(@row(capture, row)) == 65_535)
 }
 
 pub inline fn Band.block(self, capture: u8, row: Size, block: u16) -> Ints {

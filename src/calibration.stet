@@ -18,7 +18,7 @@ Spot is Shown {
 }
 
 pub type Unusable =
-  | different_format(option: Text)
+  | unlike_captures(option: Text)
   | clipped_dark(Spot)
   | clipped_flat(Spot)
   | dim_flat(Spot)
@@ -26,7 +26,7 @@ pub type Unusable =
 pub Unusable is Shown {
   fn text(self) -> Text {
     match self {
-      :different_format(option) =>
+      :unlike_captures(option) =>
         "{option} and the captures differ in width, height or maximum value"
       :clipped_dark(spot) => "--dark is clipped at {spot}"
       :clipped_flat(spot) => "--flat is clipped at {spot}"
@@ -45,8 +45,8 @@ pub fn Calibration.of(
   format: Format,
   clip: u16,
 ) -> Calibration {
-  if dark is some(image) and image.format != format { fail Unusable.different_format("--dark") }
-  if flat is some(image) and image.format != format { fail Unusable.different_format("--flat") }
+  if dark is some(image) and image.format != format { fail Unusable.unlike_captures("--dark") }
+  if flat is some(image) and image.format != format { fail Unusable.unlike_captures("--flat") }
 
   var checked = Calibration { format, dark, flat }
   if checked.dark is not none { checked.refuse_first(top => checked.flaw_in_dark(top, clip)) }
@@ -57,6 +57,11 @@ pub fn Calibration.of(
   }
 
   checked
+}
+
+// The camera's limit applies to its own value, since calibrating may move that to either side.
+pub inline fn is_clipped(camera: u16, calibrated: u16, clip: u16) -> Bool {
+  (camera >= clip) | (calibrated == 65_535)
 }
 
 pub fn Calibration.is_empty(self) -> Bool { @dark is none and @flat is none }

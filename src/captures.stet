@@ -2,6 +2,7 @@
 
 import cores
 import ./band { band_rows }
+import ./calibration { Calibration }
 import ./layout { Extent }
 import ./pgm { Format }
 import ./raster { Raster }
@@ -68,12 +69,18 @@ pub fn times_for(levels: [Level], exposures: [(Level, Time)]) -> List<Time> {
 pub type Captures {
   pub readonly width: Extent,
   pub readonly height: Extent,
-  pub readonly clip: u16,  // A reading of this or more is clipped.
+  pub readonly clip: u16,  // A reading is clipped if the camera's own value is this or more.
+  pub readonly calibration: Calibration,
   all: List<Capture>,
 } where all.size >= 3
   claim every k in 1..@all.size { @all[k - 1].level < @all[k].level }
 
-pub fn Captures.of(take all: List<Capture>, clip: Int? = none) -> Captures {
+pub fn Captures.of(
+  take all: List<Capture>,
+  clip: Int? = none,
+  take dark: Raster? = none,
+  take flat: Raster? = none,
+) -> Captures {
   claim if succeeds { is_permutation(result.all, all) }
   claim if succeeds {
     full_scale = result.all[0].raster.format.full_scale
@@ -93,7 +100,8 @@ pub fn Captures.of(take all: List<Capture>, clip: Int? = none) -> Captures {
   Format { width, height, full_scale } = all[0].raster.format
   least_clipped = clip else Int(full_scale)
   if not 1 <= least_clipped <= full_scale { fail Mismatch.bad_clip(full_scale) }
-  Captures { width, height, clip: u16(least_clipped), all }
+  calibration = Calibration.of(dark, flat, all[0].raster.format, u16(least_clipped))
+  Captures { width, height, clip: u16(least_clipped), calibration, all }
 }
 
 pub fn Captures.count(self) -> u8 { u8(@all.size) }
@@ -102,9 +110,14 @@ pub fn Captures.levels(self) -> List<Level> { @all.map(capture => capture.level)
 
 pub fn Captures.times(self) -> List<Time> { @all.map(capture => capture.time) }
 
-// Fills `rows` from one capture, with two bytes for each reading and the higher first.
+// Fills `rows` with the camera's own values, with two bytes for each and the higher first.
 pub fn Captures.read(self, capture: Size, top: Size, edit rows: [u8]) {
   @all[capture].raster.read(top, edit rows)
+}
+
+// Calibrates rows that `read` has filled.
+pub fn Captures.calibrate(self, top: Size, edit rows: [u8]) {
+  if not @calibration.is_empty() { @calibration.frames(top, rows.size).calibrate(edit rows) }
 }
 
 // Whether every read of this capture so far has agreed with `image`, which has all of its readings.
@@ -165,5 +178,6 @@ pub fn Captures.fold_strips<S: Owned, R: Copy + Owned, E: Copy>(
 ) -> S {
   total = cores.fold(@strips(cell_side), :in_order, initial, work, add)
   for capture in @all { capture.raster.check_unchanged() }
+  @calibration.check_unchanged()
   total
 }

@@ -9,6 +9,7 @@ part proofs/census
 import cores
 import parallel
 import ./band { Band, band_rows }
+import ./calibration { is_clipped }
 import ./captures { Captures, Strip, reach }
 import ./dead { DeadPixels, Search }
 import ./exposure { Exposure, Mistake, is_mistake_in }
@@ -30,26 +31,25 @@ const any_value = Window { low: 0, high: u16.max_value() }
 
 pub fn guess(captures: Captures) -> Guess {
   samples = cores.map(List.filled_by(captures.count(), k => k), k => sample(captures, k))
-  (darkest, times) = (samples[0], captures.times())
+  (darkest, times) = (samples[0].readings, captures.times())
   starts = parallel.map(times, time => darkest.map(reading => scaled(reading, time, times[0])))
   usual_rises = parallel.filled_by(samples.size, k => {
-    rises = List.filled_by(darkest.size, i => dead.rise(starts[k][i], samples[k][i]))
+    rises = List.filled_by(darkest.size, i => dead.rise(starts[k][i], samples[k].readings[i]))
     middle(Histogram.of(rises), bin => rise_weight(bin))
   })
 
   levels = captures.levels()
-  var works =
-    List.filled_by(darkest.size, i => samples.all(readings => readings[i] < captures.clip))
-  for capture, readings in samples {
+  var works = List.filled_by(darkest.size, i => not samples.any(sampled => sampled.clipped[i]))
+  for capture, sampled in samples {
     if not dead.is_judged(levels, capture) { continue }
-    for i, reading in readings {
+    for i, reading in sampled.readings {
       if dead.is_dark(starts[capture][i], reading, usual_rises[capture].low) { works[i] = false }
     }
   }
 
-  medians = parallel.map(samples, readings => {
+  medians = parallel.map(samples, sampled => {
     var working = List<u16>()
-    for i, reading in readings {
+    for i, reading in sampled.readings {
       if works[i] { working.push(reading) }
     }
 
@@ -59,17 +59,26 @@ pub fn guess(captures: Captures) -> Guess {
   Guess { usual_rises, medians }
 }
 
+data Sample { readings: List<u16> = [], clipped: List<Bool> = [] }
+
 // Each row starts at another column, so that streaks are sampled fairly too.
-fn sample(captures: Captures, capture: Size) -> List<u16> {
+fn sample(captures: Captures, capture: Size) -> Sample {
   rows = min(sampled_rows, captures.height)
   stride = max(rows * captures.width / sampled_pixels, 1)
-  var row = List.filled(2 * captures.width, u8(0)), readings = List<u16>()
+  var camera = List.filled(2 * captures.width, u8(0)), row = copy camera, sampled = Sample {}
   for k in 0..rows {
-    captures.read(capture, (2 * k + 1) * captures.height / (2 * rows), edit row)
-    for x in k % stride..captures.width by stride { readings.push(row.load_be16(2 * x)) }
+    y = (2 * k + 1) * captures.height / (2 * rows)
+    captures.read(capture, y, edit camera)
+    row.copy_from(camera)
+    captures.calibrate(y, edit row)
+    for x in k % stride..captures.width by stride {
+      reading = row.load_be16(2 * x)
+      sampled.readings.push(reading)
+      sampled.clipped.push(is_clipped(camera.load_be16(2 * x), reading, captures.clip))
+    }
   }
 
-  readings
+  sampled
 }
 
 fn middle(counted: Histogram, weight: fn(Bin) -> Int) -> Window {
@@ -252,6 +261,8 @@ fn count_rises(captures: Captures, capture: Size, strip: Strip) -> Histogram {
   for y in strip.top..strip.bottom {
     captures.read(0, y, edit darkest)
     captures.read(capture, y, edit brighter)
+    captures.calibrate(y, edit darkest)
+    captures.calibrate(y, edit brighter)
     starts = scaled_row(darkest, times[capture], times[0])
     for x, edit rise in rises {
       rise = dead.rise(starts.load_be16(2 * x), brighter.load_be16(2 * x))

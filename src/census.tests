@@ -1,6 +1,6 @@
 import random
 import ./panel { Panel }
-import ./panels { any_scene, capture_of, marks_of, panel_in }
+import ./panels { any_scene, capture_of, marks_of, panel_in, through_any_camera }
 import ./pgm { Image }
 import ./plain { Scene }
 
@@ -81,10 +81,12 @@ test "no guess changes the answers" (
   height: Side,
   seed: u64,
   has_times: Bool,
+  is_calibrated: Bool,
   rise: (u16, u16),
   median: (u16, u16),
 ) {
-  scene = any_scene(width, height, seed, has_times)
+  var scene = any_scene(width, height, seed, has_times)
+  if is_calibrated { scene = through_any_camera(scene, seed) }
   expected = plain.measure(scene)
   panel = panel_in(scene)
   captures = panel.captures
@@ -151,4 +153,23 @@ test "clipped pixels count toward the usual rise, and with times one that's stuc
 
   scene.times = [8, 8, 7]
   expect panel_in(scene).dead.places == [0, 1] and plain.dead_pixels(scene) == [true, true]
+}
+
+test "a reading that's calibrated up to 65,535 is clipped, and one that only passes the clip isn't" {
+  readings: List<List<u16>> = [
+    [100; 5],
+    [5000, 5000, 32_767, 32_768, 5000],
+    [30_000, 30_000, 30_000, 30_000, 40_000],
+  ]
+  scene = Scene {
+    width: 5,
+    height: 1,
+    full_scale: 65_535,
+    clip: 40_000,
+    levels: [16, 32, 192],
+    readings,
+    flat: [200, 200, 100, 100, 400],
+  }
+
+  expect panel_in(scene).dead.places == [3, 4]
 }

@@ -3,7 +3,9 @@ import system { FakeDisk }
 import tasks
 import ./captures { Capture, Level, Time }
 import ./layout { Bits, CellShift, Extent }
-import ./panels { any_scene, images_of, marks_of, panel_in, panel_of, square_law }
+import ./panels {
+  any_scene, images_of, marks_of, panel_in, panel_of, square_law, through_any_camera,
+}
 import ./pgm
 import ./plain { Scene }
 import ./plain_panel
@@ -183,6 +185,17 @@ test "with times too, every answer is the plain version's" (
   compare_with_plain(any_scene(width, height, seed, has_times: true), cell_shift, bits)
 }
 
+test "through a dark and a flat too, every answer is the plain version's" (
+  width: Side,
+  height: Side,
+  cell_shift: CellShift,
+  has_times: Bool,
+  seed: u64,
+) {
+  scene = through_any_camera(any_scene(width, height, seed, has_times), seed)
+  compare_with_plain(scene, cell_shift, 4 + Int(seed % 5))
+}
+
 test "a tall panel and a wide one get the plain version's answers, in cells of every size" {
   set_time_limit(120s)
   (width, height) = each((19, 203), (1043, 6))
@@ -202,6 +215,29 @@ test "a capture that's written over during a run stops the fit and the grading"
   file = correct(panel, response, 1000)
   _ = tasks.sleep(1s)
   io.open_to_write("capture{each(levels)}").write_at(20, [1, 2])
+  expect correct(panel, response, 1000) fails io.Error { reason: :changed, .. }
+  expect assess(panel, response, file) fails io.Error { reason: :changed, .. }
+}
+
+test "a dark or a flat that's written over during a run stops the fit and the grading"
+    with Fs, Disk, FileInfo, FileControl = FakeDisk.new() {
+  for (name, reading) in [("dark", 1), ("flat", 900)] {
+    io.save("./{name}", pgm.encode(images_of(8, 8, [1], (_, _, _) => F64(reading))[0].1))
+  }
+
+  panel = Panel.of(
+    images_of(8, 8, levels, cloudy).map(((level, image)) => panels.capture_of(level, image)),
+    dark: Raster.open("dark", "dark"),
+    flat: Raster.open("flat", "flat"),
+  )
+
+  response = Response.of(panel)
+  file = correct(panel, response, 1000)
+  _ = tasks.sleep(1s)
+
+  // Either way, this leaves the flat with nothing to divide by.
+  (name, byte) = each(("dark", u8(9)), ("flat", u8(0)))
+  io.open_to_write("./{name}").write_at(21, [byte; 2])
   expect correct(panel, response, 1000) fails io.Error { reason: :changed, .. }
   expect assess(panel, response, file) fails io.Error { reason: :changed, .. }
 }

@@ -5,6 +5,7 @@ import cores
 import file_changes
 import io
 import system
+import ./calibration { Unusable }
 import ./captures { Capture, Captures, Level, Mismatch, Time }
 import ./correction { bytes_of }
 import ./demura { is_finest }
@@ -87,7 +88,7 @@ fn check_out_is_apart(files: [(Level, cli.File)], out: Path) {
 }
 
 fn read_panel(options: Correct) -> Panel {
-  claim before Captures.of(_, given) { given == options.clip }
+  claim before Captures.of(_, given, _, _) { given == options.clip }
 
   files = options.captures
   check_out_is_apart(files, options.out.path())
@@ -244,6 +245,7 @@ fn main() -> u8 {
       demura.NoRoom(room) =>
         "the budget is too small: the coarsest correction takes {room.needed} bytes"
       Mismatch(mismatch) => "{mismatch}"
+      Unusable(flaw) => "{flaw}"
       Mistake(mistake) => "{mistake}"
       response.Unresponsive(reason) => "{reason}"
       io.Error(error) => "{error}"

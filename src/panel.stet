@@ -7,6 +7,7 @@ import ./dead { DeadPixels }
 import ./exposure { Mistake, is_mistake_in }
 import ./layout { Extent }
 import ./pixel { pixels_of }
+import ./raster { Raster }
 
 pub type Panel {
   pub readonly width: Extent,
@@ -22,7 +23,12 @@ pub type Panel {
 }
   claim @width == @captures.width and @height == @captures.height
 
-pub fn Panel.of(take all: List<Capture>, clip: Int? = none) -> Panel {
+pub fn Panel.of(
+  take all: List<Capture>,
+  clip: Int? = none,
+  take dark: Raster? = none,
+  take flat: Raster? = none,
+) -> Panel {
   claim every images: List<List<u8>> {
     if succeeds and result.captures.hold(images) {
       pixels = pixels_of(result.captures, images)
@@ -33,7 +39,7 @@ pub fn Panel.of(take all: List<Capture>, clip: Int? = none) -> Panel {
 
   claim never uses files except [files.read]
 
-  captures = Captures.of(all, clip)
+  captures = Captures.of(all, clip, dark, flat)
   Census { dead, medians, mistake } = census.count(captures, census.guess(captures))
   Panel {
     width: captures.width,

@@ -105,13 +105,41 @@ pub fn calibration_in(scene: Scene) -> Calibration {
 }
 
 pub fn panel_in(scene: Scene) -> Panel {
-  Scene { width, height, full_scale, .. } = scene
   captures = List.filled_by(scene.levels.size, k => {
-    image = Image { width, height, full_scale, readings: scene.readings[k] }
-    capture_of(scene.levels[k], image, Time(scene.time(k)))
+    capture_of(scene.levels[k], image_in(scene, scene.readings[k]), Time(scene.time(k)))
   })
 
-  Panel.of(captures, scene.clip.map(reading => Int(reading)))
+  Panel.of(
+    captures,
+    scene.clip.map(reading => Int(reading)),
+    scene.dark.map(readings => raster_in(scene, readings)),
+    scene.flat.map(readings => raster_in(scene, readings)),
+  )
+}
+
+// The scene through a camera that has a black level, a lens that dims some pixels, or both.
+pub fn through_any_camera(take scene: Scene, seed: u64) -> Scene {
+  var rng = random.new(~seed)
+  (size, room) = (scene.width * scene.height, Int(scene.clip else scene.full_scale))
+  (has_dark, has_flat) = [(true, true), (true, true), (true, false), (false, true)][rng.below(4)]
+  black = List.filled_by(size, _ => if has_dark { rng.below(room / 20) } else { 0 })
+  least = [0.3, 0.85][rng.below(2)]
+  lens = List.filled_by(size, _ => if has_flat { least + (1.0 - least) * rng.float() } else { 1.0 })
+  full_scale = Int(scene.full_scale)
+  for edit readings in scene.readings {
+    for i, edit reading in readings {
+      reading = u16((F64(black[i]) + lens[i] * F64(reading)).to_int_clamped(0, full_scale))
+    }
+  }
+
+  if has_dark { scene.dark = black.map(level => u16(level)) }
+  if has_flat {
+    scene.flat = List.filled_by(size, i => {
+      u16((F64(black[i]) + 0.9 * lens[i] * F64(room)).to_int_clamped(0, full_scale))
+    })
+  }
+
+  scene
 }
 
 // Returns whether each pixel is dead.

@@ -64,23 +64,21 @@ pub fn calibrated(scene: Scene) -> List<List<u16>> {
   lit.map(all => List.filled_by(all.size, i => rounded(all[i] * median, flat[i])))
 }
 
-fn Scene.is_clipped(self, capture: Int, i: Int) -> Bool {
-  @readings[capture][i] >= (@clip else @full_scale)
-}
-
-// Returns how many captures each pixel is clipped in.
-fn Scene.clip_counts(self) -> List<Int> {
-  captures = List.filled_by(@levels.size, k => k)
-  List.filled_by(@width * @height, i => captures.count(k => @is_clipped(k, i)))
+// Returns whether each reading of each capture is clipped.
+fn clipping(scene: Scene) -> List<List<Bool>> {
+  readings = calibrated(scene)
+  List.filled_by(readings.size, k => List.filled_by(readings[k].size, i => {
+    scene.readings[k][i] >= (scene.clip else scene.full_scale) or readings[k][i] == 65_535
+  }))
 }
 
 pub fn dead_pixels(scene: Scene) -> List<Bool> {
-  last = scene.levels.size - 1
-  var is_dead = scene.clip_counts().map(count => count > 0)
+  (last, readings, clipped) = (scene.levels.size - 1, calibrated(scene), clipping(scene))
+  var is_dead = List.filled_by(scene.width * scene.height, i => clipped.any(marks => marks[i]))
   for k, level in scene.levels {
     if k != last and (level < 64 or Int(level) < 2 * Int(scene.levels[0])) { continue }
-    starts = scene.readings[0].map(reading => rounded(reading * scene.time(k), scene.time(0)))
-    rises = List.filled_by(is_dead.size, i => max(Int(scene.readings[k][i]) - starts[i], 0))
+    starts = readings[0].map(reading => rounded(reading * scene.time(k), scene.time(0)))
+    rises = List.filled_by(is_dead.size, i => max(Int(readings[k][i]) - starts[i], 0))
     usual = usual_rise(rises)
     for i, rise in rises {
       if 4 * rise <= usual { is_dead[i] = true }
@@ -103,19 +101,17 @@ fn usual_rise(rises: [Int]) -> Int {
 
 // If the captures have to be taken again, this returns words that the message has to have.
 pub fn refusal(scene: Scene) -> Text? {
-  counts = scene.clip_counts()
+  (size, all_marks) = (scene.width * scene.height, clipping(scene))
   for k, level in scene.levels {
-    clipped = List.filled_by(counts.size, i => i).filter(i => scene.is_clipped(k, i))
-    overexposed = clipped.count(i => counts[i] < scene.levels.size)
+    clipped = List.filled_by(size, i => i).filter(i => all_marks[k][i])
+    overexposed = clipped.count(i => not all_marks.all(marks => marks[i]))
     if overexposed > 10 { return "level {level} is overexposed: {overexposed} pixels" }
-    if scene.times is some(times)
-        and times.min() != times.max()
-        and clipped.size > counts.size / 2 {
+    if scene.times is some(times) and times.min() != times.max() and clipped.size > size / 2 {
       return "level {level} is overexposed: most"
     }
   }
 
-  sums = scene.readings.map(all => all.sum(reading => Int(reading)))
+  sums = calibrated(scene).map(all => all.sum(reading => Int(reading)))
   for k in 1..sums.size {
     if i128(sums[k]) * scene.time(k - 1) <= i128(sums[k - 1]) * scene.time(k) {
       return "the panel is no brighter at level {scene.levels[k]} than at {scene.levels[k - 1]},"
@@ -128,16 +124,21 @@ pub fn refusal(scene: Scene) -> Text? {
 // This is empty if no pixel works.
 pub fn medians(scene: Scene, is_dead: [Bool]) -> List<u16> {
   working = List.filled_by(is_dead.size, i => i).filter(i => not is_dead[i])
-  scene.readings.filter_map(all => {
+  calibrated(scene).filter_map(all => {
     working.map(i => all[i]).sorted().get((working.size + 1) / 2 - 1)
   })
 }
 
-pub data Measured { scene: Scene, is_dead: List<Bool>, typical: List<u16> }
+pub data Measured {
+  scene: Scene,
+  readings: List<List<u16>>,
+  is_dead: List<Bool>,
+  typical: List<u16>,
+}
 
 pub fn measure(scene: Scene) -> Measured {
   is_dead = dead_pixels(scene)
-  Measured { scene, is_dead, typical: medians(scene, is_dead) }
+  Measured { scene, readings: calibrated(scene), is_dead, typical: medians(scene, is_dead) }
 }
 
 // Follows a power law from each point to the next, and the overall one beyond the ends.
@@ -156,7 +157,7 @@ fn Measured.typical_in(self, capture: Int) -> List<F64> {
 }
 
 fn Measured.apparent(self, capture: Int, i: Int) -> F32 {
-  reading = F64(@scene.readings[capture][i])
+  reading = F64(@readings[capture][i])
   on_curve(@typical_in(capture), @scene.levels.map(x => F64(x)), reading)
 }
 
@@ -300,7 +301,7 @@ fn Measured.corrected(self, file: [u8], capture: Int, i: Int) -> F32 {
 
 // Each of these returns a blotch and a grain for each capture.
 pub fn Measured.before(self) -> List<(F64, F64)> {
-  List.filled_by(@typical.size, k => @unevenness(k, i => F32(@scene.readings[k][i])))
+  List.filled_by(@typical.size, k => @unevenness(k, i => F32(@readings[k][i])))
 }
 
 pub fn Measured.after(self, file: [u8]) -> List<(F64, F64)> {
