@@ -30,6 +30,8 @@ data Correct {
   budget: Budget,  // the panel's memory, as in 500000, 64K or 2M, where K is 1,024
   out: cli.File,  // where to save the correction
   clip: Int?,  // the least reading that's clipped, if that's below the images' maximum value
+  dark: cli.File?,  // an image taken with the lens capped
+  flat: cli.File?,  // an image of an evenly lit surface
   exposures: List<(Level, Time)>,  // a capture's exposure time, for every level or for none
 }
 
@@ -47,6 +49,8 @@ Correct is cli.Cli {
   budget as "-b --budget BYTES",
   out as "-o --out FILE",
   clip as "--clip N",
+  dark as "--dark FILE",
+  flat as "--flat FILE",
   exposures as "--exposure LEVEL TIME"
 }
 
@@ -75,10 +79,22 @@ const not_graded: u8 = 2
 
 type Refused { message: Text }
 
-fn check_out_is_apart(files: [(Level, cli.File)], out: Path) {
-  for (_, file) in files {
+// The captures, and then the dark and the flat if they're given.
+fn Correct.images(self) -> List<cli.File> {
+  @captures.map(capture => capture.1) + [@dark, @flat].filter_map(file => file)
+}
+
+fn check_out_is_apart(options: Correct) {
+  out = options.out.path()
+  for (_, file) in options.captures {
     if io.is_same_file(file.path(), out) {
       fail Refused { message: "--out is one of the captures" }
+    }
+  }
+
+  for (name, given) in [("--dark", options.dark), ("--flat", options.flat)] {
+    if given is some(file) and io.is_same_file(file.path(), out) {
+      fail Refused { message: "--out is the same file as {name}" }
     }
   }
 
@@ -90,12 +106,11 @@ fn check_out_is_apart(files: [(Level, cli.File)], out: Path) {
 fn read_panel(options: Correct) -> Panel {
   claim before Captures.of(_, given, _, _) { given == options.clip }
 
-  files = options.captures
-  check_out_is_apart(files, options.out.path())
-  times = captures.times_for(files.map(file => file.0), options.exposures)
-  open_panel(files, times, options.clip) catch failure {
+  check_out_is_apart(options)
+  times = captures.times_for(options.captures.map(capture => capture.0), options.exposures)
+  open_panel(options, times) catch failure {
     // Readings are checked as they're used, but it's the first faulty file that should be named.
-    for (_, file) in files {
+    for file in options.images() {
       if not is_stream(file) { Raster.open("{file}", file.path()).check_readings() }
     }
 
@@ -103,21 +118,31 @@ fn read_panel(options: Correct) -> Panel {
   }
 }
 
-fn open_panel(files: [(Level, cli.File)], times: [Time], clip: Int?) -> Panel {
-  // Pipes are read whole, and side by side.
-  piped = cores.map(files, ((_, file)) => if is_stream(file) { io.read(file.path()) } else { none })
+fn open_panel(options: Correct, times: [Time]) -> Panel {
+  var rasters = open_all(options.images())
+  flat = if options.flat is none { none } else { rasters.pop() }
+  dark = if options.dark is none { none } else { rasters.pop() }
   var all = List<Capture>()
-  for k, bytes in take piped {
-    (level, file) = files[k]
-    raster = match take bytes {
-      some(whole) => Raster.of("{file}", whole)
-      none => Raster.open("{file}", file.path())
-    }
-
-    all.push(Capture { level, raster, time: times[k] })
+  for k, raster in take rasters {
+    all.push(Capture { level: options.captures[k].0, raster, time: times[k] })
   }
 
-  Panel.of(all, clip)
+  Panel.of(all, options.clip, dark, flat)
+}
+
+fn open_all(files: [cli.File]) -> List<Raster> {
+  // Pipes are read whole, and side by side.
+  piped = cores.map(files, file => if is_stream(file) { io.read(file.path()) } else { none })
+  var rasters = List<Raster>()
+  for k, bytes in take piped {
+    file = files[k]
+    rasters.push(match take bytes {
+      some(whole) => Raster.of("{file}", whole)
+      none => Raster.open("{file}", file.path())
+    })
+  }
+
+  rasters
 }
 
 fn is_stream(file: cli.File) -> Bool { io.stat(file.path()) is some(stat) and stat.kind != :file }

@@ -4,7 +4,7 @@ import random
 import server/scenarios {
   CommandResult, check_all_or_nothing, check_concurrent, read_file_bytes, run_command, write_file,
 }
-import ./panels { images_of, square_law }
+import ./panels { image_in, images_of, square_law }
 import ./pgm { Image }
 import ./plain { Scene }
 
@@ -261,17 +261,25 @@ test "pixels that are black in every capture but the brightest reject the panel"
 // Runs `correct` with these options on a scene's captures, where there's an earlier file at --out.
 // Returns what it did, and whether that file was kept.
 fn correct_scene(scene: Scene, options: Str) -> (CommandResult, Bool) {
-  Scene { width, height, full_scale, clip, levels, readings, times, .. } = scene
-  for k, level in levels {
-    write_file("{level}", pgm.encode(Image { width, height, full_scale, readings: readings[k] }))
+  var command = "correct {options} -o out"
+  for k, level in scene.levels {
+    write_file("{level}", pgm.encode(image_in(scene, scene.readings[k])))
+    command.add(" -l {level} {level}")
+  }
+
+  for (name, image) in [("dark", scene.dark), ("flat", scene.flat)] {
+    readings = image else continue
+    write_file(name, pgm.encode(image_in(scene, readings)))
+    command.add(" --{name} {name}")
+  }
+
+  if scene.clip is some(reading) { command.add(" --clip {reading}") }
+  for k, time in reverse (scene.times else []) {
+    command.add(" --exposure {scene.levels[k]} {time}")
   }
 
   write_file("out", "an earlier correction")
-  captures = levels.map(level => "-l {level} {level}").join(" ")
-  clip_option = if clip is some(reading) { " --clip {reading}" } else { "" }
-  var exposures = ""
-  for k, time in reverse (times else []) { exposures.add(" --exposure {levels[k]} {time}") }
-  result = run_command("correct {captures} {options}{clip_option}{exposures} -o out")
+  result = run_command(command)
   (result, read_file_bytes("out") == "an earlier correction".bytes)
 }
 
@@ -627,5 +635,85 @@ test "a 12-bit camera passes a good panel's dark levels, given time for each" wi
   scene = Scene { width: 48, height: 32, full_scale: 4095, levels, readings, times: times.list() }
   scenarios.run(main, autostart: false, () => {
     expect correct_scene(scene, "-b 4K").0.stdout.ends_with("grade       {ending}")
+  })
+}
+
+test "a dark and a flat take the camera's faults out of an even panel" with scenarios {
+  scene = Scene {
+    width: 4,
+    height: 4,
+    full_scale: 127,
+    levels: [16, 64, 192],
+    dark: [4, 4, 4, 4, 4, 9, 4, 4, 4, 4, 4, 4, 4, 4, 4, 4],
+    flat: [68, 84, 84, 44, 84, 89, 84, 84, 104, 104, 104, 104, 104, 104, 104, 104],
+    readings: [
+      [10, 12, 12, 8, 12, 17, 12, 12, 14, 14, 14, 14, 14, 14, 14, 14],
+      [36, 44, 44, 24, 44, 49, 44, 44, 54, 54, 54, 54, 54, 54, 54, 54],
+      [81, 100, 100, 52, 100, 105, 100, 100, 124, 124, 124, 124, 124, 124, 124, 124],
+    ],
+  }
+
+  scenarios.run(main, autostart: false, () => {
+    expect correct_scene(scene, "-b 100").0
+      == CommandResult { stdout: even_report([" 8", "40", "96"]) }
+  })
+}
+
+// The first pixel is calibrated to 160, and the clipped one to 61.
+test "--clip applies to the camera's own values" with scenarios {
+  var flat = List.filled(16, u16(70))
+  (flat[0], flat[6]) = (40, 98)
+  var scene = Scene {
+    ..even_scene(4, [(16, 18), (64, 42), (192, 90)]),
+    clip: 100,
+    dark: List.filled(16, u16(10)),
+    flat,
+  }
+
+  scene.readings[2][6..8].copy_from([100, 99])
+  scenarios.run(main, autostart: false, () => {
+    (result, _) = correct_scene(scene, "-b 1")
+    expect result.stdout == "panel       4 x 4\ndead        1 at (2, 1)\n"
+    expect result.exit_code == 2 and result.stderr.contains("budget")
+  })
+}
+
+test "a refused dark or flat is named, with its first faulty pixel" with scenarios {
+  var flat = List.filled(16, u16(104))
+  (flat[1], flat[6]) = (30, 29)
+  dark = List.filled(16, u16(4))
+  even = Scene { ..even_scene(4, [(16, 12), (64, 36), (192, 100)]), dark, flat }
+  (scene, message) = each(
+    (even, "--flat is at most a quarter of its median at (2, 1)"),
+    (Scene { ..even, clip: 104 }, "--flat is clipped at (0, 0)"),
+    (Scene { ..even, dark: dark[..13] + [127, 127, 4] }, "--dark is clipped at (1, 3)"),
+  )
+
+  scenarios.run(main, autostart: false, () => {
+    expect correct_scene(scene, "-b 100")
+      == (CommandResult { exit_code: 2, stderr: "demura: {message}\n" }, true)
+  })
+}
+
+test "the dark and the flat follow the rules for captures' files" with scenarios {
+  option = each("--dark", "--flat")
+  scene = even_scene(4, [(16, 8), (64, 32), (192, 96)])
+  unlike = "{option} and the captures differ in width, height or maximum value"
+  scenarios.run(main, autostart: false, () => {
+    write_file("wide", "P5 8 2 127\n{"!".repeat(16)}")
+    write_file("deep", "P5 4 4 128\n{"!".repeat(16)}")
+    write_file("over", "P5 4 4 96\n{"a".repeat(16)}")
+    write_file("short", "P5 4 4 127\n!")
+    for (file, message) in [
+      ("wide", unlike),
+      ("deep", unlike),
+      ("over", "\"over\": it has a reading above its header's maximum value"),
+      ("short", "\"short\": its size doesn't match its header"),
+      ("gone", "\"gone\": no such file or folder"),
+      ("./out", "--out is the same file as {option}"),
+    ] {
+      expect correct_scene(scene, "-b 100 {option} {file}")
+        == (CommandResult { exit_code: 2, stderr: "demura: {message}\n" }, true)
+    }
   })
 }

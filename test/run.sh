@@ -22,6 +22,14 @@ cmp piped.dmr panel.dmr
 "$PROGRAM" correct -l 32 dark.pgm $brighter --budget 24 -o /dev/null | cmp - report
 "$PROGRAM" correct -l 32 dark.pgm $brighter --budget 24 -o /dev/stderr 2>&1 > /dev/null | cmp - panel.dmr
 
+# So may a dark or a flat. These two change nothing.
+printf 'P5 3 1 255\n\000\000\000' > zeros.pgm
+printf 'P5 3 1 255\n\200\200\200' > even.pgm
+for options in '--dark /dev/stdin --flat even.pgm:zeros.pgm' '--dark zeros.pgm --flat /dev/stdin:even.pgm'; do
+  cat "${options#*:}" | "$PROGRAM" correct -l 32 dark.pgm $brighter ${options%:*} -b 24 -o same.dmr | cmp - report
+  cmp same.dmr panel.dmr
+done
+
 # The report goes to standard output, so the correction can't.
 code=0
 "$PROGRAM" correct -l 32 dark.pgm $brighter --budget 24 -o /dev/stdout > mixed 2> errors || code=$?
