@@ -4,9 +4,10 @@ import random
 import server/scenarios {
   CommandResult, check_all_or_nothing, check_concurrent, read_file_bytes, run_command, write_file,
 }
-import ./panels { image_in, images_of, square_law }
+import ./panels { any_scene, image_in, images_of, square_law }
 import ./pgm { Image }
 import ./plain { Scene }
+import ./plain_panel
 
 // Runs a scene with a 16 by 8 panel's captures in the files 20, 60 and 180.
 fn with_panel(reading: fn(Int, Int, F64) -> F64, scene: fn()) {
@@ -405,11 +406,23 @@ fn doubtful_scene(seed: u64) -> Scene {
   scene
 }
 
+// Calibrating moves readings across the clip, in both directions.
+fn with_dark_and_flat(scene: Scene, seed: u64) -> Scene {
+  var rng = random.new(seed)
+  Scene {
+    ..scene,
+    clip: scene.clip.map(clip => max(clip, 90)),
+    dark: List.filled_by(32, _ => u16(rng.below(10))),
+    flat: List.filled_by(32, _ => u16(rng.between(40, 89))),
+  }
+}
+
 test "captures are refused if and only if the rules say so, whatever the budget" (seed: u64)
     with scenarios {
   scenarios.run(main, autostart: false, () => {
-    for k, budget in ["1", "19", "1K", "1K"] {
-      scene = doubtful_scene(seed +% u64(1000 * k))
+    for k, budget in ["1", "19", "1K", "1K", "1K"] {
+      var scene = doubtful_scene(seed +% u64(1000 * k))
+      if k == 4 { scene = with_dark_and_flat(scene, seed) }
       (result, is_kept) = correct_scene(scene, "-b {budget}")
       dead = plain.dead_pixels(scene).count(is_dead => is_dead)
       lines = result.stdout.lines()
@@ -716,4 +729,119 @@ test "the dark and the flat follow the rules for captures' files" with scenarios
         == (CommandResult { exit_code: 2, stderr: "demura: {message}\n" }, true)
     }
   })
+}
+
+// Returns what the command did, and what's then at --out.
+fn outcome(scene: Scene, budget: Int) -> (CommandResult, List<u8>?) {
+  result = correct_scene(scene, "-b {budget}").0
+  (result, read_file_bytes("out"))
+}
+
+type Side = Int where 1 <= it <= 20
+
+test "equal times, a dark of zeros and an even flat change nothing" (
+  width: Side,
+  height: Side,
+  seed: u64,
+  time: Time,
+) with scenarios {
+  scenarios.run(main, autostart: false, () => {
+    var rng = random.new(seed)
+    for scene in [any_scene(width, height, seed), Scene { ..doubtful_scene(seed), times: none }] {
+      (size, clip) = (scene.width * scene.height, scene.clip else scene.full_scale)
+      var same = copy scene
+      if rng.chance(0.7) { same.times = scene.levels.map(_ => Int(time)) }
+      if rng.chance(0.7) { same.dark = List.filled(size, u16(0)) }
+      if rng.chance(0.7) and clip > 1 {
+        same.flat = List.filled(size, u16(1 + rng.below(clip - 1)))
+      }
+
+      budget = 19 + rng.below(2 * size)
+      expect outcome(same, budget) == outcome(scene, budget)
+    }
+  })
+}
+
+// The scene's readings are even numbers up to 16,384, or else 40,000 and clipped. So each camera's
+// rounding can be undone, and it clips the same ones. Most of its flat is at the median.
+fn through_exact_camera(take scene: Scene, edit rng: random.Rng) -> Scene {
+  size = scene.width * scene.height
+  (median, dark) = (2 * (1 + rng.below(10_000)), List.filled_by(size, _ => rng.below(5000)))
+  flat = List.filled_by(size, i => {
+    is_clipped = scene.readings.any(readings => readings[i] == 40_000)
+    if i % 3 == 1 and not is_clipped {
+      median / 2
+    } else if i % 3 == 2 {
+      median + rng.below(median / 2)
+    } else {
+      median
+    }
+  })
+
+  for edit readings in scene.readings {
+    for i, edit reading in readings {
+      reading = u16(dark[i]) + plain.rounded(reading * flat[i], median)
+    }
+  }
+
+  scene.dark = dark.map(black => u16(black))
+  scene.flat = List.filled_by(size, i => u16(dark[i] + flat[i]))
+  scene
+}
+
+test "the report and the file are the same through any dark and flat" (
+  width: Side,
+  height: Side,
+  seed: u64,
+  has_times: Bool,
+) with scenarios {
+  var rng = random.new(seed), scene = any_scene(width, height + 2, seed, has_times)
+  (clip, full_scale) = (scene.clip else scene.full_scale, Int(scene.full_scale))
+  for edit readings in scene.readings {
+    for edit reading in readings {
+      reading = if reading >= clip { 40_000 } else { u16(Int(reading) * 8192 / full_scale * 2) }
+    }
+  }
+
+  (scene.full_scale, scene.clip) = (65_535, 40_000)
+  budget = 19 + rng.below(2 * scene.width * scene.height)
+  scenarios.run(main, autostart: false, () => {
+    expect outcome(through_exact_camera(scene, edit rng), budget) == outcome(scene, budget)
+  })
+}
+
+test "a lens that loses 15% in the corners isn't burned into an even panel" with scenarios {
+  lens = List.filled_by(48 * 32, i => {
+    1.0 - 0.075 * ((F64(i % 48) / 23.5 - 1.0).powi(2) + (F64(i / 48) / 15.5 - 1.0).powi(2))
+  })
+
+  [at_32, at_64, at_192, flat] = [32.0, 64.0, 192.0, 200.0].map(level => {
+    lens.map(share => u16((share * square_law(level)).round().to_int_clamped(0, 65_535)))
+  }) else panic("there are four")
+
+  levels: List<u8> = [32, 64, 192]
+  scene = Scene {
+    width: 48,
+    height: 32,
+    full_scale: 65_535,
+    levels,
+    readings: [at_32, at_64, at_192],
+  }
+
+  scenarios.run(main, autostart: false, () => {
+    expect true_blotch(outcome(scene, 4096).1) > 0.1
+    expect true_blotch(outcome(Scene { ..scene, flat }, 4096).1) < 0.002
+  })
+}
+
+// How far the worst pixel of an even 48 by 32 panel is off at level 64, with this file in it.
+fn true_blotch(saved: List<u8>?) -> F64 {
+  file = saved else panic("it was saved")
+  var worst = 0.0
+  for i in 0..48 * 32 {
+    driven = plain_panel.stored_drive(file, i % 48, i / 48, 64)
+    worst = max(worst, (square_law(driven / 64.0) - 1.0).abs())
+  }
+
+  worst
 }

@@ -6,6 +6,7 @@ import re
 import struct
 import subprocess
 import time
+from pathlib import Path
 
 WIDTH, HEIGHT = 7680, 4320
 LEVELS = [16, 32, 64, 128, 192]
@@ -59,3 +60,34 @@ for budget, cells, bits in [(66_355_218, 1, 8), (40 << 20, 1, 5), (4 << 20, 4, 8
 
     sampled = 100 * (sum(squares) / len(squares)) ** 0.5
     assert abs(sampled - float(grain)) < 0.1, (sampled, report)
+
+# The same panel, through a camera whose dark is 256 in some pixels and 512 in others, and whose flat
+# is even once that's subtracted. The times are so long that one times a capture's sum passes 2^63.
+header = f"P5 {WIDTH} {HEIGHT} 65535\n".encode()
+
+
+def with_dark(readings):
+    seen = bytearray(readings)
+    for start, black in [(0, 1), (2, 1), (4, 2)]:
+        seen[start::6] = seen[start::6].translate(bytes(min(byte + black, 255) for byte in range(256)))
+    return header + seen
+
+
+times = [word for level in LEVELS for word in ("--exposure", str(level), str(10_000_000 - level))]
+command = [program, "correct", *captures, *times, "-b", "40M", "-o"]
+expected = subprocess.run([*command, "expected.dmr"], check=True, capture_output=True).stdout
+assert expected.endswith(b"grade       B\n"), expected
+
+Path("dark.pgm").write_bytes(with_dark(bytes(2 * WIDTH * HEIGHT)))
+Path("flat.pgm").write_bytes(with_dark(b"\x9c\x40" * (WIDTH * HEIGHT)))
+for level in LEVELS:
+    capture = Path(f"panel/{level}.pgm")
+    capture.write_bytes(with_dark(capture.read_bytes()[-2 * WIDTH * HEIGHT:]))
+
+start = time.monotonic()
+report = subprocess.run(
+    [*command, "panel.dmr", "--dark", "dark.pgm", "--flat", "flat.pgm"], check=True, capture_output=True,
+).stdout
+print(f"calibrating took {time.monotonic() - start:.2f} s")
+assert report == expected, report
+assert Path("panel.dmr").read_bytes() == Path("expected.dmr").read_bytes()
