@@ -1,11 +1,13 @@
 // A band is four rows of a panel, in every capture. It's small enough to stay in a core's cache,
 // and the vector loops work through it in blocks of 16 columns.
 
+part proofs/band
+
 import cpu/simd512
 import ./calibration { Calibration }
-import ./captures { Captures }
+import ./captures { Captures, Images }
 import ./layout { Extent }
-import ./pgm { largest }
+import ./pgm { largest, reading_in }
 
 pub const band_rows = 4
 pub const lanes = 16
@@ -45,28 +47,29 @@ pub fn Band.new(width: Extent, captures: u8) -> Band {
 }
 
 pub fn Band.load(edit self, from: Captures, top: Size, rows: Size) {
-  require rows <= band_rows, from.width == @width
+  require rows <= band_rows, from.width == @width, from.count() == @captures
 
-  claim if succeeds { @top == top and @rows == rows and @clip == from.clip }
+  claim if succeeds { @top == top and @rows == rows }
   claim every x in 0..@gaps.size * lanes {
     every row in 0..band_rows { fails or @is_gap(row, x) == (row >= rows or x >= @width) }
   }
 
-  claim every capture in 0..Int(@captures) {
-    every image: List<u8> {
-      if succeeds and from.holds(capture, image) and top + rows <= from.height {
-        @has_rows_of(capture, image)
-      }
-    }
+  claim every images: Images {
+    if succeeds and from.hold(images) and top + rows <= from.height { @is_from(from, images) }
   }
 
   (@top, @rows, @clip) = (top, rows, from.clip)
-  for capture in 0..Int(@captures) {
-    start = capture * band_rows * 2 * @width
-    from.read(capture, top, edit @bytes[start..start + rows * 2 * @width])
+  @read(from)
+  if from.calibration.is_empty() { @camera = none } else { @calibrate(from) }
+  prove every images: Images {
+    if from.hold(images) and top + rows <= from.height { @is_calibrated(from, images) }
   }
 
-  if from.calibration.is_empty() { @camera = none } else { @calibrate(from.calibration) }
+  prove every images: Images {
+    if from.hold(images) and top + rows <= from.height { @is_from(from, images) }
+  } by {
+    rows_are_in_place(self, from, images)
+  }
 
   var whole = [Gaps.max_value(); band_rows]
   whole[..rows].fill(0)
@@ -80,21 +83,70 @@ pub fn Band.load(edit self, from: Captures, top: Size, rows: Size) {
   }
 }
 
-fn Band.calibrate(edit self, camera: Calibration) {
-  if edit @camera is some(kept) { kept.copy_from(@bytes) } else { @camera = @bytes }
-  frames = camera.frames(@top, @rows * 2 * @width)
+fn Band.read(edit self, from: Captures) {
+  proved require from.width == @width and from.count() == @captures
+
+  claim every images: Images {
+    if succeeds and from.hold(images) and @top + @rows <= from.height {
+      @has_cameras(@bytes, images)
+    }
+  }
+
   for capture in 0..Int(@captures) {
+    invariant every done in 0..capture {
+      every image: List<u8> {
+        if from.holds(done, image) and @top + @rows <= from.height { @has_rows_of(done, image) }
+      }
+    }
+
+    start = capture * band_rows * 2 * @width
+    from.read(capture, @top, edit @bytes[start..start + @rows * 2 * @width])
+  }
+}
+
+fn Band.calibrate(edit self, from: Captures) {
+  proved require from.width == @width
+
+  claim if succeeds { @camera == old @bytes }
+  claim every images: Images {
+    if succeeds
+        and from.hold(images)
+        and @top + @rows <= from.height
+        and @has_cameras(old @bytes, images) {
+      @is_calibrated(from, images)
+    }
+  }
+
+  if edit @camera is some(kept) { kept.copy_from(@bytes) } else { @camera = @bytes }
+  frames = from.calibration.frames(@top, @rows * 2 * @width)
+  for capture in 0..Int(@captures) {
+    invariant @bytes.size == (old @bytes).size
+    invariant every at in capture * band_rows * 2 * @width..@bytes.size {
+      @bytes[at] == (old @bytes)[at]
+    }
+
+    invariant every done in 0..capture {
+      every index in 0..@rows * @width {
+        @stored(@bytes, done, index) == frames.reading(@stored(old @bytes, done, index), index)
+      }
+    }
+
     start = capture * band_rows * 2 * @width
     frames.calibrate(edit @bytes[start..start + @rows * 2 * @width])
   }
 }
 
-pub spec fn Band.has_rows_of(self, capture: Int, image: [u8]) -> Bool {
-  (start, from, size) = (capture * band_rows * 2 * @width, @top * 2 * @width, @rows * 2 * @width)
-  0 <= start
-    and start + size <= @bytes.size
-    and from + size <= image.size
-    and @bytes[start..start + size] == image[from..from + size]
+// Whether each pixel has its calibrated reading in every capture, and is clipped if it should be.
+pub spec fn Band.is_from(self, captures: Captures, images: Images) -> Bool {
+  every capture in 0..Int(@captures) {
+    every row in 0..@rows {
+      every x in 0..@width {
+        place = (@top + row) * @width + x
+        @reading(capture, row, x) == captures.reading(images, capture, place)
+          and @is_clipped(capture, row, x) == captures.is_clipped(images, capture, place)
+      }
+    }
+  }
 }
 
 pub spec fn has_gap(gaps: Gaps, lane: Int) -> Bool { 0 <= lane < lanes and (gaps >> lane) & 1 == 1 }
@@ -113,9 +165,12 @@ pub spec fn Band.readings(self, row: Int, x: Int) -> [u16] {
   range_list(0, @captures).map(capture => @reading(capture, row, x))
 }
 
+spec fn Band.camera_reading(self, capture: Int, row: Int, x: Int) -> u16 {
+  reading_in(@camera else @bytes, (capture * band_rows + row) * @width + x)
+}
+
 pub spec fn Band.is_clipped(self, capture: Int, row: Int, x: Int) -> Bool {
-  camera = (@camera else @bytes).be16(2 * ((capture * band_rows + row) * @width + x)) else 0
-  camera >= @clip or @reading(capture, row, x) == 65_535
+  @camera_reading(capture, row, x) >= @clip or @reading(capture, row, x) == 65_535
 }
 
 proof fn edge_is_marked(last: Int, lane: Int) {
@@ -138,17 +193,14 @@ pub fn Band.leave_out(edit self, x: Size, y: Size) {
 pub fn Band.row(self, capture: Size, row: Size) -> [u8] {
   claim result.size == 2 * @width
   claim every x in 0..@width { result.load_be16(2 * x) == @reading(capture, row, x) }
-  claim every image: List<u8> {
-    if @has_rows_of(capture, image) and row < @rows {
-      (@top + row + 1) * 2 * @width <= image.size
-        and result == image[(@top + row) * 2 * @width..(@top + row + 1) * 2 * @width]
-    }
-  }
 
   @bytes.chunk(capture * band_rows + row, 2 * @width)
 }
 
 fn Band.camera_row(self, capture: Size, row: Size) -> [u8] {
+  claim result.size == 2 * @width
+  claim every x in 0..@width { result.load_be16(2 * x) == @camera_reading(capture, row, x) }
+
   if @camera is some(bytes) {
     bytes.chunk(capture * band_rows + row, 2 * @width)
   } else {

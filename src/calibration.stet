@@ -7,7 +7,7 @@ import cores
 import cpu/simd512
 import ./histogram { Histogram }
 import ./layout { Extent }
-import ./pgm { Format, largest }
+import ./pgm { Format, largest, reading_in }
 import ./raster { Raster }
 import ./scaling { nearest_reading, scaled }
 
@@ -36,7 +36,12 @@ pub Unusable is Shown {
 }
 
 // `median` is the flat's, once the dark is subtracted.
-pub type Calibration { format: Format, dark: Raster?, flat: Raster?, pub readonly median: u16 = 0 }
+pub type Calibration {
+  pub readonly format: Format,
+  dark: Raster?,
+  flat: Raster?,
+  pub readonly median: u16 = 0,
+}
 
 // `format` and `clip` are the captures'.
 pub fn Calibration.of(
@@ -45,6 +50,8 @@ pub fn Calibration.of(
   format: Format,
   clip: u16,
 ) -> Calibration {
+  claim if succeeds { result.format == format and result.is_by(dark, flat) }
+
   if dark is some(image) and image.format != format { fail Unusable.unlike_captures("--dark") }
   if flat is some(image) and image.format != format { fail Unusable.unlike_captures("--flat") }
 
@@ -57,6 +64,39 @@ pub fn Calibration.of(
   }
 
   checked
+}
+
+// The rule, in the words that claims use. It's given one pixel's value in each of the three images.
+pub spec fn Calibration.reading(self, camera: u16, dark: u16, flat: u16) -> Int {
+  claim 0 <= result <= 65_535
+
+  black = if @dark is none { 0 } else { Int(dark) }
+  lit = max(camera - black, 0)
+  if @flat is none { lit } else { nearest_reading(lit * @median, max(flat - black, 1)) }
+}
+
+pub proof fn a_perfect_camera_changes_nothing(calibration: Calibration, camera: u16) {
+  require calibration.flat is none or calibration.median > 0
+
+  claim calibration.reading(camera, dark: 0, flat: calibration.median) == camera
+}
+
+pub spec fn Calibration.is_by(self, dark: Raster?, flat: Raster?) -> Bool {
+  identical(@dark, dark) and identical(@flat, flat)
+}
+
+// Whether every read so far has agreed with these images. It's the condition of claims about them.
+pub spec fn Calibration.holds(self, dark: [u8], flat: [u8]) -> Bool {
+  (every Calibration.read_dark(_, top, _) returned rows {
+    @dark is none or are_rows_of(rows, dark, top * 2 * @format.width)
+  })
+    and every Calibration.read_flat(_, top, _) returned given {
+      if given is some(rows) { are_rows_of(rows, flat, top * 2 * @format.width) }
+    }
+}
+
+spec fn are_rows_of(rows: [u8], image: [u8], from: Int) -> Bool {
+  from + rows.size > image.size or (from >= 0 and rows == image[from..from + rows.size])
 }
 
 // The camera's limit applies to its own value, since calibrating may move that to either side.
@@ -73,12 +113,20 @@ pub fn Calibration.check_unchanged(self) {
 
 // Each of these returns `size` bytes of rows, as `Raster.read` has them.
 fn Calibration.read_dark(self, top: Size, size: Size) -> List<u8> {
+  claim if succeeds {
+    result.size == size and (@dark is not none or every byte in result { byte == 0 })
+  }
+
   var rows = List.filled(size, u8(0))
   if @dark is some(image) { image.read(top, edit rows) }
   rows
 }
 
 fn Calibration.read_flat(self, top: Size, size: Size) -> List<u8>? {
+  claim if succeeds {
+    if result is some(rows) { @flat is not none and rows.size == size } else { @flat is none }
+  }
+
   image = try @flat
   var rows = List.filled(size, u8(0))
   image.read(top, edit rows)
@@ -88,7 +136,32 @@ fn Calibration.read_flat(self, top: Size, size: Size) -> List<u8>? {
 // What calibrates the same rows of every capture. The dark has been subtracted from this flat.
 pub type Frames { dark: List<u8>, flat: List<u8>?, median: u16 }
 
+pub spec fn Frames.reading(self, camera: u16, index: Int) -> Int {
+  lit = max(Int(camera) - reading_in(@dark, index), 0)
+  flat = @flat else return lit
+  nearest_reading(lit * @median, max(reading_in(flat, index), 1))
+}
+
 pub fn Calibration.frames(self, top: Size, size: Size) -> Frames {
+  spec first = top * @format.width
+  claim every dark_image: List<u8> {
+    every flat_image: List<u8> {
+      if succeeds
+          and @holds(dark_image, flat_image)
+          and 2 * first + size <= dark_image.size == flat_image.size {
+        every index in 0..size / 2 {
+          every camera: u16 {
+            result.reading(camera, index) == @reading(
+              camera,
+              reading_in(dark_image, first + index),
+              reading_in(flat_image, first + index),
+            )
+          }
+        }
+      }
+    }
+  }
+
   dark = @read_dark(top, size)
   var flat = @read_flat(top, size)
   if edit flat is some(rows) { subtract(edit rows, dark) }
@@ -96,12 +169,20 @@ pub fn Calibration.frames(self, top: Size, size: Size) -> Frames {
 }
 
 pub fn Frames.calibrate(self, edit rows: [u8]) {
+  claim every index in 0..rows.size / 2 {
+    reading_in(rows, index) == @reading(reading_in(old rows, index), index)
+  }
+
   subtract(edit rows, @dark)
   if @flat is some(flat) { even_out(edit rows, flat, @median) }
 }
 
 simd fn subtract(edit rows: [u8], dark: [u8]) {
   require dark.size == rows.size
+
+  claim every x in 0..rows.size / 2 {
+    reading_in(rows, x) == max(Int(reading_in(old rows, x)) - reading_in(dark, x), 0)
+  }
 
   simd512.enable()
   for x in 0..rows.size / 2 {
@@ -111,6 +192,11 @@ simd fn subtract(edit rows: [u8], dark: [u8]) {
 
 simd fn even_out(edit rows: [u8], flat: [u8], median: u16) {
   require flat.size == rows.size
+
+  claim every x in 0..rows.size / 2 {
+    reading_in(rows, x)
+      == nearest_reading(reading_in(old rows, x) * median, max(reading_in(flat, x), 1))
+  }
 
   simd512.enable()
   for x in 0..rows.size / 2 {

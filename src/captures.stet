@@ -4,7 +4,7 @@ import cores
 import ./band { band_rows }
 import ./calibration { Calibration }
 import ./layout { Extent }
-import ./pgm { Format }
+import ./pgm { Format, reading_in }
 import ./raster { Raster }
 
 // Black isn't captured, because it's never corrected.
@@ -74,6 +74,7 @@ pub type Captures {
   all: List<Capture>,
 } where all.size >= 3
   claim every k in 1..@all.size { @all[k - 1].level < @all[k].level }
+  claim @calibration.format.width == @width
 
 pub fn Captures.of(
   take all: List<Capture>,
@@ -81,7 +82,10 @@ pub fn Captures.of(
   take dark: Raster? = none,
   take flat: Raster? = none,
 ) -> Captures {
-  claim if succeeds { is_permutation(result.all, all) }
+  claim if succeeds {
+    is_permutation(result.all, all) and result.calibration.is_by(dark, flat)
+  }
+
   claim if succeeds {
     full_scale = result.all[0].raster.format.full_scale
     result.clip == (clip else full_scale) and 1 <= result.clip <= full_scale
@@ -130,8 +134,33 @@ pub spec fn Captures.holds(self, capture: Int, image: [u8]) -> Bool {
     }
 }
 
-pub spec fn Captures.hold(self, images: [List<u8>]) -> Bool {
-  images.size == @all.size and every capture, image in images { @holds(capture, image) }
+// All that the camera read, with two bytes for each reading. A dark or a flat that isn't given is
+// ignored.
+pub spec data Images { captures: List<List<u8>>, dark: List<u8>, flat: List<u8> }
+
+pub spec fn Captures.hold(self, images: Images) -> Bool {
+  images.captures.size == @all.size
+    and (every capture, image in images.captures { @holds(capture, image) })
+    and images.dark.size == images.flat.size == @height * 2 * @width
+    and @calibration.holds(images.dark, images.flat)
+}
+
+pub spec fn Images.camera(self, capture: Int, place: Int) -> u16 {
+  reading_in(@captures.get(capture) else [], place)
+}
+
+// The calibrated reading of the pixel at `y * width + x`.
+pub spec fn Captures.reading(self, images: Images, capture: Int, place: Int) -> u16 {
+  (dark, flat) = (reading_in(images.dark, place), reading_in(images.flat, place))
+  u16(@calibration.reading(images.camera(capture, place), dark, flat))
+}
+
+pub spec fn Captures.readings(self, images: Images, place: Int) -> [u16] {
+  range_list(0, images.captures.size).map(capture => @reading(images, capture, place))
+}
+
+pub spec fn Captures.is_clipped(self, images: Images, capture: Int, place: Int) -> Bool {
+  images.camera(capture, place) >= @clip or @reading(images, capture, place) == 65_535
 }
 
 // A run of rows that one core works through, a band at a time.

@@ -10,7 +10,7 @@ import cores
 import parallel
 import ./band { Band, band_rows }
 import ./calibration { is_clipped }
-import ./captures { Captures, Strip, reach }
+import ./captures { Captures, Images, Strip, reach }
 import ./dead { DeadPixels, Search }
 import ./exposure { Exposure, Mistake, is_mistake_in }
 import ./histogram { Bin, Histogram, Window }
@@ -94,7 +94,7 @@ fn rise_weight(bin: Bin) -> Int { bin.count * bin.value }
 pub data Census { dead: DeadPixels, medians: List<u16>, mistake: Mistake? }
 
 pub fn count(captures: Captures, take guessed: Guess) -> Census {
-  claim every images: List<List<u8>> {
+  claim every images: Images {
     if succeeds and captures.hold(images) {
       pixels = pixels_of(captures, images)
       result.dead.are_those_among(pixels, captures.levels(), captures.times())
@@ -149,7 +149,7 @@ fn count_panel(captures: Captures, guessed: Guess) -> Counts {
   }
 
   // Every pixel is searched, once and in order.
-  claim every images: List<List<u8>> {
+  claim every images: Images {
     if succeeds and captures.hold(images) { result.search.searched == pixels_of(captures, images) }
   }
 
@@ -161,14 +161,14 @@ fn count_panel(captures: Captures, guessed: Guess) -> Counts {
   )
 
   spec strips = captures.strips(1)
-  prove every images: List<List<u8>> {
+  prove every images: Images {
     if captures.hold(images) {
       counted.search.searched
         == strips.flat_map(strip => rows_of(captures, images, strip.top, strip.bottom))
     }
   }
 
-  prove every images: List<List<u8>> {
+  prove every images: Images {
     if captures.hold(images) { counted.search.searched == pixels_of(captures, images) }
   } by {
     strips_join(captures, images, strips, captures.height)
@@ -189,7 +189,7 @@ fn Counts.append(edit self, below: Counts) {
 fn count_strip(captures: Captures, guessed: Guess, strip: Strip) -> Counts {
   proved require strip.top <= strip.bottom <= captures.height
 
-  claim every images: List<List<u8>> {
+  claim every images: Images {
     if succeeds and captures.hold(images) {
       result.search.searched == rows_of(captures, images, strip.top, strip.bottom)
     }
@@ -199,7 +199,7 @@ fn count_strip(captures: Captures, guessed: Guess, strip: Strip) -> Counts {
   var band = Band.new(captures.width, captures.count()), top = strip.top
   while top < strip.bottom {
     invariant band.width == captures.width and band.captures == captures.count()
-    invariant every images: List<List<u8>> {
+    invariant every images: Images {
       if captures.hold(images) {
         counts.search.searched == rows_of(captures, images, strip.top, top)
       }
@@ -207,7 +207,7 @@ fn count_strip(captures: Captures, guessed: Guess, strip: Strip) -> Counts {
 
     band.load(captures, top, min(band_rows, strip.bottom - top))
     counts.add_band(band, edit scratch)
-    prove every images: List<List<u8>> {
+    prove every images: Images {
       if captures.hold(images) {
         counts.search.searched == rows_of(captures, images, strip.top, top + band.rows)
       }

@@ -38,6 +38,12 @@ spec fn start_of(pixel: Pixel, times: [Time], capture: Int) -> Int {
   nearest_reading(pixel.reading(0) * time_of(times, capture), time_of(times, 0))
 }
 
+pub proof fn equal_times_change_no_rise(pixel: Pixel, times: [Time], capture: Int) {
+  require time_of(times, capture) == time_of(times, 0)
+
+  claim start_of(pixel, times, capture) == pixel.reading(0)
+}
+
 spec fn rise_of(pixel: Pixel, times: [Time], capture: Int) -> Int {
   max(pixel.reading(capture) - start_of(pixel, times, capture), 0)
 }

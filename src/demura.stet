@@ -4,7 +4,7 @@
 part proofs/demura
 
 import ./band { Band, band_rows, lanes }
-import ./captures { Strip, reach }
+import ./captures { Images, Strip, reach }
 import ./correction { Correction, bytes_of }
 import ./fit
 import ./grade { Pass, Score }
@@ -76,21 +76,16 @@ fn evenness(panel: Panel, response: Response, file: [List<u8>]) -> Pass? {
 // The scores are in the order of the panel's captures. A panel with no grade is rejected.
 pub data Assessment { layout: Layout, before: List<Score>, after: List<Score>, grade: Pass? }
 
-// The panel with a file in its memory. `images` has all the readings of each capture.
-spec data Corrected { panel: Panel, images: List<List<u8>>, basis: Basis }
+// The panel with a file in its memory.
+spec data Corrected { panel: Panel, images: Images, basis: Basis }
 
-spec fn corrected_by(
-  file: [u8],
-  panel: Panel,
-  response: Response,
-  images: [List<u8>],
-) -> Corrected {
+spec fn corrected_by(file: [u8], panel: Panel, response: Response, images: Images) -> Corrected {
   Corrected { panel, images, basis: Basis { file, levels: panel.levels(), response } }
 }
 
 spec fn Corrected.deviation(self, capture: Int, x: Int, y: Int) -> F32 {
   if not @panel.works_at(x, y) { return 0.0 }
-  readings = @images.map(image => image.be16(2 * (y * @panel.width + x)) else 0)
+  readings = @panel.captures.readings(@images, y * @panel.width + x)
   @basis.deviation(capture, x, y, readings)
 }
 
@@ -98,7 +93,7 @@ spec fn Corrected.deviation(self, capture: Int, x: Int, y: Int) -> F32 {
 spec fn Corrected.band(self, index: Int) -> [[Totals]] {
   opaque
 
-  range_list(0, @images.size).map(capture => {
+  range_list(0, @images.captures.size).map(capture => {
     range_list(0, @panel.width.round_up(lanes))
       .map(x => survey.totals_of(@column(capture, x, index * band_rows)))
   })
@@ -128,7 +123,7 @@ pub fn assess(panel: Panel, response: Response, file: [List<u8>]) -> Assessment 
   claim if succeeds { result.after.size == response.typical.size }
 
   // The figures come from a survey of every working pixel, as this file's bytes drive it.
-  claim every images: List<List<u8>> {
+  claim every images: Images {
     if succeeds and panel.captures.hold(images) {
       wanted = corrected_by(bytes_of(file), panel, response, images).bands(0, panel.height)
       any Survey.finish(surveyed, working) returned seen {
@@ -159,7 +154,7 @@ data Surveys { before: Survey, after: Survey }
 
 fn survey_panel(panel: Panel, response: Response, stored: Correction) -> Surveys {
   claim if succeeds { result.after.captures() == response.typical.size }
-  claim every images: List<List<u8>> {
+  claim every images: Images {
     if succeeds and panel.captures.hold(images) {
       identical(
         result.after.bands,
@@ -180,7 +175,7 @@ fn survey_panel(panel: Panel, response: Response, stored: Correction) -> Surveys
   )
 
   spec strips = panel.captures.strips(1)
-  prove every images: List<List<u8>> {
+  prove every images: Images {
     if panel.captures.hold(images) {
       identical(
         surveys.after.bands,
@@ -192,7 +187,7 @@ fn survey_panel(panel: Panel, response: Response, stored: Correction) -> Surveys
     }
   }
 
-  prove every images: List<List<u8>> {
+  prove every images: Images {
     if panel.captures.hold(images) {
       identical(
         surveys.after.bands,
@@ -210,7 +205,7 @@ fn survey_strip(panel: Panel, response: Response, stored: Correction, strip: Str
   require stored.header.layout.width == panel.width
   proved require strip.has_whole_bands(panel.height) and strip.top <= strip.bottom <= panel.height
 
-  claim every images: List<List<u8>> {
+  claim every images: Images {
     if succeeds and panel.captures.hold(images) {
       identical(
         result.after.bands,
@@ -234,7 +229,7 @@ fn survey_strip(panel: Panel, response: Response, stored: Correction, strip: Str
     })
 
     invariant band.captures == panel.captures.count() and corrected.size == captures
-    invariant every images: List<List<u8>> {
+    invariant every images: Images {
       if panel.captures.hold(images) {
         identical(
           after.bands,
@@ -247,7 +242,7 @@ fn survey_strip(panel: Panel, response: Response, stored: Correction, strip: Str
     predictor.sum(band, stored, response, edit measured, edit corrected)
     before.add(band, measured)
     after.add(band, corrected)
-    prove every images: List<List<u8>> {
+    prove every images: Images {
       if panel.captures.hold(images) {
         identical(
           after.bands,

@@ -150,7 +150,11 @@ simd fn stuck_on(band: Band, row: Size) -> List<Bool> {
       stuck[x] == every k in 0..capture { pixel.is_clipped_in(k) }
     }
 
-    if not band.may_have_clipped(capture, row) { return List.filled(band.width, false) }
+    if not band.may_have_clipped(capture, row) {
+      prove every pixel in pixels { not pixel.clipped[capture] }
+      return List.filled(band.width, false)
+    }
+
     for x, is_clipped in band.clipped(capture, row) { stuck[x] = stuck[x] & is_clipped }
   }
 
@@ -222,6 +226,11 @@ pub fn Exposure.mistake(self) -> Mistake? {
   }
 
   for k in 1..@totals.size {
+    invariant brighten(@seen, @times, k)
+
+    prove @totals[k].sum == sum_of(@seen, k) and @totals[k - 1].sum == sum_of(@seen, k - 1)
+    prove is_brighter(@seen, @times, k)
+      == (@totals[k].sum * @times[k - 1] > @totals[k - 1].sum * @times[k])
     if i128(@totals[k].sum) * @times[k - 1] <= i128(@totals[k - 1].sum) * @times[k] {
       return :no_brighter(@levels[k - 1], @levels[k])
     }

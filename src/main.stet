@@ -104,7 +104,19 @@ fn check_out_is_apart(options: Correct) {
 }
 
 fn read_panel(options: Correct) -> Panel {
-  claim before Captures.of(_, given, _, _) { given == options.clip }
+  claim before Captures.of(_, clip, dark, flat) {
+    clip == options.clip
+      and (dark is none) == (options.dark is none)
+      and (flat is none) == (options.flat is none)
+  }
+
+  claim before Captures.of(all, _, _, _) {
+    any captures.times_for(levels, exposures) returned times {
+      exposures == options.exposures
+        and levels == all.map(capture => capture.level)
+        and times == all.map(capture => capture.time)
+    }
+  }
 
   check_out_is_apart(options)
   times = captures.times_for(options.captures.map(capture => capture.0), options.exposures)

@@ -1,7 +1,7 @@
 // A panel's captures, with what has been learned from a first pass over them.
 
 import ./band { Band, band_rows, lanes }
-import ./captures { Capture, Captures, Level, Strip }
+import ./captures { Capture, Captures, Images, Level, Strip }
 import ./census { Census }
 import ./dead { DeadPixels }
 import ./exposure { Mistake, is_mistake_in }
@@ -29,11 +29,23 @@ pub fn Panel.of(
   take dark: Raster? = none,
   take flat: Raster? = none,
 ) -> Panel {
-  claim every images: List<List<u8>> {
+  claim every images: Images {
     if succeeds and result.captures.hold(images) {
       pixels = pixels_of(result.captures, images)
       result.dead.are_those_among(pixels, result.levels(), result.captures.times())
         and is_mistake_in(result.mistake, pixels, result.levels(), result.captures.times())
+    }
+  }
+
+  // Whatever the dark and the flat make of it, a pixel that reaches the camera's limit is counted.
+  claim every images: Images {
+    if succeeds and result.captures.hold(images) {
+      every capture in 0..images.captures.size {
+        every place in 0..result.height * result.width {
+          images.camera(capture, place) < result.captures.clip
+            or result.dead.places.any(listed => listed == place)
+        }
+      }
     }
   }
 
@@ -75,11 +87,9 @@ pub fn Panel.load(self, top: Size, rows: Size, edit band: Band) {
     }
   }
 
-  claim every capture in 0..Int(band.captures) {
-    every image: List<u8> {
-      if succeeds and @captures.holds(capture, image) and top + rows <= @height {
-        band.has_rows_of(capture, image)
-      }
+  claim every images: Images {
+    if succeeds and @captures.hold(images) and top + rows <= @height {
+      band.is_from(@captures, images)
     }
   }
 

@@ -64,6 +64,9 @@ pub simd fn widen(narrow: [u8], edit wide: [u8]) {
   for x, reading in narrow { wide.store_be16(2 * x, reading) }
 }
 
+// The reading at an index, where each has two bytes.
+pub spec fn reading_in(readings: [u8], index: Int) -> u16 { readings.be16(2 * index) else 0 }
+
 // The readings have two bytes each. Most formats can't hold one that's too large.
 pub fn Format.is_exceeded_by(self, readings: [u8]) -> Bool {
   @full_scale is not 255 | 65_535 and largest(readings) > @full_scale

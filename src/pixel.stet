@@ -1,9 +1,10 @@
 // A panel's pixels, in the words that claims use.
 
 import ./band { Band }
-import ./captures { Captures }
+import ./captures { Captures, Images }
 
-// The place is `y * width + x`. The lists have an item for each capture, darkest first.
+// The place is `y * width + x`. The lists have an item for each capture, darkest first, and the
+// readings are calibrated.
 pub spec data Pixel { place: Int, readings: List<u16>, clipped: List<Bool> }
 
 pub spec fn Pixel.reading(self, capture: Int) -> u16 { @readings.get(capture) else 0 }
@@ -18,12 +19,12 @@ pub spec fn Pixel.is_stuck_on(self) -> Bool {
   every is_clipped in @clipped { is_clipped }
 }
 
-// The whole panel, in order. `images` has all the readings of each capture.
-pub spec fn pixels_of(captures: Captures, images: [List<u8>]) -> [Pixel] {
+// The whole panel, in order.
+pub spec fn pixels_of(captures: Captures, images: Images) -> [Pixel] {
   range_list(0, captures.height * captures.width).map(place => Pixel {
     place,
-    readings: images.map(image => image.be16(2 * place) else 0),
-    clipped: images.map(image => (image.be16(2 * place) else 0) >= captures.clip),
+    readings: captures.readings(images, place),
+    clipped: range_list(0, images.captures.size).map(k => captures.is_clipped(images, k, place)),
   })
 }
 

@@ -3,7 +3,7 @@
 part of census
 
 // The pixels from row `top` down to `bottom`, as far as there are any.
-spec fn rows_of(captures: Captures, images: [List<u8>], top: Int, bottom: Int) -> [Pixel] {
+spec fn rows_of(captures: Captures, images: Images, top: Int, bottom: Int) -> [Pixel] {
   all = pixels_of(captures, images)
   end = (bottom * captures.width).clamp(0, all.size)
   all[(top * captures.width).clamp(0, end)..end]
@@ -14,28 +14,27 @@ spec fn rows_in(band: Band, rows: Int) -> [Pixel] {
   if rows <= 0 { [] } else { rows_in(band, rows - 1) + pixels_in(band, rows - 1) }
 }
 
-proof fn rows_join(captures: Captures, images: [List<u8>], top: Int, middle: Int, bottom: Int) {
+proof fn rows_join(captures: Captures, images: Images, top: Int, middle: Int, bottom: Int) {
   require 0 <= top <= middle <= bottom
 
   claim rows_of(captures, images, top, middle) + rows_of(captures, images, middle, bottom)
     == rows_of(captures, images, top, bottom)
 }
 
-spec fn is_loaded(captures: Captures, images: [List<u8>], band: Band) -> Bool {
+spec fn is_loaded(captures: Captures, images: Images, band: Band) -> Bool {
   band.width == captures.width
-    and band.clip == captures.clip
     and band.top + band.rows <= captures.height
-    and band.captures == images.size
-    and every capture, image in images { band.has_rows_of(capture, image) }
+    and band.captures == images.captures.size
+    and band.is_from(captures, images)
 }
 
-proof fn row_is_in_place(captures: Captures, images: [List<u8>], band: Band, row: Int) {
+proof fn row_is_in_place(captures: Captures, images: Images, band: Band, row: Int) {
   require is_loaded(captures, images, band), 0 <= row < band.rows
 
   claim pixels_in(band, row) == rows_of(captures, images, band.top + row, band.top + row + 1)
 }
 
-proof fn band_is_in_place(captures: Captures, images: [List<u8>], band: Band, rows: Int) {
+proof fn band_is_in_place(captures: Captures, images: Images, band: Band, rows: Int) {
   require is_loaded(captures, images, band), 0 <= rows <= band.rows
 
   claim rows_in(band, rows) == rows_of(captures, images, band.top, band.top + rows)
@@ -46,7 +45,7 @@ proof fn band_is_in_place(captures: Captures, images: [List<u8>], band: Band, ro
   }
 }
 
-proof fn strips_join(captures: Captures, images: [List<u8>], strips: [Strip], end: Int) {
+proof fn strips_join(captures: Captures, images: Images, strips: [Strip], end: Int) {
   require reach(strips, end)
 
   claim strips.flat_map(strip => rows_of(captures, images, strip.top, strip.bottom))

@@ -4,8 +4,8 @@ part of demura
 
 spec fn Corrected.is_in(self, band: Band) -> Bool {
   band.width == @panel.width
-    and band.captures == @images.size
-    and (every capture, image in @images { band.has_rows_of(capture, image) })
+    and band.captures == @images.captures.size
+    and band.is_from(@panel.captures, @images)
     and every x in 0..band.gaps.size * lanes {
       every row in 0..band_rows {
         band.is_gap(row, x) == not @panel.works_at(x, band.top + row)
@@ -23,8 +23,8 @@ proof fn pixel_is_in_place(whole: Corrected, band: Band, capture: Int, x: Int, r
   )
 
   if not band.is_gap(row, x) {
-    at = 2 * ((band.top + row) * band.width + x)
-    prove every k, image in whole.images { band.reading(k, row, x) == (image.be16(at) else 0) }
+    place = (band.top + row) * band.width + x
+    prove band.readings(row, x) == whole.panel.captures.readings(whole.images, place)
   }
 }
 
