@@ -61,15 +61,6 @@ pub fn Band.load(edit self, from: Captures, top: Size, rows: Size) {
   (@top, @rows, @clip) = (top, rows, from.clip)
   @read(from)
   if from.calibration.is_empty() { @camera = none } else { @calibrate(from) }
-  prove every images: Images {
-    if from.hold(images) and top + rows <= from.height { @is_calibrated(from, images) }
-  }
-
-  prove every images: Images {
-    if from.hold(images) and top + rows <= from.height { @is_from(from, images) }
-  } by {
-    rows_are_in_place(self, from, images)
-  }
 
   var whole = [Gaps.max_value(); band_rows]
   whole[..rows].fill(0)

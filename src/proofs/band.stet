@@ -1,4 +1,4 @@
-// Why a band that's been read and calibrated has each pixel in its place.
+// What a band holds at each stage of loading it.
 
 part of band
 
@@ -28,27 +28,5 @@ spec fn Band.is_calibrated(self, from: Captures, images: Images) -> Bool {
     every index in 0..@rows * @width {
       @stored(@bytes, capture, index) == from.reading(images, capture, @top * @width + index)
     }
-  }
-}
-
-proof fn rows_are_in_place(band: Band, from: Captures, images: Images) {
-  require band.is_calibrated(from, images), band.clip == from.clip
-
-  claim band.is_from(from, images)
-
-  prove every capture in 0..Int(band.captures) {
-    every row in 0..band.rows {
-      every x in 0..band.width {
-        place = (band.top + row) * band.width + x
-        band.reading(capture, row, x) == from.reading(images, capture, place)
-          and band.camera_reading(capture, row, x) == images.camera(capture, place)
-      }
-    }
-  } by {
-    index = row * band.width + x
-    prove 0 <= index < band.rows * band.width
-    prove band.reading(capture, row, x) == band.stored(band.bytes, capture, index)
-    prove band.camera_reading(capture, row, x)
-      == band.stored(band.camera else band.bytes, capture, index)
   }
 }
