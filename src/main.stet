@@ -231,6 +231,7 @@ fn correct(panel: Panel, budget: Int, out: Path) -> u8 {
 
   file = demura.correct(panel, response, budget)
   assessment = saving.save_during(out, file, () => demura.assess(panel, response, file))
+  prove if panel.dead.places.size > 10 { assessment.grade is none }
   Console.print(report.of_correction(panel, response, assessment, budget))
   if assessment.grade is none { rejected } else { passed }
 }
