@@ -36,19 +36,25 @@ there is kept, and it may be the last panel's.
 On four cores with AVX-512, five captures of a 4K panel take about 0.04 s and 40 MB, or 0.03 s and
 9 MB with 4 x 4 cells. A 16K panel takes 0.5 s and 430 MB. With only AVX2, allow a sixth more time.
 A panel with a few very uneven pixels is corrected two ways, and keeps the one that grades better.
-That takes up to 2.5 times as long, and 70 MB at 4K.
+That takes up to 2.5 times as long, and 70 MB at 4K. With a dark, a flat and times, five 4K captures
+take about 0.06 s and 45 MB. Each different time adds half a megabyte.
 
 ## The captures
 Give three or more, each with its gray level from 1 to 255. Fewer exit with 2, since a gain and an
 offset can fit any two. A capture is a binary PGM image (P5, 8 or 16 bits) with one reading for each
-of the panel's pixels. Readings have to be proportional to brightness, with the camera's black
-subtracted, and on the same scale in every capture.
+of the panel's pixels. Readings have to be proportional to brightness. Unless you calibrate the
+camera, as below, they also need its black subtracted, and the same scale in every capture.
 
-A reading is *clipped* if it's the images' maximum value, or with `--clip N`, if it's N or more. N
-is a whole number from 1 to that value. **Give `--clip` whenever the camera stops below the images'
-maximum,** or clipping goes unseen and the grade trusts those readings. A 12-bit camera in a 16-bit
-file needs `--clip 4095`. Once its black is subtracted, it needs the least that a saturated pixel
-can then read.
+**Only the captured levels are graded, so spread them out,** from the darkest that matters to the
+brightest. Any three are accepted, but close ones check little. A patch that's black up to level 20
+is rejected from levels 16, 64 and 192, and gets an A from 16, 191 and 192.
+
+A reading is *clipped* if the camera's own value is the images' maximum, or with `--clip N`, if it's
+N or more. N is a whole number from 1 to that maximum. **Give `--clip` whenever the camera stops
+below the images' maximum,** or clipping goes unseen and the grade trusts those readings. A 12-bit
+camera in a 16-bit file needs `--clip 4095`, with or without `--dark`. If you subtract its black
+yourself, it needs the least that a saturated pixel can then read. A reading that's calibrated up to
+65,535 is clipped too. A pixel that's clipped in every capture is *stuck on*.
 
 The captures are read three times or more, a few rows at a time, so they mustn't be written to
 during a run. One that comes through a pipe is held in memory.
@@ -59,13 +65,65 @@ keeps its own gamma.
 Two mistakes with the camera call for new captures, whatever the budget or the dead count. The
 command prints the panel and dead lines, says what's wrong on standard error, and exits with 2. It
 gives no grade and saves nothing.
-- The brightest capture is **overexposed** if more than 10 pixels are clipped in it but not in the
-  darkest. Ten or fewer count as dead. So do any number that are clipped in both, since those are
-  stuck on.
-- Otherwise, a capture is **no brighter** if the sum of its readings is no more than that of the
-  next darker one, as when files are swapped or repeated. The lowest such pair of levels is named. A
-  panel that never lights can't be told from a capped lens, so it follows the same rule, and isn't
-  rejected.
+- A capture is **overexposed** if more than 10 pixels that aren't stuck on are clipped in it. Ten or
+  fewer count as dead, and so do those that are stuck on. If the exposure times differ, it's also
+  overexposed when more than half of all its pixels are clipped. The lowest such level is named.
+- Otherwise, a capture is **no brighter** if the sum of its readings, divided by its time, is no
+  more than that of the next darker one, as when files are swapped or repeated. The lowest such pair
+  of levels is named. A panel that never lights can't be told from a capped lens, so it follows the
+  same rule, and isn't rejected.
+
+## Calibrating the camera
+The camera's faults end up in the panel unless they're taken out. Each of these options works alone
+or with the others.
+- `--dark FILE` is an image taken with the lens capped. It's subtracted, pixel by pixel and stopping
+  at 0, from every capture and from the flat.
+- `--flat FILE` is an image of an evenly lit surface. After that subtraction, each reading is
+  multiplied by the flat's median (the lower, if there are two), and divided by the flat's reading
+  for that pixel.
+- `--exposure LEVEL TIME` gives one capture's exposure time, as a whole number from 1 to 10,000,000
+  in any one unit. Give it once for every captured level and no other, or not at all.
+
+Here a made-up 4K panel is seen through a lens that loses 15% in the corners, and the darker levels
+are exposed for longer:
+
+    tmp/main correct --budget 9M -o panel.dmr --dark dark.pgm --flat flat.pgm \
+      -l 16 16.pgm --exposure 16 18936 -l 32 32.pgm --exposure 32 5151 \
+      -l 64 64.pgm --exposure 64 1121 -l 128 128.pgm --exposure 128 244 \
+      -l 192 192.pgm --exposure 192 100
+
+That prints:
+
+    panel       3840 x 2160
+    dead        0
+    correction  1 x 1 cells, 4-bit gains and offsets
+    memory      8,294,418 of 9,437,184 bytes
+
+    level  typical   blotch before -> after    grain before -> after
+       16    30967         23.25% ->  0.61%         11.99% ->  0.82%
+       32    38282         14.83% ->  0.48%          6.75% ->  0.45%
+       64    38172         10.74% ->  0.28%          4.59% ->  0.32%
+      128    38158          8.90% ->  0.24%          3.91% ->  0.32%
+      192    38144          8.29% ->  0.27%          3.78% ->  0.34%
+
+    grade       A
+
+A *calibrated* reading is what the dark and the flat leave, rounded to the nearest whole number with
+halves up, and at most 65,535. It may pass the images' maximum value. Every rule but clipping uses
+only calibrated readings. With times, brightness is a reading divided by its capture's time. The
+report's "typical" is the median calibrated reading, and isn't divided by time.
+
+The dark and the flat need the captures' size and maximum value, can't be `--out`, and mustn't
+change during a run. A dark with a clipped reading is refused. So is a flat with one, or with one
+that's at most a quarter of its median after subtraction. The command then names the option and the
+first such pixel as (x, y), prints no report, and exits with 2.
+
+Calibration has its limits:
+- **One dark serves every exposure.** Whatever the sensor adds in a longer one is taken for the
+  panel's own light.
+- **The flat's noise is burned into the panel,** as is any unevenness in its surface, and the grade
+  can't see that. So average many frames to make it.
+- **Times are trusted.** A wrong one bends the typical pixel's curve, and may go unnoticed.
 
 ## The grade
 | Grade | Blotch | Grain | Dead pixels |
@@ -78,7 +136,9 @@ A panel gets the best grade whose limits it meets at every captured level, or el
 - **Blotch** is how far the worst 8 x 8 patch is from the typical brightness, on average.
 - **Grain** is the root mean square of how far each pixel is from it.
 - A **dead** pixel gains at most a quarter of the usual brightness from the darkest capture to a
-  *judged* one, or is clipped in the brightest. It's counted once, and left out of the other two.
+  *judged* one, or is clipped in any. It's counted once, and left out of the other two. With times,
+  its darkest reading is first multiplied by the judged capture's time over the darkest's, and
+  rounded as above.
 - The **judged** captures are the brightest, and every other whose level is both 64 or more and at
   least twice the darkest's. Darkness in the other captures isn't counted.
 
@@ -103,7 +163,7 @@ level, at 0 if its level is 0, and otherwise at
 
 ## What's proved
 These hold for `correct` on any input, unless it panics or its report can't be printed. Those
-about readings suppose that the captures don't change during the run.
+about readings suppose that the captures, the dark and the flat don't change during the run.
 
 **The file**
 - What's written is never larger than the budget. It's a whole file, in the finest layout that fits,
@@ -116,17 +176,27 @@ about readings suppose that the captures don't change during the run.
 - Whatever a file holds, the drive formula keeps each pixel's black at zero, and never drives a
   higher level lower.
 
+**Calibration**
+- The dead pixels, the refused captures and the prediction below all go by readings that are
+  calibrated and rounded exactly by the rule above, each with its own pixel of the dark and the
+  flat. Finding the flat's median is only tested.
+- Whatever the dark and the flat, a pixel that reaches the camera's limit in any capture is counted.
+- A dark of 0 and a flat at its median leave a reading as it was, and equal times leave a rise as it
+  was.
+- Times are accepted if and only if there's one for each captured level and no other, or there are
+  none. Each capture gets the one that was given for its level.
+
 **Dead pixels**
 - Over the whole panel, a pixel is listed if and only if it's dead by the rule above, and none is
   listed twice. So every pixel that's no brighter in some judged capture than in the darkest, or is
-  clipped in the brightest, is counted. The proof starts from the rows that are read from the
-  captures.
+  clipped in any, is counted. The proof starts from the rows that are read from the images.
 - It rests on one check that's made on every run: each usual rise is guessed or counted by unproved
   code, and a proved test then has to confirm it.
 
 **Refused captures**
 - Captures are found to be overexposed or no brighter if and only if they are by the rules above,
-  with the right count of pixels or the lowest pair of levels. This too starts from the rows.
+  with the lowest such level or pair of levels, and any count of pixels right. This too starts from
+  the rows.
 - The command then prints the dead count and no grade, saves nothing, and exits with 2.
 - Readings are clipped from `--clip` on, or at the images' maximum value if it isn't given. With one
   that's out of range, nothing is graded or saved.
@@ -154,11 +224,16 @@ about readings suppose that the captures don't change during the run.
 - Pooling the totals into blotch and grain, rounding those, and the figures before correction.
 - The dead pixels, the medians, the file and the blotch and grain figures are compared, bit for bit,
   with those of a plain version of the whole job (src/plain.tests).
-- Reading the budget and `--clip`, turning the captures' files into rows of readings, and noticing
-  that one has changed.
+- That the whole report and file are the same through any dark and flat that leave the same readings
+  and clipping, and that equal times, a dark of zeros and an even flat don't change them.
+- The flat's median, and refusing a dark or a flat.
+- That the typical pixel's curve, and the rules for making no correction, go by brightness.
+- Reading the options, turning the images' files into rows of readings, and noticing that one has
+  changed.
 - The wording of the messages on standard error.
 - The rest of the report: the dead pixels' places, the layout, the memory and the table.
-- That `--out` is refused if it leads to a capture, or to where the report is printed.
+- That `--out` is refused if it leads to a capture, the dark, the flat, or where the report is
+  printed.
 - A crash or a failing disk leaves the old file or the new one.
 - That the command doesn't panic. An index or a sum that isn't proved to fit is checked as the
   program runs.
