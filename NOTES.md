@@ -4,8 +4,8 @@
 None.
 
 ## Rules that must always hold
-1. The correction file never takes more bytes than the panel's memory has, header included.
-2. I get the finest correction that fits, and my budget is refused only if none does.
+1. The correction file never takes more bytes than the panel's memory has, header and stamp included.
+2. I get the finest correction that fits with its stamp, and my budget is refused only if none does.
 3. A higher input level never drives a pixel lower.
 4. Black stays exactly zero.
 5. The grade describes the file that was written, with its rounding, and not an ideal correction.
@@ -16,11 +16,19 @@ None.
 9. Calibration never hides clipping: the pixel is counted dead, once, and overexposed captures get
    no grade.
 10. Equal times, a dark of zeros and an even flat that's accepted change nothing.
+11. A file that's saved with `--serial` holds the whole serial number, exactly as given, and it's the
+    one that the report shows.
+12. Without `--serial`, the file has no stamp, the report has no serial line, and the whole budget
+    goes to the correction.
 
 ## Other rules
 - Any three levels are accepted, however close together they are.
 - The *finest* correction has the smallest square cells that fit at 4 bits or more, and then the
-  most bits. It depends on the panel's size and the budget alone, and not on which would grade best.
+  most bits. It depends only on the panel's size and what the stamp leaves of the budget, and not on
+  which would grade best.
+- When the budget is too small, the size that the message asks for includes the stamp.
+- The argument after `--serial` is always taken as its text, even if it starts with a dash. If it's
+  given twice, only the last one is checked.
 - The grades' limits are the ones in README.md's table.
 - No pixel is driven past white. So a capture at level 255 is graded with its dim patches still dim.
 - A rejected panel's correction is still saved.
