@@ -5,13 +5,15 @@
 //   1 + 1     the cell shift, and the bits in a code
 //   2 + 2     the gains' scale: its lowest value and its step
 //   2 + 2     the offsets' scale
-//   the rest  the rows of cells from the top, each padded with zeros to a whole byte. A cell is its
+//   then      the rows of cells from the top, each padded with zeros to a whole byte. A cell is its
 //             gain's code and then its offset's, lowest bit first
+//   the rest  a stamp, if the file has a serial number
 
 part proofs/correction
 
 import ./drive { Drive, WideTrim }
 import ./layout { Bits, CellShift, Extent, Layout, header_size }
+import ./stamp { Serial }
 
 const magic = "DMR1"
 
@@ -33,7 +35,7 @@ pub inline fn Scale.wide_value(self, code: i32) -> WideTrim {
 pub data Header { layout: Layout, gains: Scale, offsets: Scale }
 
 // A file is passed around in pieces, which follow one another. None cuts the header or a row in
-// two.
+// two, and a stamp is a piece of its own.
 pub spec fn bytes_of(file: [List<u8>]) -> [u8] { file.flat_map(piece => piece) }
 
 pub fn size_of(file: [List<u8>]) -> Int {
@@ -58,18 +60,24 @@ spec fn number_in(bytes: [u8], at: Int) -> u16 {
   u16(byte_in(bytes, at) + 256 * byte_in(bytes, at + 1))
 }
 
-// Whether the bytes are a whole file in this layout.
-pub spec fn has_layout(bytes: [u8], layout: Layout) -> Bool {
-  header_in(bytes) is some(header) and header.layout == layout and bytes.size == layout.file_size()
+// Whether the bytes are a whole file in this layout. All that follows its rows is the serial
+// number's stamp, if there is one.
+pub spec fn has_layout(bytes: [u8], layout: Layout, serial: Serial?) -> Bool {
+  header_in(bytes) is some(header)
+    and header.layout == layout
+    and bytes.size >= layout.file_size()
+    and stamp.is_for(bytes[layout.file_size()..], serial)
 }
 
-// Whether the pieces are a header, and then all of its rows, with none cut in two.
-pub spec fn is_file(file: [List<u8>]) -> Bool {
+// Whether the pieces are a header, then all of its rows, with none cut in two, and then any stamp.
+pub spec fn is_file(file: [List<u8>], serial: Serial?) -> Bool {
+  end = if serial is none { file.size } else { file.size - 1 }
   header_in(bytes_of(file)) is some(header)
-    and has_layout(bytes_of(file), header.layout)
-    and file.size > 0
+    and has_layout(bytes_of(file), header.layout, serial)
+    and end > 0
     and file[0].size == header_size
-    and every k in 1..file.size { file[k].size % header.layout.row_size() == 0 }
+    and (serial is none or stamp.is_for(file[end], serial))
+    and every k in 1..end { file[k].size % header.layout.row_size() == 0 }
 }
 
 // Whether the bytes are these rows, one after another.
@@ -96,18 +104,32 @@ pub fn Header.encoded(self) -> List<u8> {
   bytes
 }
 
+pub fn stamped(take file: List<List<u8>>, serial: Serial?) -> List<List<u8>> {
+  proved require is_file(file, none)
+
+  claim is_file(result, serial)
+  claim (old file).is_prefix_of(result)
+  claim header_in(bytes_of(result)) == header_in(bytes_of(old file))
+
+  if serial is some(text) { file.push(stamp.encode(text)) }
+  file
+}
+
 // A view of a file's bytes, which can't hold anything that wasn't stored.
 pub type Correction {
   pub readonly header: Header,
+  pub readonly serial: Serial?,
   pub readonly bytes: ProofOnly<List<u8>>,
   rows: List<[u8]>,
 }
-  claim header_in(@bytes) == @header and @bytes.size == @header.layout.file_size()
-  claim are_rows(@bytes[header_size..], @header.layout.row_size(), @rows)
+  claim header_in(@bytes) == @header and has_layout(@bytes, @header.layout, @serial)
+  claim are_rows(@bytes[header_size..@header.layout.file_size()], @header.layout.row_size(), @rows)
 
 pub fn decode(file: [List<u8>]) -> Correction? {
   claim if result is some(stored) { stored.bytes == bytes_of(file) }
-  claim if is_file(file) { result is not none }
+  claim every serial: Serial? {
+    if is_file(file, serial) { result is not none }
+  }
 
   proof if file.size > 0 { starts_with_first(file) }
   first = try file.first()
@@ -123,9 +145,16 @@ pub fn decode(file: [List<u8>]) -> Correction? {
   offsets = Scale { low: first.load_le16(14), step: first.load_le16(16) }
   header = Header { layout, gains, offsets }
 
-  if size_of(file) != layout.file_size() { return none }
-  rows = try rows_of(file, layout.row_size())
-  Correction { header, bytes: proof_only(bytes_of(file)), rows }
+  // Cells can hold any bytes, so only the header can tell whether the last piece is a stamp.
+  var end = file.size, serial: Serial? = none
+  if size_of(file) > layout.file_size() {
+    end -= 1
+    serial = try stamp.decode(file[end])
+  }
+
+  if size_of(file[..end]) != layout.file_size() { return none }
+  rows = try rows_of(file[..end], layout.row_size())
+  Correction { header, serial, bytes: proof_only(bytes_of(file)), rows }
 }
 
 // Returns none if a row is cut in two.

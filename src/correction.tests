@@ -84,3 +84,29 @@ test "a file may be cut between rows, and nowhere else" {
     expect (decode([file[..at].list(), file[at..].list()]) is not none) == (at == header_size)
   }
 }
+
+fn small_pieces() -> List<List<u8>> { [small_file()[..18].list(), small_file()[18..].list()] }
+
+test "a stamp follows the rows, and leaves them as they were" {
+  file = stamped(small_pieces(), "x")
+  expect file.flatten() == small_file() + ['S', 'N', 1, 'x']
+  expect stamped(small_pieces(), none) == small_pieces()
+
+  stored = decode(file) else panic("it's a whole file")
+  bare = decode(small_pieces()) else panic("it's a whole file")
+  expect stored.serial == "x" and bare.serial is none
+  expect stored.header == bare.header and stored_row(stored, 0) == stored_row(bare, 0)
+}
+
+test "cells that look like a stamp aren't taken for one" {
+  stored = decode([small_file()[..18].list(), stamp.encode("x")]) else panic("that's its one row")
+  expect stored.serial is none
+}
+
+test "a stamp is refused unless it's whole, and straight after the last row" {
+  whole = stamp.encode("A7")
+  expect decode(small_pieces() + [whole[..4].list()]) is none
+  expect decode(small_pieces() + [whole, whole]) is none
+  expect decode([small_file() + [0], whole]) is none
+  expect decode([small_file()[..21].list(), whole]) is none
+}

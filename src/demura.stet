@@ -14,6 +14,7 @@ import ./panel { Panel }
 import ./predict { Basis, Predictor }
 import ./response { Response }
 import ./rounding { Rounded }
+import ./stamp { Serial }
 import ./survey { ColumnSums, Survey, Totals, Unevenness }
 
 pub data NoRoom { needed: Size }
@@ -22,13 +23,13 @@ pub data NoRoom { needed: Size }
 pub spec fn is_finest(bytes: [u8], panel: Panel, budget: Int) -> Bool {
   bytes.size <= budget
     and layout.finest(panel.width, panel.height, budget) is some(finest)
-    and correction.has_layout(bytes, finest)
+    and correction.has_layout(bytes, finest, none)
 }
 
 // Returns the file of the finest correction that fits the budget, in pieces.
 pub fn correct(panel: Panel, response: Response, budget: Int) -> List<List<u8>> {
   claim if succeeds {
-    correction.is_file(result) and is_finest(bytes_of(result), panel, budget)
+    correction.is_file(result, none) and is_finest(bytes_of(result), panel, budget)
   }
 
   claim if succeeds {
@@ -55,7 +56,8 @@ type OddCells = corrected | left_alone
 // Rounding uses up the trims, so each file needs a fit of its own.
 fn fit_and_round(panel: Panel, response: Response, chosen: Layout, odd_cells: OddCells) -> Rounded {
   claim if succeeds {
-    correction.is_file(result.file) and correction.has_layout(bytes_of(result.file), chosen)
+    correction.is_file(result.file, none)
+      and correction.has_layout(bytes_of(result.file), chosen, none)
   }
 
   claim if succeeds { rounding.to_file returned result }
@@ -74,7 +76,13 @@ fn evenness(panel: Panel, response: Response, file: [List<u8>]) -> Pass? {
 }
 
 // The scores are in the order of the panel's captures. A panel with no grade is rejected.
-pub data Assessment { layout: Layout, before: List<Score>, after: List<Score>, grade: Pass? }
+pub data Assessment {
+  layout: Layout,
+  serial: Serial?,
+  before: List<Score>,
+  after: List<Score>,
+  grade: Pass?,
+}
 
 // The panel with a file in its memory.
 spec data Corrected { panel: Panel, images: Images, basis: Basis }
@@ -117,7 +125,9 @@ pub fn assess(panel: Panel, response: Response, file: [List<u8>]) -> Assessment 
     result.grade == grade.grade(result.after, panel.dead.places.size)
   }
 
-  claim if succeeds { correction.has_layout(bytes_of(file), result.layout) }
+  claim if succeeds {
+    correction.has_layout(bytes_of(file), result.layout, result.serial)
+  }
 
   // Every level is graded.
   claim if succeeds { result.after.size == response.typical.size }
@@ -143,6 +153,7 @@ pub fn assess(panel: Panel, response: Response, file: [List<u8>]) -> Assessment 
   scores = after.finish(working).map(seen => score(seen))
   Assessment {
     layout: stored.header.layout,
+    serial: stored.serial,
     before: before.finish(working).map(seen => score(seen)),
     after: scores,
     grade: grade.grade(scores, panel.dead.count()),

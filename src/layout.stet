@@ -26,6 +26,7 @@ pub fn Layout.rows(self) -> Extent { @height.ceil_div(@cell_side()) }
 // The bytes in a row of cells, which is padded to a whole byte.
 pub fn Layout.row_size(self) -> Size { (@columns() * 2 * @bits).ceil_div(8) }
 
+// The header and the rows. A stamp comes on top of this.
 pub fn Layout.file_size(self) -> Size { header_size + @rows() * @row_size() }
 
 // Every pixel has a cell, and a file has no more bytes than its cells need.

@@ -199,7 +199,9 @@ fn correct(panel: Panel, budget: Int, out: Path) -> u8 {
   }
 
   claim before demura.assess(assessed, _, graded) {
-    identical(assessed, panel) and demura.correct returned graded and correction.is_file(graded)
+    identical(assessed, panel)
+      and demura.correct returned graded
+      and correction.is_file(graded, none)
   }
 
   claim if succeeds {

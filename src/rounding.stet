@@ -33,7 +33,7 @@ pub fn to_file(take fitted: Fitted, layout: Layout, pivot: F32) -> Rounded {
   proved require fit.rows_in(fitted.strips) == layout.rows()
 
   spec bytes = bytes_of(result.file)
-  claim correction.is_file(result.file) and correction.has_layout(bytes, layout)
+  claim correction.is_file(result.file, none) and correction.has_layout(bytes, layout, none)
 
   // Each cell of the file decodes to the codes that its own trim was rounded to.
   claim correction.header_in(bytes) is some(header)
