@@ -19,27 +19,49 @@ import ./survey { ColumnSums, Survey, Totals, Unevenness }
 
 pub data NoRoom { needed: Size }
 
-// Whether the bytes fit the budget, and are a whole file in the finest layout that does.
-pub spec fn is_finest(bytes: [u8], panel: Panel, budget: Int) -> Bool {
+// Whether the bytes fit the budget, and are a whole file with this serial number, in the finest
+// layout that leaves room for its stamp.
+pub spec fn is_finest(bytes: [u8], panel: Panel, budget: Int, serial: Serial?) -> Bool {
   bytes.size <= budget
-    and layout.finest(panel.width, panel.height, budget) is some(finest)
-    and correction.has_layout(bytes, finest, none)
+    and layout.finest(panel.width, panel.height, budget, stamp.size(serial)) is some(finest)
+    and correction.has_layout(bytes, finest, serial)
 }
 
-// Returns the file of the finest correction that fits the budget, in pieces.
-pub fn correct(panel: Panel, response: Response, budget: Int) -> List<List<u8>> {
+// Returns the file of the finest correction that fits the budget, stamp and all, in pieces.
+pub fn correct(
+  panel: Panel,
+  response: Response,
+  budget: Int,
+  serial: Serial? = none,
+) -> List<List<u8>> {
   claim if succeeds {
-    correction.is_file(result, none) and is_finest(bytes_of(result), panel, budget)
+    correction.is_file(result, serial) and is_finest(bytes_of(result), panel, budget, serial)
+  }
+
+  claim if succeeds {
+    any rounding.to_file(_, _, _) returned rounded {
+      result == correction.stamped(rounded.file, serial)
+    }
+  }
+
+  claim (fails NoRoom { .. })
+    == (layout.finest(panel.width, panel.height, budget, stamp.size(serial)) is none)
+
+  stamp_size = stamp.size(serial)
+  chosen = layout.finest(panel.width, panel.height, budget, stamp_size)
+    else fail NoRoom { needed: layout.coarsest(panel.width, panel.height).file_size() + stamp_size }
+  correction.stamped(best_file(panel, response, chosen), serial)
+}
+
+fn best_file(panel: Panel, response: Response, chosen: Layout) -> List<List<u8>> {
+  claim if succeeds {
+    correction.is_file(result, none) and correction.has_layout(bytes_of(result), chosen, none)
   }
 
   claim if succeeds {
     any rounding.to_file(_, _, _) returned rounded { rounded.file == result }
   }
 
-  claim (fails NoRoom { .. }) == (layout.finest(panel.width, panel.height, budget) is none)
-
-  chosen = layout.finest(panel.width, panel.height, budget)
-    else fail NoRoom { needed: layout.coarsest(panel.width, panel.height).file_size() }
   Rounded { file, has_odd_cells } = fit_and_round(panel, response, chosen, :corrected)
   if not has_odd_cells { return file }
 
@@ -79,6 +101,7 @@ fn evenness(panel: Panel, response: Response, file: [List<u8>]) -> Pass? {
 pub data Assessment {
   layout: Layout,
   serial: Serial?,
+  file_size: Int,
   before: List<Score>,
   after: List<Score>,
   grade: Pass?,
@@ -127,6 +150,7 @@ pub fn assess(panel: Panel, response: Response, file: [List<u8>]) -> Assessment 
 
   claim if succeeds {
     correction.has_layout(bytes_of(file), result.layout, result.serial)
+      and result.file_size == bytes_of(file).size
   }
 
   // Every level is graded.
@@ -154,6 +178,7 @@ pub fn assess(panel: Panel, response: Response, file: [List<u8>]) -> Assessment 
   Assessment {
     layout: stored.header.layout,
     serial: stored.serial,
+    file_size: correction.size_of(file),
     before: before.finish(working).map(seen => score(seen)),
     after: scores,
     grade: grade.grade(scores, panel.dead.count()),

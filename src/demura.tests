@@ -303,3 +303,25 @@ test "a panel with no odd cell is only fitted once" {
   layout = Layout { width: 96, height: 64, cell_shift: each(0, 2), bits: each(4, 8) }
   expect not fit_and_round(panel, Response.of(panel), layout, :corrected).has_odd_cells
 }
+
+// These are the panels above: one with no odd cell, a weak pixel, and each small blotch.
+test "the file is stamped, whichever way its odd cells go" {
+  (side, excess) = each((0, 0.0), (1, -40.0), (4, 6.0), (4, 12.0))
+  panel = panel_of(96, 64, levels, (x, y, level) => {
+    cloudy(x, y, if 40 <= x < 40 + side and 28 <= y < 28 + side { level + excess } else { level })
+  })
+
+  response = Response.of(panel)
+  size = Layout { width: 96, height: 64, cell_shift: 0, bits: 4 }.file_size()
+  (bare, file) = (correct(panel, response, size), correct(panel, response, size + 5, "A7"))
+  expect file.flatten() == bare.flatten() + ['S', 'N', 2, 'A', '7']
+  expect assess(panel, response, file)
+    == Assessment { ..assess(panel, response, bare), serial: "A7", file_size: size + 5 }
+}
+
+test "the least budget has room for the stamp" {
+  panel = panel_of(48, 32, levels, cloudy)
+  response = Response.of(panel)
+  expect correct(panel, response, 24, "A7").flatten().size == 24
+  expect correct(panel, response, each(23, 19, 4, 0), "A7") fails NoRoom { needed: 24 }
+}

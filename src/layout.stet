@@ -46,24 +46,27 @@ spec fn is_finer(a: Layout, b: Layout) -> Bool {
   a.cell_shift < b.cell_shift or (a.cell_shift == b.cell_shift and a.bits > b.bits)
 }
 
-// Returns the layout with the smallest cells, and then the most bits, whose file fits the budget.
-pub fn finest(width: Extent, height: Extent, budget: Int) -> Layout? {
+// Returns the layout with the smallest cells, and then the most bits, whose file fits the budget
+// with a stamp of this size.
+pub fn finest(width: Extent, height: Extent, budget: Int, stamp_size: Size = 0) -> Layout? {
   claim if result is some(chosen) {
-    chosen.width == width and chosen.height == height and chosen.file_size() <= budget
+    chosen.width == width and chosen.height == height and chosen.file_size() + stamp_size <= budget
   }
 
   // Any layout that fits is matched or beaten.
   claim every cell_shift in 0..=6 {
     every bits in 4..=8 {
       other = Layout { width, height, cell_shift, bits }
-      if other.file_size() <= budget { result is some(chosen) and not is_finer(other, chosen) }
+      if other.file_size() + stamp_size <= budget {
+        result is some(chosen) and not is_finer(other, chosen)
+      }
     }
   }
 
   for cell_shift in 0..7 {
     for bits in reverse 4..9 {
       layout = Layout { width, height, cell_shift, bits }
-      if layout.file_size() <= budget { return layout }
+      if layout.file_size() + stamp_size <= budget { return layout }
     }
   }
 

@@ -5,8 +5,8 @@ test "sizes worked by hand" {
   expect Layout { width: 9, height: 5, cell_shift: 2, bits: 5 }.file_size() == 18 + 8
 }
 
-fn choice(budget: Int) -> (Int, Int)? {
-  layout = try finest(1920, 1080, budget)
+fn choice(budget: Int, stamp_size: Size = 0) -> (Int, Int)? {
+  layout = try finest(1920, 1080, budget, stamp_size)
   (layout.cell_side(), layout.bits)
 }
 
@@ -19,6 +19,14 @@ test "one byte less gives up a bit, and then the small cells" {
   expect choice(528) == (64, 4)
   expect choice(527) is none
   expect choice(0) is none
+}
+
+test "a stamp comes out of the budget" {
+  expect choice(4_147_228, stamp_size: 10) == (1, 8)
+  expect choice(4_147_227, stamp_size: 10) == (1, 7)
+  expect choice(538, stamp_size: 10) == (64, 4)
+  expect choice(537, stamp_size: 10) is none
+  expect choice(0, stamp_size: 67) is none
 }
 
 test "the coarsest layout is the least that a budget has to hold" (width: Extent, height: Extent) {

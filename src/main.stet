@@ -167,9 +167,9 @@ spec fn is_verdict(given: Pass?) -> Bool {
 
 fn correct(panel: Panel, budget: Int, out: Path) -> u8 {
   // What's written fits the budget, in the finest layout that does, and goes to `out`.
-  claim before saving.write_draft(_, written) { is_finest(bytes_of(written), panel, budget) }
+  claim before saving.write_draft(_, written) { is_finest(bytes_of(written), panel, budget, none) }
   claim before file_changes.save_by_writer(path, _, _) { path == out }
-  claim before io.save(path, written, _) { path == out and is_finest(written, panel, budget) }
+  claim before io.save(path, written, _) { path == out and is_finest(written, panel, budget, none) }
 
   // A draft only takes the old file's place once the very bytes in it have been graded. If there
   // can't be a draft, as for a device, nothing is written until then.

@@ -55,7 +55,7 @@ pub fn of_correction(
   side = layout.cell_side()
   var lines: List<Text> = [
     "correction  {side} x {side} cells, {layout.bits}-bit gains and offsets",
-    "memory      {layout.file_size().with_commas()} of {budget.with_commas()} bytes",
+    "memory      {assessment.file_size.with_commas()} of {budget.with_commas()} bytes",
     "",
     "level  typical   blotch before -> after    grain before -> after",
   ]
