@@ -19,6 +19,7 @@ import ./report
 import ./response { Response }
 import ./sample
 import ./saving
+import ./stamp { Serial }
 
 // Evens out a display panel's blotches, and grades the panel.
 type Command =
@@ -33,6 +34,7 @@ data Correct {
   dark: cli.File?,  // an image taken with the lens capped
   flat: cli.File?,  // an image of an evenly lit surface
   exposures: List<(Level, Time)>,  // a capture's exposure time, for every level or for none
+  serial: cli.AnyText?,  // the panel's serial number, to stamp the file with
 }
 
 data Sample {
@@ -51,7 +53,8 @@ Correct is cli.Cli {
   clip as "--clip N",
   dark as "--dark FILE",
   flat as "--flat FILE",
-  exposures as "--exposure LEVEL TIME"
+  exposures as "--exposure LEVEL TIME",
+  serial as "--serial TEXT"
 }
 
 type Budget { bytes: Size }
@@ -82,6 +85,14 @@ type Refused { message: Text }
 // The captures, and then the dark and the flat if they're given.
 fn Correct.images(self) -> List<cli.File> {
   @captures.map(capture => capture.1) + [@dark, @flat].filter_map(file => file)
+}
+
+// A serial number may start with a dash, which is why the option takes any text.
+fn Correct.checked_serial(self) -> Serial? {
+  given = try @serial
+  serial = Serial.of(given.text())
+    else fail Refused { message: "--serial must be 1 to 64 ASCII letters, digits, '-', '_' or '.'" }
+  serial
 }
 
 fn check_out_is_apart(options: Correct) {
@@ -165,11 +176,17 @@ spec fn is_verdict(given: Pass?) -> Bool {
     or (demura.assess never returned _ and given is none)
 }
 
-fn correct(panel: Panel, budget: Int, out: Path) -> u8 {
-  // What's written fits the budget, in the finest layout that does, and goes to `out`.
-  claim before saving.write_draft(_, written) { is_finest(bytes_of(written), panel, budget, none) }
+fn correct(panel: Panel, budget: Int, out: Path, serial: Serial?) -> u8 {
+  // What's written fits the budget, in the finest layout that does, and goes to `out`. It ends with
+  // the serial number's stamp, or with its last row if there's none.
+  claim before saving.write_draft(_, written) {
+    is_finest(bytes_of(written), panel, budget, serial)
+  }
+
   claim before file_changes.save_by_writer(path, _, _) { path == out }
-  claim before io.save(path, written, _) { path == out and is_finest(written, panel, budget, none) }
+  claim before io.save(path, written, _) {
+    path == out and is_finest(written, panel, budget, serial)
+  }
 
   // A draft only takes the old file's place once the very bytes in it have been graded. If there
   // can't be a draft, as for a device, nothing is written until then.
@@ -186,11 +203,12 @@ fn correct(panel: Panel, budget: Int, out: Path) -> u8 {
 
   claim never uses files except [files.read, saving.save_during]
 
-  // The dead count is printed first, whatever happens. The grade follows, unless this fails.
+  // Any serial number and the dead count are printed first, whatever happens. The grade follows,
+  // unless this fails.
   claim Console.print.calls.size == if succeeds { 2 } else { 1 }
   claim before Console.print(text) {
     if not Console.print called {
-      report.shows_dead_count(text, panel)
+      report.shows_panel(text, panel, serial)
     } else {
       every given: Pass? {
         if is_verdict(given) { report.shows_grade(text, given) }
@@ -201,7 +219,7 @@ fn correct(panel: Panel, budget: Int, out: Path) -> u8 {
   claim before demura.assess(assessed, _, graded) {
     identical(assessed, panel)
       and demura.correct returned graded
-      and correction.is_file(graded, none)
+      and correction.is_file(graded, serial)
   }
 
   claim if succeeds {
@@ -221,7 +239,7 @@ fn correct(panel: Panel, budget: Int, out: Path) -> u8 {
   claim if panel.mistake is not none { saving.save_during never called }
 
   // This comes first, so that dead pixels are counted even if nothing can be corrected.
-  Console.print(report.of_panel(panel))
+  Console.print(report.of_panel(panel, serial))
   if panel.mistake is some(mistake) { fail mistake }
 
   response = Response.of(panel) catch reason {
@@ -231,7 +249,7 @@ fn correct(panel: Panel, budget: Int, out: Path) -> u8 {
     return rejected
   }
 
-  file = demura.correct(panel, response, budget)
+  file = demura.correct(panel, response, budget, serial)
   assessment = saving.save_during(out, file, () => demura.assess(panel, response, file))
   prove if panel.dead.places.size > 10 { assessment.grade is none }
   Console.print(report.of_correction(panel, response, assessment, budget))
@@ -246,11 +264,14 @@ fn save_sample(width: Extent, height: Extent, folder: Path) {
 }
 
 fn run(command: Command) -> u8 {
-  // `correct` gets the budget and the path that were asked for, and nothing else writes for it.
-  claim before correct(panel, budget, out) {
+  // `correct` gets the budget, the path and the serial number that were asked for, and nothing else
+  // writes for it.
+  claim before correct(panel, budget, out, serial) {
     command is :correct(options)
       and budget == options.budget.bytes
       and out == options.out.path()
+      and (serial is none) == (options.serial is none)
+      and (if serial is some(text) and options.serial is some(given) { text == given.text() })
       and any read_panel(given) returned read { given == options and identical(read, panel) }
   }
 
@@ -261,7 +282,10 @@ fn run(command: Command) -> u8 {
   claim never uses Stdout except [correct]
 
   match command {
-    :correct(options) => correct(read_panel(options), options.budget.bytes, options.out.path())
+    :correct(options) => {
+      serial = options.checked_serial()
+      correct(read_panel(options), options.budget.bytes, options.out.path(), serial)
+    }
     :sample(options) => {
       save_sample(options.width, options.height, options.out.path())
       0

@@ -732,8 +732,8 @@ test "the dark and the flat follow the rules for captures' files" with scenarios
 }
 
 // Returns what the command did, and what's then at --out.
-fn outcome(scene: Scene, budget: Int) -> (CommandResult, List<u8>?) {
-  result = correct_scene(scene, "-b {budget}").0
+fn outcome(scene: Scene, budget: Int, options: Str = "") -> (CommandResult, List<u8>?) {
+  result = correct_scene(scene, "-b {budget} {options}").0
   (result, read_file_bytes("out"))
 }
 
@@ -844,4 +844,182 @@ fn true_blotch(saved: List<u8>?) -> F64 {
   }
 
   worst
+}
+
+fn good_scene() -> Scene { even_scene(4, [(16, 8), (64, 32), (192, 96)]) }
+
+fn is_saved_for(barcode: Str) -> Bool {
+  read_file_bytes("out") is some(file) and plain_panel.is_stamped_for(file, barcode)
+}
+
+// The report on an even panel that's stamped, whose typical pixel reads these.
+fn stamped_report(serial: Str, typical: [Str; 3], memory: Str) -> Text {
+  "serial      {serial}\n" + even_report(typical).replace("50 of 100", memory)
+}
+
+const longest_serial = "Fab2.Line_07-01234567890123456789012345678901234567890123456789z"
+
+test "--serial stamps the file, and heads the report" with scenarios {
+  scenarios.run(main, autostart: false, () => {
+    bare = outcome(good_scene(), 100).1 else panic("it was saved")
+    (result, saved) = outcome(good_scene(), 100, "--serial A7-0042")
+    expect result
+      == CommandResult { stdout: stamped_report("A7-0042", [" 8", "32", "96"], "60 of 100") }
+    expect saved == bare + [0x53, 0x4e, 0x07, 0x41, 0x37, 0x2d, 0x30, 0x30, 0x34, 0x32]
+  })
+}
+
+test "a serial number of 64 characters is kept whole" with scenarios {
+  var scene = good_scene()
+  for edit readings in scene.readings { readings[6] = 0 }
+  expected = stamped_report(longest_serial, [" 8", "32", "96"], "117 of 1,024")
+    .replace("dead        0", "dead        1 at (2, 1)")
+    .replace("grade       A", "grade       B")
+
+  scenarios.run(main, autostart: false, () => {
+    expect correct_scene(scene, "-b 1K --serial {longest_serial}").0
+      == CommandResult { stdout: expected }
+    expect is_saved_for(longest_serial) and not is_saved_for(longest_serial[..63])
+  })
+}
+
+test "--serial keeps leading zeros, and works with a dark and times" with scenarios {
+  scene = Scene {
+    ..even_scene(4, [(16, 100), (64, 100), (192, 100)]),
+    times: [1200, 300, 100],
+    dark: List.filled(16, u16(4)),
+  }
+
+  scenarios.run(main, autostart: false, () => {
+    expect correct_scene(scene, "-b 200 --serial 007").0
+      == CommandResult { stdout: stamped_report("007", ["96", "96", "96"], "56 of 200") }
+    expect is_saved_for("007")
+  })
+}
+
+test "a rejected panel's file is stamped too" with scenarios {
+  var scene = even_scene(8, [(16, 8), (64, 32), (192, 96)])
+  for edit readings in scene.readings { readings[..11].fill(0) }
+  ten = "(0, 0) (1, 0) (2, 0) (3, 0) (4, 0) (5, 0) (6, 0) (7, 0) (0, 1) (1, 1)"
+  expected = stamped_report("x", [" 8", "32", "96"], "86 of 200")
+    .replace("4 x 4\ndead        0", "8 x 4\ndead        11 at {ten} and 1 more")
+    .replace("grade       A", "grade       reject")
+
+  scenarios.run(main, autostart: false, () => {
+    expect correct_scene(scene, "-b 200 --serial x").0
+      == CommandResult { exit_code: 1, stdout: expected }
+    expect is_saved_for("x")
+  })
+}
+
+test "with no correction, the serial number is still shown and the old file is kept"
+    with scenarios {
+  (scene, budget, message) = each(
+    (even_scene(4, [(16, 8), (64, 96), (192, 32)]), 100, "no brighter"),
+    (good_scene(), 28, "the coarsest correction takes 29 bytes"),
+    (good_scene(), 0, "the coarsest correction takes 29 bytes"),
+  )
+
+  scenarios.run(main, autostart: false, () => {
+    (result, is_kept) = correct_scene(scene, "-b {budget} --serial A7-0043")
+    expect result.stdout == "serial      A7-0043\npanel       4 x 4\ndead        0\n"
+    expect result.exit_code == 2 and result.stderr.contains(message) and is_kept
+  })
+}
+
+test "a panel that's rejected with no correction doesn't stamp the last one's file" with scenarios {
+  scenarios.run(main, autostart: false, () => {
+    (result, is_kept) =
+      correct_scene(even_scene(1, [(16, 8), (64, 32), (192, 127)]), "-b 100 --serial A7")
+    expect result.stdout.starts_with("serial      A7\npanel       1 x 4\n")
+    expect result.stdout.contains("correction  none") and result.exit_code == 1 and is_kept
+  })
+}
+
+test "a stamp that wouldn't fit makes the correction coarser" with scenarios {
+  (budget, cells, size) = each(
+    (60, "1 x 1 cells, 8-bit", 60),
+    (59, "1 x 1 cells, 7-bit", 56),
+    (50, "1 x 1 cells, 5-bit", 48),
+    (29, "4 x 4 cells, 4-bit", 29),
+  )
+
+  scenarios.run(main, autostart: false, () => {
+    (result, saved) = outcome(good_scene(), budget, "--serial A7-0042")
+    expect result.stdout.contains("{cells} gains and offsets\nmemory      {size} of {budget} bytes")
+    expect saved?.size == size and is_saved_for("A7-0042")
+  })
+}
+
+test "any other serial number is refused before anything is printed or saved" with scenarios {
+  scenarios.run(main, autostart: false, () => {
+    for serial in ["{longest_serial}z", "7".repeat(257), "A7 0042", "", " A7", "A7\n", "é", "a/b"] {
+      (result, is_kept) = correct_scene(good_scene(), "-b 1K --serial A7 --serial '{serial}'")
+      expect result.exit_code == 2 and result.stdout == "" and is_kept
+      expect result.stderr.contains("--serial")
+    }
+  })
+}
+
+test "the last --serial counts, and may look like an option" with scenarios {
+  (options, serial) = each(
+    ("--serial A7 --serial b8", "b8"),
+    ("--serial '' --serial b8", "b8"),
+    ("--serial -A7", "-A7"),
+    ("--serial=-A7", "-A7"),
+    ("--serial -", "-"),
+    ("--serial --", "--"),
+    ("--serial -h", "-h"),
+    ("--serial --help", "--help"),
+  )
+
+  scenarios.run(main, autostart: false, () => {
+    (result, _) = outcome(good_scene(), 100, options)
+    expect result.stdout.starts_with("serial      {serial}\npanel ") and is_saved_for(serial)
+  })
+}
+
+type SerialSize = Int where 1 <= it <= 64
+
+test "a stamped run is the unstamped one in what's left of the budget" (
+  width: Side,
+  height: Side,
+  seed: u64,
+  has_times: Bool,
+  count: SerialSize,
+) with scenarios {
+  var rng = random.new(seed), serial = ""
+  for _ in 0..count { serial.push(longest_serial[rng.below(64)]) }
+  scene = panels.through_any_camera(any_scene(width, height, seed, has_times), seed)
+  left = 17 + rng.below(2 * width * height + 4)
+  budget = left + 3 + count
+  scenarios.run(main, autostart: false, () => {
+    (bare, bare_file) = outcome(scene, left)
+    (result, file) = outcome(scene, budget, "--serial {serial}")
+    (before, saved) = (bare_file else panic("there's one"), file else panic("there's one"))
+    expect result.exit_code == bare.exit_code
+    expect result.stdout
+      == "serial      {serial}\n"
+        + bare.stdout.replace("{before.size} of {left} bytes", "{saved.size} of {budget} bytes")
+
+    if bare.stdout.contains("memory") {
+      expect saved == concat([before, "SN", [u8(count)], serial]) and saved.size <= budget
+      expect is_saved_for(serial)
+    } else {
+      expect saved == before
+    }
+  })
+}
+
+test "whatever fails, a correction is never saved with another panel's stamp" with scenarios {
+  with_panel(blotchy, () => {
+    expect run_command("{correct_all} -b 200 --serial A7").exit_code == 0
+    check_all_or_nothing("{correct_all} -b 1K --serial B8")
+  })
+}
+
+test "two runs that stamp one file act as if one ran after the other" with scenarios {
+  with_panel(blotchy, () => {
+    check_concurrent("{correct_all} -b 1K --serial A7", "{correct_all} -b 100 --serial B8")
+  })
 }

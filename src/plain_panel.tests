@@ -32,3 +32,15 @@ pub fn stored_drive(file: [u8], x: Int, y: Int, level: Int) -> F64 {
   exact = F64(level) * F64(gain) / 16_384.0 + F64(offset - 32_768) / 256.0
   ((exact * 16.0 + 0.5).floor() / 16.0).clamp(0.0, 255.0)
 }
+
+// The check that a station makes before it loads a file.
+pub fn is_stamped_for(file: [u8], barcode: Str) -> Bool {
+  if file.size < 18 or file[..4] != "DMR1" { return false }
+  side = 2.pow(Int(file[8]))
+  (columns, rows) = ((number_at(file, 4) + side - 1) / side, (number_at(file, 6) + side - 1) / side)
+  at = 18 + rows * ((columns * 2 * Int(file[9]) + 7) / 8)
+  file.size == at + 3 + barcode.size
+    and file[at..at + 2] == "SN"
+    and file[at + 2] == barcode.size
+    and file[at + 3..] == barcode
+}

@@ -4,13 +4,16 @@ import ./demura { Assessment }
 import ./grade { Pass }
 import ./panel { Panel }
 import ./response { Response, Unresponsive }
+import ./stamp { Serial }
 
 // It's enough to locate every dead pixel of a panel that passes.
 const most_listed = 10
 
-// The second line gives the count, and may go on to say where they are.
-pub spec fn shows_dead_count(text: [u8], panel: Panel) -> Bool {
-  start = "panel       {panel.width} x {panel.height}\ndead        {panel.dead.places.size}"
+// Any serial number has the first line. The line after the panel's gives the dead count, and may go
+// on to say where they are.
+pub spec fn shows_panel(text: [u8], panel: Panel, serial: Serial?) -> Bool {
+  counted = "panel       {panel.width} x {panel.height}\ndead        {panel.dead.places.size}"
+  start = if serial is some(number) { "serial      {number}\n" + counted } else { counted }
   text == start or (start + " at ").is_prefix_of(text)
 }
 
@@ -26,10 +29,11 @@ pub spec fn shows_grade(text: [u8], grade: Pass?) -> Bool {
   appears_at(text, line, text.size - line.size)
 }
 
-pub fn of_panel(panel: Panel) -> Text {
-  claim shows_dead_count(result, panel)
+pub fn of_panel(panel: Panel, serial: Serial?) -> Text {
+  claim shows_panel(result, panel, serial)
 
-  "panel       {panel.width} x {panel.height}\ndead        {dead_pixels(panel)}"
+  counted = "panel       {panel.width} x {panel.height}\ndead        {dead_pixels(panel)}"
+  if serial is some(number) { "serial      {number}\n{counted}" } else { counted }
 }
 
 fn dead_pixels(panel: Panel) -> Text {

@@ -61,6 +61,17 @@ for budget, cells, bits in [(66_355_218, 1, 8), (40 << 20, 1, 5), (4 << 20, 4, 8
     sampled = 100 * (sum(squares) / len(squares)) ** 0.5
     assert abs(sampled - float(grain)) < 0.1, (sampled, report)
 
+# The longest stamp doesn't fit beside 8-bit codes in the first budget above, so it costs a bit.
+serial = "0aZ.-_79" * 8
+report = subprocess.run(
+    [program, "correct", *captures, "-b", "66355218", "--serial", serial, "-o", "panel.dmr"],
+    check=True, capture_output=True, text=True,
+).stdout
+stored = Path("panel.dmr").read_bytes()
+assert report.startswith(f"serial      {serial}\n"), report
+assert f"7-bit gains and offsets\nmemory      {len(stored):,} of 66,355,218 bytes" in report, report
+assert stored[18 + HEIGHT * WIDTH * 14 // 8:] == b"SN\x40" + serial.encode()
+
 # The same panel, through a camera whose dark is 256 in some pixels and 512 in others, and whose flat
 # is even once that's subtracted. The times are so long that one times a capture's sum passes 2^63.
 header = f"P5 {WIDTH} {HEIGHT} 65535\n".encode()

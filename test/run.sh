@@ -30,6 +30,21 @@ for options in '--dark /dev/stdin --flat even.pgm:zeros.pgm' '--dark zeros.pgm -
   cmp same.dmr panel.dmr
 done
 
+# A stamp takes its share of the budget, and reaches a device too.
+stamped="-l 32 dark.pgm $brighter --budget 30 --serial -07"
+"$PROGRAM" correct $stamped -o stamped.dmr > report
+test "$(head -n 1 report)" = 'serial      -07'
+{ cat panel.dmr; printf 'SN\003-07'; } | cmp - stamped.dmr
+"$PROGRAM" correct $stamped -o /dev/stderr 2>&1 > /dev/null | cmp - stamped.dmr
+
+# Bytes that aren't UTF-8 can't be part of a serial number.
+code=0
+"$PROGRAM" correct $stamped --serial "$(printf 'A\377')" -o bad.dmr > report 2> errors || code=$?
+test "$code" -eq 2
+grep -q -e --serial errors
+test ! -s report
+test ! -e bad.dmr
+
 # The report goes to standard output, so the correction can't.
 code=0
 "$PROGRAM" correct -l 32 dark.pgm $brighter --budget 24 -o /dev/stdout > mixed 2> errors || code=$?
