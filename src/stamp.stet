@@ -22,6 +22,10 @@ pub spec fn is_for(bytes: [u8], serial: Serial?) -> Bool {
 }
 
 pub fn size(serial: Serial?) -> Size {
+  claim every bytes: [u8] {
+    if is_for(bytes, serial) { bytes.size == result }
+  }
+
   if serial is some(text) { 3 + text.size } else { 0 }
 }
 
