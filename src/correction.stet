@@ -108,7 +108,7 @@ pub fn stamped(take file: List<List<u8>>, serial: Serial?) -> List<List<u8>> {
   proved require is_file(file, none)
 
   claim is_file(result, serial)
-  claim (old file).is_prefix_of(result)
+  claim old file == if serial is none { result } else { result[..result.size - 1] }
   claim header_in(bytes_of(result)) == header_in(bytes_of(old file))
 
   if serial is some(text) { file.push(stamp.encode(text)) }

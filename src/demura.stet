@@ -38,9 +38,10 @@ pub fn correct(
     correction.is_file(result, serial) and is_finest(bytes_of(result), panel, budget, serial)
   }
 
+  // The header and the rows are the ones that were rounded, and only a stamp is added.
   claim if succeeds {
     any rounding.to_file(_, _, _) returned rounded {
-      result == correction.stamped(rounded.file, serial)
+      rounded.file == if serial is none { result } else { result[..result.size - 1] }
     }
   }
 
