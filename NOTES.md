@@ -4,7 +4,8 @@
 None.
 
 ## Rules that must always hold
-1. The correction file never takes more bytes than the panel's memory has, header and stamp included.
+1. The correction file never takes more bytes than the panel's memory has, header and stamp
+   included.
 2. I get the finest correction that fits with its stamp, and my budget is refused only if none does.
 3. A higher input level never drives a pixel lower.
 4. Black stays exactly zero.
@@ -16,8 +17,8 @@ None.
 9. Calibration never hides clipping: the pixel is counted dead, once, and overexposed captures get
    no grade.
 10. Equal times, a dark of zeros and an even flat that's accepted change nothing.
-11. A file that's saved with `--serial` holds the whole serial number, exactly as given, and it's the
-    one that the report shows.
+11. A file that's saved with `--serial` holds the whole serial number, exactly as given, and it's
+    the one that the report shows.
 12. Without `--serial`, the file has no stamp, the report has no serial line, and the whole budget
     goes to the correction.
 

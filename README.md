@@ -31,7 +31,8 @@ It exits with 0 if the panel passes, 1 if it's rejected, and 2 if it couldn't be
 report can't be printed, it may exit with 101 even though the correction was saved.
 
 **Load the file at `--out` only after exit 0.** When no correction is made, a file that's already
-there is kept, and it may be the last panel's.
+there is kept, and it may be the last panel's. Give `--serial`, as below, so that the station that
+loads it can tell.
 
 On four cores with AVX-512, five captures of a 4K panel take about 0.04 s and 40 MB, or 0.03 s and
 9 MB with 4 x 4 cells. A 16K panel takes 0.5 s and 430 MB. With only AVX2, allow a sixth more time.
@@ -145,7 +146,8 @@ A panel gets the best grade whose limits it meets at every captured level, or el
 ## The correction
 Square cells of 1, 2, 4… or 64 pixels on a side each hold a gain and an offset of 4 to 8 bits. The
 command takes the smallest cells that fit the budget, and then the most bits. The budget is a number
-of bytes, which may end in K (1,024) or M (1,048,576). The file's numbers are little-endian:
+of bytes, which may end in K (1,024) or M (1,048,576), and it has to hold the whole file, with any
+stamp. The file's numbers are little-endian:
 
 | Bytes | Holds |
 |-|-|
@@ -154,20 +156,54 @@ of bytes, which may end in K (1,024) or M (1,048,576). The file's numbers are li
 | 1 + 1 | `shift`, where a cell is `1 << shift` pixels on a side, and the bits in a code |
 | 2 + 2 | The gains' `low` and `step` |
 | 2 + 2 | The offsets' `low` and `step` |
-| the rest | Rows of cells from the top, each padded to a whole byte. A cell is its gain's code and then its offset's, lowest bit first |
+| `rows * row_size` | Rows of cells from the top, each padded to a whole byte. A cell is its gain's code and then its offset's, lowest bit first |
+| 2 + 1 + `n` | Only with `--serial`, the stamp: `SN`, a byte that holds `n`, and the serial number's `n` characters |
+
+With each division rounded up, `rows` is `height / (1 << shift)`, `columns` is
+`width / (1 << shift)`, and `row_size` is `columns * 2 * bits / 8`.
 
 A code stands for `min(low + code * step, 65535)`. The panel drives a pixel, in sixteenths of a
 level, at 0 if its level is 0, and otherwise at
 
     clamp((level * gain + 64 * (offset - 32768) + 512) >> 10, 0, 4080)
 
+## The serial number
+`--serial TEXT` stamps the file with the panel's serial number. TEXT is 1 to 64 ASCII letters,
+digits, `-`, `_` or `.`, and is kept exactly as given. Anything else exits with 2, prints no report
+and saves nothing. If it's given twice, the last one counts. With `--serial A7-0042`, the file ends
+in `53 4E 07 41 37 2D 30 30 34 32`, and the report of the first run above begins:
+
+    serial      A7-0042
+    panel       1920 x 1080
+    dead        2 at (480, 360) (1280, 540)
+    correction  1 x 1 cells, 4-bit gains and offsets
+    memory      2,073,628 of 2,097,152 bytes
+
+**The stamp counts toward the budget.** It takes 4 to 67 bytes, so a budget that only just held a
+correction gets a coarser one, or is too small.
+
+Before loading a file, a station checks it against the panel's barcode:
+1. Check that it begins with `DMR1`, and work out from its header where the rows end, which is at
+   byte `18 + rows * row_size`. Don't search for `SN` or read back from the end of the file, since
+   cells can hold any bytes.
+2. Check that `SN` comes next, then a byte `n`, and then exactly `n` more bytes to the end of the
+   file. A file that ends with its rows has no stamp, and could be any panel's.
+3. Check that those `n` bytes are the whole barcode, with the same case and leading zeros.
+
+If any check fails, don't load it. A stamp says whose file it is, and not that the panel passed. A
+rejected panel's file is stamped too, and a kept one may be from an earlier run on the same panel.
+So still load only after exit 0.
+
 ## What's proved
 These hold for `correct` on any input, unless it panics or its report can't be printed. Those
 about readings suppose that the captures, the dark and the flat don't change during the run.
 
 **The file**
-- What's written is never larger than the budget. It's a whole file, in the finest layout that fits,
-  and a budget is only too small if none does.
+- What's written is never larger than the budget, stamp included. It's a whole file, in the finest
+  layout that leaves room for any stamp, and a budget is only too small if none does.
+- With `--serial`, all that follows the last row is the stamp of that whole text, exactly as given,
+  and the report's first line shows the same text. Without it, the file ends with its last row, and
+  the report begins with the panel line. Which texts are accepted is only tested.
 - Each of its cells decodes, by the format above, to the codes that the cell's gain and offset were
   rounded to.
 - It's all written, once and in order, and nothing else is. It goes only to `--out`, and only
@@ -228,6 +264,8 @@ about readings suppose that the captures, the dark and the flat don't change dur
   and clipping, and that equal times, a dark of zeros and an even flat don't change them.
 - The flat's median, and refusing a dark or a flat.
 - That the typical pixel's curve, and the rules for making no correction, go by brightness.
+- Which serial numbers are accepted, and that a stamped run is otherwise the same as one without
+  `--serial` in what's left of the budget.
 - Reading the options, turning the images' files into rows of readings, and noticing that one has
   changed.
 - The wording of the messages on standard error.
