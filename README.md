@@ -195,12 +195,16 @@ rejected panel's file is stamped too, and a kept one may be from an earlier run 
 So still load only after exit 0.
 
 ## What's proved
-These hold for `correct` on any input, unless it panics or its report can't be printed. Those
-about readings suppose that the captures, the dark and the flat don't change during the run.
+These hold for `correct` on any input, unless it panics, never ends, or can't print its report.
+
+The proofs about readings start from rows that are already read, and suppose that the images don't
+change during the run. Reading the files is only tested, and so is keeping track of which is which
+level, the dark or the flat.
 
 **The file**
 - What's written is never larger than the budget, stamp included. It's a whole file, in the finest
-  layout that leaves room for any stamp, and a budget is only too small if none does.
+  layout that leaves room for any stamp, and a budget is only too small if none does. The finest has
+  the smallest cells and then the most bits, and may not earn the best grade.
 - With `--serial`, all that follows the last row is the stamp of that whole text, exactly as given,
   and the report's first line shows the same text. Without it, the file ends with its last row, and
   the report begins with the panel line. Which texts are accepted is only tested.
@@ -223,31 +227,32 @@ about readings suppose that the captures, the dark and the flat don't change dur
   none. Each capture gets the one that was given for its level.
 
 **Dead pixels**
-- Over the whole panel, a pixel is listed if and only if it's dead by the rule above, and none is
-  listed twice. So every pixel that's no brighter in some judged capture than in the darkest, or is
-  clipped in any, is counted. The proof starts from the rows that are read from the images.
-- It rests on one check that's made on every run: each usual rise is guessed or counted by unproved
-  code, and a proved test then has to confirm it.
+- Over the whole panel, a pixel is counted if and only if it's dead by the rule above, and none is
+  counted twice. So every pixel that's no brighter in some judged capture than in the darkest, or is
+  clipped in any, is counted.
+- The usual gain in brightness, which that rule compares each pixel with, is found by unproved code.
+  It's checked on every run, and the command would panic rather than use a wrong one.
 
 **Refused captures**
-- Captures are found to be overexposed or no brighter if and only if they are by the rules above,
-  with the lowest such level or pair of levels, and any count of pixels right. This too starts from
-  the rows.
+- Captures are refused as overexposed or no brighter if and only if the rules above say so. The
+  level or pair of levels that's named is the lowest such, and any count of clipped pixels is right.
 - The command then prints the dead count and no grade, saves nothing, and exits with 2.
-- Readings are clipped from `--clip` on, or at the images' maximum value if it isn't given. With one
-  that's out of range, nothing is graded or saved.
-- Nor is anything with fewer than three captures.
+- Readings are clipped from `--clip` on, or at the images' maximum value if it isn't given.
+- Nothing is graded or saved if `--clip` is out of range, or there are fewer than three captures.
 
 **The grade**
-- The figures after correction are pooled from a prediction of every working pixel, once each and at
-  every level, and of no dead one. Each is predicted from its own readings, at exactly the drive
-  that the formula gives for its cell in the saved bytes. The proof stops at the totals for each
-  column of four pixels. Pooling those into the worst patch and the root mean square is only tested.
+- The figures after correction come from predicting every working pixel once at each captured level,
+  and no dead one. Each is predicted from its own readings, at exactly the drive that the saved
+  bytes give it. Pooling the predictions into blotch and grain is only tested.
+- **It isn't proved that the panel will look as predicted.** The prediction assumes how a pixel
+  behaves between the captures, and also below the darkest and above the brightest. A panel whose
+  black isn't zero, such as an LCD, can be graded too kindly. A made-up one got an A with 0.1%
+  blotch predicted and over 4% left (REVIEWS.md).
 - The grade is the best whose limits those figures and the dead count meet. A panel with a dead
   pixel never gets an A, and one with more than 10 never passes.
-- The dead count that's printed is the length of the list, and it's printed even if the command then
-  fails to correct the panel. The grade that's printed is the one that was assessed, or "reject" if
-  no correction could be made.
+- The report shows that same dead count, even if the command then fails to correct the panel.
+- The grade that's printed is the one that was assessed. With no correction, the command prints
+  "reject" or no grade.
 - The exit code is 0 if that grade passes, and then the file has been saved. It's 1 for "reject",
   and 2 if reading, correcting or saving fails, in which case no grade is printed.
 
@@ -266,8 +271,7 @@ about readings suppose that the captures, the dark and the flat don't change dur
 - That the typical pixel's curve, and the rules for making no correction, go by brightness.
 - Which serial numbers are accepted, and that a stamped run is otherwise the same as one without
   `--serial` in what's left of the budget.
-- Reading the options, turning the images' files into rows of readings, and noticing that one has
-  changed.
+- Reading the options and the images, and noticing that an image has changed.
 - The wording of the messages on standard error.
 - The rest of the report: the dead pixels' places, the layout, the memory and the table.
 - That `--out` is refused if it leads to a capture, the dark, the flat, or where the report is
