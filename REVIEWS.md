@@ -60,3 +60,79 @@ from 16 to 31.
 5. **A patch that's black in the darkest capture may be rejected, though an offset would mend it.**
    From levels 16, 32, 64, 128 and 192, one that lights 10 or 16 levels late gets an A. One that's
    15 or 17 late is rejected.
+
+## 2027-01-09, second review, of 5f2fa28
+
+### What was tried
+This looked where the review above didn't.
+- Mistakes at the station, with camera noise and with exposure times: a capped lens, files swapped
+  or repeated, a level that wasn't switched, and times left out.
+- Panels with other curves (linear, flat near white), very bright pixels, lines, and up to 177 noisy
+  levels. Each saved file was decoded separately, and most were used to drive the made-up panel.
+- 65,535 x 65,535, which took 9 s, and found its one dead pixel in the last corner.
+- One core against four, and a run under valgrind. Six layouts gave the same reports and files.
+- Odd names for `--out`, /dev/full, /dev/fd, closed streams, and limits on file size and open files.
+
+Nothing was wrong with the last three.
+
+Below, a panel is 64 x 64 with `--budget 1M` and 16-bit captures at 16, 32, 64, 128 and 192, unless
+it says otherwise. `B(level)` is `48000 * (level / 192) ^ 2.2`, readings are rounded, and the patch
+has x and y from 16 to 31. *The times* are README.md's: 18936, 5151, 1121, 244 and 100.
+
+### Bugs
+**1. With exposure times, a panel that never lights can get an A, and a capped lens gets a good one
+rejected.**
+- Input: the times, and a `--dark` that's 64 everywhere. (a) Every capture is 65 everywhere, as if
+  the camera's black had drifted by one. (b) Every capture is 64 plus normal noise, with a standard
+  deviation of 2.
+- Right answer: exit 2 and no grade, for both. README.md says that a panel that never lights "can't
+  be told from a capped lens", so it calls for new captures "and isn't rejected". Without the times,
+  (b) exited with 2 in 60 runs of 60.
+- What it did: (a) got an A and exit 0, with no dead pixels, and its file was saved. So did captures
+  of 1024 with noise of 3 and no dark. (b) got "reject" and exit 1 in 60 runs of 60. With no times
+  and only levels 16, 64 and 192, (b) was still rejected in 10 runs of 60.
+
+**2. With exposure times, a file that's given twice isn't noticed, and a bad correction passes.**
+- Input: the times, and captures of `B(level) * time / 125`, with `B(level + 1)` in the patch. Give
+  level 32's file for level 16 too.
+- Right answer: exit 2 and no grade. README.md says that captures are refused "when files are
+  swapped or repeated". These do pass its test of sums, but no owner would want a pass from them.
+- What it did: B and exit 0, with 0.72% blotch reported at level 16. The file leaves 5.23% there,
+  which is a reject. Level 192's file at all five levels got an A, and leaves 13.35%. Swapping the
+  files for 16 and 32 got "reject" and exit 1, though the panel earns an A from the right files.
+
+**3. The correction ruins an even panel whose brightness levels off near white, and rejects it.**
+- Input: the five captures of `B(level)`, and one at level 255 that reads 48,960, which is 2% more
+  than at 192, as under a power limit. In all six, multiply the patch by 0.991.
+- Right answer: A, and exit 0. The report's own figures before correction are at most 0.99% blotch
+  and 0.25% grain, so a file that changes nothing earns an A.
+- What it did: "reject" and exit 1. At level 128 the blotch went from 0.90% to 7.03%, and the file
+  really does that. Cells up to 8 x 8 did the same. With white 3% over level 192 it's still
+  rejected. With 5% it passes as a C, and the file triples the blotch.
+
+**4. A very bright pixel is graded as if it had been dimmed, though the file leaves it alone.**
+- Input: a linear panel that reads `40 * level`, at levels 16, 64, 128 and 255, with `--budget 600`.
+  The pixel at (20, 20) reads 61,200 at level 255, which is six times the others and isn't clipped.
+- Right answer: reject, and exit 1. The saved file drives every pixel at exactly 255 for level 255,
+  so the blotch stays at the 7.81% that was measured. NOTES.md's rule 5 says that the grade
+  describes the file that was written.
+- What it did: B and exit 0, with "7.81% -> 1.57%". So did 640 x 480 at 40K. At a gamma of 2.2, with
+  levels 16, 64 and 255 and `--budget 20`, such a pixel's 7.81% is reported as 5.60%.
+
+### For the owner to decide
+1. **A level that wasn't switched can get a good panel rejected.** If level 128 is shot again as
+   192, with 0.3% noise, 10 runs of 30 exit with 1 and the rest with 2. Should a capture have to be
+   brighter by more than noise?
+2. **With times, stuck pixels are blamed on the camera.** Eleven that are stuck at level 100 only
+   clip in the long exposures. The command asks for new captures, and doesn't reject the panel.
+3. **Lines and dim pixels can get an A.** At 256 x 256 with 8 x 8 cells, a whole column that's 10%
+   dim gets one. So do 25 lone pixels at 30% brightness. Should the grade limit either?
+4. **Capturing white rejects any patch that's over 4% dim.** One that's 5% dim gets an A from the
+   five levels, and is rejected once 255 is added. Either way it's still 5% dim at white. README.md
+   advises capturing up to the brightest level that matters, and only NOTES.md warns of this.
+5. **One more capture can cost two grades.** With 1% camera noise, a cloudy panel gets an A from the
+   five levels, and a C once 191 is added. The report then says 2.05% blotch at 192, but the file
+   leaves 0.17%.
+6. **One more byte of budget can cost a grade.** A 256 x 256 panel with smooth clouds of 25% gets an
+   A from 65,553 bytes, and a B from 65,554. Should a coarser layout be kept if it grades better?
+7. **`sample -o FOLDER` replaces real captures** that are named 16.pgm and so on, without warning.
