@@ -1023,3 +1023,74 @@ test "two runs that stamp one file act as if one ran after the other" with scena
     check_concurrent("{correct_all} -b 1K --serial A7", "{correct_all} -b 100 --serial B8")
   })
 }
+
+// A 64 by 64 panel with 16-bit captures. `reading` is given a pixel's x and y, and the level.
+fn square_scene(levels: [Level], reading: fn(Int, Int, F64) -> F64) -> Scene {
+  Scene {
+    width: 64,
+    height: 64,
+    full_scale: 65_535,
+    levels: levels.map(level => u8(level)),
+    readings: images_of(64, 64, levels, reading).map(((_, image)) => image.readings),
+  }
+}
+
+const readme_times: List<Int> = [18_936, 5151, 1121, 244, 100]
+
+// The captures have to get no grade, and leave the earlier file. Returns the message.
+fn refusal_of(scene: Scene, options: Str) -> Text {
+  (result, is_kept) = correct_scene(scene, options)
+  expect result.exit_code == 2 and is_kept
+  expect result.stdout.lines().map(line => line.words().first()) == ["panel", "dead"]
+  result.stderr
+}
+
+test "a panel that never lights is underexposed, though times make it seem to brighten"
+    with scenarios {
+  (black, noise) = each((65.0, 0.0), (64.0, 2.0))
+  var rng = random.new(1), scene = square_scene(sample.levels, (_, _, _) => black)
+  for edit readings in scene.readings {
+    for edit reading in readings {
+      reading = u16((black + noise * rng.normal()).round().to_int_clamped(0, 65_535))
+    }
+  }
+
+  (scene.times, scene.dark) = (readme_times, List.filled(64 * 64, u16(64)))
+  scenarios.run(main, autostart: false, () => {
+    message = refusal_of(scene, "-b 1M")
+    expect message.contains("level 192 is underexposed") and message.contains("--clip")
+  })
+}
+
+test "the highest capture needs a mean of a thirty-second of the clip, with or without times"
+    with scenarios {
+  dark = List.filled(16, u16(4))
+  unlit = Scene { ..even_scene(4, [(16, 5), (64, 5), (192, 5)]), times: [1200, 300, 100], dark }
+  just_lit = Scene { ..unlit, clip: 96, readings: [[9; 16], [8; 16], [7; 16]] }
+  var one_short = copy just_lit
+  one_short.readings[2][15] = 6
+
+  noise: List<List<u16>> = [
+    [4, 3, 5, 4, 2, 4, 4, 3],
+    [3, 6, 4, 4, 5, 2, 4, 4],
+    [6, 4, 3, 5, 4, 4, 5, 2],
+  ]
+  capped = Scene {
+    ..unlit,
+    width: 8,
+    readings: noise.map(row => row.repeat(4)),
+    times: none,
+    dark: dark + dark,
+  }
+
+  ten = "(0, 0) (1, 0) (2, 0) (3, 0) (4, 0) (5, 0) (6, 0) (7, 0) (0, 1) (1, 1)"
+  scenarios.run(main, autostart: false, () => {
+    expect correct_scene(just_lit, "-b 100").0
+      == CommandResult { stdout: even_report([" 5", " 4", " 3"]) }
+    for (scene, dead) in [(unlit, "0"), (one_short, "0"), (capped, "32 at {ten} and 22 more")] {
+      (result, is_kept) = correct_scene(scene, "-b 100")
+      expect result.stdout == "panel       {scene.width} x 4\ndead        {dead}\n"
+      expect result.exit_code == 2 and result.stderr.contains("underexposed") and is_kept
+    }
+  })
+}
