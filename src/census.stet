@@ -98,7 +98,13 @@ pub fn count(captures: Captures, take guessed: Guess) -> Census {
     if succeeds and captures.hold(images) {
       pixels = pixels_of(captures, images)
       result.dead.are_those_among(pixels, captures.levels(), captures.times())
-        and is_mistake_in(result.mistake, pixels, captures.levels(), captures.times())
+        and is_mistake_in(
+          result.mistake,
+          pixels,
+          captures.levels(),
+          captures.times(),
+          captures.clip,
+        )
     }
   }
 
@@ -113,7 +119,7 @@ pub fn count(captures: Captures, take guessed: Guess) -> Census {
     counted = count_panel(captures, guessed)
   }
 
-  mistake = counted.exposure.mistake()
+  mistake = counted.exposure.mistake(captures.clip)
   working = captures.width * captures.height - counted.search.places.size
   if working == 0 {
     return Census { dead: counted.search.found(), medians: [], mistake }

@@ -63,11 +63,17 @@ spec fn brighten(pixels: [Pixel], times: [Time], count: Int) -> Bool {
   every capture in 1..count { is_brighter(pixels, times, capture) }
 }
 
+// Whether a capture's mean reading is at least a thirty-second of the clipping limit.
+spec fn is_lit(pixels: [Pixel], clip: u16, capture: Int) -> Bool {
+  32 * sum_of(pixels, capture) >= clip * pixels.size
+}
+
 pub spec fn is_mistake_in(
   mistake: Mistake?,
   pixels: [Pixel],
   levels: [Level],
   times: [Time],
+  clip: u16,
 ) -> Bool {
   match mistake {
     some(:overexposed(level, count)) => any k in 0..levels.size {
@@ -86,7 +92,9 @@ pub spec fn is_mistake_in(
           and not is_brighter(pixels, times, k)
           and brighten(pixels, times, k)
       }
-    none => are_well_exposed(pixels, times, levels.size) and brighten(pixels, times, levels.size)
+    none => are_well_exposed(pixels, times, levels.size)
+      and brighten(pixels, times, levels.size)
+      and is_lit(pixels, clip, levels.size - 1)
   }
 }
 
@@ -216,8 +224,8 @@ pub fn Exposure.append(edit self, next: Exposure) {
   for capture, edit totals in @totals { totals = totals.plus(next.totals[capture]) }
 }
 
-pub fn Exposure.mistake(self) -> Mistake? {
-  claim is_mistake_in(result, @seen, @levels, @times)
+pub fn Exposure.mistake(self, clip: u16) -> Mistake? {
+  claim is_mistake_in(result, @seen, @levels, @times, clip)
 
   do_times_differ = @times.any(time => time != @times[0])
   for k, totals in @totals {

@@ -1094,3 +1094,24 @@ test "the highest capture needs a mean of a thirty-second of the clip, with or w
     }
   })
 }
+
+// Whatever is left after the dark is the camera's own black and noise, and at most 2% of its range.
+test "captures with no light in them never get a grade, whatever the times" (
+  width: Side,
+  height: Side,
+  seed: u64,
+  has_times: Bool,
+) with scenarios {
+  var rng = random.new(seed), scene = any_scene(width, height, seed, has_times)
+  room = Int(scene.clip else scene.full_scale)
+  dark = List.filled_by(width * height, _ => u16(rng.below(room / 10)))
+  (black, noise) = (rng.between(0, room / 100), rng.between(0, room / 100))
+  for edit readings in scene.readings {
+    readings = dark.map(start => u16(start + black + rng.between(0, noise)))
+  }
+
+  scene.dark = dark
+  scenarios.run(main, autostart: false, () => {
+    expect refusal_of(scene, "-b {each(1, 1000)}").contains("new captures")
+  })
+}

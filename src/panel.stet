@@ -33,7 +33,13 @@ pub fn Panel.of(
     if succeeds and result.captures.hold(images) {
       pixels = pixels_of(result.captures, images)
       result.dead.are_those_among(pixels, result.levels(), result.captures.times())
-        and is_mistake_in(result.mistake, pixels, result.levels(), result.captures.times())
+        and is_mistake_in(
+          result.mistake,
+          pixels,
+          result.levels(),
+          result.captures.times(),
+          result.captures.clip,
+        )
     }
   }
 
