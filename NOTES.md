@@ -11,7 +11,8 @@ None.
 4. Black stays exactly zero.
 5. The grade describes the file that was written, with its rounding, and not an ideal correction.
 6. Every dead pixel is counted once, and no other is. No correction can hide one from the grade.
-7. Captures that are refused never get a grade, and never change the file at `--out`.
+7. Captures that are refused never get a grade, and never change the file at `--out`. That includes
+   underexposed ones.
 8. The camera is never corrected as if it were the panel. The same calibrated readings, clipping and
    times give the same report and file, whatever dark and flat they came through.
 9. Calibration never hides clipping: the pixel is counted dead, once, and overexposed captures get
@@ -36,8 +37,10 @@ None.
 - If the typical pixel reads 0 at a level, is no brighter than at the level below, or has an overall
   gamma under 0.5, no correction is made. The panel is rejected if its dead pixels alone would
   reject it, or no pixel works. Otherwise the captures are suspect, and the command exits with 2.
-  This only applies if README.md's two mistakes with the camera don't. With exposure times, it goes
+  This only applies if README.md's mistakes with the camera don't. With exposure times, it goes
   by the typical reading divided by its time.
+- Dead pixels count toward the mean of an underexposed capture. So a panel that's nearly all dark
+  calls for new captures, and isn't rejected.
 - Whenever no correction is made, a file that's already at `--out` is left as it was.
 - The dead count is printed as soon as the captures are read, even if the command then fails. The
   first 10 are listed as (x, y), counted from 0 at the top left.

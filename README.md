@@ -63,16 +63,19 @@ during a run. One that comes through a pipe is held in memory.
 Each pixel is evened out to the *typical* one, which is the median of those that work. So the panel
 keeps its own gamma.
 
-Two mistakes with the camera call for new captures, whatever the budget or the dead count. The
+These mistakes with the camera call for new captures, whatever the budget or the dead count. The
 command prints the panel and dead lines, says what's wrong on standard error, and exits with 2. It
-gives no grade and saves nothing.
+gives no grade and saves nothing. The first that applies is the one that's named.
 - A capture is **overexposed** if more than 10 pixels that aren't stuck on are clipped in it. Ten or
   fewer count as dead, and so do those that are stuck on. If the exposure times differ, it's also
   overexposed when more than half of all its pixels are clipped. The lowest such level is named.
-- Otherwise, a capture is **no brighter** if the sum of its readings, divided by its time, is no
-  more than that of the next darker one, as when files are swapped or repeated. The lowest such pair
-  of levels is named. A panel that never lights can't be told from a capped lens, so it follows the
-  same rule, and isn't rejected.
+- A capture is **no brighter** if the sum of its readings, divided by its time, is no more than that
+  of the next darker one, as when files are swapped or repeated. The lowest such pair of levels is
+  named.
+- The highest level's capture is **underexposed** if its mean calibrated reading is below a
+  thirty-second of the clipping limit, with or without times. That limit is `--clip`, or else the
+  images' maximum. A panel that never lights can't be told from a capped lens, so it's refused by
+  this rule or the one above, and isn't rejected.
 
 ## Calibrating the camera
 The camera's faults end up in the panel unless they're taken out. Each of these options works alone
@@ -234,8 +237,9 @@ level, the dark or the flat.
   It's checked on every run, and the command would panic rather than use a wrong one.
 
 **Refused captures**
-- Captures are refused as overexposed or no brighter if and only if the rules above say so. The
-  level or pair of levels that's named is the lowest such, and any count of clipped pixels is right.
+- Captures are refused as overexposed, no brighter or underexposed if and only if the rules above
+  say so, and in that order. The level or pair of levels that's named is the one that they give, and
+  any count of clipped pixels is right.
 - The command then prints the dead count and no grade, saves nothing, and exits with 2.
 - Readings are clipped from `--clip` on, or at the images' maximum value if it isn't given.
 - Nothing is graded or saved if `--clip` is out of range, or there are fewer than three captures.

@@ -10,6 +10,7 @@ pub type Mistake =
   | overexposed(Level, pixels: Int)
   | mostly_clipped(Level)
   | no_brighter(Level, Level)
+  | underexposed(Level)
 
 pub Mistake is Shown {
   fn text(self) -> Text {
@@ -18,6 +19,8 @@ pub Mistake is Shown {
         "level {level} is overexposed: {pixels} pixels are clipped in it and aren't stuck on"
       :mostly_clipped(level) => "level {level} is overexposed: most of its pixels are clipped"
       :no_brighter(below, above) => "the panel is no brighter at level {above} than at {below}"
+      :underexposed(level) => "level {level} is underexposed: its mean reading is below a "
+        + "thirty-second of the clipping limit (--clip, or else the images' maximum value)"
     }
 
     "{problem}, so take new captures"
@@ -92,6 +95,10 @@ pub spec fn is_mistake_in(
           and not is_brighter(pixels, times, k)
           and brighten(pixels, times, k)
       }
+    some(:underexposed(level)) => are_well_exposed(pixels, times, levels.size)
+      and brighten(pixels, times, levels.size)
+      and levels.last() == level
+      and not is_lit(pixels, clip, levels.size - 1)
     none => are_well_exposed(pixels, times, levels.size)
       and brighten(pixels, times, levels.size)
       and is_lit(pixels, clip, levels.size - 1)
@@ -243,6 +250,11 @@ pub fn Exposure.mistake(self, clip: u16) -> Mistake? {
       return :no_brighter(@levels[k - 1], @levels[k])
     }
   }
+
+  // Times can make a camera's own black seem to brighten, so the readings themselves have to be
+  // large.
+  highest = @totals.size - 1
+  if 32 * @totals[highest].sum < clip * @pixels { return :underexposed(@levels[highest]) }
 
   none
 }

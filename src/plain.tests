@@ -118,6 +118,10 @@ pub fn refusal(scene: Scene) -> Text? {
     }
   }
 
+  if sums[sums.size - 1] * 32 / size < (scene.clip else scene.full_scale) {
+    return "level {scene.levels[sums.size - 1]} is underexposed"
+  }
+
   none
 }
 
