@@ -1115,3 +1115,51 @@ test "captures with no light in them never get a grade, whatever the times" (
     expect refusal_of(scene, "-b {each(1, 1000)}").contains("new captures")
   })
 }
+
+// What a good pixel reads, at a gamma of 2.2.
+fn gamma_law(level: F64) -> F64 { 48_000.0 * (level / 192.0).pow(2.2) }
+
+fn is_in_patch(x: Int, y: Int) -> Bool { 16 <= x < 32 and 16 <= y < 32 }
+
+test "with times, a file that's given twice is refused" with scenarios {
+  var scene = square_scene(sample.levels, (x, y, level) => {
+    time = readme_times[sample.levels.count(below => F64(below) < level)]
+    gamma_law(if is_in_patch(x, y) { level + 1.0 } else { level }) * F64(time) / 125.0
+  })
+
+  scene.times = readme_times
+  scenarios.run(main, autostart: false, () => {
+    expect correct_scene(scene, "-b 1M").0.stdout.ends_with("grade       A\n")
+    scene.readings[0] = scene.readings[1]
+    expect refusal_of(scene, "-b 1M").contains("levels 16 and 32 are repeated")
+  })
+}
+
+test "repeated captures needn't be neighbors, and the lowest two are named" with scenarios {
+  var apart = Scene { ..timed_scene(4), readings: [[100; 16], [98; 16], [100; 16]] }
+  for place in [5, 6, 9, 10] {
+    (apart.readings[0][place], apart.readings[2][place]) = (104, 104)
+  }
+
+  // The inner pair is the first to be complete, but the outer one has the lowest level.
+  nested = Scene {
+    ..even_scene(4, [(16, 90), (32, 96), (64, 96), (128, 90), (192, 90)]),
+    times: readme_times,
+  }
+
+  (scene, pair) = each((apart, "16 and 192"), (nested, "16 and 128"), (timed_scene(4), "16 and 64"))
+  scenarios.run(main, autostart: false, () => {
+    (result, is_kept) = correct_scene(scene, "-b 100")
+    expect result.exit_code == 2 and result.stdout == "panel       4 x 4\ndead        0\n"
+    expect result.stderr.contains("levels {pair} are repeated") and is_kept
+  })
+}
+
+test "a serial number heads the report on repeated captures" with scenarios {
+  scene = Scene { ..timed_scene(4), readings: [[100; 16]; 3], dark: List.filled(16, u16(4)) }
+  scenarios.run(main, autostart: false, () => {
+    (result, is_kept) = correct_scene(scene, "-b 200 --serial 007")
+    expect result.stdout == "serial      007\npanel       4 x 4\ndead        0\n"
+    expect result.exit_code == 2 and result.stderr.contains("repeated") and is_kept
+  })
+}
