@@ -71,6 +71,11 @@ spec fn is_lit(pixels: [Pixel], clip: u16, capture: Int) -> Bool {
   32 * sum_of(pixels, capture) >= clip * pixels.size
 }
 
+// Whether no capture after this one, and before `end`, has the same sum.
+spec fn is_unmatched(pixels: [Pixel], capture: Int, end: Int) -> Bool {
+  every later in capture + 1..end { sum_of(pixels, later) != sum_of(pixels, capture) }
+}
+
 pub spec fn is_mistake_in(
   mistake: Mistake?,
   pixels: [Pixel],
@@ -102,6 +107,7 @@ pub spec fn is_mistake_in(
     none => are_well_exposed(pixels, times, levels.size)
       and brighten(pixels, times, levels.size)
       and is_lit(pixels, clip, levels.size - 1)
+      and every capture in 0..levels.size { is_unmatched(pixels, capture, levels.size) }
   }
 }
 

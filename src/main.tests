@@ -1163,3 +1163,25 @@ test "a serial number heads the report on repeated captures" with scenarios {
     expect result.exit_code == 2 and result.stderr.contains("repeated") and is_kept
   })
 }
+
+test "a file that's given for any two levels never gets a grade, whatever the times" (
+  width: Side,
+  height: Side,
+  seed: u64,
+  has_times: Bool,
+) with scenarios {
+  var rng = random.new(seed), scene = any_scene(width, height, seed, has_times)
+  count = scene.levels.size
+  from = rng.below(count)
+  scene.readings[(from + 1 + rng.below(count - 1)) % count] = scene.readings[from]
+
+  // Times that fall steeply make any captures seem to brighten.
+  if rng.chance(0.5) {
+    scene.times = List.filled_by(count, k => 20.pow(count - 1 - k))
+  }
+
+  if rng.chance(0.5) { scene = panels.through_any_camera(scene, seed) }
+  scenarios.run(main, autostart: false, () => {
+    expect refusal_of(scene, "-b {each(1, 1000)}").contains("new captures")
+  })
+}
