@@ -12,7 +12,7 @@ None.
 5. The grade describes the file that was written, with its rounding, and not an ideal correction.
 6. Every dead pixel is counted once, and no other is. No correction can hide one from the grade.
 7. Captures that are refused never get a grade, and never change the file at `--out`. That includes
-   underexposed ones.
+   underexposed and repeated ones.
 8. The camera is never corrected as if it were the panel. The same calibrated readings, clipping and
    times give the same report and file, whatever dark and flat they came through.
 9. Calibration never hides clipping: the pixel is counted dead, once, and overexposed captures get

@@ -70,12 +70,14 @@ gives no grade and saves nothing. The first that applies is the one that's named
   fewer count as dead, and so do those that are stuck on. If the exposure times differ, it's also
   overexposed when more than half of all its pixels are clipped. The lowest such level is named.
 - A capture is **no brighter** if the sum of its readings, divided by its time, is no more than that
-  of the next darker one, as when files are swapped or repeated. The lowest such pair of levels is
-  named.
+  of the next darker one, as when files are swapped. The lowest such pair of levels is named.
 - The highest level's capture is **underexposed** if its mean calibrated reading is below a
   thirty-second of the clipping limit, with or without times. That limit is `--clip`, or else the
   images' maximum. A panel that never lights can't be told from a capped lens, so it's refused by
   this rule or the one above, and isn't rejected.
+- Any two captures, neighbors or not, are **repeated** if their calibrated readings have exactly the
+  same sum, which different shots almost never do. The lowest such level is named, with its lowest
+  match. With equal times or none, a file that's given twice is refused as no brighter.
 
 ## Calibrating the camera
 The camera's faults end up in the panel unless they're taken out. Each of these options works alone
@@ -128,6 +130,9 @@ Calibration has its limits:
 - **The flat's noise is burned into the panel,** as is any unevenness in its surface, and the grade
   can't see that. So average many frames to make it.
 - **Times are trusted.** A wrong one bends the typical pixel's curve, and may go unnoticed.
+- **With times, swapped files can still go unnoticed, and so can a camera's unsubtracted black.**
+  Either can seem to brighten once it's divided by the times, and the grade is then wrong. Black is
+  only refused if it leaves the highest capture underexposed, or two captures with the same sum.
 
 ## The grade
 | Grade | Blotch | Grain | Dead pixels |
@@ -237,9 +242,9 @@ level, the dark or the flat.
   It's checked on every run, and the command would panic rather than use a wrong one.
 
 **Refused captures**
-- Captures are refused as overexposed, no brighter or underexposed if and only if the rules above
-  say so, and in that order. The level or pair of levels that's named is the one that they give, and
-  any count of clipped pixels is right.
+- Captures are refused as overexposed, no brighter, underexposed or repeated if and only if the
+  rules above say so, and in that order. The level or pair of levels that's named is the one that
+  they give, and any count of clipped pixels is right.
 - The command then prints the dead count and no grade, saves nothing, and exits with 2.
 - Readings are clipped from `--clip` on, or at the images' maximum value if it isn't given.
 - Nothing is graded or saved if `--clip` is out of range, or there are fewer than three captures.

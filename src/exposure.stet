@@ -11,6 +11,7 @@ pub type Mistake =
   | mostly_clipped(Level)
   | no_brighter(Level, Level)
   | underexposed(Level)
+  | repeated(Level, Level)
 
 pub Mistake is Shown {
   fn text(self) -> Text {
@@ -21,6 +22,8 @@ pub Mistake is Shown {
       :no_brighter(below, above) => "the panel is no brighter at level {above} than at {below}"
       :underexposed(level) => "level {level} is underexposed: its mean reading is below a "
         + "thirty-second of the clipping limit (--clip, or else the images' maximum value)"
+      :repeated(lower, higher) =>
+        "levels {lower} and {higher} are repeated: their readings have exactly the same sum"
     }
 
     "{problem}, so take new captures"
@@ -104,6 +107,18 @@ pub spec fn is_mistake_in(
       and brighten(pixels, times, levels.size)
       and levels.last() == level
       and not is_lit(pixels, clip, levels.size - 1)
+    some(:repeated(lower, higher)) => are_well_exposed(pixels, times, levels.size)
+      and brighten(pixels, times, levels.size)
+      and is_lit(pixels, clip, levels.size - 1)
+      and any k in 0..levels.size {
+        lower == levels[k]
+          and (every below in 0..k { is_unmatched(pixels, below, levels.size) })
+          and any same in k + 1..levels.size {
+            higher == levels[same]
+              and sum_of(pixels, same) == sum_of(pixels, k)
+              and is_unmatched(pixels, k, same)
+          }
+      }
     none => are_well_exposed(pixels, times, levels.size)
       and brighten(pixels, times, levels.size)
       and is_lit(pixels, clip, levels.size - 1)
@@ -261,6 +276,13 @@ pub fn Exposure.mistake(self, clip: u16) -> Mistake? {
   // large.
   highest = @totals.size - 1
   if 32 * @totals[highest].sum < clip * @pixels { return :underexposed(@levels[highest]) }
+
+  // They hide a file that's given twice, too.
+  for k, totals in @totals {
+    for later in k + 1..@totals.size {
+      if @totals[later].sum == totals.sum { return :repeated(@levels[k], @levels[later]) }
+    }
+  }
 
   none
 }

@@ -570,8 +570,10 @@ fn even_report(typical: [Str; 3]) -> Text {
 
 test "with times, the typical reading is reported as it is" with scenarios {
   scenarios.run(main, autostart: false, () => {
-    expect correct_scene(timed_scene(4), "-b 100").0
-      == CommandResult { stdout: even_report(["96", "96", "96"]) }
+    expect correct_scene(
+      Scene { ..timed_scene(4), readings: [[95; 16], [97; 16], [96; 16]] },
+      "-b 100",
+    ).0 == CommandResult { stdout: even_report(["95", "97", "96"]) }
   })
 }
 
@@ -885,14 +887,14 @@ test "a serial number of 64 characters is kept whole" with scenarios {
 
 test "--serial keeps leading zeros, and works with a dark and times" with scenarios {
   scene = Scene {
-    ..even_scene(4, [(16, 100), (64, 100), (192, 100)]),
+    ..even_scene(4, [(16, 99), (64, 101), (192, 100)]),
     times: [1200, 300, 100],
     dark: List.filled(16, u16(4)),
   }
 
   scenarios.run(main, autostart: false, () => {
     expect correct_scene(scene, "-b 200 --serial 007").0
-      == CommandResult { stdout: stamped_report("007", ["96", "96", "96"], "56 of 200") }
+      == CommandResult { stdout: stamped_report("007", ["95", "97", "96"], "56 of 200") }
     expect is_saved_for("007")
   })
 }

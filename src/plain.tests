@@ -122,6 +122,13 @@ pub fn refusal(scene: Scene) -> Text? {
     return "level {scene.levels[sums.size - 1]} is underexposed"
   }
 
+  for sum in sums {
+    same = List.filled_by(sums.size, k => k).filter(k => sums[k] == sum)
+    if same.size > 1 {
+      return "levels {scene.levels[same[0]]} and {scene.levels[same[1]]} are repeated"
+    }
+  }
+
   none
 }
 
