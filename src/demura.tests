@@ -1,4 +1,5 @@
 import io
+import random
 import system { FakeDisk }
 import tasks
 import ./captures { Capture, Level, Time }
@@ -296,6 +297,40 @@ test "a small strong blotch is still corrected, though its cells are odd" {
   reaching = fit_and_round(panel, response, layout, :corrected)
   expect reaching.has_odd_cells and correct(panel, response, layout.file_size()) == reaching.file
   expect assessed(panel, layout.file_size()).grade == earned
+}
+
+// The blotch is anywhere, and off in its gain or its offset. Each weak pixel is anywhere in its own
+// third of the panel, which may be in the blotch, and has any share of its brightness at each
+// level.
+fn try_blotch_with_weak_pixels(bits: Bits, edit rng: random.Rng) {
+  side = rng.between(4, 8)
+  (left, top) = (rng.between(0, 120 - side), rng.between(0, 80 - side))
+  (gain, offset) = [(0.85, 0.0), (0.8, 0.0), (1.12, 0.0), (1.0, -5.0), (1.0, 6.0)][rng.below(5)]
+  weak = List.filled_by(1 + rng.below(3), k => (44 * k + rng.below(32), rng.below(80)))
+  shares = weak.map(_ => levels.map(_ => if rng.chance(0.4) { 0.0 } else { rng.float() }))
+  [without, panel] = [false, true].map(has_weak => panel_of(120, 80, levels, (x, y, level) => {
+    is_blotch = left <= x < left + side and top <= y < top + side
+    reading = cloudy(x, y, if is_blotch { gain * level + offset } else { level })
+    which = weak.find((x, y)) else return reading
+    capture = levels.count(below => F64(below) < level)
+    if has_weak { reading * shares[which][capture] } else { reading }
+  })) else panic("there are two")
+
+  // This is what the file for the blotch alone leaves, with the weak pixels there. Another file's
+  // steps fall elsewhere, which is allowed a quarter of a percent.
+  budget = Layout { width: 120, height: 80, cell_shift: 0, bits }.file_size()
+  left_by_other = assess(
+    panel,
+    Response.of(panel),
+    correct(without, Response.of(without), budget),
+  ).after.map(score => Score { blotch: score.blotch + 25, grain: score.grain + 25 })
+  earned = grade.grade(assessed(panel, budget).after, 0)
+  expect not grade.is_better(grade.grade(left_by_other, 0), than: earned)
+}
+
+test "lone weak pixels don't spoil the correction of a small blotch" (seed: u64) {
+  var rng = random.new(seed)
+  for bits in [4, 4, 4, 5, 6] { try_blotch_with_weak_pixels(bits, edit rng) }
 }
 
 test "a panel with no odd cell is only fitted once" {
