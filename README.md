@@ -37,8 +37,9 @@ loads it can tell.
 On four cores with AVX-512, five captures of a 4K panel take about 0.04 s and 40 MB, or 0.03 s and
 9 MB with 4 x 4 cells. A 16K panel takes 0.5 s and 430 MB. With only AVX2, allow a sixth more time.
 A panel with a few very uneven pixels is corrected two ways, and keeps the one that grades better.
-That takes up to 2.5 times as long, and 70 MB at 4K. With a dark, a flat and times, five 4K captures
-take about 0.06 s and 45 MB. Each different time adds half a megabyte.
+That takes up to 2.5 times as long, and 70 MB at 4K. If it has a small blotch as well, it's
+corrected three ways, which takes up to 3.5 times as long. With a dark, a flat and times, five 4K
+captures take about 0.06 s and 45 MB. Each different time adds half a megabyte.
 
 ## The captures
 Give three or more, each with its gray level from 1 to 255. Fewer exit with 2, since a gain and an
@@ -174,6 +175,19 @@ A code stands for `min(low + code * step, 65535)`. The panel drives a pixel, in 
 level, at 0 if its level is 0, and otherwise at
 
     clamp((level * gain + 64 * (offset - 32768) + 512) >> 10, 0, 4080)
+
+All the cells share those steps, so reaching a few extreme cells makes the rest coarser. If that
+misses an A, the command also tries leaving them all uncorrected. If some are lone, as a weak pixel
+is, and others form a small blotch, it then tries correcting the blotch and giving the lone ones
+their neighbors' trims. It keeps the first file that earns the best grade. That has limits:
+- **Three extreme cells within 3 x 3 are taken for a blotch,** even if no trim can mend them. They
+  are corrected or left along with every other blotch.
+- **The lone cells are corrected or given up together.** So one that has to be corrected, such as a
+  very bright pixel, can still cost the panel its grade if another is weak.
+- **In cells of 2 x 2 or more, a weak pixel may not make its cell extreme.** It's then averaged in,
+  which overdrives the cell's other pixels, and can cost a grade.
+- A weak pixel that's given up still counts. One that's black at a level is 1.56% of its patch, so
+  the panel gets a B at best.
 
 ## The serial number
 `--serial TEXT` stamps the file with the panel's serial number. TEXT is 1 to 64 ASCII letters,

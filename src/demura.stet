@@ -6,7 +6,7 @@ part proofs/demura
 import ./band { Band, band_rows, lanes }
 import ./captures { Images, Strip, reach }
 import ./correction { Correction, bytes_of }
-import ./fit
+import ./fit { Fitted }
 import ./grade { Pass, Score }
 import ./layout { Layout }
 import ./odd
@@ -63,31 +63,43 @@ fn best_file(panel: Panel, response: Response, chosen: Layout) -> List<List<u8>>
     any rounding.to_file(_, _, _) returned rounded { rounded.file == result }
   }
 
-  Rounded { file, has_odd_cells } = fit_and_round(panel, response, chosen, :corrected)
+  // Rounding uses up the trims, so each file needs a fit of its own.
+  Rounded { file, has_odd_cells } = round(panel, fit.ideal_trims(panel, response, chosen), chosen)
   if not has_odd_cells { return file }
 
   // Reaching odd cells coarsens all the others. That's worth it for a small blotch, and not for a
   // few scattered pixels or ones that no trim can mend. Only a prediction can tell which they are.
-  earned = evenness(panel, response, file)
-  if earned == :a { return file }
-  other = fit_and_round(panel, response, chosen, :left_alone).file
-  if grade.is_better(evenness(panel, response, other), than: earned) { other } else { file }
+  var best = Candidate { earned: evenness(panel, response, file), file }
+  if best.earned == :a { return take best.file }
+
+  fitted = fit.ideal_trims(panel, response, chosen)
+  odd_cells = odd.find(fitted)
+  best.consider(panel, response, round(panel, odd.left_alone(fitted, odd_cells), chosen).file)
+  if best.earned == :a or not odd.are_mixed(odd_cells) { return take best.file }
+
+  blended = odd.lone_blended(fit.ideal_trims(panel, response, chosen), odd_cells)
+  best.consider(panel, response, round(panel, blended, chosen).file)
+  take best.file
 }
 
-type OddCells = corrected | left_alone
+fn round(panel: Panel, take fitted: Fitted, chosen: Layout) -> Rounded {
+  proved require fit.rows_in(fitted.strips) == chosen.rows()
 
-// Rounding uses up the trims, so each file needs a fit of its own.
-fn fit_and_round(panel: Panel, response: Response, chosen: Layout, odd_cells: OddCells) -> Rounded {
-  claim if succeeds {
-    correction.is_file(result.file, none)
-      and correction.has_layout(bytes_of(result.file), chosen, none)
-  }
+  claim correction.is_file(result.file, none)
+    and correction.has_layout(bytes_of(result.file), chosen, none)
+  claim rounding.to_file returned result
 
-  claim if succeeds { rounding.to_file returned result }
-
-  var fitted = fit.ideal_trims(panel, response, chosen)
-  if odd_cells == :left_alone { fitted = odd.left_alone(fitted) }
   rounding.to_file(fitted, chosen, fit.pivot_level(panel.levels()))
+}
+
+data Candidate { file: List<List<u8>>, earned: Pass? }
+
+// Another file only takes its place by earning a better grade.
+fn Candidate.consider(edit self, panel: Panel, response: Response, take file: List<List<u8>>) {
+  claim @file == old @file or @file == file
+
+  earned = evenness(panel, response, file)
+  if grade.is_better(earned, than: @earned) { self = Candidate { file, earned } }
 }
 
 // The grade that a file would earn by its blotch and grain alone.

@@ -294,7 +294,7 @@ test "a small strong blotch is still corrected, though its cells are odd" {
 
   response = Response.of(panel)
   layout = Layout { width: 96, height: 64, cell_shift: 0, bits: 4 }
-  reaching = fit_and_round(panel, response, layout, :corrected)
+  reaching = round(panel, fit.ideal_trims(panel, response, layout), layout)
   expect reaching.has_odd_cells and correct(panel, response, layout.file_size()) == reaching.file
   expect assessed(panel, layout.file_size()).grade == earned
 }
@@ -333,10 +333,29 @@ test "lone weak pixels don't spoil the correction of a small blotch" (seed: u64)
   for bits in [4, 4, 4, 5, 6] { try_blotch_with_weak_pixels(bits, edit rng) }
 }
 
+test "a small blotch beside weak pixels gets the plain version's answers" {
+  // One is in a corner, and one is in the blotch.
+  weak = [(0, 0), (43, 31), (70, 48)]
+  images = images_of(120, 80, levels, (x, y, level) => {
+    if weak.has((x, y)) and level < 50.0 { return 0.0 }
+    cloudy(x, y, if 40 <= x < 48 and 28 <= y < 36 { 0.8 * level } else { level })
+  })
+
+  scene = Scene {
+    width: 120,
+    height: 80,
+    full_scale: 65_535,
+    levels: levels.map(level => u8(level)),
+    readings: images.map(((_, image)) => image.readings),
+  }
+
+  compare_with_plain(scene, each(0, 1), 4)
+}
+
 test "a panel with no odd cell is only fitted once" {
   panel = panel_of(96, 64, levels, cloudy)
   layout = Layout { width: 96, height: 64, cell_shift: each(0, 2), bits: each(4, 8) }
-  expect not fit_and_round(panel, Response.of(panel), layout, :corrected).has_odd_cells
+  expect not round(panel, fit.ideal_trims(panel, Response.of(panel), layout), layout).has_odd_cells
 }
 
 // These are the panels above: one with no odd cell, a weak pixel, and each small blotch.

@@ -1,47 +1,79 @@
 // An *odd* cell's gain or offset is far from nearly all the others'. A scale that reaches it is
 // coarse for the rest of the panel, so it may be better left uncorrected.
+//
+// An odd cell is *lone* if it's far from the cells around it too, as a weak pixel is. Any other is
+// part of a blotch.
 
 import parallel
 import ./drive { unit_gain, zero_offset }
 import ./fit { Fitted, rows_in }
-import ./histogram { Histogram }
+import ./histogram { Histogram, range_of }
 import ./trims { TrimRow, TrimStrip }
 
-data Usual { low: Int, high: Int }
+// The ends of the middle 98% of the cells' gains, or of their offsets.
+data Usual { low: u16, high: u16 }
 
-fn Usual.has(self, value: u16) -> Bool { @low <= value <= @high }
-
-// A value is odd if it's further from the middle 98% than they are wide. On a bell curve that's
-// seven standard deviations, so ordinary grain has none.
 fn usual_among(counted: Histogram) -> Usual {
   total = counted.bins().sum(bin => bin.count)
   low = counted.value_at(total / 100) else panic("a layout has at least one cell")
   high = counted.value_at(total - 1 - total / 100) else panic("a layout has at least one cell")
-  width = Int(high) - low
-  Usual { low: low - width, high: high + width }
+  Usual { low, high }
+}
+
+// Values are far apart if they differ by more than the middle 98% are wide. On a bell curve, one
+// that's far from them is seven standard deviations out, so ordinary grain has none.
+fn Usual.is_far(self, value: u16, from: u16) -> Bool { (Int(value) - from).abs() > @high - @low }
+
+fn Usual.is_odd(self, value: u16) -> Bool { @is_far(value, from: value.clamp(@low, @high)) }
+
+fn Usual.has_odd(self, values: [u16]) -> Bool {
+  (least, most) = range_of(values)
+  @is_odd(least) or @is_odd(most)
 }
 
 pub fn has_any(counted: Histogram) -> Bool {
   usual = usual_among(counted)
-  counted.bins().any(bin => not usual.has(bin.value))
+  counted.bins().any(bin => usual.is_odd(bin.value))
 }
 
-// Gives each odd cell the trim that changes nothing. Going part of the way could make it worse,
-// since its pixels may not follow a line at all.
-pub fn left_alone(take fitted: Fitted) -> Fitted {
-  claim rows_in(result.strips) == rows_in(fitted.strips)
+data Trim { gain: u16, offset: u16 }
 
-  var offsets = Histogram.new()
-  for counted in parallel.map(fitted.strips, strip => count_offsets(strip)) {
-    offsets.merge(counted)
+const no_change = Trim { gain: unit_gain, offset: zero_offset }
+
+// A row of cells, by its strip and its index in that.
+data Row { strip: u16, index: u16 }
+
+// A lone cell has the trim that would blend it in with the cells around it.
+pub type OddCell { row: Row, x: u16, blended: Trim? }
+
+// Returns the odd cells, row by row.
+pub fn find(fitted: Fitted) -> List<OddCell> {
+  var counted = Histogram.new(), rows = List<Row>()
+  for offsets in parallel.map(fitted.strips, strip => count_offsets(strip)) {
+    counted.merge(offsets)
   }
 
-  (usual_gains, usual_offsets) = (usual_among(fitted.gains), usual_among(offsets))
-  for k in 0..fitted.strips.size {
-    reset_odd(edit fitted.strips[k], usual_gains, usual_offsets, edit fitted.gains)
+  for k, strip in fitted.strips {
+    for index in 0..strip.rows() { rows.push(Row { strip: u16(k), index: u16(index) }) }
   }
 
-  fitted
+  (gains, offsets) = (usual_among(fitted.gains), usual_among(counted))
+  var own = TrimRow.new(fitted.strips[0].columns), found = List<OddCell>()
+  for y, row in rows {
+    fitted.strips[row.strip].read(row.index, edit own)
+    if not (gains.has_odd(own.gains) or offsets.has_odd(own.offsets)) { continue }
+
+    nearby = rows[max(y - 1, 0)..min(y + 2, rows.size)].map(near => trims_in(fitted, near))
+    for x in 0..own.gains.size {
+      (gain, offset) = (own.gains[x], own.offsets[x])
+      if not (gains.is_odd(gain) or offsets.is_odd(offset)) { continue }
+      blended = blend(Trim { gain, offset }, x, nearby)
+      is_lone = gains.is_far(gain, blended.gain) or offsets.is_far(offset, blended.offset)
+      found.push(OddCell { row, x: u16(x), blended: if is_lone { blended } else { none } })
+    }
+  }
+
+  found
 }
 
 fn count_offsets(strip: TrimStrip) -> Histogram {
@@ -54,19 +86,66 @@ fn count_offsets(strip: TrimStrip) -> Histogram {
   counted
 }
 
-fn reset_odd(edit strip: TrimStrip, gains: Usual, offsets: Usual, edit gain_counts: Histogram) {
-  claim strip.rows() == old strip.rows()
+fn trims_in(fitted: Fitted, row: Row) -> TrimRow {
+  var trims = TrimRow.new(fitted.strips[row.strip].columns)
+  fitted.strips[row.strip].read(row.index, edit trims)
+  trims
+}
 
-  var row = TrimRow.new(strip.columns)
-  for index in 0..strip.rows() {
-    strip.read(index, edit row)
-    for x in 0..row.gains.size {
-      if gains.has(row.gains[x]) and offsets.has(row.offsets[x]) { continue }
-      gain_counts.remove(row.gains[x])
-      gain_counts.add_all([unit_gain])
-      (row.gains[x], row.offsets[x]) = (unit_gain, zero_offset)
+// Brings a cell's trim within what three of the 3 by 3 cells around it reach. A patch can still
+// pass with two black pixels, but not with three. Cells beyond the panel's edge need no change.
+fn blend(own: Trim, x: Size, nearby: [TrimRow]) -> Trim {
+  var gains = [no_change.gain; 9], offsets = [no_change.offset; 9], count = 0
+  for row in nearby {
+    for near in max(x - 1, 0)..min(x + 2, row.gains.size) {
+      (gains[count], offsets[count]) = (row.gains[near], row.offsets[near])
+      count += 1
+    }
+  }
+
+  gains.sort()
+  offsets.sort()
+  Trim {
+    gain: own.gain.clamp(gains[2], gains[6]),
+    offset: own.offset.clamp(offsets[2], offsets[6]),
+  }
+}
+
+// Whether some of the cells are lone, and some are in a blotch.
+pub fn are_mixed(cells: [OddCell]) -> Bool {
+  0 < cells.count(cell => cell.blended is none) < cells.size
+}
+
+// Gives each odd cell the trim that changes nothing. Going part of the way could make it worse,
+// since its pixels may not follow a line at all.
+pub fn left_alone(take fitted: Fitted, cells: [OddCell]) -> Fitted {
+  claim rows_in(result.strips) == rows_in(fitted.strips)
+
+  with_trims(fitted, cells, _ => no_change)
+}
+
+// Corrects the blotches, and gives each lone cell the trim of those around it.
+pub fn lone_blended(take fitted: Fitted, cells: [OddCell]) -> Fitted {
+  claim rows_in(result.strips) == rows_in(fitted.strips)
+
+  with_trims(fitted, cells, cell => cell.blended)
+}
+
+fn with_trims(take fitted: Fitted, cells: [OddCell], new_trim: fn(OddCell) -> Trim?) -> Fitted {
+  claim rows_in(result.strips) == rows_in(fitted.strips)
+
+  for in_row in cells.chunks_by(cell => cell.row) {
+    row = in_row[0].row
+    var trims = trims_in(fitted, row)
+    for cell in in_row {
+      trim = new_trim(cell) else continue
+      fitted.gains.remove(trims.gains[cell.x])
+      fitted.gains.add_all([trim.gain])
+      (trims.gains[cell.x], trims.offsets[cell.x]) = (trim.gain, trim.offset)
     }
 
-    strip.replace(index, row)
+    fitted.strips[row.strip].replace(row.index, trims)
   }
+
+  fitted
 }

@@ -249,13 +249,50 @@ pub fn Measured.file(self, shift: Int, bits: Int) -> List<u8> {
   (whole, has_odd_cells) = @rounded(trims, shift, bits)
   if not has_odd_cells { return whole }
   (gains, offsets) = (usual(trims.map(trim => trim.0)), usual(trims.map(trim => trim.1)))
-  kept = trims.map(((gain, offset)) => {
-    is_usual = gains.0 <= gain <= gains.1 and offsets.0 <= offset <= offsets.1
-    if is_usual { (gain, offset) } else { (16_384, 32_768) }
-  })
+  var left = copy trims, blended = copy trims, odd = 0, lone = 0
+  for cell, (gain, offset) in trims {
+    if gains.0 <= gain <= gains.1 and offsets.0 <= offset <= offsets.1 { continue }
+    odd += 1
+    left[cell] = (16_384, 32_768)
+    around = block_around(cell, trims, columns)
+    near = (
+      within_three(gain, around.map(trim => trim.0)),
+      within_three(offset, around.map(trim => trim.1)),
+    )
 
-  (other, _) = @rounded(kept, shift, bits)
-  if @grades_missed(other) < @grades_missed(whole) { other } else { whole }
+    // What's usual is three times as wide as the middle 98%.
+    if 3 * (near.0 - gain).abs() > gains.1 - gains.0
+        or 3 * (near.1 - offset).abs() > offsets.1 - offsets.0 {
+      lone += 1
+      blended[cell] = near
+    }
+  }
+
+  var files = [whole, @rounded(left, shift, bits).0].list()
+  if 0 < lone < odd { files.push(@rounded(blended, shift, bits).0) }
+  files.min_by(file => @grades_missed(file)) else panic("there are two or three")
+}
+
+fn block_around(cell: Int, trims: [(Int, Int)], columns: Int) -> List<(Int, Int)> {
+  List.filled_by(9, k => {
+    (x, y) = (cell % columns + k % 3 - 1, cell / columns + k / 3 - 1)
+    if 0 <= x < columns and 0 <= y < trims.size / columns {
+      trims[y * columns + x]
+    } else {
+      (16_384, 32_768)
+    }
+  })
+}
+
+// Returns the nearest value that has three of the others at or above it, and three at or below.
+fn within_three(value: Int, others: [Int]) -> Int {
+  others
+      .filter(
+        near => others.count(other => other >= near) >= 3
+          and others.count(other => other <= near) >= 3
+      )
+      .min_by(near => (near - value).abs())
+    else panic("their median has")
 }
 
 fn Measured.grades_missed(self, file: [u8]) -> Int {
