@@ -1187,3 +1187,48 @@ test "a file that's given for any two levels never gets a grade, whatever the ti
     expect refusal_of(scene, "-b {each(1, 1000)}").contains("new captures")
   })
 }
+
+test "a very bright pixel that the file leaves alone is graded as it was measured" with scenarios {
+  scene = square_scene([16, 64, 128, 255], (x, y, level) => {
+    if (x, y) == (20, 20) and level == 255.0 { 61_200.0 } else { 40.0 * level }
+  })
+
+  scenarios.run(main, autostart: false, () => {
+    (result, saved) = outcome(scene, 600)
+    expect plain_panel.stored_drive(saved else panic("it was saved"), 20, 20, 255) == 255.0
+    expect result.stdout.contains("10200          7.81% ->  7.81%          7.81% ->  7.81%\n")
+    expect result.exit_code == 1 and result.stdout.ends_with("grade       reject\n")
+  })
+}
+
+test "a very bright pixel counts in full toward the grain" with scenarios {
+  var scene = Scene {
+    width: 16,
+    height: 16,
+    full_scale: 127,
+    levels: [20, 80, 255],
+    readings: [[4; 256], [16; 256], [51; 256]],
+  }
+
+  for place in 0..216 by 3 { scene.readings[2][place] = 50 }
+  scene.readings[2][232] = 123
+  scenarios.run(main, autostart: false, () => {
+    expect correct_scene(scene, "-b 20").0 == CommandResult {
+      exit_code: 1,
+      stdout: """
+        panel       16 x 16
+        dead        0
+        correction  16 x 16 cells, 8-bit gains and offsets
+        memory      20 of 20 bytes
+
+        level  typical   blotch before -> after    grain before -> after
+           20        4          0.00% ->  0.00%          0.00% ->  0.00%
+           80       16          0.00% ->  0.00%          0.00% ->  0.00%
+          255       51          1.81% ->  1.81%          8.88% ->  8.88%
+
+        grade       reject
+
+        """,
+    }
+  })
+}
