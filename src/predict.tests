@@ -3,13 +3,13 @@ import ./captures { Strip }
 import ./codes { CodeRow }
 import ./layout { CellShift, Layout }
 import ./panel { Panel }
-import ./panels { panel_of, reading_at, square_law }
+import ./panels { panel_in, panel_of, reading_at, square_law }
+import ./plain { Scene }
 import ./plain_panel
 
-// Returns a row of pixels for each level. The band's other rows are left out of its sums.
-fn predicted(panel: Panel, file: [u8], y: Size) -> List<List<F32>> {
+// Returns the sums of one row of pixels, for each level. The band's other rows are left out.
+fn sums_of_row(panel: Panel, response: Response, file: [u8], y: Size) -> List<ColumnSums> {
   stored = correction.decode([file.list()]) else panic("it's a whole file")
-  response = Response.of(panel)
   var predictor = Predictor.new(panel.levels(), response, stored)
   var before = List.filled(response.typical.size, ColumnSums.new(panel.width)), after = copy before
   top = y - y % band_rows
@@ -22,6 +22,13 @@ fn predicted(panel: Panel, file: [u8], y: Size) -> List<List<F32>> {
     predictor.sum(band, stored, response, edit before, edit after)
   })
 
+  after
+}
+
+// Returns the brightness of a row of pixels, for each level.
+fn predicted(panel: Panel, file: [u8], y: Size) -> List<List<F32>> {
+  response = Response.of(panel)
+  after = sums_of_row(panel, response, file, y)
   List.filled_by(after.size, k => after[k].deviations[..panel.width].map(deviation => {
     // This undoes the deviation's rounding, by finding the table's entry that it came from.
     target = Target.of(response.typical[k])
@@ -94,6 +101,58 @@ test "the prediction matches a plain one, for any stored correction" (
 
       // The brightness table is in 128ths of a level.
       expect F64(brightness).sqrt().is_near(max(below + (above - below) * along, 0.0), 0.004)
+    }
+  }
+}
+
+// The first two pixels may read anything that isn't dead. The rest are typical, on a curve of any
+// gamma, and there are enough of them to keep the usual rise theirs.
+fn scene_with_wild_pixels(edit rng: random.Rng) -> Scene {
+  var levels: List<u8> = [u8(rng.between(1, 40)), u8(rng.between(200, 255))]
+  while levels.size < 4 { levels.push_unique(u8(rng.between(20, 150))) }
+  levels.sort()
+
+  // Each level is exposed for about as long as its typical pixel needs to read `usual`.
+  (gamma, usual) = ([0.55, 1.0, 2.2][rng.below(3)], [100, 1000, 10_000][rng.below(3)])
+  times =
+    levels.map(level => (1000.0 * (255.0 / F64(level)).pow(gamma)).to_int_clamped(1, 10_000_000))
+  readings = List.filled_by(4, k => List.filled_by(4000, x => {
+    if x >= 2 or rng.chance(0.5) { return u16(usual) }
+    u16(if k == 0 { rng.between(0, usual) } else { rng.between(usual, 65_534) })
+  }))
+
+  Scene { width: 4000, height: 1, full_scale: 65_535, levels, readings, times }
+}
+
+test "a pixel whose drive is unchanged is predicted as it was measured, however bright" (
+  seed: u64,
+) {
+  var rng = random.new(seed)
+  scene = scene_with_wild_pixels(edit rng)
+  panel = panel_in(scene)
+  response = Response.of(panel)
+
+  // Every cell's codes stand for no change. The wider the scales, the more stretches they reach.
+  step = [u16(1), 200, 2000][rng.below(3)]
+  header = Header {
+    layout: Layout { width: 4000, height: 1, cell_shift: 0, bits: 4 },
+    gains: Scale { low: 16_384 - 8 * step, step },
+    offsets: Scale { low: 32_768 - 8 * step, step },
+  }
+
+  file = codes.encode(header, _ => CodeRow { gains: [8; 4000], offsets: [8; 4000] })
+  levels = scene.levels.map(level => F64(level))
+  for k, sums in sums_of_row(panel, response, file, 0) {
+    curve = List.filled_by(4, j => F64(response.typical[j] * scene.time(k)) / F64(scene.time(j)))
+    for x, reading in scene.readings[k][..3] {
+      if panel.dead.places.has(u32(x)) { continue }
+
+      // It's rounded to a 128th of a level, and to the precision of an F32.
+      apparent = F64(plain.on_curve(curve, levels, F64(reading)))
+      (least, most) = (max(apparent * 0.99999 - 0.004, 0.0), apparent * 1.00001 + 0.004)
+      brightness = (1.0 + F64(sums.deviations[x])) * curve[k]
+      expect brightness >= F64(plain.on_curve(levels, curve, least)) - 0.01
+      expect brightness <= F64(plain.on_curve(levels, curve, most)) + 0.01
     }
   }
 }
