@@ -22,6 +22,8 @@ None.
     the one that the report shows.
 12. Without `--serial`, the file has no stamp, the report has no serial line, and the whole budget
     goes to the correction.
+13. Where the file leaves a pixel's drive unchanged, the grade counts that pixel as it was measured,
+    however bright, apart from rounding.
 
 ## Other rules
 - Any three levels are accepted, however close together they are.

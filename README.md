@@ -152,6 +152,10 @@ A panel gets the best grade whose limits it meets at every captured level, or el
 - The **judged** captures are the brightest, and every other whose level is both 64 or more and at
   least twice the darkest's. Darkness in the other captures isn't counted.
 
+The figures after correction are predicted from each pixel's own readings, at the drive that the
+file gives it. Where that drive is unchanged, the pixel counts as it was measured, however bright,
+apart from rounding to a 128th of a level.
+
 ## The correction
 Square cells of 1, 2, 4… or 64 pixels on a side each hold a gain and an offset of 4 to 8 bits. The
 command takes the smallest cells that fit the budget, and then the most bits. The budget is a number

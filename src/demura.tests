@@ -352,6 +352,21 @@ test "a small blotch beside weak pixels gets the plain version's answers" {
   compare_with_plain(scene, each(0, 1), 4)
 }
 
+test "a very bright pixel that the file leaves alone is graded as it was measured" {
+  panel = panel_of(64, 64, [16, 64, 128, 255], (x, y, level) => {
+    if (x, y) == (20, 20) and level == 255.0 { 61_200.0 } else { 40.0 * level }
+  })
+
+  response = Response.of(panel)
+  layout = Layout { width: 64, height: 64, cell_shift: 2, bits: 8 }
+  fitted = fit.ideal_trims(panel, response, layout)
+  file = round(panel, odd.left_alone(fitted, odd.find(fitted)), layout).file
+  expect plain_panel.stored_drive(file.flatten(), 20, 20, 255) == 255.0
+
+  assessment = assess(panel, response, file)
+  expect assessment.after[3] == Score { blotch: 781, grain: 781 } and assessment.grade is none
+}
+
 test "a panel with no odd cell is only fitted once" {
   panel = panel_of(96, 64, levels, cloudy)
   layout = Layout { width: 96, height: 64, cell_shift: each(0, 2), bits: each(4, 8) }

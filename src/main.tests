@@ -1188,16 +1188,20 @@ test "a file that's given for any two levels never gets a grade, whatever the ti
   })
 }
 
-test "a very bright pixel that the file leaves alone is graded as it was measured" with scenarios {
+test "a very bright pixel is graded by how far the saved file dims it" with scenarios {
   scene = square_scene([16, 64, 128, 255], (x, y, level) => {
     if (x, y) == (20, 20) and level == 255.0 { 61_200.0 } else { 40.0 * level }
   })
 
   scenarios.run(main, autostart: false, () => {
     (result, saved) = outcome(scene, 600)
-    expect plain_panel.stored_drive(saved else panic("it was saved"), 20, 20, 255) == 255.0
-    expect result.stdout.contains("10200          7.81% ->  7.81%          7.81% ->  7.81%\n")
-    expect result.exit_code == 1 and result.stdout.ends_with("grade       reject\n")
+
+    // Its cell's other 15 pixels are dimmed with it.
+    driven = plain_panel.stored_drive(saved else panic("it was saved"), 20, 20, 255)
+    bright = 5120.0 + (61_200.0 - 5120.0) * (driven - 128.0) / 127.0
+    blotch = ((bright + 15.0 * 40.0 * driven) / 10_200.0 - 16.0) / 64.0
+    expect result.stdout.contains("10200          7.81% ->  {percent(blotch)} ")
+    expect result.exit_code == 0 and result.stdout.ends_with("grade       C\n")
   })
 }
 

@@ -344,7 +344,13 @@ fn Measured.corrected(self, file: [u8], capture: Int, i: Int) -> F32 {
   k = levels[1..levels.size - 1].count(level => level <= driven)
   along = F32(driven - levels[k]) * (1.0 / F32(levels[k + 1] - levels[k]))
   apparent = @apparent(k, i) + (@apparent(k + 1, i) - @apparent(k, i)) * along
-  on_curve(levels, @typical_in(capture), F64(nearest(apparent * 128.0)) / 128.0)
+  rounded_level = if apparent > 512.0 {
+    F64(apparent)
+  } else {
+    F64(nearest(apparent * 128.0)) / 128.0
+  }
+
+  on_curve(levels, @typical_in(capture), rounded_level)
 }
 
 // Each of these returns a blotch and a grain for each capture.

@@ -6,6 +6,7 @@
 
 part proofs/predict
 
+import masks
 import cpu/simd
 import cpu/simd512
 import ./band { Band, Block, Floats, Ints, band_rows, lanes }
@@ -17,7 +18,7 @@ import ./drive {
 }
 import ./layout { Bits }
 import ./lookup { gather, table_size }
-import ./response { Response, steps_per_level }
+import ./response { Response, Tail, steps_per_level, table_end }
 import ./survey { Column, ColumnSums, Target }
 
 // What a prediction is made from, besides a pixel's own readings.
@@ -34,7 +35,8 @@ pub spec fn Basis.deviation(self, capture: Int, x: Int, y: Int, readings: [u16])
   below = @response.tables[stretch.index].apparent_level[readings[stretch.index]]
   above = @response.tables[stretch.index + 1].apparent_level[readings[stretch.index + 1]]
   apparent = on_stretch(stretch, as_float(driven), below, above)
-  brightness = @response.tables[capture].brightness[step_of(apparent)]
+  tables = @response.tables[capture]
+  brightness = on_curve(tables.brightness, tables.tail, apparent)
   Target.of(@response.typical[capture]).deviation(brightness)
 }
 
@@ -64,7 +66,11 @@ spec fn on_stretch(stretch: Stretch, driven: F32, below: F32, above: F32) -> F32
 
 spec fn Stretch.along(self, driven: F32) -> F32 { (driven - @start) * @per_step }
 
-// A pixel can't be darker than black. The table ends at twice white, far past any passing grade.
+spec fn on_curve(table: [F32], tail: Tail, apparent: F32) -> F32 {
+  if apparent > table_end { tail.at(apparent) } else { table.get(step_of(apparent)) else 0.0 }
+}
+
+// A pixel can't be darker than black.
 spec fn step_of(apparent: F32) -> Int {
   apparent.mul_add(F32(steps_per_level), 0.5).to_int_clamped(0, table_size - 1)
 }
@@ -117,7 +123,7 @@ type CaptureIndex = i32 where 0 <= it < 255
 data Stretch { index: CaptureIndex, start: F32, per_step: F32 }
 
 // A capture's level, and the stretches that the file's lowest and highest trims drive it into.
-data Reach { level: F32, lowest: Stretch, highest: Stretch, target: Target }
+data Reach { level: F32, lowest: Stretch, highest: Stretch, target: Target, tail: Tail }
 
 data Trims { gains: Block, offsets: Block }
 
@@ -169,6 +175,7 @@ pub fn Predictor.new(levels: [Level], response: Response, stored: Correction) ->
     lowest: stretches[drive.drive(levels[k], gains.value(0), offsets.value(0))],
     highest: stretches[drive.drive(levels[k], gains.value(last_code), offsets.value(last_code))],
     target: Target.of(typical[k]),
+    tail: response.tables[k].tail,
   })
 
   zeros = [[F32(0); lanes]; band_rows]
@@ -406,7 +413,7 @@ simd fn Run.predict(
     }
 
     block = u16(first + index)
-    (lit, gaps) = (brightness_at(apparent, brightness), band.gaps[block])
+    (lit, gaps) = (brightness_at(apparent, brightness, reach.tail), band.gaps[block])
     prove every k in 0..lanes {
       identical(
         survey.column_of(lit, gaps, target, k),
@@ -566,11 +573,13 @@ inline fn on_any_stretch(
   found
 }
 
-inline fn brightness_at(apparent: Block, table: [F32]) -> Block {
+inline fn brightness_at(apparent: Block, table: [F32], tail: Tail) -> Block {
   require table.size == table_size
 
   claim every row in 0..band_rows {
-    every k in 0..lanes { identical(result[row][k], table[step_of(apparent[row][k])]) }
+    every k in 0..lanes {
+      identical(result[row][k], on_curve(table, tail, apparent[row][k]))
+    }
   }
 
   var brightness = [[F32(0); lanes]; band_rows]
@@ -582,6 +591,27 @@ inline fn brightness_at(apparent: Block, table: [F32]) -> Block {
     }
 
     brightness[row] = gather(table, steps)
+  }
+
+  if is_any_beyond_table(apparent) { with_tail(brightness, apparent, tail) } else { brightness }
+}
+
+inline fn is_any_beyond_table(apparent: Block) -> Bool {
+  var most = [F32(0); lanes]
+  for row in 0..band_rows {
+    for k in 0..lanes {
+      most[k] = if apparent[row][k] > most[k] { apparent[row][k] } else { most[k] }
+    }
+  }
+
+  masks.bitmask_x16(k => most[k] > table_end) != 0
+}
+
+fn with_tail(take brightness: Block, apparent: Block, tail: Tail) -> Block {
+  for row in 0..band_rows {
+    for k in 0..lanes {
+      if apparent[row][k] > table_end { brightness[row][k] = tail.at(apparent[row][k]) }
+    }
   }
 
   brightness

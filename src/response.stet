@@ -30,15 +30,24 @@ const least_gamma = 0.5
 
 // `brightness` has this many entries for each level, up to twice white.
 pub const steps_per_level = 128
+pub const table_end: F32 = 512.0
 
 // A very steep curve would overflow an F32. This is over ten million times any reading, so a pixel
 // that's predicted to reach it fails every grade either way.
 const table_ceiling = 2e12
 
+// The curve from the brightest capture on, for the few pixels that are beyond the table's end.
+pub type Tail { level: F64, brightness: F64, power: F64 }
+
+pub fn Tail.at(self, apparent: F32) -> F32 {
+  table_entry(@brightness * (F64(apparent) / @level).pow(@power))
+}
+
 // The curve, as it's seen in one exposure time.
 pub type Tables {
   pub readonly apparent_level: List<F32>,  // For each reading.
   pub readonly brightness: List<F32>,      // For each apparent level.
+  pub readonly tail: Tail,
 } where apparent_level.size == table_size and brightness.size == table_size
 
 // Both have an item for each capture. Captures with the same time share their tables.
@@ -82,9 +91,11 @@ fn overall_gamma(levels: [Level], typical: [u16], times: [Time]) -> F64 {
 fn tables_for(time: Time, levels: [Level], typical: [u16], times: [Time]) -> Tables {
   xs = levels.map(level => F64(level))
   ys = List.filled_by(typical.size, k => F64(Int(typical[k]) * time) / F64(times[k]))
+  (curve, last) = (Curve { xs, ys }, xs.size - 1)
   Tables {
     apparent_level: Curve { xs: ys, ys: xs }.tabulate(1),
-    brightness: Curve { xs, ys }.tabulate(steps_per_level),
+    brightness: curve.tabulate(steps_per_level),
+    tail: Tail { level: xs[last], brightness: ys[last], power: curve.overall_power() },
   }
 }
 

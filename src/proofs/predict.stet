@@ -24,6 +24,7 @@ spec fn reach_for(basis: Basis, header: Header, capture: Int) -> Reach {
       drive.drive(level, gains.value(last_code), offsets.value(last_code)),
     ),
     target: Target.of(basis.response.typical[capture]),
+    tail: basis.response.tables[capture].tail,
   }
 }
 
@@ -299,7 +300,7 @@ spec fn Run.deviation(
 
   if band.is_gap(row, (@first + index) * lanes + k) { return 0.0 }
   reach.target.deviation(
-    brightness.get(step_of(@apparent(reach, stretches, index, row, k))) else 0.0
+    on_curve(brightness, reach.tail, @apparent(reach, stretches, index, row, k))
   )
 }
 
