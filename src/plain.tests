@@ -343,7 +343,13 @@ fn Measured.corrected(self, file: [u8], capture: Int, i: Int) -> F32 {
     plain_panel.stored_drive(file, i % @scene.width, i / @scene.width, @scene.levels[capture])
   k = levels[1..levels.size - 1].count(level => level <= driven)
   along = F32(driven - levels[k]) * (1.0 / F32(levels[k + 1] - levels[k]))
-  apparent = @apparent(k, i) + (@apparent(k + 1, i) - @apparent(k, i)) * along
+  (below, above) = (@apparent(k, i), @apparent(k + 1, i))
+  apparent = if driven == levels[k + 1] and below > 512.0 {
+    above
+  } else {
+    below + (above - below) * along
+  }
+
   rounded_level = if apparent > 512.0 {
     F64(apparent)
   } else {

@@ -61,7 +61,9 @@ spec fn stretch_from(levels: [Level], index: Int) -> Stretch {
 }
 
 spec fn on_stretch(stretch: Stretch, driven: F32, below: F32, above: F32) -> F32 {
-  below + (above - below) * stretch.along(driven)
+  along = stretch.along(driven)
+  is_at_end = (along - 1.0).abs() < 1e-6
+  if is_at_end and below > table_end { above } else { below + (above - below) * along }
 }
 
 spec fn Stretch.along(self, driven: F32) -> F32 { (driven - @start) * @per_step }
@@ -438,7 +440,11 @@ inline fn drives_in(trims: Trims, row: Size, level: F32) -> Floats {
   driven
 }
 
-inline fn between(below: F32, above: F32, along: F32) -> F32 { below + (above - below) * along }
+// At the stretch's very end, the sum would lose `above` beside a `below` that's huge.
+inline fn between(below: F32, above: F32, along: F32) -> F32 {
+  is_lost = (below > table_end) & ((along - 1.0).abs() < 1e-6)
+  if is_lost { above } else { below + (above - below) * along }
+}
 
 inline fn on_one_stretch(
   level: F32,

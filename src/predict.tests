@@ -156,3 +156,20 @@ test "a pixel whose drive is unchanged is predicted as it was measured, however 
     }
   }
 }
+
+test "a pixel that's glaring in one capture still counts as it was measured in the next" {
+  // At a gamma of 0.55, it looks like level 17,000,000 in the middle capture.
+  panel = panel_of(4000, 1, [16, 128, 255], (x, _, level) => {
+    if x == 0 and level == 128.0 { 65_000.0 } else { 100.0 * (level / 128.0).pow(0.55) }
+  })
+
+  header = Header {
+    layout: Layout { width: 4000, height: 1, cell_shift: 6, bits: 4 },
+    gains: Scale { low: 16_384, step: 1 },
+    offsets: Scale { low: 32_768, step: 1 },
+  }
+
+  file = codes.encode(header, _ => CodeRow { gains: [0; 63], offsets: [0; 63] })
+  sums = sums_of_row(panel, Response.of(panel), file, 0)
+  expect sums[1].deviations[0].is_near(649.0, 0.001) and sums[2].deviations[0] == 0.0
+}
