@@ -1236,3 +1236,55 @@ test "a very bright pixel counts in full toward the grain" with scenarios {
     }
   })
 }
+
+// Whether the file drives every pixel of a panel at exactly its level.
+fn changes_no_drive(saved: List<u8>?, scene: Scene) -> Bool {
+  file = saved else panic("it was saved")
+  List.filled_by(scene.width * scene.height, i => i).all(i => {
+    plain_panel.stored_trim(file, i % scene.width, i / scene.width) == (16_384, 32_768)
+  })
+}
+
+// It's only 2% brighter at white than at level 192, and its patch is a little dim.
+fn leveling_scene() -> Scene {
+  square_scene([16, 32, 64, 128, 192, 255], (x, y, level) => {
+    min(gamma_law(level), 48_960.0) * if is_in_patch(x, y) { 0.991 } else { 1.0 }
+  })
+}
+
+test "an even panel that levels off near white isn't ruined by its correction" with scenarios {
+  scenarios.run(main, autostart: false, () => {
+    (result, saved) = outcome(leveling_scene(), 1 << 20)
+    expect result.stdout.contains("1 x 1 cells, 8-bit gains and offsets\nmemory      8,210 of")
+    expect result.stdout.contains("128    19672          0.90% ->  0.90% ")
+    expect result.exit_code == 0 and result.stdout.ends_with("grade       A\n")
+    expect changes_no_drive(saved, leveling_scene())
+  })
+}
+
+test "the report on a file that changes nothing has the measured figures" with scenarios {
+  var scene = even_scene(4, [(32, 20), (96, 60), (192, 120), (255, 121)])
+  for place in [5, 6, 9, 10] {
+    (scene.readings[2][place], scene.readings[3][place]) = (118, 119)
+  }
+
+  scenarios.run(main, autostart: false, () => {
+    expect correct_scene(scene, "-b 100").0 == CommandResult {
+      stdout: """
+        panel       4 x 4
+        dead        0
+        correction  1 x 1 cells, 8-bit gains and offsets
+        memory      50 of 100 bytes
+
+        level  typical   blotch before -> after    grain before -> after
+           32       20          0.00% ->  0.00%          0.00% ->  0.00%
+           96       60          0.00% ->  0.00%          0.00% ->  0.00%
+          192      120          0.42% ->  0.42%          0.83% ->  0.83%
+          255      121          0.41% ->  0.41%          0.83% ->  0.83%
+
+        grade       A
+
+        """,
+    }
+  })
+}
