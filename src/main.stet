@@ -231,6 +231,15 @@ fn correct(panel: Panel, budget: Int, out: Path, serial: Serial?) -> u8 {
     (result == 1 and Response.of failed _) or saving.save_during returned _
   }
 
+  // No panel gets a worse grade than it would earn uncorrected.
+  claim if succeeds and demura.assess returned _ {
+    last demura.assess returned assessment
+      and not grade.is_better(
+        grade.grade(assessment.before, panel.dead.places.size),
+        than: assessment.grade,
+      )
+  }
+
   // No correction can pass a panel that has more than 10 dead pixels.
   claim if succeeds and panel.dead.places.size > 10 { result == 1 }
 

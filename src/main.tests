@@ -1288,3 +1288,55 @@ test "the report on a file that changes nothing has the measured figures" with s
     }
   })
 }
+
+// Makes up a panel that's near the grades' limits uncorrected, and hard to correct. Its curve may
+// flatten between any two levels, and its patch may be off by another share at each.
+fn nearly_even_scene(seed: u64) -> Scene {
+  var rng = random.new(seed), typical = 0.0
+  var scene = Scene { width: 16, height: 12, full_scale: 65_535, levels: [], readings: [] }
+  (most, dead) = ([0.011, 0.021, 0.041][rng.below(3)], [0, 0, 1, 11][rng.below(4)])
+  for level in [u8(rng.between(2, 16)), 32, 64, 128, 192, 255] {
+    typical = if level > 64 and rng.chance(0.3) {
+      1.02 * typical
+    } else {
+      200.0 + 0.5 * gamma_law(F64(level))
+    }
+
+    off = most * (2.0 * rng.float() - 1.0)
+    scene.levels.push(level)
+    scene.readings.push(List.filled_by(16 * 12, i => {
+      share = if i >= 16 * 12 - dead {
+        0.0
+      } else if i % 16 < 8 and i / 16 < 8 {
+        1.0 + off
+      } else {
+        1.0
+      }
+
+      u16((share * typical).to_int_clamped(0, 65_535))
+    }))
+  }
+
+  scene
+}
+
+test "no panel gets a worse grade than it earns as it was measured" (seed: u64) with scenarios {
+  scenarios.run(main, autostart: false, () => {
+    for k, budget in [19, 50, 210, 1000] {
+      scene = nearly_even_scene(seed +% u64(1000 * k))
+      measured = plain.measure(scene)
+      scores = measured.before().map(((blotch, grain)) => grade.Score {
+        blotch: (blotch * 10_000.0).round().to_int_clamped(0, 10_000),
+        grain: (grain * 10_000.0).round().to_int_clamped(0, 10_000),
+      })
+
+      (result, _) = outcome(scene, budget)
+      given = Pass.all.first_where(pass => result.stdout.ends_with("grade       {pass.title}\n"))
+      expect result.exit_code == if given is none { 1 } else { 0 }
+      expect not grade.is_better(
+        grade.grade(scores, measured.is_dead.count(is_dead => is_dead)),
+        than: given,
+      )
+    }
+  })
+}
