@@ -24,6 +24,7 @@ None.
     goes to the correction.
 13. Where the file leaves a pixel's drive unchanged, the grade counts that pixel as it was measured,
     however bright, apart from rounding.
+14. No panel gets a worse grade than a file that changes nothing would earn.
 
 ## Other rules
 - Any three levels are accepted, however close together they are.
@@ -35,7 +36,7 @@ None.
   given twice, only the last one is checked.
 - The grades' limits are the ones in README.md's table.
 - No pixel is driven past white. So a capture at level 255 is graded with its dim patches still dim.
-- A rejected panel's correction is still saved.
+- A rejected panel's file is still saved. Dead pixels play no part in which file that is.
 - If the typical pixel reads 0 at a level, is no brighter than at the level below, or has an overall
   gamma under 0.5, no correction is made. The panel is rejected if its dead pixels alone would
   reject it, or no pixel works. Otherwise the captures are suspect, and the command exits with 2.

@@ -193,6 +193,12 @@ their neighbors' trims. It keeps the first file that earns the best grade. That 
 - A weak pixel that's given up still counts. One that's black at a level is 1.56% of its patch, so
   the panel gets a B at best.
 
+**If a file that changes no drive would grade better by blotch and grain, that one is saved and
+reported,** as can happen with an even panel whose brightness levels off near white. This *neutral*
+file has the same layout and stamp. Its gains' `low` is 16,384, its offsets' is 32,768, and both
+steps and all its codes are 0. Its figures after correction are exactly those before. If the two
+files earn the same grade, the correction is kept.
+
 ## The serial number
 `--serial TEXT` stamps the file with the panel's serial number. TEXT is 1 to 64 ASCII letters,
 digits, `-`, `_` or `.`, and is kept exactly as given. Anything else exits with 2, prints no report
@@ -234,11 +240,12 @@ level, the dark or the flat.
 - With `--serial`, all that follows the last row is the stamp of that whole text, exactly as given,
   and the report's first line shows the same text. Without it, the file ends with its last row, and
   the report begins with the panel line. Which texts are accepted is only tested.
-- Each of its cells decodes, by the format above, to the codes that the cell's gain and offset were
-  rounded to.
-- It's all written, once and in order, and nothing else is. It goes only to `--out`, and only
-  replaces the old file once those very bytes have been graded. The proof stops at the calls to
-  Stet's library for saving files.
+- Each cell of a correction decodes, by the format above, to the codes that the cell's gain and
+  offset were rounded to. The neutral file changes no drive.
+- It's all written, once and in order. It goes only to `--out`, and only replaces the old file once
+  those very bytes have been graded. Nothing else is written, but for the draft of a correction that
+  grades worse than the figures before it, which never replaces the old file. The neutral file is
+  saved then, and only then. The proof stops at the calls to Stet's library for saving files.
 - Whatever a file holds, the drive formula keeps each pixel's black at zero, and never drives a
   higher level lower.
 
@@ -270,7 +277,10 @@ level, the dark or the flat.
 **The grade**
 - The figures after correction come from predicting every working pixel once at each captured level,
   and no dead one. Each is predicted from its own readings, at exactly the drive that the saved
-  bytes give it. Pooling the predictions into blotch and grain is only tested.
+  bytes give it. With the neutral file, each is exactly as it was measured. Pooling the predictions
+  into blotch and grain is only tested.
+- The grade is never worse than the figures before correction would earn. That's checked on every
+  run, and the command would panic rather than save a neutral file that broke it.
 - **It isn't proved that the panel will look as predicted.** The prediction assumes how a pixel
   behaves between the captures, and also below the darkest and above the brightest. A panel whose
   black isn't zero, such as an LCD, can be graded too kindly. A made-up one got an A with 0.1%
@@ -285,10 +295,11 @@ level, the dark or the flat.
 
 ## What's only tested
 - How good the correction and the prediction are: the medians, the typical pixel's curve, the fit,
-  the choice of scales and of cells to leave uncorrected, that a trim is rounded to its nearest
+  the choice of scales and of cells to leave or blend in, that a trim is rounded to its nearest
   code, and that a pixel's brightness follows a line between two captures. Each is compared with a
   simpler model. The reported grain is also compared with what a simulated panel shows when it's
   driven from the file, up to 8K. No real panel has been tried.
+- That a pixel whose drive a correction leaves unchanged counts as it was measured, however bright.
 - Pooling the totals into blotch and grain, rounding those, and the figures before correction.
 - The dead pixels, the medians, the file and the blotch and grain figures are compared, bit for bit,
   with those of a plain version of the whole job (src/plain.tests).

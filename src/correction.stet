@@ -11,7 +11,7 @@
 
 part proofs/correction
 
-import ./drive { Drive, WideTrim }
+import ./drive { Drive, WideTrim, drive_steps, unit_gain, zero_offset }
 import ./layout { Bits, CellShift, Extent, Layout, header_size }
 import ./stamp { Serial }
 
@@ -33,6 +33,17 @@ pub inline fn Scale.wide_value(self, code: i32) -> WideTrim {
 }
 
 pub data Header { layout: Layout, gains: Scale, offsets: Scale }
+
+// On these scales, every code stands for no change.
+pub fn Header.neutral(layout: Layout) -> Header {
+  Header {
+    layout,
+    gains: Scale { low: unit_gain, step: 0 },
+    offsets: Scale { low: zero_offset, step: 0 },
+  }
+}
+
+pub fn Header.is_neutral(self) -> Bool { self == Header.neutral(@layout) }
 
 // A file is passed around in pieces, which follow one another. None cuts the header or a row in
 // two, and a stamp is a piece of its own.
@@ -102,6 +113,19 @@ pub fn Header.encoded(self) -> List<u8> {
   bytes.extend([u8(@layout.cell_shift), u8(@layout.bits)])
   for number in [@gains.low, @gains.step, @offsets.low, @offsets.step] { bytes.put_le16(number) }
   bytes
+}
+
+// Returns the *neutral* file, which changes no drive.
+pub fn neutral(layout: Layout) -> List<List<u8>> {
+  claim is_file(result, none) and has_layout(bytes_of(result), layout, none)
+  claim header_in(bytes_of(result)) == Header.neutral(layout)
+
+  file: List<List<u8>> = [
+    Header.neutral(layout).encoded(),
+    List.filled(layout.rows() * layout.row_size(), u8(0)),
+  ]
+  proof starts_with_first(file)
+  file
 }
 
 pub fn stamped(take file: List<List<u8>>, serial: Serial?) -> List<List<u8>> {
@@ -224,6 +248,12 @@ pub proof fn no_file_reorders_levels(bytes: [u8], x: Size, y: Size, lower: u8, h
     (gain, offset) = header.trim(cell_at(bytes, header.layout, x >> shift, y >> shift))
     drive.higher_level_never_drives_lower(lower, higher, gain, offset)
   }
+}
+
+pub proof fn neutral_file_changes_no_drive(bytes: [u8], x: Size, y: Size, level: u8) {
+  require header_in(bytes) is some(header) and header.is_neutral()
+
+  claim drive_at(bytes, x, y, level) == level * drive_steps
 }
 
 // Unpacks a row of cells, each of which has its gain's code below its offset's.

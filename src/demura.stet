@@ -48,10 +48,26 @@ pub fn correct(
   claim (fails NoRoom { .. })
     == (layout.finest(panel.width, panel.height, budget, stamp.size(serial)) is none)
 
+  correction.stamped(best_file(panel, response, finest_layout(panel, budget, serial)), serial)
+}
+
+// Returns a file that changes no drive, in the layout that `correct` takes.
+pub fn neutral(panel: Panel, budget: Int, serial: Serial?) -> List<List<u8>> {
+  claim if succeeds {
+    correction.is_file(result, serial) and is_finest(bytes_of(result), panel, budget, serial)
+  }
+
+  claim if succeeds {
+    correction.header_in(bytes_of(result)) is some(header) and header.is_neutral()
+  }
+
+  correction.stamped(correction.neutral(finest_layout(panel, budget, serial)), serial)
+}
+
+fn finest_layout(panel: Panel, budget: Int, serial: Serial?) -> Layout {
   stamp_size = stamp.size(serial)
-  chosen = layout.finest(panel.width, panel.height, budget, stamp_size)
+  layout.finest(panel.width, panel.height, budget, stamp_size)
     else fail NoRoom { needed: layout.coarsest(panel.width, panel.height).file_size() + stamp_size }
-  correction.stamped(best_file(panel, response, chosen), serial)
 }
 
 fn best_file(panel: Panel, response: Response, chosen: Layout) -> List<List<u8>> {
@@ -118,6 +134,15 @@ pub data Assessment {
   before: List<Score>,
   after: List<Score>,
   grade: Pass?,
+}
+
+// Whether the panel would grade better without the file, by blotch and grain alone.
+pub fn Assessment.does_harm(self) -> Bool {
+  claim every dead: Size {
+    result or not grade.is_better(grade.grade(@before, dead), than: grade.grade(@after, dead))
+  }
+
+  grade.is_better(grade.grade(@before, 0), than: grade.grade(@after, 0))
 }
 
 // The panel with a file in its memory.

@@ -151,6 +151,10 @@ fn compare_with_plain(scene: Scene, cell_shift: CellShift, bits: Bits) {
   expect assessment.before == scores_of(expected.before())
   expect assessment.after == scores_of(expected.after(file.flatten()))
 
+  neutral_file = neutral(panel, file.flatten().size, none)
+  expect assess(panel, response, neutral_file).after == assessment.before
+  expect expected.after(neutral_file.flatten()) == expected.before()
+
   // Rounding could hide a small slip.
   stored = correction.decode(file) else panic("it's a whole file")
   Surveys { before, after } = survey_panel(panel, response, stored)

@@ -8,7 +8,7 @@ import system
 import ./calibration { Unusable }
 import ./captures { Capture, Captures, Level, Mismatch, Time }
 import ./correction { bytes_of }
-import ./demura { is_finest }
+import ./demura { Assessment, is_finest }
 import ./exposure { Mistake }
 import ./grade { Pass }
 import ./layout { Extent }
@@ -170,10 +170,50 @@ fn open_all(files: [cli.File]) -> List<Raster> {
 
 fn is_stream(file: cli.File) -> Bool { io.stat(file.path()) is some(stat) and stat.kind != :file }
 
+type Harmful {}
+
+// Grades a file while it's being saved. If the panel is better off without it, this returns none
+// and keeps the old file. Finding that out first would cost every panel another pass.
+fn save_graded(panel: Panel, response: Response, file: [List<u8>], out: Path) -> Assessment? {
+  // A draft only takes the old file's place once the very bytes in it have been graded, and found
+  // to do no harm. If there can't be a draft, as for a device, nothing is written until then.
+  claim before Disk.publish(_, _, _) {
+    any demura.assess(_, _, graded) returned assessment {
+      not assessment.does_harm()
+        and (file_changes.save_by_writer failed _
+          or any saving.write_draft(_, written) returned _ { written == graded })
+    }
+  }
+
+  claim before io.save(_, written, _) {
+    any demura.assess(_, _, graded) returned assessment {
+      not assessment.does_harm() and written == bytes_of(graded)
+    }
+  }
+
+  claim never uses files except [files.read, saving.save_during]
+
+  claim before demura.assess(assessed, _, graded) { identical(assessed, panel) and graded == file }
+  claim if succeeds {
+    last demura.assess returned assessment
+      and result == if assessment.does_harm() { none } else { assessment }
+  }
+
+  claim if succeeds and result is not none { saving.save_during returned _ }
+
+  saving.save_during(out, file, () => {
+    assessment = demura.assess(panel, response, file)
+    if assessment.does_harm() { fail Harmful {} }
+    assessment
+  }) catch Harmful(_) {
+    return none
+  }
+}
+
 // The panel gets the grade that its file was assessed at. With no file, it's rejected.
 spec fn is_verdict(given: Pass?) -> Bool {
-  (last demura.assess returned assessment and assessment.grade == given)
-    or (demura.assess never returned _ and given is none)
+  (last save_graded returned some(assessment) and assessment.grade == given)
+    or (save_graded never called and given is none)
 }
 
 fn correct(panel: Panel, budget: Int, out: Path, serial: Serial?) -> u8 {
@@ -188,20 +228,7 @@ fn correct(panel: Panel, budget: Int, out: Path, serial: Serial?) -> u8 {
     path == out and is_finest(written, panel, budget, serial)
   }
 
-  // A draft only takes the old file's place once the very bytes in it have been graded. If there
-  // can't be a draft, as for a device, nothing is written until then.
-  claim before Disk.publish(_, _, _) {
-    any demura.assess(_, _, graded) returned _ {
-      file_changes.save_by_writer failed _
-        or any saving.write_draft(_, written) returned _ { written == graded }
-    }
-  }
-
-  claim before io.save(_, written, _) {
-    any demura.assess(_, _, graded) returned _ { written == bytes_of(graded) }
-  }
-
-  claim never uses files except [files.read, saving.save_during]
+  claim never uses files except [files.read, save_graded]
 
   // Any serial number and the dead count are printed first, whatever happens. The grade follows,
   // unless this fails.
@@ -216,24 +243,29 @@ fn correct(panel: Panel, budget: Int, out: Path, serial: Serial?) -> u8 {
     }
   }
 
-  claim before demura.assess(assessed, _, graded) {
+  // The file is the correction, unless that does harm, and then it's the neutral one.
+  claim before save_graded(assessed, _, graded, _) {
     identical(assessed, panel)
-      and demura.correct returned graded
       and correction.is_file(graded, serial)
+      and if save_graded called {
+        last save_graded returned none and demura.neutral returned graded
+      } else {
+        demura.correct returned graded
+      }
   }
 
   claim if succeeds {
     result == if is_verdict(none) { 1 } else { 0 }
   }
 
-  // If a correction can be made, it's saved whatever its grade. A panel only passes with one.
+  // If a correction can be made, a file is saved whatever its grade. A panel only passes with one.
   claim if succeeds {
     (result == 1 and Response.of failed _) or saving.save_during returned _
   }
 
   // No panel gets a worse grade than it would earn uncorrected.
-  claim if succeeds and demura.assess returned _ {
-    last demura.assess returned assessment
+  claim if succeeds and save_graded called {
+    last save_graded returned some(assessment)
       and not grade.is_better(
         grade.grade(assessment.before, panel.dead.places.size),
         than: assessment.grade,
@@ -258,8 +290,9 @@ fn correct(panel: Panel, budget: Int, out: Path, serial: Serial?) -> u8 {
     return rejected
   }
 
-  file = demura.correct(panel, response, budget, serial)
-  assessment = saving.save_during(out, file, () => demura.assess(panel, response, file))
+  assessment = save_graded(panel, response, demura.correct(panel, response, budget, serial), out)
+    else save_graded(panel, response, demura.neutral(panel, budget, serial), out)
+    else panic("the neutral file leaves each pixel as it was measured")
   prove if panel.dead.places.size > 10 { assessment.grade is none }
   Console.print(report.of_correction(panel, response, assessment, budget))
   if assessment.grade is none { rejected } else { passed }

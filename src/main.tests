@@ -1340,3 +1340,52 @@ test "no panel gets a worse grade than it earns as it was measured" (seed: u64) 
     }
   })
 }
+
+test "a file that changes nothing is stamped, in the layout that the correction had"
+    with scenarios {
+  scenarios.run(main, autostart: false, () => {
+    (result, saved) = outcome(leveling_scene(), 8210, "--serial A7")
+    expect result.stdout.contains("1 x 1 cells, 7-bit gains and offsets\nmemory      7,191 of")
+    expect result.exit_code == 0
+      and is_saved_for("A7")
+      and changes_no_drive(saved, leveling_scene())
+  })
+}
+
+test "the correction is kept if doing nothing grades no better, whatever the dead count"
+    with scenarios {
+  // The second patch is only a little dim, so it earns an A either way.
+  (scene, is_neutral) = each(
+    (leveling_scene(), true),
+    (
+      square_scene(
+        sample.levels,
+        (x, y, level) => gamma_law(level) * if is_in_patch(x, y) { 0.995 } else { 1.0 },
+      ),
+      false,
+    ),
+  )
+
+  var with_dead = copy scene
+  dead = each(0, 11)
+  for edit readings in with_dead.readings { readings[..dead].fill(0) }
+  scenarios.run(main, autostart: false, () => {
+    (result, saved) = outcome(with_dead, 1 << 20)
+    expect result.stdout.ends_with(if dead == 0 { " A\n" } else { " reject\n" })
+    expect changes_no_drive(saved, scene) == is_neutral
+  })
+}
+
+test "whatever fails, a correction that does harm never replaces the old file" with scenarios {
+  with_panel(
+    (x, _, level) => min(square_law(level), 3700.0) * if x < 6 { 0.991 } else { 1.0 },
+    () => {
+      expect run_command("{correct_all} -b 1K").exit_code == 0
+      expect read_file_bytes("out")
+        == correction.neutral(layout.Layout { width: 16, height: 8, cell_shift: 0, bits: 8 })
+          .flatten()
+      write_file("out", "an earlier correction")
+      check_all_or_nothing("{correct_all} -b 1K")
+    },
+  )
+}

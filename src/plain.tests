@@ -338,6 +338,8 @@ fn Measured.rounded(self, trims: [(Int, Int)], shift: Int, bits: Int) -> (List<u
 
 // Returns how bright a pixel is at a capture's level, when the file drives it.
 fn Measured.corrected(self, file: [u8], capture: Int, i: Int) -> F32 {
+  // These scales have only a gain of 1 and an offset of 0.
+  if file[10..18] == [0, 64, 0, 0, 0, 128, 0, 0] { return F32(@readings[capture][i]) }
   levels = @scene.levels.map(level => F64(level))
   driven =
     plain_panel.stored_drive(file, i % @scene.width, i / @scene.width, @scene.levels[capture])

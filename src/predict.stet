@@ -3,6 +3,9 @@
 // This reads each pixel's own measurements at its new drive, and not the line that was fitted to
 // them, so whatever a line can't describe stays in the prediction. Its apparent level is taken on
 // the *stretch* between the captures on either side. The first and last stretches extend outward.
+//
+// With the neutral file, each pixel is just as it was measured. The tables' rounding could
+// otherwise cost it a grade.
 
 part proofs/predict
 
@@ -30,14 +33,18 @@ pub spec fn Basis.deviation(self, capture: Int, x: Int, y: Int, readings: [u16])
   opaque
 
   if not (@is_whole() and 0 <= capture < @levels.size == readings.size) { return 0.0 }
+  target = Target.of(@response.typical[capture])
+  if correction.header_in(@file) is some(header) and header.is_neutral() {
+    return target.deviation(F32(readings[capture]))
+  }
+
   driven = drive_at(@file, x, y, @levels[capture])
   stretch = stretch_for(@levels, driven)
   below = @response.tables[stretch.index].apparent_level[readings[stretch.index]]
   above = @response.tables[stretch.index + 1].apparent_level[readings[stretch.index + 1]]
   apparent = on_stretch(stretch, as_float(driven), below, above)
   tables = @response.tables[capture]
-  brightness = on_curve(tables.brightness, tables.tail, apparent)
-  Target.of(@response.typical[capture]).deviation(brightness)
+  target.deviation(on_curve(tables.brightness, tables.tail, apparent))
 }
 
 pub spec fn Basis.is_whole(self) -> Bool {
@@ -125,7 +132,15 @@ type CaptureIndex = i32 where 0 <= it < 255
 data Stretch { index: CaptureIndex, start: F32, per_step: F32 }
 
 // A capture's level, and the stretches that the file's lowest and highest trims drive it into.
-data Reach { level: F32, lowest: Stretch, highest: Stretch, target: Target, tail: Tail }
+data Reach {
+  level: F32,
+  lowest: Stretch,
+  highest: Stretch,
+  target: Target,
+  tail: Tail,
+  capture: u8,
+  is_neutral: Bool,
+}
 
 data Trims { gains: Block, offsets: Block }
 
@@ -178,6 +193,8 @@ pub fn Predictor.new(levels: [Level], response: Response, stored: Correction) ->
     highest: stretches[drive.drive(levels[k], gains.value(last_code), offsets.value(last_code))],
     target: Target.of(typical[k]),
     tail: response.tables[k].tail,
+    capture: u8(k),
+    is_neutral: header.is_neutral(),
   })
 
   zeros = [[F32(0); lanes]; band_rows]
@@ -415,7 +432,13 @@ simd fn Run.predict(
     }
 
     block = u16(first + index)
-    (lit, gaps) = (brightness_at(apparent, brightness, reach.tail), band.gaps[block])
+    lit = if reach.is_neutral {
+      as_measured(band, reach.capture, block)
+    } else {
+      brightness_at(apparent, brightness, reach.tail)
+    }
+
+    gaps = band.gaps[block]
     prove every k in 0..lanes {
       identical(
         survey.column_of(lit, gaps, target, k),
@@ -577,6 +600,22 @@ inline fn on_any_stretch(
   }
 
   found
+}
+
+inline fn as_measured(band: Band, capture: u8, block: u16) -> Block {
+  claim every row in 0..band_rows {
+    every k in 0..lanes {
+      identical(result[row][k], F32(band.reading(capture, row, block * lanes + k)))
+    }
+  }
+
+  var brightness = [[F32(0); lanes]; band_rows]
+  for row in 0..band_rows {
+    readings = band.block(capture, row, block)
+    for k in 0..lanes { brightness[row][k] = F32(readings[k]) }
+  }
+
+  brightness
 }
 
 inline fn brightness_at(apparent: Block, table: [F32], tail: Tail) -> Block {

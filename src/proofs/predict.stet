@@ -25,6 +25,8 @@ spec fn reach_for(basis: Basis, header: Header, capture: Int) -> Reach {
     ),
     target: Target.of(basis.response.typical[capture]),
     tail: basis.response.tables[capture].tail,
+    capture: u8(capture),
+    is_neutral: header.is_neutral(),
   }
 }
 
@@ -298,7 +300,12 @@ spec fn Run.deviation(
 ) -> F32 {
   require is_lane(row, k)
 
-  if band.is_gap(row, (@first + index) * lanes + k) { return 0.0 }
+  x = (@first + index) * lanes + k
+  if band.is_gap(row, x) { return 0.0 }
+  if reach.is_neutral {
+    return reach.target.deviation(F32(band.reading(reach.capture, row, x)))
+  }
+
   reach.target.deviation(
     on_curve(brightness, reach.tail, @apparent(reach, stretches, index, row, k))
   )
