@@ -9,6 +9,7 @@
 
 part proofs/predict
 
+import hint
 import masks
 import cpu/simd
 import cpu/simd512
@@ -627,7 +628,7 @@ inline fn brightness_at(apparent: Block, table: [F32], tail: Tail) -> Block {
     }
   }
 
-  var brightness = [[F32(0); lanes]; band_rows]
+  var brightness = [[F32(0); lanes]; band_rows], beyond = u16(0)
   for row in 0..band_rows {
     var steps = [i32(0); lanes]
     for k in 0..lanes {
@@ -636,20 +637,12 @@ inline fn brightness_at(apparent: Block, table: [F32], tail: Tail) -> Block {
     }
 
     brightness[row] = gather(table, steps)
+    beyond |= masks.bitmask_x16(k => apparent[row][k] > table_end)
   }
 
-  if is_any_beyond_table(apparent) { with_tail(brightness, apparent, tail) } else { brightness }
-}
-
-inline fn is_any_beyond_table(apparent: Block) -> Bool {
-  var most = [F32(0); lanes]
-  for row in 0..band_rows {
-    for k in 0..lanes {
-      most[k] = if apparent[row][k] > most[k] { apparent[row][k] } else { most[k] }
-    }
-  }
-
-  masks.bitmask_x16(k => most[k] > table_end) != 0
+  if beyond == 0 { return brightness }
+  hint.cold_path()
+  with_tail(brightness, apparent, tail)
 }
 
 fn with_tail(take brightness: Block, apparent: Block, tail: Tail) -> Block {
