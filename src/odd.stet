@@ -103,12 +103,21 @@ fn blend(own: Trim, x: Size, nearby: [TrimRow]) -> Trim {
     }
   }
 
-  gains.sort()
-  offsets.sort()
-  Trim {
-    gain: own.gain.clamp(gains[2], gains[6]),
-    offset: own.offset.clamp(offsets[2], offsets[6]),
+  Trim { gain: within_three(own.gain, gains), offset: within_three(own.offset, offsets) }
+}
+
+// A large blotch has many cells, and sorting for each would be slow.
+fn within_three(value: u16, around: [u16; 9]) -> u16 {
+  var lowest = [u16.max_value(); 3], highest = [u16(0); 3]
+  for near in around {
+    var low = near, high = near
+    for k in 0..3 {
+      (lowest[k], low) = (min(lowest[k], low), max(lowest[k], low))
+      (highest[k], high) = (max(highest[k], high), min(highest[k], high))
+    }
   }
+
+  value.clamp(lowest[2], highest[2])
 }
 
 // Whether some of the cells are lone, and some are in a blotch.
