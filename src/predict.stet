@@ -640,16 +640,24 @@ inline fn brightness_at(apparent: Block, table: [F32], tail: Tail) -> Block {
     beyond |= masks.bitmask_x16(k => apparent[row][k] > table_end)
   }
 
+  prove every row in 0..band_rows {
+    every k in 0..lanes { identical(brightness[row][k], table[step_of(apparent[row][k])]) }
+  }
+
   if beyond == 0 { return brightness }
   hint.cold_path()
   with_tail(brightness, apparent, tail)
 }
 
-fn with_tail(take brightness: Block, apparent: Block, tail: Tail) -> Block {
-  for row in 0..band_rows {
-    for k in 0..lanes {
-      if apparent[row][k] > table_end { brightness[row][k] = tail.at(apparent[row][k]) }
-    }
+fn with_tail(from_table: Block, apparent: Block, tail: Tail) -> Block {
+  claim has_tail(result, band_rows * lanes, from_table, apparent, tail)
+
+  var brightness = from_table
+  for at in 0..band_rows * lanes {
+    invariant has_tail(brightness, at, from_table, apparent, tail)
+
+    (row, k) = (at / lanes, at % lanes)
+    if apparent[row][k] > table_end { brightness[row][k] = tail.at(apparent[row][k]) }
   }
 
   brightness

@@ -255,6 +255,25 @@ spec fn are_along_any(
   }
 }
 
+// Whether those of a block's first few pixels that are beyond the table have been put right.
+spec fn has_tail(
+  found: Block,
+  pixels: Int,
+  from_table: Block,
+  apparent: Block,
+  tail: Tail,
+) -> Bool {
+  every row in 0..band_rows {
+    every k in 0..lanes {
+      is_mended = row * lanes + k < pixels and apparent[row][k] > table_end
+      identical(
+        found[row][k],
+        if is_mended { tail.at(apparent[row][k]) } else { from_table[row][k] },
+      )
+    }
+  }
+}
+
 // The stretch that the loops use, which is looked up only if the reach is wide.
 spec fn Reach.stretch(self, stretches: [Stretch], driven: F32) -> Stretch {
   if @lowest.index == @highest.index {
