@@ -1331,6 +1331,11 @@ test "no panel gets a worse grade than it earns as it was measured" (seed: u64) 
       })
 
       (result, _) = outcome(scene, budget)
+      if plain.refusal(scene) is some(words) {
+        expect result.exit_code == 2 and result.stderr.contains(words)
+        continue
+      }
+
       given = Pass.all.first_where(pass => result.stdout.ends_with("grade       {pass.title}\n"))
       expect result.exit_code == if given is none { 1 } else { 0 }
       expect not grade.is_better(

@@ -641,7 +641,9 @@ inline fn brightness_at(apparent: Block, table: [F32], tail: Tail) -> Block {
   }
 
   prove every row in 0..band_rows {
-    every k in 0..lanes { identical(brightness[row][k], table[step_of(apparent[row][k])]) }
+    every k in 0..lanes {
+      identical(brightness[row][k], table[step_of(apparent[row][k])])
+    }
   }
 
   if beyond == 0 { return brightness }
