@@ -9,7 +9,6 @@
 
 part proofs/predict
 
-import hint
 import masks
 import cpu/simd
 import cpu/simd512
@@ -622,45 +621,43 @@ inline fn as_measured(band: Band, capture: u8, block: u16) -> Block {
 inline fn brightness_at(apparent: Block, table: [F32], tail: Tail) -> Block {
   require table.size == table_size
 
-  claim every row in 0..band_rows {
-    every k in 0..lanes {
-      identical(result[row][k], on_curve(table, tail, apparent[row][k]))
-    }
-  }
+  claim is_on_curve(result, band_rows * lanes, apparent, table, tail)
 
-  var brightness = [[F32(0); lanes]; band_rows], beyond = u16(0)
+  var beyond = u16(0)
   for row in 0..band_rows {
-    var steps = [i32(0); lanes]
-    for k in 0..lanes {
-      step = apparent[row][k].mul_add(F32(steps_per_level), 0.5)
-      steps[k] = i32(step.to_int_clamped(0, table_size - 1))
-    }
-
-    brightness[row] = gather(table, steps)
     beyond |= masks.bitmask_x16(k => apparent[row][k] > table_end)
   }
 
-  prove every row in 0..band_rows {
-    every k in 0..lanes {
-      identical(brightness[row][k], table[step_of(apparent[row][k])])
-    }
-  }
+  if beyond != 0 { return brightness_with_tail(apparent, table, tail) }
 
-  if beyond == 0 { return brightness }
-  hint.cold_path()
-  with_tail(brightness, apparent, tail)
-}
-
-fn with_tail(from_table: Block, apparent: Block, tail: Tail) -> Block {
-  claim has_tail(result, band_rows * lanes, from_table, apparent, tail)
-
-  var brightness = from_table
-  for at in 0..band_rows * lanes {
-    invariant has_tail(brightness, at, from_table, apparent, tail)
-
-    (row, k) = (at / lanes, at % lanes)
-    if apparent[row][k] > table_end { brightness[row][k] = tail.at(apparent[row][k]) }
+  var brightness = [[F32(0); lanes]; band_rows]
+  for row in 0..band_rows {
+    var steps = [i32(0); lanes]
+    for k in 0..lanes { steps[k] = nearest_step(apparent[row][k]) }
+    brightness[row] = gather(table, steps)
   }
 
   brightness
+}
+
+// This is for the rare block that has a pixel beyond the table.
+fn brightness_with_tail(apparent: Block, table: [F32], tail: Tail) -> Block {
+  require table.size == table_size
+
+  claim is_on_curve(result, band_rows * lanes, apparent, table, tail)
+
+  var brightness = [[F32(0); lanes]; band_rows]
+  for at in 0..band_rows * lanes {
+    invariant is_on_curve(brightness, at, apparent, table, tail)
+
+    (row, k) = (at / lanes, at % lanes)
+    level = apparent[row][k]
+    brightness[row][k] = if level > table_end { tail.at(level) } else { table[nearest_step(level)] }
+  }
+
+  brightness
+}
+
+inline fn nearest_step(apparent: F32) -> i32 {
+  i32(apparent.mul_add(F32(steps_per_level), 0.5).to_int_clamped(0, table_size - 1))
 }

@@ -255,21 +255,11 @@ spec fn are_along_any(
   }
 }
 
-// Whether those of a block's first few pixels that are beyond the table have been put right.
-spec fn has_tail(
-  found: Block,
-  pixels: Int,
-  from_table: Block,
-  apparent: Block,
-  tail: Tail,
-) -> Bool {
+// Whether a block's first few pixels have the brightness of their apparent levels.
+spec fn is_on_curve(found: Block, pixels: Int, apparent: Block, table: [F32], tail: Tail) -> Bool {
   every row in 0..band_rows {
     every k in 0..lanes {
-      is_mended = row * lanes + k < pixels and apparent[row][k] > table_end
-      identical(
-        found[row][k],
-        if is_mended { tail.at(apparent[row][k]) } else { from_table[row][k] },
-      )
+      row * lanes + k >= pixels or identical(found[row][k], on_curve(table, tail, apparent[row][k]))
     }
   }
 }
