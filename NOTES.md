@@ -1,7 +1,10 @@
 # Notes
 
 ## Open questions about the spec
-None.
+- Should a pixel that's very bright in just one capture reject the panel outright? Today the grade
+  goes by what the best file leaves. A linear 64 x 64 panel with one pixel six times too bright at
+  255 is a reject if that's left alone. With 4 x 4 cells, dimming its cell earns a C, so that's
+  saved. The C trusts that the pixel follows a line between its two highest captures.
 
 ## Rules that must always hold
 1. The correction file never takes more bytes than the panel's memory has, header and stamp

@@ -38,8 +38,9 @@ On four cores with AVX-512, five captures of a 4K panel take about 0.04 s and 40
 9 MB with 4 x 4 cells. A 16K panel takes 0.5 s and 430 MB. With only AVX2, allow a sixth more time.
 A panel with a few very uneven pixels is corrected two ways, and keeps the one that grades better.
 That takes up to 2.5 times as long, and 70 MB at 4K. If it has a small blotch as well, it's
-corrected three ways, which takes up to 3.5 times as long. With a dark, a flat and times, five 4K
-captures take about 0.06 s and 45 MB. Each different time adds half a megabyte.
+corrected three ways, which takes up to 3.5 times as long. A panel that's better left uncorrected is
+graded once more. With a dark, a flat and times, five 4K captures take about 0.06 s and 45 MB. Each
+different time adds half a megabyte.
 
 ## The captures
 Give three or more, each with its gray level from 1 to 255. Fewer exit with 2, since a gain and an
@@ -280,7 +281,8 @@ level, the dark or the flat.
   bytes give it. With the neutral file, each is exactly as it was measured. Pooling the predictions
   into blotch and grain is only tested.
 - The grade is never worse than the figures before correction would earn. That's checked on every
-  run, and the command would panic rather than save a neutral file that broke it.
+  run, and the command would panic rather than save a neutral file that broke it. That the neutral
+  file's figures equal those before correction is only tested.
 - **It isn't proved that the panel will look as predicted.** The prediction assumes how a pixel
   behaves between the captures, and also below the darkest and above the brightest. A panel whose
   black isn't zero, such as an LCD, can be graded too kindly. A made-up one got an A with 0.1%

@@ -648,6 +648,7 @@ fn brightness_with_tail(apparent: Block, table: [F32], tail: Tail) -> Block {
 
   var brightness = [[F32(0); lanes]; band_rows]
   for at in 0..band_rows * lanes {
+    // The pixels are done row by row, so those before this one are final.
     invariant is_on_curve(brightness, at, apparent, table, tail)
 
     (row, k) = (at / lanes, at % lanes)
