@@ -58,9 +58,9 @@
 - A cell is *odd* if its gain or offset is further from the middle 98% of cells than they are wide.
   It's also *lone* if it's that far beyond the third highest or third lowest of the 3 x 3 cells
   around it, counting itself. Cells beyond the panel's edge count as needing no change.
-- Odd cells are all corrected, unless leaving them all gives blotch and grain a better grade. If only
-  some are lone, a third file brings just those within their neighbors' trims, and is kept if it
-  grades better than both.
+- Odd cells are all corrected, unless leaving them all gives blotch and grain a better grade. If
+  only some are lone, a third file brings just those within their neighbors' trims, and is kept if
+  it grades better than both.
 - Blotch and grain are rounded to a hundredth of a percent, and graded as they're printed.
 - A patch starts at every fourth pixel, and may be cut short at the right and bottom edges.
 - A panel is at most 65,535 pixels on a side, which is what the file's header holds.

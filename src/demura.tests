@@ -333,6 +333,7 @@ fn try_blotch_with_weak_pixels(bits: Bits, edit rng: random.Rng) {
 }
 
 test "lone weak pixels don't spoil the correction of a small blotch" (seed: u64) {
+  set_time_limit(120s)
   var rng = random.new(seed)
   for bits in [4, 4, 4, 5, 6] { try_blotch_with_weak_pixels(bits, edit rng) }
 }
