@@ -193,6 +193,8 @@ their neighbors' trims. It keeps the first file that earns the best grade. That 
   which overdrives the cell's other pixels, and can cost a grade.
 - A weak pixel that's given up still counts. One that's black at a level is 1.56% of its patch, so
   the panel gets a B at best.
+- A very bright pixel doesn't reject the panel outright. The grade goes by what the saved file
+  leaves.
 
 **If a file that changes no drive would grade better by blotch and grain, that one is saved and
 reported,** as can happen with an even panel whose brightness levels off near white. This *neutral*
