@@ -5,7 +5,8 @@ import tasks
 import ./captures { Capture, Level, Time }
 import ./layout { Bits, CellShift, Extent }
 import ./panels {
-  any_scene, images_of, marks_of, panel_in, panel_of, square_law, through_any_camera,
+  any_scene, captures_in, image_in, marks_of, panel_in, panel_of, scene_of, square_law,
+  through_any_camera,
 }
 import ./pgm
 import ./plain { Scene }
@@ -211,8 +212,10 @@ test "a tall panel and a wide one get the plain version's answers, in cells of e
 
 test "a capture that's written over during a run stops the fit and the grading"
     with Fs, Disk, FileInfo, FileControl = FakeDisk.new() {
-  panel = Panel.of(images_of(8, 8, levels, cloudy).map(((level, image)) => {
-    io.save("capture{level}", pgm.encode(image))
+  scene = scene_of(8, 8, levels, cloudy)
+  panel = Panel.of(List.filled_by(levels.size, k => {
+    level = levels[k]
+    io.save("capture{level}", pgm.encode(image_in(scene, scene.readings[k])))
     Capture { level, raster: Raster.open("{level}", "capture{level}") }
   }))
 
@@ -226,12 +229,13 @@ test "a capture that's written over during a run stops the fit and the grading"
 
 test "a dark or a flat that's written over during a run stops the fit and the grading"
     with Fs, Disk, FileInfo, FileControl = FakeDisk.new() {
+  scene = scene_of(8, 8, levels, cloudy)
   for (name, reading) in [("dark", 1), ("flat", 900)] {
-    io.save("./{name}", pgm.encode(images_of(8, 8, [1], (_, _, _) => F64(reading))[0].1))
+    io.save("./{name}", pgm.encode(image_in(scene, [u16(reading); 64])))
   }
 
   panel = Panel.of(
-    images_of(8, 8, levels, cloudy).map(((level, image)) => panels.capture_of(level, image)),
+    captures_in(scene),
     dark: Raster.open("dark", "dark"),
     flat: Raster.open("flat", "flat"),
   )
@@ -341,18 +345,10 @@ test "lone weak pixels don't spoil the correction of a small blotch" (seed: u64)
 test "a small blotch beside weak pixels gets the plain version's answers" {
   // One is in a corner, and one is in the blotch.
   weak = [(0, 0), (43, 31), (70, 48)]
-  images = images_of(120, 80, levels, (x, y, level) => {
+  scene = scene_of(120, 80, levels, (x, y, level) => {
     if weak.has((x, y)) and level < 50.0 { return 0.0 }
     cloudy(x, y, if 40 <= x < 48 and 28 <= y < 36 { 0.8 * level } else { level })
   })
-
-  scene = Scene {
-    width: 120,
-    height: 80,
-    full_scale: 65_535,
-    levels: levels.map(level => u8(level)),
-    readings: images.map(((_, image)) => image.readings),
-  }
 
   compare_with_plain(scene, each(0, 1), 4)
 }

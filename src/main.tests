@@ -4,16 +4,22 @@ import random
 import server/scenarios {
   CommandResult, check_all_or_nothing, check_concurrent, read_file_bytes, run_command, write_file,
 }
-import ./panels { any_scene, image_in, images_of, square_law }
+import ./panels { any_scene, capture_at, image_in, scene_of, square_law }
 import ./pgm { Image }
 import ./plain { Scene }
 import ./plain_panel
 
+fn write_captures(scene: Scene) {
+  for k, level in scene.levels {
+    write_file("{level}", pgm.encode(image_in(scene, scene.readings[k])))
+  }
+}
+
 // Runs a scene with a 16 by 8 panel's captures in the files 20, 60 and 180.
 fn with_panel(reading: fn(Int, Int, F64) -> F64, scene: fn()) {
-  images = images_of(16, 8, [20, 60, 180], reading)
+  captured = scene_of(16, 8, [20, 60, 180], reading)
   scenarios.run(main, autostart: false, () => {
-    for (level, image) in images { write_file("{level}", pgm.encode(image)) }
+    write_captures(captured)
     scene()
   })
 }
@@ -66,9 +72,8 @@ test "the printed layout and figures are those of the file that was saved" with 
     (19, "16 x 16 cells, 4-bit", 19),
   )
 
-  levels: List<u8> = [20, 60, 180]
-  readings = images_of(16, 8, [20, 60, 180], speckled).map(((_, image)) => image.readings)
-  measured = plain.measure(Scene { width: 16, height: 8, full_scale: 65_535, levels, readings })
+  scene = scene_of(16, 8, [20, 60, 180], speckled)
+  measured = plain.measure(scene)
   with_panel(speckled, () => {
     lines = run_command("{correct_all} -b {budget}").stdout.lines().map(line => "{line}")
     saved = read_file_bytes("out") else panic("it was saved")
@@ -76,7 +81,7 @@ test "the printed layout and figures are those of the file that was saved" with 
     expect lines[3] == "memory      {size} of {budget} bytes" and saved.size == size
 
     (before, after) = (measured.before(), measured.after(saved))
-    for k, level in levels {
+    for k, level in scene.levels {
       blotch = "{percent(before[k].0)} -> {percent(after[k].0)}"
       grain = "{percent(before[k].1)} -> {percent(after[k].1)}"
       expect lines[6 + k].words().list().join(" ")
@@ -225,12 +230,12 @@ test "a dead panel is rejected, even if it has fewer pixels than a grade allows"
 
 // A line fits any two captures, so it takes a third to show that the patch doesn't follow one.
 test "a patch that lights late can't pass on two captures" with scenarios {
-  images = images_of(60, 40, [16, 64, 192], (x, y, level) => {
+  captured = scene_of(60, 40, [16, 64, 192], (x, y, level) => {
     square_law(if x < 20 and y < 20 { level - 20.0 } else { level })
   })
 
   scenarios.run(main, autostart: false, () => {
-    for (level, image) in images { write_file("{level}", pgm.encode(image)) }
+    write_captures(captured)
     expect run_command("correct -l 16 16 -l 192 192 -b 1M -o out") == CommandResult {
       exit_code: 2,
       stderr: "demura: a grade needs captures at three levels or more\n",
@@ -341,18 +346,10 @@ test "darkness isn't counted below level 64, or below twice the darkest" with sc
 
 // A small sample panel, with what the camera makes of each of its readings.
 fn sample_scene(camera: fn(F64) -> F64) -> Scene {
-  readings = sample.levels.map(level => {
-    sample.capture(60, 40, level).readings
-      .map(reading => u16(camera(F64(reading)).round().to_int_clamped(0, 65_535)))
+  images = sample.levels.map(level => sample.capture(60, 40, level))
+  scene_of(60, 40, sample.levels, (x, y, level) => {
+    camera(F64(images[capture_at(sample.levels, level)].readings[y * 60 + x]))
   })
-
-  Scene {
-    width: 60,
-    height: 40,
-    full_scale: 65_535,
-    levels: sample.levels.map(level => u8(level)),
-    readings,
-  }
 }
 
 test "a mistake with the camera asks for new captures, and doesn't reject the panel"
@@ -638,16 +635,14 @@ test "--exposure is given once for every level, as a whole number up to 10,000,0
 
 // With one exposure, the typical pixel reads 1 at level 4, and 5 at level 8.
 test "a 12-bit camera passes a good panel's dark levels, given time for each" with scenarios {
-  levels: List<u8> = [4, 8, 16, 64, 192]
+  levels: List<Level> = [4, 8, 16, 64, 192]
   (times, ending) = each(([1, 1, 1, 1, 1], "reject\n"), ([2304, 576, 144, 9, 1], "A\n"))
-  readings = List.filled_by(5, k => {
-    images_of(48, 32, [levels[k]], (x, y, level) => {
-      gain = 1.0 + 0.04 * (F64(x) / 7.0).sin()
-      3000.0 * F64(times[k]) * square_law((gain * level + 0.25 * (F64(y) / 5.0).cos()) / 192.0)
-    })[0].1.readings
+  var scene = scene_of(48, 32, levels, (x, y, level) => {
+    (gain, time) = (1.0 + 0.04 * (F64(x) / 7.0).sin(), times[capture_at(levels, level)])
+    3000.0 * F64(time) * square_law((gain * level + 0.25 * (F64(y) / 5.0).cos()) / 192.0)
   })
 
-  scene = Scene { width: 48, height: 32, full_scale: 4095, levels, readings, times: times.list() }
+  (scene.full_scale, scene.times) = (4095, times.list())
   scenarios.run(main, autostart: false, () => {
     expect correct_scene(scene, "-b 4K").0.stdout.ends_with("grade       {ending}")
   })
@@ -812,32 +807,23 @@ test "the report and the file are the same through any dark and flat" (
   })
 }
 
+// An even 48 by 32 panel, through a lens that loses 15% in the corners.
+fn through_lens(x: Int, y: Int, level: F64) -> F64 {
+  share = 1.0 - 0.075 * ((F64(x) / 23.5 - 1.0).powi(2) + (F64(y) / 15.5 - 1.0).powi(2))
+  share * square_law(level)
+}
+
 test "a lens that loses 15% in the corners isn't burned into an even panel" with scenarios {
-  lens = List.filled_by(48 * 32, i => {
-    1.0 - 0.075 * ((F64(i % 48) / 23.5 - 1.0).powi(2) + (F64(i / 48) / 15.5 - 1.0).powi(2))
-  })
-
-  [at_32, at_64, at_192, flat] = [32.0, 64.0, 192.0, 200.0].map(level => {
-    lens.map(share => u16((share * square_law(level)).round().to_int_clamped(0, 65_535)))
-  }) else panic("there are four")
-
-  levels: List<u8> = [32, 64, 192]
-  scene = Scene {
-    width: 48,
-    height: 32,
-    full_scale: 65_535,
-    levels,
-    readings: [at_32, at_64, at_192],
-  }
-
+  scene = scene_of(48, 32, [32, 64, 192], through_lens)
+  flat = scene_of(48, 32, [200], through_lens).readings[0]
   scenarios.run(main, autostart: false, () => {
-    expect true_blotch(outcome(scene, 4096).1) > 0.1
-    expect true_blotch(outcome(Scene { ..scene, flat }, 4096).1) < 0.002
+    expect worst_pixel_error(outcome(scene, 4096).1) > 0.1
+    expect worst_pixel_error(outcome(Scene { ..scene, flat }, 4096).1) < 0.002
   })
 }
 
 // How far the worst pixel of an even 48 by 32 panel is off at level 64, with this file in it.
-fn true_blotch(saved: List<u8>?) -> F64 {
+fn worst_pixel_error(saved: List<u8>?) -> F64 {
   file = saved else panic("it was saved")
   var worst = 0.0
   for i in 0..48 * 32 {
@@ -1026,17 +1012,6 @@ test "two runs that stamp one file act as if one ran after the other" with scena
   })
 }
 
-// A 64 by 64 panel with 16-bit captures. `reading` is given a pixel's x and y, and the level.
-fn square_scene(levels: [Level], reading: fn(Int, Int, F64) -> F64) -> Scene {
-  Scene {
-    width: 64,
-    height: 64,
-    full_scale: 65_535,
-    levels: levels.map(level => u8(level)),
-    readings: images_of(64, 64, levels, reading).map(((_, image)) => image.readings),
-  }
-}
-
 const readme_times: List<Int> = [18_936, 5151, 1121, 244, 100]
 
 // The captures have to get no grade, and leave the earlier file. Returns the message.
@@ -1050,7 +1025,7 @@ fn refusal_of(scene: Scene, options: Str) -> Text {
 test "a panel that never lights is underexposed, though times make it seem to brighten"
     with scenarios {
   (black, noise) = each((65.0, 0.0), (64.0, 2.0))
-  var rng = random.new(1), scene = square_scene(sample.levels, (_, _, _) => black)
+  var rng = random.new(1), scene = scene_of(64, 64, sample.levels, (_, _, _) => black)
   for edit readings in scene.readings {
     for edit reading in readings {
       reading = u16((black + noise * rng.normal()).round().to_int_clamped(0, 65_535))
@@ -1124,8 +1099,8 @@ fn gamma_law(level: F64) -> F64 { 48_000.0 * (level / 192.0).pow(2.2) }
 fn is_in_patch(x: Int, y: Int) -> Bool { 16 <= x < 32 and 16 <= y < 32 }
 
 test "with times, a file that's given twice is refused" with scenarios {
-  var scene = square_scene(sample.levels, (x, y, level) => {
-    time = readme_times[sample.levels.count(below => F64(below) < level)]
+  var scene = scene_of(64, 64, sample.levels, (x, y, level) => {
+    time = readme_times[capture_at(sample.levels, level)]
     gamma_law(if is_in_patch(x, y) { level + 1.0 } else { level }) * F64(time) / 125.0
   })
 
@@ -1189,7 +1164,7 @@ test "a file that's given for any two levels never gets a grade, whatever the ti
 }
 
 test "a very bright pixel is graded by how far the saved file dims it" with scenarios {
-  scene = square_scene([16, 64, 128, 255], (x, y, level) => {
+  scene = scene_of(64, 64, [16, 64, 128, 255], (x, y, level) => {
     if (x, y) == (20, 20) and level == 255.0 { 61_200.0 } else { 40.0 * level }
   })
 
@@ -1247,7 +1222,7 @@ fn changes_no_drive(saved: List<u8>?, scene: Scene) -> Bool {
 
 // It's only 2% brighter at white than at level 192, and its patch is a little dim.
 fn leveling_scene() -> Scene {
-  square_scene([16, 32, 64, 128, 192, 255], (x, y, level) => {
+  scene_of(64, 64, [16, 32, 64, 128, 192, 255], (x, y, level) => {
     min(gamma_law(level), 48_960.0) * if is_in_patch(x, y) { 0.991 } else { 1.0 }
   })
 }
@@ -1363,7 +1338,9 @@ test "the correction is kept if doing nothing grades no better, whatever the dea
   (scene, is_neutral) = each(
     (leveling_scene(), true),
     (
-      square_scene(
+      scene_of(
+        64,
+        64,
         sample.levels,
         (x, y, level) => gamma_law(level) * if is_in_patch(x, y) { 0.995 } else { 1.0 },
       ),

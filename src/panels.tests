@@ -15,21 +15,22 @@ pub fn capture_of(level: Level, image: Image, time: Time = 1) -> Capture {
   Capture { level, raster, time }
 }
 
-// `reading` is given a pixel's x and y, and the level.
-pub fn images_of(
+// A panel with 16-bit captures. `reading` is given a pixel's x and y, and the level.
+pub fn scene_of(
   width: Extent,
   height: Extent,
   levels: [Level],
   reading: fn(Int, Int, F64) -> F64,
-) -> List<(Level, Image)> {
-  levels.map(level => {
-    readings = List.filled_by(width * height, i => {
-      u16(reading(i % width, i / width, F64(level)).round().to_int_clamped(0, 65_535))
-    })
+) -> Scene {
+  readings = levels.map(level => List.filled_by(width * height, i => {
+    u16(reading(i % width, i / width, F64(level)).round().to_int_clamped(0, 65_535))
+  }))
 
-    (level, Image { width, height, full_scale: 65_535, readings })
-  })
+  Scene { width, height, full_scale: 65_535, levels: levels.map(level => u8(level)), readings }
 }
+
+// Returns which capture has this level.
+pub fn capture_at(levels: [Level], level: F64) -> Size { levels.count(below => F64(below) < level) }
 
 pub fn panel_of(
   width: Extent,
@@ -37,9 +38,7 @@ pub fn panel_of(
   levels: [Level],
   reading: fn(Int, Int, F64) -> F64,
 ) -> Panel {
-  Panel.of(
-    images_of(width, height, levels, reading).map(((level, image)) => capture_of(level, image))
-  )
+  panel_in(scene_of(width, height, levels, reading))
 }
 
 // What a good pixel reads. It's a whole number at every level.
@@ -104,13 +103,15 @@ pub fn calibration_in(scene: Scene) -> Calibration {
   )
 }
 
-pub fn panel_in(scene: Scene) -> Panel {
-  captures = List.filled_by(scene.levels.size, k => {
+pub fn captures_in(scene: Scene) -> List<Capture> {
+  List.filled_by(scene.levels.size, k => {
     capture_of(scene.levels[k], image_in(scene, scene.readings[k]), Time(scene.time(k)))
   })
+}
 
+pub fn panel_in(scene: Scene) -> Panel {
   Panel.of(
-    captures,
+    captures_in(scene),
     scene.clip.map(reading => Int(reading)),
     scene.dark.map(readings => raster_in(scene, readings)),
     scene.flat.map(readings => raster_in(scene, readings)),
