@@ -335,7 +335,7 @@ fn run(command: Command) -> u8 {
   }
 }
 
-fn main() -> u8 {
+pub fn main() -> u8 {
   claim before run(command) { last cli.read<Command> returned asked and asked == command }
   claim run called or cli.read<Command> failed _
   claim every run(_) returned code { result == code }

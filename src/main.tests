@@ -4,40 +4,31 @@ import random
 import server/scenarios {
   CommandResult, check_all_or_nothing, check_concurrent, read_file_bytes, run_command, write_file,
 }
-import ./panels { any_scene, capture_at, image_in, scene_of, square_law }
-import ./pgm { Image }
+import ./command/station {
+  Outcome, at_station, command_for, correct_scene, input_error_of, is_saved_for, refusal_of,
+  write_captures, write_old_file,
+}
+import ./panels { any_scene, capture_at, scene_of, square_law }
 import ./plain { Scene }
 import ./plain_panel
 
-fn write_captures(scene: Scene) {
-  for k, level in scene.levels {
-    write_file("{level}", pgm.encode(image_in(scene, scene.readings[k])))
-  }
+// A 16 by 8 panel, whose captures are given out of order.
+fn small_scene(reading: fn(Int, Int, F64) -> F64) -> Scene {
+  scene_of(16, 8, [20, 180, 60], reading)
 }
 
-// Runs a scene with a 16 by 8 panel's captures in the files 20, 60 and 180.
-fn with_panel(reading: fn(Int, Int, F64) -> F64, scene: fn()) {
-  captured = scene_of(16, 8, [20, 60, 180], reading)
-  scenarios.run(main, autostart: false, () => {
-    write_captures(captured)
-    scene()
+// The left quarter is 2 levels too bright, and one pixel is stuck.
+fn blotchy_scene() -> Scene {
+  small_scene((x, y, level) => {
+    if (x, y) == (13, 2) { return 30_000.0 }
+    square_law(if x < 4 { level + 2.0 } else { level })
   })
 }
 
-const correct_all = "correct -l 20 20 -l 180 180 -l 60 60 -o out"
-
-// The left quarter is 2 levels too bright, and one pixel is stuck.
-fn blotchy(x: Int, y: Int, level: F64) -> F64 {
-  if (x, y) == (13, 2) {
-    30_000.0
-  } else {
-    square_law(if x < 4 { level + 2.0 } else { level })
-  }
-}
-
 test "a panel is corrected and graded" with scenarios {
-  with_panel(blotchy, () => {
-    expect run_command("{correct_all} --budget 1K") == CommandResult {
+  at_station(() => {
+    Outcome { result, saved } = correct_scene(blotchy_scene(), "--budget 1K", has_old_file: false)
+    expect result == CommandResult {
       stdout: """
         panel       16 x 8
         dead        1 at (13, 2)
@@ -54,7 +45,7 @@ test "a panel is corrected and graded" with scenarios {
         """,
     }
 
-    expect read_file_bytes("out")?.size == 274
+    expect saved?.size == 274
   })
 }
 
@@ -74,9 +65,10 @@ test "the printed layout and figures are those of the file that was saved" with 
 
   scene = scene_of(16, 8, [20, 60, 180], speckled)
   measured = plain.measure(scene)
-  with_panel(speckled, () => {
-    lines = run_command("{correct_all} -b {budget}").stdout.lines().map(line => "{line}")
-    saved = read_file_bytes("out") else panic("it was saved")
+  at_station(() => {
+    outcome = correct_scene(small_scene(speckled), "-b {budget}")
+    lines = outcome.result.stdout.lines()
+    saved = outcome.saved else panic("it was saved")
     expect lines[2] == "correction  {cells} gains and offsets"
     expect lines[3] == "memory      {size} of {budget} bytes" and saved.size == size
 
@@ -102,59 +94,59 @@ test "captures that can't be used only reject a panel that its dead pixels would
     ),
   )
 
-  with_panel(
-    (x, y, level) => if level == 20.0 or (y == 0 and x < dead) { 0.0 } else { square_law(level) },
-    () => {
-      write_file("out", "an earlier correction")
-      result = run_command("{correct_all} -b 1K")
-      expect result.exit_code == exit_code
-      expect result.stdout == "panel       16 x 8\ndead        {dead} at {listed}\n{ending}"
-      expect read_file_bytes("out") == "an earlier correction".bytes
-    },
-  )
+  scene = small_scene((x, y, level) => {
+    if level == 20.0 or (y == 0 and x < dead) { 0.0 } else { square_law(level) }
+  })
+
+  at_station(() => {
+    Outcome { result, saved } = correct_scene(scene, "-b 1K")
+    expect result.exit_code == exit_code and saved is none
+    expect result.stdout == "panel       16 x 8\ndead        {dead} at {listed}\n{ending}"
+  })
 }
 
 test "a rejected panel exits with 1, and its correction is still saved" with scenarios {
-  with_panel(blotchy, () => {
-    result = run_command("{correct_all} -b 19")
+  at_station(() => {
+    Outcome { result, saved } = correct_scene(blotchy_scene(), "-b 19")
     expect result.exit_code == 1 and result.stdout.ends_with("grade       reject\n")
-    expect read_file_bytes("out")?.size == 19
+    expect saved?.size == 19
   })
 }
 
 test "dead pixels are counted even if no correction fits" with scenarios {
-  with_panel(blotchy, () => {
-    expect run_command("{correct_all} -b 18") == CommandResult {
+  at_station(() => {
+    Outcome { result, saved } = correct_scene(blotchy_scene(), "-b 18", has_old_file: false)
+    expect result == CommandResult {
       exit_code: 2,
       stdout: "panel       16 x 8\ndead        1 at (13, 2)\n",
       stderr: "demura: the budget is too small: the coarsest correction takes 19 bytes\n",
     }
 
-    expect read_file_bytes("out") is none
+    expect saved is none
   })
 }
 
 test "a panel that never lights is counted, and refused as a capped lens would be" with scenarios {
-  with_panel(
-    (_, _, _) => 3.0,
-    () => {
-      expect run_command("{correct_all} -b 1K") == CommandResult {
-        exit_code: 2,
-        stdout: """
-          panel       16 x 8
-          dead        128 at (0, 0) (1, 0) (2, 0) (3, 0) (4, 0) (5, 0) (6, 0) (7, 0) (8, 0) (9, 0) and 118 more
+  scene = small_scene((_, _, _) => 3.0)
+  at_station(() => {
+    Outcome { result, saved } = correct_scene(scene, "-b 1K", has_old_file: false)
+    expect result == CommandResult {
+      exit_code: 2,
+      stdout: """
+        panel       16 x 8
+        dead        128 at (0, 0) (1, 0) (2, 0) (3, 0) (4, 0) (5, 0) (6, 0) (7, 0) (8, 0) (9, 0) and 118 more
 
-          """,
-        stderr: "demura: the panel is no brighter at level 60 than at 20, so take new captures\n",
-      }
+        """,
+      stderr: "demura: the panel is no brighter at level 60 than at 20, so take new captures\n",
+    }
 
-      expect read_file_bytes("out") is none
-    },
-  )
+    expect saved is none
+  })
 }
 
 test "a mistake exits with 2, says what's wrong and saves nothing" with scenarios {
-  with_panel(blotchy, () => {
+  at_station(() => {
+    write_captures(blotchy_scene())
     write_file("notes", "hello")
     write_file("over", "P5 1 1 96\na")
     write_file("under", "P5 1 1 96\n!")
@@ -181,18 +173,23 @@ test "a mistake exits with 2, says what's wrong and saves nothing" with scenario
 }
 
 test "whatever fails, the saved correction is the old one or the new one" with scenarios {
-  with_panel(blotchy, () => {
-    write_file("out", "an earlier correction")
-    check_all_or_nothing("{correct_all} -b 1K")
+  at_station(() => {
+    write_old_file()
+    check_all_or_nothing(command_for(blotchy_scene(), "-b 1K"))
   })
 }
 
 test "two runs that save to one file act as if one ran after the other" with scenarios {
-  with_panel(blotchy, () => check_concurrent("{correct_all} -b 1K", "{correct_all} -b 100"))
+  at_station(
+    () => check_concurrent(
+      command_for(blotchy_scene(), "-b 1K"),
+      command_for(blotchy_scene(), "-b 100"),
+    )
+  )
 }
 
 test "the sample panel passes once it's corrected" with scenarios {
-  scenarios.run(main, autostart: false, () => {
+  at_station(() => {
     expect run_command("sample --width 60 --height 30 -o demo") == CommandResult {}
     captures = sample.levels.map(level => "-l {level} demo/{level}.pgm").join(" ")
     report_text = run_command("correct {captures} -b 4K -o out").stdout
@@ -208,11 +205,11 @@ test "a budget is in bytes, K or M, and nothing else" {
 
 test "a dead panel is rejected, even if it has fewer pixels than a grade allows" with scenarios {
   // Its one pixel is clipped in the brightest capture.
-  scenarios.run(main, autostart: false, () => {
-    write_file("20", "P5 1 1 96\n!")
-    write_file("60", "P5 1 1 96\nA")
-    write_file("180", "P5 1 1 96\n`")
-    expect run_command("{correct_all} -b 1K") == CommandResult {
+  readings: List<List<u16>> = [[33], [65], [96]]
+  scene = Scene { width: 1, height: 1, full_scale: 96, levels: [20, 60, 180], readings }
+  at_station(() => {
+    Outcome { result, saved } = correct_scene(scene, "-b 1K", has_old_file: false)
+    expect result == CommandResult {
       exit_code: 1,
       stdout: """
         panel       1 x 1
@@ -224,69 +221,40 @@ test "a dead panel is rejected, even if it has fewer pixels than a grade allows"
         """,
     }
 
-    expect read_file_bytes("out") is none
+    expect saved is none
   })
 }
 
 // A line fits any two captures, so it takes a third to show that the patch doesn't follow one.
 test "a patch that lights late can't pass on two captures" with scenarios {
-  captured = scene_of(60, 40, [16, 64, 192], (x, y, level) => {
+  scene = scene_of(60, 40, [16, 64, 192], (x, y, level) => {
     square_law(if x < 20 and y < 20 { level - 20.0 } else { level })
   })
 
-  scenarios.run(main, autostart: false, () => {
-    write_captures(captured)
-    expect run_command("correct -l 16 16 -l 192 192 -b 1M -o out") == CommandResult {
+  ends = Scene { ..scene, levels: [16, 192], readings: [scene.readings[0], scene.readings[2]] }
+  at_station(() => {
+    Outcome { result, saved } = correct_scene(ends, "-b 1M", has_old_file: false)
+    expect result == CommandResult {
       exit_code: 2,
       stderr: "demura: a grade needs captures at three levels or more\n",
     }
 
-    expect read_file_bytes("out") is none
-    expect run_command("correct -l 16 16 -l 64 64 -l 192 192 -b 1M -o out").exit_code == 1
+    expect saved is none
+    expect correct_scene(scene, "-b 1M").result.exit_code == 1
   })
 }
 
 test "pixels that are black in every capture but the brightest reject the panel" with scenarios {
-  scenarios.run(main, autostart: false, () => {
-    for level in sample.levels {
-      var image = sample.capture(60, 40, level)
-      if level < 192 {
-        for place in [130, 333, 555, 777, 999, 1111, 1333, 1555, 1777] { image.readings[place] = 0 }
-      }
+  var scene = sample_scene(reading => reading)
+  for edit readings in scene.readings[..4] {
+    for place in [130, 333, 555, 777, 999, 1111, 1333, 1555, 1777] { readings[place] = 0 }
+  }
 
-      write_file("{level}", pgm.encode(image))
-    }
-
-    captures = sample.levels.map(level => "-l {level} {level}").join(" ")
-    result = run_command("correct {captures} -b 4M -o out")
+  at_station(() => {
+    result = correct_scene(scene, "-b 4M").result
     expect result.stdout.lines()[1].starts_with("dead        11 at ")
     expect result.exit_code == 1 and result.stdout.ends_with("grade       reject\n")
   })
-}
-
-// Runs `correct` with these options on a scene's captures, where there's an earlier file at --out.
-// Returns what it did, and whether that file was kept.
-fn correct_scene(scene: Scene, options: Str) -> (CommandResult, Bool) {
-  var command = "correct {options} -o out"
-  for k, level in scene.levels {
-    write_file("{level}", pgm.encode(image_in(scene, scene.readings[k])))
-    command.add(" -l {level} {level}")
-  }
-
-  for (name, image) in [("dark", scene.dark), ("flat", scene.flat)] {
-    readings = image else continue
-    write_file(name, pgm.encode(image_in(scene, readings)))
-    command.add(" --{name} {name}")
-  }
-
-  if scene.clip is some(reading) { command.add(" --clip {reading}") }
-  for k, time in reverse (scene.times else []) {
-    command.add(" --exposure {scene.levels[k]} {time}")
-  }
-
-  write_file("out", "an earlier correction")
-  result = run_command(command)
-  (result, read_file_bytes("out") == "an earlier correction".bytes)
 }
 
 // Each capture has a level, and what every pixel reads in it. The most that one can read is 127.
@@ -304,8 +272,8 @@ test "a pixel that's dark in several captures counts once" with scenarios {
   var scene = even_scene(4, [(16, 8), (32, 16), (64, 32), (128, 64), (192, 96)])
   for capture in 0..4 { scene.readings[capture][5] = 0 }
   scene.readings[3][14] = 0
-  scenarios.run(main, autostart: false, () => {
-    expect correct_scene(scene, "-b 100").0 == CommandResult {
+  at_station(() => {
+    expect correct_scene(scene, "-b 100").result == CommandResult {
       stdout: """
         panel       4 x 4
         dead        2 at (1, 1) (2, 3)
@@ -337,10 +305,10 @@ test "darkness isn't counted below level 64, or below twice the darkest" with sc
   from_40.readings[2][9] = 0
 
   (scene, place) = each((from_16, "(1, 0)"), (from_40, "(1, 2)"))
-  scenarios.run(main, autostart: false, () => {
-    (result, _) = correct_scene(scene, "-b 1")
+  at_station(() => {
+    result = refusal_of(scene, "-b 1")
     expect result.stdout == "panel       4 x 4\ndead        1 at {place}\n"
-    expect result.exit_code == 2 and result.stderr.contains("budget")
+    expect result.stderr.contains("budget")
   })
 }
 
@@ -364,11 +332,9 @@ test "a mistake with the camera asks for new captures, and doesn't reject the pa
     (repeated, "no brighter at level 32 than at 16"),
   )
 
-  scenarios.run(main, autostart: false, () => {
-    expect correct_scene(good, "-b 4M").0.stdout.ends_with("grade       B\n")
-    (result, is_kept) = correct_scene(scene, "-b 4M")
-    expect result.exit_code == 2 and result.stderr.contains(message) and is_kept
-    expect result.stdout.lines().map(line => line.words().first()) == ["panel", "dead"]
+  at_station(() => {
+    expect correct_scene(good, "-b 4M").result.stdout.ends_with("grade       B\n")
+    expect refusal_of(scene, "-b 4M").stderr.contains(message)
   })
 }
 
@@ -416,17 +382,17 @@ fn with_dark_and_flat(scene: Scene, seed: u64) -> Scene {
 
 test "captures are refused if and only if the rules say so, whatever the budget" (seed: u64)
     with scenarios {
-  scenarios.run(main, autostart: false, () => {
+  at_station(() => {
     for k, budget in ["1", "19", "1K", "1K", "1K"] {
       var scene = doubtful_scene(seed +% u64(1000 * k))
       if k == 4 { scene = with_dark_and_flat(scene, seed) }
-      (result, is_kept) = correct_scene(scene, "-b {budget}")
+      Outcome { result, saved } = correct_scene(scene, "-b {budget}")
       dead = plain.dead_pixels(scene).count(is_dead => is_dead)
       lines = result.stdout.lines()
       expect lines[0] == "panel       8 x 4" and lines[1].words().get(1) == "{dead}"
       if plain.refusal(scene) is some(words) {
         expect result.exit_code == 2 and result.stderr.contains(words)
-        expect lines.size == 2 and is_kept
+        expect lines.size == 2 and saved is none
       } else {
         expect not result.stderr.contains("new captures")
       }
@@ -435,41 +401,32 @@ test "captures are refused if and only if the rules say so, whatever the budget"
 }
 
 test "swapped captures name the lowest pair of levels that's out of order" with scenarios {
-  scenarios.run(main, autostart: false, () => {
-    (result, is_kept) = correct_scene(even_scene(4, [(16, 96), (64, 32), (192, 8)]), "-b 100")
-    expect is_kept
-      and result == CommandResult {
-        exit_code: 2,
-        stdout: """
-          panel       4 x 4
-          dead        16 at (0, 0) (1, 0) (2, 0) (3, 0) (0, 1) (1, 1) (2, 1) (3, 1) (0, 2) (1, 2) and 6 more
+  at_station(() => {
+    result = refusal_of(even_scene(4, [(16, 96), (64, 32), (192, 8)]), "-b 100")
+    expect result.stdout == """
+      panel       4 x 4
+      dead        16 at (0, 0) (1, 0) (2, 0) (3, 0) (0, 1) (1, 1) (2, 1) (3, 1) (0, 2) (1, 2) and 6 more
 
-          """,
-        stderr: "demura: the panel is no brighter at level 64 than at 16, so take new captures\n",
-      }
+      """
+    expect result.stderr
+      == "demura: the panel is no brighter at level 64 than at 16, so take new captures\n"
   })
 }
 
 test "a capture whose sum is brighter can still have a typical pixel that isn't" with scenarios {
   var scene = even_scene(4, [(16, 8), (32, 8), (192, 96)])
   scene.readings[1][0] = 9
-  scenarios.run(main, autostart: false, () => {
-    (result, is_kept) = correct_scene(scene, "-b 100")
-    expect is_kept
-      and result == CommandResult {
-        exit_code: 2,
-        stdout: "panel       4 x 4\ndead        0\n",
-        stderr: "demura: the typical pixel is no brighter at level 32 than at 16\n",
-      }
+  at_station(() => {
+    result = refusal_of(scene, "-b 100")
+    expect result.stdout == "panel       4 x 4\ndead        0\n"
+    expect result.stderr == "demura: the typical pixel is no brighter at level 32 than at 16\n"
   })
 }
 
 test "a 12-bit camera that clips in a 16-bit file doesn't get a grade" with scenarios {
-  scenarios.run(main, autostart: false, () => {
+  at_station(() => {
     scene = sample_scene(reading => min(reading * 1.3 / 16.0, 4095.0))
-    (result, is_kept) = correct_scene(scene, "-b 4M --clip 4095")
-    expect result.exit_code == 2 and result.stderr.contains("overexposed") and is_kept
-    expect not result.stdout.contains("grade")
+    expect refusal_of(scene, "-b 4M --clip 4095").stderr.contains("overexposed")
   })
 }
 
@@ -482,8 +439,8 @@ test "ten overexposed pixels and a stuck one are dead, and eleven are refused" w
   for edit readings in with_stuck.readings { readings[31] = 100 }
   overexposed.readings[2][..11].fill(100)
 
-  scenarios.run(main, autostart: false, () => {
-    expect correct_scene(with_stuck, "-b 100").0 == CommandResult {
+  at_station(() => {
+    expect correct_scene(with_stuck, "-b 100").result == CommandResult {
       exit_code: 1,
       stdout: counted + """
         correction  1 x 1 cells, 8-bit gains and offsets
@@ -499,23 +456,21 @@ test "ten overexposed pixels and a stuck one are dead, and eleven are refused" w
         """,
     }
 
-    (result, is_kept) = correct_scene(overexposed, "-b 100")
-    expect result.exit_code == 2 and result.stdout == counted and is_kept
+    result = refusal_of(overexposed, "-b 100")
+    expect result.stdout == counted
     expect result.stderr.contains("overexposed")
   })
 }
 
 test "--clip is a whole number from 1 to the images' maximum value" with scenarios {
-  scene = even_scene(4, [(16, 8), (64, 32), (192, 96)])
-  scenarios.run(main, autostart: false, () => {
+  scene = good_scene()
+  at_station(() => {
     for clip in ["128", "0", "-1", "65663", "99.5", "1e2", "most", "99999999999999999999"] {
-      (result, is_kept) = correct_scene(scene, "-b 100 --clip {clip}")
-      expect result.exit_code == 2 and result.stdout == "" and is_kept
-      expect result.stderr.contains("--clip")
+      expect input_error_of(scene, "-b 100 --clip {clip}").contains("--clip")
     }
 
-    expect correct_scene(scene, "-b 100 --clip 127").0 == correct_scene(scene, "-b 100").0
-    expect correct_scene(scene, "-b 100 --clip 1").0.stdout.contains("dead        16 at")
+    expect correct_scene(scene, "-b 100 --clip 127").result == correct_scene(scene, "-b 100").result
+    expect correct_scene(scene, "-b 100 --clip 1").result.stdout.contains("dead        16 at")
   })
 }
 
@@ -523,8 +478,8 @@ test "a pixel that's clipped in any capture is dead, and counts once" with scena
   var scene = even_scene(8, [(16, 40), (32, 60), (192, 96)])
   for capture in 0..3 { scene.readings[capture][capture] = 127 }
   for capture in 0..2 { scene.readings[capture][5] = 127 }
-  scenarios.run(main, autostart: false, () => {
-    expect correct_scene(scene, "-b 100").0.stdout.lines()[1]
+  at_station(() => {
+    expect correct_scene(scene, "-b 100").result.stdout.lines()[1]
       == "dead        4 at (0, 0) (1, 0) (2, 0) (5, 0)"
   })
 }
@@ -534,9 +489,8 @@ test "the lowest overexposed level is named, and only a pixel clipped in all is 
   (captures, level) = each(([1, 1], 64), ([1, 2], 64), ([0, 2], 16))
   var scene = even_scene(8, [(16, 8), (64, 32), (192, 96)])
   for capture in captures { scene.readings[capture][..11].fill(127) }
-  scenarios.run(main, autostart: false, () => {
-    (result, is_kept) = correct_scene(scene, "-b 100")
-    expect result.exit_code == 2 and result.stdout.lines().size == 2 and is_kept
+  at_station(() => {
+    result = refusal_of(scene, "-b 100")
     expect result.stderr
       == "demura: level {level} is overexposed: 11 pixels are clipped in it and aren't stuck on, so take new captures\n"
   })
@@ -566,11 +520,11 @@ fn even_report(typical: [Str; 3]) -> Text {
 }
 
 test "with times, the typical reading is reported as it is" with scenarios {
-  scenarios.run(main, autostart: false, () => {
+  at_station(() => {
     expect correct_scene(
       Scene { ..timed_scene(4), readings: [[95; 16], [97; 16], [96; 16]] },
       "-b 100",
-    ).0 == CommandResult { stdout: even_report(["95", "97", "96"]) }
+    ).result == CommandResult { stdout: even_report(["95", "97", "96"]) }
   })
 }
 
@@ -580,10 +534,10 @@ test "a rise starts from the darkest reading in the judged time, with halves up"
   scene.readings[0][2] = 101
   scene.readings[0][12] = 127
   scene.readings[2][1..3].fill(31)
-  scenarios.run(main, autostart: false, () => {
-    (result, _) = correct_scene(scene, "-b 1")
+  at_station(() => {
+    result = refusal_of(scene, "-b 1")
     expect result.stdout == "panel       4 x 4\ndead        2 at (1, 0) (0, 3)\n"
-    expect result.exit_code == 2 and result.stderr.contains("budget")
+    expect result.stderr.contains("budget")
   })
 }
 
@@ -599,17 +553,17 @@ test "with times, any capture can be overexposed or no brighter" with scenarios 
     (slow, "0", "no brighter at level 192 than at 64"),
   )
 
-  scenarios.run(main, autostart: false, () => {
-    (result, is_kept) = correct_scene(scene, "-b 100")
+  at_station(() => {
+    result = refusal_of(scene, "-b 100")
     expect result.stdout == "panel       {scene.width} x 4\ndead        {dead}\n"
-    expect result.exit_code == 2 and result.stderr.contains(message) and is_kept
+    expect result.stderr.contains(message)
   })
 }
 
 test "--exposure is given once for every level, as a whole number up to 10,000,000" with scenarios {
-  scene = even_scene(4, [(16, 8), (64, 32), (192, 96)])
+  scene = good_scene()
   two = "-b 100 --exposure 16 100 --exposure 192 100"
-  scenarios.run(main, autostart: false, () => {
+  at_station(() => {
     for more in [
       "",
       "--exposure 16 100",
@@ -623,13 +577,13 @@ test "--exposure is given once for every level, as a whole number up to 10,000,0
       "--exposure 64 4294967396",
       "--exposure 320 100",
     ] {
-      (result, is_kept) = correct_scene(scene, "{two} {more}")
-      expect result.exit_code == 2 and result.stdout == "" and is_kept
-      expect result.stderr.contains("--exposure")
+      expect input_error_of(scene, "{two} {more}").contains("--exposure")
     }
 
-    expect correct_scene(Scene { ..scene, times: [10_000_000, 9_999_999, 1] }, "-b 100").0.exit_code
-      != 2
+    expect correct_scene(
+      Scene { ..scene, times: [10_000_000, 9_999_999, 1] },
+      "-b 100",
+    ).result.exit_code != 2
   })
 }
 
@@ -643,8 +597,8 @@ test "a 12-bit camera passes a good panel's dark levels, given time for each" wi
   })
 
   (scene.full_scale, scene.times) = (4095, times.list())
-  scenarios.run(main, autostart: false, () => {
-    expect correct_scene(scene, "-b 4K").0.stdout.ends_with("grade       {ending}")
+  at_station(() => {
+    expect correct_scene(scene, "-b 4K").result.stdout.ends_with("grade       {ending}")
   })
 }
 
@@ -663,8 +617,8 @@ test "a dark and a flat take the camera's faults out of an even panel" with scen
     ],
   }
 
-  scenarios.run(main, autostart: false, () => {
-    expect correct_scene(scene, "-b 100").0
+  at_station(() => {
+    expect correct_scene(scene, "-b 100").result
       == CommandResult { stdout: even_report([" 8", "40", "96"]) }
   })
 }
@@ -681,10 +635,10 @@ test "--clip applies to the camera's own values" with scenarios {
   }
 
   scene.readings[2][6..8].copy_from([100, 99])
-  scenarios.run(main, autostart: false, () => {
-    (result, _) = correct_scene(scene, "-b 1")
+  at_station(() => {
+    result = refusal_of(scene, "-b 1")
     expect result.stdout == "panel       4 x 4\ndead        1 at (2, 1)\n"
-    expect result.exit_code == 2 and result.stderr.contains("budget")
+    expect result.stderr.contains("budget")
   })
 }
 
@@ -699,17 +653,16 @@ test "a refused dark or flat is named, with its first faulty pixel" with scenari
     (Scene { ..even, dark: dark[..13] + [127, 127, 4] }, "--dark is clipped at (1, 3)"),
   )
 
-  scenarios.run(main, autostart: false, () => {
-    expect correct_scene(scene, "-b 100")
-      == (CommandResult { exit_code: 2, stderr: "demura: {message}\n" }, true)
+  at_station(() => {
+    expect input_error_of(scene, "-b 100") == "demura: {message}\n"
   })
 }
 
 test "the dark and the flat follow the rules for captures' files" with scenarios {
   option = each("--dark", "--flat")
-  scene = even_scene(4, [(16, 8), (64, 32), (192, 96)])
+  scene = good_scene()
   unlike = "{option} and the captures differ in width, height or maximum value"
-  scenarios.run(main, autostart: false, () => {
+  at_station(() => {
     write_file("wide", "P5 8 2 127\n{"!".repeat(16)}")
     write_file("deep", "P5 4 4 128\n{"!".repeat(16)}")
     write_file("over", "P5 4 4 96\n{"a".repeat(16)}")
@@ -722,16 +675,9 @@ test "the dark and the flat follow the rules for captures' files" with scenarios
       ("gone", "\"gone\": no such file or folder"),
       ("./out", "--out is the same file as {option}"),
     ] {
-      expect correct_scene(scene, "-b 100 {option} {file}")
-        == (CommandResult { exit_code: 2, stderr: "demura: {message}\n" }, true)
+      expect input_error_of(scene, "-b 100 {option} {file}") == "demura: {message}\n"
     }
   })
-}
-
-// Returns what the command did, and what's then at --out.
-fn outcome(scene: Scene, budget: Int, options: Str = "") -> (CommandResult, List<u8>?) {
-  result = correct_scene(scene, "-b {budget} {options}").0
-  (result, read_file_bytes("out"))
 }
 
 type Side = Int where 1 <= it <= 20
@@ -742,7 +688,7 @@ test "equal times, a dark of zeros and an even flat change nothing" (
   seed: u64,
   time: Time,
 ) with scenarios {
-  scenarios.run(main, autostart: false, () => {
+  at_station(() => {
     var rng = random.new(seed)
     for scene in [any_scene(width, height, seed), Scene { ..doubtful_scene(seed), times: none }] {
       (size, clip) = (scene.width * scene.height, scene.clip else scene.full_scale)
@@ -754,7 +700,7 @@ test "equal times, a dark of zeros and an even flat change nothing" (
       }
 
       budget = 19 + rng.below(2 * size)
-      expect outcome(same, budget) == outcome(scene, budget)
+      expect correct_scene(same, "-b {budget}") == correct_scene(scene, "-b {budget}")
     }
   })
 }
@@ -802,8 +748,9 @@ test "the report and the file are the same through any dark and flat" (
 
   (scene.full_scale, scene.clip) = (65_535, 40_000)
   budget = 19 + rng.below(2 * scene.width * scene.height)
-  scenarios.run(main, autostart: false, () => {
-    expect outcome(through_exact_camera(scene, edit rng), budget) == outcome(scene, budget)
+  at_station(() => {
+    expect correct_scene(through_exact_camera(scene, edit rng), "-b {budget}")
+      == correct_scene(scene, "-b {budget}")
   })
 }
 
@@ -816,9 +763,9 @@ fn through_lens(x: Int, y: Int, level: F64) -> F64 {
 test "a lens that loses 15% in the corners isn't burned into an even panel" with scenarios {
   scene = scene_of(48, 32, [32, 64, 192], through_lens)
   flat = scene_of(48, 32, [200], through_lens).readings[0]
-  scenarios.run(main, autostart: false, () => {
-    expect worst_pixel_error(outcome(scene, 4096).1) > 0.1
-    expect worst_pixel_error(outcome(Scene { ..scene, flat }, 4096).1) < 0.002
+  at_station(() => {
+    expect worst_pixel_error(correct_scene(scene, "-b 4096").saved) > 0.1
+    expect worst_pixel_error(correct_scene(Scene { ..scene, flat }, "-b 4096").saved) < 0.002
   })
 }
 
@@ -836,10 +783,6 @@ fn worst_pixel_error(saved: List<u8>?) -> F64 {
 
 fn good_scene() -> Scene { even_scene(4, [(16, 8), (64, 32), (192, 96)]) }
 
-fn is_saved_for(barcode: Str) -> Bool {
-  read_file_bytes("out") is some(file) and plain_panel.is_stamped_for(file, barcode)
-}
-
 // The report on an even panel that's stamped, whose typical pixel reads these.
 fn stamped_report(serial: Str, typical: [Str; 3], memory: Str) -> Text {
   "serial      {serial}\n" + even_report(typical).replace("50 of 100", memory)
@@ -848,9 +791,9 @@ fn stamped_report(serial: Str, typical: [Str; 3], memory: Str) -> Text {
 const longest_serial = "Fab2.Line_07-01234567890123456789012345678901234567890123456789z"
 
 test "--serial stamps the file, and heads the report" with scenarios {
-  scenarios.run(main, autostart: false, () => {
-    bare = outcome(good_scene(), 100).1 else panic("it was saved")
-    (result, saved) = outcome(good_scene(), 100, "--serial A7-0042")
+  at_station(() => {
+    bare = correct_scene(good_scene(), "-b 100").saved else panic("it was saved")
+    Outcome { result, saved } = correct_scene(good_scene(), "-b 100 --serial A7-0042")
     expect result
       == CommandResult { stdout: stamped_report("A7-0042", [" 8", "32", "96"], "60 of 100") }
     expect saved == bare + [0x53, 0x4e, 0x07, 0x41, 0x37, 0x2d, 0x30, 0x30, 0x34, 0x32]
@@ -864,8 +807,8 @@ test "a serial number of 64 characters is kept whole" with scenarios {
     .replace("dead        0", "dead        1 at (2, 1)")
     .replace("grade       A", "grade       B")
 
-  scenarios.run(main, autostart: false, () => {
-    expect correct_scene(scene, "-b 1K --serial {longest_serial}").0
+  at_station(() => {
+    expect correct_scene(scene, "-b 1K --serial {longest_serial}").result
       == CommandResult { stdout: expected }
     expect is_saved_for(longest_serial) and not is_saved_for(longest_serial[..63])
   })
@@ -878,8 +821,8 @@ test "--serial keeps leading zeros, and works with a dark and times" with scenar
     dark: List.filled(16, u16(4)),
   }
 
-  scenarios.run(main, autostart: false, () => {
-    expect correct_scene(scene, "-b 200 --serial 007").0
+  at_station(() => {
+    expect correct_scene(scene, "-b 200 --serial 007").result
       == CommandResult { stdout: stamped_report("007", ["95", "97", "96"], "56 of 200") }
     expect is_saved_for("007")
   })
@@ -893,8 +836,8 @@ test "a rejected panel's file is stamped too" with scenarios {
     .replace("4 x 4\ndead        0", "8 x 4\ndead        11 at {ten} and 1 more")
     .replace("grade       A", "grade       reject")
 
-  scenarios.run(main, autostart: false, () => {
-    expect correct_scene(scene, "-b 200 --serial x").0
+  at_station(() => {
+    expect correct_scene(scene, "-b 200 --serial x").result
       == CommandResult { exit_code: 1, stdout: expected }
     expect is_saved_for("x")
   })
@@ -908,19 +851,19 @@ test "with no correction, the serial number is still shown and the old file is k
     (good_scene(), 0, "the coarsest correction takes 29 bytes"),
   )
 
-  scenarios.run(main, autostart: false, () => {
-    (result, is_kept) = correct_scene(scene, "-b {budget} --serial A7-0043")
+  at_station(() => {
+    Outcome { result, saved } = correct_scene(scene, "-b {budget} --serial A7-0043")
     expect result.stdout == "serial      A7-0043\npanel       4 x 4\ndead        0\n"
-    expect result.exit_code == 2 and result.stderr.contains(message) and is_kept
+    expect result.exit_code == 2 and result.stderr.contains(message) and saved is none
   })
 }
 
 test "a panel that's rejected with no correction doesn't stamp the last one's file" with scenarios {
-  scenarios.run(main, autostart: false, () => {
-    (result, is_kept) =
+  at_station(() => {
+    Outcome { result, saved } =
       correct_scene(even_scene(1, [(16, 8), (64, 32), (192, 127)]), "-b 100 --serial A7")
     expect result.stdout.starts_with("serial      A7\npanel       1 x 4\n")
-    expect result.stdout.contains("correction  none") and result.exit_code == 1 and is_kept
+    expect result.stdout.contains("correction  none") and result.exit_code == 1 and saved is none
   })
 }
 
@@ -932,19 +875,18 @@ test "a stamp that wouldn't fit makes the correction coarser" with scenarios {
     (29, "4 x 4 cells, 4-bit", 29),
   )
 
-  scenarios.run(main, autostart: false, () => {
-    (result, saved) = outcome(good_scene(), budget, "--serial A7-0042")
+  at_station(() => {
+    Outcome { result, saved } = correct_scene(good_scene(), "-b {budget} --serial A7-0042")
     expect result.stdout.contains("{cells} gains and offsets\nmemory      {size} of {budget} bytes")
     expect saved?.size == size and is_saved_for("A7-0042")
   })
 }
 
 test "any other serial number is refused before anything is printed or saved" with scenarios {
-  scenarios.run(main, autostart: false, () => {
+  at_station(() => {
     for serial in ["{longest_serial}z", "7".repeat(257), "A7 0042", "", " A7", "A7\n", "é", "a/b"] {
-      (result, is_kept) = correct_scene(good_scene(), "-b 1K --serial A7 --serial '{serial}'")
-      expect result.exit_code == 2 and result.stdout == "" and is_kept
-      expect result.stderr.contains("--serial")
+      expect input_error_of(good_scene(), "-b 1K --serial A7 --serial '{serial}'")
+        .contains("--serial")
     }
   })
 }
@@ -961,8 +903,8 @@ test "the last --serial counts, and may look like an option" with scenarios {
     ("--serial --help", "--help"),
   )
 
-  scenarios.run(main, autostart: false, () => {
-    (result, _) = outcome(good_scene(), 100, options)
+  at_station(() => {
+    result = correct_scene(good_scene(), "-b 100 {options}").result
     expect result.stdout.starts_with("serial      {serial}\npanel ") and is_saved_for(serial)
   })
 }
@@ -981,46 +923,41 @@ test "a stamped run is the unstamped one in what's left of the budget" (
   scene = panels.through_any_camera(any_scene(width, height, seed, has_times), seed)
   left = 17 + rng.below(2 * width * height + 4)
   budget = left + 3 + count
-  scenarios.run(main, autostart: false, () => {
-    (bare, bare_file) = outcome(scene, left)
-    (result, file) = outcome(scene, budget, "--serial {serial}")
-    (before, saved) = (bare_file else panic("there's one"), file else panic("there's one"))
-    expect result.exit_code == bare.exit_code
-    expect result.stdout
-      == "serial      {serial}\n"
-        + bare.stdout.replace("{before.size} of {left} bytes", "{saved.size} of {budget} bytes")
-
-    if bare.stdout.contains("memory") {
-      expect saved == concat([before, "SN", [u8(count)], serial]) and saved.size <= budget
-      expect is_saved_for(serial)
+  at_station(() => {
+    bare = correct_scene(scene, "-b {left}")
+    Outcome { result, saved } = correct_scene(scene, "-b {budget} --serial {serial}")
+    var lines = bare.result.stdout.split('\n').map(line => "{line}")
+    if bare.saved is some(unstamped) {
+      stamped = concat([unstamped, "SN", [u8(count)], serial])
+      expect saved == stamped and stamped.size <= budget and is_saved_for(serial)
+      expect lines[3] == "memory      {unstamped.size} of {left} bytes"
+      lines[3] = "memory      {stamped.size} of {budget} bytes"
     } else {
-      expect saved == before
+      expect saved is none and not bare.result.stdout.contains("memory")
     }
+
+    expect result.exit_code == bare.result.exit_code
+    expect result.stdout == "serial      {serial}\n" + lines.join("\n")
   })
 }
 
 test "whatever fails, a correction is never saved with another panel's stamp" with scenarios {
-  with_panel(blotchy, () => {
-    expect run_command("{correct_all} -b 200 --serial A7").exit_code == 0
-    check_all_or_nothing("{correct_all} -b 1K --serial B8")
+  at_station(() => {
+    expect correct_scene(blotchy_scene(), "-b 200 --serial A7").result.exit_code == 0
+    check_all_or_nothing(command_for(blotchy_scene(), "-b 1K --serial B8"))
   })
 }
 
 test "two runs that stamp one file act as if one ran after the other" with scenarios {
-  with_panel(blotchy, () => {
-    check_concurrent("{correct_all} -b 1K --serial A7", "{correct_all} -b 100 --serial B8")
+  at_station(() => {
+    check_concurrent(
+      command_for(blotchy_scene(), "-b 1K --serial A7"),
+      command_for(blotchy_scene(), "-b 100 --serial B8"),
+    )
   })
 }
 
 const readme_times: List<Int> = [18_936, 5151, 1121, 244, 100]
-
-// The captures have to get no grade, and leave the earlier file. Returns the message.
-fn refusal_of(scene: Scene, options: Str) -> Text {
-  (result, is_kept) = correct_scene(scene, options)
-  expect result.exit_code == 2 and is_kept
-  expect result.stdout.lines().map(line => line.words().first()) == ["panel", "dead"]
-  result.stderr
-}
 
 test "a panel that never lights is underexposed, though times make it seem to brighten"
     with scenarios {
@@ -1033,8 +970,8 @@ test "a panel that never lights is underexposed, though times make it seem to br
   }
 
   (scene.times, scene.dark) = (readme_times, List.filled(64 * 64, u16(64)))
-  scenarios.run(main, autostart: false, () => {
-    message = refusal_of(scene, "-b 1M")
+  at_station(() => {
+    message = refusal_of(scene, "-b 1M").stderr
     expect message.contains("level 192 is underexposed") and message.contains("--clip")
   })
 }
@@ -1061,13 +998,13 @@ test "the highest capture needs a mean of a thirty-second of the clip, with or w
   }
 
   ten = "(0, 0) (1, 0) (2, 0) (3, 0) (4, 0) (5, 0) (6, 0) (7, 0) (0, 1) (1, 1)"
-  scenarios.run(main, autostart: false, () => {
-    expect correct_scene(just_lit, "-b 100").0
+  at_station(() => {
+    expect correct_scene(just_lit, "-b 100").result
       == CommandResult { stdout: even_report([" 5", " 4", " 3"]) }
     for (scene, dead) in [(unlit, "0"), (one_short, "0"), (capped, "32 at {ten} and 22 more")] {
-      (result, is_kept) = correct_scene(scene, "-b 100")
+      result = refusal_of(scene, "-b 100")
       expect result.stdout == "panel       {scene.width} x 4\ndead        {dead}\n"
-      expect result.exit_code == 2 and result.stderr.contains("underexposed") and is_kept
+      expect result.stderr.contains("underexposed")
     }
   })
 }
@@ -1088,8 +1025,8 @@ test "captures with no light in them never get a grade, whatever the times" (
   }
 
   scene.dark = dark
-  scenarios.run(main, autostart: false, () => {
-    expect refusal_of(scene, "-b {each(1, 1000)}").contains("new captures")
+  at_station(() => {
+    expect refusal_of(scene, "-b {each(1, 1000)}").stderr.contains("new captures")
   })
 }
 
@@ -1105,10 +1042,10 @@ test "with times, a file that's given twice is refused" with scenarios {
   })
 
   scene.times = readme_times
-  scenarios.run(main, autostart: false, () => {
-    expect correct_scene(scene, "-b 1M").0.stdout.ends_with("grade       A\n")
+  at_station(() => {
+    expect correct_scene(scene, "-b 1M").result.stdout.ends_with("grade       A\n")
     scene.readings[0] = scene.readings[1]
-    expect refusal_of(scene, "-b 1M").contains("levels 16 and 32 are repeated")
+    expect refusal_of(scene, "-b 1M").stderr.contains("levels 16 and 32 are repeated")
   })
 }
 
@@ -1125,19 +1062,19 @@ test "repeated captures needn't be neighbors, and the lowest two are named" with
   }
 
   (scene, pair) = each((apart, "16 and 192"), (nested, "16 and 128"), (timed_scene(4), "16 and 64"))
-  scenarios.run(main, autostart: false, () => {
-    (result, is_kept) = correct_scene(scene, "-b 100")
-    expect result.exit_code == 2 and result.stdout == "panel       4 x 4\ndead        0\n"
-    expect result.stderr.contains("levels {pair} are repeated") and is_kept
+  at_station(() => {
+    result = refusal_of(scene, "-b 100")
+    expect result.stdout == "panel       4 x 4\ndead        0\n"
+    expect result.stderr.contains("levels {pair} are repeated")
   })
 }
 
 test "a serial number heads the report on repeated captures" with scenarios {
   scene = Scene { ..timed_scene(4), readings: [[100; 16]; 3], dark: List.filled(16, u16(4)) }
-  scenarios.run(main, autostart: false, () => {
-    (result, is_kept) = correct_scene(scene, "-b 200 --serial 007")
+  at_station(() => {
+    Outcome { result, saved } = correct_scene(scene, "-b 200 --serial 007")
     expect result.stdout == "serial      007\npanel       4 x 4\ndead        0\n"
-    expect result.exit_code == 2 and result.stderr.contains("repeated") and is_kept
+    expect result.exit_code == 2 and result.stderr.contains("repeated") and saved is none
   })
 }
 
@@ -1158,8 +1095,8 @@ test "a file that's given for any two levels never gets a grade, whatever the ti
   }
 
   if rng.chance(0.5) { scene = panels.through_any_camera(scene, seed) }
-  scenarios.run(main, autostart: false, () => {
-    expect refusal_of(scene, "-b {each(1, 1000)}").contains("new captures")
+  at_station(() => {
+    expect refusal_of(scene, "-b {each(1, 1000)}").stderr.contains("new captures")
   })
 }
 
@@ -1168,8 +1105,8 @@ test "a very bright pixel is graded by how far the saved file dims it" with scen
     if (x, y) == (20, 20) and level == 255.0 { 61_200.0 } else { 40.0 * level }
   })
 
-  scenarios.run(main, autostart: false, () => {
-    (result, saved) = outcome(scene, 600)
+  at_station(() => {
+    Outcome { result, saved } = correct_scene(scene, "-b 600")
 
     // Its cell's other 15 pixels are dimmed with it.
     driven = plain_panel.stored_drive(saved else panic("it was saved"), 20, 20, 255)
@@ -1191,8 +1128,8 @@ test "a very bright pixel counts in full toward the grain" with scenarios {
 
   for place in 0..216 by 3 { scene.readings[2][place] = 50 }
   scene.readings[2][232] = 123
-  scenarios.run(main, autostart: false, () => {
-    expect correct_scene(scene, "-b 20").0 == CommandResult {
+  at_station(() => {
+    expect correct_scene(scene, "-b 20").result == CommandResult {
       exit_code: 1,
       stdout: """
         panel       16 x 16
@@ -1228,8 +1165,8 @@ fn leveling_scene() -> Scene {
 }
 
 test "an even panel that levels off near white isn't ruined by its correction" with scenarios {
-  scenarios.run(main, autostart: false, () => {
-    (result, saved) = outcome(leveling_scene(), 1 << 20)
+  at_station(() => {
+    Outcome { result, saved } = correct_scene(leveling_scene(), "-b 1M")
     expect result.stdout.contains("1 x 1 cells, 8-bit gains and offsets\nmemory      8,210 of")
     expect result.stdout.contains("128    19672          0.90% ->  0.90% ")
     expect result.exit_code == 0 and result.stdout.ends_with("grade       A\n")
@@ -1243,8 +1180,8 @@ test "the report on a file that changes nothing has the measured figures" with s
     (scene.readings[2][place], scene.readings[3][place]) = (118, 119)
   }
 
-  scenarios.run(main, autostart: false, () => {
-    expect correct_scene(scene, "-b 100").0 == CommandResult {
+  at_station(() => {
+    expect correct_scene(scene, "-b 100").result == CommandResult {
       stdout: """
         panel       4 x 4
         dead        0
@@ -1296,7 +1233,7 @@ fn nearly_even_scene(seed: u64) -> Scene {
 }
 
 test "no panel gets a worse grade than it earns as it was measured" (seed: u64) with scenarios {
-  scenarios.run(main, autostart: false, () => {
+  at_station(() => {
     for k, budget in [19, 50, 210, 1000] {
       scene = nearly_even_scene(seed +% u64(1000 * k))
       measured = plain.measure(scene)
@@ -1305,7 +1242,7 @@ test "no panel gets a worse grade than it earns as it was measured" (seed: u64) 
         grain: (grain * 10_000.0).round().to_int_clamped(0, 10_000),
       })
 
-      (result, _) = outcome(scene, budget)
+      result = correct_scene(scene, "-b {budget}").result
       if plain.refusal(scene) is some(words) {
         expect result.exit_code == 2 and result.stderr.contains(words)
         continue
@@ -1323,8 +1260,8 @@ test "no panel gets a worse grade than it earns as it was measured" (seed: u64) 
 
 test "a file that changes nothing is stamped, in the layout that the correction had"
     with scenarios {
-  scenarios.run(main, autostart: false, () => {
-    (result, saved) = outcome(leveling_scene(), 8210, "--serial A7")
+  at_station(() => {
+    Outcome { result, saved } = correct_scene(leveling_scene(), "-b 8210 --serial A7")
     expect result.stdout.contains("1 x 1 cells, 7-bit gains and offsets\nmemory      7,191 of")
     expect result.exit_code == 0
       and is_saved_for("A7")
@@ -1351,23 +1288,23 @@ test "the correction is kept if doing nothing grades no better, whatever the dea
   var with_dead = copy scene
   dead = each(0, 11)
   for edit readings in with_dead.readings { readings[..dead].fill(0) }
-  scenarios.run(main, autostart: false, () => {
-    (result, saved) = outcome(with_dead, 1 << 20)
+  at_station(() => {
+    Outcome { result, saved } = correct_scene(with_dead, "-b 1M")
     expect result.stdout.ends_with(if dead == 0 { " A\n" } else { " reject\n" })
     expect changes_no_drive(saved, scene) == is_neutral
   })
 }
 
 test "whatever fails, a correction that does harm never replaces the old file" with scenarios {
-  with_panel(
-    (x, _, level) => min(square_law(level), 3700.0) * if x < 6 { 0.991 } else { 1.0 },
-    () => {
-      expect run_command("{correct_all} -b 1K").exit_code == 0
-      expect read_file_bytes("out")
-        == correction.neutral(layout.Layout { width: 16, height: 8, cell_shift: 0, bits: 8 })
-          .flatten()
-      write_file("out", "an earlier correction")
-      check_all_or_nothing("{correct_all} -b 1K")
-    },
-  )
+  scene = small_scene((x, _, level) => {
+    min(square_law(level), 3700.0) * if x < 6 { 0.991 } else { 1.0 }
+  })
+
+  neutral = correction.neutral(layout.Layout { width: 16, height: 8, cell_shift: 0, bits: 8 })
+  at_station(() => {
+    Outcome { result, saved } = correct_scene(scene, "-b 1K", has_old_file: false)
+    expect result.exit_code == 0 and saved == neutral.flatten()
+    write_old_file()
+    check_all_or_nothing(command_for(scene, "-b 1K"))
+  })
 }
