@@ -4,6 +4,7 @@ import random
 import server/scenarios {
   CommandResult, check_all_or_nothing, check_concurrent, read_file_bytes, run_command, write_file,
 }
+import ./command/reports { even_report, first_dead }
 import ./command/station {
   Outcome, at_station, command_for, correct_scene, input_error_of, is_saved_for, refusal_of,
   write_captures, write_old_file,
@@ -83,15 +84,9 @@ test "the printed layout and figures are those of the file that was saved" with 
 }
 
 test "captures that can't be used only reject a panel that its dead pixels would" with scenarios {
-  ten = List.filled_by(10, x => "({x}, 0)").join(" ")
-  (dead, exit_code, listed, ending) = each(
-    (10, 2, ten, ""),
-    (
-      11,
-      1,
-      "{ten} and 1 more",
-      "correction  none, as the typical pixel reads 0 at level 20\n\ngrade       reject\n",
-    ),
+  (dead, exit_code, ending) = each(
+    (10, 2, ""),
+    (11, 1, "correction  none, as the typical pixel reads 0 at level 20\n\ngrade       reject\n"),
   )
 
   scene = small_scene((x, y, level) => {
@@ -101,7 +96,8 @@ test "captures that can't be used only reject a panel that its dead pixels would
   at_station(() => {
     Outcome { result, saved } = correct_scene(scene, "-b 1K")
     expect result.exit_code == exit_code and saved is none
-    expect result.stdout == "panel       16 x 8\ndead        {dead} at {listed}\n{ending}"
+    expect result.stdout
+      == "panel       16 x 8\ndead        {first_dead(dead, width: 16)}\n{ending}"
   })
 }
 
@@ -132,11 +128,7 @@ test "a panel that never lights is counted, and refused as a capped lens would b
     Outcome { result, saved } = correct_scene(scene, "-b 1K", has_old_file: false)
     expect result == CommandResult {
       exit_code: 2,
-      stdout: """
-        panel       16 x 8
-        dead        128 at (0, 0) (1, 0) (2, 0) (3, 0) (4, 0) (5, 0) (6, 0) (7, 0) (8, 0) (9, 0) and 118 more
-
-        """,
+      stdout: "panel       16 x 8\ndead        {first_dead(128, width: 16)}\n",
       stderr: "demura: the panel is no brighter at level 60 than at 20, so take new captures\n",
     }
 
@@ -403,11 +395,7 @@ test "captures are refused if and only if the rules say so, whatever the budget"
 test "swapped captures name the lowest pair of levels that's out of order" with scenarios {
   at_station(() => {
     result = refusal_of(even_scene(4, [(16, 96), (64, 32), (192, 8)]), "-b 100")
-    expect result.stdout == """
-      panel       4 x 4
-      dead        16 at (0, 0) (1, 0) (2, 0) (3, 0) (0, 1) (1, 1) (2, 1) (3, 1) (0, 2) (1, 2) and 6 more
-
-      """
+    expect result.stdout == "panel       4 x 4\ndead        {first_dead(16, width: 4)}\n"
     expect result.stderr
       == "demura: the panel is no brighter at level 64 than at 16, so take new captures\n"
   })
@@ -431,8 +419,7 @@ test "a 12-bit camera that clips in a 16-bit file doesn't get a grade" with scen
 }
 
 test "ten overexposed pixels and a stuck one are dead, and eleven are refused" with scenarios {
-  ten = "(0, 0) (1, 0) (2, 0) (3, 0) (4, 0) (5, 0) (6, 0) (7, 0) (0, 1) (1, 1)"
-  counted = "panel       8 x 4\ndead        11 at {ten} and 1 more\n"
+  dead = "11 at (0, 0) (1, 0) (2, 0) (3, 0) (4, 0) (5, 0) (6, 0) (7, 0) (0, 1) (1, 1) and 1 more"
   even = Scene { ..even_scene(8, [(16, 8), (64, 32), (192, 96)]), clip: 100 }
   var with_stuck = copy even, overexposed = copy even
   for x in 0..10 { with_stuck.readings[2][x] = u16(100 + x % 2) }
@@ -442,22 +429,11 @@ test "ten overexposed pixels and a stuck one are dead, and eleven are refused" w
   at_station(() => {
     expect correct_scene(with_stuck, "-b 100").result == CommandResult {
       exit_code: 1,
-      stdout: counted + """
-        correction  1 x 1 cells, 8-bit gains and offsets
-        memory      82 of 100 bytes
-
-        level  typical   blotch before -> after    grain before -> after
-           16        8          0.00% ->  0.00%          0.00% ->  0.00%
-           64       32          0.00% ->  0.00%          0.00% ->  0.00%
-          192       96          0.00% ->  0.00%          0.00% ->  0.00%
-
-        grade       reject
-
-        """,
+      stdout: even_report(width: 8, dead: dead, memory: "82 of 100", grade: "reject"),
     }
 
     result = refusal_of(overexposed, "-b 100")
-    expect result.stdout == counted
+    expect result.stdout == "panel       8 x 4\ndead        {dead}\n"
     expect result.stderr.contains("overexposed")
   })
 }
@@ -501,30 +477,12 @@ fn timed_scene(width: Int) -> Scene {
   Scene { ..even_scene(width, [(16, 96), (64, 96), (192, 96)]), times: [1200, 300, 100] }
 }
 
-// The report on an even 4 by 4 panel, whose typical pixel reads these at levels 16, 64 and 192.
-fn even_report(typical: [Str; 3]) -> Text {
-  """
-    panel       4 x 4
-    dead        0
-    correction  1 x 1 cells, 8-bit gains and offsets
-    memory      50 of 100 bytes
-
-    level  typical   blotch before -> after    grain before -> after
-       16       {typical[0]}          0.00% ->  0.00%          0.00% ->  0.00%
-       64       {typical[1]}          0.00% ->  0.00%          0.00% ->  0.00%
-      192       {typical[2]}          0.00% ->  0.00%          0.00% ->  0.00%
-
-    grade       A
-
-    """
-}
-
 test "with times, the typical reading is reported as it is" with scenarios {
   at_station(() => {
     expect correct_scene(
       Scene { ..timed_scene(4), readings: [[95; 16], [97; 16], [96; 16]] },
       "-b 100",
-    ).result == CommandResult { stdout: even_report(["95", "97", "96"]) }
+    ).result == CommandResult { stdout: even_report([95, 97, 96]) }
   })
 }
 
@@ -546,10 +504,9 @@ test "with times, any capture can be overexposed or no brighter" with scenarios 
   in_gray.readings[1][..11].fill(127)
   for edit readings in in_all.readings { readings[..17].fill(127) }
   slow = Scene { ..even_scene(4, [(16, 8), (64, 40), (192, 120)]), times: [100, 100, 300] }
-  ten = "(0, 0) (1, 0) (2, 0) (3, 0) (4, 0) (5, 0) (6, 0) (7, 0) (0, 1) (1, 1)"
   (scene, dead, message) = each(
-    (in_gray, "11 at {ten} and 1 more", "level 64 is overexposed"),
-    (in_all, "17 at {ten} and 7 more", "level 16 is overexposed: most of its pixels are clipped"),
+    (in_gray, first_dead(11, width: 8), "level 64 is overexposed"),
+    (in_all, first_dead(17, width: 8), "level 16 is overexposed: most of its pixels are clipped"),
     (slow, "0", "no brighter at level 192 than at 64"),
   )
 
@@ -619,7 +576,7 @@ test "a dark and a flat take the camera's faults out of an even panel" with scen
 
   at_station(() => {
     expect correct_scene(scene, "-b 100").result
-      == CommandResult { stdout: even_report([" 8", "40", "96"]) }
+      == CommandResult { stdout: even_report([8, 40, 96]) }
   })
 }
 
@@ -783,11 +740,6 @@ fn worst_pixel_error(saved: List<u8>?) -> F64 {
 
 fn good_scene() -> Scene { even_scene(4, [(16, 8), (64, 32), (192, 96)]) }
 
-// The report on an even panel that's stamped, whose typical pixel reads these.
-fn stamped_report(serial: Str, typical: [Str; 3], memory: Str) -> Text {
-  "serial      {serial}\n" + even_report(typical).replace("50 of 100", memory)
-}
-
 const longest_serial = "Fab2.Line_07-01234567890123456789012345678901234567890123456789z"
 
 test "--serial stamps the file, and heads the report" with scenarios {
@@ -795,7 +747,7 @@ test "--serial stamps the file, and heads the report" with scenarios {
     bare = correct_scene(good_scene(), "-b 100").saved else panic("it was saved")
     Outcome { result, saved } = correct_scene(good_scene(), "-b 100 --serial A7-0042")
     expect result
-      == CommandResult { stdout: stamped_report("A7-0042", [" 8", "32", "96"], "60 of 100") }
+      == CommandResult { stdout: "serial      A7-0042\n" + even_report(memory: "60 of 100") }
     expect saved == bare + [0x53, 0x4e, 0x07, 0x41, 0x37, 0x2d, 0x30, 0x30, 0x34, 0x32]
   })
 }
@@ -803,9 +755,8 @@ test "--serial stamps the file, and heads the report" with scenarios {
 test "a serial number of 64 characters is kept whole" with scenarios {
   var scene = good_scene()
   for edit readings in scene.readings { readings[6] = 0 }
-  expected = stamped_report(longest_serial, [" 8", "32", "96"], "117 of 1,024")
-    .replace("dead        0", "dead        1 at (2, 1)")
-    .replace("grade       A", "grade       B")
+  expected = "serial      {longest_serial}\n"
+    + even_report(dead: "1 at (2, 1)", memory: "117 of 1,024", grade: "B")
 
   at_station(() => {
     expect correct_scene(scene, "-b 1K --serial {longest_serial}").result
@@ -822,8 +773,10 @@ test "--serial keeps leading zeros, and works with a dark and times" with scenar
   }
 
   at_station(() => {
-    expect correct_scene(scene, "-b 200 --serial 007").result
-      == CommandResult { stdout: stamped_report("007", ["95", "97", "96"], "56 of 200") }
+    expect correct_scene(scene, "-b 200 --serial 007").result == CommandResult {
+      stdout: "serial      007\n" + even_report([95, 97, 96], memory: "56 of 200"),
+    }
+
     expect is_saved_for("007")
   })
 }
@@ -831,10 +784,9 @@ test "--serial keeps leading zeros, and works with a dark and times" with scenar
 test "a rejected panel's file is stamped too" with scenarios {
   var scene = even_scene(8, [(16, 8), (64, 32), (192, 96)])
   for edit readings in scene.readings { readings[..11].fill(0) }
-  ten = "(0, 0) (1, 0) (2, 0) (3, 0) (4, 0) (5, 0) (6, 0) (7, 0) (0, 1) (1, 1)"
-  expected = stamped_report("x", [" 8", "32", "96"], "86 of 200")
-    .replace("4 x 4\ndead        0", "8 x 4\ndead        11 at {ten} and 1 more")
-    .replace("grade       A", "grade       reject")
+  dead = first_dead(11, width: 8)
+  expected =
+    "serial      x\n" + even_report(width: 8, dead: dead, memory: "86 of 200", grade: "reject")
 
   at_station(() => {
     expect correct_scene(scene, "-b 200 --serial x").result
@@ -997,11 +949,10 @@ test "the highest capture needs a mean of a thirty-second of the clip, with or w
     dark: dark + dark,
   }
 
-  ten = "(0, 0) (1, 0) (2, 0) (3, 0) (4, 0) (5, 0) (6, 0) (7, 0) (0, 1) (1, 1)"
   at_station(() => {
     expect correct_scene(just_lit, "-b 100").result
-      == CommandResult { stdout: even_report([" 5", " 4", " 3"]) }
-    for (scene, dead) in [(unlit, "0"), (one_short, "0"), (capped, "32 at {ten} and 22 more")] {
+      == CommandResult { stdout: even_report([5, 4, 3]) }
+    for (scene, dead) in [(unlit, "0"), (one_short, "0"), (capped, first_dead(32, width: 8))] {
       result = refusal_of(scene, "-b 100")
       expect result.stdout == "panel       {scene.width} x 4\ndead        {dead}\n"
       expect result.stderr.contains("underexposed")
