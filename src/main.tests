@@ -1,29 +1,22 @@
 // These tests run the real main on a simulated machine.
 
 import random
-import server/scenarios {
-  CommandResult, check_all_or_nothing, check_concurrent, read_file_bytes, run_command, write_file,
-}
-import ./command/reports { even_report, first_dead }
-import ./command/station {
-  Outcome, at_station, command_for, correct_scene, input_error_of, is_saved_for, refusal_of,
-  write_captures, write_old_file,
-}
-import ./panels { any_scene, capture_at, scene_of, square_law }
+import server/scenarios { CommandResult, check_all_or_nothing, check_concurrent, run_command }
+import ./captures { Level, Time }
+import ./correction
+import ./grade { Pass }
+import ./layout
+import ./panels { any_scene, capture_at, scene_of, square_law, through_any_camera }
 import ./plain { Scene }
 import ./plain_panel
-
-// A 16 by 8 panel, whose captures are given out of order.
-fn small_scene(reading: fn(Int, Int, F64) -> F64) -> Scene {
-  scene_of(16, 8, [20, 180, 60], reading)
+import ./command/reports { even_report, first_dead }
+import ./command/scenes {
+  Side, blotchy_scene, doubtful_scene, even_scene, gamma_law, good_scene, is_in_patch, readme_times,
+  sample_scene, small_scene, timed_scene,
 }
-
-// The left quarter is 2 levels too bright, and one pixel is stuck.
-fn blotchy_scene() -> Scene {
-  small_scene((x, y, level) => {
-    if (x, y) == (13, 2) { return 30_000.0 }
-    square_law(if x < 4 { level + 2.0 } else { level })
-  })
+import ./command/station {
+  Outcome, at_station, command_for, correct_scene, input_error_of, is_saved_for, refusal_of,
+  write_old_file,
 }
 
 test "a panel is corrected and graded" with scenarios {
@@ -83,42 +76,11 @@ test "the printed layout and figures are those of the file that was saved" with 
   })
 }
 
-test "captures that can't be used only reject a panel that its dead pixels would" with scenarios {
-  (dead, exit_code, ending) = each(
-    (10, 2, ""),
-    (11, 1, "correction  none, as the typical pixel reads 0 at level 20\n\ngrade       reject\n"),
-  )
-
-  scene = small_scene((x, y, level) => {
-    if level == 20.0 or (y == 0 and x < dead) { 0.0 } else { square_law(level) }
-  })
-
-  at_station(() => {
-    Outcome { result, saved } = correct_scene(scene, "-b 1K")
-    expect result.exit_code == exit_code and saved is none
-    expect result.stdout
-      == "panel       16 x 8\ndead        {first_dead(dead, width: 16)}\n{ending}"
-  })
-}
-
 test "a rejected panel exits with 1, and its correction is still saved" with scenarios {
   at_station(() => {
     Outcome { result, saved } = correct_scene(blotchy_scene(), "-b 19")
     expect result.exit_code == 1 and result.stdout.ends_with("grade       reject\n")
     expect saved?.size == 19
-  })
-}
-
-test "dead pixels are counted even if no correction fits" with scenarios {
-  at_station(() => {
-    Outcome { result, saved } = correct_scene(blotchy_scene(), "-b 18", has_old_file: false)
-    expect result == CommandResult {
-      exit_code: 2,
-      stdout: "panel       16 x 8\ndead        1 at (13, 2)\n",
-      stderr: "demura: the budget is too small: the coarsest correction takes 19 bytes\n",
-    }
-
-    expect saved is none
   })
 }
 
@@ -133,34 +95,6 @@ test "a panel that never lights is counted, and refused as a capped lens would b
     }
 
     expect saved is none
-  })
-}
-
-test "a mistake exits with 2, says what's wrong and saves nothing" with scenarios {
-  at_station(() => {
-    write_captures(blotchy_scene())
-    write_file("notes", "hello")
-    write_file("over", "P5 1 1 96\na")
-    write_file("under", "P5 1 1 96\n!")
-    for (arguments, message) in [
-      ("-l 20 20 -b 1K -o out", "captures at three levels or more"),
-      ("-l 20 20 -l 20 60 -l 180 180 -b 1K -o out", "level 20 is given twice"),
-      ("-l 20 20 -l 60 180 -l 180 60 -b 1K -o out", "no brighter at level 180 than at 60"),
-      ("-l 20 20 -l 60 gone -l 180 180 -b 1K -o out", "\"gone\": no such file or folder"),
-      ("-l 20 20 -l 60 notes -l 180 180 -b 1K -o out", "\"notes\": it isn't a binary PGM image"),
-      ("-l 20 under -l 60 over -l 180 under -b 1K -o out", "\"over\": it has a reading above"),
-      ("-l 20 over -l 60 gone -l 180 180 -b 1K -o out", "\"over\": it has a reading above"),
-      ("-l 20 20 -l 60 over -l 180 180 -b 1K -o out", "\"over\": it has a reading above"),
-      ("-l 20 20 -l 60 60 -l 180 180 -b 1K -o ./60", "--out is one of the captures"),
-      ("-l 20 20 -l 60 60 -l 180 180 -b 1K -o gone/out", "no such file or folder"),
-      ("-l 20 20 -l 60 60 -l 180 180 -b lots -o out", "must be a number of bytes"),
-      ("-l 0 20 -l 60 60 -l 180 180 -b 1K -o out", "--level"),
-      ("-l 20 20 -l 60 60 -l 256 180 -b 1K -o out", "--level"),
-    ] {
-      result = run_command("correct {arguments}")
-      expect result.exit_code == 2 and result.stderr.contains(message)
-      expect not result.stdout.contains("grade") and read_file_bytes("out") is none
-    }
   })
 }
 
@@ -195,123 +129,6 @@ test "a budget is in bytes, K or M, and nothing else" {
   expect Budget.read(each("2Mb", "2MB", "2m", "1.5M", "-5", "", "M", "9999999999999999M")) is none
 }
 
-test "a dead panel is rejected, even if it has fewer pixels than a grade allows" with scenarios {
-  // Its one pixel is clipped in the brightest capture.
-  readings: List<List<u16>> = [[33], [65], [96]]
-  scene = Scene { width: 1, height: 1, full_scale: 96, levels: [20, 60, 180], readings }
-  at_station(() => {
-    Outcome { result, saved } = correct_scene(scene, "-b 1K", has_old_file: false)
-    expect result == CommandResult {
-      exit_code: 1,
-      stdout: """
-        panel       1 x 1
-        dead        1 at (0, 0)
-        correction  none, as no pixel works
-
-        grade       reject
-
-        """,
-    }
-
-    expect saved is none
-  })
-}
-
-// A line fits any two captures, so it takes a third to show that the patch doesn't follow one.
-test "a patch that lights late can't pass on two captures" with scenarios {
-  scene = scene_of(60, 40, [16, 64, 192], (x, y, level) => {
-    square_law(if x < 20 and y < 20 { level - 20.0 } else { level })
-  })
-
-  ends = Scene { ..scene, levels: [16, 192], readings: [scene.readings[0], scene.readings[2]] }
-  at_station(() => {
-    Outcome { result, saved } = correct_scene(ends, "-b 1M", has_old_file: false)
-    expect result == CommandResult {
-      exit_code: 2,
-      stderr: "demura: a grade needs captures at three levels or more\n",
-    }
-
-    expect saved is none
-    expect correct_scene(scene, "-b 1M").result.exit_code == 1
-  })
-}
-
-test "pixels that are black in every capture but the brightest reject the panel" with scenarios {
-  var scene = sample_scene(reading => reading)
-  for edit readings in scene.readings[..4] {
-    for place in [130, 333, 555, 777, 999, 1111, 1333, 1555, 1777] { readings[place] = 0 }
-  }
-
-  at_station(() => {
-    result = correct_scene(scene, "-b 4M").result
-    expect result.stdout.lines()[1].starts_with("dead        11 at ")
-    expect result.exit_code == 1 and result.stdout.ends_with("grade       reject\n")
-  })
-}
-
-// Each capture has a level, and what every pixel reads in it. The most that one can read is 127.
-fn even_scene(width: Int, captures: [(u8, u16)]) -> Scene {
-  Scene {
-    width,
-    height: 4,
-    full_scale: 127,
-    levels: captures.map(capture => capture.0),
-    readings: captures.map(capture => List.filled(4 * width, capture.1)),
-  }
-}
-
-test "a pixel that's dark in several captures counts once" with scenarios {
-  var scene = even_scene(4, [(16, 8), (32, 16), (64, 32), (128, 64), (192, 96)])
-  for capture in 0..4 { scene.readings[capture][5] = 0 }
-  scene.readings[3][14] = 0
-  at_station(() => {
-    expect correct_scene(scene, "-b 100").result == CommandResult {
-      stdout: """
-        panel       4 x 4
-        dead        2 at (1, 1) (2, 3)
-        correction  1 x 1 cells, 8-bit gains and offsets
-        memory      50 of 100 bytes
-
-        level  typical   blotch before -> after    grain before -> after
-           16        8          0.00% ->  0.00%          0.00% ->  0.00%
-           32       16          0.00% ->  0.00%          0.00% ->  0.00%
-           64       32          0.00% ->  0.00%          0.00% ->  0.00%
-          128       64          0.00% ->  0.00%          0.00% ->  0.00%
-          192       96          0.00% ->  0.00%          0.00% ->  0.00%
-
-        grade       B
-
-        """,
-    }
-  })
-}
-
-test "darkness isn't counted below level 64, or below twice the darkest" with scenarios {
-  var from_16 = even_scene(4, [(16, 8), (63, 28), (64, 32), (192, 96)])
-  from_16.readings[1][3] = 0
-  from_16.readings[2][1] = 14
-  from_16.readings[2][2] = 15
-
-  var from_40 = even_scene(4, [(40, 20), (79, 39), (80, 40), (192, 96)])
-  from_40.readings[1][4] = 0
-  from_40.readings[2][9] = 0
-
-  (scene, place) = each((from_16, "(1, 0)"), (from_40, "(1, 2)"))
-  at_station(() => {
-    result = refusal_of(scene, "-b 1")
-    expect result.stdout == "panel       4 x 4\ndead        1 at {place}\n"
-    expect result.stderr.contains("budget")
-  })
-}
-
-// A small sample panel, with what the camera makes of each of its readings.
-fn sample_scene(camera: fn(F64) -> F64) -> Scene {
-  images = sample.levels.map(level => sample.capture(60, 40, level))
-  scene_of(60, 40, sample.levels, (x, y, level) => {
-    camera(F64(images[capture_at(sample.levels, level)].readings[y * 60 + x]))
-  })
-}
-
 test "a mistake with the camera asks for new captures, and doesn't reject the panel"
     with scenarios {
   good = sample_scene(reading => reading)
@@ -328,37 +145,6 @@ test "a mistake with the camera asks for new captures, and doesn't reject the pa
     expect correct_scene(good, "-b 4M").result.stdout.ends_with("grade       B\n")
     expect refusal_of(scene, "-b 4M").stderr.contains(message)
   })
-}
-
-// Makes up captures that are often near a limit. A capture may be as bright as the one before, to
-// within one reading, and about 10 pixels may be clipped in some captures, with or without being
-// stuck on. The camera may clip below the most that the images can hold, and the times may differ.
-fn doubtful_scene(seed: u64) -> Scene {
-  var rng = random.new(seed), reading = 30
-  levels: List<u8> = [16, 32, 64, 128, 192]
-  var scene = even_scene(8, levels[rng.below(3)..].map(level => {
-    reading += [-5, 0, 0, 20, 20, 20, 20, 20][rng.below(8)]
-    (level, u16(min(reading, 120)))
-  }))
-
-  (stuck, clipped) = ([0, 0, 0, 1, 12, 16, 17][rng.below(7)], [0, 0, 10, 11][rng.below(4)])
-  if rng.chance(0.6) { scene.clip = [u16(1), 90, 123, 123, 124, 127][rng.below(6)] }
-  for edit readings in scene.readings {
-    readings[..stuck].fill([u16(123), 127][rng.below(2)])
-    readings[31] += u16(rng.below(2))
-  }
-
-  for k, edit readings in scene.readings {
-    if rng.chance(if k == scene.levels.size - 1 { 0.8 } else { 0.3 }) {
-      readings[stuck..stuck + clipped].fill([u16(123), 127][rng.below(2)])
-    }
-  }
-
-  if rng.chance(0.5) {
-    scene.times = scene.levels.map(_ => [3, 3, 3, 4, 5][rng.below(5)])
-  }
-
-  scene
 }
 
 // Calibrating moves readings across the clip, in both directions.
@@ -401,16 +187,6 @@ test "swapped captures name the lowest pair of levels that's out of order" with 
   })
 }
 
-test "a capture whose sum is brighter can still have a typical pixel that isn't" with scenarios {
-  var scene = even_scene(4, [(16, 8), (32, 8), (192, 96)])
-  scene.readings[1][0] = 9
-  at_station(() => {
-    result = refusal_of(scene, "-b 100")
-    expect result.stdout == "panel       4 x 4\ndead        0\n"
-    expect result.stderr == "demura: the typical pixel is no brighter at level 32 than at 16\n"
-  })
-}
-
 test "a 12-bit camera that clips in a 16-bit file doesn't get a grade" with scenarios {
   at_station(() => {
     scene = sample_scene(reading => min(reading * 1.3 / 16.0, 4095.0))
@@ -438,28 +214,6 @@ test "ten overexposed pixels and a stuck one are dead, and eleven are refused" w
   })
 }
 
-test "--clip is a whole number from 1 to the images' maximum value" with scenarios {
-  scene = good_scene()
-  at_station(() => {
-    for clip in ["128", "0", "-1", "65663", "99.5", "1e2", "most", "99999999999999999999"] {
-      expect input_error_of(scene, "-b 100 --clip {clip}").contains("--clip")
-    }
-
-    expect correct_scene(scene, "-b 100 --clip 127").result == correct_scene(scene, "-b 100").result
-    expect correct_scene(scene, "-b 100 --clip 1").result.stdout.contains("dead        16 at")
-  })
-}
-
-test "a pixel that's clipped in any capture is dead, and counts once" with scenarios {
-  var scene = even_scene(8, [(16, 40), (32, 60), (192, 96)])
-  for capture in 0..3 { scene.readings[capture][capture] = 127 }
-  for capture in 0..2 { scene.readings[capture][5] = 127 }
-  at_station(() => {
-    expect correct_scene(scene, "-b 100").result.stdout.lines()[1]
-      == "dead        4 at (0, 0) (1, 0) (2, 0) (5, 0)"
-  })
-}
-
 test "the lowest overexposed level is named, and only a pixel clipped in all is stuck on"
     with scenarios {
   (captures, level) = each(([1, 1], 64), ([1, 2], 64), ([0, 2], 16))
@@ -472,30 +226,12 @@ test "the lowest overexposed level is named, and only a pixel clipped in all is 
   })
 }
 
-// Each capture is exposed for long enough to read 96.
-fn timed_scene(width: Int) -> Scene {
-  Scene { ..even_scene(width, [(16, 96), (64, 96), (192, 96)]), times: [1200, 300, 100] }
-}
-
 test "with times, the typical reading is reported as it is" with scenarios {
   at_station(() => {
     expect correct_scene(
       Scene { ..timed_scene(4), readings: [[95; 16], [97; 16], [96; 16]] },
       "-b 100",
     ).result == CommandResult { stdout: even_report([95, 97, 96]) }
-  })
-}
-
-test "a rise starts from the darkest reading in the judged time, with halves up" with scenarios {
-  var scene = timed_scene(4)
-  scene.readings[0][1] = 102
-  scene.readings[0][2] = 101
-  scene.readings[0][12] = 127
-  scene.readings[2][1..3].fill(31)
-  at_station(() => {
-    result = refusal_of(scene, "-b 1")
-    expect result.stdout == "panel       4 x 4\ndead        2 at (1, 0) (0, 3)\n"
-    expect result.stderr.contains("budget")
   })
 }
 
@@ -514,33 +250,6 @@ test "with times, any capture can be overexposed or no brighter" with scenarios 
     result = refusal_of(scene, "-b 100")
     expect result.stdout == "panel       {scene.width} x 4\ndead        {dead}\n"
     expect result.stderr.contains(message)
-  })
-}
-
-test "--exposure is given once for every level, as a whole number up to 10,000,000" with scenarios {
-  scene = good_scene()
-  two = "-b 100 --exposure 16 100 --exposure 192 100"
-  at_station(() => {
-    for more in [
-      "",
-      "--exposure 16 100",
-      "--exposure 65 100",
-      "--exposure 64 100 --exposure 64 100",
-      "--exposure 64 100 --exposure 128 100",
-      "--exposure 64 0",
-      "--exposure 64 -1",
-      "--exposure 64 1.5",
-      "--exposure 64 10000001",
-      "--exposure 64 4294967396",
-      "--exposure 320 100",
-    ] {
-      expect input_error_of(scene, "{two} {more}").contains("--exposure")
-    }
-
-    expect correct_scene(
-      Scene { ..scene, times: [10_000_000, 9_999_999, 1] },
-      "-b 100",
-    ).result.exit_code != 2
   })
 }
 
@@ -614,30 +323,6 @@ test "a refused dark or flat is named, with its first faulty pixel" with scenari
     expect input_error_of(scene, "-b 100") == "demura: {message}\n"
   })
 }
-
-test "the dark and the flat follow the rules for captures' files" with scenarios {
-  option = each("--dark", "--flat")
-  scene = good_scene()
-  unlike = "{option} and the captures differ in width, height or maximum value"
-  at_station(() => {
-    write_file("wide", "P5 8 2 127\n{"!".repeat(16)}")
-    write_file("deep", "P5 4 4 128\n{"!".repeat(16)}")
-    write_file("over", "P5 4 4 96\n{"a".repeat(16)}")
-    write_file("short", "P5 4 4 127\n!")
-    for (file, message) in [
-      ("wide", unlike),
-      ("deep", unlike),
-      ("over", "\"over\": it has a reading above its header's maximum value"),
-      ("short", "\"short\": its size doesn't match its header"),
-      ("gone", "\"gone\": no such file or folder"),
-      ("./out", "--out is the same file as {option}"),
-    ] {
-      expect input_error_of(scene, "-b 100 {option} {file}") == "demura: {message}\n"
-    }
-  })
-}
-
-type Side = Int where 1 <= it <= 20
 
 test "equal times, a dark of zeros and an even flat change nothing" (
   width: Side,
@@ -737,8 +422,6 @@ fn worst_pixel_error(saved: List<u8>?) -> F64 {
 
   worst
 }
-
-fn good_scene() -> Scene { even_scene(4, [(16, 8), (64, 32), (192, 96)]) }
 
 const longest_serial = "Fab2.Line_07-01234567890123456789012345678901234567890123456789z"
 
@@ -872,7 +555,7 @@ test "a stamped run is the unstamped one in what's left of the budget" (
 ) with scenarios {
   var rng = random.new(seed), serial = ""
   for _ in 0..count { serial.push(longest_serial[rng.below(64)]) }
-  scene = panels.through_any_camera(any_scene(width, height, seed, has_times), seed)
+  scene = through_any_camera(any_scene(width, height, seed, has_times), seed)
   left = 17 + rng.below(2 * width * height + 4)
   budget = left + 3 + count
   at_station(() => {
@@ -908,8 +591,6 @@ test "two runs that stamp one file act as if one ran after the other" with scena
     )
   })
 }
-
-const readme_times: List<Int> = [18_936, 5151, 1121, 244, 100]
 
 test "a panel that never lights is underexposed, though times make it seem to brighten"
     with scenarios {
@@ -981,11 +662,6 @@ test "captures with no light in them never get a grade, whatever the times" (
   })
 }
 
-// What a good pixel reads, at a gamma of 2.2.
-fn gamma_law(level: F64) -> F64 { 48_000.0 * (level / 192.0).pow(2.2) }
-
-fn is_in_patch(x: Int, y: Int) -> Bool { 16 <= x < 32 and 16 <= y < 32 }
-
 test "with times, a file that's given twice is refused" with scenarios {
   var scene = scene_of(64, 64, sample.levels, (x, y, level) => {
     time = readme_times[capture_at(sample.levels, level)]
@@ -1045,7 +721,7 @@ test "a file that's given for any two levels never gets a grade, whatever the ti
     scene.times = List.filled_by(count, k => 20.pow(count - 1 - k))
   }
 
-  if rng.chance(0.5) { scene = panels.through_any_camera(scene, seed) }
+  if rng.chance(0.5) { scene = through_any_camera(scene, seed) }
   at_station(() => {
     expect refusal_of(scene, "-b {each(1, 1000)}").stderr.contains("new captures")
   })
