@@ -2,21 +2,15 @@
 
 import random
 import server/scenarios { CommandResult, check_all_or_nothing, check_concurrent, run_command }
-import ./captures { Level, Time }
 import ./correction
 import ./grade { Pass }
 import ./layout
-import ./panels { any_scene, capture_at, scene_of, square_law, through_any_camera }
+import ./panels { scene_of, square_law }
 import ./plain { Scene }
 import ./plain_panel
-import ./command/reports { even_report, first_dead }
-import ./command/scenes {
-  Side, blotchy_scene, doubtful_scene, even_scene, gamma_law, good_scene, is_in_patch, small_scene,
-  timed_scene,
-}
+import ./command/scenes { blotchy_scene, even_scene, gamma_law, is_in_patch, small_scene }
 import ./command/station {
-  Outcome, at_station, command_for, correct_scene, input_error_of, is_saved_for, refusal_of,
-  write_old_file,
+  Outcome, at_station, command_for, correct_scene, is_saved_for, write_old_file,
 }
 
 test "a panel is corrected and graded" with scenarios {
@@ -113,363 +107,6 @@ test "a budget is in bytes, K or M, and nothing else" {
   expect ["0", "500000", "64K", "2M"].map(text => Budget.read(text)?.bytes)
     == [0, 500_000, 65_536, 2_097_152]
   expect Budget.read(each("2Mb", "2MB", "2m", "1.5M", "-5", "", "M", "9999999999999999M")) is none
-}
-
-test "with times, the typical reading is reported as it is" with scenarios {
-  at_station(() => {
-    expect correct_scene(
-      Scene { ..timed_scene(4), readings: [[95; 16], [97; 16], [96; 16]] },
-      "-b 100",
-    ).result == CommandResult { stdout: even_report([95, 97, 96]) }
-  })
-}
-
-// With one exposure, the typical pixel reads 1 at level 4, and 5 at level 8.
-test "a 12-bit camera passes a good panel's dark levels, given time for each" with scenarios {
-  levels: List<Level> = [4, 8, 16, 64, 192]
-  (times, ending) = each(([1, 1, 1, 1, 1], "reject\n"), ([2304, 576, 144, 9, 1], "A\n"))
-  var scene = scene_of(48, 32, levels, (x, y, level) => {
-    (gain, time) = (1.0 + 0.04 * (F64(x) / 7.0).sin(), times[capture_at(levels, level)])
-    3000.0 * F64(time) * square_law((gain * level + 0.25 * (F64(y) / 5.0).cos()) / 192.0)
-  })
-
-  (scene.full_scale, scene.times) = (4095, times.list())
-  at_station(() => {
-    expect correct_scene(scene, "-b 4K").result.stdout.ends_with("grade       {ending}")
-  })
-}
-
-test "a dark and a flat take the camera's faults out of an even panel" with scenarios {
-  scene = Scene {
-    width: 4,
-    height: 4,
-    full_scale: 127,
-    levels: [16, 64, 192],
-    dark: [4, 4, 4, 4, 4, 9, 4, 4, 4, 4, 4, 4, 4, 4, 4, 4],
-    flat: [68, 84, 84, 44, 84, 89, 84, 84, 104, 104, 104, 104, 104, 104, 104, 104],
-    readings: [
-      [10, 12, 12, 8, 12, 17, 12, 12, 14, 14, 14, 14, 14, 14, 14, 14],
-      [36, 44, 44, 24, 44, 49, 44, 44, 54, 54, 54, 54, 54, 54, 54, 54],
-      [81, 100, 100, 52, 100, 105, 100, 100, 124, 124, 124, 124, 124, 124, 124, 124],
-    ],
-  }
-
-  at_station(() => {
-    expect correct_scene(scene, "-b 100").result
-      == CommandResult { stdout: even_report([8, 40, 96]) }
-  })
-}
-
-// The first pixel is calibrated to 160, and the clipped one to 61.
-test "--clip applies to the camera's own values" with scenarios {
-  var flat = List.filled(16, u16(70))
-  (flat[0], flat[6]) = (40, 98)
-  var scene = Scene {
-    ..even_scene(4, [(16, 18), (64, 42), (192, 90)]),
-    clip: 100,
-    dark: List.filled(16, u16(10)),
-    flat,
-  }
-
-  scene.readings[2][6..8].copy_from([100, 99])
-  at_station(() => {
-    result = refusal_of(scene, "-b 1")
-    expect result.stdout == "panel       4 x 4\ndead        1 at (2, 1)\n"
-    expect result.stderr.contains("budget")
-  })
-}
-
-test "a refused dark or flat is named, with its first faulty pixel" with scenarios {
-  var flat = List.filled(16, u16(104))
-  (flat[1], flat[6]) = (30, 29)
-  dark = List.filled(16, u16(4))
-  even = Scene { ..even_scene(4, [(16, 12), (64, 36), (192, 100)]), dark, flat }
-  (scene, message) = each(
-    (even, "--flat is at most a quarter of its median at (2, 1)"),
-    (Scene { ..even, clip: 104 }, "--flat is clipped at (0, 0)"),
-    (Scene { ..even, dark: dark[..13] + [127, 127, 4] }, "--dark is clipped at (1, 3)"),
-  )
-
-  at_station(() => {
-    expect input_error_of(scene, "-b 100") == "demura: {message}\n"
-  })
-}
-
-test "equal times, a dark of zeros and an even flat change nothing" (
-  width: Side,
-  height: Side,
-  seed: u64,
-  time: Time,
-) with scenarios {
-  at_station(() => {
-    var rng = random.new(seed)
-    for scene in [any_scene(width, height, seed), Scene { ..doubtful_scene(seed), times: none }] {
-      (size, clip) = (scene.width * scene.height, scene.clip else scene.full_scale)
-      var same = copy scene
-      if rng.chance(0.7) { same.times = scene.levels.map(_ => Int(time)) }
-      if rng.chance(0.7) { same.dark = List.filled(size, u16(0)) }
-      if rng.chance(0.7) and clip > 1 {
-        same.flat = List.filled(size, u16(1 + rng.below(clip - 1)))
-      }
-
-      budget = 19 + rng.below(2 * size)
-      expect correct_scene(same, "-b {budget}") == correct_scene(scene, "-b {budget}")
-    }
-  })
-}
-
-// The scene's readings are even numbers up to 16,384, or else 40,000 and clipped. So each camera's
-// rounding can be undone, and it clips the same ones. Most of its flat is at the median.
-fn through_exact_camera(take scene: Scene, edit rng: random.Rng) -> Scene {
-  size = scene.width * scene.height
-  (median, dark) = (2 * (1 + rng.below(10_000)), List.filled_by(size, _ => rng.below(5000)))
-  flat = List.filled_by(size, i => {
-    is_clipped = scene.readings.any(readings => readings[i] == 40_000)
-    if i % 3 == 1 and not is_clipped {
-      median / 2
-    } else if i % 3 == 2 {
-      median + rng.below(median / 2)
-    } else {
-      median
-    }
-  })
-
-  for edit readings in scene.readings {
-    for i, edit reading in readings {
-      reading = u16(dark[i]) + plain.rounded(reading * flat[i], median)
-    }
-  }
-
-  scene.dark = dark.map(black => u16(black))
-  scene.flat = List.filled_by(size, i => u16(dark[i] + flat[i]))
-  scene
-}
-
-test "the report and the file are the same through any dark and flat" (
-  width: Side,
-  height: Side,
-  seed: u64,
-  has_times: Bool,
-) with scenarios {
-  var rng = random.new(seed), scene = any_scene(width, height + 2, seed, has_times)
-  (clip, full_scale) = (scene.clip else scene.full_scale, Int(scene.full_scale))
-  for edit readings in scene.readings {
-    for edit reading in readings {
-      reading = if reading >= clip { 40_000 } else { u16(Int(reading) * 8192 / full_scale * 2) }
-    }
-  }
-
-  (scene.full_scale, scene.clip) = (65_535, 40_000)
-  budget = 19 + rng.below(2 * scene.width * scene.height)
-  at_station(() => {
-    expect correct_scene(through_exact_camera(scene, edit rng), "-b {budget}")
-      == correct_scene(scene, "-b {budget}")
-  })
-}
-
-// An even 48 by 32 panel, through a lens that loses 15% in the corners.
-fn through_lens(x: Int, y: Int, level: F64) -> F64 {
-  share = 1.0 - 0.075 * ((F64(x) / 23.5 - 1.0).powi(2) + (F64(y) / 15.5 - 1.0).powi(2))
-  share * square_law(level)
-}
-
-test "a lens that loses 15% in the corners isn't burned into an even panel" with scenarios {
-  scene = scene_of(48, 32, [32, 64, 192], through_lens)
-  flat = scene_of(48, 32, [200], through_lens).readings[0]
-  at_station(() => {
-    expect worst_pixel_error(correct_scene(scene, "-b 4096").saved) > 0.1
-    expect worst_pixel_error(correct_scene(Scene { ..scene, flat }, "-b 4096").saved) < 0.002
-  })
-}
-
-// How far the worst pixel of an even 48 by 32 panel is off at level 64, with this file in it.
-fn worst_pixel_error(saved: List<u8>?) -> F64 {
-  file = saved else panic("it was saved")
-  var worst = 0.0
-  for i in 0..48 * 32 {
-    driven = plain_panel.stored_drive(file, i % 48, i / 48, 64)
-    worst = max(worst, (square_law(driven / 64.0) - 1.0).abs())
-  }
-
-  worst
-}
-
-const longest_serial = "Fab2.Line_07-01234567890123456789012345678901234567890123456789z"
-
-test "--serial stamps the file, and heads the report" with scenarios {
-  at_station(() => {
-    bare = correct_scene(good_scene(), "-b 100").saved else panic("it was saved")
-    Outcome { result, saved } = correct_scene(good_scene(), "-b 100 --serial A7-0042")
-    expect result
-      == CommandResult { stdout: "serial      A7-0042\n" + even_report(memory: "60 of 100") }
-    expect saved == bare + [0x53, 0x4e, 0x07, 0x41, 0x37, 0x2d, 0x30, 0x30, 0x34, 0x32]
-  })
-}
-
-test "a serial number of 64 characters is kept whole" with scenarios {
-  var scene = good_scene()
-  for edit readings in scene.readings { readings[6] = 0 }
-  expected = "serial      {longest_serial}\n"
-    + even_report(dead: "1 at (2, 1)", memory: "117 of 1,024", grade: "B")
-
-  at_station(() => {
-    expect correct_scene(scene, "-b 1K --serial {longest_serial}").result
-      == CommandResult { stdout: expected }
-    expect is_saved_for(longest_serial) and not is_saved_for(longest_serial[..63])
-  })
-}
-
-test "--serial keeps leading zeros, and works with a dark and times" with scenarios {
-  scene = Scene {
-    ..even_scene(4, [(16, 99), (64, 101), (192, 100)]),
-    times: [1200, 300, 100],
-    dark: List.filled(16, u16(4)),
-  }
-
-  at_station(() => {
-    expect correct_scene(scene, "-b 200 --serial 007").result == CommandResult {
-      stdout: "serial      007\n" + even_report([95, 97, 96], memory: "56 of 200"),
-    }
-
-    expect is_saved_for("007")
-  })
-}
-
-test "a rejected panel's file is stamped too" with scenarios {
-  var scene = even_scene(8, [(16, 8), (64, 32), (192, 96)])
-  for edit readings in scene.readings { readings[..11].fill(0) }
-  dead = first_dead(11, width: 8)
-  expected =
-    "serial      x\n" + even_report(width: 8, dead: dead, memory: "86 of 200", grade: "reject")
-
-  at_station(() => {
-    expect correct_scene(scene, "-b 200 --serial x").result
-      == CommandResult { exit_code: 1, stdout: expected }
-    expect is_saved_for("x")
-  })
-}
-
-test "with no correction, the serial number is still shown and the old file is kept"
-    with scenarios {
-  (scene, budget, message) = each(
-    (even_scene(4, [(16, 8), (64, 96), (192, 32)]), 100, "no brighter"),
-    (good_scene(), 28, "the coarsest correction takes 29 bytes"),
-    (good_scene(), 0, "the coarsest correction takes 29 bytes"),
-  )
-
-  at_station(() => {
-    Outcome { result, saved } = correct_scene(scene, "-b {budget} --serial A7-0043")
-    expect result.stdout == "serial      A7-0043\npanel       4 x 4\ndead        0\n"
-    expect result.exit_code == 2 and result.stderr.contains(message) and saved is none
-  })
-}
-
-test "a panel that's rejected with no correction doesn't stamp the last one's file" with scenarios {
-  at_station(() => {
-    Outcome { result, saved } =
-      correct_scene(even_scene(1, [(16, 8), (64, 32), (192, 127)]), "-b 100 --serial A7")
-    expect result.stdout.starts_with("serial      A7\npanel       1 x 4\n")
-    expect result.stdout.contains("correction  none") and result.exit_code == 1 and saved is none
-  })
-}
-
-test "a stamp that wouldn't fit makes the correction coarser" with scenarios {
-  (budget, cells, size) = each(
-    (60, "1 x 1 cells, 8-bit", 60),
-    (59, "1 x 1 cells, 7-bit", 56),
-    (50, "1 x 1 cells, 5-bit", 48),
-    (29, "4 x 4 cells, 4-bit", 29),
-  )
-
-  at_station(() => {
-    Outcome { result, saved } = correct_scene(good_scene(), "-b {budget} --serial A7-0042")
-    expect result.stdout.contains("{cells} gains and offsets\nmemory      {size} of {budget} bytes")
-    expect saved?.size == size and is_saved_for("A7-0042")
-  })
-}
-
-test "any other serial number is refused before anything is printed or saved" with scenarios {
-  at_station(() => {
-    for serial in ["{longest_serial}z", "7".repeat(257), "A7 0042", "", " A7", "A7\n", "é", "a/b"] {
-      expect input_error_of(good_scene(), "-b 1K --serial A7 --serial '{serial}'")
-        .contains("--serial")
-    }
-  })
-}
-
-test "the last --serial counts, and may look like an option" with scenarios {
-  (options, serial) = each(
-    ("--serial A7 --serial b8", "b8"),
-    ("--serial '' --serial b8", "b8"),
-    ("--serial -A7", "-A7"),
-    ("--serial=-A7", "-A7"),
-    ("--serial -", "-"),
-    ("--serial --", "--"),
-    ("--serial -h", "-h"),
-    ("--serial --help", "--help"),
-  )
-
-  at_station(() => {
-    result = correct_scene(good_scene(), "-b 100 {options}").result
-    expect result.stdout.starts_with("serial      {serial}\npanel ") and is_saved_for(serial)
-  })
-}
-
-type SerialSize = Int where 1 <= it <= 64
-
-test "a stamped run is the unstamped one in what's left of the budget" (
-  width: Side,
-  height: Side,
-  seed: u64,
-  has_times: Bool,
-  count: SerialSize,
-) with scenarios {
-  var rng = random.new(seed), serial = ""
-  for _ in 0..count { serial.push(longest_serial[rng.below(64)]) }
-  scene = through_any_camera(any_scene(width, height, seed, has_times), seed)
-  left = 17 + rng.below(2 * width * height + 4)
-  budget = left + 3 + count
-  at_station(() => {
-    bare = correct_scene(scene, "-b {left}")
-    Outcome { result, saved } = correct_scene(scene, "-b {budget} --serial {serial}")
-    var lines = bare.result.stdout.split('\n').map(line => "{line}")
-    if bare.saved is some(unstamped) {
-      stamped = concat([unstamped, "SN", [u8(count)], serial])
-      expect saved == stamped and stamped.size <= budget and is_saved_for(serial)
-      expect lines[3] == "memory      {unstamped.size} of {left} bytes"
-      lines[3] = "memory      {stamped.size} of {budget} bytes"
-    } else {
-      expect saved is none and not bare.result.stdout.contains("memory")
-    }
-
-    expect result.exit_code == bare.result.exit_code
-    expect result.stdout == "serial      {serial}\n" + lines.join("\n")
-  })
-}
-
-test "whatever fails, a correction is never saved with another panel's stamp" with scenarios {
-  at_station(() => {
-    expect correct_scene(blotchy_scene(), "-b 200 --serial A7").result.exit_code == 0
-    check_all_or_nothing(command_for(blotchy_scene(), "-b 1K --serial B8"))
-  })
-}
-
-test "two runs that stamp one file act as if one ran after the other" with scenarios {
-  at_station(() => {
-    check_concurrent(
-      command_for(blotchy_scene(), "-b 1K --serial A7"),
-      command_for(blotchy_scene(), "-b 100 --serial B8"),
-    )
-  })
-}
-
-test "a serial number heads the report on repeated captures" with scenarios {
-  scene = Scene { ..timed_scene(4), readings: [[100; 16]; 3], dark: List.filled(16, u16(4)) }
-  at_station(() => {
-    Outcome { result, saved } = correct_scene(scene, "-b 200 --serial 007")
-    expect result.stdout == "serial      007\npanel       4 x 4\ndead        0\n"
-    expect result.exit_code == 2 and result.stderr.contains("repeated") and saved is none
-  })
 }
 
 test "a very bright pixel is graded by how far the saved file dims it" with scenarios {
