@@ -1,17 +1,19 @@
-// These tests run the real main on a simulated machine.
+// The command's main job, from the captures to the report and the saved file. The tests of its
+// other rules are in command/, a file for each.
 
-import random
 import server/scenarios { CommandResult, check_all_or_nothing, check_concurrent, run_command }
-import ./correction
-import ./grade { Pass }
-import ./layout
 import ./panels { scene_of, square_law }
 import ./plain { Scene }
 import ./plain_panel
-import ./command/scenes { blotchy_scene, even_scene, gamma_law, is_in_patch, small_scene }
-import ./command/station {
-  Outcome, at_station, command_for, correct_scene, is_saved_for, write_old_file,
+import ./command/scenes { blotchy_scene, small_scene }
+import ./command/station { Outcome, at_station, command_for, correct_scene, write_old_file }
+
+// No layout evens this out, so each figure differs from the others.
+fn speckled(x: Int, y: Int, level: F64) -> F64 {
+  square_law(level * (1.0 + 0.002 * F64(x) + 0.02 * F64(x * x + 3 * y).sin()))
 }
+
+fn percent(fraction: F64) -> Text { "{((fraction * 10_000.0).round() / 100.0).to_fixed(2)}%" }
 
 test "a panel is corrected and graded" with scenarios {
   at_station(() => {
@@ -37,12 +39,14 @@ test "a panel is corrected and graded" with scenarios {
   })
 }
 
-// No layout evens this out, so each figure differs from the others.
-fn speckled(x: Int, y: Int, level: F64) -> F64 {
-  square_law(level * (1.0 + 0.002 * F64(x) + 0.02 * F64(x * x + 3 * y).sin()))
+test "the sample panel passes once it's corrected" with scenarios {
+  at_station(() => {
+    expect run_command("sample --width 60 --height 30 -o demo") == CommandResult {}
+    captures = sample.levels.map(level => "-l {level} demo/{level}.pgm").join(" ")
+    report_text = run_command("correct {captures} -b 4K -o out").stdout
+    expect report_text.contains("2 at (15, 10) (40, 15)\n") and report_text.ends_with(" B\n")
+  })
 }
-
-fn percent(fraction: F64) -> Text { "{((fraction * 10_000.0).round() / 100.0).to_fixed(2)}%" }
 
 test "the printed layout and figures are those of the file that was saved" with scenarios {
   (budget, cells, size) = each(
@@ -76,37 +80,6 @@ test "a rejected panel exits with 1, and its correction is still saved" with sce
     expect result.exit_code == 1 and result.stdout.ends_with("grade       reject\n")
     expect saved?.size == 19
   })
-}
-
-test "whatever fails, the saved correction is the old one or the new one" with scenarios {
-  at_station(() => {
-    write_old_file()
-    check_all_or_nothing(command_for(blotchy_scene(), "-b 1K"))
-  })
-}
-
-test "two runs that save to one file act as if one ran after the other" with scenarios {
-  at_station(
-    () => check_concurrent(
-      command_for(blotchy_scene(), "-b 1K"),
-      command_for(blotchy_scene(), "-b 100"),
-    )
-  )
-}
-
-test "the sample panel passes once it's corrected" with scenarios {
-  at_station(() => {
-    expect run_command("sample --width 60 --height 30 -o demo") == CommandResult {}
-    captures = sample.levels.map(level => "-l {level} demo/{level}.pgm").join(" ")
-    report_text = run_command("correct {captures} -b 4K -o out").stdout
-    expect report_text.contains("2 at (15, 10) (40, 15)\n") and report_text.ends_with(" B\n")
-  })
-}
-
-test "a budget is in bytes, K or M, and nothing else" {
-  expect ["0", "500000", "64K", "2M"].map(text => Budget.read(text)?.bytes)
-    == [0, 500_000, 65_536, 2_097_152]
-  expect Budget.read(each("2Mb", "2MB", "2m", "1.5M", "-5", "", "M", "9999999999999999M")) is none
 }
 
 test "a very bright pixel is graded by how far the saved file dims it" with scenarios {
@@ -158,162 +131,24 @@ test "a very bright pixel counts in full toward the grain" with scenarios {
   })
 }
 
-// Whether the file drives every pixel of a panel at exactly its level.
-fn changes_no_drive(saved: List<u8>?, scene: Scene) -> Bool {
-  file = saved else panic("it was saved")
-  List.filled_by(scene.width * scene.height, i => i).all(i => {
-    plain_panel.stored_trim(file, i % scene.width, i / scene.width) == (16_384, 32_768)
-  })
-}
-
-// It's only 2% brighter at white than at level 192, and its patch is a little dim.
-fn leveling_scene() -> Scene {
-  scene_of(64, 64, [16, 32, 64, 128, 192, 255], (x, y, level) => {
-    min(gamma_law(level), 48_960.0) * if is_in_patch(x, y) { 0.991 } else { 1.0 }
-  })
-}
-
-test "an even panel that levels off near white isn't ruined by its correction" with scenarios {
+test "whatever fails, the saved correction is the old one or the new one" with scenarios {
   at_station(() => {
-    Outcome { result, saved } = correct_scene(leveling_scene(), "-b 1M")
-    expect result.stdout.contains("1 x 1 cells, 8-bit gains and offsets\nmemory      8,210 of")
-    expect result.stdout.contains("128    19672          0.90% ->  0.90% ")
-    expect result.exit_code == 0 and result.stdout.ends_with("grade       A\n")
-    expect changes_no_drive(saved, leveling_scene())
-  })
-}
-
-test "the report on a file that changes nothing has the measured figures" with scenarios {
-  var scene = even_scene(4, [(32, 20), (96, 60), (192, 120), (255, 121)])
-  for place in [5, 6, 9, 10] {
-    (scene.readings[2][place], scene.readings[3][place]) = (118, 119)
-  }
-
-  at_station(() => {
-    expect correct_scene(scene, "-b 100").result == CommandResult {
-      stdout: """
-        panel       4 x 4
-        dead        0
-        correction  1 x 1 cells, 8-bit gains and offsets
-        memory      50 of 100 bytes
-
-        level  typical   blotch before -> after    grain before -> after
-           32       20          0.00% ->  0.00%          0.00% ->  0.00%
-           96       60          0.00% ->  0.00%          0.00% ->  0.00%
-          192      120          0.42% ->  0.42%          0.83% ->  0.83%
-          255      121          0.41% ->  0.41%          0.83% ->  0.83%
-
-        grade       A
-
-        """,
-    }
-  })
-}
-
-// Makes up a panel that's near the grades' limits uncorrected, and hard to correct. Its curve may
-// flatten between any two levels, and its patch may be off by another share at each.
-fn nearly_even_scene(seed: u64) -> Scene {
-  var rng = random.new(seed), typical = 0.0
-  var scene = Scene { width: 16, height: 12, full_scale: 65_535, levels: [], readings: [] }
-  (most, dead) = ([0.011, 0.021, 0.041][rng.below(3)], [0, 0, 1, 11][rng.below(4)])
-  for level in [u8(rng.between(2, 16)), 32, 64, 128, 192, 255] {
-    typical = if level > 64 and rng.chance(0.3) {
-      1.02 * typical
-    } else {
-      200.0 + 0.5 * gamma_law(F64(level))
-    }
-
-    off = most * (2.0 * rng.float() - 1.0)
-    scene.levels.push(level)
-    scene.readings.push(List.filled_by(16 * 12, i => {
-      share = if i >= 16 * 12 - dead {
-        0.0
-      } else if i % 16 < 8 and i / 16 < 8 {
-        1.0 + off
-      } else {
-        1.0
-      }
-
-      u16((share * typical).to_int_clamped(0, 65_535))
-    }))
-  }
-
-  scene
-}
-
-test "no panel gets a worse grade than it earns as it was measured" (seed: u64) with scenarios {
-  at_station(() => {
-    for k, budget in [19, 50, 210, 1000] {
-      scene = nearly_even_scene(seed +% u64(1000 * k))
-      measured = plain.measure(scene)
-      scores = measured.before().map(((blotch, grain)) => grade.Score {
-        blotch: (blotch * 10_000.0).round().to_int_clamped(0, 10_000),
-        grain: (grain * 10_000.0).round().to_int_clamped(0, 10_000),
-      })
-
-      result = correct_scene(scene, "-b {budget}").result
-      if plain.refusal(scene) is some(words) {
-        expect result.exit_code == 2 and result.stderr.contains(words)
-        continue
-      }
-
-      given = Pass.all.first_where(pass => result.stdout.ends_with("grade       {pass.title}\n"))
-      expect result.exit_code == if given is none { 1 } else { 0 }
-      expect not grade.is_better(
-        grade.grade(scores, measured.is_dead.count(is_dead => is_dead)),
-        than: given,
-      )
-    }
-  })
-}
-
-test "a file that changes nothing is stamped, in the layout that the correction had"
-    with scenarios {
-  at_station(() => {
-    Outcome { result, saved } = correct_scene(leveling_scene(), "-b 8210 --serial A7")
-    expect result.stdout.contains("1 x 1 cells, 7-bit gains and offsets\nmemory      7,191 of")
-    expect result.exit_code == 0
-      and is_saved_for("A7")
-      and changes_no_drive(saved, leveling_scene())
-  })
-}
-
-test "the correction is kept if doing nothing grades no better, whatever the dead count"
-    with scenarios {
-  // The second patch is only a little dim, so it earns an A either way.
-  (scene, is_neutral) = each(
-    (leveling_scene(), true),
-    (
-      scene_of(
-        64,
-        64,
-        sample.levels,
-        (x, y, level) => gamma_law(level) * if is_in_patch(x, y) { 0.995 } else { 1.0 },
-      ),
-      false,
-    ),
-  )
-
-  var with_dead = copy scene
-  dead = each(0, 11)
-  for edit readings in with_dead.readings { readings[..dead].fill(0) }
-  at_station(() => {
-    Outcome { result, saved } = correct_scene(with_dead, "-b 1M")
-    expect result.stdout.ends_with(if dead == 0 { " A\n" } else { " reject\n" })
-    expect changes_no_drive(saved, scene) == is_neutral
-  })
-}
-
-test "whatever fails, a correction that does harm never replaces the old file" with scenarios {
-  scene = small_scene((x, _, level) => {
-    min(square_law(level), 3700.0) * if x < 6 { 0.991 } else { 1.0 }
-  })
-
-  neutral = correction.neutral(layout.Layout { width: 16, height: 8, cell_shift: 0, bits: 8 })
-  at_station(() => {
-    Outcome { result, saved } = correct_scene(scene, "-b 1K", has_old_file: false)
-    expect result.exit_code == 0 and saved == neutral.flatten()
     write_old_file()
-    check_all_or_nothing(command_for(scene, "-b 1K"))
+    check_all_or_nothing(command_for(blotchy_scene(), "-b 1K"))
   })
+}
+
+test "two runs that save to one file act as if one ran after the other" with scenarios {
+  at_station(
+    () => check_concurrent(
+      command_for(blotchy_scene(), "-b 1K"),
+      command_for(blotchy_scene(), "-b 100"),
+    )
+  )
+}
+
+test "a budget is in bytes, K or M, and nothing else" {
+  expect ["0", "500000", "64K", "2M"].map(text => Budget.read(text)?.bytes)
+    == [0, 500_000, 65_536, 2_097_152]
+  expect Budget.read(each("2Mb", "2MB", "2m", "1.5M", "-5", "", "M", "9999999999999999M")) is none
 }
