@@ -5,7 +5,7 @@ import server/scenarios { CommandResult, check_all_or_nothing, check_concurrent,
 import ./panels { scene_of, square_law }
 import ./plain { Scene }
 import ./plain_panel
-import ./command/scenes { blotchy_scene, small_scene }
+import ./command/scenes { blotchy_scene, even_scene, small_scene }
 import ./command/station { Outcome, at_station, command_for, correct_scene, write_old_file }
 
 // No layout evens this out, so each figure differs from the others.
@@ -14,6 +14,16 @@ fn speckled(x: Int, y: Int, level: F64) -> F64 {
 }
 
 fn percent(fraction: F64) -> Text { "{((fraction * 10_000.0).round() / 100.0).to_fixed(2)}%" }
+
+// Its top left 4 by 2 pixels are 4 levels too bright.
+fn bright_corner_scene() -> Scene {
+  var scene = even_scene(8, [(40, 40), (80, 80), (120, 120)])
+  for edit readings in scene.readings {
+    for place in [0, 1, 2, 3, 8, 9, 10, 11] { readings[place] += 4 }
+  }
+
+  scene
+}
 
 test "a panel is corrected and graded" with scenarios {
   at_station(() => {
@@ -39,12 +49,75 @@ test "a panel is corrected and graded" with scenarios {
   })
 }
 
+test "an offset evens out a bright corner" with scenarios {
+  at_station(() => {
+    expect correct_scene(bright_corner_scene(), "-b 100").result == CommandResult {
+      stdout: """
+        panel       8 x 4
+        dead        0
+        correction  1 x 1 cells, 8-bit gains and offsets
+        memory      82 of 100 bytes
+
+        level  typical   blotch before -> after    grain before -> after
+           40       40          2.50% ->  0.00%          5.00% ->  0.00%
+           80       80          1.25% ->  0.00%          2.50% ->  0.00%
+          120      120          0.83% ->  0.00%          1.67% ->  0.00%
+
+        grade       A
+
+        """,
+    }
+  })
+}
+
+test "dead pixels cost grades, but don't spoil their cells' correction" with scenarios {
+  var scene = bright_corner_scene()
+  for edit readings in scene.readings {
+    for place in [1, 14, 20, 31] { readings[place] = 0 }
+  }
+
+  at_station(() => {
+    expect correct_scene(scene, "-b 49").result == CommandResult {
+      stdout: """
+        panel       8 x 4
+        dead        4 at (1, 0) (6, 1) (4, 2) (7, 3)
+        correction  2 x 2 cells, 8-bit gains and offsets
+        memory      34 of 49 bytes
+
+        level  typical   blotch before -> after    grain before -> after
+           40       40          2.50% ->  0.00%          5.00% ->  0.00%
+           80       80          1.25% ->  0.00%          2.50% ->  0.00%
+          120      120          0.83% ->  0.00%          1.67% ->  0.00%
+
+        grade       C
+
+        """,
+    }
+  })
+}
+
 test "the sample panel passes once it's corrected" with scenarios {
   at_station(() => {
     expect run_command("sample --width 60 --height 30 -o demo") == CommandResult {}
     captures = sample.levels.map(level => "-l {level} demo/{level}.pgm").join(" ")
-    report_text = run_command("correct {captures} -b 4K -o out").stdout
-    expect report_text.contains("2 at (15, 10) (40, 15)\n") and report_text.ends_with(" B\n")
+    expect run_command("correct {captures} -b 4K -o out") == CommandResult {
+      stdout: """
+        panel       60 x 30
+        dead        2 at (15, 10) (40, 15)
+        correction  1 x 1 cells, 8-bit gains and offsets
+        memory      3,618 of 4,096 bytes
+
+        level  typical   blotch before -> after    grain before -> after
+           16      202         18.26% ->  0.09%          9.01% ->  0.26%
+           32      930         11.83% ->  0.09%          5.48% ->  0.15%
+           64     4281          8.61% ->  0.02%          4.21% ->  0.07%
+          128    19682          7.06% ->  0.02%          3.85% ->  0.04%
+          192    48044          6.52% ->  0.03%          3.79% ->  0.04%
+
+        grade       B
+
+        """,
+    }
   })
 }
 

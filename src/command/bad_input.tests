@@ -34,6 +34,16 @@ test "a mistake exits with 2, says what's wrong and saves nothing" with scenario
   })
 }
 
+test "a capture that's named as --out is refused before any report, and kept" with scenarios {
+  at_station(() => {
+    write_captures(good_scene())
+    capture = read_file_bytes("64")
+    expect run_command("correct -b 100 -o ./64 -l 16 16 -l 64 64 -l 192 192")
+      == CommandResult { exit_code: 2, stderr: "demura: --out is one of the captures\n" }
+    expect read_file_bytes("64") == capture
+  })
+}
+
 // A line fits any two captures, so it takes a third to show that the patch doesn't follow one.
 test "a patch that lights late can't pass on two captures" with scenarios {
   scene = scene_of(60, 40, [16, 64, 192], (x, y, level) => {

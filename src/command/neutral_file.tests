@@ -19,6 +19,16 @@ fn leveling_scene() -> Scene {
   })
 }
 
+// The same in 4 by 4 pixels, with the middle four a little dim.
+fn tiny_leveling_scene() -> Scene {
+  var scene = even_scene(4, [(32, 20), (96, 60), (192, 120), (255, 121)])
+  for place in [5, 6, 9, 10] {
+    (scene.readings[2][place], scene.readings[3][place]) = (118, 119)
+  }
+
+  scene
+}
+
 // Makes up a panel that's near the grades' limits uncorrected, and hard to correct. Its curve may
 // flatten between any two levels, and its patch may be off by another share at each.
 fn nearly_even_scene(seed: u64) -> Scene {
@@ -69,13 +79,8 @@ test "an even panel that levels off near white isn't ruined by its correction" w
 }
 
 test "the report on a file that changes nothing has the measured figures" with scenarios {
-  var scene = even_scene(4, [(32, 20), (96, 60), (192, 120), (255, 121)])
-  for place in [5, 6, 9, 10] {
-    (scene.readings[2][place], scene.readings[3][place]) = (118, 119)
-  }
-
   at_station(() => {
-    expect correct_scene(scene, "-b 100").result == CommandResult {
+    expect correct_scene(tiny_leveling_scene(), "-b 100").result == CommandResult {
       stdout: """
         panel       4 x 4
         dead        0
@@ -103,6 +108,33 @@ test "a file that changes nothing is stamped, in the layout that the correction 
     expect result.exit_code == 0
       and is_saved_for("A7")
       and changes_no_drive(saved, leveling_scene())
+  })
+}
+
+test "the neutral file is its header, codes of 0 and the stamp" with scenarios {
+  numbers: List<u8> = [4, 0, 4, 0, 0, 7, 0, 64, 0, 0, 0, 128, 0, 0]
+  at_station(() => {
+    Outcome { result, saved } =
+      correct_scene(tiny_leveling_scene(), "-b 53 --serial A7 --serial -B8")
+    expect saved == concat(["DMR1", numbers, [u8(0); 28], "SN", [u8(3)], "-B8"])
+    expect result == CommandResult {
+      stdout: """
+        serial      -B8
+        panel       4 x 4
+        dead        0
+        correction  1 x 1 cells, 7-bit gains and offsets
+        memory      52 of 53 bytes
+
+        level  typical   blotch before -> after    grain before -> after
+           32       20          0.00% ->  0.00%          0.00% ->  0.00%
+           96       60          0.00% ->  0.00%          0.00% ->  0.00%
+          192      120          0.42% ->  0.42%          0.83% ->  0.83%
+          255      121          0.41% ->  0.41%          0.83% ->  0.83%
+
+        grade       A
+
+        """,
+    }
   })
 }
 

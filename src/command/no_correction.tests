@@ -56,3 +56,11 @@ test "a capture whose sum is brighter can still have a typical pixel that isn't"
     expect result.stderr == "demura: the typical pixel is no brighter at level 32 than at 16\n"
   })
 }
+
+test "a panel whose gamma is just under a half gets no grade" with scenarios {
+  at_station(() => {
+    result = refusal_of(even_scene(4, [(10, 30), (40, 60), (160, 119)]), "-b 100")
+    expect result.stdout == "panel       4 x 4\ndead        0\n"
+    expect result.stderr == "demura: the typical pixel's brightness hardly follows its level\n"
+  })
+}
