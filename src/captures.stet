@@ -19,7 +19,7 @@ pub data Capture { level: Level, raster: Raster, time: Time = 1 }
 
 pub type Mismatch =
   | too_few
-  | repeated(Level)
+  | level_given_twice(Level)
   | different_format(Level, Level)
   | bad_clip(full_scale: u16)
   | needs_one_time(Level)
@@ -29,7 +29,7 @@ pub Mismatch is Shown {
   fn text(self) -> Text {
     match self {
       :too_few => "a grade needs captures at three levels or more"
-      :repeated(level) => "level {level} is given twice"
+      :level_given_twice(level) => "level {level} is given twice"
       :different_format(a, b) => "levels {a} and {b} differ in width, height or maximum value"
       :bad_clip(full_scale) => "--clip must be from 1 to {full_scale}, the images' maximum value"
       :needs_one_time(level) => "--exposure must be given once for level {level}, or for none"
@@ -95,7 +95,7 @@ pub fn Captures.of(
   all.sort_by(capture => capture.level)
   for k in 1..all.size {
     (below, above) = (all[k - 1].level, all[k].level)
-    if below == above { fail Mismatch.repeated(below) }
+    if below == above { fail Mismatch.level_given_twice(below) }
     if all[k - 1].raster.format != all[k].raster.format {
       fail Mismatch.different_format(below, above)
     }
@@ -171,15 +171,15 @@ pub spec fn Strip.has_whole_bands(self, height: Int) -> Bool {
 }
 
 // Whether the strips run from the top down to row `end`, with no gap and no overlap.
-pub spec fn reach(strips: [Strip], end: Int) -> Bool {
+pub spec fn run_down_to(strips: [Strip], end: Int) -> Bool {
   last = strips.last() else return end == 0
-  last.top < last.bottom == end and reach(strips[..strips.size - 1], last.top)
+  last.top < last.bottom == end and run_down_to(strips[..strips.size - 1], last.top)
 }
 
 // Tall strips need less setting up, and short ones at the end let the cores finish together. No
 // band is split between two, and nor is a cell of `cell_side` rows.
 pub fn Captures.strips(self, cell_side: Extent) -> List<Strip> {
-  claim reach(result, @height)
+  claim run_down_to(result, @height)
   claim every strip in result { strip.top < strip.bottom <= @height }
   claim if cell_side == 1 {
     every strip in result { strip.has_whole_bands(@height) }
@@ -187,7 +187,7 @@ pub fn Captures.strips(self, cell_side: Extent) -> List<Strip> {
 
   var strips = List<Strip>(), top = 0
   while top < @height {
-    invariant reach(strips, min(top, @height))
+    invariant run_down_to(strips, min(top, @height))
 
     rows = ((@height - top) / 8).clamp(16, 128).round_up(max(cell_side, band_rows))
     strips.push(Strip { top, bottom: min(top + rows, @height) })

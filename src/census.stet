@@ -10,7 +10,7 @@ import cores
 import parallel
 import ./band { Band, band_rows }
 import ./calibration { is_clipped }
-import ./captures { Captures, Images, Strip, reach }
+import ./captures { Captures, Images, Strip, run_down_to }
 import ./dead { DeadPixels, Search }
 import ./exposure { Exposure, Mistake, is_mistake_in }
 import ./histogram { Bin, Histogram, Window }

@@ -4,7 +4,7 @@
 part proofs/demura
 
 import ./band { Band, band_rows, lanes }
-import ./captures { Images, Strip, reach }
+import ./captures { Images, Strip, run_down_to }
 import ./correction { Correction, bytes_of }
 import ./fit { Fitted }
 import ./grade { Pass, Score }
@@ -15,7 +15,7 @@ import ./predict { Basis, Predictor }
 import ./response { Response }
 import ./rounding { Rounded }
 import ./stamp { Serial }
-import ./survey { ColumnSums, Survey, Totals, Unevenness }
+import ./survey { ColumnSums, Survey, ColumnTotals, Unevenness }
 
 pub data NoRoom { needed: Size }
 
@@ -159,7 +159,7 @@ spec fn Corrected.deviation(self, capture: Int, x: Int, y: Int) -> F32 {
 }
 
 // The totals of each column, for each capture. Columns beyond the panel's edge are empty.
-spec fn Corrected.band(self, index: Int) -> [[Totals]] {
+spec fn Corrected.band(self, index: Int) -> [[ColumnTotals]] {
   opaque
 
   range_list(0, @images.captures.size).map(capture => {
@@ -177,7 +177,7 @@ spec fn Corrected.column(self, capture: Int, x: Int, top: Int) -> survey.Column 
   ]
 }
 
-spec fn Corrected.bands(self, top: Int, bottom: Int) -> [[[Totals]]] {
+spec fn Corrected.bands(self, top: Int, bottom: Int) -> [[[ColumnTotals]]] {
   range_list(top.ceil_div(band_rows), bottom.ceil_div(band_rows)).map(index => @band(index))
 }
 

@@ -127,20 +127,20 @@ pub spec fn is_mistake_in(
 }
 
 // What's been seen of one capture.
-data Totals {
+data CaptureTotals {
   sum: Int = 0,  // Of all its readings.
   clipped: Int = 0,
   overexposed: Int = 0,  // The pixels that are clipped in it, and aren't stuck on.
 }
 
-spec fn Totals.are_of(self, pixels: [Pixel], capture: Int) -> Bool {
+spec fn CaptureTotals.are_of(self, pixels: [Pixel], capture: Int) -> Bool {
   @sum == sum_of(pixels, capture)
     and @clipped == clipped_among(pixels, capture)
     and @overexposed == overexposed_among(pixels, capture)
 }
 
-fn Totals.plus(self, other: Totals) -> Totals {
-  Totals {
+fn CaptureTotals.plus(self, other: CaptureTotals) -> CaptureTotals {
+  CaptureTotals {
     sum: @sum + other.sum,
     clipped: @clipped + other.clipped,
     overexposed: @overexposed + other.overexposed,
@@ -152,13 +152,13 @@ pub type Exposure {
   pub readonly times: List<Time>,
   pub readonly seen: ProofOnly<List<Pixel>> = proof_only([]),
   pixels: Int = 0,
-  totals: List<Totals>,
+  totals: List<CaptureTotals>,
 } where levels.size == times.size == totals.size
   claim @pixels == @seen.size
   claim every capture, totals in @totals { totals.are_of(@seen, capture) }
 
 pub fn Exposure.new(levels: [Level], times: [Time]) -> Exposure {
-  Exposure { levels, times, totals: List.filled(levels.size, Totals {}) }
+  Exposure { levels, times, totals: List.filled(levels.size, CaptureTotals {}) }
 }
 
 pub fn Exposure.add_row(edit self, band: Band, row: Size) {
@@ -197,7 +197,7 @@ simd fn stuck_on(band: Band, row: Size) -> List<Bool> {
   stuck
 }
 
-simd fn totals_in(band: Band, capture: Size, row: Size, stuck: [Bool]) -> Totals {
+simd fn totals_in(band: Band, capture: Size, row: Size, stuck: [Bool]) -> CaptureTotals {
   require capture < band.captures, stuck.size == band.width
 
   spec pixels = pixels_in(band, row)
@@ -207,7 +207,7 @@ simd fn totals_in(band: Band, capture: Size, row: Size, stuck: [Bool]) -> Totals
 
   simd512.enable()
   sum = total(band, capture, row)
-  if not band.may_have_clipped(capture, row) { return Totals { sum } }
+  if not band.may_have_clipped(capture, row) { return CaptureTotals { sum } }
 
   var clipped = u32(0), overexposed = u32(0)
   for x, is_clipped in band.clipped(capture, row) {
@@ -218,7 +218,7 @@ simd fn totals_in(band: Band, capture: Size, row: Size, stuck: [Bool]) -> Totals
     overexposed += if is_clipped & (not stuck[x]) { 1 } else { 0 }
   }
 
-  Totals { sum, clipped, overexposed }
+  CaptureTotals { sum, clipped, overexposed }
 }
 
 // A row is short enough that its sum fits.

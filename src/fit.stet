@@ -9,7 +9,7 @@ import cores
 import cpu/simd
 import cpu/simd512
 import ./band { Band, band_rows, lanes, zero_in_gaps }
-import ./captures { Level, Strip, reach }
+import ./captures { Level, Strip, run_down_to }
 import ./drive { offset_steps, unit_gain, zero_offset }
 import ./histogram { Histogram }
 import ./layout { Layout }

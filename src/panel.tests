@@ -24,7 +24,7 @@ test "captures that don't belong together are refused" {
     capture(16, [20, 20]),
     capture_of(64, light),
     capture(16, [20, 20]),
-  ]) fails :repeated(16)
+  ]) fails :level_given_twice(16)
 
   odd = each(
     image([300]),

@@ -242,10 +242,10 @@ pub fn Predictor.sum(
       })
 
     (@run.first, @run.count) = (u16(first), min(run_size, band.gaps.size - first))
-    spec window = @run.window()
+    spec span = @run.span()
     for row in 0..rows {
       invariant every done in 0..row {
-        has_trims(@run.trims, window, done, stored.header, @cells[done])
+        has_trims(@run.trims, span, done, stored.header, @cells[done])
       }
 
       @run.set_trims(row, stored.header, @cells[row])
@@ -253,9 +253,9 @@ pub fn Predictor.sum(
 
     spec trims = @run.trims
     for k, reach in @reaches {
-      invariant @run.window() == window and identical(@run.trims, trims)
+      invariant @run.span() == span and identical(@run.trims, trims)
       invariant every done in 0..k {
-        has_measured(@run.measured, window, band, done, response.tables[done].apparent_level)
+        has_measured(@run.measured, span, band, done, response.tables[done].apparent_level)
       }
 
       @run.measure(band, u8(k), response.tables[k].apparent_level, reach.target, edit before[k])
@@ -282,7 +282,7 @@ pub fn Predictor.sum(
 simd fn Run.set_trims(edit self, row: Size, header: Header, cells: [u16]) {
   require row < band_rows
 
-  claim @window() == (old self).window() and has_trims(@trims, @window(), row, header, cells)
+  claim @span() == (old self).span() and has_trims(@trims, @span(), row, header, cells)
   claim keeps_other_rows(@trims, old @trims, row)
 
   simd512.enable()
@@ -291,7 +291,7 @@ simd fn Run.set_trims(edit self, row: Size, header: Header, cells: [u16]) {
   var sources = [i32(0); lanes]
   for k in 0..lanes { sources[k] = i32(k >> shift) }
   for index, edit trims in @trims[..@count] {
-    invariant has_trims(@trims, Window { ..@window(), count: index }, row, header, cells)
+    invariant has_trims(@trims, Span { ..@span(), count: index }, row, header, cells)
     invariant keeps_other_rows(@trims, old @trims, row)
 
     at = ((first + index) * lanes) >> shift
@@ -351,8 +351,8 @@ simd fn Run.measure(
 ) {
   require apparent_level.size == table_size
 
-  claim @window() == (old self).window() and identical(@trims, old @trims)
-  claim has_measured(@measured, @window(), band, capture, apparent_level)
+  claim @span() == (old self).span() and identical(@trims, old @trims)
+  claim has_measured(@measured, @span(), band, capture, apparent_level)
   claim keeps_before(@measured, old @measured, capture * run_size)
 
   simd.enable_gathers()
@@ -361,7 +361,7 @@ simd fn Run.measure(
   for index, edit apparent in @measured[Int(capture) * run_size..][..@count] {
     invariant has_measured(
       @measured,
-      Window { ..@window(), count: index },
+      Span { ..@span(), count: index },
       band,
       capture,
       apparent_level,

@@ -11,14 +11,14 @@ import ./captures { Level, Time }
 import ./lookup { table_size }
 import ./panel { Panel }
 
-pub type Unresponsive = all_dead | dark(Level) | no_brighter(Level, Level) | too_flat
+pub type Unresponsive = all_dead | dark(Level) | not_rising(Level, Level) | too_flat
 
 pub Unresponsive is Shown {
   fn text(self) -> Text {
     match self {
       :all_dead => "no pixel works"
       :dark(level) => "the typical pixel reads 0 at level {level}"
-      :no_brighter(below, above) =>
+      :not_rising(below, above) =>
         "the typical pixel is no brighter at level {above} than at {below}"
       :too_flat => "the typical pixel's brightness hardly follows its level"
     }
@@ -63,7 +63,7 @@ pub fn Response.of(panel: Panel) -> Response {
   for k, reading in typical {
     if reading == 0 { fail Unresponsive.dark(levels[k]) }
     if k > 0 and Int(reading) * times[k - 1] <= Int(typical[k - 1]) * times[k] {
-      fail Unresponsive.no_brighter(levels[k - 1], levels[k])
+      fail Unresponsive.not_rising(levels[k - 1], levels[k])
     }
   }
 

@@ -34,8 +34,8 @@ test "each stretch of the curve has its own gamma" {
 test "a panel that doesn't follow its levels has no curve" {
   expect response_of([5.0, 5.0, 5.0]) fails :all_dead
   expect response_of([0.0, 400.0, 6400.0]) fails :dark(10)
-  expect response_of([100.0, 100.0, 6400.0]) fails :no_brighter(10, 40)
-  expect response_of([100.0, 7000.0, 6400.0]) fails :no_brighter(40, 160)
+  expect response_of([100.0, 100.0, 6400.0]) fails :not_rising(10, 40)
+  expect response_of([100.0, 7000.0, 6400.0]) fails :not_rising(40, 160)
   expect response_of([100.0, 200.0, 399.0]) fails :too_flat
 }
 
@@ -60,7 +60,7 @@ test "with times, each capture's tables are in its own readings" {
 }
 
 test "with times, it's the brightness that has to follow the levels" {
-  expect timed_response([10, 40, 160], [100, 300, 6400], [1, 3, 1]) fails :no_brighter(10, 40)
+  expect timed_response([10, 40, 160], [100, 300, 6400], [1, 3, 1]) fails :not_rising(10, 40)
   expect timed_response([10, 40, 160], [100, 301, 6400], [1, 3, 1]).typical == [100, 301, 6400]
   expect timed_response([10, 40, 160], [100, 200, 1199], [1, 1, 3]) fails :too_flat
   expect timed_response([10, 40, 160], [700, 600, 400], [7, 3, 1]).typical == [700, 600, 400]

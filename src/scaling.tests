@@ -14,10 +14,14 @@ test "the fractions that are nearest to a half are rounded the right way" {
   expect scaled(65_533, 3_286_817, 9_999_999) == 21_540
 }
 
-test "a row is rounded as it is with integers" (readings: List<u16>, times: Factor, over: Factor) {
+test "a row is rounded as it is with integers" (
+  readings: List<u16>,
+  multiplier: Factor,
+  over: Factor,
+) {
   divisor = Factor(max(over, 1))
-  row = scaled_row(readings.flat_map(reading => reading.be_bytes().list()), times, divisor)
+  row = scaled_row(readings.flat_map(reading => reading.be_bytes().list()), multiplier, divisor)
   for x, reading in readings {
-    expect row.load_be16(2 * x) == plain.rounded(Int(reading) * times, divisor)
+    expect row.load_be16(2 * x) == plain.rounded(Int(reading) * multiplier, divisor)
   }
 }

@@ -38,15 +38,15 @@ pub fn ColumnSums.new(width: Extent) -> ColumnSums {
 }
 
 // The sum of a column's deviations, and of their squares.
-pub spec data Totals { deviations: F32, squares: F32 }
+pub spec data ColumnTotals { deviations: F32, squares: F32 }
 
-pub spec fn totals_of(column: Column) -> Totals {
+pub spec fn totals_of(column: Column) -> ColumnTotals {
   (a, b, c, d) = (column[0], column[1], column[2], column[3])
-  Totals { deviations: a + b + c + d, squares: a * a + b * b + c * c + d * d }
+  ColumnTotals { deviations: a + b + c + d, squares: a * a + b * b + c * c + d * d }
 }
 
-pub spec fn ColumnSums.at(self, x: Int) -> Totals {
-  Totals { deviations: @deviations.get(x) else 0.0, squares: @squares.get(x) else 0.0 }
+pub spec fn ColumnSums.at(self, x: Int) -> ColumnTotals {
+  ColumnTotals { deviations: @deviations.get(x) else 0.0, squares: @squares.get(x) else 0.0 }
 }
 
 pub spec fn ColumnSums.has(self, x: Int, column: Column) -> Bool {
@@ -129,7 +129,7 @@ type Tiles { is_whole: Bool, working: List<F32>, deviations: List<List<F32>> }
 // its edges.
 pub type Survey {
   // All that it has been given: for each band and each capture, the totals of each column.
-  pub readonly bands: ProofOnly<List<List<List<Totals>>>> = proof_only([]),
+  pub readonly bands: ProofOnly<List<List<List<ColumnTotals>>>> = proof_only([]),
   first: Tiles? = none,
   last: Tiles? = none,       // This is none until there are two bands.
   worst: List<F32>,          // For each capture.
@@ -142,7 +142,7 @@ pub fn Survey.new(captures: Size) -> Survey {
 
 pub spec fn Survey.captures(self) -> Int { @worst.size }
 
-pub spec fn totals_in(band: Band, columns: [ColumnSums]) -> [[Totals]] {
+pub spec fn totals_in(band: Band, columns: [ColumnSums]) -> [[ColumnTotals]] {
   columns.map(sums => range_list(0, band.gaps.size * lanes).map(x => sums.at(x)))
 }
 

@@ -46,7 +46,7 @@ proof fn band_is_in_place(captures: Captures, images: Images, band: Band, rows: 
 }
 
 proof fn strips_join(captures: Captures, images: Images, strips: [Strip], end: Int) {
-  require reach(strips, end)
+  require run_down_to(strips, end)
 
   claim strips.flat_map(strip => rows_of(captures, images, strip.top, strip.bottom))
     == rows_of(captures, images, 0, end)

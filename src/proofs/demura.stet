@@ -60,7 +60,7 @@ proof fn bands_join(whole: Corrected, top: Int, middle: Int, bottom: Int) {
 }
 
 proof fn strips_join(whole: Corrected, strips: [Strip], end: Int) {
-  require reach(strips, end)
+  require run_down_to(strips, end)
 
   claim identical(
     strips.flat_map(strip => whole.bands(strip.top, strip.bottom)),

@@ -19,7 +19,7 @@ proof fn one_row_further(y: Int, layout: Layout) {
 }
 
 proof fn rows_add_up(strips: [Strip], end: Int, layout: Layout) {
-  require reach(strips, end)
+  require run_down_to(strips, end)
 
   claim strips.sum(strip => rows_ended_in(strip, layout)) == rows_ended_by(end, layout)
 

@@ -43,10 +43,10 @@ spec fn are_tables_for(basis: Basis, stretches: [Stretch], reaches: [Reach]) -> 
 
 // The trims.
 
-spec data Window { first: Int, count: Int, are_rows_alike: Bool }
+spec data Span { first: Int, count: Int, are_rows_alike: Bool }
 
-spec fn Run.window(self) -> Window {
-  Window { first: @first, count: @count, are_rows_alike: @are_rows_alike }
+spec fn Run.span(self) -> Span {
+  Span { first: @first, count: @count, are_rows_alike: @are_rows_alike }
 }
 
 spec fn are_cells_of(cells: [u16], stored: Correction, y: Int) -> Bool {
@@ -68,14 +68,14 @@ spec fn is_trim(trims: Trims, row: Int, k: Int, trim: (u16, u16)) -> Bool {
     and identical(trims.offsets[row][k], float_offset(trim.1))
 }
 
-spec fn has_trims(trims: [Trims], window: Window, row: Int, header: Header, cells: [u16]) -> Bool {
-  window.count <= trims.size and every index in 0..window.count {
+spec fn has_trims(trims: [Trims], span: Span, row: Int, header: Header, cells: [u16]) -> Bool {
+  span.count <= trims.size and every index in 0..span.count {
     every k in 0..lanes {
       is_trim(
         trims[index],
         row,
         k,
-        header.trim(cell_for(cells, header, (window.first + index) * lanes + k)),
+        header.trim(cell_for(cells, header, (span.first + index) * lanes + k)),
       )
     }
   }
@@ -103,15 +103,15 @@ spec fn is_measured(apparent: Block, band: Band, capture: Int, block: Int, table
 
 spec fn has_measured(
   measured: [Block],
-  window: Window,
+  span: Span,
   band: Band,
   capture: Int,
   table: [F32],
 ) -> Bool {
   capture >= 0
-    and capture * run_size + window.count <= measured.size
-    and every index in 0..window.count {
-      is_measured(measured[capture * run_size + index], band, capture, window.first + index, table)
+    and capture * run_size + span.count <= measured.size
+    and every index in 0..span.count {
+      is_measured(measured[capture * run_size + index], band, capture, span.first + index, table)
     }
 }
 
@@ -398,7 +398,7 @@ proof fn trims_are_stored(run: Run, band: Band, stored: Correction, cells: [List
   require rows <= cells.size,
     every row in 0..rows { are_cells_of(cells[row], stored, band.top + row) }
   require every row in 0..rows {
-    has_trims(run.trims, run.window(), row, stored.header, cells[row])
+    has_trims(run.trims, run.span(), row, stored.header, cells[row])
   }
 
   claim run.has_stored_trims(band, stored.bytes)
@@ -414,7 +414,7 @@ proof fn trims_are_stored(run: Run, band: Band, stored: Correction, cells: [List
     from = if run.are_rows_alike { 0 } else { row }
     if not band.is_gap(row, x) {
       pixel_has_a_cell(stored.header, x, band.top, row)
-      prove has_trims(run.trims, run.window(), from, stored.header, cells[from])
+      prove has_trims(run.trims, run.span(), from, stored.header, cells[from])
       prove are_cells_of(cells[from], stored, band.top + from)
     }
   }
@@ -476,13 +476,7 @@ spec fn Run.is_ready(self, band: Band, basis: Basis) -> Bool {
   band.captures == basis.levels.size == basis.response.tables.size
     and @has_stored_trims(band, basis.file)
     and every capture in 0..basis.levels.size {
-      has_measured(
-        @measured,
-        @window(),
-        band,
-        capture,
-        basis.response.tables[capture].apparent_level,
-      )
+      has_measured(@measured, @span(), band, capture, basis.response.tables[capture].apparent_level)
     }
 }
 
@@ -525,8 +519,8 @@ proof fn pixel_is_predicted(
     stretch = stretch_for(basis.levels, driven)
     below = basis.response.tables[stretch.index].apparent_level
     above = basis.response.tables[stretch.index + 1].apparent_level
-    prove has_measured(run.measured, run.window(), band, stretch.index, below)
-    prove has_measured(run.measured, run.window(), band, stretch.index + 1, above)
+    prove has_measured(run.measured, run.span(), band, stretch.index, below)
+    prove has_measured(run.measured, run.span(), band, stretch.index + 1, above)
     at = stretch.index * run_size + index
     prove identical(lane_in(run.measured, at, row, k), below[band.readings(row, x)[stretch.index]])
     prove identical(
