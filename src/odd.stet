@@ -43,10 +43,12 @@ const no_change = Trim { gain: unit_gain, offset: zero_offset }
 // A row of cells, by its strip and its index in that.
 data Row { strip: u16, index: u16 }
 
-// A lone cell has the trim that would blend it in with the cells around it.
-pub type OddCell { row: Row, x: u16, blended: Trim? }
+// `blended` is the trim that would blend it in with the cells around it.
+pub type OddCell { row: Row, x: u16, is_lone: Bool, blended: Trim }
 
-// Returns the odd cells, row by row.
+// Returns the odd cells, row by row. This goes by the ideal offsets, since it's those that are
+// replaced. The moved ones that `rounding.to_file` looks at depend on the gains' scale, which is
+// chosen again once the odd cells have new trims.
 pub fn find(fitted: Fitted) -> List<OddCell> {
   var counted = Histogram.new(), rows = List<Row>()
   for offsets in parallel.map(fitted.strips, strip => count_offsets(strip)) {
@@ -69,7 +71,7 @@ pub fn find(fitted: Fitted) -> List<OddCell> {
       if not (gains.is_odd(gain) or offsets.is_odd(offset)) { continue }
       blended = blend(Trim { gain, offset }, x, nearby)
       is_lone = gains.is_far(gain, blended.gain) or offsets.is_far(offset, blended.offset)
-      found.push(OddCell { row, x: u16(x), blended: if is_lone { blended } else { none } })
+      found.push(OddCell { row, x: u16(x), is_lone, blended })
     }
   }
 
@@ -121,9 +123,7 @@ fn within_three(value: u16, around: [u16; 9]) -> u16 {
 }
 
 // Whether some of the cells are lone, and some are in a blotch.
-pub fn are_mixed(cells: [OddCell]) -> Bool {
-  0 < cells.count(cell => cell.blended is none) < cells.size
-}
+pub fn are_mixed(cells: [OddCell]) -> Bool { 0 < cells.count(cell => cell.is_lone) < cells.size }
 
 // Gives each odd cell the trim that changes nothing. Going part of the way could make it worse,
 // since its pixels may not follow a line at all.
@@ -137,7 +137,7 @@ pub fn left_alone(take fitted: Fitted, cells: [OddCell]) -> Fitted {
 pub fn lone_blended(take fitted: Fitted, cells: [OddCell]) -> Fitted {
   claim rows_in(result.strips) == rows_in(fitted.strips)
 
-  with_trims(fitted, cells, cell => cell.blended)
+  with_trims(fitted, cells, cell => if cell.is_lone { cell.blended } else { none })
 }
 
 fn with_trims(take fitted: Fitted, cells: [OddCell], new_trim: fn(OddCell) -> Trim?) -> Fitted {

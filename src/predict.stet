@@ -69,6 +69,8 @@ spec fn stretch_from(levels: [Level], index: Int) -> Stretch {
 
 spec fn on_stretch(stretch: Stretch, driven: F32, below: F32, above: F32) -> F32 {
   along = stretch.along(driven)
+
+  // Rounding moves `along` by less than 1e-6, and one step of the drive moves it by far more.
   is_at_end = (along - 1.0).abs() < 1e-6
   if is_at_end and below > table_end { above } else { below + (above - below) * along }
 }
@@ -463,9 +465,13 @@ inline fn drives_in(trims: Trims, row: Size, level: F32) -> Floats {
   driven
 }
 
+// `per_step` is rounded, so at a stretch's end `along` can miss 1 by about 1e-7. A stretch has at
+// most 4,064 steps, so any other drive misses it by over 2e-4. This lies between the two.
+const end_tolerance: F32 = 1e-6
+
 // At the stretch's very end, the sum would lose `above` beside a `below` that's huge.
 inline fn between(below: F32, above: F32, along: F32) -> F32 {
-  is_lost = (below > table_end) & ((along - 1.0).abs() < 1e-6)
+  is_lost = (below > table_end) & ((along - 1.0).abs() < end_tolerance)
   if is_lost { above } else { below + (above - below) * along }
 }
 

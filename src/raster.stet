@@ -1,5 +1,6 @@
-// One capture's readings. They stay in its file, and each pass reads a few rows at a time. That's
-// about as quick as keeping them in memory, since the system caches the file.
+// The readings of one image, which is a capture, the dark or the flat. They stay in its file, and
+// each pass reads a few rows at a time. That's about as quick as keeping them in memory, since the
+// system caches the file.
 
 import io
 import ./pgm { Format, Problem }
@@ -65,7 +66,7 @@ pub fn Raster.check_readings(self) {
   for y in 0..@format.height { @read(y, edit row) }
 }
 
-// A correction mustn't mix two versions of a capture.
+// A correction mustn't mix two versions of an image.
 pub fn Raster.check_unchanged(self) {
   if @source is :file(file, opened) and file.stat() != opened { fail file.error(:changed) }
 }

@@ -84,6 +84,10 @@ pub fn to_file(take fitted: Fitted, layout: Layout, pivot: F32) -> Rounded {
     header,
     pivot,
   )
+
+  // It's the moved offsets that the scale had to reach, and they're already counted, so an ordinary
+  // panel is spared a pass over the ideal ones. Near the limit, `odd.find` may then find no odd
+  // cell, and the next file is the same as this one. Or it would have found one, and isn't asked.
   Rounded { file, has_odd_cells: odd.has_any(fitted.gains) or odd.has_any(wanted) }
 }
 
