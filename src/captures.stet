@@ -13,9 +13,14 @@ pub type Level = u8 where it >= 1
 // How long a capture was exposed for, in any one unit.
 pub type Time = i32 where 1 <= it <= 10_000_000
 
-pub spec fn time_of(times: [Time], capture: Int) -> Int { Int(times.get(capture) else 1) }
+// How a capture was taken: the level that the panel showed, and the camera's time.
+pub data Shot { level: Level, time: Time = 1 }
 
-pub data Capture { level: Level, raster: Raster, time: Time = 1 }
+pub spec fn time_of(shots: [Shot], capture: Int) -> Int {
+  if 0 <= capture < shots.size { Int(shots[capture].time) } else { 1 }
+}
+
+pub data Capture { shot: Shot, raster: Raster }
 
 pub type Mismatch =
   | too_few
@@ -38,31 +43,36 @@ pub Mismatch is Shown {
   }
 }
 
-// Returns each level's time. If none is given, they're all the same.
-pub fn times_for(levels: [Level], exposures: [(Level, Time)]) -> List<Time> {
+// Pairs each level with its time. If none is given, they're all the same.
+pub fn shots_for(levels: [Level], exposures: [(Level, Time)]) -> List<Shot> {
   claim succeeds
     == (exposures.is_empty()
       or ((every level in levels { exposures.count(given => given.0 == level) == 1 })
         and every given in exposures { levels.has(given.0) }))
   claim if succeeds {
-    result.size == levels.size and every k, time in result {
-      if exposures.is_empty() { time == 1 } else { exposures.has((levels[k], time)) }
+    result.size == levels.size and every k, shot in result {
+      shot.level == levels[k]
+        and if exposures.is_empty() {
+          shot.time == 1
+        } else {
+          exposures.has((levels[k], shot.time))
+        }
     }
   }
 
-  if exposures.is_empty() { return List.filled(levels.size, Time(1)) }
+  if exposures.is_empty() { return levels.map(level => Shot { level }) }
   for (level, _) in exposures {
     if not levels.has(level) { fail Mismatch.stray_time(level) }
   }
 
-  var times = List<Time>()
+  var shots = List<Shot>()
   for level in levels {
     [(_, time)] =
       exposures.filter(given => given.0 == level) else fail Mismatch.needs_one_time(level)
-    times.push(time)
+    shots.push(Shot { level, time })
   }
 
-  times
+  shots
 }
 
 // They're in order, darkest first. A line fits any two, so it takes three to check one.
@@ -73,7 +83,7 @@ pub type Captures {
   pub readonly calibration: Calibration,
   all: List<Capture>,
 } where all.size >= 3
-  claim every k in 1..@all.size { @all[k - 1].level < @all[k].level }
+  claim every k in 1..@all.size { @all[k - 1].shot.level < @all[k].shot.level }
   claim @calibration.format.width == @width
 
 pub fn Captures.of(
@@ -92,9 +102,9 @@ pub fn Captures.of(
   }
 
   if all.size < 3 { fail Mismatch.too_few }
-  all.sort_by(capture => capture.level)
+  all.sort_by(capture => capture.shot.level)
   for k in 1..all.size {
-    (below, above) = (all[k - 1].level, all[k].level)
+    (below, above) = (all[k - 1].shot.level, all[k].shot.level)
     if below == above { fail Mismatch.level_given_twice(below) }
     if all[k - 1].raster.format != all[k].raster.format {
       fail Mismatch.different_format(below, above)
@@ -110,9 +120,9 @@ pub fn Captures.of(
 
 pub fn Captures.count(self) -> u8 { u8(@all.size) }
 
-pub fn Captures.levels(self) -> List<Level> { @all.map(capture => capture.level) }
+pub fn Captures.levels(self) -> List<Level> { @all.map(capture => capture.shot.level) }
 
-pub fn Captures.times(self) -> List<Time> { @all.map(capture => capture.time) }
+pub fn Captures.shots(self) -> List<Shot> { @all.map(capture => capture.shot) }
 
 // Fills `rows` with the camera's own values, with two bytes for each and the higher first.
 pub fn Captures.read(self, capture: Size, top: Size, edit rows: [u8]) {

@@ -31,17 +31,17 @@ const any_value = Window { low: 0, high: u16.max_value() }
 
 pub fn guess(captures: Captures) -> Guess {
   samples = cores.map(List.filled_by(captures.count(), k => k), k => sample(captures, k))
-  (darkest, times) = (samples[0].readings, captures.times())
-  starts = parallel.map(times, time => darkest.map(reading => scaled(reading, time, times[0])))
+  (darkest, shots) = (samples[0].readings, captures.shots())
+  starts =
+    parallel.map(shots, shot => darkest.map(reading => scaled(reading, shot.time, shots[0].time)))
   usual_rises = parallel.filled_by(samples.size, k => {
     rises = List.filled_by(darkest.size, i => dead.rise(starts[k][i], samples[k].readings[i]))
     middle(Histogram.of(rises), bin => rise_weight(bin))
   })
 
-  levels = captures.levels()
   var works = List.filled_by(darkest.size, i => not samples.any(sampled => sampled.clipped[i]))
   for capture, sampled in samples {
-    if not dead.is_judged(levels, capture) { continue }
+    if not dead.is_judged(shots, capture) { continue }
     for i, reading in sampled.readings {
       if dead.is_dark(starts[capture][i], reading, usual_rises[capture].low) { works[i] = false }
     }
@@ -97,14 +97,8 @@ pub fn count(captures: Captures, take guessed: Guess) -> Census {
   claim every images: Images {
     if succeeds and captures.hold(images) {
       pixels = pixels_of(captures, images)
-      result.dead.are_those_among(pixels, captures.levels(), captures.times())
-        and is_mistake_in(
-          result.mistake,
-          pixels,
-          captures.levels(),
-          captures.times(),
-          captures.clip,
-        )
+      result.dead.are_those_among(pixels, captures.shots())
+        and is_mistake_in(result.mistake, pixels, captures.shots(), captures.clip)
     }
   }
 
@@ -119,7 +113,7 @@ pub fn count(captures: Captures, take guessed: Guess) -> Census {
     counted = count_panel(captures, guessed)
   }
 
-  mistake = counted.exposure.mistake(captures.clip)
+  mistake = counted.exposure.mistake(captures.shots(), captures.clip)
   working = captures.width * captures.height - counted.search.places.size
   if working == 0 {
     return Census { dead: counted.search.found(), medians: [], mistake }
@@ -139,20 +133,17 @@ pub fn count(captures: Captures, take guessed: Guess) -> Census {
 
 type Counts { search: Search, exposure: Exposure, tallies: List<Tally> }
   claim @exposure.seen == @search.searched
-  claim @exposure.levels == @search.levels and @exposure.times == @search.times
 
 fn Counts.new(captures: Captures, guessed: Guess) -> Counts {
   Counts {
-    search: Search.new(captures.levels(), captures.times(), guessed.usual_rises),
-    exposure: Exposure.new(captures.levels(), captures.times()),
+    search: Search.new(captures.shots(), guessed.usual_rises),
+    exposure: Exposure.new(captures.count()),
     tallies: guessed.medians.map(window => Tally.new(window)),
   }
 }
 
 fn count_panel(captures: Captures, guessed: Guess) -> Counts {
-  claim if succeeds {
-    result.search.levels == captures.levels() and result.search.times == captures.times()
-  }
+  claim if succeeds { result.search.shots == captures.shots() }
 
   // Every pixel is searched, once and in order.
   claim every images: Images {
@@ -185,7 +176,7 @@ fn count_panel(captures: Captures, guessed: Guess) -> Counts {
 
 fn Counts.append(edit self, below: Counts) {
   claim @search.searched == old @search.searched + below.search.searched
-  claim @search.levels == old @search.levels and @search.times == old @search.times
+  claim @search.shots == old @search.shots
 
   @search.append(below.search)
   @exposure.append(below.exposure)
@@ -263,13 +254,13 @@ fn usual_rise(captures: Captures, capture: Size) -> u16 {
 fn count_rises(captures: Captures, capture: Size, strip: Strip) -> Histogram {
   var darkest = List.filled(2 * captures.width, u8(0)), brighter = copy darkest
   var rises = List.filled(captures.width, u16(0)), counted = Histogram.new()
-  times = captures.times()
+  shots = captures.shots()
   for y in strip.top..strip.bottom {
     captures.read(0, y, edit darkest)
     captures.read(capture, y, edit brighter)
     captures.calibrate(y, edit darkest)
     captures.calibrate(y, edit brighter)
-    starts = scaled_row(darkest, times[capture], times[0])
+    starts = scaled_row(darkest, shots[capture].time, shots[0].time)
     for x, edit rise in rises {
       rise = dead.rise(starts.load_be16(2 * x), brighter.load_be16(2 * x))
     }

@@ -13,7 +13,7 @@ part proofs/dead
 
 import cpu/simd512
 import ./band { Band }
-import ./captures { Level, Time, time_of }
+import ./captures { Shot, time_of }
 import ./histogram { Window }
 import ./pixel { Pixel, pixels_in }
 import ./scaling { nearest_reading, scaled_row }
@@ -29,41 +29,42 @@ spec fn are_in_order(places: [u32]) -> Bool {
 }
 
 // The rules, in the words that claims use.
-spec fn judges(levels: [Level], capture: Int) -> Bool {
-  0 < capture < levels.size
-    and (capture == levels.size - 1 or (levels[capture] >= 64 and levels[capture] >= 2 * levels[0]))
+spec fn judges(shots: [Shot], capture: Int) -> Bool {
+  0 < capture < shots.size
+    and (capture == shots.size - 1
+      or (shots[capture].level >= 64 and shots[capture].level >= 2 * shots[0].level))
 }
 
-spec fn start_of(pixel: Pixel, times: [Time], capture: Int) -> Int {
-  nearest_reading(pixel.reading(0) * time_of(times, capture), time_of(times, 0))
+spec fn start_of(pixel: Pixel, shots: [Shot], capture: Int) -> Int {
+  nearest_reading(pixel.reading(0) * time_of(shots, capture), time_of(shots, 0))
 }
 
-pub proof fn equal_times_change_no_rise(pixel: Pixel, times: [Time], capture: Int) {
-  require time_of(times, capture) == time_of(times, 0)
+pub proof fn equal_times_change_no_rise(pixel: Pixel, shots: [Shot], capture: Int) {
+  require time_of(shots, capture) == time_of(shots, 0)
 
-  claim start_of(pixel, times, capture) == pixel.reading(0)
+  claim start_of(pixel, shots, capture) == pixel.reading(0)
 }
 
-spec fn rise_of(pixel: Pixel, times: [Time], capture: Int) -> Int {
-  max(pixel.reading(capture) - start_of(pixel, times, capture), 0)
+spec fn rise_of(pixel: Pixel, shots: [Shot], capture: Int) -> Int {
+  max(pixel.reading(capture) - start_of(pixel, shots, capture), 0)
 }
 
-spec fn rises_to(pixels: [Pixel], times: [Time], capture: Int) -> [Int] {
-  pixels.map(pixel => rise_of(pixel, times, capture))
+spec fn rises_to(pixels: [Pixel], shots: [Shot], capture: Int) -> [Int] {
+  pixels.map(pixel => rise_of(pixel, shots, capture))
 }
 
 // There's a usual rise for each capture, though only those of the judged ones matter.
-spec data Rule { levels: List<Level>, times: List<Time>, usual: List<u16> }
+spec data Rule { shots: List<Shot>, usual: List<u16> }
 
 spec fn Rule.is_dead(self, pixel: Pixel) -> Bool {
   pixel.is_ever_clipped() or any capture, usual in @usual {
-    judges(@levels, capture) and 4 * rise_of(pixel, @times, capture) <= usual
+    judges(@shots, capture) and 4 * rise_of(pixel, @shots, capture) <= usual
   }
 }
 
 spec fn Rule.has_usual_rises_of(self, pixels: [Pixel]) -> Bool {
-  @usual.size == @levels.size and every capture, usual in @usual {
-    not judges(@levels, capture) or is_usual_rise(rises_to(pixels, @times, capture), usual)
+  @usual.size == @shots.size and every capture, usual in @usual {
+    not judges(@shots, capture) or is_usual_rise(rises_to(pixels, @shots, capture), usual)
   }
 }
 
@@ -80,10 +81,10 @@ spec fn is_usual_rise(rises: [Int], usual: u16) -> Bool {
   total == 0 or (2 * rise_below(rises, usual) < total and 2 * rise_above(rises, usual) <= total)
 }
 
-pub proof fn every_capture_has_a_usual_rise(pixels: [Pixel], times: [Time], capture: Int) {
-  claim any usual: u16 { is_usual_rise(rises_to(pixels, times, capture), usual) }
+pub proof fn every_capture_has_a_usual_rise(pixels: [Pixel], shots: [Shot], capture: Int) {
+  claim any usual: u16 { is_usual_rise(rises_to(pixels, shots, capture), usual) }
 
-  usual_is_at_most(rises_to(pixels, times, capture), 65_535)
+  usual_is_at_most(rises_to(pixels, shots, capture), 65_535)
 }
 
 spec fn dead_places(pixels: [Pixel], rule: Rule) -> [Int] {
@@ -91,12 +92,7 @@ spec fn dead_places(pixels: [Pixel], rule: Rule) -> [Int] {
 }
 
 // `pixels` is the whole panel, in order.
-pub spec fn DeadPixels.are_those_among(
-  self,
-  pixels: [Pixel],
-  levels: [Level],
-  times: [Time],
-) -> Bool {
+pub spec fn DeadPixels.are_those_among(self, pixels: [Pixel], shots: [Shot]) -> Bool {
   places = @places.map(place => Int(place))
 
   // Each is on the panel, and none is listed twice.
@@ -105,17 +101,17 @@ pub spec fn DeadPixels.are_those_among(
     // However bad the rest of the panel is, a pixel is listed if it's clipped, or if it gets no
     // brighter in some judged capture.
     and (every place, pixel in pixels {
-      if pixel.is_ever_clipped() or any capture in 0..levels.size {
-        judges(levels, capture)
-          and pixel.reading(capture) * time_of(times, 0)
-            <= pixel.reading(0) * time_of(times, capture)
+      if pixel.is_ever_clipped() or any capture in 0..shots.size {
+        judges(shots, capture)
+          and pixel.reading(capture) * time_of(shots, 0)
+            <= pixel.reading(0) * time_of(shots, capture)
       } {
         places.has(place)
       }
     })
     // The quarter rule holds both ways.
     and every usual: List<u16> {
-      rule = Rule { levels, times, usual }
+      rule = Rule { shots, usual }
       if rule.has_usual_rises_of(pixels) {
         every place, pixel in pixels { places.has(place) == rule.is_dead(pixel) }
       }
@@ -135,12 +131,13 @@ pub fn DeadPixels.between(self, from: Int, to: Int) -> [u32] {
   ]
 }
 
-pub fn is_judged(levels: [Level], capture: Size) -> Bool {
-  require capture < levels.size
+pub fn is_judged(shots: [Shot], capture: Size) -> Bool {
+  require capture < shots.size
 
-  claim result == judges(levels, capture)
+  claim result == judges(shots, capture)
 
-  capture > 0 and (capture == levels.size - 1 or levels[capture] >= max(64, 2 * Int(levels[0])))
+  capture > 0
+    and (capture == shots.size - 1 or shots[capture].level >= max(64, 2 * Int(shots[0].level)))
 }
 
 pub inline fn rise(darkest: u16, brighter: u16) -> u16 { brighter.saturating_sub(darkest) }
@@ -185,29 +182,28 @@ fn Sums.are_certain(self) -> Bool {
   @total == 0 or (2 * @below < @total and 2 * @above <= @total and not @has_doubts)
 }
 
-// `levels`, `times`, `usual` and `sums` have an item for each capture.
+// `shots`, `usual` and `sums` have an item for each capture.
 pub type Search {
-  pub readonly levels: List<Level>,
-  pub readonly times: List<Time>,
+  pub readonly shots: List<Shot>,
   pub readonly usual: List<Window>,
   pub readonly searched: ProofOnly<List<Pixel>> = proof_only([]),
   pub readonly places: List<u32> = [],
   sums: List<Sums>,
-} where levels.size >= 2 and levels.size == times.size == usual.size == sums.size
-  claim @places.map(place => Int(place)) == dead_places(@searched, at_most(@levels, @times, @usual))
+} where shots.size >= 2 and shots.size == usual.size == sums.size
+  claim @places.map(place => Int(place)) == dead_places(@searched, at_most(@shots, @usual))
   claim are_in_order(@places)
   claim every capture, sums in @sums {
-    not judges(@levels, capture)
-      or sums.are_of(rises_to(@searched, @times, capture), @usual[capture])
+    not judges(@shots, capture)
+      or sums.are_of(rises_to(@searched, @shots, capture), @usual[capture])
   }
 
 // The rule if each usual rise is at the top of its window.
-spec fn at_most(levels: [Level], times: [Time], usual: [Window]) -> Rule {
-  Rule { levels, times, usual: usual.map(window => window.high) }
+spec fn at_most(shots: [Shot], usual: [Window]) -> Rule {
+  Rule { shots, usual: usual.map(window => window.high) }
 }
 
-pub fn Search.new(levels: [Level], times: [Time], usual: [Window]) -> Search {
-  Search { levels, times, usual, sums: List.filled(levels.size, Sums {}) }
+pub fn Search.new(shots: [Shot], usual: [Window]) -> Search {
+  Search { shots, usual, sums: List.filled(shots.size, Sums {}) }
 }
 
 fn Search.ends_before(self, place: Int) -> Bool {
@@ -215,18 +211,18 @@ fn Search.ends_before(self, place: Int) -> Bool {
 }
 
 pub fn Search.add_row(edit self, band: Band, row: Size) {
-  require band.captures == @levels.size, @ends_before((band.top + row) * band.width)
+  require band.captures == @shots.size, @ends_before((band.top + row) * band.width)
 
   claim @searched == old @searched + pixels_in(band, row)
-  claim @levels == old @levels and @times == old @times and @usual == old @usual
+  claim @shots == old @shots and @usual == old @usual
 
-  spec (pixels, rule) = (pixels_in(band, row), at_most(@levels, @times, @usual))
+  spec (pixels, rule) = (pixels_in(band, row), at_most(@shots, @usual))
   var may_have_dead = false
   for capture, usual in @usual {
     invariant every k, sums in @sums {
-      not judges(@levels, k)
+      not judges(@shots, k)
         or sums.are_of(
-          rises_to(if k < capture { @searched + pixels } else { @searched }, @times, k),
+          rises_to(if k < capture { @searched + pixels } else { @searched }, @shots, k),
           @usual[k],
         )
     }
@@ -234,14 +230,14 @@ pub fn Search.add_row(edit self, band: Band, row: Size) {
     invariant may_have_dead or every k in 0..capture {
       every pixel in pixels {
         not pixel.is_clipped_in(k)
-          and (not judges(@levels, k) or 4 * rise_of(pixel, @times, k) > @usual[k].high)
+          and (not judges(@shots, k) or 4 * rise_of(pixel, @shots, k) > @usual[k].high)
       }
     }
 
     if band.may_have_clipped(capture, row) { may_have_dead = true }
-    if not is_judged(@levels, capture) { continue }
-    seen = summarize(band, capture, row, @times, usual)
-    proof sums_join(@sums[capture], @searched, seen.sums, pixels, @times, capture, usual)
+    if not is_judged(@shots, capture) { continue }
+    seen = summarize(band, capture, row, @shots, usual)
+    proof sums_join(@sums[capture], @searched, seen.sums, pixels, @shots, capture, usual)
     @sums[capture] = @sums[capture].plus(seen.sums)
     if seen.least_rise <= usual.high / 4 { may_have_dead = true }
   }
@@ -254,7 +250,7 @@ pub fn Search.add_row(edit self, band: Band, row: Size) {
   }
 
   first = (band.top + row) * band.width
-  for x, is_dead in dead_in_row(band, row, @levels, @times, @usual) {
+  for x, is_dead in dead_in_row(band, row, @shots, @usual) {
     invariant @places.map(place => Int(place))
       == (old @places).map(place => Int(place)) + dead_places(pixels[..x], rule)
     invariant are_in_order(@places) and every place in @places { place < first + x }
@@ -267,16 +263,16 @@ pub fn Search.add_row(edit self, band: Band, row: Size) {
 // A row is short enough that its sums fit.
 data Summary { sums: Sums, least_rise: u32 }
 
-simd fn summarize(band: Band, capture: Size, row: Size, times: [Time], usual: Window) -> Summary {
-  require capture < band.captures, times.size == band.captures
+simd fn summarize(band: Band, capture: Size, row: Size, shots: [Shot], usual: Window) -> Summary {
+  require capture < band.captures, shots.size == band.captures
 
   spec pixels = pixels_in(band, row)
-  spec rises = rises_to(pixels, times, capture)
+  spec rises = rises_to(pixels, shots, capture)
   claim result.sums.are_of(rises, usual)
   claim every risen in rises { result.least_rise <= risen }
 
   simd512.enable()
-  darkest = scaled_row(band.row(0, row), times[capture], times[0])
+  darkest = scaled_row(band.row(0, row), shots[capture].time, shots[0].time)
   brighter = band.row(capture, row)
   var total = u32(0), below = u32(0), above = u32(0), doubtful = u32(0)
   var least_rise = u32(65_535)
@@ -301,22 +297,16 @@ simd fn summarize(band: Band, capture: Size, row: Size, times: [Time], usual: Wi
 }
 
 // Returns whether each pixel is dead, if each usual rise is at the top of its window.
-simd fn dead_in_row(
-  band: Band,
-  row: Size,
-  levels: [Level],
-  times: [Time],
-  usual: [Window],
-) -> List<Bool> {
-  require band.captures == levels.size == times.size == usual.size
+simd fn dead_in_row(band: Band, row: Size, shots: [Shot], usual: [Window]) -> List<Bool> {
+  require band.captures == shots.size == usual.size
 
   spec pixels = pixels_in(band, row)
   claim result.size == band.width
-  claim every x, pixel in pixels { result[x] == at_most(levels, times, usual).is_dead(pixel) }
+  claim every x, pixel in pixels { result[x] == at_most(shots, usual).is_dead(pixel) }
 
   simd512.enable()
   var are_dead = List.filled(band.width, false)
-  for capture in 0..levels.size {
+  for capture in 0..shots.size {
     invariant every x, pixel in pixels {
       are_dead[x] == any k in 0..capture { pixel.is_clipped_in(k) }
     }
@@ -326,11 +316,11 @@ simd fn dead_in_row(
 
   for capture, window in usual {
     invariant every x, pixel in pixels {
-      are_dead[x] == at_most(levels, times, usual[..capture]).is_dead(pixel)
+      are_dead[x] == at_most(shots, usual[..capture]).is_dead(pixel)
     }
 
-    if not is_judged(levels, capture) { continue }
-    darkest = scaled_row(band.row(0, row), times[capture], times[0])
+    if not is_judged(shots, capture) { continue }
+    darkest = scaled_row(band.row(0, row), shots[capture].time, shots[0].time)
     brighter = band.row(capture, row)
     for x in 0..band.width {
       are_dead[x] =
@@ -343,11 +333,11 @@ simd fn dead_in_row(
 
 // Adds the search of the next rows down.
 pub fn Search.append(edit self, next: Search) {
-  require next.levels == @levels, next.times == @times, next.usual == @usual
+  require next.shots == @shots, next.usual == @usual
   require next.places.is_empty() or @ends_before(next.places[0])
 
   claim @searched == old @searched + next.searched
-  claim @levels == old @levels and @times == old @times and @usual == old @usual
+  claim @shots == old @shots and @usual == old @usual
 
   @searched = proof_only(@searched + next.searched)
   @places.extend(next.places)
@@ -367,16 +357,16 @@ spec fn is_whole_panel(pixels: [Pixel]) -> Bool {
 pub fn Search.found(take self) -> DeadPixels {
   require @is_certain()
 
-  claim if is_whole_panel(@searched) { result.are_those_among(@searched, @levels, @times) }
+  claim if is_whole_panel(@searched) { result.are_those_among(@searched, @shots) }
 
   spec places = @places.map(place => Int(place))
   prove every usual: List<u16> {
-    rule = Rule { levels: @levels, times: @times, usual }
+    rule = Rule { shots: @shots, usual }
     if is_whole_panel(@searched) and rule.has_usual_rises_of(@searched) {
       every place, pixel in @searched { places.has(place) == rule.is_dead(pixel) }
     }
   } by {
-    windows_decide(self, Rule { levels: @levels, times: @times, usual })
+    windows_decide(self, Rule { shots: @shots, usual })
   }
 
   DeadPixels { places: take @places }

@@ -2,7 +2,7 @@ import io
 import random
 import system { FakeDisk }
 import tasks
-import ./captures { Capture, Level, Time }
+import ./captures { Capture, Level, Shot, Time }
 import ./layout { Bits, CellShift, Extent }
 import ./panels {
   any_scene, captures_in, image_in, marks_of, panel_in, panel_of, scene_of, square_law,
@@ -216,7 +216,7 @@ test "a capture that's written over during a run stops the fit and the grading"
   panel = Panel.of(List.filled_by(levels.size, k => {
     level = levels[k]
     io.save("capture{level}", pgm.encode(image_in(scene, scene.readings[k])))
-    Capture { level, raster: Raster.open("{level}", "capture{level}") }
+    Capture { shot: Shot { level }, raster: Raster.open("{level}", "capture{level}") }
   }))
 
   response = Response.of(panel)

@@ -3,7 +3,7 @@
 
 import cpu/simd512
 import ./band { Band }
-import ./captures { Level, Time, time_of }
+import ./captures { Level, Shot, time_of }
 import ./pixel { Pixel, pixels_in }
 
 pub type Mistake =
@@ -44,29 +44,29 @@ spec fn overexposed_among(pixels: [Pixel], capture: Int) -> Int {
 
 // If each capture has its own time, they can all be overexposed, and good pixels then look stuck
 // on.
-spec fn is_mostly_clipped(pixels: [Pixel], times: [Time], capture: Int) -> Bool {
-  (any time in times { time != time_of(times, 0) })
+spec fn is_mostly_clipped(pixels: [Pixel], shots: [Shot], capture: Int) -> Bool {
+  (any shot in shots { shot.time != time_of(shots, 0) })
     and 2 * clipped_among(pixels, capture) > pixels.size
 }
 
 // Whether none of the first `count` captures is overexposed.
-spec fn are_well_exposed(pixels: [Pixel], times: [Time], count: Int) -> Bool {
+spec fn are_well_exposed(pixels: [Pixel], shots: [Shot], count: Int) -> Bool {
   every capture in 0..count {
-    overexposed_among(pixels, capture) <= 10 and not is_mostly_clipped(pixels, times, capture)
+    overexposed_among(pixels, capture) <= 10 and not is_mostly_clipped(pixels, shots, capture)
   }
 }
 
 spec fn sum_of(pixels: [Pixel], capture: Int) -> Int { pixels.sum(pixel => pixel.reading(capture)) }
 
 // Whether a capture's sum divided by its time is more than that of the one before.
-spec fn is_brighter(pixels: [Pixel], times: [Time], capture: Int) -> Bool {
-  sum_of(pixels, capture) * time_of(times, capture - 1)
-    > sum_of(pixels, capture - 1) * time_of(times, capture)
+spec fn is_brighter(pixels: [Pixel], shots: [Shot], capture: Int) -> Bool {
+  sum_of(pixels, capture) * time_of(shots, capture - 1)
+    > sum_of(pixels, capture - 1) * time_of(shots, capture)
 }
 
 // Whether each of the first `count` captures is brighter than the one before.
-spec fn brighten(pixels: [Pixel], times: [Time], count: Int) -> Bool {
-  every capture in 1..count { is_brighter(pixels, times, capture) }
+spec fn brighten(pixels: [Pixel], shots: [Shot], count: Int) -> Bool {
+  every capture in 1..count { is_brighter(pixels, shots, capture) }
 }
 
 // Whether a capture's mean reading is at least a thirty-second of the clipping limit.
@@ -79,50 +79,44 @@ spec fn is_unmatched(pixels: [Pixel], capture: Int, end: Int) -> Bool {
   every later in capture + 1..end { sum_of(pixels, later) != sum_of(pixels, capture) }
 }
 
-pub spec fn is_mistake_in(
-  mistake: Mistake?,
-  pixels: [Pixel],
-  levels: [Level],
-  times: [Time],
-  clip: u16,
-) -> Bool {
+pub spec fn is_mistake_in(mistake: Mistake?, pixels: [Pixel], shots: [Shot], clip: u16) -> Bool {
   match mistake {
-    some(:overexposed(level, count)) => any k in 0..levels.size {
-      level == levels[k]
+    some(:overexposed(level, count)) => any k in 0..shots.size {
+      level == shots[k].level
         and count == overexposed_among(pixels, k) > 10
-        and are_well_exposed(pixels, times, k)
+        and are_well_exposed(pixels, shots, k)
     }
-    some(:mostly_clipped(level)) => any k in 0..levels.size {
-      level == levels[k]
-        and is_mostly_clipped(pixels, times, k)
-        and are_well_exposed(pixels, times, k)
+    some(:mostly_clipped(level)) => any k in 0..shots.size {
+      level == shots[k].level
+        and is_mostly_clipped(pixels, shots, k)
+        and are_well_exposed(pixels, shots, k)
     }
-    some(:no_brighter(below, above)) => are_well_exposed(pixels, times, levels.size)
-      and any k in 1..levels.size {
-        (below, above) == (levels[k - 1], levels[k])
-          and not is_brighter(pixels, times, k)
-          and brighten(pixels, times, k)
+    some(:no_brighter(below, above)) => are_well_exposed(pixels, shots, shots.size)
+      and any k in 1..shots.size {
+        (below, above) == (shots[k - 1].level, shots[k].level)
+          and not is_brighter(pixels, shots, k)
+          and brighten(pixels, shots, k)
       }
-    some(:underexposed(level)) => are_well_exposed(pixels, times, levels.size)
-      and brighten(pixels, times, levels.size)
-      and levels.last() == level
-      and not is_lit(pixels, clip, levels.size - 1)
-    some(:repeated(lower, higher)) => are_well_exposed(pixels, times, levels.size)
-      and brighten(pixels, times, levels.size)
-      and is_lit(pixels, clip, levels.size - 1)
-      and any k in 0..levels.size {
-        lower == levels[k]
-          and (every below in 0..k { is_unmatched(pixels, below, levels.size) })
-          and any same in k + 1..levels.size {
-            higher == levels[same]
+    some(:underexposed(level)) => are_well_exposed(pixels, shots, shots.size)
+      and brighten(pixels, shots, shots.size)
+      and shots.last()?.level == level
+      and not is_lit(pixels, clip, shots.size - 1)
+    some(:repeated(lower, higher)) => are_well_exposed(pixels, shots, shots.size)
+      and brighten(pixels, shots, shots.size)
+      and is_lit(pixels, clip, shots.size - 1)
+      and any k in 0..shots.size {
+        lower == shots[k].level
+          and (every below in 0..k { is_unmatched(pixels, below, shots.size) })
+          and any same in k + 1..shots.size {
+            higher == shots[same].level
               and sum_of(pixels, same) == sum_of(pixels, k)
               and is_unmatched(pixels, k, same)
           }
       }
-    none => are_well_exposed(pixels, times, levels.size)
-      and brighten(pixels, times, levels.size)
-      and is_lit(pixels, clip, levels.size - 1)
-      and every capture in 0..levels.size { is_unmatched(pixels, capture, levels.size) }
+    none => are_well_exposed(pixels, shots, shots.size)
+      and brighten(pixels, shots, shots.size)
+      and is_lit(pixels, clip, shots.size - 1)
+      and every capture in 0..shots.size { is_unmatched(pixels, capture, shots.size) }
   }
 }
 
@@ -148,24 +142,24 @@ fn CaptureTotals.plus(self, other: CaptureTotals) -> CaptureTotals {
 }
 
 pub type Exposure {
-  pub readonly levels: List<Level>,
-  pub readonly times: List<Time>,
   pub readonly seen: ProofOnly<List<Pixel>> = proof_only([]),
   pixels: Int = 0,
   totals: List<CaptureTotals>,
-} where levels.size == times.size == totals.size
+}
   claim @pixels == @seen.size
   claim every capture, totals in @totals { totals.are_of(@seen, capture) }
 
-pub fn Exposure.new(levels: [Level], times: [Time]) -> Exposure {
-  Exposure { levels, times, totals: List.filled(levels.size, CaptureTotals {}) }
+pub fn Exposure.new(count: Size) -> Exposure {
+  Exposure { totals: List.filled(count, CaptureTotals {}) }
 }
 
+// The number of captures.
+pub fn Exposure.count(self) -> Size { @totals.size }
+
 pub fn Exposure.add_row(edit self, band: Band, row: Size) {
-  require band.captures == @levels.size
+  require band.captures == @count()
 
   claim @seen == old @seen + pixels_in(band, row)
-  claim @levels == old @levels and @times == old @times
 
   @seen = proof_only(@seen + pixels_in(band, row))
   @pixels += band.width
@@ -242,45 +236,49 @@ simd fn total(band: Band, capture: Size, row: Size) -> u32 {
 
 // Adds the exposure of the next rows down.
 pub fn Exposure.append(edit self, next: Exposure) {
-  require next.levels == @levels, next.times == @times
+  require next.count() == @count()
 
   claim @seen == old @seen + next.seen
-  claim @levels == old @levels and @times == old @times
 
   @seen = proof_only(@seen + next.seen)
   @pixels += next.pixels
   for capture, edit totals in @totals { totals = totals.plus(next.totals[capture]) }
 }
 
-pub fn Exposure.mistake(self, clip: u16) -> Mistake? {
-  claim is_mistake_in(result, @seen, @levels, @times, clip)
+pub fn Exposure.mistake(self, shots: [Shot], clip: u16) -> Mistake? {
+  require shots.size == @count()
 
-  do_times_differ = @times.any(time => time != @times[0])
+  claim is_mistake_in(result, @seen, shots, clip)
+
+  do_times_differ = shots.any(shot => shot.time != shots[0].time)
   for k, totals in @totals {
-    if totals.overexposed > most_overexposed { return :overexposed(@levels[k], totals.overexposed) }
-    if do_times_differ and 2 * totals.clipped > @pixels { return :mostly_clipped(@levels[k]) }
+    if totals.overexposed > most_overexposed {
+      return :overexposed(shots[k].level, totals.overexposed)
+    }
+
+    if do_times_differ and 2 * totals.clipped > @pixels { return :mostly_clipped(shots[k].level) }
   }
 
   for k in 1..@totals.size {
-    invariant brighten(@seen, @times, k)
+    invariant brighten(@seen, shots, k)
 
     prove @totals[k].sum == sum_of(@seen, k) and @totals[k - 1].sum == sum_of(@seen, k - 1)
-    prove is_brighter(@seen, @times, k)
-      == (@totals[k].sum * @times[k - 1] > @totals[k - 1].sum * @times[k])
-    if i128(@totals[k].sum) * @times[k - 1] <= i128(@totals[k - 1].sum) * @times[k] {
-      return :no_brighter(@levels[k - 1], @levels[k])
+    prove is_brighter(@seen, shots, k)
+      == (@totals[k].sum * shots[k - 1].time > @totals[k - 1].sum * shots[k].time)
+    if i128(@totals[k].sum) * shots[k - 1].time <= i128(@totals[k - 1].sum) * shots[k].time {
+      return :no_brighter(shots[k - 1].level, shots[k].level)
     }
   }
 
   // Times can make a camera's own black seem to brighten, so the readings themselves have to be
   // large.
   highest = @totals.size - 1
-  if 32 * @totals[highest].sum < clip * @pixels { return :underexposed(@levels[highest]) }
+  if 32 * @totals[highest].sum < clip * @pixels { return :underexposed(shots[highest].level) }
 
   // They hide a file that's given twice, too.
   for k, totals in @totals {
     for later in k + 1..@totals.size {
-      if @totals[later].sum == totals.sum { return :repeated(@levels[k], @levels[later]) }
+      if @totals[later].sum == totals.sum { return :repeated(shots[k].level, shots[later].level) }
     }
   }
 

@@ -6,7 +6,7 @@ import file_changes
 import io
 import system
 import ./calibration { Unusable }
-import ./captures { Capture, Captures, Level, Mismatch, Time }
+import ./captures { Capture, Captures, Level, Mismatch, Shot, Time }
 import ./correction { bytes_of }
 import ./demura { Assessment, is_finest }
 import ./exposure { Mistake }
@@ -122,16 +122,14 @@ fn read_panel(options: Correct) -> Panel {
   }
 
   claim before Captures.of(all, _, _, _) {
-    any captures.times_for(levels, exposures) returned times {
-      exposures == options.exposures
-        and levels == all.map(capture => capture.level)
-        and times == all.map(capture => capture.time)
+    any captures.shots_for(_, exposures) returned shots {
+      exposures == options.exposures and shots == all.map(capture => capture.shot)
     }
   }
 
   check_out_is_apart(options)
-  times = captures.times_for(options.captures.map(capture => capture.0), options.exposures)
-  open_panel(options, times) catch failure {
+  shots = captures.shots_for(options.captures.map(capture => capture.0), options.exposures)
+  open_panel(options, shots) catch failure {
     // Readings are checked as they're used, but it's the first faulty file that should be named.
     for file in options.images() {
       if not is_stream(file) { Raster.open("{file}", file.path()).check_readings() }
@@ -141,14 +139,12 @@ fn read_panel(options: Correct) -> Panel {
   }
 }
 
-fn open_panel(options: Correct, times: [Time]) -> Panel {
+fn open_panel(options: Correct, shots: [Shot]) -> Panel {
   var rasters = open_all(options.images())
   flat = if options.flat is none { none } else { rasters.pop() }
   dark = if options.dark is none { none } else { rasters.pop() }
   var all = List<Capture>()
-  for k, raster in take rasters {
-    all.push(Capture { level: options.captures[k].0, raster, time: times[k] })
-  }
+  for k, raster in take rasters { all.push(Capture { shot: shots[k], raster }) }
 
   Panel.of(all, options.clip, dark, flat)
 }

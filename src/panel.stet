@@ -32,14 +32,8 @@ pub fn Panel.of(
   claim every images: Images {
     if succeeds and result.captures.hold(images) {
       pixels = pixels_of(result.captures, images)
-      result.dead.are_those_among(pixels, result.levels(), result.captures.times())
-        and is_mistake_in(
-          result.mistake,
-          pixels,
-          result.levels(),
-          result.captures.times(),
-          result.captures.clip,
-        )
+      result.dead.are_those_among(pixels, result.captures.shots())
+        and is_mistake_in(result.mistake, pixels, result.captures.shots(), result.captures.clip)
     }
   }
 

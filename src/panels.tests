@@ -2,7 +2,7 @@
 
 import random
 import ./calibration { Calibration }
-import ./captures { Capture, Level, Time }
+import ./captures { Capture, Level, Shot, Time }
 import ./dead { DeadPixels }
 import ./layout { Extent }
 import ./panel { Panel }
@@ -12,7 +12,7 @@ import ./raster { Raster }
 
 pub fn capture_of(level: Level, image: Image, time: Time = 1) -> Capture {
   raster = Raster.of("{level}", pgm.encode(image)) catch _ { panic("the image is valid") }
-  Capture { level, raster, time }
+  Capture { shot: Shot { level, time }, raster }
 }
 
 // A panel with 16-bit captures. `reading` is given a pixel's x and y, and the level.

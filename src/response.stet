@@ -7,7 +7,7 @@
 //
 // Each exposure time has its own copy of the curve, in the units of its own readings.
 
-import ./captures { Level, Time }
+import ./captures { Level, Shot, Time }
 import ./lookup { table_size }
 import ./panel { Panel }
 
@@ -57,22 +57,21 @@ pub type Response {
 } where tables.size == typical.size
 
 pub fn Response.of(panel: Panel) -> Response {
-  (levels, times) = (panel.levels(), panel.captures.times())
-  typical = panel.typical
+  (shots, typical) = (panel.captures.shots(), panel.typical)
   if typical.is_empty() { fail Unresponsive.all_dead }
   for k, reading in typical {
-    if reading == 0 { fail Unresponsive.dark(levels[k]) }
-    if k > 0 and Int(reading) * times[k - 1] <= Int(typical[k - 1]) * times[k] {
-      fail Unresponsive.not_rising(levels[k - 1], levels[k])
+    if reading == 0 { fail Unresponsive.dark(shots[k].level) }
+    if k > 0 and Int(reading) * shots[k - 1].time <= Int(typical[k - 1]) * shots[k].time {
+      fail Unresponsive.not_rising(shots[k - 1].level, shots[k].level)
     }
   }
 
-  if overall_gamma(levels, typical, times) < least_gamma { fail Unresponsive.too_flat }
+  if overall_gamma(shots, typical) < least_gamma { fail Unresponsive.too_flat }
   var tables = List<Frozen<Tables>>()
-  for k, time in times {
-    tables.push(match times[..k].find(time) {
+  for k, shot in shots {
+    tables.push(match shots[..k].find_where(other => other.time == shot.time) {
       some(earlier) => tables[earlier]
-      none => Frozen.of(tables_for(time, levels, typical, times))
+      none => Frozen.of(tables_for(shot.time, shots, typical))
     })
   }
 
@@ -80,17 +79,17 @@ pub fn Response.of(panel: Panel) -> Response {
 }
 
 // The products are exact, so a panel that's right at the limit gets one answer whatever its times.
-fn overall_gamma(levels: [Level], typical: [u16], times: [Time]) -> F64 {
-  last = levels.size - 1
+fn overall_gamma(shots: [Shot], typical: [u16]) -> F64 {
+  last = shots.size - 1
   Curve {
-    xs: [F64(levels[0]), F64(levels[last])],
-    ys: [F64(Int(typical[0]) * times[last]), F64(Int(typical[last]) * times[0])],
+    xs: [F64(shots[0].level), F64(shots[last].level)],
+    ys: [F64(Int(typical[0]) * shots[last].time), F64(Int(typical[last]) * shots[0].time)],
   }.overall_power()
 }
 
-fn tables_for(time: Time, levels: [Level], typical: [u16], times: [Time]) -> Tables {
-  xs = levels.map(level => F64(level))
-  ys = List.filled_by(typical.size, k => F64(Int(typical[k]) * time) / F64(times[k]))
+fn tables_for(time: Time, shots: [Shot], typical: [u16]) -> Tables {
+  xs = shots.map(shot => F64(shot.level))
+  ys = List.filled_by(typical.size, k => F64(Int(typical[k]) * time) / F64(shots[k].time))
   (curve, last) = (Curve { xs, ys }, xs.size - 1)
   Tables {
     apparent_level: Curve { xs: ys, ys: xs }.tabulate(1),

@@ -4,21 +4,21 @@ part of dead
 
 proof fn windows_decide(search: Search, rule: Rule) {
   require search.is_certain(), rule.has_usual_rises_of(search.searched)
-  require rule.levels == search.levels, rule.times == search.times
+  require rule.shots == search.shots
 
-  spec guessed = at_most(search.levels, search.times, search.usual)
+  spec guessed = at_most(search.shots, search.usual)
   claim dead_places(search.searched, rule) == dead_places(search.searched, guessed)
 
-  prove every capture in 0..search.levels.size {
-    if judges(search.levels, capture) {
-      every risen in rises_to(search.searched, search.times, capture) {
+  prove every capture in 0..search.shots.size {
+    if judges(search.shots, capture) {
+      every risen in rises_to(search.searched, search.shots, capture) {
         (4 * risen <= rule.usual[capture]) == (4 * risen <= search.usual[capture].high)
       }
     }
   } by {
     window_decides(
       search.sums[capture],
-      rises_to(search.searched, search.times, capture),
+      rises_to(search.searched, search.shots, capture),
       search.usual[capture],
       rule.usual[capture],
     )
@@ -67,12 +67,12 @@ proof fn sums_join(
   pixels: [Pixel],
   more: Sums,
   next: [Pixel],
-  times: [Time],
+  shots: [Shot],
   capture: Int,
   usual: Window,
 ) {
-  require sums.are_of(rises_to(pixels, times, capture), usual),
-    more.are_of(rises_to(next, times, capture), usual)
+  require sums.are_of(rises_to(pixels, shots, capture), usual),
+    more.are_of(rises_to(next, shots, capture), usual)
 
-  claim sums.plus(more).are_of(rises_to(pixels + next, times, capture), usual)
+  claim sums.plus(more).are_of(rises_to(pixels + next, shots, capture), usual)
 }
