@@ -21,7 +21,7 @@ import ./drive {
 }
 import ./layout { Bits }
 import ./lookup { gather, table_size }
-import ./response { Response, Tail, steps_per_level, table_end }
+import ./response { Response, Tables, Tail, steps_per_level, table_end }
 import ./survey { Column, ColumnSums, Target }
 
 // What a prediction is made from, besides a pixel's own readings.
@@ -33,10 +33,8 @@ pub spec fn Basis.deviation(self, capture: Int, x: Int, y: Int, readings: [u16])
   opaque
 
   if not (@is_whole() and 0 <= capture < @levels.size == readings.size) { return 0.0 }
-  target = Target.of(@response.typical[capture])
-  if correction.header_in(@file) is some(header) and header.is_neutral() {
-    return target.deviation(F32(readings[capture]))
-  }
+  target = @target(capture)
+  if @is_neutral() { return target.deviation(F32(readings[capture])) }
 
   driven = drive_at(@file, x, y, @levels[capture])
   stretch = stretch_for(@levels, driven)
@@ -45,6 +43,16 @@ pub spec fn Basis.deviation(self, capture: Int, x: Int, y: Int, readings: [u16])
   apparent = on_stretch(stretch, as_float(driven), below, above)
   tables = @response.tables[capture]
   target.deviation(on_curve(tables.brightness, tables.tail, apparent))
+}
+
+spec fn Basis.target(self, capture: Int) -> Target {
+  require 0 <= capture < @response.typical.size
+
+  Target.of(@response.typical[capture])
+}
+
+spec fn Basis.is_neutral(self) -> Bool {
+  correction.header_in(@file) is some(header) and header.is_neutral()
 }
 
 pub spec fn Basis.is_whole(self) -> Bool {
@@ -134,15 +142,7 @@ type CaptureIndex = i32 where 0 <= it < 255
 data Stretch { index: CaptureIndex, start: F32, per_step: F32 }
 
 // A capture's level, and the stretches that the file's lowest and highest trims drive it into.
-data Reach {
-  level: F32,
-  lowest: Stretch,
-  highest: Stretch,
-  target: Target,
-  tail: Tail,
-  capture: u8,
-  is_neutral: Bool,
-}
+data Reach { level: F32, lowest: Stretch, highest: Stretch }
 
 data Trims { gains: Block, offsets: Block }
 
@@ -171,7 +171,7 @@ pub fn Predictor.new(levels: [Level], response: Response, stored: Correction) ->
 
   claim identical(result.basis, Basis { file: stored.bytes, levels, response })
 
-  (header, typical) = (stored.header, response.typical)
+  header = stored.header
   var stretches = List<Stretch>()
   for index in 0..levels.size - 1 {
     invariant stretches.size <= full_drive + 1
@@ -193,10 +193,6 @@ pub fn Predictor.new(levels: [Level], response: Response, stored: Correction) ->
     level: F32(levels[k]),
     lowest: stretches[drive.drive(levels[k], gains.value(0), offsets.value(0))],
     highest: stretches[drive.drive(levels[k], gains.value(last_code), offsets.value(last_code))],
-    target: Target.of(typical[k]),
-    tail: response.tables[k].tail,
-    capture: u8(k),
-    is_neutral: header.is_neutral(),
   })
 
   zeros = [[F32(0); lanes]; band_rows]
@@ -231,6 +227,20 @@ pub fn Predictor.sum(
     are_sums(after[capture], @basis, band, capture, band.gaps.size)
   }
 
+  // No drive changes, so there's nothing to predict.
+  if stored.header.is_neutral() {
+    for k, typical in response.typical {
+      invariant k <= after.size
+        and every done in 0..k { are_sums(after[done], @basis, band, done, band.gaps.size) }
+
+      sum_readings(band, u8(k), Target.of(typical), edit before[k])
+      proof readings_are_predicted(before[k], @basis, band, k)
+      after[k] = before[k]
+    }
+
+    return
+  }
+
   rows = if @run.are_rows_alike { 1 } else { band.rows }
   for row in 0..rows {
     stored.read_row((band.top + row) >> stored.header.layout.cell_shift, edit @cells[row])
@@ -254,13 +264,19 @@ pub fn Predictor.sum(
     }
 
     spec trims = @run.trims
-    for k, reach in @reaches {
+    for k, typical in response.typical {
       invariant @run.span() == span and identical(@run.trims, trims)
       invariant every done in 0..k {
         has_measured(@run.measured, span, band, done, response.tables[done].apparent_level)
       }
 
-      @run.measure(band, u8(k), response.tables[k].apparent_level, reach.target, edit before[k])
+      @run.measure(
+        band,
+        u8(k),
+        response.tables[k].apparent_level,
+        Target.of(typical),
+        edit before[k],
+      )
     }
 
     proof trims_are_stored(@run, band, stored, @cells)
@@ -271,13 +287,48 @@ pub fn Predictor.sum(
       }
 
       spec earlier = after
-      @run.predict(band, reach, @stretches, response.tables[k].brightness, edit after[k])
+      @run.predict(
+        band,
+        reach,
+        @stretches,
+        response.tables[k],
+        Target.of(response.typical[k]),
+        edit after[k],
+      )
       proof run_is_predicted(@run, band, @basis, @stretches, @reaches, k)
       proof sums_go_on(earlier[k], after[k], @run, band, @basis, @stretches, @reaches, k)
     }
 
     first += @run.count
   }
+}
+
+// Sums one capture's readings, as they are.
+simd fn sum_readings(band: Band, capture: u8, target: Target, edit columns: ColumnSums) {
+  claim are_sums_of_readings(columns, band, capture, target, band.gaps.size)
+
+  simd512.enable()
+  for block, gaps in band.gaps {
+    invariant are_sums_of_readings(columns, band, capture, target, block)
+
+    columns.set(u16(block), as_measured(band, capture, u16(block)), gaps, target)
+  }
+}
+
+inline fn as_measured(band: Band, capture: u8, block: u16) -> Block {
+  claim every row in 0..band_rows {
+    every k in 0..lanes {
+      identical(result[row][k], F32(band.reading(capture, row, block * lanes + k)))
+    }
+  }
+
+  var brightness = [[F32(0); lanes]; band_rows]
+  for row in 0..band_rows {
+    readings = band.block(capture, row, block)
+    for k in 0..lanes { brightness[row][k] = F32(readings[k]) }
+  }
+
+  brightness
 }
 
 // Gives each pixel in one row the trims of its cell.
@@ -389,17 +440,19 @@ simd fn Run.predict(
   band: Band,
   reach: Reach,
   stretches: [Stretch],
-  brightness: [F32],
+  tables: Tables,
+  target: Target,
   edit columns: ColumnSums,
 ) {
-  require brightness.size == table_size, stretches.size == full_drive + 1
+  require stretches.size == full_drive + 1
 
   claim columns.starts_like(old columns, @first * lanes)
-  claim @has_sums(columns, @count, band, reach, stretches, brightness)
+  claim @has_sums(columns, @count, band, reach, stretches, tables, target)
 
   simd.enable_gathers()
   simd512.enable()
-  (lower, upper, level, target) = (reach.lowest, reach.highest, reach.level, reach.target)
+  (lower, upper, level) = (reach.lowest, reach.highest, reach.level)
+  (brightness, tail) = (tables.brightness[..], tables.tail)
   (first, are_rows_alike) = (@first, @are_rows_alike)
   all_trims = @trims[..@count]
   starts = @measured[Int(lower.index) * run_size..][..all_trims.size]
@@ -408,7 +461,7 @@ simd fn Run.predict(
   for index, trims in all_trims {
     // Earlier runs' sums are left alone, and this run's are done up to this block.
     invariant columns.starts_like(old columns, first * lanes)
-    invariant @has_sums(columns, index, band, reach, stretches, brightness)
+    invariant @has_sums(columns, index, band, reach, stretches, tables, target)
 
     apparent = if lower.index == upper.index {
       on_one_stretch(level, trims, are_rows_alike, lower, starts[index], ends[index])
@@ -434,17 +487,12 @@ simd fn Run.predict(
     }
 
     block = u16(first + index)
-    lit = if reach.is_neutral {
-      as_measured(band, reach.capture, block)
-    } else {
-      brightness_at(apparent, brightness, reach.tail)
-    }
-
+    lit = brightness_at(apparent, brightness, tail)
     gaps = band.gaps[block]
     prove every k in 0..lanes {
       identical(
         survey.column_of(lit, gaps, target, k),
-        @column(band, reach, stretches, brightness, index, k),
+        @column(band, reach, stretches, tables, target, index, k),
       )
     }
 
@@ -606,22 +654,6 @@ inline fn on_any_stretch(
   }
 
   found
-}
-
-inline fn as_measured(band: Band, capture: u8, block: u16) -> Block {
-  claim every row in 0..band_rows {
-    every k in 0..lanes {
-      identical(result[row][k], F32(band.reading(capture, row, block * lanes + k)))
-    }
-  }
-
-  var brightness = [[F32(0); lanes]; band_rows]
-  for row in 0..band_rows {
-    readings = band.block(capture, row, block)
-    for k in 0..lanes { brightness[row][k] = F32(readings[k]) }
-  }
-
-  brightness
 }
 
 inline fn brightness_at(apparent: Block, table: [F32], tail: Tail) -> Block {

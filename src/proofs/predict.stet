@@ -23,10 +23,6 @@ spec fn reach_for(basis: Basis, header: Header, capture: Int) -> Reach {
       basis.levels,
       drive.drive(level, gains.value(last_code), offsets.value(last_code)),
     ),
-    target: Target.of(basis.response.typical[capture]),
-    tail: basis.response.tables[capture].tail,
-    capture: u8(capture),
-    is_neutral: header.is_neutral(),
   }
 }
 
@@ -302,7 +298,8 @@ spec fn Run.deviation(
   band: Band,
   reach: Reach,
   stretches: [Stretch],
-  brightness: [F32],
+  tables: Tables,
+  target: Target,
   index: Int,
   row: Int,
   k: Int,
@@ -311,12 +308,8 @@ spec fn Run.deviation(
 
   x = (@first + index) * lanes + k
   if band.is_gap(row, x) { return 0.0 }
-  if reach.is_neutral {
-    return reach.target.deviation(F32(band.reading(reach.capture, row, x)))
-  }
-
-  reach.target.deviation(
-    on_curve(brightness, reach.tail, @apparent(reach, stretches, index, row, k))
+  target.deviation(
+    on_curve(tables.brightness, tables.tail, @apparent(reach, stretches, index, row, k))
   )
 }
 
@@ -325,7 +318,8 @@ spec fn Run.column(
   band: Band,
   reach: Reach,
   stretches: [Stretch],
-  brightness: [F32],
+  tables: Tables,
+  target: Target,
   index: Int,
   k: Int,
 ) -> Column {
@@ -334,10 +328,10 @@ spec fn Run.column(
   require 0 <= k < lanes
 
   [
-    @deviation(band, reach, stretches, brightness, index, 0, k),
-    @deviation(band, reach, stretches, brightness, index, 1, k),
-    @deviation(band, reach, stretches, brightness, index, 2, k),
-    @deviation(band, reach, stretches, brightness, index, 3, k),
+    @deviation(band, reach, stretches, tables, target, index, 0, k),
+    @deviation(band, reach, stretches, tables, target, index, 1, k),
+    @deviation(band, reach, stretches, tables, target, index, 2, k),
+    @deviation(band, reach, stretches, tables, target, index, 3, k),
   ]
 }
 
@@ -348,11 +342,15 @@ spec fn Run.has_sums(
   band: Band,
   reach: Reach,
   stretches: [Stretch],
-  brightness: [F32],
+  tables: Tables,
+  target: Target,
 ) -> Bool {
   every index in 0..blocks {
     every k in 0..lanes {
-      sums.has((@first + index) * lanes + k, @column(band, reach, stretches, brightness, index, k))
+      sums.has(
+        (@first + index) * lanes + k,
+        @column(band, reach, stretches, tables, target, index, k),
+      )
     }
   }
 }
@@ -474,6 +472,7 @@ proof fn trim_is_within_scales(header: Header, cell: u16) {
 
 spec fn Run.is_ready(self, band: Band, basis: Basis) -> Bool {
   band.captures == basis.levels.size == basis.response.tables.size
+    and not basis.is_neutral()
     and @has_stored_trims(band, basis.file)
     and every capture in 0..basis.levels.size {
       has_measured(@measured, @span(), band, capture, basis.response.tables[capture].apparent_level)
@@ -500,7 +499,8 @@ proof fn pixel_is_predicted(
       band,
       reaches[capture],
       stretches,
-      basis.response.tables[capture].brightness,
+      basis.response.tables[capture],
+      basis.target(capture),
       index,
       row,
       k,
@@ -541,7 +541,15 @@ spec fn Run.is_predicted(
   0 <= capture < basis.response.tables.size and every index in 0..@count {
     every k in 0..lanes {
       identical(
-        @column(band, reach, stretches, basis.response.tables[capture].brightness, index, k),
+        @column(
+          band,
+          reach,
+          stretches,
+          basis.response.tables[capture],
+          basis.target(capture),
+          index,
+          k,
+        ),
         basis.column(band, capture, (@first + index) * lanes + k),
       )
     }
@@ -569,7 +577,8 @@ proof fn run_is_predicted(
           band,
           reaches[capture],
           stretches,
-          basis.response.tables[capture].brightness,
+          basis.response.tables[capture],
+          basis.target(capture),
           index,
           k,
         ),
@@ -604,7 +613,8 @@ proof fn sums_go_on(
     band,
     reaches[capture],
     stretches,
-    basis.response.tables[capture].brightness,
+    basis.response.tables[capture],
+    basis.target(capture),
   )
 
   claim are_sums(now, basis, band, capture, run.first + run.count)
@@ -619,10 +629,41 @@ proof fn sums_go_on(
         band,
         reaches[capture],
         stretches,
-        basis.response.tables[capture].brightness,
+        basis.response.tables[capture],
+        basis.target(capture),
         index,
         k,
       ),
     )
   }
+}
+
+// The neutral file.
+
+spec fn reading_deviation(band: Band, capture: Int, target: Target, x: Int, row: Int) -> F32 {
+  if band.is_gap(row, x) { 0.0 } else { target.deviation(F32(band.reading(capture, row, x))) }
+}
+
+spec fn are_sums_of_readings(
+  sums: ColumnSums,
+  band: Band,
+  capture: Int,
+  target: Target,
+  blocks: Int,
+) -> Bool {
+  every x in 0..blocks * lanes {
+    sums.has(x, [
+      reading_deviation(band, capture, target, x, 0),
+      reading_deviation(band, capture, target, x, 1),
+      reading_deviation(band, capture, target, x, 2),
+      reading_deviation(band, capture, target, x, 3),
+    ])
+  }
+}
+
+proof fn readings_are_predicted(sums: ColumnSums, basis: Basis, band: Band, capture: Int) {
+  require basis.is_whole(), basis.is_neutral(), 0 <= capture < basis.levels.size == band.captures
+  require are_sums_of_readings(sums, band, capture, basis.target(capture), band.gaps.size)
+
+  claim are_sums(sums, basis, band, capture, band.gaps.size)
 }
