@@ -149,7 +149,11 @@ pub fn Assessment.does_harm(self) -> Bool {
 spec data Corrected { panel: Panel, images: Images, basis: Basis }
 
 spec fn corrected_by(file: [u8], panel: Panel, response: Response, images: Images) -> Corrected {
-  Corrected { panel, images, basis: Basis { file, levels: panel.levels(), response } }
+  Corrected {
+    panel,
+    images,
+    basis: Basis { file, levels: panel.levels(), typical: panel.typical, response },
+  }
 }
 
 spec fn Corrected.deviation(self, capture: Int, x: Int, y: Int) -> F32 {
@@ -192,7 +196,7 @@ pub fn assess(panel: Panel, response: Response, file: [List<u8>]) -> Assessment 
   }
 
   // Every level is graded.
-  claim if succeeds { result.after.size == response.typical.size }
+  claim if succeeds { result.after.size == panel.captures.count() }
 
   // The figures come from a survey of every working pixel, as this file's bytes drive it.
   claim every images: Images {
@@ -227,7 +231,7 @@ pub fn assess(panel: Panel, response: Response, file: [List<u8>]) -> Assessment 
 data Surveys { before: Survey, after: Survey }
 
 fn survey_panel(panel: Panel, response: Response, stored: Correction) -> Surveys {
-  claim if succeeds { result.after.captures() == response.typical.size }
+  claim if succeeds { result.after.captures() == panel.captures.count() }
   claim every images: Images {
     if succeeds and panel.captures.hold(images) {
       identical(
@@ -237,7 +241,7 @@ fn survey_panel(panel: Panel, response: Response, stored: Correction) -> Surveys
     }
   }
 
-  empty = Survey.new(response.typical.size)
+  empty = Survey.new(panel.captures.count())
   surveys = panel.captures.fold_strips(
     cell_side: 1,
     Surveys { before: empty, after: empty },
@@ -288,8 +292,8 @@ fn survey_strip(panel: Panel, response: Response, stored: Correction, strip: Str
     }
   }
 
-  captures = response.typical.size
-  var predictor = Predictor.new(panel.levels(), response, stored)
+  captures = panel.captures.count()
+  var predictor = Predictor.new(panel.levels(), panel.typical, response, stored)
   var measured = List.filled_by(captures, _ => ColumnSums.new(panel.width))
   var corrected = List.filled_by(captures, _ => ColumnSums.new(panel.width))
   var before = Survey.new(captures), after = Survey.new(captures)
@@ -299,6 +303,7 @@ fn survey_strip(panel: Panel, response: Response, stored: Correction, strip: Str
     invariant identical(predictor.basis, Basis {
       file: stored.bytes,
       levels: panel.levels(),
+      typical: panel.typical,
       response,
     })
 

@@ -48,7 +48,7 @@ test "the grain that's reported is what the real panel would show with the store
     var squares = 0.0
     for i in 0..48 * 32 {
       driven = plain_panel.stored_drive(whole, i % 48, i / 48, levels[capture])
-      squares += (cloudy(i % 48, i / 48, driven) / F64(response.typical[capture]) - 1.0).powi(2)
+      squares += (cloudy(i % 48, i / 48, driven) / F64(panel.typical[capture]) - 1.0).powi(2)
     }
 
     expect F64(score.grain).is_near((squares / (48.0 * 32.0)).sqrt() * 10_000.0, 3.0)
@@ -144,7 +144,7 @@ fn compare_with_plain(scene: Scene, cell_shift: CellShift, bits: Bits) {
   expect (panel.mistake is none) == (plain.refusal(scene) is none)
 
   response = Response.of(panel) catch _ { return }
-  expect response.typical == expected.typical
+  expect panel.typical == expected.typical
 
   file = correct(panel, response, Layout { width, height, cell_shift, bits }.file_size())
   assessment = assess(panel, response, file)

@@ -290,7 +290,7 @@ fn correct(panel: Panel, budget: Int, out: Path, serial: Serial?) -> u8 {
     else save_graded(panel, response, demura.neutral(panel, budget, serial), out)
     else panic("the neutral file leaves each pixel as it was measured")
   prove if panel.dead.places.size > 10 { assessment.grade is none }
-  Console.print(report.of_correction(panel, response, assessment, budget))
+  Console.print(report.of_correction(panel, assessment, budget))
   if assessment.grade is none { rejected } else { passed }
 }
 

@@ -25,7 +25,7 @@ import ./response { Response, Tables, Tail, steps_per_level, table_end }
 import ./survey { Column, ColumnSums, Target }
 
 // What a prediction is made from, besides a pixel's own readings.
-pub spec data Basis { file: List<u8>, levels: List<Level>, response: Response }
+pub spec data Basis { file: List<u8>, levels: List<Level>, typical: List<u16>, response: Response }
 
 // How far the pixel at (x, y) is from typical at a capture's level, when the file drives it. This
 // is the prediction a pixel at a time, which the vector loops are proved to match.
@@ -46,9 +46,9 @@ pub spec fn Basis.deviation(self, capture: Int, x: Int, y: Int, readings: [u16])
 }
 
 spec fn Basis.target(self, capture: Int) -> Target {
-  require 0 <= capture < @response.typical.size
+  require 0 <= capture < @typical.size
 
-  Target.of(@response.typical[capture])
+  Target.of(@typical[capture])
 }
 
 spec fn Basis.is_neutral(self) -> Bool {
@@ -56,7 +56,7 @@ spec fn Basis.is_neutral(self) -> Bool {
 }
 
 pub spec fn Basis.is_whole(self) -> Bool {
-  2 <= @levels.size <= 255 and @response.typical.size == @levels.size
+  2 <= @levels.size <= 255 and @typical.size == @response.tables.size == @levels.size
 }
 
 spec fn stretch_for(levels: [Level], driven: Int) -> Stretch {
@@ -159,17 +159,25 @@ pub type Predictor {
   pub readonly basis: ProofOnly<Basis>,
   stretches: List<Stretch>,  // For each drive.
   reaches: List<Reach>,      // For each capture.
+  targets: List<Target>,     // For each capture.
   cells: List<List<u16>>,    // For each row of the band.
   run: Run,
 }
   claim are_tables_for(@basis, @stretches, @reaches)
+  claim @targets.size == @reaches.size
+    and every k, target in @targets { identical(target, @basis.target(k)) }
   claim correction.header_in(@basis.file) is some(header)
     and @run.are_rows_alike == (header.layout.cell_shift >= 2)
 
-pub fn Predictor.new(levels: [Level], response: Response, stored: Correction) -> Predictor {
-  require 2 <= levels.size <= 255, response.typical.size == levels.size
+pub fn Predictor.new(
+  levels: [Level],
+  typical: [u16],
+  response: Response,
+  stored: Correction,
+) -> Predictor {
+  require 2 <= levels.size <= 255, typical.size == response.tables.size == levels.size
 
-  claim identical(result.basis, Basis { file: stored.bytes, levels, response })
+  claim identical(result.basis, Basis { file: stored.bytes, levels, typical, response })
 
   header = stored.header
   var stretches = List<Stretch>()
@@ -197,9 +205,10 @@ pub fn Predictor.new(levels: [Level], response: Response, stored: Correction) ->
 
   zeros = [[F32(0); lanes]; band_rows]
   Predictor {
-    basis: proof_only(Basis { file: stored.bytes, levels, response }),
+    basis: proof_only(Basis { file: stored.bytes, levels, typical, response }),
     stretches,
     reaches,
+    targets: typical.map(reading => Target.of(reading)),
     cells: List.filled(band_rows, List.filled(header.layout.columns() + lanes, u16(0))),
     run: Run {
       are_rows_alike: header.layout.cell_side() >= band_rows,
@@ -229,11 +238,11 @@ pub fn Predictor.sum(
 
   // No drive changes, so there's nothing to predict.
   if stored.header.is_neutral() {
-    for k, typical in response.typical {
+    for k, target in @targets {
       invariant k <= after.size
         and every done in 0..k { are_sums(after[done], @basis, band, done, band.gaps.size) }
 
-      sum_readings(band, u8(k), Target.of(typical), edit before[k])
+      sum_readings(band, u8(k), target, edit before[k])
       proof readings_are_predicted(before[k], @basis, band, k)
       after[k] = before[k]
     }
@@ -264,19 +273,13 @@ pub fn Predictor.sum(
     }
 
     spec trims = @run.trims
-    for k, typical in response.typical {
+    for k, target in @targets {
       invariant @run.span() == span and identical(@run.trims, trims)
       invariant every done in 0..k {
         has_measured(@run.measured, span, band, done, response.tables[done].apparent_level)
       }
 
-      @run.measure(
-        band,
-        u8(k),
-        response.tables[k].apparent_level,
-        Target.of(typical),
-        edit before[k],
-      )
+      @run.measure(band, u8(k), response.tables[k].apparent_level, target, edit before[k])
     }
 
     proof trims_are_stored(@run, band, stored, @cells)
@@ -287,14 +290,7 @@ pub fn Predictor.sum(
       }
 
       spec earlier = after
-      @run.predict(
-        band,
-        reach,
-        @stretches,
-        response.tables[k],
-        Target.of(response.typical[k]),
-        edit after[k],
-      )
+      @run.predict(band, reach, @stretches, response.tables[k], @targets[k], edit after[k])
       proof run_is_predicted(@run, band, @basis, @stretches, @reaches, k)
       proof sums_go_on(earlier[k], after[k], @run, band, @basis, @stretches, @reaches, k)
     }

@@ -10,8 +10,8 @@ import ./plain_panel
 // Returns the sums of one row of pixels, for each level. The band's other rows are left out.
 fn sums_of_row(panel: Panel, response: Response, file: [u8], y: Size) -> List<ColumnSums> {
   stored = correction.decode([file.list()]) else panic("it's a whole file")
-  var predictor = Predictor.new(panel.levels(), response, stored)
-  var before = List.filled(response.typical.size, ColumnSums.new(panel.width)), after = copy before
+  var predictor = Predictor.new(panel.levels(), panel.typical, response, stored)
+  var before = List.filled(panel.typical.size, ColumnSums.new(panel.width)), after = copy before
   top = y - y % band_rows
   panel.each_band(Strip { top, bottom: y + 1 }, whole => {
     var band = copy whole
@@ -31,7 +31,7 @@ fn predicted(panel: Panel, file: [u8], y: Size) -> List<List<F32>> {
   after = sums_of_row(panel, response, file, y)
   List.filled_by(after.size, k => after[k].deviations[..panel.width].map(deviation => {
     // This undoes the deviation's rounding, by finding the table's entry that it came from.
-    target = Target.of(response.typical[k])
+    target = Target.of(panel.typical[k])
     response.tables[k].brightness[
       response.tables[k].brightness.partition_point(brightness => {
         (brightness - target.brightness) * target.inverse < deviation
@@ -143,7 +143,7 @@ test "a pixel whose drive is unchanged is predicted as it was measured, however 
   file = codes.encode(header, _ => CodeRow { gains: [8; 4000], offsets: [8; 4000] })
   levels = scene.levels.map(level => F64(level))
   for k, sums in sums_of_row(panel, response, file, 0) {
-    curve = List.filled_by(4, j => F64(response.typical[j] * scene.time(k)) / F64(scene.time(j)))
+    curve = List.filled_by(4, j => F64(panel.typical[j] * scene.time(k)) / F64(scene.time(j)))
     for x, reading in scene.readings[k][..3] {
       if panel.dead.places.has(u32(x)) { continue }
 

@@ -3,7 +3,7 @@
 import ./demura { Assessment }
 import ./grade { Pass }
 import ./panel { Panel }
-import ./response { Response, Unresponsive }
+import ./response { Unresponsive }
 import ./stamp { Serial }
 
 // It's enough to locate every dead pixel of a panel that passes.
@@ -47,12 +47,7 @@ fn dead_pixels(panel: Panel) -> Text {
   "{count} at {places.join(" ")}"
 }
 
-pub fn of_correction(
-  panel: Panel,
-  response: Response,
-  assessment: Assessment,
-  budget: Int,
-) -> Text {
+pub fn of_correction(panel: Panel, assessment: Assessment, budget: Int) -> Text {
   claim shows_grade(result, assessment.grade)
 
   layout = assessment.layout
@@ -68,7 +63,7 @@ pub fn of_correction(
     (before, after) = (assessment.before[k], assessment.after[k])
     lines.push(
       "{level}".pad_start(5)
-        + "{response.typical[k]}".pad_start(9)
+        + "{panel.typical[k]}".pad_start(9)
         + change(before.blotch, after.blotch)
         + change(before.grain, after.grain)
     )

@@ -50,11 +50,8 @@ pub type Tables {
   pub readonly tail: Tail,
 } where apparent_level.size == table_size and brightness.size == table_size
 
-// Both have an item for each capture. Captures with the same time share their tables.
-pub type Response {
-  pub readonly typical: List<u16>,  // The median of the working pixels.
-  pub readonly tables: List<Frozen<Tables>>,
-} where tables.size == typical.size
+// Each capture has its tables, and those with the same time share them.
+pub type Response { pub readonly tables: List<Frozen<Tables>> }
 
 pub fn Response.of(panel: Panel) -> Response {
   (shots, typical) = (panel.captures.shots(), panel.typical)
@@ -75,7 +72,7 @@ pub fn Response.of(panel: Panel) -> Response {
     })
   }
 
-  Response { typical, tables }
+  Response { tables }
 }
 
 // The products are exact, so a panel that's right at the limit gets one answer whatever its times.

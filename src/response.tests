@@ -4,9 +4,9 @@ import ./plain { Scene }
 test "the curve follows the working pixels, between the captures and beyond them" {
   // Most of this panel is dead, and one working pixel is too bright.
   factors = [0.0, 0.0, 0.0, 0.0, 1.0, 1.0, 1.2]
-  response =
-    Response.of(panel_of(7, 1, [20, 50, 100], (x, _, level) => factors[x] * square_law(level)))
-  expect response.typical == [400, 2500, 10_000]
+  panel = panel_of(7, 1, [20, 50, 100], (x, _, level) => factors[x] * square_law(level))
+  response = Response.of(panel)
+  expect panel.typical == [400, 2500, 10_000]
   for level in [0, 5, 20, 33, 50, 100, 255] {
     expect response.tables[0].apparent_level[level * level].is_near(F32(level), 0.001)
     expect response.tables[0].brightness[level * 128].is_near(F32(level * level), 0.01)
@@ -41,14 +41,11 @@ test "a panel that doesn't follow its levels has no curve" {
 
 fn timed_response(levels: List<u8>, readings: [u16], times: List<Int>) -> Response {
   images = readings.map(reading => List.filled(1, reading))
-  Response.of(panel_in(Scene {
-    width: 1,
-    height: 1,
-    full_scale: 65_535,
-    levels,
-    readings: images,
-    times,
-  }))
+  panel =
+    panel_in(Scene { width: 1, height: 1, full_scale: 65_535, levels, readings: images, times })
+  response = Response.of(panel)
+  expect panel.typical == readings
+  response
 }
 
 test "with times, each capture's tables are in its own readings" {
@@ -61,9 +58,9 @@ test "with times, each capture's tables are in its own readings" {
 
 test "with times, it's the brightness that has to follow the levels" {
   expect timed_response([10, 40, 160], [100, 300, 6400], [1, 3, 1]) fails :not_rising(10, 40)
-  expect timed_response([10, 40, 160], [100, 301, 6400], [1, 3, 1]).typical == [100, 301, 6400]
+  expect timed_response([10, 40, 160], [100, 301, 6400], [1, 3, 1]) succeeds
   expect timed_response([10, 40, 160], [100, 200, 1199], [1, 1, 3]) fails :too_flat
-  expect timed_response([10, 40, 160], [700, 600, 400], [7, 3, 1]).typical == [700, 600, 400]
+  expect timed_response([10, 40, 160], [700, 600, 400], [7, 3, 1]) succeeds
 }
 
 fn compare_tables(xs: List<F64>, ys: List<F64>) {
