@@ -5,10 +5,11 @@ import cores
 import file_changes
 import io
 import system
+import ./assessment { Assessment, assess }
 import ./calibration { Unusable }
 import ./captures { Capture, Captures, Level, Mismatch, Shot, Time }
+import ./choice { is_finest }
 import ./correction { bytes_of }
-import ./demura { Assessment, is_finest }
 import ./exposure { Mistake }
 import ./grade { Pass }
 import ./layout { Extent }
@@ -174,7 +175,7 @@ fn save_graded(panel: Panel, response: Response, file: [List<u8>], out: Path) ->
   // A draft only takes the old file's place once the very bytes in it have been graded, and found
   // to do no harm. If there can't be a draft, as for a device, nothing is written until then.
   claim before Disk.publish(_, _, _) {
-    any demura.assess(_, _, graded) returned assessment {
+    any assess(_, _, graded) returned assessment {
       not assessment.does_harm()
         and (file_changes.save_by_writer failed _
           or any saving.write_draft(_, written) returned _ { written == graded })
@@ -182,23 +183,23 @@ fn save_graded(panel: Panel, response: Response, file: [List<u8>], out: Path) ->
   }
 
   claim before io.save(_, written, _) {
-    any demura.assess(_, _, graded) returned assessment {
+    any assess(_, _, graded) returned assessment {
       not assessment.does_harm() and written == bytes_of(graded)
     }
   }
 
   claim never uses files except [files.read, saving.save_during]
 
-  claim before demura.assess(assessed, _, graded) { identical(assessed, panel) and graded == file }
+  claim before assess(assessed, _, graded) { identical(assessed, panel) and graded == file }
   claim if succeeds {
-    last demura.assess returned assessment
+    last assess returned assessment
       and result == if assessment.does_harm() { none } else { assessment }
   }
 
   claim if succeeds and result is not none { saving.save_during returned _ }
 
   saving.save_during(out, file, () => {
-    assessment = demura.assess(panel, response, file)
+    assessment = assess(panel, response, file)
     if assessment.does_harm() { fail Harmful {} }
     assessment
   }) catch Harmful(_) {
@@ -244,9 +245,9 @@ fn correct(panel: Panel, budget: Int, out: Path, serial: Serial?) -> u8 {
     identical(assessed, panel)
       and correction.is_file(graded, serial)
       and if save_graded called {
-        last save_graded returned none and demura.neutral returned graded
+        last save_graded returned none and choice.neutral returned graded
       } else {
-        demura.correct returned graded
+        choice.correct returned graded
       }
   }
 
@@ -286,8 +287,8 @@ fn correct(panel: Panel, budget: Int, out: Path, serial: Serial?) -> u8 {
     return rejected
   }
 
-  assessment = save_graded(panel, response, demura.correct(panel, response, budget, serial), out)
-    else save_graded(panel, response, demura.neutral(panel, budget, serial), out)
+  assessment = save_graded(panel, response, choice.correct(panel, response, budget, serial), out)
+    else save_graded(panel, response, choice.neutral(panel, budget, serial), out)
     else panic("the neutral file leaves each pixel as it was measured")
   prove if panel.dead.places.size > 10 { assessment.grade is none }
   Console.print(report.of_correction(panel, assessment, budget))
@@ -344,7 +345,7 @@ pub fn main() -> u8 {
     message = match failure {
       Refused(refused) => refused.message
       Malformed(file) => "\"{file.name}\": {file.problem.message}"
-      demura.NoRoom(room) =>
+      choice.NoRoom(room) =>
         "the budget is too small: the coarsest correction takes {room.needed} bytes"
       Mismatch(mismatch) => "{mismatch}"
       Unusable(flaw) => "{flaw}"

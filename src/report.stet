@@ -1,6 +1,6 @@
 // The text that the command prints.
 
-import ./demura { Assessment }
+import ./assessment { Assessment }
 import ./grade { Pass }
 import ./panel { Panel }
 import ./response { Unresponsive }

@@ -1,6 +1,6 @@
 // Why surveying each band of each strip is surveying the whole panel.
 
-part of demura
+part of assessment
 
 spec fn Corrected.is_in(self, band: Band) -> Bool {
   band.width == @panel.width
