@@ -1,6 +1,17 @@
-// Makes the files that a panel may get, and chooses among them.
+// Decides which file a panel gets, and saves it. There are up to four, all in the finest layout
+// that fits, and each is only kept if it grades better than those before it, by blotch and grain:
+//
+//   1. Every cell is corrected.
+//   2. The odd cells are left alone.
+//   3. The lone cells are blended in, and the other odd ones are corrected.
+//   4. The neutral file, which changes nothing.
+//
+// The best of the first three is *the correction*. Grading it also shows what the neutral file
+// would earn, so that one is only made if it's needed.
 
-import ./assessment { assess }
+import file_changes
+import io
+import ./assessment { Assessment, assess }
 import ./correction { bytes_of }
 import ./fit { Fitted }
 import ./grade { Pass }
@@ -9,6 +20,7 @@ import ./odd
 import ./panel { Panel }
 import ./response { Response }
 import ./rounding { Rounded }
+import ./saving
 import ./stamp { Serial }
 
 pub data NoRoom { needed: Size }
@@ -19,6 +31,94 @@ pub spec fn is_finest(bytes: [u8], panel: Panel, budget: Int, serial: Serial?) -
   bytes.size <= budget
     and layout.finest(panel.width, panel.height, budget, stamp.size(serial)) is some(finest)
     and correction.has_layout(bytes, finest, serial)
+}
+
+// They're tried in this order.
+type Kind = corrected | uncorrected
+
+// Returns the assessment of the file that it saved.
+pub fn save_best(
+  panel: Panel,
+  response: Response,
+  budget: Int,
+  out: Path,
+  serial: Serial?,
+) -> Assessment {
+  // What's written fits the budget, in the finest layout that does, and goes to `out`. It ends with
+  // the serial number's stamp, or with its last row if there's none.
+  claim before saving.write_draft(_, written) {
+    is_finest(bytes_of(written), panel, budget, serial)
+  }
+
+  claim before file_changes.save_by_writer(path, _, _) { path == out }
+  claim before io.save(path, written, _) {
+    path == out and is_finest(written, panel, budget, serial)
+  }
+
+  claim never uses files except [files.read, save_if_harmless]
+
+  // The file is the correction, unless that does harm, and then it's the neutral one.
+  claim before save_if_harmless(assessed, _, graded, _) {
+    identical(assessed, panel)
+      and correction.is_file(graded, serial)
+      and if save_if_harmless called {
+        last save_if_harmless returned none and neutral returned graded
+      } else {
+        correct returned graded
+      }
+  }
+
+  claim if succeeds {
+    last save_if_harmless returned some(saved)
+      and saved == result
+      and saving.save_during<Assessment> returned some(_)
+  }
+
+  for kind in Kind.all {
+    file = match kind {
+      :corrected => correct(panel, response, budget, serial)
+      :uncorrected => neutral(panel, budget, serial)
+    }
+
+    if save_if_harmless(panel, response, file, out) is some(assessment) { return assessment }
+  }
+
+  panic("the neutral file leaves each pixel as it was measured")
+}
+
+// Grades a file while it's being saved. If the panel is better off without it, this returns none
+// and keeps the old file. Finding that out first would cost every panel another pass.
+fn save_if_harmless(panel: Panel, response: Response, file: [List<u8>], out: Path) -> Assessment? {
+  // A draft only takes the old file's place once the very bytes in it have been graded, and found
+  // to do no harm. If there can't be a draft, as for a device, nothing is written until then.
+  claim before Disk.publish(_, _, _) {
+    any assess(_, _, graded) returned assessment {
+      not assessment.does_harm()
+        and (file_changes.save_by_writer failed _
+          or any saving.write_draft(_, written) returned _ { written == graded })
+    }
+  }
+
+  claim before io.save(_, written, _) {
+    any assess(_, _, graded) returned assessment {
+      not assessment.does_harm() and written == bytes_of(graded)
+    }
+  }
+
+  claim never uses files except [files.read, saving.save_during]
+
+  claim before assess(assessed, _, graded) { identical(assessed, panel) and graded == file }
+  claim if succeeds {
+    last assess returned assessment
+      and result == if assessment.does_harm() { none } else { assessment }
+  }
+
+  claim if succeeds and result is not none { saving.save_during<Assessment> returned some(_) }
+
+  saving.save_during(out, file, () => {
+    assessment = assess(panel, response, file)
+    if assessment.does_harm() { none } else { assessment }
+  })
 }
 
 // Returns the file of the finest correction that fits the budget, stamp and all, in pieces.

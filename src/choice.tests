@@ -1,5 +1,4 @@
 import random
-import ./assessment { Assessment }
 import ./clouds { assessed, cloudy, levels }
 import ./grade { Score }
 import ./layout { Bits }

@@ -2,14 +2,12 @@
 
 import cli
 import cores
-import file_changes
 import io
 import system
-import ./assessment { Assessment, assess }
+import ./assessment { Assessment }
 import ./calibration { Unusable }
 import ./captures { Capture, Captures, Level, Mismatch, Shot, Time }
-import ./choice { is_finest }
-import ./correction { bytes_of }
+import ./choice
 import ./exposure { Mistake }
 import ./grade { Pass }
 import ./layout { Extent }
@@ -167,65 +165,14 @@ fn open_all(files: [cli.File]) -> List<Raster> {
 
 fn is_stream(file: cli.File) -> Bool { io.stat(file.path()) is some(stat) and stat.kind != :file }
 
-type Harmful {}
-
-// Grades a file while it's being saved. If the panel is better off without it, this returns none
-// and keeps the old file. Finding that out first would cost every panel another pass.
-fn save_graded(panel: Panel, response: Response, file: [List<u8>], out: Path) -> Assessment? {
-  // A draft only takes the old file's place once the very bytes in it have been graded, and found
-  // to do no harm. If there can't be a draft, as for a device, nothing is written until then.
-  claim before Disk.publish(_, _, _) {
-    any assess(_, _, graded) returned assessment {
-      not assessment.does_harm()
-        and (file_changes.save_by_writer failed _
-          or any saving.write_draft(_, written) returned _ { written == graded })
-    }
-  }
-
-  claim before io.save(_, written, _) {
-    any assess(_, _, graded) returned assessment {
-      not assessment.does_harm() and written == bytes_of(graded)
-    }
-  }
-
-  claim never uses files except [files.read, saving.save_during]
-
-  claim before assess(assessed, _, graded) { identical(assessed, panel) and graded == file }
-  claim if succeeds {
-    last assess returned assessment
-      and result == if assessment.does_harm() { none } else { assessment }
-  }
-
-  claim if succeeds and result is not none { saving.save_during returned _ }
-
-  saving.save_during(out, file, () => {
-    assessment = assess(panel, response, file)
-    if assessment.does_harm() { fail Harmful {} }
-    assessment
-  }) catch Harmful(_) {
-    return none
-  }
-}
-
 // The panel gets the grade that its file was assessed at. With no file, it's rejected.
 spec fn is_verdict(given: Pass?) -> Bool {
-  (last save_graded returned some(assessment) and assessment.grade == given)
-    or (save_graded never called and given is none)
+  (last choice.save_best returned assessment and assessment.grade == given)
+    or (choice.save_best never called and given is none)
 }
 
 fn correct(panel: Panel, budget: Int, out: Path, serial: Serial?) -> u8 {
-  // What's written fits the budget, in the finest layout that does, and goes to `out`. It ends with
-  // the serial number's stamp, or with its last row if there's none.
-  claim before saving.write_draft(_, written) {
-    is_finest(bytes_of(written), panel, budget, serial)
-  }
-
-  claim before file_changes.save_by_writer(path, _, _) { path == out }
-  claim before io.save(path, written, _) {
-    path == out and is_finest(written, panel, budget, serial)
-  }
-
-  claim never uses files except [files.read, save_graded]
+  claim never uses files except [files.read, choice.save_best]
 
   // Any serial number and the dead count are printed first, whatever happens. The grade follows,
   // unless this fails.
@@ -240,16 +187,12 @@ fn correct(panel: Panel, budget: Int, out: Path, serial: Serial?) -> u8 {
     }
   }
 
-  // The file is the correction, unless that does harm, and then it's the neutral one.
-  claim before save_graded(assessed, _, graded, _) {
-    identical(assessed, panel)
-      and correction.is_file(graded, serial)
-      and if save_graded called {
-        last save_graded returned none and choice.neutral returned graded
-      } else {
-        choice.correct returned graded
-      }
+  // The file is chosen for this very panel, with these options.
+  claim before choice.save_best(chosen_for, _, limit, path, stamped) {
+    identical(chosen_for, panel) and limit == budget and path == out and stamped == serial
   }
+
+  claim choice.save_best.calls.size <= 1
 
   claim if succeeds {
     result == if is_verdict(none) { 1 } else { 0 }
@@ -257,12 +200,12 @@ fn correct(panel: Panel, budget: Int, out: Path, serial: Serial?) -> u8 {
 
   // If a correction can be made, a file is saved whatever its grade. A panel only passes with one.
   claim if succeeds {
-    (result == 1 and Response.of failed _) or saving.save_during returned _
+    (result == 1 and Response.of failed _) or saving.save_during<Assessment> returned some(_)
   }
 
   // No panel gets a worse grade than it would earn uncorrected.
-  claim if succeeds and save_graded called {
-    last save_graded returned some(assessment)
+  claim if succeeds and choice.save_best called {
+    last choice.save_best returned assessment
       and not grade.is_better(
         grade.grade(assessment.before, panel.dead.places.size),
         than: assessment.grade,
@@ -287,9 +230,7 @@ fn correct(panel: Panel, budget: Int, out: Path, serial: Serial?) -> u8 {
     return rejected
   }
 
-  assessment = save_graded(panel, response, choice.correct(panel, response, budget, serial), out)
-    else save_graded(panel, response, choice.neutral(panel, budget, serial), out)
-    else panic("the neutral file leaves each pixel as it was measured")
+  assessment = choice.save_best(panel, response, budget, out, serial)
   prove if panel.dead.places.size > 10 { assessment.grade is none }
   Console.print(report.of_correction(panel, assessment, budget))
   if assessment.grade is none { rejected } else { passed }

@@ -12,13 +12,16 @@ shared port Handover = Slot { take_draft }
 
 fn Slot.take_draft(edit self) -> Writer { @draft.take() else panic("only one task writes") }
 
+// A draft is thrown away by failing with this.
+type Unwanted {}
+
 // Returns what `check` does. A draft is written and synced meanwhile, but it only replaces the old
-// file once `check` has succeeded.
+// file once `check` has returned something. If that's none, or `check` fails, the old file is kept.
 pub fn save_during<R: Owned, E>(
   out: Path,
   file: [List<u8>],
-  check: fn() -> R fails E | io.Error,
-) -> R {
+  check: fn() -> R? fails E | io.Error,
+) -> R? {
   // Nothing is written but this file, and nowhere but at `out`.
   claim before file_changes.save_by_writer(path, _, _) { path == out }
   claim before write_draft(_, pieces) { pieces == file }
@@ -26,10 +29,23 @@ pub fn save_during<R: Owned, E>(
   claim write_draft.calls.size <= 1
   claim never uses files except [files.read, file_changes.save_by_writer, write_draft, io.save]
 
-  claim if succeeds {
+  claim if succeeds and result is not none {
     (write_draft returned _ and file_changes.save_by_writer returned _) or io.save returned _
   }
 
+  save_by_draft(out, file, check) catch io.Error { reason: :invalid, .. } {
+    // A device, such as /dev/null, has no draft to write to.
+    checked = try check()
+    io.save(out, file.flatten())
+    return checked
+  }
+}
+
+fn save_by_draft<R: Owned, E>(
+  out: Path,
+  file: [List<u8>],
+  check: fn() -> R? fails E | io.Error,
+) -> R? {
   var checked: R? = none
   file_changes.save_by_writer(out, (edit draft) => {
     with Handover = Slot { draft: draft.take() } {
@@ -37,13 +53,13 @@ pub fn save_during<R: Owned, E>(
       checked = result
       draft = written
     }
-  }) catch io.Error { reason: :invalid, .. } {
-    // A device, such as /dev/null, has no draft to write to.
-    checked = check()
-    io.save(out, file.flatten())
+
+    if checked is none { fail Unwanted {} }
+  }) catch Unwanted(_) {
+    return none
   }
 
-  checked else panic("a save only succeeds after its check")
+  checked
 }
 
 fn write_draft(take draft: Writer, file: [List<u8>]) -> Writer {

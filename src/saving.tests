@@ -19,11 +19,23 @@ test "the old file stays until the check is over, however long that takes" {
 test "nothing is saved or left behind if the check fails" {
   io.save("out", "old")
   delay = each(0s, 1h)
-  expect save_during("out", pieces, () => {
+  expect save_during<Int>("out", pieces, () => {
     _ = tasks.sleep(delay)
     fail Failed {}
   }) fails Failed {}
 
+  expect io.read_text("out") == "old" and io.list_names(".") == ["out"]
+}
+
+fn nothing_after(delay: Duration) -> Int? {
+  _ = tasks.sleep(delay)
+  none
+}
+
+test "nothing is saved or left behind if the check returns none" {
+  io.save("out", "old")
+  delay = each(0s, 1h)
+  expect save_during("out", pieces, () => nothing_after(delay)) is none
   expect io.read_text("out") == "old" and io.list_names(".") == ["out"]
 }
 
@@ -35,6 +47,7 @@ test "a full disk fails the save, even though the check passed" {
 }
 
 test "a device is only written to once the check has passed" {
-  expect save_during("/dev/full", pieces, () => fail Failed {}) fails Failed {}
+  expect save_during<Int>("/dev/full", pieces, () => fail Failed {}) fails Failed {}
+  expect save_during("/dev/full", pieces, () => nothing_after(0s)) is none
   expect Fs.write never called and Disk.write_at never called
 }
