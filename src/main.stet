@@ -6,11 +6,12 @@ import io
 import system
 import ./assessment { Assessment }
 import ./calibration { Unusable }
-import ./captures { Capture, Captures, Level, Mismatch, Shot, Time }
+import ./captures { Capture, Captures, Mismatch, Shot }
 import ./choice
 import ./exposure { Mistake }
 import ./grade { Pass }
 import ./layout { Extent }
+import ./options { Command, Correct, Refused }
 import ./panel { Panel }
 import ./pgm
 import ./raster { Malformed, Raster }
@@ -20,79 +21,9 @@ import ./sample
 import ./saving
 import ./stamp { Serial }
 
-// Evens out a display panel's blotches, and grades the panel.
-type Command =
-  | correct(Correct)  // build a panel's correction from its captures, and grade it
-  | sample(Sample)    // make up a panel's captures, to try the command with
-
-data Correct {
-  captures: List<(Level, cli.File)>,  // a gray level from 1 to 255, and its PGM image
-  budget: Budget,  // the panel's memory, as in 500000, 64K or 2M, where K is 1,024
-  out: cli.File,  // where to save the correction
-  clip: Int?,  // the least reading that's clipped, if that's below the images' maximum value
-  dark: cli.File?,  // an image taken with the lens capped
-  flat: cli.File?,  // an image of an evenly lit surface
-  exposures: List<(Level, Time)>,  // a capture's exposure time, for every level or for none
-  serial: cli.AnyText?,  // the panel's serial number, to stamp the file with
-}
-
-data Sample {
-  width: Extent = 1920,
-  height: Extent = 1080,
-  out: cli.File,  // where to save 16.pgm, 32.pgm, 64.pgm, 128.pgm and 192.pgm
-}
-
-Command is cli.Cli
-Sample is cli.Cli { out as "-o --out FOLDER" }
-
-Correct is cli.Cli {
-  captures as "-l --level LEVEL FILE",
-  budget as "-b --budget BYTES",
-  out as "-o --out FILE",
-  clip as "--clip N",
-  dark as "--dark FILE",
-  flat as "--flat FILE",
-  exposures as "--exposure LEVEL TIME",
-  serial as "--serial TEXT"
-}
-
-type Budget { bytes: Size }
-
-Budget is Shown {
-  fn text(self) -> Text { "{@bytes}" }
-}
-
-Budget is FromText {
-  misfit = "must be a number of bytes, such as 500000, 64K or 2M"
-
-  // No other units are guessed at. Flash is sold in megabits, so "2Mb" could be read 8 times too
-  // large.
-  fn read(text: Str) -> Budget? {
-    unit = if text.ends_with("M") { 1 << 20 } else if text.ends_with("K") { 1 << 10 } else { 1 }
-    digits = if unit == 1 { text } else { text[..text.size - 1] }
-    count = try digits.parse_digits(10)
-    Budget { bytes: try Size.of(try count.checked_mul(unit)) }
-  }
-}
-
 const passed: u8 = 0
 const rejected: u8 = 1
 const not_graded: u8 = 2
-
-type Refused { message: Text }
-
-// The captures, and then the dark and the flat if they're given.
-fn Correct.images(self) -> List<cli.File> {
-  @captures.map(capture => capture.1) + [@dark, @flat].filter_map(file => file)
-}
-
-// A serial number may start with a dash, which is why the option takes any text.
-fn Correct.checked_serial(self) -> Serial? {
-  given = try @serial
-  serial = Serial.of(given.text())
-    else fail Refused { message: "--serial must be 1 to 64 ASCII letters, digits, '-', '_' or '.'" }
-  serial
-}
 
 fn check_out_is_apart(options: Correct) {
   out = options.out.path()
