@@ -1,100 +1,27 @@
-// The command line. Besides this, only `raster` and `saving` touch files.
+// Runs the command, prints its report and chooses its exit code. Only `raster` and `saving` touch
+// files.
 
 import cli
-import cores
 import io
 import system
 import ./assessment { Assessment }
 import ./calibration { Unusable }
-import ./captures { Capture, Captures, Mismatch, Shot }
+import ./captures { Mismatch }
 import ./choice
 import ./exposure { Mistake }
 import ./grade { Pass }
-import ./layout { Extent }
-import ./options { Command, Correct, Refused }
+import ./inputs { read_panel }
+import ./options { Command, Refused }
 import ./panel { Panel }
-import ./pgm
-import ./raster { Malformed, Raster }
+import ./raster { Malformed }
 import ./report
 import ./response { Response }
-import ./sample
-import ./saving
+import ./saving { save_sample }
 import ./stamp { Serial }
 
 const passed: u8 = 0
 const rejected: u8 = 1
 const not_graded: u8 = 2
-
-fn check_out_is_apart(options: Correct) {
-  out = options.out.path()
-  for (_, file) in options.captures {
-    if io.is_same_file(file.path(), out) {
-      fail Refused { message: "--out is one of the captures" }
-    }
-  }
-
-  for (name, given) in [("--dark", options.dark), ("--flat", options.flat)] {
-    if given is some(file) and io.is_same_file(file.path(), out) {
-      fail Refused { message: "--out is the same file as {name}" }
-    }
-  }
-
-  if io.is_same_file(out, "/dev/stdout") and not io.is_same_file(out, "/dev/null") {
-    fail Refused { message: "--out is standard output, where the report goes" }
-  }
-}
-
-fn read_panel(options: Correct) -> Panel {
-  claim before Captures.of(_, clip, dark, flat) {
-    clip == options.clip
-      and (dark is none) == (options.dark is none)
-      and (flat is none) == (options.flat is none)
-  }
-
-  claim before Captures.of(all, _, _, _) {
-    any captures.shots_for(_, exposures) returned shots {
-      exposures == options.exposures and shots == all.map(capture => capture.shot)
-    }
-  }
-
-  check_out_is_apart(options)
-  shots = captures.shots_for(options.captures.map(capture => capture.0), options.exposures)
-  open_panel(options, shots) catch failure {
-    // Readings are checked as they're used, but it's the first faulty file that should be named.
-    for file in options.images() {
-      if not is_stream(file) { Raster.open("{file}", file.path()).check_readings() }
-    }
-
-    fail failure
-  }
-}
-
-fn open_panel(options: Correct, shots: [Shot]) -> Panel {
-  var rasters = open_all(options.images())
-  flat = if options.flat is none { none } else { rasters.pop() }
-  dark = if options.dark is none { none } else { rasters.pop() }
-  var all = List<Capture>()
-  for k, raster in take rasters { all.push(Capture { shot: shots[k], raster }) }
-
-  Panel.of(all, options.clip, dark, flat)
-}
-
-fn open_all(files: [cli.File]) -> List<Raster> {
-  // Pipes are read whole, and side by side.
-  piped = cores.map(files, file => if is_stream(file) { io.read(file.path()) } else { none })
-  var rasters = List<Raster>()
-  for k, bytes in take piped {
-    file = files[k]
-    rasters.push(match take bytes {
-      some(whole) => Raster.of("{file}", whole)
-      none => Raster.open("{file}", file.path())
-    })
-  }
-
-  rasters
-}
-
-fn is_stream(file: cli.File) -> Bool { io.stat(file.path()) is some(stat) and stat.kind != :file }
 
 // The panel gets the grade that its file was assessed at. With no file, it's rejected.
 spec fn is_verdict(given: Pass?) -> Bool {
@@ -165,13 +92,6 @@ fn correct(panel: Panel, budget: Int, out: Path, serial: Serial?) -> u8 {
   prove if panel.dead.places.size > 10 { assessment.grade is none }
   Console.print(report.of_correction(panel, assessment, budget))
   if assessment.grade is none { rejected } else { passed }
-}
-
-fn save_sample(width: Extent, height: Extent, folder: Path) {
-  io.make_folders(folder)
-  for level in sample.levels {
-    io.save("{folder}/{level}.pgm", pgm.encode(sample.capture(width, height, level)))
-  }
 }
 
 fn run(command: Command) -> u8 {

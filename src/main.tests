@@ -7,6 +7,7 @@ import ./plain { Scene }
 import ./plain_panel
 import ./command/scenes { blotchy_scene, even_scene, small_scene }
 import ./command/station { Outcome, at_station, command_for, correct_scene, write_old_file }
+import ./sample
 
 // No layout evens this out, so each figure differs from the others.
 fn speckled(x: Int, y: Int, level: F64) -> F64 {

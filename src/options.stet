@@ -52,7 +52,15 @@ pub fn Correct.checked_serial(self) -> Serial? {
   serial
 }
 
-// The captures, and then the dark and the flat if they're given.
-pub fn Correct.images(self) -> List<cli.File> {
-  @captures.map(capture => capture.1) + [@dark, @flat].filter_map(file => file)
+pub type Role = capture | dark | flat
+
+// An image that the command reads.
+pub data Input { role: Role, file: cli.File }
+
+// The captures are in the order that they were given.
+pub fn Correct.inputs(self) -> List<Input> {
+  var inputs = @captures.map(((_, file)) => Input { role: :capture, file })
+  if @dark is some(file) { inputs.push(Input { role: :dark, file }) }
+  if @flat is some(file) { inputs.push(Input { role: :flat, file }) }
+  inputs
 }

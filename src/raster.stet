@@ -2,6 +2,8 @@
 // each pass reads a few rows at a time. That's about as quick as keeping them in memory, since the
 // system caches the file.
 
+import cli
+import cores
 import io
 import ./pgm { Format, Problem }
 
@@ -70,3 +72,27 @@ pub fn Raster.check_readings(self) {
 pub fn Raster.check_unchanged(self) {
   if @source is :file(file, opened) and file.stat() != opened { fail file.error(:changed) }
 }
+
+pub fn open_all(files: [cli.File]) -> List<Raster> {
+  // Pipes are read whole, and side by side.
+  piped = cores.map(files, file => if is_stream(file) { io.read(file.path()) } else { none })
+  var rasters = List<Raster>()
+  for k, bytes in take piped {
+    file = files[k]
+    rasters.push(match take bytes {
+      some(whole) => Raster.of("{file}", whole)
+      none => Raster.open("{file}", file.path())
+    })
+  }
+
+  rasters
+}
+
+// Fails at the first file that's faulty. A pipe can't be read again, so it's passed over.
+pub fn check_all(files: [cli.File]) {
+  for file in files {
+    if not is_stream(file) { Raster.open("{file}", file.path()).check_readings() }
+  }
+}
+
+fn is_stream(file: cli.File) -> Bool { io.stat(file.path()) is some(stat) and stat.kind != :file }

@@ -1,9 +1,31 @@
-// Saves a file while it's being graded. The disk takes about as long as the grading does.
+// Saves the command's files. A correction is saved while it's being graded, since the disk takes
+// about as long as the grading does.
 
 import file_changes { Writer }
 import io
 import tasks
 import ./correction { bytes_of }
+import ./layout { Extent }
+import ./options { Input, Refused }
+import ./pgm
+import ./sample
+
+pub fn check_is_apart(out: Path, inputs: [Input]) {
+  for input in inputs {
+    if not io.is_same_file(input.file.path(), out) { continue }
+    message = match input.role {
+      :capture => "--out is one of the captures"
+      :dark => "--out is the same file as --dark"
+      :flat => "--out is the same file as --flat"
+    }
+
+    fail Refused { message }
+  }
+
+  if io.is_same_file(out, "/dev/stdout") and not io.is_same_file(out, "/dev/null") {
+    fail Refused { message: "--out is standard output, where the report goes" }
+  }
+}
 
 // A task can't edit what it captures, so the one that writes is handed the draft through a port.
 type Slot { draft: Writer? }
@@ -74,4 +96,11 @@ fn write_draft(take draft: Writer, file: [List<u8>]) -> Writer {
   for piece in file { draft.add(piece) }
   draft.sync()
   draft
+}
+
+pub fn save_sample(width: Extent, height: Extent, folder: Path) {
+  io.make_folders(folder)
+  for level in sample.levels {
+    io.save("{folder}/{level}.pgm", pgm.encode(sample.capture(width, height, level)))
+  }
 }
