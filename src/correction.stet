@@ -242,12 +242,6 @@ pub proof fn no_file_reorders_levels(bytes: [u8], x: Size, y: Size, lower: u8, h
 
   claim drive_at(bytes, x, y, 0) == 0
   claim drive_at(bytes, x, y, lower) <= drive_at(bytes, x, y, higher)
-
-  if header_in(bytes) is some(header) {
-    shift = header.layout.cell_shift
-    (gain, offset) = header.trim(cell_at(bytes, header.layout, x >> shift, y >> shift))
-    drive.higher_level_never_drives_lower(lower, higher, gain, offset)
-  }
 }
 
 pub proof fn neutral_file_changes_no_drive(bytes: [u8], x: Size, y: Size, level: u8) {
@@ -314,9 +308,7 @@ pub simd fn pack(cells: [u16], bits: Bits, edit row: [u8]) {
 
     var word = u64(0)
     for k in 0..4 { word |= u64(cells[4 * group + k]) << (2 * bits * k) }
-    spec before = row
     row.store_le64(group * bits, word)
-    proof group_is_packed(before, row, cells, bits, group)
   }
 
   for at in whole_words * bits..row.size {

@@ -272,9 +272,7 @@ pub fn Predictor.sum(
       @run.set_trims(row, stored.header, @cells[row])
     }
 
-    spec trims = @run.trims
     for k, target in @targets {
-      invariant @run.span() == span and identical(@run.trims, trims)
       invariant every done in 0..k {
         has_measured(@run.measured, span, band, done, response.tables[done].apparent_level)
       }
@@ -305,8 +303,6 @@ simd fn sum_readings(band: Band, capture: u8, target: Target, edit columns: Colu
 
   simd512.enable()
   for block, gaps in band.gaps {
-    invariant are_sums_of_readings(columns, band, capture, target, block)
-
     columns.set(u16(block), as_measured(band, capture, u16(block)), gaps, target)
   }
 }
@@ -341,7 +337,6 @@ simd fn Run.set_trims(edit self, row: Size, header: Header, cells: [u16]) {
   for k in 0..lanes { sources[k] = i32(k >> shift) }
   for index, edit trims in @trims[..@count] {
     invariant has_trims(@trims, Span { ..@span(), count: index }, row, header, cells)
-    invariant keeps_other_rows(@trims, old @trims, row)
 
     at = ((first + index) * lanes) >> shift
     nearby = cells[at..at + lanes]
@@ -354,11 +349,6 @@ simd fn Run.set_trims(edit self, row: Size, header: Header, cells: [u16]) {
 
     trims.gains[row] = gains_of(own, gains, bits)
     trims.offsets[row] = offsets_of(own, offsets, bits)
-    prove every k in 0..lanes {
-      trim = header.trim(cell_for(cells, header, (first + index) * lanes + k))
-      identical(trims.gains[row][k], float_gain(trim.0))
-        and identical(trims.offsets[row][k], float_offset(trim.1))
-    }
   }
 }
 
@@ -455,8 +445,10 @@ simd fn Run.predict(
   middles = @measured[(Int(lower.index) + 1) * run_size..][..all_trims.size]
   ends = @measured[(Int(upper.index) + 1) * run_size..][..all_trims.size]
   for index, trims in all_trims {
-    // Earlier runs' sums are left alone, and this run's are done up to this block.
+    // Earlier runs' sums are left alone.
     invariant columns.starts_like(old columns, first * lanes)
+
+    // This run's are done up to this block.
     invariant @has_sums(columns, index, band, reach, stretches, tables, target)
 
     apparent = if lower.index == upper.index {
@@ -617,7 +609,6 @@ inline fn on_any_stretch(
   var below = [i32(0); lanes], above = [i32(0); lanes], along = [F32(0); lanes]
   var found = [[F32(0); lanes]; band_rows]
   for row in 0..band_rows {
-    invariant is_on_any(found, row, drives, stretches, measured)
     invariant row == 0 or are_along_any(below, above, along, drives[row - 1], stretches)
 
     if row == 0 or not are_rows_alike {
@@ -625,10 +616,6 @@ inline fn on_any_stretch(
       var at = [i32(0); lanes], start = [F32(0); lanes], per_step = [F32(0); lanes]
       for k in 0..lanes {
         at[k] = i32((driven[k] - float_zero).to_int_clamped(0, full_drive))
-      }
-
-      prove every k in 0..lanes {
-        at[k] == (drives[row][k] - float_zero).to_int_clamped(0, full_drive)
       }
 
       for k in 0..lanes { below[k] = stretches[at[k]].index * run_size }
@@ -639,7 +626,6 @@ inline fn on_any_stretch(
       for k in 0..lanes { along[k] = (driven[k] - start[k]) * per_step[k] }
     }
 
-    prove are_along_any(below, above, along, drives[row], stretches)
     for k in 0..lanes {
       invariant every done in 0..k {
         identical(found[row][done], on_any(drives[row][done], stretches, measured, row, done))

@@ -63,10 +63,6 @@ pub fn to_file(take fitted: Fitted, layout: Layout, pivot: F32) -> Rounded {
   header = Header { layout, gains, offsets: best_scale(wanted, bits) }
   var file = List.filled(strips.size, List<u8>())
   parallel.each_index(file.size, k => {
-    invariant every j in 0..k {
-      encodes(file[j], ideal[j].trims.map(row => cells_for(row, header, pivot)), layout)
-    }
-
     strip = replace(edit strips[k], TrimStrip.new(layout.columns(), 0))
     proof halves_make_cells(strip.trims, ideal[k].trims, header, pivot)
     file[k] = encode_strip(strip, header)

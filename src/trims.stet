@@ -146,13 +146,7 @@ simd fn pack(row: TrimRow, edit stored: [u8]) -> Packing {
   }
 
   spec pairs = stored[..2 * columns]
-  for x, gain in row.gains {
-    invariant every done in 0..x {
-      stored[2 * columns + done] == u8.wrap(row.gains[done] - least_gain)
-    }
-
-    stored[2 * columns + x] = u8.wrap(gain - least_gain)
-  }
+  for x, gain in row.gains { stored[2 * columns + x] = u8.wrap(gain - least_gain) }
 
   high_bytes: List<u8> = if fits { [] } else { row.gains.map(gain => u8((gain - least_gain) >> 8)) }
 

@@ -44,6 +44,7 @@ proof fn band_is_in_place(whole: Corrected, band: Band, sums: [ColumnSums]) {
       identical(sums[capture].at(x), survey.totals_of(whole.column(capture, x, index * band_rows)))
     }
   } by {
+    // A column is the band's four rows.
     pixel_is_in_place(whole, band, capture, x, 0)
     pixel_is_in_place(whole, band, capture, x, 1)
     pixel_is_in_place(whole, band, capture, x, 2)

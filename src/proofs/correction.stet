@@ -48,18 +48,6 @@ spec fn is_packed_up_to(row: [u8], end: Int, cells: [u16], bits: Bits) -> Bool {
   }
 }
 
-proof fn group_is_packed(before: [u8], row: [u8], cells: [u16], bits: Bits, group: Int) {
-  require group >= 0,
-    group * bits + 8 <= row.size,
-    is_packed_up_to(before, group * bits, cells, bits)
-  require row[..group * bits] == before[..group * bits]
-  require every k in 0..8 {
-    row[group * bits + k] == u8.wrap(group_of(cells, bits, group) >> (8 * k))
-  }
-
-  claim is_packed_up_to(row, (group + 1) * bits, cells, bits)
-}
-
 proof fn packed_byte(row: [u8], cells: [u16], bits: Bits, group: Int, k: Int) {
   require group >= 0, 0 <= k, is_packed_up_to(row, row.size, cells, bits)
 

@@ -455,7 +455,6 @@ proof fn reach_is_enough(
   reach = reach_for(basis, header, capture)
   start = Drive(basis.levels[reach.highest.index] * drive_steps)
   drive.floats_keep_drives(driven, start)
-  prove identical(reach.highest.start, as_float(start))
 }
 
 proof fn trim_is_within_scales(header: Header, cell: u16) {
