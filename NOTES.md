@@ -47,7 +47,6 @@
   This only applies if README.md's mistakes with the camera don't. With exposure times, it goes
   by the typical reading divided by its time.
 - A rejected panel's file is still saved. The dead count plays no part in which file that is.
-- No pixel is driven past white. So a capture at level 255 is graded with its dim patches still dim.
 - A few extreme cells may be only partly corrected, so that the rest get finer steps. A gain stops
   just under 4, and an offset at 128 levels. The grade includes what that leaves.
 - A cell is *odd* if its gain or offset is further from the middle 98% of cells than they are wide.

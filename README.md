@@ -1,12 +1,31 @@
 # demura
 
-Evens out a new display panel. From brightness measurements at several gray levels, it builds the
-finest gain and offset correction that fits the panel's memory, saves it, and grades the panel by
-the blotches and dead pixels that remain.
+demura evens out a new display panel. Every pixel of a panel responds a little differently, which
+leaves cloudy patches in dark scenes. A factory photographs the panel at several shades of gray, and
+gives the images to this command. It saves the finest correction that fits the panel's memory, and
+grades the panel by the unevenness and dead pixels that remain.
+
+This page uses these words:
+- A **level** is the shade of gray that a pixel is asked to show, from 0 for black to 255 for white.
+- A **capture** is an image of the whole panel at one level. It has a **reading** for each pixel,
+  which says how bright that pixel was.
+- The **typical** pixel is the median of those that work. Every other is evened out to it, so the
+  panel keeps its own curve from level to brightness, which is called its **gamma**.
+- A pixel's **drive** is the level that the panel really sends it, after correction.
+- A **trim** turns a level into a drive. It multiplies by a **gain**, and adds an **offset**. Each
+  of those is stored as a **code** of a few bits.
+- A **cell** is a square of pixels that share one trim. The **correction** is a file that has every
+  cell's trim, and its **layout** is the size of its cells and codes.
+- The **budget** is the number of bytes that the panel has for that file.
+- A **stamp** is the panel's serial number, which the file may end with.
+- **Blotch** measures uneven patches, and **grain** measures uneven pixels. A **dead** pixel hardly
+  responds, or is too bright to measure. Together they give a **grade** of A, B or C, or a reject.
 
 ## Try it
-`stet build` writes the program to tmp/main. `sample` makes up a blotchy 1920 x 1080 panel.
+Run these from the project's folder. They build the program, make up five captures of a blotchy
+1920 x 1080 panel, and correct it. Each `-l` gives a level and its capture.
 
+    stet build
     tmp/main sample -o tmp/panel
     tmp/main correct --budget 2M -o tmp/panel.dmr -l 16 tmp/panel/16.pgm -l 32 tmp/panel/32.pgm \
       -l 64 tmp/panel/64.pgm -l 128 tmp/panel/128.pgm -l 192 tmp/panel/192.pgm
@@ -27,8 +46,10 @@ That prints:
 
     grade       B
 
-It exits with 0 if the panel passes, 1 if it's rejected, and 2 if it couldn't be graded. If the
-report can't be printed, it may exit with 101 even though the correction was saved.
+The correction is saved at `-o`, which is short for `--out`. The command exits with 0 if the panel
+passes, 1 if it's rejected, and 2 if it couldn't be graded. If the report can't be printed, it may
+exit with 101 even though the correction was saved. Read the [limits](#limits) before you use it on
+real panels.
 
 **Load the file at `--out` only after exit 0.** When no correction is made, a file that's already
 there is kept, and it may be the last panel's. Give `--serial`, as below, so that the station that
@@ -49,8 +70,7 @@ of the panel's pixels. Readings have to be proportional to brightness. Unless yo
 camera, as below, they also need its black subtracted, and the same scale in every capture.
 
 **Only the captured levels are graded, so spread them out,** from the darkest that matters to the
-brightest. Any three are accepted, but close ones check little. A patch that's black up to level 20
-is rejected from levels 16, 64 and 192, and gets an A from 16, 191 and 192.
+brightest.
 
 A reading is *clipped* if the camera's own value is the images' maximum, or with `--clip N`, if it's
 N or more. N is a whole number from 1 to that maximum. **Give `--clip` whenever the camera stops
@@ -61,9 +81,6 @@ yourself, it needs the least that a saturated pixel can then read. A reading tha
 
 The captures are read three times or more, a few rows at a time, so they mustn't be written to
 during a run. One that comes through a pipe is held in memory.
-
-Each pixel is evened out to the *typical* one, which is the median of those that work. So the panel
-keeps its own gamma.
 
 These mistakes with the camera call for new captures, whatever the budget or the dead count. The
 command prints the panel and dead lines, says what's wrong on standard error, and exits with 2. It
@@ -92,29 +109,31 @@ or with the others.
 - `--exposure LEVEL TIME` gives one capture's exposure time, as a whole number from 1 to 10,000,000
   in any one unit. Give it once for every captured level and no other, or not at all.
 
-Here a made-up 4K panel is seen through a lens that loses 15% in the corners, and the darker levels
-are exposed for longer:
+To try them, run the first example, and then this one. The script shows the same panel through a
+lens that loses 15% in the corners, with the darker levels exposed for longer.
 
-    tmp/main correct --budget 9M -o panel.dmr --dark dark.pgm --flat flat.pgm \
-      -l 16 16.pgm --exposure 16 18936 -l 32 32.pgm --exposure 32 5151 \
-      -l 64 64.pgm --exposure 64 1121 -l 128 128.pgm --exposure 128 244 \
-      -l 192 192.pgm --exposure 192 100
+    python3 examples/camera.py tmp/panel tmp/camera
+    tmp/main correct --budget 2M -o tmp/panel.dmr \
+      --dark tmp/camera/dark.pgm --flat tmp/camera/flat.pgm \
+      -l 16 tmp/camera/16.pgm --exposure 16 150 -l 32 tmp/camera/32.pgm --exposure 32 36 \
+      -l 64 tmp/camera/64.pgm --exposure 64 8 -l 128 tmp/camera/128.pgm --exposure 128 2 \
+      -l 192 tmp/camera/192.pgm --exposure 192 1
 
 That prints:
 
-    panel       3840 x 2160
-    dead        0
+    panel       1920 x 1080
+    dead        2 at (480, 360) (1280, 540)
     correction  1 x 1 cells, 4-bit gains and offsets
-    memory      8,294,418 of 9,437,184 bytes
+    memory      2,073,618 of 2,097,152 bytes
 
     level  typical   blotch before -> after    grain before -> after
-       16    30967         23.25% ->  0.61%         11.99% ->  0.82%
-       32    38282         14.83% ->  0.48%          6.75% ->  0.45%
-       64    38172         10.74% ->  0.28%          4.59% ->  0.32%
-      128    38158          8.90% ->  0.24%          3.91% ->  0.32%
-      192    38144          8.29% ->  0.27%          3.78% ->  0.34%
+       16    28711         25.56% ->  0.60%          9.19% ->  0.78%
+       32    31813         15.81% ->  0.36%          5.56% ->  0.40%
+       64    32545         11.35% ->  0.28%          4.25% ->  0.31%
+      128    37435          9.33% ->  0.22%          3.88% ->  0.32%
+      192    45689          8.69% ->  0.23%          3.81% ->  0.34%
 
-    grade       A
+    grade       B
 
 A *calibrated* reading is what the dark and the flat leave, rounded to the nearest whole number with
 halves up, and at most 65,535. It may pass the images' maximum value. Every rule but clipping uses
@@ -125,16 +144,6 @@ The dark and the flat need the captures' size and maximum value, can't be `--out
 change during a run. A dark with a clipped reading is refused. So is a flat with one, or with one
 that's at most a quarter of its median after subtraction. The command then names the option and the
 first such pixel as (x, y), prints no report, and exits with 2.
-
-Calibration has its limits:
-- **One dark serves every exposure.** Whatever the sensor adds in a longer one is taken for the
-  panel's own light.
-- **The flat's noise is burned into the panel,** as is any unevenness in its surface, and the grade
-  can't see that. So average many frames to make it.
-- **Times are trusted.** A wrong one bends the typical pixel's curve, and may go unnoticed.
-- **With times, swapped files can still go unnoticed, and so can a camera's unsubtracted black.**
-  Either can seem to brighten once it's divided by the times, and the grade is then wrong. Black is
-  only refused if it leaves the highest capture underexposed, or two captures with the same sum.
 
 ## The grade
 | Grade | Blotch | Grain | Dead pixels |
@@ -184,17 +193,7 @@ level, at 0 if its level is 0, and otherwise at
 All the cells share those steps, so reaching a few extreme cells makes the rest coarser. If that
 misses an A, the command also tries leaving them all uncorrected. If some are lone, as a weak pixel
 is, and others form a small blotch, it then tries correcting the blotch and giving the lone ones
-their neighbors' trims. It keeps the first file that earns the best grade. That has limits:
-- **Three extreme cells within 3 x 3 are taken for a blotch,** even if no trim can mend them. They
-  are corrected or left along with every other blotch.
-- **The lone cells are corrected or given up together.** So one that has to be corrected, such as a
-  very bright pixel, can still cost the panel its grade if another is weak.
-- **In cells of 2 x 2 or more, a weak pixel may not make its cell extreme.** It's then averaged in,
-  which overdrives the cell's other pixels, and can cost a grade.
-- A weak pixel that's given up still counts. One that's black at a level is 1.56% of its patch, so
-  the panel gets a B at best.
-- A very bright pixel doesn't reject the panel outright. The grade goes by what the saved file
-  leaves.
+their neighbors' trims. It keeps the first file that earns the best grade.
 
 **If a file that changes no drive would grade better by blotch and grain, that one is saved and
 reported,** as can happen with an even panel whose brightness levels off near white. This *neutral*
@@ -229,8 +228,37 @@ If any check fails, don't load it. A stamp says whose file it is, and not that t
 rejected panel's file is stamped too, and a kept one may be from an earlier run on the same panel.
 So still load only after exit 0.
 
+## Limits
+No real panel has been tried. The command gives no warning of any of these.
+- **`sample` replaces real captures** in its folder, if they're named 16.pgm and so on.
+- **The command can hang if there are more named pipes than cores.** Fill them in the order that the
+  captures are given, and then the dark and the flat.
+- **The dark and the flat are trusted.** One dark serves every exposure time. The flat's noise and
+  unevenness are burned into the panel, so average many frames to make it. Even a capture is
+  accepted as the flat, which hides the blotches.
+- **The times are trusted.** A wrong time gives a wrong grade, and with times so can swapped files
+  or a camera's unsubtracted black. Over ten stuck pixels that only clip in the long exposures are
+  blamed on the camera.
+- **Poor captures can get a grade.** A level that's shot again as the next can get a good panel
+  rejected. Very low readings, as from an 8-bit camera, can hide a patch that's 35% too bright.
+- **Close levels mislead.** Any three are accepted, but 190, 191 and 192 can pass a file that ruins
+  dark scenes. With a noisy camera, adding level 191 beside 192 can cost two grades.
+- **The darkest level is the least certain.** A panel whose black isn't zero, such as an LCD, can
+  get an A with over 4% blotch left, and a patch that leaks light can pass with 10%. A patch that's
+  black in the darkest capture may be rejected, though an offset would mend it.
+- **No pixel is driven past white,** so a capture at level 255 rejects any patch that's over 4% dim.
+- **Lines and single pixels have no limit of their own.** A column that's 10% dim can get an A, and
+  so can scattered pixels at 30% brightness. A very bright pixel doesn't reject the panel outright.
+  The grade goes by what the saved file is predicted to leave.
+- **Weak pixels can cost a grade.** One that's black at a level is 1.56% of its patch, which is a B
+  at best. In cells of 2 x 2 or more, it may be averaged in, and overdrive its neighbors. Three
+  extreme cells within 3 x 3 are taken for a blotch, and lone ones are corrected or given up
+  together.
+- **The finest layout may not grade best,** so one more byte of budget can cost a grade.
+
 ## What's proved
-These hold for `correct` on any input, unless it panics, never ends, or can't print its report.
+`stet prove` shows that these hold for the `correct` command on any input, unless it panics (stops
+at an internal error), never ends, or can't print its report.
 
 The proofs about readings start from rows that are already read, and suppose that the images don't
 change during the run. Reading the files is only tested, and so is keeping track of which is which
@@ -239,7 +267,7 @@ level, the dark or the flat.
 **The file**
 - What's written is never larger than the budget, stamp included. It's a whole file, in the finest
   layout that leaves room for any stamp, and a budget is only too small if none does. The finest has
-  the smallest cells and then the most bits, and may not earn the best grade.
+  the smallest cells and then the most bits.
 - With `--serial`, all that follows the last row is the stamp of that whole text, exactly as given,
   and the report's first line shows the same text. Without it, the file ends with its last row, and
   the report begins with the panel line. Which texts are accepted is only tested.
@@ -286,9 +314,7 @@ level, the dark or the flat.
   run, and the command would panic rather than save a neutral file that broke it. That the neutral
   file's figures equal those before correction is only tested.
 - **It isn't proved that the panel will look as predicted.** The prediction assumes how a pixel
-  behaves between the captures, and also below the darkest and above the brightest. A panel whose
-  black isn't zero, such as an LCD, can be graded too kindly. A made-up one got an A with 0.1%
-  blotch predicted and over 4% left (REVIEWS.md).
+  behaves between the captures, and also below the darkest and above the brightest.
 - The grade is the best whose limits those figures and the dead count meet. A panel with a dead
   pixel never gets an A, and one with more than 10 never passes.
 - The report shows that same dead count, even if the command then fails to correct the panel.
@@ -298,28 +324,34 @@ level, the dark or the flat.
   and 2 if reading, correcting or saving fails, in which case no grade is printed.
 
 ## What's only tested
-- How good the correction and the prediction are: the medians, the typical pixel's curve, the fit,
-  the choice of scales and of cells to leave or blend in, that a trim is rounded to its nearest
-  code, and that a pixel's brightness follows a line between two captures. Each is compared with a
-  simpler model. The reported grain is also compared with what a simulated panel shows when it's
-  driven from the file, up to 8K. No real panel has been tried.
-- That a pixel whose drive a correction leaves unchanged counts as it was measured, however bright.
-- Pooling the totals into blotch and grain, rounding those, and the figures before correction.
-- The dead pixels, the medians, the file and the blotch and grain figures are compared, bit for bit,
-  with those of a plain version of the whole job (src/plain.tests).
-- That the whole report and file are the same through any dark and flat that leave the same readings
-  and clipping, and that equal times, a dark of zeros and an even flat don't change them.
-- The flat's median, and refusing a dark or a flat.
-- That the typical pixel's curve, and the rules for making no correction, go by brightness.
-- Which serial numbers are accepted, and that a stamped run is otherwise the same as one without
+`stet test --scripts` tries these on chosen and made-up inputs.
+- The quality of the correction and the prediction is tested against simpler models. That covers the
+  medians, the typical pixel's curve, the trims, the choice of steps and of cells to leave or blend
+  in, that a trim is rounded to its nearest code, and that a pixel's brightness follows a line
+  between two captures.
+- The reported grain is what a simulated panel shows when it's driven from the file, up to 8K.
+- A pixel whose drive a correction leaves unchanged counts as it was measured, however bright.
+- The dead pixels, the medians, the file and the figures before and after correction match, bit for
+  bit, those of a plain version of the whole job (src/plain.tests). That covers pooling the pixels
+  into blotch and grain, and other tests cover how those are rounded.
+- The whole report and file are the same through any dark and flat that leave the same readings and
+  clipping. Equal times, a dark of zeros and an even flat don't change them.
+- The flat's median is right, and a faulty dark or flat is refused.
+- The typical pixel's curve, and the rules for making no correction, go by brightness.
+- Only valid serial numbers are accepted, and a stamped run is otherwise the same as one without
   `--serial` in what's left of the budget.
-- Reading the options and the images, and noticing that an image has changed.
-- The wording of the messages on standard error.
-- The rest of the report: the dead pixels' places, the layout, the memory and the table.
-- That `--out` is refused if it leads to a capture, the dark, the flat, or where the report is
-  printed.
+- The options and the images are read correctly, and an image that changes is noticed.
+- The messages on standard error are right, and so is the rest of the report: the dead pixels'
+  places, the layout, the memory and the table.
+- `--out` is refused if it leads to a capture, the dark, the flat, or where the report is printed.
 - A crash or a failing disk leaves the old file or the new one.
-- That the command doesn't panic. An index or a sum that isn't proved to fit is checked as the
-  program runs.
+- The command doesn't panic. An index or a sum that isn't proved to fit is checked as the program
+  runs.
 
+## Finding your way in the code
+src/main.stet runs the command. `inputs` reads the panel, `census` finds its dead pixels and any
+mistake with the camera, `choice` decides which file it gets, and `assessment` grades that file.
 The claims are at the top of the functions that they're about, and their lemmas are in src/proofs/.
+
+Each module's tests are beside it. Those that run the whole command are in src/main.tests, and in
+src/command/ by rule. NOTES.md has the rules that a change has to keep.

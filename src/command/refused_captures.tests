@@ -7,7 +7,7 @@ import /src/plain { Scene }
 import /src/sample
 import ./reports { even_report, first_dead }
 import ./scenes {
-  Side, doubtful_scene, even_scene, gamma_law, is_in_patch, readme_times, sample_scene, small_scene,
+  Side, doubtful_scene, even_scene, gamma_law, is_in_patch, sample_times, sample_scene, small_scene,
   timed_scene,
 }
 import ./station { Outcome, at_station, correct_scene, refusal_of }
@@ -157,7 +157,7 @@ test "a panel that never lights is underexposed, though times make it seem to br
     }
   }
 
-  (scene.times, scene.dark) = (readme_times, List.filled(64 * 64, u16(64)))
+  (scene.times, scene.dark) = (sample_times, List.filled(64 * 64, u16(64)))
   at_station(() => {
     message = refusal_of(scene, "-b 1M").stderr
     expect message.contains("level 192 is underexposed") and message.contains("--clip")
@@ -221,11 +221,11 @@ test "captures with no light in them never get a grade, whatever the times" (
 
 test "with times, a file that's given twice is refused" with scenarios {
   var scene = scene_of(64, 64, sample.levels, (x, y, level) => {
-    time = readme_times[capture_at(sample.levels, level)]
+    time = sample_times[capture_at(sample.levels, level)]
     gamma_law(if is_in_patch(x, y) { level + 1.0 } else { level }) * F64(time) / 125.0
   })
 
-  scene.times = readme_times
+  scene.times = sample_times
   at_station(() => {
     expect correct_scene(scene, "-b 1M").result.stdout.ends_with("grade       A\n")
     scene.readings[0] = scene.readings[1]
@@ -242,7 +242,7 @@ test "repeated captures needn't be neighbors, and the lowest two are named" with
   // The inner pair is the first to be complete, but the outer one has the lowest level.
   nested = Scene {
     ..even_scene(4, [(16, 90), (32, 96), (64, 96), (128, 90), (192, 90)]),
-    times: readme_times,
+    times: sample_times,
   }
 
   (scene, pair) = each((apart, "16 and 192"), (nested, "16 and 128"), (timed_scene(4), "16 and 64"))

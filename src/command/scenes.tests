@@ -7,7 +7,8 @@ import /src/sample
 
 pub type Side = Int where 1 <= it <= 20
 
-pub const readme_times: List<Int> = [18_936, 5151, 1121, 244, 100]
+// At a gamma of 2.2, these make the sample's five levels read about the same.
+pub const sample_times: List<Int> = [18_936, 5151, 1121, 244, 100]
 
 // What a good pixel reads, at a gamma of 2.2.
 pub fn gamma_law(level: F64) -> F64 { 48_000.0 * (level / 192.0).pow(2.2) }
