@@ -242,7 +242,7 @@ No real panel has been tried. The command gives no warning of any of these.
 - **Poor captures can get a grade.** A level that's shot again as the next can get a good panel
   rejected. Very low readings, as from an 8-bit camera, can hide a patch that's 35% too bright.
 - **Close levels mislead.** Any three are accepted, but 190, 191 and 192 can pass a file that ruins
-  dark scenes. With a noisy camera, adding level 191 beside 192 can cost two grades.
+  dark scenes. With a noisy camera, adding level 191 beside 192 can lower the grade.
 - **The darkest level is the least certain.** A panel whose black isn't zero, such as an LCD, can
   get an A with over 4% blotch left, and a patch that leaks light can pass with 10%. A patch that's
   black in the darkest capture may be rejected, though an offset would mend it.
